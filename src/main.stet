@@ -1,0 +1,43 @@
+// planner --listen HOST:PORT --roster FILE [--data DIR]
+//
+// Arranges a radio station's volunteer relays into trees. README.md describes the protocol.
+import cli
+import net
+import system
+import tasks
+import server/listener
+import server/saved_state
+import ./roster { Roster }
+import ./state { database }
+import ./talk
+
+data Options is cli.Cli {
+  listen: net.Address,  // where relays call
+  roster: cli.File,     // the file of names, roles and tokens
+  data: cli.File?,      // the folder that holds the plan (data by default)
+}
+
+fn run_listener(options: Options, callers: Roster) {
+  address = options.listen
+  has_listened = listener.serve(
+    address.host,
+    address.port,
+    talk.options,
+    port => Console.line("listening on {address.line_with_port(port)}"),
+    connection => talk.handle_connection(edit connection, callers),
+    talk.send_goodbye,
+  )
+  if not has_listened { tasks.quit(1) }
+}
+
+// The exit code is 2 for a bad setting, 3 if the data is in use, 4 if it's damaged, and 1 for any
+// other failure.
+fn main() {
+  system.private_file_modes()  // so that this machine's other users can't read what it saves
+  options = cli.read<Options>("planner")
+  callers = roster.read(options.roster.path())
+  data: Path = options.data?.path() else "data"
+  with saved_state.Store = database.open_in(data, saved_state.Options {}) {
+    database.upkeep().run(() => run_listener(options, callers))
+  }
+}

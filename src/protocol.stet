@@ -1,0 +1,39 @@
+// Parses a line into a request. README.md describes the protocol.
+import ./report { Address, Kbps, Listeners, Report }
+
+pub type Request = hello(token: Text) | call(Report)
+
+pub type Malformed =
+  | unknown           // There's no such command.
+  | bad(field: Text)  // This field is missing, repeated or out of range.
+
+pub fn parse(line: [u8]) -> Request {
+  text = line.utf8() else fail Malformed.unknown
+  words = text.words().list()
+  match words[..] {
+    ["HELLO", token] => :hello(token)
+    ["CALL", ..] => :call(parse_report(words[1..]))
+    else => fail Malformed.unknown
+  }
+}
+
+// Fields that aren't known are ignored, so that relays can be upgraded before the planner is.
+fn parse_report(words: [Str]) -> Report {
+  Report {
+    address: Address.of(field(words, "address")) else fail Malformed.bad("address"),
+    spare: Kbps.of(number(words, "spare")) else fail Malformed.bad("spare"),
+    listeners: Listeners.of(number(words, "listeners")) else fail Malformed.bad("listeners"),
+  }
+}
+
+// Returns the value of the one word that has the form `key=value`.
+fn field(words: [Str], key: Str) -> Text {
+  prefix = "{key}="
+  values = words.filter(word => word.starts_with(prefix))
+  [word] = values[..] else fail Malformed.bad(key)
+  word[prefix.size..]
+}
+
+fn number(words: [Str], key: Str) -> Int {
+  field(words, key).parse_digits(10) else fail Malformed.bad(key)
+}

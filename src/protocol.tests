@@ -1,0 +1,40 @@
+const good_fields: List<Text> = ["address=lyon.example:8000", "spare=640", "listeners=12"]
+
+// Returns a CALL in which `word` replaces the good field that has the same key.
+fn call_with(word: Str) -> Text {
+  (key, _) = word.cut('=')
+  others = good_fields.filter(good => not good.starts_with("{key}="))
+  "CALL {others.join(" ")} {word}"
+}
+
+test "a call's fields come in any order, and unknown ones are ignored" {
+  :call(report) = parse(call_with(each("spare=640", "colour=blue"))) else panic("it's a call")
+  expect report.address == "lyon.example:8000" and report.spare == 640 and report.listeners == 12
+}
+
+test "a field that's missing, repeated or out of range is named" {
+  word = each(
+    "spare",
+    "spare=",
+    "spare=-1",
+    "spare=1000000001",
+    "spare=99999999999999999999",
+    "spare=1 spare=1",
+    "listeners=many",
+    "address=lyon",
+    "address=:80",
+    "address=lyon:0",
+    "address=lyon:65536",
+    "address=a,b@c:80",
+  )
+  expect parse(call_with(word)) fails :bad(key) and word.starts_with(key)
+}
+
+expect parse(call_with("address=[2001:db8::1]:8000")) is :call(_)
+expect parse("HELLO") fails :unknown
+expect parse("") fails :unknown
+
+test "no line makes the parser panic" (line: [u8], rest: Str) {
+  _ = parse(line) catch _ {}
+  _ = parse(call_with(rest)) catch _ {}
+}

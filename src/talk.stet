@@ -1,0 +1,76 @@
+// Handles one connection. A relay gets its reply only once the plan is safely on disk.
+import error
+import net
+import server/listener
+import server/rate
+import server/rules
+import ./planner
+import ./protocol { Malformed }
+import ./report { Caller, Report }
+import ./roster { Roster }
+import ./state { database }
+
+const max_hello_size = 1_024
+const max_line_size = 16_384
+
+// This is far more than a relay needs, and keeps one that's stuck in a loop from slowing the rest.
+const pace = rate.Rate { name: "requests", n: 5, per: 1s, burst: 100 }
+
+pub const options: listener.Options = listener.Options {
+  request_read_timeout: 10s,
+  shutdown_timeout: 4s,
+  memory_per_connection: 64 << 10,
+}
+
+pub fn handle_connection(edit connection: listener.Connection, roster: Roster) {
+  connection.mark_idle()  // A shutdown doesn't wait for a connection that is between requests.
+  hello = connection.read_line(max_hello_size)
+  caller = sign_in(connection.socket, hello, roster) else return connection.send("ERR denied\n")
+  connection.send("OK {caller.name}\n")
+
+  loop {
+    connection.mark_idle()
+    line = connection.read_line(max_line_size)
+    reply = respond(caller, line) catch e {
+      match e {
+        Malformed(:unknown) => return connection.send("ERR unknown\n")
+        Malformed(:bad(field)) => "ERR bad {field}"
+        error.Error(failure) => {
+          Log.line("can't save the plan: {failure}")
+          "ERR down"
+        }
+      }
+    }
+
+    connection.send("{reply}\n")
+  }
+}
+
+fn sign_in(socket: net.Conn, line: [u8], roster: Roster) -> Caller? {
+  request = protocol.parse(line) catch _ { return none }
+  :hello(token) = request else return none
+  roster.sign_in(socket, token)
+}
+
+fn respond(caller: Caller, line: [u8]) -> Text {
+  request = protocol.parse(line)
+  if not rate.spend(pace, caller.name, 1) { return "ERR busy" }
+  match request {
+    :hello(_) => fail Malformed.unknown
+    :call(report) => call(caller, report)
+  }
+}
+
+fn call(caller: Caller, report: Report) -> Text {
+  database.change(rules.no_caller(), (state, _) => {
+    if planner.call(edit state, caller, report) is none { "ERR full" } else { "OK" }
+  })
+}
+
+pub fn send_goodbye(socket: net.Conn, reason: listener.EndReason) {
+  match reason {
+    :full => _ = Net.write(socket, "ERR busy\n")
+    :too_long => _ = Net.write(socket, "ERR long\n")
+    :draining | :idle | :stopped(_) | :closed | :aborted => {}
+  }
+}
