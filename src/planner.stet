@@ -1,6 +1,7 @@
 // What the planner does when a relay calls. Nothing here waits, so its tests need no fakes.
 import ./report { Caller, Report }
-import ./state { Id, Relay, State }
+import ./routes { Id }
+import ./state { Relay, State }
 
 // Returns the caller's id, or none if it's new and the plan is full.
 pub fn call(edit state: State, caller: Caller, report: Report) -> Id? {

@@ -2,12 +2,7 @@
 import server/saved_state
 import server/store
 import ./report { Address, Listeners, Name }
-
-// This counts sources too.
-pub const max_relays = 2_000
-
-// An id is used again once its relay has been forgotten, so ids can index a list.
-pub type Id = Int where 0 <= it < max_relays
+import ./routes { Id, max_relays }
 
 pub data Relay { name: Name, address: Address, is_source: Bool, listeners: Listeners }
 
