@@ -4,6 +4,7 @@
 pub type Name = Text where is_name(it)
 pub type Address = Text where is_address(it)
 pub type Kbps = Int where 0 <= it <= 1_000_000_000
+pub type Bitrate = Int where 1 <= it <= 1_000_000  // The broadcast's, in kbit/s.
 pub type Listeners = Int where 0 <= it <= 1_000_000_000
 
 // A name can't begin with a hyphen, which means "nobody" in the protocol.
