@@ -1,4 +1,4 @@
-// planner --listen HOST:PORT --roster FILE [--data DIR]
+// planner --listen HOST:PORT --roster FILE [--bitrate KBPS] [--data DIR]
 //
 // Arranges a radio station's volunteer relays into trees. README.md describes the protocol.
 import cli
@@ -7,14 +7,16 @@ import system
 import tasks
 import server/listener
 import server/saved_state
+import ./report { Bitrate }
 import ./roster { Roster }
 import ./state { database }
 import ./talk
 
 data Options is cli.Cli {
-  listen: net.Address,  // where relays call
-  roster: cli.File,     // the file of names, roles and tokens
-  data: cli.File?,      // the folder that holds the plan (data by default)
+  listen: net.Address,     // where relays call
+  roster: cli.File,        // the file of names, roles and tokens
+  bitrate: Bitrate = 128,  // the broadcast's bitrate, in kbit/s
+  data: cli.File?,         // the folder that holds the plan (data by default)
 }
 
 fn run_listener(options: Options, callers: Roster) {
@@ -24,7 +26,7 @@ fn run_listener(options: Options, callers: Roster) {
     address.port,
     talk.options,
     port => Console.line("listening on {address.line_with_port(port)}"),
-    connection => talk.handle_connection(edit connection, callers),
+    connection => talk.handle_connection(edit connection, callers, options.bitrate),
     talk.send_goodbye,
   )
   if not has_listened { tasks.quit(1) }

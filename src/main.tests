@@ -1,5 +1,8 @@
 // These tests run the real main on a simulated network, disk and clock.
-import server/scenarios { checkpoint, send_sigterm, set_disk_fault, start, write_bytes }
+import tasks
+import server/scenarios {
+  checkpoint, send_sigterm, set_disk_fault, start, write_bytes, write_bytes_until,
+}
 
 with scenarios
 
@@ -22,20 +25,46 @@ fn send(connection: Str, line: Str) -> Text {
 // Opens a connection that has the relay's name.
 fn sign_in(name: Str) { expect send(name, "HELLO {token_of(name)}") == "OK {name}" }
 
-fn call(name: Str) -> Text { send(name, "CALL address={name}:80 spare=256 listeners=5") }
+fn call(name: Str, route: Int = 0, from: Str = "-") -> Text {
+  send(name, "CALL address={name}:80 spare=256 listeners=5 route={route} from={from}")
+}
 
-test "a relay signs in and calls" {
+// Brings up the source, which has two slots.
+fn start_paris() {
+  sign_in("paris")
+  expect call("paris") == "ROUTE 1 parent=- standby=- feed=- again=0"
+  expect call("paris", 1) == "ROUTE 1 parent=- standby=- feed=- again=5"
+}
+
+test "a relay is given a parent, and the parent is told to feed it" {
   with_server(() => {
+    start_paris()
     sign_in("lyon")
-    expect call("lyon") == "OK"
     expect send("lyon", "CALL address=lyon:80 listeners=5") == "ERR bad spare"
-    expect call("lyon") == "OK"
+    expect call("lyon") == "ROUTE 3 parent=paris@paris:80 standby=- feed=- again=0"
+    expect call("paris", 1) == "ROUTE 1 parent=- standby=- feed=lyon@lyon:80 again=5"
+    expect call("lyon", 3, "paris") == "ROUTE 3 parent=paris@paris:80 standby=- feed=- again=5"
+  })
+}
+
+test "relays that call at once can't take more slots than there are" {
+  with_server(() => {
+    start_paris()
+    names = ["lyon", "nice", "metz", "caen"]
+    for name in names { sign_in(name) }
+    replies = simulate(only: [], () => tasks.map(names, name => call(name)))
+    expect replies.count(reply => reply.contains("parent=paris")) == 2
+    expect replies.count(reply => reply.contains("parent=-")) == 2
   })
 }
 
 test "nothing runs without a good token" {
   with_server(() => {
-    first = each("HELLO lyon", "HELLO {token_of("brest")}", "CALL address=a:1 spare=1 listeners=1")
+    first = each(
+      "HELLO lyon",
+      "HELLO {token_of("brest")}",
+      "CALL address=a:1 spare=1 listeners=1 route=0 from=-",
+    )
     reply = write_bytes("stranger", "{first}\nHELLO {token_of("lyon")}\n", 1s)
     expect reply.bytes() == "ERR denied\n" and reply.is_closed()
   })
@@ -57,8 +86,10 @@ test "a second HELLO, an unknown command or an overlong line closes the connecti
 test "a relay that floods the planner is refused, and others aren't" {
   with_server(() => {
     for name in ["lyon", "nice"] { sign_in(name) }
-    flood = "CALL address=lyon:80 spare=0 listeners=0\n".repeat(150)
-    expect write_bytes("lyon", flood, 5s).bytes().contains("ERR busy")
+    flood = "CALL address=lyon:80 spare=0 listeners=0 route=0 from=-\n".repeat(150)
+    replies =
+      write_bytes_until("lyon", flood, 5s, reply => reply.bytes().count(c => c == '\n') == 150)
+    expect replies.bytes().contains("ERR busy")
     expect not call("nice").starts_with("ERR")
   })
 }

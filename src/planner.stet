@@ -1,17 +1,119 @@
 // What the planner does when a relay calls. Nothing here waits, so its tests need no fakes.
-import ./report { Caller, Report }
-import ./routes { Id }
+//
+// A relay's route only changes during its own call, and only once it has confirmed the last one.
+import ./feed { Feed }
+import ./placement
+import ./report { Address, Bitrate, Caller, Name, Report }
+import ./routes { Id, Route }
 import ./state { Relay, State }
+import ./survey { Survey }
 
-// Returns the caller's id, or none if it's new and the plan is full.
-pub fn call(edit state: State, caller: Caller, report: Report) -> Id? {
-  id = try (state.id_of(caller.name) else state.unused_id())
-  state.relays.put(id, Relay {
+pub const call_interval = 5s
+const call_interval_without_parent = 2s
+
+pub data Peer { name: Name, address: Address }
+
+// What a relay is told to do.
+pub data Orders {
+  route: Int,
+  parent: Peer?,
+  standby: Peer?,
+  feed: List<Peer>,  // The only relays that it may send the broadcast to.
+  again: Duration,   // When to call next, once it has followed these orders.
+}
+
+// Returns none if the caller is new and the plan is full.
+pub fn call(edit state: State, caller: Caller, report: Report, bitrate: Bitrate) -> Orders? {
+  known = state.id_of(caller.name)
+  id = try (known else join(edit state, caller, report, bitrate))
+  set_bandwidth(edit state, id, report, bitrate)
+
+  if follows_latest_route(state, id, report) {
+    state.confirm(id)
+    record(edit state, id, caller, report)
+    replan(edit state, id)
+  } else if known is none {
+    // Whatever a newcomer is still connected to, nobody is put beneath it until it confirms.
+    replan(edit state, id)
+  }
+
+  orders_for(state, id, follows_latest_route(state, id, report))
+}
+
+fn join(edit state: State, caller: Caller, report: Report, bitrate: Bitrate) -> Id? {
+  route_number = state.new_route_number()
+  state.add(Relay {
     name: caller.name,
     address: report.address,
     is_source: caller.is_source,
     listeners: report.listeners,
+    feed: Feed(report.spare, bitrate, []),
+    route_number,
   })
+}
 
-  id
+fn set_bandwidth(edit state: State, id: Id, report: Report, bitrate: Bitrate) {
+  state.update(id, relay => { relay.feed = Feed(report.spare, bitrate, relay.feed.relays) })
+}
+
+// A relay that's still receiving from somewhere else hasn't finished its move.
+fn follows_latest_route(state: State, id: Id, report: Report) -> Bool {
+  relay = state.relay(id)
+  if report.route != relay.route_number { return false }
+  from = report.from else return true
+  relay.links.latest is some(route) and route.hosts().any(host => state.relay(host).name == from)
+}
+
+fn record(edit state: State, id: Id, caller: Caller, report: Report) {
+  state.update(id, relay => {
+    relay.address = report.address
+    relay.is_source = caller.is_source
+    relay.listeners = report.listeners
+    relay.has_broadcast = if caller.is_source {
+      relay.links.latest is none
+    } else {
+      report.from is not none
+    }
+  })
+}
+
+fn replan(edit state: State, id: Id) {
+  relay = state.relay(id)
+  if relay.is_source {
+    // It has a route if it was a relay before the roster changed.
+    if relay.links.latest is not none { state.offer(id, none) }
+    return
+  }
+
+  survey = Survey(state)
+  if survey.parent(id) is some(parent) and survey.feeds(parent, id) { return }
+  if placement.find_parent(survey, id) is some(parent) {
+    state.update(parent, host => host.feed.add(id))
+    state.offer(id, Route { parent })
+  } else if relay.links.latest is not none {
+    state.offer(id, none)
+  }
+}
+
+fn orders_for(state: State, id: Id, is_confirmed: Bool) -> Orders {
+  relay = state.relay(id)
+  route = relay.links.latest
+  Orders {
+    route: relay.route_number,
+    parent: route.map(it => peer(state, it.parent)),
+    standby: route?.standby.map(standby => peer(state, standby)),
+    feed: relay.feed.relays.map(child => peer(state, child)),
+    again: next_call(is_confirmed, relay.is_source or route is not none),
+  }
+}
+
+table next_call(is_confirmed: Bool, is_placed: Bool) -> Duration {
+  false | _     => 0s
+  true  | false => call_interval_without_parent
+  true  | true  => call_interval
+}
+
+fn peer(state: State, id: Id) -> Peer {
+  relay = state.relay(id)
+  Peer { name: relay.name, address: relay.address }
 }

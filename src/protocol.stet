@@ -1,5 +1,5 @@
 // Parses a line into a request. README.md describes the protocol.
-import ./report { Address, Kbps, Listeners, Report }
+import ./report { Address, Kbps, Listeners, Name, Report }
 
 pub type Request = hello(token: Text) | call(Report)
 
@@ -23,7 +23,15 @@ fn parse_report(words: [Str]) -> Report {
     address: Address.of(field(words, "address")) else fail Malformed.bad("address"),
     spare: Kbps.of(number(words, "spare")) else fail Malformed.bad("spare"),
     listeners: Listeners.of(number(words, "listeners")) else fail Malformed.bad("listeners"),
+    route: number(words, "route"),
+    from: parse_from(field(words, "from")),
   }
+}
+
+fn parse_from(text: Str) -> Name? {
+  if text == "-" { return none }
+  name = Name.of(text) else fail Malformed.bad("from")
+  name
 }
 
 // Returns the value of the one word that has the form `key=value`.

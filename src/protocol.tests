@@ -1,4 +1,6 @@
-const good_fields: List<Text> = ["address=lyon.example:8000", "spare=640", "listeners=12"]
+const good_fields: List<Text> = [
+  "address=lyon.example:8000", "spare=640", "listeners=12", "route=7", "from=paris",
+]
 
 // Returns a CALL in which `word` replaces the good field that has the same key.
 fn call_with(word: Str) -> Text {
@@ -10,6 +12,7 @@ fn call_with(word: Str) -> Text {
 test "a call's fields come in any order, and unknown ones are ignored" {
   :call(report) = parse(call_with(each("spare=640", "colour=blue"))) else panic("it's a call")
   expect report.address == "lyon.example:8000" and report.spare == 640 and report.listeners == 12
+  expect report.route == 7 and report.from == "paris"
 }
 
 test "a field that's missing, repeated or out of range is named" {
@@ -21,6 +24,8 @@ test "a field that's missing, repeated or out of range is named" {
     "spare=99999999999999999999",
     "spare=1 spare=1",
     "listeners=many",
+    "route=-1",
+    "from=",
     "address=lyon",
     "address=:80",
     "address=lyon:0",
@@ -31,6 +36,7 @@ test "a field that's missing, repeated or out of range is named" {
 }
 
 expect parse(call_with("address=[2001:db8::1]:8000")) is :call(_)
+expect parse(call_with("from=-")) is :call(Report { from: none, .. })
 expect parse("HELLO") fails :unknown
 expect parse("") fails :unknown
 

@@ -33,4 +33,6 @@ pub data Report {
   address: Address,  // Where other relays can reach it.
   spare: Kbps,       // All the upload that it offers other relays, including what they use now.
   listeners: Listeners,
+  route: Int,   // The number of the route that it's following, or 0 if it has none.
+  from: Name?,  // Who it's receiving the broadcast from.
 }

@@ -16,7 +16,9 @@ pub data Route { parent: Id, standby: Id? = none }
 // A relay may still be following its previous route until it confirms the latest one.
 pub data Links { latest: Route? = none, previous: Route? = none }
 
-pub fn Links.has(self, route: Route) -> Bool { @latest == route or @previous == route }
+pub fn Route.hosts(self) -> List<Id> {
+  if @standby is some(standby) { [@parent, standby] } else { [@parent] }
+}
 
 // ## What's safe
 

@@ -1,37 +1,132 @@
 // The stored plan, and the rules that every change to it has to follow.
 import server/saved_state
 import server/store
+import ./feed { Feed }
 import ./report { Address, Listeners, Name }
-import ./routes { Id, max_relays }
+import ./routes { Id, Links, max_relays, Route }
 
-pub data Relay { name: Name, address: Address, is_source: Bool, listeners: Listeners }
+pub data Relay {
+  name: Name,
+  address: Address,
+  is_source: Bool,
+  listeners: Listeners,
+  feed: Feed,
+  links: Links = Links {},
+  route_number: Int,            // The number that the relay quotes to confirm `links.latest`.
+  has_broadcast: Bool = false,  // By its own account, when it last confirmed a route.
+}
 
 data RelayIndexes { name: store.Index<Text> }
 
-RelayIndexes is store.Indexes<Int, Relay> {
-  fn add_keys(edit self, _id: Int, relay: Relay) { @name.add_unique(relay.name) }
+RelayIndexes is store.Indexes<Int, Frozen<Relay>> {
+  fn add_keys(edit self, _id: Int, relay: Frozen<Relay>) { @name.add_unique(relay.name) }
 }
 
-pub type State { pub relays: store.Table<Int, Relay, store.InMemory, RelayIndexes> = store.Table() }
+pub type State {
+  // Most calls read every row, so the rows are shared and not copied.
+  relays: store.Table<Int, Frozen<Relay>, store.InMemory, RelayIndexes> = store.Table(),
+
+  // No number is used twice, so a call that was delayed can't confirm a newer route.
+  last_route_number: Int = 0,
+}
 
 pub State is store.Tables
 
 pub const database = saved_state.Database<State>.new()
 
+pub fn State.new() -> State { State {} }
+
 pub State is saved_state.Stored {
-  fn rules(_before: State, _after: State, edit _tx: saved_state.Tx) {}
+  // This runs after every change. If a rule is broken, nothing is saved and no route is given out.
+  fn rules(before: State, after: State, edit tx: saved_state.Tx) {
+    has_same_links =
+      after.relays.all_changes(before.relays, (_, was, now) => was?.links == now?.links)
+    tx.guard_rule(
+      "no relay is beneath itself, and no standby is beneath the parent that it stands in for",
+      has_same_links or routes.is_safe_change(before.plan(), after.plan()),
+    )
+
+    has_slots = after.relays.all_changes(before.relays, (id, was, now) => {
+      route = now?.links.latest else return true
+      was?.links.latest == route or after.has_slots(id, route)
+    })
+
+    tx.guard_rule("a relay is only sent to servers that have a slot for it", has_slots)
+  }
 }
+
+// Returns each relay's links, at the index of its id.
+fn State.plan(self) -> List<Links> {
+  var plan = List.filled(max_relays, Links {})
+  for row in @relays.all() { plan[row.key()] = row.value().links }
+  plan
+}
+
+fn State.has_slots(self, id: Id, route: Route) -> Bool {
+  @feeds(route.parent, id) and (route.standby is not some(standby) or @feeds(standby, id))
+}
+
+fn State.feeds(self, host: Id, id: Id) -> Bool {
+  @relays.get(host) is some(relay) and relay.feed.relays.has(id)
+}
+
+// ## Relays
 
 pub fn State.id_of(self, name: Str) -> Id? {
   (id, _) = try @relays.find(it => it.name, name)
   id
 }
 
+pub fn State.relay(self, id: Id) -> Frozen<Relay> {
+  @relays.get(id) else panic("a relay is kept for as long as anything refers to it")
+}
+
+// These are in the order of their ids.
+pub fn State.all_relays(self) -> List<(Int, Frozen<Relay>)> { @relays.all().to_list() }
+
+pub fn State.update(edit self, id: Id, make_edit: fn(edit Relay)) {
+  var relay = @relay(id).into_owned()
+  make_edit(edit relay)
+  @relays.put(id, Frozen.of(relay))
+}
+
 // Returns none if the plan is full.
-pub fn State.unused_id(self) -> Id? {
+pub fn State.add(edit self, take relay: Relay) -> Id? {
   for id in 0..max_relays {
-    if not @relays.has(id) { return id }
+    if @relays.has(id) { continue }
+    @relays.insert(id, Frozen.of(relay))
+    return id
   }
 
   none
+}
+
+// ## Routes
+
+pub fn State.new_route_number(edit self) -> Int {
+  @last_route_number += 1
+  @last_route_number
+}
+
+// Gives a relay a new route, or tells it to disconnect. It keeps its old slots until it confirms.
+pub fn State.offer(edit self, id: Id, route: Route?) {
+  require @relay(id).links.previous is none
+
+  number = @new_route_number()
+  @update(id, relay => {
+    relay.links = Links { latest: route, previous: relay.links.latest }
+    relay.route_number = number
+  })
+}
+
+// Records that a relay has let go of its previous route, which frees that route's slots.
+pub fn State.confirm(edit self, id: Id) {
+  links = @relay(id).links
+  previous = links.previous else return
+  for host in previous.hosts() {
+    if links.latest is some(route) and route.hosts().has(host) { continue }
+    @update(host, relay => relay.feed.remove(id))
+  }
+
+  @update(id, relay => { relay.links.previous = none })
 }

@@ -6,7 +6,8 @@ import server/rate
 import server/rules
 import ./planner
 import ./protocol { Malformed }
-import ./report { Caller, Report }
+import ./replies
+import ./report { Bitrate, Caller, Report }
 import ./roster { Roster }
 import ./state { database }
 
@@ -22,7 +23,7 @@ pub const options: listener.Options = listener.Options {
   memory_per_connection: 64 << 10,
 }
 
-pub fn handle_connection(edit connection: listener.Connection, roster: Roster) {
+pub fn handle_connection(edit connection: listener.Connection, roster: Roster, bitrate: Bitrate) {
   connection.mark_idle()  // A shutdown doesn't wait for a connection that is between requests.
   hello = connection.read_line(max_hello_size)
   caller = sign_in(connection.socket, hello, roster) else return connection.send("ERR denied\n")
@@ -31,7 +32,7 @@ pub fn handle_connection(edit connection: listener.Connection, roster: Roster) {
   loop {
     connection.mark_idle()
     line = connection.read_line(max_line_size)
-    reply = respond(caller, line) catch e {
+    reply = respond(caller, line, bitrate) catch e {
       match e {
         Malformed(:unknown) => return connection.send("ERR unknown\n")
         Malformed(:bad(field)) => "ERR bad {field}"
@@ -52,18 +53,19 @@ fn sign_in(socket: net.Conn, line: [u8], roster: Roster) -> Caller? {
   roster.sign_in(socket, token)
 }
 
-fn respond(caller: Caller, line: [u8]) -> Text {
+fn respond(caller: Caller, line: [u8], bitrate: Bitrate) -> Text {
   request = protocol.parse(line)
   if not rate.spend(pace, caller.name, 1) { return "ERR busy" }
   match request {
     :hello(_) => fail Malformed.unknown
-    :call(report) => call(caller, report)
+    :call(report) => call(caller, report, bitrate)
   }
 }
 
-fn call(caller: Caller, report: Report) -> Text {
+fn call(caller: Caller, report: Report, bitrate: Bitrate) -> Text {
   database.change(rules.no_caller(), (state, _) => {
-    if planner.call(edit state, caller, report) is none { "ERR full" } else { "OK" }
+    orders = planner.call(edit state, caller, report, bitrate) else return "ERR full"
+    replies.route(orders)
   })
 }
 

@@ -1,0 +1,80 @@
+// A station's volunteers, who follow the protocol as README.md gives it, for tests of the planner.
+// They know only what its replies tell them.
+import server/saved_state
+import ./planner { Orders }
+import ./report { Caller, Kbps, Listeners, Name, Report }
+import ./state { State }
+
+pub const bitrate = 100
+
+pub data Volunteer {
+  is_source: Bool = false,
+  spare: Kbps,
+  listeners: Listeners = 10,
+  route: Int = 0,
+  parent: Name? = none,
+  standby: Name? = none,
+  from: Name? = none,
+  feed: List<Name> = [],
+}
+
+pub data Field { state: State = State(), volunteers: Map<Name, Volunteer> = Map() }
+
+pub fn Field.add_source(edit self, name: Name, slots: Int) {
+  @volunteers[name] = Volunteer { is_source: true, spare: slots * bitrate }
+  @check_in(name)
+}
+
+pub fn Field.add(edit self, name: Name, slots: Int, listeners: Listeners = 10) {
+  @volunteers[name] = Volunteer { spare: slots * bitrate, listeners }
+  @check_in(name)
+}
+
+pub fn Field.parent(self, name: Name) -> Str { @volunteers[name].parent else "-" }
+
+pub fn Field.report(self, name: Name) -> Report {
+  it = @volunteers[name]
+  Report {
+    address: "{name}:80",
+    spare: it.spare,
+    listeners: it.listeners,
+    route: it.route,
+    from: it.from,
+  }
+}
+
+// Delivers a call to the planner, and holds its change to the store's rules.
+pub fn Field.deliver(edit self, name: Name, report: Report) -> Orders {
+  before = copy @state
+  caller = Caller { name, is_source: @volunteers[name].is_source }
+  orders = planner.call(edit @state, caller, report, bitrate) else panic("the plan is full")
+
+  var tx = saved_state.fake_tx("", Moment.epoch())
+  saved_state.run_rules(before, @state, edit tx)
+  expect tx.broken_rule is none
+  expect orders.feed.size * bitrate <= report.spare
+  orders
+}
+
+pub fn Field.follow(edit self, name: Name, orders: Orders) {
+  edit it = @volunteers[name]
+  it.feed = orders.feed.map(peer => peer.name)
+  if orders.route == it.route { return }
+  it.route = orders.route
+  it.parent = orders.parent?.name
+  it.standby = orders.standby?.name
+  it.from = it.parent
+}
+
+pub fn Field.call(edit self, name: Name) -> Orders { @deliver(name, @report(name)) }
+
+// Calls and follows the orders, until there's nothing to confirm.
+pub fn Field.check_in(edit self, name: Name) {
+  for _ in 0..10 {
+    orders = @call(name)
+    @follow(name, orders)
+    if orders.again > 0s { return }
+  }
+
+  panic("the planner keeps changing its mind")
+}

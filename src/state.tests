@@ -1,0 +1,46 @@
+// These tests break each rule in `State.rules` on purpose, which the planner never does.
+
+// Returns whether the rules allow this edit, starting from a chain in which 0 feeds 1, and 1
+// feeds 2.
+fn is_allowed(make_edit: fn(edit State)) -> Bool {
+  var before = State()
+  for name in ["a", "b", "c", "d"] {
+    feed = Feed(500, 100, [])
+    _ = before.add(Relay {
+      name,
+      address: "a:1",
+      is_source: false,
+      listeners: 0,
+      feed,
+      route_number: 0,
+    })
+  }
+
+  send(edit before, 1, Route { parent: 0 })
+  send(edit before, 2, Route { parent: 1 })
+
+  var after = copy before, tx = saved_state.fake_tx("", Moment.epoch())
+  make_edit(edit after)
+  saved_state.run_rules(before, after, edit tx)
+  tx.broken_rule is none
+}
+
+fn send(edit state: State, id: Id, route: Route) {
+  for host in route.hosts() { state.update(host, relay => relay.feed.add(id)) }
+  state.offer(id, route)
+}
+
+test "a relay can't be put beneath its own descendant" {
+  expect is_allowed(state => send(edit state, 1, Route { parent: 3 }))
+  expect not is_allowed(state => send(edit state, 1, Route { parent: 2 }))
+}
+
+test "a standby can't be beneath the parent" {
+  expect is_allowed(state => send(edit state, 3, Route { parent: 2, standby: 0 }))
+  expect not is_allowed(state => send(edit state, 3, Route { parent: 0, standby: 2 }))
+}
+
+test "a relay can't be sent to a parent or a standby that has no slot for it" {
+  expect not is_allowed(state => state.offer(3, Route { parent: 0 }))
+  expect not is_allowed(state => state.offer(2, Route { parent: 1, standby: 0 }))
+}

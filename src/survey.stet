@@ -1,0 +1,62 @@
+// The trees as they stand, worked out from the stored relays for one decision.
+import ./routes { Id, Links }
+import ./state { Relay, State }
+
+pub type Survey {
+  relays: List<Frozen<Relay>?>,
+  pub readonly plan: List<Links>,
+
+  // The relays that have the broadcast by an unbroken path from a source, nearest first.
+  pub readonly on_air: List<Id> = [],
+  depths: List<Size?>,
+}
+
+pub fn Survey.new(state: State) -> Survey {
+  rows = state.all_relays()
+  size = if rows.last() is some((id, _)) { id + 1 } else { 0 }
+  var survey = Survey {
+    relays: List.filled(size, none),
+    plan: List.filled(size, Links {}),
+    depths: List.filled(size, none),
+  }
+
+  for (id, relay) in take rows {
+    survey.plan[id] = relay.links
+    if relay.is_source and relay.has_broadcast { survey.add_on_air(id, 0) }
+    survey.relays[id] = relay
+  }
+
+  var next = 0
+  while survey.on_air.get(next) is some(host) {
+    for id in survey.children(host) {
+      if survey.relay(id).has_broadcast { survey.add_on_air(id, survey.depth(host) + 1) }
+    }
+
+    next += 1
+  }
+
+  survey
+}
+
+fn Survey.add_on_air(edit self, id: Id, depth: Size) {
+  @on_air.push(id)
+  @depths[id] = depth
+}
+
+pub fn Survey.relay(self, id: Id) -> read Relay {
+  relay = @relays[id] else panic("a relay is kept for as long as anything refers to it")
+  relay.value
+}
+
+pub fn Survey.parent(self, id: Id) -> Id? { @plan[id].latest?.parent }
+
+pub fn Survey.feeds(self, host: Id, id: Id) -> Bool { @relay(host).feed.relays.has(id) }
+
+pub fn Survey.children(self, host: Id) -> List<Id> {
+  @relay(host).feed.relays.filter(id => @parent(id) == host)
+}
+
+pub fn Survey.is_on_air(self, id: Id) -> Bool { @depths[id] is not none }
+
+// The number of hops from its source.
+pub fn Survey.depth(self, id: Id) -> Size { @depths[id] else panic("the relay is on the air") }
