@@ -16,9 +16,14 @@ pub data Volunteer {
   standby: Name? = none,
   from: Name? = none,
   feed: List<Name> = [],
+  is_up: Bool = true,
 }
 
-pub data Field { state: State = State(), volunteers: Map<Name, Volunteer> = Map() }
+pub data Field {
+  state: State = State(),
+  volunteers: Map<Name, Volunteer> = Map(),
+  now: Moment = Moment.epoch(),
+}
 
 pub fn Field.add_source(edit self, name: Name, slots: Int) {
   @volunteers[name] = Volunteer { is_source: true, spare: slots * bitrate }
@@ -47,13 +52,29 @@ pub fn Field.report(self, name: Name) -> Report {
 pub fn Field.deliver(edit self, name: Name, report: Report) -> Orders {
   before = copy @state
   caller = Caller { name, is_source: @volunteers[name].is_source }
-  orders = planner.call(edit @state, caller, report, bitrate) else panic("the plan is full")
-
-  var tx = saved_state.fake_tx("", Moment.epoch())
-  saved_state.run_rules(before, @state, edit tx)
-  expect tx.broken_rule is none
+  orders = planner.call(edit @state, caller, report, bitrate, @now) else panic("the plan is full")
+  expect keeps_rules(before, @state)
   expect orders.feed.size * bitrate <= report.spare
   orders
+}
+
+fn keeps_rules(before: State, after: State) -> Bool {
+  var tx = saved_state.fake_tx("", Moment.epoch())
+  saved_state.run_rules(before, after, edit tx)
+  tx.broken_rule is none
+}
+
+pub fn Field.leave(edit self, name: Name) {
+  before = copy @state
+  planner.leave(edit @state, name)
+  expect keeps_rules(before, @state)
+  @crash(name)
+}
+
+// It stops without a word, and loses what it was told.
+pub fn Field.crash(edit self, name: Name) {
+  edit it = @volunteers[name]
+  it = Volunteer { is_source: it.is_source, spare: it.spare, listeners: it.listeners, is_up: false }
 }
 
 pub fn Field.follow(edit self, name: Name, orders: Orders) {
@@ -77,4 +98,19 @@ pub fn Field.check_in(edit self, name: Name) {
   }
 
   panic("the planner keeps changing its mind")
+}
+
+// Has everyone who's up check in every five seconds, for this long.
+pub fn Field.run(edit self, duration: Duration) {
+  end = @now + duration
+  while @now < end {
+    @now += 5s
+    for name in @volunteers.keys() {
+      if @volunteers[name].is_up { @check_in(name) }
+    }
+  }
+}
+
+pub fn Field.parents(self, names: [Name]) -> Text {
+  names.map(name => Text(@parent(name))).join(" ")
 }

@@ -1,7 +1,7 @@
 // These tests run the real main on a simulated network, disk and clock.
 import tasks
 import server/scenarios {
-  checkpoint, send_sigterm, set_disk_fault, start, write_bytes, write_bytes_until,
+  checkpoint, power_loss, wait, send_sigterm, set_disk_fault, start, write_bytes, write_bytes_until,
 }
 
 with scenarios
@@ -24,6 +24,11 @@ fn send(connection: Str, line: Str) -> Text {
 
 // Opens a connection that has the relay's name.
 fn sign_in(name: Str) { expect send(name, "HELLO {token_of(name)}") == "OK {name}" }
+
+fn sign_in_again(name: Str) {
+  scenarios.close(name)
+  sign_in(name)
+}
 
 fn call(name: Str, route: Int = 0, from: Str = "-") -> Text {
   send(name, "CALL address={name}:80 spare=256 listeners=5 route={route} from={from}")
@@ -55,6 +60,44 @@ test "relays that call at once can't take more slots than there are" {
     replies = simulate(only: [], () => tasks.map(names, name => call(name)))
     expect replies.count(reply => reply.contains("parent=paris")) == 2
     expect replies.count(reply => reply.contains("parent=-")) == 2
+  })
+}
+
+test "a relay that leaves frees its slot" {
+  with_server(() => {
+    start_paris()
+    sign_in("lyon")
+    expect call("lyon").contains("parent=paris")
+    for _ in 0..2 { expect send("lyon", "LEAVE") == "OK" }
+    expect call("paris", 1) == "ROUTE 1 parent=- standby=- feed=- again=5"
+  })
+}
+
+test "after a power failure and a long outage, relays carry on with their routes" {
+  with_server(() => {
+    start_paris()
+    sign_in("lyon")
+    expect call("lyon").starts_with("ROUTE 3 ")
+
+    power_loss()
+    wait(5m)
+    start(settings.map(word => word[..]))
+    for name in ["lyon", "paris"] { sign_in_again(name) }
+    expect call("lyon", 3, "paris") == "ROUTE 3 parent=paris@paris:80 standby=- feed=- again=5"
+    expect call("paris", 1) == "ROUTE 1 parent=- standby=- feed=lyon@lyon:80 again=5"
+  })
+}
+
+// This runs many times, with a crash, a power loss, a full disk or a failed sync at each step.
+test "whatever fails, a route that was given out is remembered" {
+  with_server(() => {
+    start_paris()
+    sign_in("lyon")
+    reply = simulate(() => call("lyon"))
+
+    sign_in_again("paris")
+    is_remembered = call("paris", 1) == "ROUTE 1 parent=- standby=- feed=lyon@lyon:80 again=5"
+    expect is_remembered or reply is "" | "ERR down"
   })
 }
 

@@ -3,13 +3,17 @@
 // A relay's route only changes during its own call, and only once it has confirmed the last one.
 import ./feed { Feed }
 import ./placement
+import ./presence { call_interval }
 import ./report { Address, Bitrate, Caller, Name, Report }
 import ./routes { Id, Route }
 import ./state { Relay, State }
 import ./survey { Survey }
 
-pub const call_interval = 5s
 const call_interval_without_parent = 2s
+
+// When the broadcast is cut further up, a relay waits this long for that to be mended, so that one
+// failure doesn't scatter a whole branch.
+const patience = 10s
 
 pub data Peer { name: Name, address: Address }
 
@@ -23,7 +27,16 @@ pub data Orders {
 }
 
 // Returns none if the caller is new and the plan is full.
-pub fn call(edit state: State, caller: Caller, report: Report, bitrate: Bitrate) -> Orders? {
+pub fn call(
+  edit state: State,
+  caller: Caller,
+  report: Report,
+  bitrate: Bitrate,
+  now: Moment,
+) -> Orders? {
+  presence.advance_clock(edit state, now)
+  presence.sweep(edit state)
+
   known = state.id_of(caller.name)
   id = try (known else join(edit state, caller, report, bitrate))
   set_bandwidth(edit state, id, report, bitrate)
@@ -40,6 +53,10 @@ pub fn call(edit state: State, caller: Caller, report: Report, bitrate: Bitrate)
   orders_for(state, id, follows_latest_route(state, id, report))
 }
 
+pub fn leave(edit state: State, name: Name) {
+  if state.id_of(name) is some(id) { presence.give_up_on(edit state, id) }
+}
+
 fn join(edit state: State, caller: Caller, report: Report, bitrate: Bitrate) -> Id? {
   route_number = state.new_route_number()
   state.add(Relay {
@@ -49,6 +66,7 @@ fn join(edit state: State, caller: Caller, report: Report, bitrate: Bitrate) -> 
     listeners: report.listeners,
     feed: Feed(report.spare, bitrate, []),
     route_number,
+    heard_at: state.clock,
   })
 }
 
@@ -64,8 +82,13 @@ fn follows_latest_route(state: State, id: Id, report: Report) -> Bool {
   relay.links.latest is some(route) and route.hosts().any(host => state.relay(host).name == from)
 }
 
+// Only a call that confirms counts as being heard. Otherwise a relay that never finished its move
+// could hold two routes' slots forever.
 fn record(edit state: State, id: Id, caller: Caller, report: Report) {
+  now = state.clock
   state.update(id, relay => {
+    relay.is_gone = false
+    relay.heard_at = now
     relay.address = report.address
     relay.is_source = caller.is_source
     relay.listeners = report.listeners
@@ -86,13 +109,37 @@ fn replan(edit state: State, id: Id) {
   }
 
   survey = Survey(state)
-  if survey.parent(id) is some(parent) and survey.feeds(parent, id) { return }
+  note_stranding(edit state, survey, id)
+  is_out_of_patience = state.relay(id).stranded_at is some(time) and state.clock - time >= patience
+  if has_working_parent(survey, id) and not is_out_of_patience { return }
+
   if placement.find_parent(survey, id) is some(parent) {
     state.update(parent, host => host.feed.add(id))
     state.offer(id, Route { parent })
-  } else if relay.links.latest is not none {
+  } else if survey.parent(id) is some(parent) and not is_worth_keeping(survey, id, parent) {
     state.offer(id, none)
   }
+}
+
+fn note_stranding(edit state: State, survey: Survey, id: Id) {
+  is_stranded = survey.parent(id) is some(parent) and not survey.is_on_air(parent)
+  now = state.clock
+  state.update(id, relay => {
+    relay.stranded_at = if is_stranded { relay.stranded_at else now } else { none }
+  })
+}
+
+fn has_working_parent(survey: Survey, id: Id) -> Bool {
+  survey.parent(id) is some(parent)
+    and survey.feeds(parent, id)
+    and not survey.relay(parent).is_gone
+}
+
+// Whether to stay when there's nowhere else to go. A source that can't reach the planner may well
+// be broadcasting, but a relay that's gone has lost its own slot.
+fn is_worth_keeping(survey: Survey, id: Id, parent: Id) -> Bool {
+  host = survey.relay(parent)
+  survey.feeds(parent, id) and (host.is_source or not host.is_gone)
 }
 
 fn orders_for(state: State, id: Id, is_confirmed: Bool) -> Orders {

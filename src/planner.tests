@@ -9,7 +9,7 @@ fn station(source_slots: Int) -> Field {
 test "relays fill the slots nearest the source, and wait when there are none" {
   var it = station(2)
   for (name, slots) in [("a", 1), ("b", 0), ("c", 0), ("d", 0)] { it.add(name, slots) }
-  expect ["a", "b", "c", "d"].map(name => Text(it.parent(name))) == ["paris", "paris", "a", "-"]
+  expect it.parents(["a", "b", "c", "d"]) == "paris paris a -"
   expect it.call("d").again == 2s
 
   it.volunteers["b"].spare = 199
@@ -46,4 +46,101 @@ test "a relay that becomes a source lets go of its parent" {
   it.volunteers["a"].is_source = true
   it.check_in("a")
   expect it.parent("a") == "-" and it.call("paris").feed.is_empty()
+}
+
+// ## Leaving and silence
+
+// Returns a station whose relays, which have one slot each, form the chain paris, a, b, c.
+fn chain() -> Field {
+  var it = station(1)
+  for name in ["a", "b", "c"] { it.add(name, 1) }
+  expect it.parents(["a", "b", "c"]) == "paris a b"
+  it
+}
+
+test "when a relay leaves, its child takes its place on the next call, and keeps its own child" {
+  var it = chain()
+  it.leave("a")
+  it.check_in("c")
+  expect it.parent("c") == "b"
+  expect it.call("b").parent?.name == "paris"
+
+  it.run(30s)
+  expect it.parents(["b", "c"]) == "paris b" and it.state.id_of("a") is none
+}
+
+test "a relay is given up on after twenty seconds of silence" {
+  var it = chain()
+  it.crash("a")
+  it.run(20s)
+  expect it.parent("b") == "a"
+  it.run(5s)
+  expect it.parents(["b", "c"]) == "paris b"
+}
+
+test "an orphan waits instead of taking the only free slot, if that's beneath it" {
+  var it = chain()
+  it.volunteers["paris"].spare = 0
+  it.leave("a")
+  it.run(30s)
+  expect it.parents(["b", "c"]) == "- b"
+}
+
+test "a relay that returns before it's forgotten carries on with its children" {
+  var it = chain()
+  leave(edit it.state, "a")
+  it.check_in("a")
+  it.run(30s)
+  expect it.parents(["a", "b", "c"]) == "paris a b"
+}
+
+test "a relay that was forgotten starts again, and is told to drop its old children" {
+  var it = chain()
+  it.volunteers["a"].is_up = false
+  it.run(40s)
+  it.check_in("a")
+  expect it.parents(["a", "b", "c"]) == "c paris b" and it.volunteers["a"].feed.is_empty()
+}
+
+test "a relay that calls but never confirms its route is given up on" {
+  var it = station(1)
+  it.volunteers["a"] = field.Volunteer { spare: 0, is_up: false }
+  for _ in 0..4 {
+    _ = it.call("a")
+    it.run(5s)
+  }
+
+  expect it.call("paris").feed.size == 1
+  it.run(5s)
+  expect it.call("paris").feed.is_empty()
+}
+
+test "a branch whose top never gets the broadcast moves away from it" {
+  var it = chain()
+  it.volunteers["paris"].spare = 200
+  it.volunteers["a"].from = none
+  it.run(10s)
+  expect it.parent("b") == "a"
+  it.run(5s)
+  expect it.parents(["b", "c"]) == "paris b"
+}
+
+test "a silent source keeps its tree, unless another source has room" {
+  var it = chain()
+  it.volunteers["paris"].is_up = false
+  it.run(60s)
+  expect it.parents(["a", "b", "c"]) == "paris a b"
+
+  it.add_source("lille", 1)
+  it.run(5s)
+  expect it.parents(["a", "b", "c"]) == "lille a b"
+}
+
+test "nobody is moved after the planner's own outage, or a jump of its clock" {
+  var it = chain()
+  it.run(5s)
+  before = copy it.volunteers
+  it.now += each(1h, -1h, 24h * 365 * 100)
+  it.run(30s)
+  expect it.volunteers == before
 }

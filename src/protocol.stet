@@ -1,7 +1,7 @@
 // Parses a line into a request. README.md describes the protocol.
 import ./report { Address, Kbps, Listeners, Name, Report }
 
-pub type Request = hello(token: Text) | call(Report)
+pub type Request = hello(token: Text) | call(Report) | leave
 
 pub type Malformed =
   | unknown           // There's no such command.
@@ -13,6 +13,7 @@ pub fn parse(line: [u8]) -> Request {
   match words[..] {
     ["HELLO", token] => :hello(token)
     ["CALL", ..] => :call(parse_report(words[1..]))
+    ["LEAVE"] => :leave
     else => fail Malformed.unknown
   }
 }

@@ -20,6 +20,11 @@ pub fn Route.hosts(self) -> List<Id> {
   if @standby is some(standby) { [@parent, standby] } else { [@parent] }
 }
 
+// The servers that the relay may be connected to. One may be listed twice.
+pub fn Links.hosts(self) -> List<Id> {
+  [@latest, @previous].flat_map(held => if held is some(route) { route.hosts() } else { [] })
+}
+
 // ## What's safe
 
 pub spec fn is_on(route: Route?, id: Int) -> Bool {

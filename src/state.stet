@@ -14,6 +14,11 @@ pub data Relay {
   links: Links = Links {},
   route_number: Int,            // The number that the relay quotes to confirm `links.latest`.
   has_broadcast: Bool = false,  // By its own account, when it last confirmed a route.
+  is_gone: Bool = false,        // It has left or gone silent.
+
+  // These times are on the planner's clock.
+  heard_at: Duration,             // When it last confirmed a route.
+  stranded_at: Duration? = none,  // When its parent was first seen to be off the air.
 }
 
 data RelayIndexes { name: store.Index<Text> }
@@ -28,6 +33,10 @@ pub type State {
 
   // No number is used twice, so a call that was delayed can't confirm a newer route.
   last_route_number: Int = 0,
+
+  // The planner's clock, which is how long it has spent listening to relays.
+  pub clock: Duration = 0s,
+  pub last_call: Moment = Moment.epoch(),
 }
 
 pub State is store.Tables
@@ -52,6 +61,13 @@ pub State is saved_state.Stored {
     })
 
     tx.guard_rule("a relay is only sent to servers that have a slot for it", has_slots)
+
+    // A loop could pass through a forgotten relay without the first rule seeing it.
+    has_forgotten_nobody = after.relays.all_changes(before.relays, (_, _, now) => now is not none)
+    tx.guard_rule(
+      "a relay isn't forgotten while another may be connected to it",
+      has_forgotten_nobody or after.knows_every_host(),
+    )
   }
 }
 
@@ -60,6 +76,10 @@ fn State.plan(self) -> List<Links> {
   var plan = List.filled(max_relays, Links {})
   for row in @relays.all() { plan[row.key()] = row.value().links }
   plan
+}
+
+fn State.knows_every_host(self) -> Bool {
+  @relays.all().all(row => row.value().links.hosts().all(host => @relays.has(host)))
 }
 
 fn State.has_slots(self, id: Id, route: Route) -> Bool {
@@ -100,6 +120,8 @@ pub fn State.add(edit self, take relay: Relay) -> Id? {
 
   none
 }
+
+pub fn State.forget(edit self, id: Id) { @relays.remove(id) }
 
 // ## Routes
 

@@ -13,6 +13,7 @@ fn is_allowed(make_edit: fn(edit State)) -> Bool {
       listeners: 0,
       feed,
       route_number: 0,
+      heard_at: 0s,
     })
   }
 
@@ -43,4 +44,9 @@ test "a standby can't be beneath the parent" {
 test "a relay can't be sent to a parent or a standby that has no slot for it" {
   expect not is_allowed(state => state.offer(3, Route { parent: 0 }))
   expect not is_allowed(state => state.offer(2, Route { parent: 1, standby: 0 }))
+}
+
+test "a relay can't be forgotten while it has a child" {
+  expect is_allowed(state => state.forget(2))
+  expect not is_allowed(state => state.forget(1))
 }

@@ -59,12 +59,16 @@ fn respond(caller: Caller, line: [u8], bitrate: Bitrate) -> Text {
   match request {
     :hello(_) => fail Malformed.unknown
     :call(report) => call(caller, report, bitrate)
+    :leave => {
+      database.change(rules.no_caller(), (state, _) => planner.leave(edit state, caller.name))
+      "OK"
+    }
   }
 }
 
 fn call(caller: Caller, report: Report, bitrate: Bitrate) -> Text {
-  database.change(rules.no_caller(), (state, _) => {
-    orders = planner.call(edit state, caller, report, bitrate) else return "ERR full"
+  database.change(rules.no_caller(), (state, tx) => {
+    orders = planner.call(edit state, caller, report, bitrate, tx.now) else return "ERR full"
     replies.route(orders)
   })
 }

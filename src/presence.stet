@@ -1,0 +1,44 @@
+// Notices that relays have left or gone silent, and forgets them once that's safe.
+import ./routes { Id, max_relays }
+import ./state { State }
+
+pub const call_interval = 5s
+const max_silence = 20s
+
+// The planner's clock only runs while relays are calling. If none has for a long time, the trouble
+// is more likely its own than theirs, so the gap counts as one interval.
+pub fn advance_clock(edit state: State, now: Moment) {
+  claim old state.clock <= state.clock <= old state.clock + call_interval
+
+  if now > state.last_call { state.clock += min(now - state.last_call, call_interval) }
+  state.last_call = now
+}
+
+// Frees a relay's slots. Its links are kept, since it may still be passing the broadcast along.
+pub fn give_up_on(edit state: State, id: Id) {
+  for host in state.relay(id).links.hosts() { state.update(host, relay => relay.feed.remove(id)) }
+  state.update(id, relay => {
+    relay.is_gone = true
+    relay.has_broadcast = false
+  })
+}
+
+// Gives up on the relays that have gone silent, and forgets those that nobody is linked to.
+pub fn sweep(edit state: State) {
+  var gone = List<Id>()
+  for (id, relay) in state.all_relays() {
+    is_silent = state.clock - relay.heard_at > max_silence
+    if is_silent and not relay.is_gone { give_up_on(edit state, id) }
+    if is_silent or relay.is_gone { gone.push(id) }
+  }
+
+  if gone.is_empty() { return }
+  var is_host = List.filled(max_relays, false)
+  for (_, relay) in state.all_relays() {
+    for host in relay.links.hosts() { is_host[host] = true }
+  }
+
+  for id in gone {
+    if not is_host[id] { state.forget(id) }
+  }
+}
