@@ -2,7 +2,7 @@
 // They know only what its replies tell them.
 import server/saved_state
 import ./planner { Orders }
-import ./report { Caller, Kbps, Listeners, Name, Report }
+import ./report { Caller, Delay, Kbps, Listeners, Name, Report }
 import ./state { State }
 
 pub const bitrate = 100
@@ -11,6 +11,7 @@ pub data Volunteer {
   is_source: Bool = false,
   spare: Kbps,
   listeners: Listeners = 10,
+  delays: Map<Name, Delay> = Map(),
   route: Int = 0,
   parent: Name? = none,
   standby: Name? = none,
@@ -45,6 +46,7 @@ pub fn Field.report(self, name: Name) -> Report {
     listeners: it.listeners,
     route: it.route,
     from: it.from,
+    delays: it.delays,
   }
 }
 

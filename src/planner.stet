@@ -2,7 +2,7 @@
 //
 // A relay's route only changes during its own call, and only once it has confirmed the last one.
 import ./feed { Feed }
-import ./placement
+import ./placement { Search }
 import ./presence { call_interval }
 import ./report { Address, Bitrate, Caller, Name, Report }
 import ./routes { Id, Route }
@@ -44,10 +44,10 @@ pub fn call(
   if follows_latest_route(state, id, report) {
     state.confirm(id)
     record(edit state, id, caller, report)
-    replan(edit state, id)
+    replan(edit state, id, report)
   } else if known is none {
     // Whatever a newcomer is still connected to, nobody is put beneath it until it confirms.
-    replan(edit state, id)
+    replan(edit state, id, report)
   }
 
   orders_for(state, id, follows_latest_route(state, id, report))
@@ -100,7 +100,7 @@ fn record(edit state: State, id: Id, caller: Caller, report: Report) {
   })
 }
 
-fn replan(edit state: State, id: Id) {
+fn replan(edit state: State, id: Id, report: Report) {
   relay = state.relay(id)
   if relay.is_source {
     // It has a route if it was a relay before the roster changed.
@@ -108,17 +108,31 @@ fn replan(edit state: State, id: Id) {
     return
   }
 
-  survey = Survey(state)
-  note_stranding(edit state, survey, id)
-  is_out_of_patience = state.relay(id).stranded_at is some(time) and state.clock - time >= patience
-  if has_working_parent(survey, id) and not is_out_of_patience { return }
-
-  if placement.find_parent(survey, id) is some(parent) {
-    state.update(parent, host => host.feed.add(id))
-    state.offer(id, Route { parent })
-  } else if survey.parent(id) is some(parent) and not is_worth_keeping(survey, id, parent) {
-    state.offer(id, none)
+  search = Search { survey: Survey(state), id, delays: report.delays }
+  note_stranding(edit state, search.survey, id)
+  if relay.links.latest is some(route) and is_working(state, search, route.parent) {
+    improve(edit state, search, route)
+  } else {
+    rescue(edit state, search)
   }
+}
+
+fn improve(edit state: State, search: Search, route: Route) {
+  if search.find_better_parent(route.parent) is some(parent) { move(edit state, search.id, parent) }
+}
+
+fn rescue(edit state: State, search: Search) {
+  if search.find_parent() is some(parent) {
+    move(edit state, search.id, parent)
+  } else if search.survey.parent(search.id) is some(parent)
+      and not is_worth_keeping(search, parent) {
+    state.offer(search.id, none)
+  }
+}
+
+fn move(edit state: State, id: Id, parent: Id) {
+  state.update(parent, host => host.feed.add(id))
+  state.offer(id, Route { parent })
 }
 
 fn note_stranding(edit state: State, survey: Survey, id: Id) {
@@ -129,17 +143,19 @@ fn note_stranding(edit state: State, survey: Survey, id: Id) {
   })
 }
 
-fn has_working_parent(survey: Survey, id: Id) -> Bool {
-  survey.parent(id) is some(parent)
-    and survey.feeds(parent, id)
-    and not survey.relay(parent).is_gone
+fn is_working(state: State, search: Search, parent: Id) -> Bool {
+  is_out_of_patience =
+    state.relay(search.id).stranded_at is some(time) and state.clock - time >= patience
+  is_worth_keeping(search, parent) and not state.relay(parent).is_gone and not is_out_of_patience
 }
 
 // Whether to stay when there's nowhere else to go. A source that can't reach the planner may well
 // be broadcasting, but a relay that's gone has lost its own slot.
-fn is_worth_keeping(survey: Survey, id: Id, parent: Id) -> Bool {
-  host = survey.relay(parent)
-  survey.feeds(parent, id) and (host.is_source or not host.is_gone)
+fn is_worth_keeping(search: Search, parent: Id) -> Bool {
+  host = search.survey.relay(parent)
+  host.feed.relays.has(search.id)
+    and search.can_reach(parent)
+    and (host.is_source or not host.is_gone)
 }
 
 fn orders_for(state: State, id: Id, is_confirmed: Bool) -> Orders {

@@ -144,3 +144,70 @@ test "nobody is moved after the planner's own outage, or a jump of its clock" {
   it.run(30s)
   expect it.volunteers == before
 }
+
+// ## Delays and free slots
+
+// Returns a station in which a and b are beneath the source, and have two free slots each.
+fn fork() -> Field {
+  var it = station(2)
+  for name in ["a", "b"] { it.add(name, 2) }
+  it
+}
+
+fn Field.measure(edit self, name: Name, host: Name, delay: report.Delay) {
+  @volunteers[name].delays[host] = delay
+}
+
+test "of two parents that are equally near the source, a newcomer gets the quicker" {
+  var it = fork()
+  it.volunteers["c"] = field.Volunteer { spare: 0 }
+  it.measure("c", "b", :ms(30))
+  it.check_in("c")
+  expect it.parent("c") == "b"
+}
+
+test "a relay moves for a much shorter delay, but not for jitter" {
+  var it = fork()
+  it.add("c", 0)
+  it.measure("c", "a", :ms(100))
+  it.measure("c", "b", :ms(41))
+  it.run(10s)
+  expect it.parent("c") == "a"
+
+  it.measure("c", "b", :ms(40))
+  it.run(10s)
+  expect it.parent("c") == "b"
+}
+
+test "a relay leaves a parent that it reports as down, and isn't sent back" {
+  var it = fork()
+  it.add("c", 0)
+  it.measure("c", "a", :down)
+  it.run(5s)
+  expect it.parent("c") == "b"
+
+  it.measure("c", "b", :down)
+  it.run(5s)
+  expect it.parent("c") == "-"
+}
+
+test "a relay moves up to a free slot, and holds its old one until it confirms" {
+  var it = chain()
+  it.volunteers["paris"].spare = 200
+  it.check_in("paris")
+  orders = it.call("c")
+  expect orders.parent?.name == "paris" and it.call("b").feed.size == 1
+
+  it.follow("c", orders)
+  it.check_in("c")
+  expect it.call("b").feed.is_empty()
+}
+
+test "a departed relay's slot goes to its child, whoever calls first" {
+  var it = station(2)
+  for name in ["a", "b", "c", "d"] { it.add(name, 1) }
+  expect it.parents(["c", "d"]) == "a b"
+  it.leave("a")
+  for name in ["d", "c"] { it.check_in(name) }
+  expect it.parents(["c", "d"]) == "paris b"
+}

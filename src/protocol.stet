@@ -1,5 +1,5 @@
 // Parses a line into a request. README.md describes the protocol.
-import ./report { Address, Kbps, Listeners, Name, Report }
+import ./report { Address, Delay, Kbps, Listeners, Milliseconds, Name, Report }
 
 pub type Request = hello(token: Text) | call(Report) | leave
 
@@ -26,6 +26,8 @@ fn parse_report(words: [Str]) -> Report {
     listeners: Listeners.of(number(words, "listeners")) else fail Malformed.bad("listeners"),
     route: number(words, "route"),
     from: parse_from(field(words, "from")),
+    delays: parse_delays(optional_field(words, "delays") else "-")
+      else fail Malformed.bad("delays"),
   }
 }
 
@@ -35,13 +37,35 @@ fn parse_from(text: Str) -> Name? {
   name
 }
 
-// Returns the value of the one word that has the form `key=value`.
-fn field(words: [Str], key: Str) -> Text {
-  prefix = "{key}="
-  values = words.filter(word => word.starts_with(prefix))
-  [word] = values[..] else fail Malformed.bad(key)
-  word[prefix.size..]
+// Reads a list such as `paris:12,lyon:down`.
+fn parse_delays(text: Str) -> Map<Name, Delay>? {
+  var delays = Map<Name, Delay>()
+  if text == "-" { return delays }
+  for item in text.split(',') {
+    (word, value) = item.cut(':')
+    name = try Name.of(word)
+    if delays.has(name) { return none }
+    delays[name] = try parse_delay(try value)
+  }
+
+  delays
 }
+
+fn parse_delay(text: Str) -> Delay? {
+  if text == "down" { :down } else { :ms(try Milliseconds.of(try text.parse_digits(10))) }
+}
+
+// Returns the value of the word that has the form `key=value`.
+fn optional_field(words: [Str], key: Str) -> Text? {
+  prefix = "{key}="
+  match words.filter(word => word.starts_with(prefix))[..] {
+    [] => none
+    [word] => word[prefix.size..]
+    else => fail Malformed.bad(key)
+  }
+}
+
+fn field(words: [Str], key: Str) -> Text { optional_field(words, key) else fail Malformed.bad(key) }
 
 fn number(words: [Str], key: Str) -> Int {
   field(words, key).parse_digits(10) else fail Malformed.bad(key)

@@ -15,6 +15,11 @@ test "a call's fields come in any order, and unknown ones are ignored" {
   expect report.route == 7 and report.from == "paris"
 }
 
+test "delays are read by name" {
+  :call(report) = parse(call_with("delays=paris:12,lyon:down")) else panic("it's a call")
+  expect report.delays == Map.of_pairs<Name, Delay>([("paris", :ms(12)), ("lyon", :down)])
+}
+
 test "a field that's missing, repeated or out of range is named" {
   word = each(
     "spare",
@@ -26,6 +31,11 @@ test "a field that's missing, repeated or out of range is named" {
     "listeners=many",
     "route=-1",
     "from=",
+    "delays=",
+    "delays=paris",
+    "delays=paris:-1",
+    "delays=paris:1,",
+    "delays=paris:1,paris:2",
     "address=lyon",
     "address=:80",
     "address=lyon:0",

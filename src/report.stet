@@ -6,6 +6,10 @@ pub type Address = Text where is_address(it)
 pub type Kbps = Int where 0 <= it <= 1_000_000_000
 pub type Bitrate = Int where 1 <= it <= 1_000_000  // The broadcast's, in kbit/s.
 pub type Listeners = Int where 0 <= it <= 1_000_000_000
+pub type Milliseconds = Int where 0 <= it <= 3_600_000
+
+// A server is down if the relay can't get the broadcast from it.
+pub type Delay = ms(Milliseconds) | down
 
 // A name can't begin with a hyphen, which means "nobody" in the protocol.
 fn is_name(text: Str) -> Bool {
@@ -35,4 +39,5 @@ pub data Report {
   listeners: Listeners,
   route: Int,   // The number of the route that it's following, or 0 if it has none.
   from: Name?,  // Who it's receiving the broadcast from.
+  delays: Map<Name, Delay>,
 }

@@ -9,6 +9,7 @@ pub type Survey {
   // The relays that have the broadcast by an unbroken path from a source, nearest first.
   pub readonly on_air: List<Id> = [],
   depths: List<Size?>,
+  reserved: Set<Id> = Set(),
 }
 
 pub fn Survey.new(state: State) -> Survey {
@@ -23,6 +24,7 @@ pub fn Survey.new(state: State) -> Survey {
   for (id, relay) in take rows {
     survey.plan[id] = relay.links
     if relay.is_source and relay.has_broadcast { survey.add_on_air(id, 0) }
+    if relay.is_gone and relay.links.latest is some(route) { survey.reserved.add(route.parent) }
     survey.relays[id] = relay
   }
 
@@ -60,3 +62,7 @@ pub fn Survey.is_on_air(self, id: Id) -> Bool { @depths[id] is not none }
 
 // The number of hops from its source.
 pub fn Survey.depth(self, id: Id) -> Size { @depths[id] else panic("the relay is on the air") }
+
+// Whether a server's free slots are being kept for someone. The slot of a relay that's gone is
+// kept for its children, so that a relay that happens to call first doesn't take it from them.
+pub fn Survey.is_reserved(self, host: Id) -> Bool { @reserved.has(host) }
