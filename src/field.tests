@@ -38,6 +38,8 @@ pub fn Field.add(edit self, name: Name, slots: Int, listeners: Listeners = 10) {
 
 pub fn Field.parent(self, name: Name) -> Str { @volunteers[name].parent else "-" }
 
+pub fn Field.standby(self, name: Name) -> Str { @volunteers[name].standby else "-" }
+
 pub fn Field.report(self, name: Name) -> Report {
   it = @volunteers[name]
   Report {

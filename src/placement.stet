@@ -1,6 +1,6 @@
 // Chooses where a relay should go. These are only proposals, since State.rules has the last word.
 import ./report { Delay, Name }
-import ./routes { Id }
+import ./routes { Id, Route }
 import ./survey { Survey }
 
 // What's assumed of a server that the relay hasn't measured.
@@ -27,7 +27,10 @@ fn Search.is_much_quicker(self, host: Id, than: Id) -> Bool {
 // ## Parents
 
 // Finds a parent for a relay that has none.
-pub fn Search.find_parent(self) -> Id? { @nearest(host => @has_room(host)) }
+pub fn Search.find_parent(self) -> Id? {
+  if @survey.plan[@id].latest?.standby is some(standby) and @is_ready(standby) { return standby }
+  @nearest(host => @has_room(host)) else @nearest(host => @has_idle_standby(host))
+}
 
 // Finds a parent that's nearer the source than the present one, or as near and much quicker.
 pub fn Search.find_better_parent(self, parent: Id) -> Id? {
@@ -42,7 +45,23 @@ pub fn Search.find_better_parent(self, parent: Id) -> Id? {
 }
 
 fn Search.has_room(self, host: Id) -> Bool {
-  @survey.relay(host).feed.has_free_slot() or @survey.feeds(host, @id)
+  feed = @survey.relay(host).feed
+  feed.has_free_slot()
+    or feed.relays.has(@id)
+    or (@survey.children(host).size < slots_for_children(feed.slots()) and @has_idle_standby(host))
+}
+
+// A child can always push a standby out of this many of a server's slots. If it couldn't, standbys
+// would turn a tree of weak relays into a long ladder.
+fn slots_for_children(slots: Size) -> Size { min(slots, max(2, slots.ceil_div(2))) }
+
+fn Search.has_idle_standby(self, host: Id) -> Bool { not @survey.idle_standbys(host).is_empty() }
+
+// Returns the relay that has to give up its slot, if this one is to be fed by `host`.
+pub fn Search.who_makes_room(self, host: Id) -> Id? {
+  feed = @survey.relay(host).feed
+  if feed.has_free_slot() or feed.relays.has(@id) { return none }
+  @survey.idle_standbys(host).min_by(id => @survey.relay(id).listeners)
 }
 
 fn Search.nearest(self, is_suitable: fn(Id) -> Bool) -> Id? {
@@ -55,4 +74,29 @@ fn Search.safe_hosts(self, is_suitable: fn(Id) -> Bool) -> List<Id> {
   if hosts.is_empty() { return hosts }
   barred = routes.barred_for(@survey.plan, @id)
   hosts.filter(host => not barred[host])
+}
+
+// ## Standbys
+
+// Whether the relay could switch to this server right now.
+fn Search.is_ready(self, standby: Id) -> Bool {
+  @survey.is_on_air(standby) and @survey.feeds(standby, @id) and @can_reach(standby)
+}
+
+// Returns the standby that the relay should have. That's the one whose path has least in common
+// with the parent's, and in a tie it's the one that the relay has already.
+pub fn Search.choose_standby(self, route: Route) -> Id? {
+  shared = @survey.shared_servers(route.parent)
+  present = if route.standby is some(standby) and @is_ready(standby) { standby } else { none }
+  hosts = @safe_hosts(host => {
+    @survey.relay(host).feed.has_free_slot()
+      and not @survey.is_reserved(host)
+      and (present is not some(standby) or shared[host] < shared[standby])
+  })
+
+  if hosts.is_empty() { return present }
+
+  below_parent = routes.marks_beneath(@survey.plan, route.parent)
+  independent = hosts.filter(host => not below_parent[host])
+  independent.min_by(host => (shared[host], @survey.depth(host), @delay_ms(host))) else present
 }

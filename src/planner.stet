@@ -110,29 +110,49 @@ fn replan(edit state: State, id: Id, report: Report) {
 
   search = Search { survey: Survey(state), id, delays: report.delays }
   note_stranding(edit state, search.survey, id)
-  if relay.links.latest is some(route) and is_working(state, search, route.parent) {
-    improve(edit state, search, route)
-  } else {
+  route = relay.links.latest else return rescue(edit state, search)
+  if route.standby is some(standby) and has_switched_to(search, standby, report) {
+    move(edit state, search, standby)
+  } else if not is_working(state, search, route.parent) {
     rescue(edit state, search)
+  } else if search.find_better_parent(route.parent) is some(parent) {
+    move(edit state, search, parent)
+  } else {
+    review_standby(edit state, search, route)
   }
 }
 
-fn improve(edit state: State, search: Search, route: Route) {
-  if search.find_better_parent(route.parent) is some(parent) { move(edit state, search.id, parent) }
-}
-
 fn rescue(edit state: State, search: Search) {
-  if search.find_parent() is some(parent) {
-    move(edit state, search.id, parent)
-  } else if search.survey.parent(search.id) is some(parent)
-      and not is_worth_keeping(search, parent) {
+  if search.find_parent() is some(parent) { return move(edit state, search, parent) }
+  route = search.survey.plan[search.id].latest else return
+  if is_worth_keeping(search, route.parent) {
+    review_standby(edit state, search, route)
+  } else {
     state.offer(search.id, none)
   }
 }
 
-fn move(edit state: State, id: Id, parent: Id) {
-  state.update(parent, host => host.feed.add(id))
-  state.offer(id, Route { parent })
+// The new route has no standby, since that might be beneath the old parent, which the relay is
+// still using. It gets one when it confirms.
+fn move(edit state: State, search: Search, parent: Id) {
+  evicted = search.who_makes_room(parent)
+  state.update(parent, host => {
+    if evicted is some(id) { host.feed.remove(id) }
+    host.feed.add(search.id)
+  })
+
+  state.offer(search.id, Route { parent })
+}
+
+fn review_standby(edit state: State, search: Search, route: Route) {
+  standby = search.choose_standby(route)
+  if standby == route.standby { return }
+  if standby is some(id) { state.update(id, host => host.feed.add(search.id)) }
+  state.offer(search.id, Route { parent: route.parent, standby })
+}
+
+fn has_switched_to(search: Search, standby: Id, report: Report) -> Bool {
+  report.from == search.survey.relay(standby).name and is_worth_keeping(search, standby)
 }
 
 fn note_stranding(edit state: State, survey: Survey, id: Id) {

@@ -211,3 +211,89 @@ test "a departed relay's slot goes to its child, whoever calls first" {
   for name in ["d", "c"] { it.check_in(name) }
   expect it.parents(["c", "d"]) == "paris b"
 }
+
+// ## Standbys
+
+test "a standby is on another branch, and the source's own children have none" {
+  var it = fork()
+  it.add("c", 5)
+  expect it.parent("c") == "a" and it.standby("c") == "b"
+  expect it.call("b").feed.size == 1
+
+  it.run(10s)
+  expect it.standby("a") == "-" and it.standby("b") == "-"
+}
+
+test "a second source is the standby of the first one's children" {
+  var it = chain()
+  it.add_source("lille", 1)
+  it.check_in("a")
+  expect it.standby("a") == "lille"
+}
+
+// Returns a station in which d is beneath c, and c and e are beneath a.
+fn lopsided() -> Field {
+  var it = station(2)
+  for (name, slots) in [("a", 2), ("b", 0), ("c", 1), ("e", 1), ("d", 0)] { it.add(name, slots) }
+  expect it.parents(["c", "e", "d"]) == "a a c"
+  it
+}
+
+test "a standby on the same branch is replaced when a separate one has room" {
+  var it = lopsided()
+  expect it.standby("d") == "e"
+
+  it.volunteers["b"].spare = 100
+  it.check_in("b")
+  it.add("f", 1)
+  it.check_in("d")
+  expect it.parent("f") == "b" and it.standby("d") == "f"
+}
+
+test "a relay that has switched to its standby is given that as its parent" {
+  var it = lopsided()
+  it.volunteers["d"].from = "e"
+  it.check_in("d")
+  expect it.parent("d") == "e" and it.standby("d") == "c"
+}
+
+test "an orphan goes to its standby first" {
+  var it = lopsided()
+  it.leave("c")
+  expect it.call("d").parent?.name == "e"
+}
+
+test "a standby that leaves, is down or is off the air is withdrawn" {
+  var it = lopsided()
+  match each(0..3) {
+    0 => it.leave("e")
+    1 => it.measure("d", "e", :down)
+    else => {
+      it.volunteers["e"].from = none
+      it.check_in("e")
+    }
+  }
+
+  orders = it.call("d")
+  expect orders.parent?.name == "c" and orders.standby is none
+}
+
+test "a relay that has no parent takes a standby's slot" {
+  var it = station(2)
+  for (name, slots) in [("a", 2), ("b", 3), ("c", 0), ("d", 0), ("e", 0), ("f", 0)] {
+    it.add(name, slots)
+  }
+
+  expect it.standby("c") == "b"
+  it.add("g", 0)
+  it.run(5s)
+  expect it.parents(["c", "d", "e", "f", "g"]) == "a a b b b" and it.standby("c") == "-"
+}
+
+test "standbys don't make a tree of weak relays deeper" {
+  var it = station(2)
+  for n in 0..30 { it.add("r{n}", 2) }
+  it.run(10s)
+  trees = Survey(it.state)
+  expect trees.on_air.size == 31 and trees.on_air.all(id => trees.depth(id) <= 4)
+}

@@ -66,3 +66,26 @@ pub fn Survey.depth(self, id: Id) -> Size { @depths[id] else panic("the relay is
 // Whether a server's free slots are being kept for someone. The slot of a relay that's gone is
 // kept for its children, so that a relay that happens to call first doesn't take it from them.
 pub fn Survey.is_reserved(self, host: Id) -> Bool { @reserved.has(host) }
+
+// Returns the relays whose slot at `host` is only for a standby that they don't need right now.
+pub fn Survey.idle_standbys(self, host: Id) -> List<Id> {
+  @relay(host).feed.relays.filter(id => {
+    @parent(id) != host and @plan[id].previous?.parent != host and @is_on_air(id)
+  })
+}
+
+// For each relay that's on the air, counts the servers that its path shares with the path of `id`.
+// A path includes both its source and the relay itself.
+pub fn Survey.shared_servers(self, id: Id) -> List<Int> {
+  var counts = List.filled(@plan.size, 0), next: Id? = id
+  while next is some(server) {
+    counts[server] = 1
+    next = @parent(server)
+  }
+
+  for server in @on_air {
+    if @parent(server) is some(parent) { counts[server] += counts[parent] }
+  }
+
+  counts
+}
