@@ -118,3 +118,23 @@ pub fn Field.run(edit self, duration: Duration) {
 pub fn Field.parents(self, names: [Name]) -> Text {
   names.map(name => Text(@parent(name))).join(" ")
 }
+
+// Whether the broadcast really reaches this volunteer.
+pub fn Field.has_audio(self, name: Name) -> Bool {
+  it = @volunteers[name]
+  it.is_up and (it.is_source or (it.from is some(host) and @would_send(host, name)))
+}
+
+// A server that gets an unknown relay asks the planner for its list again, so this reads that list.
+fn Field.would_send(self, host: Name, name: Name) -> Bool {
+  host_id = @state.id_of(host) else return false
+  id = @state.id_of(name) else return false
+  @state.relay(host_id).feed.relays.has(id) and @has_audio(host)
+}
+
+// A relay that isn't getting the broadcast tries its parent, and then its standby.
+pub fn Field.tune_in(edit self, name: Name) {
+  if @has_audio(name) { return }
+  hosts = [@volunteers[name].parent, @volunteers[name].standby].filter_map(host => host)
+  @volunteers[name].from = hosts.first_where(host => @would_send(host, name))
+}

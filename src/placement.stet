@@ -68,9 +68,13 @@ fn Search.nearest(self, is_suitable: fn(Id) -> Bool) -> Id? {
   @safe_hosts(is_suitable).min_by(host => (@survey.depth(host), @delay_ms(host)))
 }
 
-// Returns the suitable servers that are on the air, and that the relay may connect to.
+// Returns the suitable servers that are on the air, and that the relay may connect to. One that's
+// doubted has probably died, and would otherwise draw relays to the slots that its children left.
 fn Search.safe_hosts(self, is_suitable: fn(Id) -> Bool) -> List<Id> {
-  hosts = @survey.on_air.filter(host => is_suitable(host) and @can_reach(host))
+  hosts = @survey.on_air.filter(host => {
+    is_suitable(host) and @can_reach(host) and not @survey.relay(host).is_doubted
+  })
+
   if hosts.is_empty() { return hosts }
   barred = routes.barred_for(@survey.plan, @id)
   hosts.filter(host => not barred[host])

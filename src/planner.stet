@@ -88,6 +88,7 @@ fn record(edit state: State, id: Id, caller: Caller, report: Report) {
   now = state.clock
   state.update(id, relay => {
     relay.is_gone = false
+    relay.is_doubted = false
     relay.heard_at = now
     relay.address = report.address
     relay.is_source = caller.is_source
@@ -112,6 +113,7 @@ fn replan(edit state: State, id: Id, report: Report) {
   note_stranding(edit state, search.survey, id)
   route = relay.links.latest else return rescue(edit state, search)
   if route.standby is some(standby) and has_switched_to(search, standby, report) {
+    state.update(route.parent, host => { host.is_doubted = true })
     move(edit state, search, standby)
   } else if not is_working(state, search, route.parent) {
     rescue(edit state, search)

@@ -1,4 +1,5 @@
 import ./field { Field }
+import ./storm { Storm }
 
 fn station(source_slots: Int) -> Field {
   var it = Field {}
@@ -254,7 +255,21 @@ test "a relay that has switched to its standby is given that as its parent" {
   var it = lopsided()
   it.volunteers["d"].from = "e"
   it.check_in("d")
+  expect it.parent("d") == "e" and it.standby("d") == "-"
+
+  it.run(5s)
   expect it.parent("d") == "e" and it.standby("d") == "c"
+}
+
+test "nobody is sent to a parent that a child has just given up on, until it calls again" {
+  var it = lopsided()
+  it.measure("d", "c", :ms(5))
+  it.measure("d", "e", :ms(90))
+  it.crash("c")
+  it.volunteers["d"].from = "e"
+  it.check_in("d")
+  it.add("f", 0)
+  expect it.parents(["d", "f"]) == "e -"
 }
 
 test "an orphan goes to its standby first" {
@@ -296,4 +311,21 @@ test "standbys don't make a tree of weak relays deeper" {
   it.run(10s)
   trees = Survey(it.state)
   expect trees.on_air.size == 31 and trees.on_air.all(id => trees.depth(id) <= 4)
+}
+
+// ## Everything at once
+
+test "the rules hold throughout a storm, and afterward the trees fill up and stop changing" {
+  set_time_limit(120s)
+  var it = Storm(u64(each(0..200)))
+  for _ in 0..600 {
+    it.step()
+    it.check_rules()
+  }
+
+  it.calm(2m)
+  it.check_no_slot_is_wasted()
+  settled = it.highest_route
+  it.calm(30s)
+  expect it.highest_route == settled
 }

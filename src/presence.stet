@@ -1,5 +1,5 @@
 // Notices that relays have left or gone silent, and forgets them once that's safe.
-import ./routes { Id, max_relays }
+import ./routes { Id }
 import ./state { State }
 
 pub const call_interval = 5s
@@ -33,7 +33,7 @@ pub fn sweep(edit state: State) {
   }
 
   if gone.is_empty() { return }
-  var is_host = List.filled(max_relays, false)
+  var is_host = List.filled(state.id_limit(), false)
   for (_, relay) in state.all_relays() {
     for host in relay.links.hosts() { is_host[host] = true }
   }

@@ -15,6 +15,7 @@ pub data Relay {
   route_number: Int,            // The number that the relay quotes to confirm `links.latest`.
   has_broadcast: Bool = false,  // By its own account, when it last confirmed a route.
   is_gone: Bool = false,        // It has left or gone silent.
+  is_doubted: Bool = false,     // Since it last called, a child has switched to its standby.
 
   // These times are on the planner's clock.
   heard_at: Duration,             // When it last confirmed a route.
@@ -50,9 +51,10 @@ pub State is saved_state.Stored {
   fn rules(before: State, after: State, edit tx: saved_state.Tx) {
     has_same_links =
       after.relays.all_changes(before.relays, (_, was, now) => was?.links == now?.links)
+    size = max(before.id_limit(), after.id_limit())
     tx.guard_rule(
       "no relay is beneath itself, and no standby is beneath the parent that it stands in for",
-      has_same_links or routes.is_safe_change(before.plan(), after.plan()),
+      has_same_links or routes.is_safe_change(before.plan(size), after.plan(size)),
     )
 
     has_slots = after.relays.all_changes(before.relays, (id, was, now) => {
@@ -72,8 +74,8 @@ pub State is saved_state.Stored {
 }
 
 // Returns each relay's links, at the index of its id.
-fn State.plan(self) -> List<Links> {
-  var plan = List.filled(max_relays, Links {})
+fn State.plan(self, size: Size) -> List<Links> {
+  var plan = List.filled(size, Links {})
   for row in @relays.all() { plan[row.key()] = row.value().links }
   plan
 }
@@ -91,6 +93,12 @@ fn State.feeds(self, host: Id, id: Id) -> Bool {
 }
 
 // ## Relays
+
+// Every id that's in use is below this.
+pub fn State.id_limit(self) -> Size {
+  var from_last = @relays.all().reversed()
+  if from_last.next() is some(row) { row.key() + 1 } else { 0 }
+}
 
 pub fn State.id_of(self, name: Str) -> Id? {
   (id, _) = try @relays.find(it => it.name, name)

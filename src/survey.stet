@@ -13,15 +13,14 @@ pub type Survey {
 }
 
 pub fn Survey.new(state: State) -> Survey {
-  rows = state.all_relays()
-  size = if rows.last() is some((id, _)) { id + 1 } else { 0 }
+  size = state.id_limit()
   var survey = Survey {
     relays: List.filled(size, none),
     plan: List.filled(size, Links {}),
     depths: List.filled(size, none),
   }
 
-  for (id, relay) in take rows {
+  for (id, relay) in take state.all_relays() {
     survey.plan[id] = relay.links
     if relay.is_source and relay.has_broadcast { survey.add_on_air(id, 0) }
     if relay.is_gone and relay.links.latest is some(route) { survey.reserved.add(route.parent) }

@@ -1,0 +1,167 @@
+// Puts a station through lost and late calls, half-finished moves, crashes and changes of
+// bandwidth. The rules are judged by what the volunteers hold, and not by the planner's records.
+import random
+import ./field { bitrate, Field, Volunteer }
+import ./planner { Orders }
+import ./report { Name, Report }
+
+pub data Storm {
+  rng: random.Rng,
+  field: Field = Field {},
+  names: List<Name> = [],
+
+  // Orders that have arrived. The relay is connected by both its old and its new route.
+  half_done: Map<Name, Orders> = Map(),
+  late_calls: List<(Name, Report)> = [],
+
+  // The planner answers for a route until its relay has been silent for twenty seconds.
+  highest_route: Int = 0,
+  vouched: Map<Name, (Int, Moment)> = Map(),
+}
+
+// Each seed gives a station with one or two sources, and up to a dozen relays.
+pub fn Storm.new(seed: u64) -> Storm {
+  var storm = Storm { rng: random.new(seed) }
+  for _ in 0..1 + storm.rng.below(2) { storm.enlist(is_source: true) }
+  for _ in 0..3 + storm.rng.below(10) { storm.enlist(is_source: false) }
+  storm
+}
+
+fn Storm.enlist(edit self, is_source: Bool) {
+  name: Name = "r{@names.size}"
+  slots = if is_source { 1 + @rng.below(3) } else { @some_slots() }
+  listeners = @rng.below(100)
+  @names.push(name)
+  @field.volunteers[name] = Volunteer { is_source, spare: slots * bitrate, listeners }
+}
+
+fn Storm.some_slots(edit self) -> Int { [0, 0, 1, 2, 2, 3, 4, 8][@rng.below(8)] }
+
+// ## What can happen
+
+fn Storm.some_name(edit self) -> Name { @names[@rng.below(@names.size)] }
+
+fn Storm.deliver(edit self, name: Name, report: Report) -> Orders {
+  orders = @field.deliver(name, report)
+  if orders.route > @highest_route or orders.again > 0s {
+    @vouched[name] = (orders.route, @field.now)
+  }
+
+  @highest_route = max(@highest_route, orders.route)
+  orders
+}
+
+// Takes a relay one step on: it either finishes a move, or calls and begins the next.
+fn Storm.advance(edit self, name: Name) {
+  if not @field.volunteers[name].is_up { return }
+  if @half_done.swap_remove(name) is some(orders) { return @field.follow(name, orders) }
+  @field.tune_in(name)
+  @half_done[name] = @deliver(name, @field.report(name))
+}
+
+fn Storm.stop(edit self, name: Name, says_goodbye: Bool) {
+  if says_goodbye { @field.leave(name) } else { @field.crash(name) }
+  _ = @half_done.swap_remove(name)
+  _ = @vouched.swap_remove(name)
+}
+
+pub fn Storm.step(edit self) {
+  (name, other) = (@some_name(), @some_name())
+  (slots, delay_ms) = (@some_slots(), @rng.below(300))
+  match @rng.below(100) {
+    0 => @stop(name, says_goodbye: true)
+    1 => @stop(name, says_goodbye: false)
+    2..=7 => @field.volunteers[name].is_up = true
+    8..=9 => @field.volunteers[name].spare = slots * bitrate
+    10 => @field.volunteers[name].delays[other] = :down
+    11..=13 => @field.volunteers[name].delays[other] = :ms(delay_ms)
+    14..=16 => @late_calls.push((name, @field.report(name)))
+    17..=19 => if not @late_calls.is_empty() {
+      (caller, report) = @late_calls.swap_remove(@rng.below(@late_calls.size))
+      _ = @deliver(caller, report)
+    }
+    20..=22 => _ = @deliver(name, @field.report(name))  // The reply is lost.
+    23..=24 => {
+      edit it = @field.volunteers[name]
+      it.from = it.standby else it.from
+    }
+    25..=27 => @field.now += 1s * @rng.below(6)
+    else => @advance(name)
+  }
+}
+
+// ## The rules
+
+// Each is a route's number, its parent and its standby.
+fn Storm.routes_held(self, name: Name) -> List<(Int, Name?, Name?)> {
+  it = @field.volunteers[name]
+  var held: List<(Int, Name?, Name?)> = [(it.route, it.parent, it.standby)]
+  if @half_done.get(name) is some(new) {
+    held.push((new.route, new.parent?.name, new.standby?.name))
+  }
+
+  held
+}
+
+fn Storm.may_receive_through(self, name: Name) -> Set<Name> {
+  var found = Set<Name>(), todo: List<Name> = [name]
+  while todo.pop() is some(next) {
+    for (_, parent, standby) in @routes_held(next) {
+      if parent is some(host) and found.add(host) { todo.push(host) }
+      if standby is some(host) and found.add(host) { todo.push(host) }
+    }
+  }
+
+  found
+}
+
+pub fn Storm.check_rules(self) {
+  for name in @names {
+    expect not @may_receive_through(name).has(name)
+
+    (route, time) = @vouched.get(name) else continue
+    if @field.now - time > 20s { continue }
+    for held in @routes_held(name) {
+      (number, some(parent), some(standby)) = held else continue
+      if number != route { continue }
+      expect standby != parent and not @may_receive_through(standby).has(parent)
+    }
+  }
+}
+
+// ## Afterward
+
+// The network recovers, and everyone who's up calls on time.
+pub fn Storm.calm(edit self, duration: Duration) {
+  for name in @names {
+    @field.volunteers[name].delays.retain((_, delay) => delay != :down)
+  }
+
+  end = @field.now + duration
+  while @field.now < end {
+    @field.now += 5s
+    for name in copy @names {
+      var calls = 0
+      while @field.volunteers[name].is_up {
+        if not @half_done.has(name) { @advance(name) }
+        is_settled = @half_done[name].again > 0s
+        @advance(name)
+        if is_settled { break }
+        calls += 1
+        expect calls < 10
+      }
+    }
+
+    @check_rules()
+  }
+}
+
+pub fn Storm.check_no_slot_is_wasted(self) {
+  up = @names.filter(name => @field.volunteers[name].is_up)
+  if up.all(name => @field.has_audio(name)) { return }
+  for host in up {
+    if not @field.has_audio(host) { continue }
+    children = up.count(name => @field.volunteers[name].from == host)
+    expect children == @field.volunteers[host].spare / bitrate
+  }
+}
