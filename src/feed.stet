@@ -39,10 +39,11 @@ pub fn Feed.has_free_slot(self) -> Bool {
 
 // Does nothing if the relay has a slot already.
 pub fn Feed.add(edit self, id: Id) {
-  require @relays.has(id) or @has_free_slot()
   claim @relays.has(id) and @spare == old @spare and @bitrate == old @bitrate
 
-  if not @relays.has(id) { @relays.push(id) }
+  if @relays.has(id) { return }
+  if not @has_free_slot() { panic("the caller has made room") }
+  @relays.push(id)
 }
 
 pub fn Feed.remove(edit self, id: Id) {

@@ -57,13 +57,6 @@ fn slots_for_children(slots: Size) -> Size { min(slots, max(2, slots.ceil_div(2)
 
 fn Search.has_idle_standby(self, host: Id) -> Bool { not @survey.idle_standbys(host).is_empty() }
 
-// Returns the relay that has to give up its slot, if this one is to be fed by `host`.
-pub fn Search.who_makes_room(self, host: Id) -> Id? {
-  feed = @survey.relay(host).feed
-  if feed.has_free_slot() or feed.relays.has(@id) { return none }
-  @survey.idle_standbys(host).min_by(id => @survey.relay(id).listeners)
-}
-
 fn Search.nearest(self, is_suitable: fn(Id) -> Bool) -> Id? {
   @safe_hosts(is_suitable).min_by(host => (@survey.depth(host), @delay_ms(host)))
 }
@@ -103,4 +96,48 @@ pub fn Search.choose_standby(self, route: Route) -> Id? {
   below_parent = routes.marks_beneath(@survey.plan, route.parent)
   independent = hosts.filter(host => not below_parent[host])
   independent.min_by(host => (shared[host], @survey.depth(host), @delay_ms(host))) else present
+}
+
+// ## When there aren't enough slots
+
+// Finds a parent that can feed this relay in place of a child that deserves the slot less. It's the
+// last resort, so it isn't used while there's room that this relay just can't take yet.
+pub fn Search.find_parent_by_force(self) -> Id? {
+  has_room_elsewhere = @survey.on_air.any(host => {
+    (@has_room(host) or @has_idle_standby(host)) and @can_reach(host)
+  })
+
+  if has_room_elsewhere { return none }
+
+  @safe_hosts(host => @outranked_child(host) is not none).min_by(host => {
+    child = @outranked_child(host) else panic("this host has one")
+    @survey.relay(child).listeners
+  })
+}
+
+// A child that can't pass the broadcast on gives way to a relay that can, which usually has room
+// for it. It also gives way to one that has over twice its listeners.
+fn Search.outranked_child(self, host: Id) -> Id? {
+  me = @survey.relay(@id)
+  outranked = @survey.children(host).filter(id => {
+    child = @survey.relay(id)
+    child.feed.slots() == 0 and (me.feed.slots() > 0 or me.listeners > 2 * child.listeners)
+  })
+
+  outranked.min_by(id => @survey.relay(id).listeners)
+}
+
+// Returns the relay that has to give up its slot, if this one is to be fed by `host`.
+pub fn Search.who_makes_room(self, host: Id) -> Id? {
+  feed = @survey.relay(host).feed
+  if feed.has_free_slot() or feed.relays.has(@id) { return none }
+  @survey.idle_standbys(host).min_by(id => @survey.relay(id).listeners) else @outranked_child(host)
+}
+
+// Puts the relays that `host` feeds in the order of their need for it: children before standbys,
+// and then the largest audience first.
+pub fn in_order_of_need(survey: Survey, host: Id) -> List<Id> {
+  relays = survey.relay(host).feed.relays
+  needs = relays.map(id => (survey.parent(id) != host, -survey.audience(id), id))
+  needs.sorted().map(((_, _, id)) => id)
 }

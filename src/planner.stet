@@ -71,7 +71,12 @@ fn join(edit state: State, caller: Caller, report: Report, bitrate: Bitrate) -> 
 }
 
 fn set_bandwidth(edit state: State, id: Id, report: Report, bitrate: Bitrate) {
-  state.update(id, relay => { relay.feed = Feed(report.spare, bitrate, relay.feed.relays) })
+  var wanted = state.relay(id).feed.relays
+  if wanted.size > feed.slots_in(report.spare, bitrate) {
+    wanted = placement.in_order_of_need(Survey(state), id)
+  }
+
+  state.update(id, relay => { relay.feed = Feed(report.spare, bitrate, wanted) })
 }
 
 // A relay that's still receiving from somewhere else hasn't finished its move.
@@ -126,10 +131,12 @@ fn replan(edit state: State, id: Id, report: Report) {
 
 fn rescue(edit state: State, search: Search) {
   if search.find_parent() is some(parent) { return move(edit state, search, parent) }
-  route = search.survey.plan[search.id].latest else return
-  if is_worth_keeping(search, route.parent) {
-    review_standby(edit state, search, route)
-  } else {
+  route = search.survey.plan[search.id].latest
+  if route is some(it) and is_worth_keeping(search, it.parent) {
+    review_standby(edit state, search, it)
+  } else if search.find_parent_by_force() is some(parent) {
+    move(edit state, search, parent)
+  } else if route is not none {
     state.offer(search.id, none)
   }
 }

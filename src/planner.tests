@@ -313,6 +313,51 @@ test "standbys don't make a tree of weak relays deeper" {
   expect trees.on_air.size == 31 and trees.on_air.all(id => trees.depth(id) <= 4)
 }
 
+// ## When there aren't enough slots
+
+test "a server whose bandwidth falls drops standbys first, and then its smallest audience" {
+  var it = station(2)
+  for (name, slots) in [("a", 3), ("b", 1)] { it.add(name, slots) }
+  it.add("c", 0, listeners: 30)
+  it.add("d", 1, listeners: 1)
+  it.measure("d", "b", :down)
+  it.volunteers["e"] = field.Volunteer { spare: 0, listeners: 500 }
+  it.measure("e", "b", :ms(1))
+  it.check_in("e")
+  expect it.parents(["c", "d", "e"]) == "a a b" and it.standby("e") == "a"
+
+  it.volunteers["a"].spare = 200
+  expect it.call("a").feed.map(peer => peer.name) == ["c", "d"]
+
+  it.add("f", 0, listeners: 40)
+  expect it.parent("f") == "d"
+  it.volunteers["a"].spare = 100
+  expect it.call("a").feed.map(peer => peer.name) == ["d"]
+
+  orders = it.call("c")
+  expect orders.parent is none and orders.standby is none
+}
+
+test "a full tree lets in a relay that can feed the one that it replaces" {
+  var it = station(2)
+  it.add("a", 0, listeners: 20)
+  it.add("b", 0, listeners: 10)
+  it.add("c", 1, listeners: 0)
+  it.run(5s)
+  expect it.parents(["a", "b", "c"]) == "paris c paris"
+}
+
+test "a full tree gives a slot to a relay with over twice the listeners" {
+  var it = station(1)
+  it.add("a", 0, listeners: 10)
+  it.add("b", 0, listeners: 20)
+  expect it.parents(["a", "b"]) == "paris -"
+
+  it.volunteers["b"].listeners = 21
+  it.run(10s)
+  expect it.parents(["a", "b"]) == "- paris"
+}
+
 // ## Everything at once
 
 test "the rules hold throughout a storm, and afterward the trees fill up and stop changing" {

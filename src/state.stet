@@ -140,10 +140,9 @@ pub fn State.new_route_number(edit self) -> Int {
 
 // Gives a relay a new route, or tells it to disconnect. It keeps its old slots until it confirms.
 pub fn State.offer(edit self, id: Id, route: Route?) {
-  require @relay(id).links.previous is none
-
   number = @new_route_number()
   @update(id, relay => {
+    if relay.links.previous is not none { panic("the relay has confirmed its last route") }
     relay.links = Links { latest: route, previous: relay.links.latest }
     relay.route_number = number
   })

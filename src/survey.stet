@@ -88,3 +88,14 @@ pub fn Survey.shared_servers(self, id: Id) -> List<Int> {
 
   counts
 }
+
+// Counts the listeners of a relay and of everything beneath it.
+pub fn Survey.audience(self, id: Id) -> Int {
+  var total = 0, todo: List<Id> = [id]
+  while todo.pop() is some(next) {
+    total += @relay(next).listeners
+    todo.append(@children(next))
+  }
+
+  total
+}
