@@ -1,6 +1,7 @@
 // Chooses where a relay should go. These are only proposals, since State.rules has the last word.
 import ./report { Delay, Name }
 import ./routes { Id, Route }
+import ./state { Swap }
 import ./survey { Survey }
 
 // What's assumed of a server that the relay hasn't measured.
@@ -29,7 +30,18 @@ fn Search.is_much_quicker(self, host: Id, than: Id) -> Bool {
 // Finds a parent for a relay that has none.
 pub fn Search.find_parent(self) -> Id? {
   if @survey.plan[@id].latest?.standby is some(standby) and @is_ready(standby) { return standby }
-  @nearest(host => @has_room(host)) else @nearest(host => @has_idle_standby(host))
+  @nearest(host => @has_room(host) and not @survey.is_kept_for_a_swap(host, @id))
+    else @nearest(host => @survey.can_take_a_child(host))
+}
+
+// Finds a parent for a relay that has to make way in a swap. Beneath the climber, it will end up
+// just one hop further from the source.
+pub fn Search.find_way_aside(self, swap: Swap) -> Id? {
+  hosts = @safe_hosts(host => {
+    host != swap.host and (@has_room(host) or @survey.can_take_a_child(host))
+  })
+
+  hosts.min_by(host => (host != swap.climber, @survey.depth(host), @delay_ms(host)))
 }
 
 // Finds a parent that's nearer the source than the present one, or as near and much quicker.
@@ -39,7 +51,7 @@ pub fn Search.find_better_parent(self, parent: Id) -> Id? {
   @nearest(host => {
     @survey.depth(host) <= depth
       and @has_room(host)
-      and not @survey.is_reserved(host)
+      and not @is_reserved(host)
       and (@survey.depth(host) < depth or @is_much_quicker(host, parent))
   })
 }
@@ -48,14 +60,17 @@ fn Search.has_room(self, host: Id) -> Bool {
   feed = @survey.relay(host).feed
   feed.has_free_slot()
     or feed.relays.has(@id)
-    or (@survey.children(host).size < slots_for_children(feed.slots()) and @has_idle_standby(host))
+    or (@survey.children(host).size < slots_for_children(feed.slots())
+      and @survey.can_take_a_child(host))
 }
 
 // A child can always push a standby out of this many of a server's slots. If it couldn't, standbys
 // would turn a tree of weak relays into a long ladder.
 fn slots_for_children(slots: Size) -> Size { min(slots, max(2, slots.ceil_div(2))) }
 
-fn Search.has_idle_standby(self, host: Id) -> Bool { not @survey.idle_standbys(host).is_empty() }
+fn Search.is_reserved(self, host: Id) -> Bool {
+  @survey.is_kept_for_orphans(host) or @survey.is_kept_for_a_swap(host, @id)
+}
 
 fn Search.nearest(self, is_suitable: fn(Id) -> Bool) -> Id? {
   @safe_hosts(is_suitable).min_by(host => (@survey.depth(host), @delay_ms(host)))
@@ -84,10 +99,16 @@ fn Search.is_ready(self, standby: Id) -> Bool {
 // with the parent's, and in a tie it's the one that the relay has already.
 pub fn Search.choose_standby(self, route: Route) -> Id? {
   shared = @survey.shared_servers(route.parent)
-  present = if route.standby is some(standby) and @is_ready(standby) { standby } else { none }
+  movers = @survey.movers_above()
+  var present = route.standby
+  if present is some(standby) and (not @is_ready(standby) or bars_a_swap(movers, route, standby)) {
+    present = none
+  }
+
   hosts = @safe_hosts(host => {
     @survey.relay(host).feed.has_free_slot()
-      and not @survey.is_reserved(host)
+      and not @is_reserved(host)
+      and not bars_a_swap(movers, route, host)
       and (present is not some(standby) or shared[host] < shared[standby])
   })
 
@@ -98,13 +119,18 @@ pub fn Search.choose_standby(self, route: Route) -> Id? {
   independent.min_by(host => (shared[host], @survey.depth(host), @delay_ms(host))) else present
 }
 
+// A standby that leads into a branch from outside limits where that branch can go.
+fn bars_a_swap(movers: [Id?], route: Route, standby: Id) -> Bool {
+  movers[standby] is not none and movers[standby] != movers[route.parent]
+}
+
 // ## When there aren't enough slots
 
 // Finds a parent that can feed this relay in place of a child that deserves the slot less. It's the
 // last resort, so it isn't used while there's room that this relay just can't take yet.
 pub fn Search.find_parent_by_force(self) -> Id? {
   has_room_elsewhere = @survey.on_air.any(host => {
-    (@has_room(host) or @has_idle_standby(host)) and @can_reach(host)
+    (@has_room(host) or @survey.can_take_a_child(host)) and @can_reach(host)
   })
 
   if has_room_elsewhere { return none }

@@ -8,6 +8,7 @@ import ./report { Address, Bitrate, Caller, Name, Report }
 import ./routes { Id, Route }
 import ./state { Relay, State }
 import ./survey { Survey }
+import ./swaps
 
 const call_interval_without_parent = 2s
 
@@ -36,6 +37,7 @@ pub fn call(
 ) -> Orders? {
   presence.advance_clock(edit state, now)
   presence.sweep(edit state)
+  swaps.tidy(edit state)
 
   known = state.id_of(caller.name)
   id = try (known else join(edit state, caller, report, bitrate))
@@ -48,6 +50,8 @@ pub fn call(
   } else if known is none {
     // Whatever a newcomer is still connected to, nobody is put beneath it until it confirms.
     replan(edit state, id, report)
+  } else if report.route == 0 {
+    note_restart(edit state, id)
   }
 
   orders_for(state, id, follows_latest_route(state, id, report))
@@ -66,6 +70,7 @@ fn join(edit state: State, caller: Caller, report: Report, bitrate: Bitrate) -> 
     listeners: report.listeners,
     feed: Feed(report.spare, bitrate, []),
     route_number,
+    up_since: state.clock,
     heard_at: state.clock,
   })
 }
@@ -92,6 +97,7 @@ fn follows_latest_route(state: State, id: Id, report: Report) -> Bool {
 fn record(edit state: State, id: Id, caller: Caller, report: Report) {
   now = state.clock
   state.update(id, relay => {
+    if relay.is_gone { relay.up_since = now }
     relay.is_gone = false
     relay.is_doubted = false
     relay.heard_at = now
@@ -104,6 +110,12 @@ fn record(edit state: State, id: Id, caller: Caller, report: Report) {
       report.from is not none
     }
   })
+}
+
+// It keeps its place, but it's no longer a steady relay.
+fn note_restart(edit state: State, id: Id) {
+  now = state.clock
+  state.update(id, relay => { relay.up_since = now })
 }
 
 fn replan(edit state: State, id: Id, report: Report) {
@@ -122,11 +134,21 @@ fn replan(edit state: State, id: Id, report: Report) {
     move(edit state, search, standby)
   } else if not is_working(state, search, route.parent) {
     rescue(edit state, search)
-  } else if search.find_better_parent(route.parent) is some(parent) {
-    move(edit state, search, parent)
   } else {
-    review_standby(edit state, search, route)
+    improve(edit state, search, route)
   }
+}
+
+fn improve(edit state: State, search: Search, route: Route) {
+  new_parent = if search.survey.swap_waiting_on(search.id) is some(swap) {
+    search.find_way_aside(swap)
+  } else {
+    search.find_better_parent(route.parent)
+  }
+
+  if new_parent is some(parent) { return move(edit state, search, parent) }
+  review_standby(edit state, search, route)
+  swaps.consider(edit state, search)
 }
 
 fn rescue(edit state: State, search: Search) {

@@ -358,17 +358,89 @@ test "a full tree gives a slot to a relay with over twice the listeners" {
   expect it.parents(["a", "b"]) == "- paris"
 }
 
+// ## Swaps
+
+// Runs the station, and checks that nobody is ever without a parent.
+fn Field.run_without_a_gap(edit self, duration: Duration) {
+  end = @now + duration
+  while @now < end {
+    @run(5s)
+    for name in @volunteers.keys() { expect @has_audio(name) }
+  }
+}
+
+// Returns a station in which c, with this many slots, is beneath a. Both a and b have two.
+fn late_arrival(slots: Int) -> Field {
+  var it = fork()
+  it.add("c", slots)
+  for name in ["d", "e", "f"] { it.add(name, 1) }
+  expect it.parents(["a", "b", "c"]) == "paris paris a"
+  it
+}
+
+test "a relay that's twice as strong as one above takes its place, once it has lasted five minutes" {
+  var it = late_arrival(4)
+  it.run_without_a_gap(295s)
+  expect it.parent("c") == "a"
+
+  it.run_without_a_gap(30s)
+  expect it.parent("c") == "paris" and it.state.swaps.is_empty()
+}
+
+test "a relay that's only a little stronger stays where it is" {
+  var it = late_arrival(3)
+  it.run_without_a_gap(10m)
+  expect it.parents(["a", "b", "c"]) == "paris paris a"
+}
+
+test "a relay that keeps restarting gives way to a steady one of the same strength" {
+  var it = late_arrival(2)
+  for _ in 0..3 {
+    it.crash("b")
+    it.volunteers["b"].is_up = true
+    it.run(2m)
+  }
+
+  expect it.parents(["a", "b", "c"]) == "paris c paris"
+}
+
+test "no swap begins if the weaker relay would have nowhere to go" {
+  var it = chain()
+  it.volunteers["c"].spare = 5_000
+  it.run(5m)
+  for _ in 0..5 {
+    it.run_without_a_gap(5s)
+    expect it.state.swaps.is_empty()
+  }
+}
+
+test "a swap ends if one of its relays leaves, or can't move" {
+  var it = late_arrival(4)
+  it.run(5m)
+  expect it.state.swaps.size == 1
+  weaker = it.state.relay(it.state.swaps[0].weaker).name
+  if each(true, false) {
+    it.leave("c")
+  } else {
+    for host in ["b", "c", "d", "e", "f"] { it.measure(weaker, host, :down) }
+    it.run_without_a_gap(60s)
+  }
+
+  expect it.state.swaps.is_empty() and it.parent(weaker) == "paris"
+}
+
 // ## Everything at once
 
 test "the rules hold throughout a storm, and afterward the trees fill up and stop changing" {
   set_time_limit(120s)
   var it = Storm(u64(each(0..200)))
+  it.calm(290s)  // The first swaps will begin during the storm.
   for _ in 0..600 {
     it.step()
     it.check_rules()
   }
 
-  it.calm(2m)
+  it.calm(15m)
   it.check_no_slot_is_wasted()
   settled = it.highest_route
   it.calm(30s)

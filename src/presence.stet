@@ -21,6 +21,8 @@ pub fn give_up_on(edit state: State, id: Id) {
     relay.is_gone = true
     relay.has_broadcast = false
   })
+
+  state.swaps.retain(swap => not swap.involves(id))
 }
 
 // Gives up on the relays that have gone silent, and forgets those that nobody is linked to.

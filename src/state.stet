@@ -18,9 +18,16 @@ pub data Relay {
   is_doubted: Bool = false,     // Since it last called, a child has switched to its standby.
 
   // These times are on the planner's clock.
+  up_since: Duration,             // When it last joined, restarted or came back.
   heard_at: Duration,             // When it last confirmed a route.
   stranded_at: Duration? = none,  // When its parent was first seen to be off the air.
+  next_swap_at: Duration = 0s,
 }
+
+// The climber is to take the weaker relay's slot at `host`.
+pub data Swap { climber: Id, weaker: Id, host: Id, ends_at: Duration }
+
+pub fn Swap.involves(self, id: Id) -> Bool { id == @climber or id == @weaker or id == @host }
 
 data RelayIndexes { name: store.Index<Text> }
 
@@ -34,6 +41,8 @@ pub type State {
 
   // No number is used twice, so a call that was delayed can't confirm a newer route.
   last_route_number: Int = 0,
+
+  pub swaps: List<Swap> = [],
 
   // The planner's clock, which is how long it has spent listening to relays.
   pub clock: Duration = 0s,

@@ -13,6 +13,7 @@ fn is_allowed(make_edit: fn(edit State)) -> Bool {
       listeners: 0,
       feed,
       route_number: 0,
+      up_since: 0s,
       heard_at: 0s,
     })
   }

@@ -1,0 +1,83 @@
+// Brings strong and steady relays nearer the source, by swapping them with weaker ones.
+//
+// Nobody loses the broadcast in a swap. First, standbys that lead into either relay's branch are
+// withdrawn, since they would bar the moves. Then the weaker relay moves away, and once it has
+// confirmed, the climber takes its slot. Each of those steps happens on that relay's own call.
+import ./placement { Search }
+import ./routes { Id }
+import ./state { Relay, State, Swap }
+import ./survey { Survey }
+
+// Each swap costs some relays their standbys for a while, so only a few run at once.
+const max_swaps = 4
+const time_limit = 60s
+
+// A relay has to have been up this long to begin a swap, and waits as long before another.
+const probation = 5m
+
+fn steadiness(uptime: Duration) -> Int {
+  if uptime < probation { 1 } else if uptime < 1h { 2 } else { 4 }
+}
+
+fn merit(relay: Relay, now: Duration) -> Int {
+  relay.feed.slots() * steadiness(now - relay.up_since)
+}
+
+// The margin keeps two relays that are much alike from trading places.
+fn outranks(climber: Relay, other: Relay, now: Duration) -> Bool {
+  merit(climber, now) > 0 and merit(climber, now) >= 2 * merit(other, now)
+}
+
+// Begins a swap for this relay, if it outranks one that's nearer the source.
+pub fn consider(edit state: State, search: Search) {
+  (survey, id, now) = (search.survey, search.id, state.clock)
+  climber = survey.relay(id)
+  is_ready = now - climber.up_since >= probation and now >= climber.next_swap_at
+  if not is_ready or not survey.is_on_air(id) { return }
+  if state.swaps.size >= max_swaps or is_busy(state, id) { return }
+
+  outranked = survey.on_air.filter(other => {
+    host = survey.parent(other) else return false
+    survey.depth(other) < survey.depth(id)
+      and outranks(climber, survey.relay(other), now)
+      and search.can_reach(host)
+      and not is_busy(state, other)
+      and not is_busy(state, host)
+  })
+
+  weaker = with_somewhere_to_go(survey, outranked)
+      .min_by(other => (survey.depth(other), merit(survey.relay(other), now)))
+    else return
+  host = survey.parent(weaker) else panic("a source isn't outranked")
+  state.swaps.push(Swap { climber: id, weaker, host, ends_at: now + time_limit })
+  state.update(id, relay => { relay.next_swap_at = now + probation })
+}
+
+fn is_busy(state: State, id: Id) -> Bool { state.swaps.any(swap => swap.involves(id)) }
+
+// Keeps the relays for which there's room outside their own branch, at a server other than their
+// parent.
+fn with_somewhere_to_go(survey: Survey, relays: [Id]) -> List<Id> {
+  if relays.is_empty() { return [] }
+  var hosts_in_branch = List.filled(survey.plan.size, 0), hosts = 0
+  for id in reverse survey.on_air {
+    if survey.can_take_a_child(id) {
+      hosts_in_branch[id] += 1
+      hosts += 1
+    }
+
+    if survey.parent(id) is some(parent) { hosts_in_branch[parent] += hosts_in_branch[id] }
+  }
+
+  relays.filter(id => {
+    parent_has_room = survey.parent(id) is some(parent) and survey.can_take_a_child(parent)
+    hosts - hosts_in_branch[id] > if parent_has_room { 1 } else { 0 }
+  })
+}
+
+// Ends the swaps that are complete or have run out of time.
+pub fn tidy(edit state: State) {
+  state.swaps = state.swaps.filter(swap => {
+    state.clock < swap.ends_at and state.relay(swap.climber).links.latest?.parent != swap.host
+  })
+}
