@@ -73,6 +73,25 @@ test "a relay that leaves frees its slot" {
   })
 }
 
+test "TREE lists who is on the air, who is waiting and who is gone" {
+  with_server(() => {
+    start_paris()
+    for name in ["lyon", "nice"] { sign_in(name) }
+    expect call("lyon").starts_with("ROUTE 3 ")
+    expect call("lyon", 3, "paris").ends_with("again=5")
+    expect call("nice").starts_with("ROUTE 5 ")
+    expect send("lyon", "TREE") == """
+      TREE 3
+      paris@paris:80 depth=0 parent=- standby=- slots=2/2 listeners=5
+      lyon@lyon:80 depth=1 parent=paris standby=- slots=0/2 listeners=5
+      nice@nice:80 depth=off parent=paris standby=- slots=0/2 listeners=5
+      """
+
+    expect send("nice", "LEAVE") == "OK"
+    expect send("lyon", "TREE").contains("nice@nice:80 depth=gone")
+  })
+}
+
 test "after a power failure and a long outage, relays carry on with their routes" {
   with_server(() => {
     start_paris()

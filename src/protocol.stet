@@ -1,7 +1,7 @@
 // Parses a line into a request. README.md describes the protocol.
 import ./report { Address, Delay, Kbps, Listeners, Milliseconds, Name, Report }
 
-pub type Request = hello(token: Text) | call(Report) | leave
+pub type Request = hello(token: Text) | call(Report) | leave | tree
 
 pub type Malformed =
   | unknown           // There's no such command.
@@ -14,6 +14,7 @@ pub fn parse(line: [u8]) -> Request {
     ["HELLO", token] => :hello(token)
     ["CALL", ..] => :call(parse_report(words[1..]))
     ["LEAVE"] => :leave
+    ["TREE"] => :tree
     else => fail Malformed.unknown
   }
 }

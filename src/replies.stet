@@ -1,5 +1,8 @@
 // Writes the planner's replies. README.md describes the protocol.
 import ./planner { Orders, Peer }
+import ./routes { Id }
+import ./state { State }
+import ./survey { Survey }
 
 pub fn route(orders: Orders) -> Text {
   (parent, standby) = (optional(orders.parent), optional(orders.standby))
@@ -11,3 +14,33 @@ pub fn route(orders: Orders) -> Text {
 fn peer(it: Peer) -> Text { "{it.name}@{it.address}" }
 
 fn optional(it: Peer?) -> Text { it.map(peer) else "-" }
+
+// Lists every server. Those that are on the air come first, nearest the source first.
+pub fn tree(state: State) -> Text {
+  survey = Survey(state)
+  var lines = survey.on_air.map(id => describe(survey, id))
+  for (id, _) in state.all_relays() {
+    if not survey.is_on_air(id) { lines.push(describe(survey, id)) }
+  }
+
+  lines.insert(0, "TREE {lines.size}")
+  lines.join("\n")
+}
+
+fn describe(survey: Survey, id: Id) -> Text {
+  relay = survey.relay(id)
+  depth: Text = if survey.is_on_air(id) {
+    "{survey.depth(id)}"
+  } else if relay.is_gone {
+    "gone"
+  } else {
+    "off"
+  }
+
+  parent = name_of(survey, survey.parent(id))
+  standby = name_of(survey, relay.links.latest?.standby)
+  slots = "{relay.feed.relays.size}/{relay.feed.slots()}"
+  "{relay.name}@{relay.address} depth={depth} parent={parent} standby={standby} slots={slots} listeners={relay.listeners}"
+}
+
+fn name_of(survey: Survey, id: Id?) -> Text { id.map(it => Text(survey.relay(it).name)) else "-" }

@@ -14,8 +14,9 @@ import ./state { database }
 const max_hello_size = 1_024
 const max_line_size = 16_384
 
-// This is far more than a relay needs, and keeps one that's stuck in a loop from slowing the rest.
-const pace = rate.Rate { name: "requests", n: 5, per: 1s, burst: 100 }
+// These are far more than a relay needs, and keep one that's stuck in a loop from slowing the rest.
+const change_rate = rate.Rate { name: "changes", n: 5, per: 1s, burst: 100 }
+const tree_rate = rate.Rate { name: "trees", n: 1, per: 10s, burst: 10 }
 
 pub const options: listener.Options = listener.Options {
   request_read_timeout: 10s,
@@ -55,10 +56,12 @@ fn sign_in(socket: net.Conn, line: [u8], roster: Roster) -> Caller? {
 
 fn respond(caller: Caller, line: [u8], bitrate: Bitrate) -> Text {
   request = protocol.parse(line)
-  if not rate.spend(pace, caller.name, 1) { return "ERR busy" }
+  limit = if request is :tree { tree_rate } else { change_rate }
+  if not rate.spend(limit, caller.name, 1) { return "ERR busy" }
   match request {
     :hello(_) => fail Malformed.unknown
     :call(report) => call(caller, report, bitrate)
+    :tree => replies.tree(database.state())
     :leave => {
       database.change(rules.no_caller(), (state, _) => planner.leave(edit state, caller.name))
       "OK"
