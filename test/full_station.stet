@@ -1,0 +1,157 @@
+// Runs the built planner with the most servers that it allows, all calling at once over real
+// sockets. It kills the planner once they've settled, and then has a tenth of them leave.
+import exec
+import io
+import net
+import settings
+
+const servers = 2_000
+const sources = 2
+
+data Server {
+  id: Int,
+  slots: Int,
+  route: Int = 0,
+  parent: Int? = none,
+  standby: Int? = none,
+  has_left: Bool = false,
+}
+
+fn token(id: Int) -> Text { "token-of-server-{id}" }
+
+fn write_roster() {
+  var text = ""
+  for id in 0..=servers {
+    text.add("r{id} {if id < sources { 1 } else { 0 }} {token(id)}\n")
+  }
+
+  io.save("roster", text)
+}
+
+fn read_line(socket: net.Conn) -> Text {
+  var bytes = List<u8>()
+  while not bytes.ends_with("\n") {
+    bytes.extend(socket.next() else panic("the planner hung up"))
+  }
+
+  bytes.utf8_lossy().trim_end()
+}
+
+fn sign_in(port: net.Port, id: Int) -> net.Conn {
+  socket = net.connect("127.0.0.1", port)
+  socket.add("HELLO {token(id)}\n".bytes)
+  if read_line(socket) != "OK r{id}" { panic("r{id} couldn't sign in") }
+  socket
+}
+
+fn Server.call(self) -> Text {
+  from: Text = if @parent is some(parent) { "r{parent}" } else { "-" }
+  "CALL address=r{@id}.example:8000 spare={@slots * 128} listeners=9 route={@route} from={from}\n"
+}
+
+// Reads a field such as `parent=r7@r7.example:8000`.
+fn id_in(field: Str) -> Int? { (try field.cut('=').1).cut('@').0.trim_prefix("r").to_int() }
+
+// Returns true if the server has a new route.
+fn Server.follow(edit self, reply: Str) -> Bool {
+  ["ROUTE", number, parent, standby, feed, _] = reply.words().list()[..] else panic("{reply}")
+  if feed.count("@") > @slots { panic("r{@id} is told to feed too many") }
+  route = number.to_int() else panic("{reply}")
+  (@parent, @standby) = (id_in(parent), id_in(standby))
+  replace(edit @route, route) != route
+}
+
+// Has everyone call at once. Returns the number of new routes.
+fn round(edit all: List<Server>, sockets: [net.Conn]) -> Int {
+  for server in all {
+    if not server.has_left { sockets[server.id].add(server.call().bytes) }
+  }
+
+  var changes = 0
+  for edit server in all {
+    if not server.has_left and server.follow(read_line(sockets[server.id])) { changes += 1 }
+  }
+
+  changes
+}
+
+fn settle(edit all: List<Server>, sockets: [net.Conn]) {
+  for _ in 0..80 {
+    if round(edit all, sockets) == 0 { return check(all) }
+  }
+
+  panic("the trees never settled")
+}
+
+// Returns the servers from this one up to its source.
+fn path(all: [Server], id: Int) -> List<Int> {
+  var ids: List<Int> = [id], next = id
+  while all[next].parent is some(parent) {
+    if ids.has(parent) { panic("r{parent} is beneath itself") }
+    ids.push(parent)
+    next = parent
+  }
+
+  if next >= sources or ids.any(each => all[each].has_left) { panic("r{id} is off the air") }
+  ids
+}
+
+fn check(all: [Server]) {
+  var used = List.filled(all.size, 0), deepest = 0, standbys = 0
+  for server in all {
+    if server.has_left { continue }
+    deepest = max(deepest, path(all, server.id).size - 1)
+    parent = server.parent else continue
+    used[parent] += 1
+    standby = server.standby else continue
+    used[standby] += 1
+    standbys += 1
+    if path(all, standby).has(parent) { panic("r{server.id}'s standby depends on its parent") }
+  }
+
+  if all.any(server => used[server.id] > server.slots) { panic("a server is overloaded") }
+  Console.print("settled with a depth of {deepest}, and {standbys} standbys")
+  if standbys < servers / 2 { panic("too few relays have a standby") }
+}
+
+fn start(port: net.Port) -> exec.Child {
+  program = Env.get("PROGRAM") else panic("PROGRAM isn't set")
+  command = exec.any_program(program, ["--listen", "127.0.0.1:{port}", "--roster", "roster"])
+  :started(planner) = exec.start(command, exec.Start { output: :pipe, error: :inherit })
+    else panic("the planner didn't start")
+  if Exec.stream(planner, :output)?.next() is none { panic("the planner didn't start") }
+  planner
+}
+
+fn main() {
+  port = settings.port("PORT") else panic("PORT isn't set")
+  write_roster()
+  var all = List.filled_by(servers, id => {
+    Server { id, slots: if id < sources { 6 } else { [0, 1, 2, 3, 4, 8, 2][id % 7] } }
+  })
+
+  first = start(port)
+  var sockets = List.filled_by(servers, id => sign_in(port, id))
+  settle(edit all, sockets)
+
+  extra = sign_in(port, servers)
+  extra.add(Server { id: servers, slots: 1 }.call().bytes)
+  if read_line(extra) != "ERR full" { panic("one server too many was let in") }
+  extra.add("TREE\n".bytes)
+  if not read_line(extra).starts_with("TREE {servers}\n") { panic("the listing is wrong") }
+
+  _ = exec.stop(first, :kill, 10s)
+  second = start(port)
+  sockets.clear()
+  sockets = List.filled_by(servers, id => sign_in(port, id))
+  if round(edit all, sockets) != 0 { panic("the restart moved somebody") }
+
+  for id in sources..servers by 10 {
+    sockets[id].add("LEAVE\n".bytes)
+    if read_line(sockets[id]) != "OK" { panic("r{id} couldn't leave") }
+    all[id].has_left = true
+  }
+
+  settle(edit all, sockets)
+  if exec.stop(second, :term, 10s) is not :exited(0) { panic("the planner didn't stop cleanly") }
+}
