@@ -27,13 +27,9 @@ pub fn give_up_on(edit state: State, id: Id) {
 
 // Gives up on the relays that have gone silent, and forgets those that nobody is linked to.
 pub fn sweep(edit state: State) {
-  var gone = List<Id>()
-  for (id, relay) in state.all_relays() {
-    is_silent = state.clock - relay.heard_at > max_silence
-    if is_silent and not relay.is_gone { give_up_on(edit state, id) }
-    if is_silent or relay.is_gone { gone.push(id) }
-  }
+  for id in state.silent_since(state.clock - max_silence) { give_up_on(edit state, id) }
 
+  gone = state.gone_relays()
   if gone.is_empty() { return }
   var is_host = List.filled(state.id_limit(), false)
   for (_, relay) in state.all_relays() {

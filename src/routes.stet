@@ -168,36 +168,84 @@ fn spread(plan: [Links], seeds: [Bool]) -> List<Bool> {
     if seeds[id] { result[id] }
   }
 
-  var marks = copy seeds
-  loop {
+  users = users_of_each(plan)
+  var marks = copy seeds, todo = List<Int>()
+  for id, is_seed in seeds {
+    invariant every done in 0..id {
+      if seeds[done] { todo.has(done) }
+    }
+
+    if is_seed { todo.push(id) }
+  }
+
+  while todo.pop() is some(host) {
     invariant marks.size == plan.size
     invariant every i in 0..seeds.size {
       if seeds[i] { marks[i] }
     }
 
-    var has_grown = false
-    for id, links in plan {
+    invariant every up in 0..marks.size {
+      if marks[up] and not todo.has(up) {
+        every id in users[up] { is_marked(marks, id) }
+      }
+    }
+
+    for at, user in users[host] {
       invariant marks.size == plan.size
       invariant every i in 0..seeds.size {
         if seeds[i] { marks[i] }
       }
 
-      invariant has_grown or every done in 0..id {
-        every upstream in 0..marks.size {
-          if is_linked(plan, done, upstream) and marks[upstream] { marks[done] }
+      invariant every done in 0..at { is_marked(marks, users[host][done]) }
+      invariant every up in 0..marks.size {
+        if marks[up] and up != host and not todo.has(up) {
+          every id in users[up] { is_marked(marks, id) }
         }
       }
 
-      if not marks[id] and (touches(links.latest, marks) or touches(links.previous, marks)) {
-        marks[id] = true
-        has_grown = true
+      if not marks[user] {
+        marks[user] = true
+        todo.push(user)
+      }
+    }
+  }
+
+  marks
+}
+
+// For each server, lists the relays that may be connected to it.
+fn users_of_each(plan: [Links]) -> List<List<Int>> {
+  claim result.size == plan.size
+  claim every id in 0..plan.size {
+    every host in 0..plan.size {
+      if is_linked(plan, id, host) { result[host].has(id) }
+    }
+  }
+
+  var users = List.filled(plan.size, List<Int>())
+  for id, links in plan {
+    invariant users.size == plan.size
+    invariant every done in 0..id {
+      every host in 0..plan.size {
+        if is_linked(plan, done, host) { users[host].has(done) }
       }
     }
 
-    if not has_grown { return marks }
+    add_user(edit users, id, links.latest)
+    add_user(edit users, id, links.previous)
   }
+
+  users
 }
 
-fn touches(route: Route?, marks: [Bool]) -> Bool {
-  route is some(it) and (marks[it.parent] or (it.standby is some(standby) and marks[standby]))
+fn add_user(edit users: List<List<Int>>, id: Int, route: Route?) {
+  claim users.size == old users.size
+  claim every host in 0..users.size {
+    (not is_on(route, host) or users[host].has(id))
+      and every other in (old users)[host] { users[host].has(other) }
+  }
+
+  it = route else return
+  users[it.parent].push(id)
+  if it.standby is some(standby) { users[standby].push(id) }
 }

@@ -29,10 +29,13 @@ pub data Swap { climber: Id, weaker: Id, host: Id, ends_at: Duration }
 
 pub fn Swap.involves(self, id: Id) -> Bool { id == @climber or id == @weaker or id == @host }
 
-data RelayIndexes { name: store.Index<Text> }
+data RelayIndexes { name: store.Index<Text>, heard_ms: store.Index<Int>, gone: store.Index<Int> }
 
 RelayIndexes is store.Indexes<Int, Frozen<Relay>> {
-  fn add_keys(edit self, _id: Int, relay: Frozen<Relay>) { @name.add_unique(relay.name) }
+  fn add_keys(edit self, id: Int, relay: Frozen<Relay>) {
+    @name.add_unique(relay.name)
+    if relay.is_gone { @gone.add(id) } else { @heard_ms.add(relay.heard_at.ms()) }
+  }
 }
 
 pub type State {
@@ -120,6 +123,13 @@ pub fn State.relay(self, id: Id) -> Frozen<Relay> {
 
 // These are in the order of their ids.
 pub fn State.all_relays(self) -> List<(Int, Frozen<Relay>)> { @relays.all().to_list() }
+
+// Returns the relays that aren't gone, but were last heard before this time.
+pub fn State.silent_since(self, time: Duration) -> List<Int> {
+  @relays.all_by(it => it.heard_ms).before(time.ms()).keys()
+}
+
+pub fn State.gone_relays(self) -> List<Int> { @relays.all_by(it => it.gone).keys() }
 
 pub fn State.update(edit self, id: Id, make_edit: fn(edit Relay)) {
   var relay = @relay(id).into_owned()
