@@ -13,6 +13,7 @@ import ./state { database }
 
 const max_hello_size = 1_024
 const max_line_size = 16_384
+const tree_bytes_per_relay = 1_024  // The memory that it takes to build a listing.
 
 // These are far more than a relay needs, and keep one that's stuck in a loop from slowing the rest.
 const change_rate = rate.Rate { name: "changes", n: 5, per: 1s, burst: 100 }
@@ -33,10 +34,11 @@ pub fn handle_connection(edit connection: listener.Connection, roster: Roster, b
   loop {
     connection.mark_idle()
     line = connection.read_line(max_line_size)
-    reply = respond(caller, line, bitrate) catch e {
+    reply = respond(edit connection, caller, line, bitrate) catch e {
       match e {
         Malformed(:unknown) => return connection.send("ERR unknown\n")
         Malformed(:bad(field)) => "ERR bad {field}"
+        listener.EndReason(reason) => fail reason
         error.Error(failure) => {
           Log.line("can't save the plan: {failure}")
           "ERR down"
@@ -54,14 +56,22 @@ fn sign_in(socket: net.Conn, line: [u8], roster: Roster) -> Caller? {
   roster.sign_in(socket, token)
 }
 
-fn respond(caller: Caller, line: [u8], bitrate: Bitrate) -> Text {
+fn respond(
+  edit connection: listener.Connection,
+  caller: Caller,
+  line: [u8],
+  bitrate: Bitrate,
+) -> Text {
   request = protocol.parse(line)
   limit = if request is :tree { tree_rate } else { change_rate }
   if not rate.spend(limit, caller.name, 1) { return "ERR busy" }
   match request {
     :hello(_) => fail Malformed.unknown
     :call(report) => call(caller, report, bitrate)
-    :tree => replies.tree(database.state())
+    :tree => {
+      connection.reserve_memory(database.state().id_limit() * tree_bytes_per_relay)
+      replies.tree(database.state())
+    }
     :leave => {
       database.change(rules.no_caller(), (state, _) => planner.leave(edit state, caller.name))
       "OK"
