@@ -38,7 +38,8 @@ pub fn Search.find_parent(self) -> Id? {
 // just one hop further from the source.
 pub fn Search.find_way_aside(self, swap: Swap) -> Id? {
   hosts = @safe_hosts(host => {
-    host != swap.host and (@has_room(host) or @survey.can_take_a_child(host))
+    not @survey.is_kept_for_a_swap(host, @id)
+      and (@has_room(host) or @survey.can_take_a_child(host))
   })
 
   hosts.min_by(host => (host != swap.climber, @survey.depth(host), @delay_ms(host)))

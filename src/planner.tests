@@ -429,6 +429,23 @@ test "a swap ends if one of its relays leaves, or can't move" {
   expect it.state.swaps.is_empty() and it.parent(weaker) == "paris"
 }
 
+test "the slot that a swap frees isn't taken by a relay that's making way in another" {
+  var it = station(2)
+  for n in 0..14 { it.add("weak{n}", 2) }
+  for n in 0..6 { it.add("strong{n}", 4) }
+  it.run(295s)
+  for _ in 0..12 {
+    it.run_without_a_gap(5s)
+    for name, volunteer in it.volunteers {
+      if volunteer.parent == "paris" {
+        expect name is "weak0" | "weak1" or name.starts_with("strong")
+      }
+    }
+  }
+
+  expect it.call("paris").feed.all(peer => peer.name.starts_with("strong"))
+}
+
 // ## Everything at once
 
 test "the rules hold throughout a storm, and afterward the trees fill up and stop changing" {
