@@ -148,6 +148,7 @@ fn improve(edit state: State, search: Search, route: Route) {
 
   if new_parent is some(parent) { return move(edit state, search, parent) }
   review_standby(edit state, search, route)
+  swaps.reconsider(edit state, search.survey, search.id)
   swaps.consider(edit state, search)
 }
 

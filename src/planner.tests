@@ -395,13 +395,35 @@ test "a relay that's only a little stronger stays where it is" {
 
 test "a relay that keeps restarting gives way to a steady one of the same strength" {
   var it = late_arrival(2)
-  for _ in 0..3 {
+  for _ in 0..13 {
     it.crash("b")
     it.volunteers["b"].is_up = true
     it.run(2m)
   }
 
   expect it.parents(["a", "b", "c"]) == "paris c paris"
+}
+
+test "a relay doesn't outrank one of the same strength that came a little later" {
+  var it = station(1)
+  for name in ["a", "c"] { it.add(name, 1) }
+  it.run(1m)
+  it.volunteers["paris"].spare = 200
+  it.check_in("paris")
+  it.add("b", 1)
+  it.run(5s)
+  settled = copy it.volunteers
+  it.run(65m)
+  expect it.volunteers == settled and it.parents(["a", "b", "c"]) == "paris paris a"
+}
+
+test "a swap ends once the climber has got as near by another way" {
+  var it = late_arrival(4)
+  it.run(5m)
+  expect it.state.swaps.size == 1
+  it.add_source("lille", 1)
+  it.check_in("c")
+  expect it.parent("c") == "lille" and it.state.swaps.is_empty()
 }
 
 test "no swap begins if the weaker relay would have nowhere to go" {

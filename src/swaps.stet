@@ -15,9 +15,9 @@ const time_limit = 60s
 // A relay has to have been up this long to begin a swap, and waits as long before another.
 const probation = 5m
 
-fn steadiness(uptime: Duration) -> Int {
-  if uptime < probation { 1 } else if uptime < 1h { 2 } else { 4 }
-}
+// This grows fourfold in a relay's first hour. It has no steps, since a relay that had just passed
+// one would outrank its twin.
+fn steadiness(uptime: Duration) -> Int { 20 + min(uptime, 1h).seconds() / 60 }
 
 fn merit(relay: Relay, now: Duration) -> Int {
   relay.feed.slots() * steadiness(now - relay.up_since)
@@ -72,6 +72,16 @@ fn with_somewhere_to_go(survey: Survey, relays: [Id]) -> List<Id> {
   relays.filter(id => {
     parent_has_room = survey.parent(id) is some(parent) and survey.can_take_a_child(parent)
     hosts - hosts_in_branch[id] > if parent_has_room { 1 } else { 0 }
+  })
+}
+
+// Ends this climber's swap if other moves have left it nothing to gain.
+pub fn reconsider(edit state: State, survey: Survey, id: Id) {
+  state.swaps.retain(swap => {
+    swap.climber != id
+      or (survey.is_on_air(id)
+        and survey.is_on_air(swap.host)
+        and survey.depth(swap.host) + 1 < survey.depth(id))
   })
 }
 
