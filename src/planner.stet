@@ -35,7 +35,8 @@ pub fn call(
   bitrate: Bitrate,
   now: Moment,
 ) -> Orders? {
-  presence.advance_clock(edit state, now)
+  // A source may sit beside the planner, and go on calling while no volunteer can get through.
+  if not caller.is_source { presence.advance_clock(edit state, now) }
   presence.sweep(edit state)
   swaps.tidy(edit state)
 

@@ -111,9 +111,11 @@ test "a relay that calls but never confirms its route is given up on" {
     it.run(5s)
   }
 
+  _ = it.call("a")
   expect it.call("paris").feed.size == 1
   it.run(5s)
-  expect it.call("paris").feed.is_empty()
+  it.add("b", 0)
+  expect it.call("paris").feed.map(peer => peer.name) == ["b"]
 }
 
 test "a branch whose top never gets the broadcast moves away from it" {
@@ -142,6 +144,17 @@ test "nobody is moved after the planner's own outage, or a jump of its clock" {
   it.run(5s)
   before = copy it.volunteers
   it.now += each(1h, -1h, 24h * 365 * 100)
+  it.run(30s)
+  expect it.volunteers == before
+}
+
+test "nobody is given up on while only the source can reach the planner" {
+  var it = chain()
+  it.run(5s)
+  before = copy it.volunteers
+  for name in ["a", "b", "c"] { it.volunteers[name].is_up = false }
+  it.run(10m)
+  for name in ["a", "b", "c"] { it.volunteers[name].is_up = true }
   it.run(30s)
   expect it.volunteers == before
 }
