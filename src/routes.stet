@@ -67,6 +67,12 @@ pub spec fn is_safe(plan: [Links]) -> Bool {
   }
 }
 
+// A new planner has given out no routes.
+pub proof fn starts_safe(plan: [Links]) {
+  require every links in plan { links.latest is none and links.previous is none }
+  claim is_safe(plan)
+}
+
 // ## Checking a change
 
 // Whether a plan may change from `before` to `after`. Any routes may be dropped, and one relay may
