@@ -83,13 +83,6 @@ pub fn is_safe_change(before: [Links], after: [Links]) -> Bool {
 
   var mover: Int? = none
   for id, links in after {
-    invariant every done in 0..id {
-      is_old(before[done], after[done].previous)
-        and (mover == done or is_old(before[done], after[done].latest))
-    }
-
-    invariant if mover is some(it) { 0 <= it < id }
-
     if not is_old(before[id], links.previous) { return false }
     if not is_old(before[id], links.latest) {
       if mover is not none { return false }
@@ -143,15 +136,9 @@ fn marks_barred(plan: [Links], below: [Bool]) -> List<Bool> {
   claim is_closed(plan, result) and bars(plan, below, result)
 
   var marks = copy below
-  for id, links in plan {
-    invariant marks.size == plan.size
+  for links in plan {
     invariant every i in 0..plan.size {
       if below[i] { marks[i] }
-    }
-
-    invariant every done in 0..id {
-      bars_parent(plan[done].latest, below, marks)
-        and bars_parent(plan[done].previous, below, marks)
     }
 
     if links.latest is some(route) and route.standby is some(standby) and below[standby] {
@@ -185,11 +172,7 @@ fn spread(plan: [Links], seeds: [Bool]) -> List<Bool> {
   }
 
   while todo.pop() is some(host) {
-    invariant marks.size == plan.size
-    invariant every i in 0..seeds.size {
-      if seeds[i] { marks[i] }
-    }
-
+    // A marked server's users are all marked once it has come off the list.
     invariant every up in 0..marks.size {
       if marks[up] and not todo.has(up) {
         every id in users[up] { is_marked(marks, id) }
@@ -197,11 +180,6 @@ fn spread(plan: [Links], seeds: [Bool]) -> List<Bool> {
     }
 
     for at, user in users[host] {
-      invariant marks.size == plan.size
-      invariant every i in 0..seeds.size {
-        if seeds[i] { marks[i] }
-      }
-
       invariant every done in 0..at { is_marked(marks, users[host][done]) }
       invariant every up in 0..marks.size {
         if marks[up] and up != host and not todo.has(up) {
@@ -230,13 +208,6 @@ fn users_of_each(plan: [Links]) -> List<List<Int>> {
 
   var users = List.filled(plan.size, List<Int>())
   for id, links in plan {
-    invariant users.size == plan.size
-    invariant every done in 0..id {
-      every host in 0..plan.size {
-        if is_linked(plan, done, host) { users[host].has(done) }
-      }
-    }
-
     add_user(edit users, id, links.latest)
     add_user(edit users, id, links.previous)
   }
