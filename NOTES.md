@@ -10,5 +10,38 @@
 2. A parent never gets more children than its bandwidth allows.
 3. A relay's standby never receives the broadcast through that relay's current parent.
 4. When a relay leaves or goes silent, its children get new parents on their next calls, if there's room for them.
-5. The planner's own trouble never takes anyone off the air. After a crash or an outage it remembers every route that it gave out, and doesn't blame the relays for the silence.
+5. An outage of the planner takes nobody off the air. Afterward it remembers every route that it gave out, and doesn't blame the relays for the silence.
 6. Only a relay can speak for itself.
+
+## Other rules
+Silence
+- A relay is given up on after 20 seconds without a call that confirms its latest route. It loses its slots, and rule 3 no longer covers the standby that it may remember. It can come back at any time.
+- Silence is only counted while some relay is calling. A gap with no calls, or with only sources' calls, counts as 5 seconds.
+- If a source is gone, its children stay with it unless another tree has room, since it may still be broadcasting.
+- When the broadcast is cut further up, a relay waits 10 seconds for that to be mended before it's moved.
+- A parent that a child has just switched away from gets nobody new until it next calls.
+
+Parents
+- An orphan goes to its standby. Otherwise a relay goes to the server with room that's fewest hops from a source, and then to the one with the least delay. A delay that wasn't measured counts as 100 ms.
+- A relay is only given children once it reports that it has the broadcast.
+- A relay moves up when there's room nearer a source, but a departed relay's slot is kept for its children. It moves sideways if twice the new delay, plus 20 ms, is no more than its present one.
+- A relay that has no parent calls every 2 seconds, and others every 5.
+
+Strong and steady relays
+- A relay's merit is its slots times its steadiness, which grows fourfold over its first hour. A restart or a silence begins that hour again.
+- A relay that has been up for 5 minutes takes the place of one nearer a source, if it has at least twice the merit. It tries at most once in 5 minutes.
+- A swap never interrupts the broadcast, so it needs room for the weaker relay outside that relay's own branch. Four swaps run at a time, for up to a minute each, and meanwhile their branches don't serve as standbys for others.
+
+Standbys
+- A standby is the safe server with a free slot whose path has least in common with the parent's. It's replaced when a more separate one has room.
+- A relay has no standby between being given a new parent and confirming it.
+- A child can take a standby's slot until children have half of a server's slots, or two if that's more. A relay with nowhere else to go can take any.
+
+Too few slots
+- When a server's bandwidth falls, it drops standbys first, and then the children with the fewest listeners in their branches.
+- In a full tree, a relay that has no slots gives way to a waiting relay that has some, or that has over twice its listeners.
+
+Callers
+- A name has up to 64 letters, digits, dots, hyphens and underscores, and doesn't begin with a hyphen.
+- The planner believes what a relay reports. Anyone on the roster can see every server's address.
+- Each name may make 5 calls a second, in bursts of 100, and one TREE in 10 seconds, in bursts of 10.
