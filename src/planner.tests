@@ -1,4 +1,5 @@
 import ./field { Field }
+import ./replies
 import ./storm { Storm }
 
 fn station(source_slots: Int) -> Field {
@@ -369,6 +370,68 @@ test "a full tree gives a slot to a relay with over twice the listeners" {
   it.volunteers["b"].listeners = 21
   it.run(10s)
   expect it.parents(["a", "b"]) == "- paris"
+}
+
+// ## A standby's slot that was lost
+
+// Returns a station in which lyon and nice are beneath the source, and have one slot each. Those go
+// to metz, which has the parent lyon and the standby nice.
+fn metz_with_a_standby() -> Field {
+  var it = station(2)
+  for name in ["lyon", "nice"] { it.add(name, 1) }
+  it.volunteers["metz"] = field.Volunteer { spare: 100 }
+  it.measure("metz", "lyon", :ms(10))
+  it.measure("metz", "nice", :ms(50))
+  it.check_in("metz")
+  expect it.parent("metz") == "lyon" and it.standby("metz") == "nice"
+  it
+}
+
+// Has the server call, and returns whom it's told to feed.
+fn Field.feed(edit self, name: Name) -> Text {
+  @call(name).feed.map(peer => Text(peer.name)).join(" ")
+}
+
+// Returns the server's line in TREE.
+fn Field.listing(self, name: Name) -> Text {
+  tree = replies.tree(@state)
+  tree.lines().first_where(line => line.starts_with("{name}@")) else panic("it's listed")
+}
+
+fn Field.expect_nice_to_stand_by_again(edit self) {
+  @check_in("metz")
+  expect @parent("metz") == "lyon" and @standby("metz") == "nice"
+  expect @feed("nice") == "metz" and @listing("nice").contains("slots=1/1")
+}
+
+test "a standby whose bandwidth dipped feeds the relay again" {
+  var it = metz_with_a_standby()
+  it.volunteers["nice"].spare = 0
+  expect it.feed("nice") == ""
+  it.volunteers["nice"].spare = 100
+  it.check_in("nice")
+  it.expect_nice_to_stand_by_again()
+}
+
+test "a standby feeds the relay again once the newcomer that took its slot has left" {
+  var it = metz_with_a_standby()
+  it.add("brest", 0)
+  expect it.parent("brest") == "nice" and it.feed("nice") == "brest"
+  it.leave("brest")
+  it.expect_nice_to_stand_by_again()
+}
+
+test "a standby that still has no room is replaced, or else withdrawn" {
+  var it = metz_with_a_standby()
+  it.volunteers["nice"].spare = 0
+  it.check_in("nice")
+  it.add_source("lille", 1)
+  (slots, standby) = each((0, "-"), (1, "caen"))
+  it.volunteers["caen"] = field.Volunteer { spare: slots * 100 }
+  it.measure("caen", "metz", :down)  // Or caen would have metz as its own standby.
+  it.check_in("caen")
+  it.check_in("metz")
+  expect it.parent("metz") == "lyon" and it.standby("metz") == standby
 }
 
 // ## Swaps
