@@ -24,6 +24,10 @@ pub data Field {
   state: State = State(),
   volunteers: Map<Name, Volunteer> = Map(),
   now: Moment = Moment.epoch(),
+  highest_route: Int = 0,
+
+  // The planner answers for a route until its relay has been silent for twenty seconds.
+  vouched: Map<Name, (Int, Moment)> = Map(),
 }
 
 pub fn Field.add_source(edit self, name: Name, slots: Int) {
@@ -52,13 +56,25 @@ pub fn Field.report(self, name: Name) -> Report {
   }
 }
 
-// Delivers a call to the planner, and holds its change to the store's rules.
+// Delivers a call to the planner, and holds its change to the store's rules. If the planner answers
+// for the route in its reply, each server on that route must be ready to feed the caller.
 pub fn Field.deliver(edit self, name: Name, report: Report) -> Orders {
   before = copy @state
   caller = Caller { name, is_source: @volunteers[name].is_source }
   orders = planner.call(edit @state, caller, report, bitrate, @now) else panic("the plan is full")
   expect keeps_rules(before, @state)
   expect orders.feed.size * bitrate <= report.spare
+
+  is_new_route = orders.route > @highest_route
+  is_confirmed = orders.again > 0s
+  if is_new_route or is_confirmed {
+    @vouched[name] = (orders.route, @now)
+    for host in [orders.parent, orders.standby] {
+      if host is some(it) { expect @has_slot_for(it.name, name) }
+    }
+  }
+
+  @highest_route = max(@highest_route, orders.route)
   orders
 }
 
@@ -79,6 +95,7 @@ pub fn Field.leave(edit self, name: Name) {
 pub fn Field.crash(edit self, name: Name) {
   edit it = @volunteers[name]
   it = Volunteer { is_source: it.is_source, spare: it.spare, listeners: it.listeners, is_up: false }
+  _ = @vouched.swap_remove(name)
 }
 
 pub fn Field.follow(edit self, name: Name, orders: Orders) {
@@ -125,11 +142,15 @@ pub fn Field.has_audio(self, name: Name) -> Bool {
   it.is_up and (it.is_source or (it.from is some(host) and @would_send(host, name)))
 }
 
-// A server that gets an unknown relay asks the planner for its list again, so this reads that list.
 fn Field.would_send(self, host: Name, name: Name) -> Bool {
+  @has_slot_for(host, name) and @has_audio(host)
+}
+
+// A server that gets an unknown relay asks the planner for its list again, so this reads that list.
+fn Field.has_slot_for(self, host: Name, name: Name) -> Bool {
   host_id = @state.id_of(host) else return false
   id = @state.id_of(name) else return false
-  @state.relay(host_id).feed.relays.has(id) and @has_audio(host)
+  @state.relay(host_id).feed.relays.has(id)
 }
 
 // A relay that isn't getting the broadcast tries its parent, and then its standby.

@@ -557,7 +557,7 @@ test "the rules hold throughout a storm, and afterward the trees fill up and sto
 
   it.calm(15m)
   it.check_no_slot_is_wasted()
-  settled = it.highest_route
+  settled = it.field.highest_route
   it.calm(30s)
-  expect it.highest_route == settled
+  expect it.field.highest_route == settled
 }

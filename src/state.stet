@@ -69,9 +69,12 @@ pub State is saved_state.Stored {
       has_same_links or routes.is_safe_change(before.plan(size), after.plan(size)),
     )
 
+    // A server may drop a relay between that relay's calls, so this can't hold of every route.
     has_slots = after.relays.all_changes(before.relays, (id, was, now) => {
       route = now?.links.latest else return true
-      was?.links.latest == route or after.has_slots(id, route)
+      is_new = was?.links.latest != route or was?.route_number != now?.route_number
+      is_confirmed = was?.heard_at != now?.heard_at
+      not (is_new or is_confirmed) or after.has_slots(id, route)
     })
 
     tx.guard_rule("a relay is only sent to servers that have a slot for it", has_slots)

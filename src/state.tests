@@ -47,6 +47,19 @@ test "a relay can't be sent to a parent or a standby that has no slot for it" {
   expect not is_allowed(state => state.offer(2, Route { parent: 1, standby: 0 }))
 }
 
+test "a route that has lost its slot can't be confirmed, or given out again" {
+  expect is_allowed(state => state.update(1, relay => relay.feed.remove(2)))
+  is_confirmed = each(true, false)
+  expect not is_allowed(state => {
+    state.update(1, relay => relay.feed.remove(2))
+    if is_confirmed {
+      state.update(2, relay => { relay.heard_at = 5s })
+    } else {
+      state.offer(2, Route { parent: 1 })
+    }
+  })
+}
+
 test "a relay can't be forgotten while it has a child" {
   expect is_allowed(state => state.forget(2))
   expect not is_allowed(state => state.forget(1))

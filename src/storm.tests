@@ -13,10 +13,6 @@ pub data Storm {
   // Orders that have arrived. The relay is connected by both its old and its new route.
   half_done: Map<Name, Orders> = Map(),
   late_calls: List<(Name, Report)> = [],
-
-  // The planner answers for a route until its relay has been silent for twenty seconds.
-  highest_route: Int = 0,
-  vouched: Map<Name, (Int, Moment)> = Map(),
 }
 
 // Each seed gives a station with one or two sources, and up to a dozen relays.
@@ -41,28 +37,17 @@ fn Storm.some_slots(edit self) -> Int { [0, 0, 1, 2, 2, 3, 4, 8][@rng.below(8)] 
 
 fn Storm.some_name(edit self) -> Name { @names[@rng.below(@names.size)] }
 
-fn Storm.deliver(edit self, name: Name, report: Report) -> Orders {
-  orders = @field.deliver(name, report)
-  if orders.route > @highest_route or orders.again > 0s {
-    @vouched[name] = (orders.route, @field.now)
-  }
-
-  @highest_route = max(@highest_route, orders.route)
-  orders
-}
-
 // Takes a relay one step on: it either finishes a move, or calls and begins the next.
 fn Storm.advance(edit self, name: Name) {
   if not @field.volunteers[name].is_up { return }
   if @half_done.swap_remove(name) is some(orders) { return @field.follow(name, orders) }
   @field.tune_in(name)
-  @half_done[name] = @deliver(name, @field.report(name))
+  @half_done[name] = @field.deliver(name, @field.report(name))
 }
 
 fn Storm.stop(edit self, name: Name, says_goodbye: Bool) {
   if says_goodbye { @field.leave(name) } else { @field.crash(name) }
   _ = @half_done.swap_remove(name)
-  _ = @vouched.swap_remove(name)
 }
 
 pub fn Storm.step(edit self) {
@@ -78,9 +63,9 @@ pub fn Storm.step(edit self) {
     14..=16 => @late_calls.push((name, @field.report(name)))
     17..=19 => if not @late_calls.is_empty() {
       (caller, report) = @late_calls.swap_remove(@rng.below(@late_calls.size))
-      _ = @deliver(caller, report)
+      _ = @field.deliver(caller, report)
     }
-    20..=22 => _ = @deliver(name, @field.report(name))  // The reply is lost.
+    20..=22 => _ = @field.deliver(name, @field.report(name))  // The reply is lost.
     23..=24 => {
       edit it = @field.volunteers[name]
       it.from = it.standby else it.from
@@ -119,7 +104,7 @@ pub fn Storm.check_rules(self) {
   for name in @names {
     expect not @may_receive_through(name).has(name)
 
-    (route, time) = @vouched.get(name) else continue
+    (route, time) = @field.vouched.get(name) else continue
     if @field.now - time > 20s { continue }
     for held in @routes_held(name) {
       (number, some(parent), some(standby)) = held else continue
