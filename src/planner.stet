@@ -177,11 +177,16 @@ fn move(edit state: State, search: Search, parent: Id) {
   state.offer(search.id, Route { parent })
 }
 
+// The best standby may be one that's on the route already, but has dropped the relay from its feed.
 fn review_standby(edit state: State, search: Search, route: Route) {
   standby = search.choose_standby(route)
-  if standby == route.standby { return }
-  if standby is some(id) { state.update(id, host => host.feed.add(search.id)) }
-  state.offer(search.id, Route { parent: route.parent, standby })
+  if standby is some(id) and not search.survey.feeds(id, search.id) {
+    state.update(id, host => host.feed.add(search.id))
+  }
+
+  if standby != route.standby {
+    state.offer(search.id, Route { parent: route.parent, standby })
+  }
 }
 
 fn has_switched_to(search: Search, standby: Id, report: Report) -> Bool {
