@@ -1,9 +1,7 @@
 # Notes
 
 ## Open questions
-- **Does a standby use up bandwidth?** The spec doesn't say. A relay switches to its standby without asking, so here a standby holds a slot, just as a parent does. A relay that has no parent can take such a slot.
-- **Can the source's own children have a standby?** Everything in a tree receives the broadcast through its source, so by rule 3 they can't, unless the station runs a second source.
-- **What is "spare bandwidth"?** Here it's all the upload that a relay offers to other relays, including those that it feeds now, and not including what its own listeners use.
+None.
 
 ## Rules that must always hold
 1. No relay is ever beneath one of its own descendants, even partway through a move, or after any number of relays have switched to their standbys.
@@ -12,6 +10,7 @@
 4. When a relay leaves or goes silent, its children get new parents on their next calls, if there's room for them.
 5. An outage of the planner takes nobody off the air. Afterward it remembers every route that it gave out, and doesn't blame the relays for the silence.
 6. Only a relay can speak for itself.
+7. When the planner gives out a new route, or answers a call that confirms the latest one, each server that it names as parent or standby has a slot for that relay.
 
 ## Other rules
 Silence
@@ -33,8 +32,11 @@ Strong and steady relays
 - A swap never interrupts the broadcast, so it needs room for the weaker relay outside that relay's own branch. Four swaps run at a time, for up to a minute each, and meanwhile their branches don't serve as standbys for others.
 
 Standbys
+- A standby holds a slot, just as a parent does, since a relay switches to it without asking.
+- A source's own children have a standby only if there's a second source.
 - A standby is the safe server with a free slot whose path has least in common with the parent's. It's replaced when a more separate one has room.
 - A relay has no standby between being given a new parent and confirming it.
+- If a standby drops a relay from its feed, the relay's next confirming call gets it the best standby that has room, or none. If that's the same server, it feeds the relay again, and the route keeps its number.
 - A child can take a standby's slot until children have half of a server's slots, or two if that's more. A relay with nowhere else to go can take any.
 
 Too few slots
@@ -42,6 +44,7 @@ Too few slots
 - In a full tree, a relay that has no slots gives way to a waiting relay that has some, or that has over twice its listeners.
 
 Callers
+- `spare` is all the upload that a relay offers to other relays. It includes those that it feeds now, but not its own listeners.
 - A name has up to 64 letters, digits, dots, hyphens and underscores, and doesn't begin with a hyphen.
 - The planner believes what a relay reports. Anyone on the roster can see every server's address.
 - Each name may make 5 calls a second, in bursts of 100, and one TREE in 10 seconds, in bursts of 10.
