@@ -107,6 +107,63 @@ test "after a power failure and a long outage, relays carry on with their routes
   })
 }
 
+// Returns the value of a reply's field, such as `parent`.
+fn field_of(reply: Str, key: Str) -> Text {
+  word = reply.words().first_where(it => it.starts_with("{key}=")) else panic("{reply}")
+  word.trim_prefix("{key}=")
+}
+
+// A relay with this many slots calls, as one that's following the route in `last_reply`.
+fn call_after(name: Str, slots: Int, last_reply: Str) -> Text {
+  route = last_reply.words().get(1) else panic("{last_reply}")
+  parent = field_of(last_reply, "parent")
+  from = parent.cut('@').0
+  send(name, "CALL address={name}:80 spare={slots * 128} listeners=5 route={route} from={from}")
+}
+
+// Follows routes until there's nothing to confirm, and returns the last reply.
+fn settle(name: Str, slots: Int, last_reply: Str) -> Text {
+  var reply = Text(last_reply)
+  for _ in 0..10 {
+    reply = call_after(name, slots, reply)
+    if field_of(reply, "again") != "0" { return reply }
+  }
+
+  panic("the planner keeps changing its mind")
+}
+
+const no_route = "ROUTE 0 parent=-"
+
+test "a relay that comes back is placed afresh, though its reply is lost and the planner is killed" {
+  with_server(() => {
+    names = ["paris", "lyon", "nice", "metz"]
+    for name in names { sign_in(name) }
+    paris = settle("paris", 1, no_route)
+    _ = settle("lyon", 2, no_route)
+    var nice = settle("nice", 1, no_route)
+    metz = settle("metz", 0, no_route)
+    expect send("lyon", "LEAVE") == "OK"
+    nice = settle("nice", 1, nice)
+    expect field_of(nice, "parent") == "paris@paris:80"
+
+    lost = call_after("lyon", 2, no_route)
+    scenarios.kill()
+    start(settings.map(word => word[..]))
+    for name in names { sign_in_again(name) }
+    reply = call_after("lyon", 2, no_route)
+    expect reply == lost
+    for (host, last_reply) in [("paris", paris), ("nice", nice)] {
+      if reply.contains("={host}@") {
+        expect field_of(call_after(host, 1, last_reply), "feed") == "lyon@lyon:80"
+      }
+    }
+
+    expect settle("lyon", 2, reply).contains("parent=nice@nice:80 standby=- feed=metz@metz:80 ")
+    expect field_of(settle("paris", 1, paris), "feed") == "nice@nice:80"
+    expect field_of(settle("metz", 0, metz), "parent") == "lyon@lyon:80"
+  })
+}
+
 // This runs many times, with a crash, a power loss, a full disk or a failed sync at each step.
 test "whatever fails, a route that was given out is remembered" {
   with_server(() => {

@@ -434,6 +434,90 @@ test "a standby that still has no room is replaced, or else withdrawn" {
   expect it.parent("metz") == "lyon" and it.standby("metz") == standby
 }
 
+// ## Relays that come back
+
+// Returns a station in which lyon has the source's only slot, and feeds nice and metz. Of those,
+// only nice has a slot.
+fn lyon_with_two_children() -> Field {
+  var it = station(1)
+  for (name, slots) in [("lyon", 2), ("nice", 1), ("metz", 0)] { it.add(name, slots) }
+  expect it.parents(["lyon", "nice", "metz"]) == "paris lyon lyon"
+  it
+}
+
+// Starts a relay that had stopped, and returns the reply to its first call, which it hasn't yet
+// followed. Each server that the reply names must feed it.
+fn Field.restart(edit self, name: Name) -> Orders {
+  @volunteers[name].is_up = true
+  expect @report(name).route == 0 and @report(name).from is none
+  orders = @call(name)
+  for host in [orders.parent, orders.standby] {
+    if host is some(it) { expect @call(it.name).feed.any(peer => peer.name == name) }
+  }
+
+  orders
+}
+
+test "a relay that comes back isn't sent to the parent at which another has taken its place" {
+  var it = lyon_with_two_children()
+  if each(true, false) {
+    it.leave("lyon")
+  } else {
+    it.crash("lyon")
+    it.run(20s)
+    it.now += 1s
+  }
+
+  it.check_in("nice")
+  expect it.parent("nice") == "paris"
+
+  orders = it.restart("lyon")
+  expect orders.parent?.name != "paris"
+  it.follow("lyon", orders)
+  for name in ["lyon", "metz"] { it.check_in(name) }
+  expect it.parents(["lyon", "nice", "metz"]) == "nice paris lyon"
+  expect it.feed("lyon") == "metz" and it.feed("paris") == "nice"
+}
+
+test "a relay that comes back at once gets its place again, and keeps its children" {
+  var it = lyon_with_two_children()
+  it.leave("lyon")
+  it.follow("lyon", it.restart("lyon"))
+  for name in ["lyon", "nice", "metz"] { it.check_in(name) }
+  expect it.parents(["lyon", "nice", "metz"]) == "paris lyon lyon"
+}
+
+test "a standby that's given to a relay that comes back isn't then put beneath its parent" {
+  var it = metz_with_a_standby()
+  it.volunteers["brest"] = field.Volunteer { spare: 0 }
+  for host in ["lyon", "nice"] { it.measure("brest", host, :down) }
+  it.check_in("brest")
+  expect it.parent("brest") == "metz"
+
+  it.leave("metz")
+  orders = it.restart("metz")
+  it.volunteers["brest"].delays = Map.of_pairs([("metz", :down), ("lyon", :down)])
+  it.measure("nice", "paris", :down)
+  for name in ["brest", "nice"] {
+    it.volunteers[name].from = none
+    it.check_in(name)
+    var above: Text = orders.standby?.name else "-"
+    while above != "-" {
+      expect orders.parent?.name != above
+      above = it.parent(above)
+    }
+  }
+}
+
+test "a relay that restarts without leaving keeps its route and its children" {
+  var it = lyon_with_two_children()
+  route = it.volunteers["lyon"].route
+  it.crash("lyon")
+  orders = it.restart("lyon")
+  expect orders.route == route and orders.parent?.name == "paris"
+  expect orders.feed.map(peer => peer.name) == ["nice", "metz"]
+}
+
 // ## Swaps
 
 // Runs the station, and checks that nobody is ever without a parent.
