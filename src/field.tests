@@ -67,7 +67,7 @@ pub fn Field.deliver(edit self, name: Name, report: Report) -> Orders {
 
   is_new_route = orders.route > @highest_route
   is_confirmed = orders.again > 0s
-  if is_new_route or is_confirmed {
+  if is_new_route or is_confirmed or has_come_back(before, name, @state.clock) {
     @vouched[name] = (orders.route, @now)
     for host in [orders.parent, orders.standby] {
       if host is some(it) { expect @has_slot_for(it.name, name) }
@@ -76,6 +76,12 @@ pub fn Field.deliver(edit self, name: Name, report: Report) -> Orders {
 
   @highest_route = max(@highest_route, orders.route)
   orders
+}
+
+// Whether a caller had left, or been silent for too long. The call itself may be what shows that.
+fn has_come_back(before: State, name: Name, clock: Duration) -> Bool {
+  relay = before.relay(before.id_of(name) else return false)
+  relay.is_gone or clock - relay.heard_at > 20s
 }
 
 fn keeps_rules(before: State, after: State) -> Bool {

@@ -107,8 +107,12 @@ pub fn Storm.check_rules(self) {
     (route, time) = @field.vouched.get(name) else continue
     if @field.now - time > 20s { continue }
     for held in @routes_held(name) {
-      (number, some(parent), some(standby)) = held else continue
+      (number, some(parent), held_standby) = held else continue
       if number != route { continue }
+
+      // Later moves can't respect a route that's been forgotten, though few of them would cross it.
+      expect @field.state.id_of(name) is not none
+      standby = held_standby else continue
       expect standby != parent and not @may_receive_through(standby).has(parent)
     }
   }
