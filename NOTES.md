@@ -10,7 +10,8 @@ None.
 4. When a relay leaves or goes silent, its children get new parents on their next calls, if there's room for them.
 5. An outage of the planner takes nobody off the air. Afterward it remembers every route that it gave out, and doesn't blame the relays for the silence.
 6. Only a relay can speak for itself.
-7. When the planner gives out a new route, or answers a call that confirms the latest one, each server that it names as parent or standby has a slot for that relay.
+7. When the planner gives out a new route, answers a call that confirms the latest one, or answers a relay that has come back, each server that it names as parent or standby has a slot for that relay.
+8. Rules 1 to 3 cover the route given to a relay that has come back, just as they cover any other, from the moment it's given out.
 
 ## Other rules
 Silence
@@ -19,6 +20,12 @@ Silence
 - If a source is gone, its children stay with it unless another tree has room, since it may still be broadcasting.
 - When the broadcast is cut further up, a relay waits 10 seconds for that to be mended before it's moved.
 - A parent that a child has just switched away from gets nobody new until it next calls.
+
+Coming back
+- A relay that comes back, after leaving or being given up on, is placed by the usual rules, in the trees as they are now. It keeps the children that haven't moved.
+- Unless its call confirms its latest route, its first reply is a new route with no parent and `again=0`. It's placed when it confirms that.
+- It has 20 seconds to confirm, and meanwhile its children treat it as a parent that's off the air. After that it's gone until it confirms, however often it calls.
+- A relay that restarts without LEAVE, before it's given up on, keeps its place and its route's number.
 
 Parents
 - An orphan goes to its standby. Otherwise a relay goes to the server with room that's fewest hops from a source, and then to the one with the least delay. A delay that wasn't measured counts as 100 ms.

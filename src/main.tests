@@ -146,11 +146,13 @@ test "a relay that comes back is placed afresh, though its reply is lost and the
     nice = settle("nice", 1, nice)
     expect field_of(nice, "parent") == "paris@paris:80"
 
-    lost = call_after("lyon", 2, no_route)
+    // The reply that's lost is either its first, or the next one, which names its parent.
+    held = if each(true, false) { Text(no_route) } else { call_after("lyon", 2, no_route) }
+    lost = call_after("lyon", 2, held)
     scenarios.kill()
     start(settings.map(word => word[..]))
     for name in names { sign_in_again(name) }
-    reply = call_after("lyon", 2, no_route)
+    reply = call_after("lyon", 2, held)
     expect reply == lost
     for (host, last_reply) in [("paris", paris), ("nice", nice)] {
       if reply.contains("={host}@") {

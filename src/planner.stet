@@ -1,6 +1,7 @@
 // What the planner does when a relay calls. Nothing here waits, so its tests need no fakes.
 //
-// A relay's route only changes during its own call, and only once it has confirmed the last one.
+// A relay's route only changes during its own call, and it's only sent to a server once it has
+// confirmed the last one.
 import ./feed { Feed }
 import ./placement { Search }
 import ./presence { call_interval }
@@ -51,6 +52,9 @@ pub fn call(
   } else if known is none {
     // Whatever a newcomer is still connected to, nobody is put beneath it until it confirms.
     replan(edit state, id, report)
+  } else if state.relay(id).is_gone and not state.relay(id).is_starting_over {
+    // This happens once, or a relay that never confirms could hold on to its children forever.
+    presence.take_back(edit state, id)
   } else if report.route == 0 {
     note_restart(edit state, id)
   }
@@ -90,7 +94,7 @@ fn follows_latest_route(state: State, id: Id, report: Report) -> Bool {
   relay = state.relay(id)
   if report.route != relay.route_number { return false }
   from = report.from else return true
-  relay.links.latest is some(route) and route.hosts().any(host => state.relay(host).name == from)
+  relay.route() is some(route) and route.hosts().any(host => state.relay(host).name == from)
 }
 
 // Only a call that confirms counts as being heard. Otherwise a relay that never finished its move
@@ -218,7 +222,7 @@ fn is_worth_keeping(search: Search, parent: Id) -> Bool {
 
 fn orders_for(state: State, id: Id, is_confirmed: Bool) -> Orders {
   relay = state.relay(id)
-  route = relay.links.latest
+  route = relay.route()
   Orders {
     route: relay.route_number,
     parent: route.map(it => peer(state, it.parent)),

@@ -495,7 +495,16 @@ test "a standby that's given to a relay that comes back isn't then put beneath i
   expect it.parent("brest") == "metz"
 
   it.leave("metz")
-  orders = it.restart("metz")
+  var orders = it.restart("metz")
+
+  // It's told to let go, then given a parent, and then a standby. It stops at one of those replies.
+  confirmed = each(0..3)
+  for _ in 0..confirmed {
+    it.follow("metz", orders)
+    orders = it.call("metz")
+  }
+
+  expect (orders.standby?.name == "nice") == (confirmed == 2)
   it.volunteers["brest"].delays = Map.of_pairs([("metz", :down), ("lyon", :down)])
   it.measure("nice", "paris", :down)
   for name in ["brest", "nice"] {
@@ -507,6 +516,68 @@ test "a standby that's given to a relay that comes back isn't then put beneath i
       above = it.parent(above)
     }
   }
+}
+
+test "a relay that comes back keeps its children and its old slot from others while it confirms" {
+  var it = fork()
+  for name in ["c", "d", "e"] { it.add(name, 0) }
+  expect it.parents(["c", "d", "e"]) == "a a b"
+  it.leave("a")
+  orders = it.restart("a")
+  expect it.listing("a").contains("depth=off parent=- standby=- ")
+  for name in ["c", "d", "e"] { it.check_in(name) }
+
+  it.follow("a", orders)
+  it.check_in("a")
+  expect it.parents(["a", "c", "d", "e"]) == "paris a a b"
+}
+
+test "a relay that left partway through a move can come back" {
+  var it = chain()
+  it.volunteers["paris"].spare = 200
+  it.check_in("paris")
+  expect it.call("b").parent?.name == "paris"
+  it.leave("b")
+  it.add("d", 0)
+  expect it.parent("d") == "paris"
+
+  it.follow("b", it.restart("b"))
+  for name in ["b", "c"] { it.check_in(name) }
+  expect it.parents(["b", "c"]) == "a b" and it.feed("paris") == "a d"
+}
+
+test "a delayed call with route 0 doesn't let a silent relay's parent be put beneath it" {
+  var it = chain()
+  it.volunteers["b"].is_up = false
+  it.run(20s)
+  it.now += 1s
+  _ = it.deliver("b", Report { ..it.report("b"), route: 0, from: none })
+
+  // b never saw the reply, so it still has the parent a, and feeds c.
+  [a, c] = ["a", "c"].filter_map(name => it.state.id_of(name))[..] else panic("both are known")
+  expect routes.barred_for(Survey(it.state).plan, a)[c]
+}
+
+test "a relay that comes back but never confirms is given up on, and can still come back" {
+  var it = lyon_with_two_children()
+  it.volunteers["paris"].spare = 0
+  it.leave("lyon")
+  first = it.call("lyon")
+  for _ in 0..4 {
+    it.run(5s)
+    expect it.call("lyon") == first
+  }
+
+  it.now += 1s
+  expect it.call("lyon") == first and it.listing("lyon").contains("depth=gone")
+  it.check_in("nice")
+  expect it.parent("nice") == "-"
+
+  it.volunteers["paris"].spare = 100
+  it.check_in("paris")
+  it.follow("lyon", first)
+  for name in ["lyon", "nice", "metz"] { it.check_in(name) }
+  expect it.parents(["lyon", "nice", "metz"]) == "paris lyon lyon"
 }
 
 test "a relay that restarts without leaving keeps its route and its children" {

@@ -25,6 +25,18 @@ pub fn give_up_on(edit state: State, id: Id) {
   state.swaps.retain(swap => not swap.involves(id))
 }
 
+// Takes back a relay that was given up on, and isn't following its latest route. It keeps its
+// children, and has as long as a newcomer to confirm that it's starting over. Then it's placed.
+pub fn take_back(edit state: State, id: Id) {
+  state.start_over(id)
+  now = state.clock
+  state.update(id, relay => {
+    relay.is_gone = false
+    relay.up_since = now
+    relay.heard_at = now
+  })
+}
+
 // Gives up on the relays that have gone silent, and forgets those that nobody is linked to.
 pub fn sweep(edit state: State) {
   for id in state.silent_since(state.clock - max_silence) { give_up_on(edit state, id) }

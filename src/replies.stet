@@ -37,8 +37,8 @@ fn describe(survey: Survey, id: Id) -> Text {
     "off"
   }
 
-  parent = name_of(survey, survey.parent(id))
-  standby = name_of(survey, relay.links.latest?.standby)
+  parent = name_of(survey, relay.route()?.parent)
+  standby = name_of(survey, relay.route()?.standby)
   slots = "{relay.feed.relays.size}/{relay.feed.slots()}"
   "{relay.name}@{relay.address} depth={depth} parent={parent} standby={standby} slots={slots} listeners={relay.listeners}"
 }

@@ -12,16 +12,24 @@ pub data Relay {
   listeners: Listeners,
   feed: Feed,
   links: Links = Links {},
-  route_number: Int,            // The number that the relay quotes to confirm `links.latest`.
+  route_number: Int,            // The number that the relay quotes to confirm `route()`.
   has_broadcast: Bool = false,  // By its own account, when it last confirmed a route.
   is_gone: Bool = false,        // It has left or gone silent.
   is_doubted: Bool = false,     // Since it last called, a child has switched to its standby.
 
+  // It has come back, and been told to let go of its `links`, which have no slots any more.
+  is_starting_over: Bool = false,
+
   // These times are on the planner's clock.
   up_since: Duration,             // When it last joined, restarted or came back.
-  heard_at: Duration,             // When it last confirmed a route.
+  heard_at: Duration,             // When it last joined, came back or confirmed a route.
   stranded_at: Duration? = none,  // When its parent was first seen to be off the air.
   next_swap_at: Duration = 0s,
+}
+
+// The route that the relay is told to follow.
+pub fn Relay.route(self) -> Route? {
+  if @is_starting_over { none } else { @links.latest }
 }
 
 // The climber is to take the weaker relay's slot at `host`.
@@ -71,8 +79,8 @@ pub State is saved_state.Stored {
 
     // A server may drop a relay between that relay's calls, so this can't hold of every route.
     has_slots = after.relays.all_changes(before.relays, (id, was, now) => {
-      route = now?.links.latest else return true
-      is_new = was?.links.latest != route or was?.route_number != now?.route_number
+      route = now?.route() else return true
+      is_new = was?.route() != route or was?.route_number != now?.route_number
       is_confirmed = was?.heard_at != now?.heard_at
       not (is_new or is_confirmed) or after.has_slots(id, route)
     })
@@ -170,8 +178,26 @@ pub fn State.offer(edit self, id: Id, route: Route?) {
   })
 }
 
+// Tells a relay that has lost its slots to let go of every server. Unlike an offer, this can be
+// done partway through a move. Both of its routes still count as held until it confirms, since even
+// a call that says it has restarted may be an old one that was delayed.
+pub fn State.start_over(edit self, id: Id) {
+  number = @new_route_number()
+  @update(id, relay => {
+    relay.is_starting_over = true
+    relay.route_number = number
+  })
+}
+
 // Records that a relay has let go of its previous route, which frees that route's slots.
 pub fn State.confirm(edit self, id: Id) {
+  if @relay(id).is_starting_over {
+    return @update(id, relay => {
+      relay.links = Links {}
+      relay.is_starting_over = false
+    })
+  }
+
   links = @relay(id).links
   previous = links.previous else return
   for host in previous.hosts() {

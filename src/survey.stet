@@ -25,7 +25,7 @@ pub fn Survey.new(state: State) -> Survey {
   for (id, relay) in take state.all_relays() {
     survey.plan[id] = relay.links
     if relay.is_source and relay.has_broadcast { survey.add_on_air(id, 0) }
-    if relay.is_gone and relay.links.latest is some(route) {
+    if (relay.is_gone or relay.is_starting_over) and relay.links.latest is some(route) {
       survey.kept_for_orphans.add(route.parent)
     }
 
@@ -68,7 +68,7 @@ pub fn Survey.is_on_air(self, id: Id) -> Bool { @depths[id] is not none }
 pub fn Survey.depth(self, id: Id) -> Size { @depths[id] else panic("the relay is on the air") }
 
 // The slot of a relay that's gone is kept for its children, so that a relay that happens to call
-// first doesn't take it from them.
+// first doesn't take it from them. That goes on while the relay is starting over.
 pub fn Survey.is_kept_for_orphans(self, host: Id) -> Bool { @kept_for_orphans.has(host) }
 
 // Whether a server's free slots are being kept for some climber other than `id`.
