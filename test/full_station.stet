@@ -75,9 +75,13 @@ fn round(edit all: List<Server>, sockets: [net.Conn]) -> Int {
   changes
 }
 
+// One round without a new route isn't enough. Its calls confirm the last round's routes, which
+// frees slots that those who called earlier haven't seen yet.
 fn settle(edit all: List<Server>, sockets: [net.Conn]) {
+  var quiet_rounds = 0
   for _ in 0..80 {
-    if round(edit all, sockets) == 0 { return check(all) }
+    quiet_rounds = if round(edit all, sockets) == 0 { quiet_rounds + 1 } else { 0 }
+    if quiet_rounds == 2 { return check(all) }
   }
 
   panic("the trees never settled")
