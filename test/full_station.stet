@@ -1,5 +1,6 @@
 // Runs the built planner with the most servers that it allows, all calling at once over real
 // sockets. It kills the planner once they've settled, and then has a tenth of them leave.
+// Last, another tenth leave and come straight back.
 import exec
 import io
 import net
@@ -154,6 +155,13 @@ fn main() {
     sockets[id].add("LEAVE\n".bytes)
     if read_line(sockets[id]) != "OK" { panic("r{id} couldn't leave") }
     all[id].has_left = true
+  }
+
+  settle(edit all, sockets)
+  for id in sources + 1..servers by 10 {
+    sockets[id].add("LEAVE\n".bytes)
+    if read_line(sockets[id]) != "OK" { panic("r{id} couldn't leave") }
+    all[id] = Server { id, slots: all[id].slots }
   }
 
   settle(edit all, sockets)
