@@ -24,7 +24,7 @@ Silence
 Coming back
 - A relay that comes back, after leaving or being given up on, is placed by the usual rules, in the trees as they are now. It keeps the children that haven't moved.
 - Unless its call confirms its latest route, its first reply is a new route with no parent and `again=0`. It's placed when it confirms that.
-- It has 20 seconds to confirm, and meanwhile its children treat it as a parent that's off the air. After that it's gone until it confirms, however often it calls.
+- It has 20 seconds to confirm, and meanwhile its children treat it as a parent that's off the air. After that it's given up on again, and only a call that confirms keeps any children that it still has.
 - A relay that restarts without LEAVE, before it's given up on, keeps its place and its route's number.
 
 Parents
