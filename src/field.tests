@@ -20,14 +20,16 @@ pub data Volunteer {
   is_up: Bool = true,
 }
 
+// The routes that a relay has been told since it joined or came back, and when it was last heard,
+// on the planner's clock.
+data Standing { routes: Set<Int> = Set(), heard_at: Duration = 0s }
+
 pub data Field {
   state: State = State(),
   volunteers: Map<Name, Volunteer> = Map(),
   now: Moment = Moment.epoch(),
   highest_route: Int = 0,
-
-  // The planner answers for a route until its relay has been silent for twenty seconds.
-  vouched: Map<Name, (Int, Moment)> = Map(),
+  standings: Map<Name, Standing> = Map(),
 }
 
 pub fn Field.add_source(edit self, name: Name, slots: Int) {
@@ -56,8 +58,8 @@ pub fn Field.report(self, name: Name) -> Report {
   }
 }
 
-// Delivers a call to the planner, and holds its change to the store's rules. If the planner answers
-// for the route in its reply, each server on that route must be ready to feed the caller.
+// Delivers a call to the planner, and holds its change to the store's rules. Unless the reply only
+// repeats a route that isn't confirmed, each server that it names must be ready to feed the caller.
 pub fn Field.deliver(edit self, name: Name, report: Report) -> Orders {
   before = copy @state
   caller = Caller { name, is_source: @volunteers[name].is_source }
@@ -67,8 +69,11 @@ pub fn Field.deliver(edit self, name: Name, report: Report) -> Orders {
 
   is_new_route = orders.route > @highest_route
   is_confirmed = orders.again > 0s
-  if is_new_route or is_confirmed or has_come_back(before, name, @state.clock) {
-    @vouched[name] = (orders.route, @now)
+  is_back = not @is_present(name)
+  if is_back { @standings[name] = Standing {} }
+  @standings[name].routes.add(orders.route)
+  if is_new_route or is_confirmed or is_back {
+    @standings[name].heard_at = @state.clock
     for host in [orders.parent, orders.standby] {
       if host is some(it) { expect @has_slot_for(it.name, name) }
     }
@@ -78,10 +83,14 @@ pub fn Field.deliver(edit self, name: Name, report: Report) -> Orders {
   orders
 }
 
-// Whether a caller had left, or been silent for too long. The call itself may be what shows that.
-fn has_come_back(before: State, name: Name, clock: Duration) -> Bool {
-  relay = before.relay(before.id_of(name) else return false)
-  relay.is_gone or clock - relay.heard_at > 20s
+// Whether it has joined, and hasn't since left or been silent for over twenty seconds.
+pub fn Field.is_present(self, name: Name) -> Bool {
+  @standings.get(name) is some(standing) and @state.clock - standing.heard_at <= 20s
+}
+
+// The planner answers for every route that it tells a relay, until it gives up on that relay.
+pub fn Field.answers_for(self, name: Name, route: Int) -> Bool {
+  @is_present(name) and @standings[name].routes.has(route)
 }
 
 fn keeps_rules(before: State, after: State) -> Bool {
@@ -94,6 +103,7 @@ pub fn Field.leave(edit self, name: Name) {
   before = copy @state
   planner.leave(edit @state, name)
   expect keeps_rules(before, @state)
+  _ = @standings.swap_remove(name)
   @crash(name)
 }
 
@@ -101,7 +111,6 @@ pub fn Field.leave(edit self, name: Name) {
 pub fn Field.crash(edit self, name: Name) {
   edit it = @volunteers[name]
   it = Volunteer { is_source: it.is_source, spare: it.spare, listeners: it.listeners, is_up: false }
-  _ = @vouched.swap_remove(name)
 }
 
 pub fn Field.follow(edit self, name: Name, orders: Orders) {

@@ -589,6 +589,23 @@ test "a relay that restarts without leaving keeps its route and its children" {
   expect orders.feed.map(peer => peer.name) == ["nice", "metz"]
 }
 
+test "the standby that's told again after a restart isn't put beneath the parent before it confirms" {
+  var it = metz_with_a_standby()
+  it.crash("metz")
+  orders = it.restart("metz")
+  expect orders.parent?.name == "lyon" and orders.standby?.name == "nice"
+
+  // The only room that nice can reach is at lyon.
+  it.volunteers["lyon"].spare = 200
+  it.measure("nice", "paris", :down)
+  for name in ["lyon", "nice"] { it.check_in(name) }
+  expect it.parent("nice") == "-"
+
+  it.follow("metz", orders)
+  for name in ["metz", "nice"] { it.check_in(name) }
+  expect it.standby("metz") == "-" and it.parent("nice") == "lyon"
+}
+
 // ## Swaps
 
 // Runs the station, and checks that nobody is ever without a parent.

@@ -104,11 +104,9 @@ pub fn Storm.check_rules(self) {
   for name in @names {
     expect not @may_receive_through(name).has(name)
 
-    (route, time) = @field.vouched.get(name) else continue
-    if @field.now - time > 20s { continue }
     for held in @routes_held(name) {
       (number, some(parent), held_standby) = held else continue
-      if number != route { continue }
+      if not @field.answers_for(name, number) { continue }
 
       // Later moves can't respect a route that's been forgotten, though few of them would cross it.
       expect @field.state.id_of(name) is not none
