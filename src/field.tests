@@ -30,6 +30,10 @@ pub data Field {
   now: Moment = Moment.epoch(),
   highest_route: Int = 0,
   standings: Map<Name, Standing> = Map(),
+  reported_slots: Map<Name, Int> = Map(),
+
+  // Each is a server, and a relay that it has had to drop. The relay may not know that yet.
+  cut_off: Set<(Name, Name)> = Set(),
 }
 
 pub fn Field.add_source(edit self, name: Name, slots: Int) {
@@ -67,6 +71,10 @@ pub fn Field.deliver(edit self, name: Name, report: Report) -> Orders {
   expect keeps_rules(before, @state)
   expect orders.feed.size * bitrate <= report.spare
 
+  @reported_slots[name] = report.spare / bitrate
+  @note_cuts(before, name)
+  if orders.parent is some(parent) { @note_cuts(before, parent.name) }
+
   is_new_route = orders.route > @highest_route
   is_confirmed = orders.again > 0s
   is_back = not @is_present(name)
@@ -74,13 +82,29 @@ pub fn Field.deliver(edit self, name: Name, report: Report) -> Orders {
   @standings[name].routes.add(orders.route)
   if is_new_route or is_confirmed or is_back {
     @standings[name].heard_at = @state.clock
-    for host in [orders.parent, orders.standby] {
-      if host is some(it) { expect @has_slot_for(it.name, name) }
+    for host in [orders.parent, orders.standby].filter_map(it => it) {
+      expect @has_slot_for(host.name, name)
+      _ = @cut_off.swap_remove((host.name, name))
     }
   }
 
+  if is_confirmed { @cut_off.retain(((_, relay)) => relay != name) }
   @highest_route = max(@highest_route, orders.route)
   orders
+}
+
+// A server may drop relays to fit its bandwidth, or to take a new child. Either leaves it full.
+fn Field.note_cuts(edit self, before: State, host: Name) {
+  fed = list_of(@state, host)
+  if fed.size < @reported_slots[host] { return }
+  for name in list_of(before, host) {
+    if not fed.has(name) { @cut_off.add((host, name)) }
+  }
+}
+
+fn list_of(state: State, host: Name) -> List<Name> {
+  host_id = state.id_of(host) else return []
+  state.relay(host_id).feed.relays.map(id => Name(state.relay(id).name))
 }
 
 // Whether it has joined, and hasn't since left or been silent for over twenty seconds.

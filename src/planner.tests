@@ -728,6 +728,7 @@ test "the rules hold throughout a storm, and afterward the trees fill up and sto
   }
 
   it.calm(15m)
+  it.check_no_server_is_overbooked()
   it.check_no_slot_is_wasted()
   settled = it.field.highest_route
   it.calm(30s)

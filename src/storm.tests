@@ -100,7 +100,30 @@ fn Storm.may_receive_through(self, name: Name) -> Set<Name> {
   found
 }
 
+// The servers that a relay may connect to without asking, and that haven't had to drop it.
+fn Storm.servers_relied_on(self, name: Name) -> Set<Name> {
+  var servers = Set<Name>()
+  for (number, parent, standby) in @routes_held(name) {
+    if not @field.answers_for(name, number) { continue }
+    for host in [parent, standby].filter_map(it => it) {
+      if not @field.cut_off.has((host, name)) { servers.add(host) }
+    }
+  }
+
+  servers
+}
+
+fn Storm.check_bandwidth(self) {
+  var loads = Map<Name, Int>()
+  for name in @names {
+    for host in @servers_relied_on(name) { loads.increment(host) }
+  }
+
+  for host, load in loads { expect load <= @field.reported_slots[host] }
+}
+
 pub fn Storm.check_rules(self) {
+  @check_bandwidth()
   for name in @names {
     expect not @may_receive_through(name).has(name)
 
@@ -140,6 +163,14 @@ pub fn Storm.calm(edit self, duration: Duration) {
     }
 
     @check_rules()
+  }
+}
+
+// Once the trees have settled, nobody still holds a server that has dropped it.
+pub fn Storm.check_no_server_is_overbooked(self) {
+  for host, server in @field.volunteers {
+    holders = @field.volunteers.count((_, it) => it.parent == host or it.standby == host)
+    if server.is_up { expect holders * bitrate <= server.spare }
   }
 }
 
