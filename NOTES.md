@@ -28,6 +28,7 @@ Coming back
 - A relay that restarts without LEAVE, before it's given up on, keeps its place and its route's number.
 
 Parents
+- In rule 4, room is a slot that's free or only holds an idle standby, at a server that's on the air, that the orphan can reach, and that it can join without breaking rule 1 or 3. If another relay's standby is what's in the way, the orphan waits until that's withdrawn or its relay is forgotten.
 - An orphan goes to its standby. Otherwise a relay goes to the server with room that's fewest hops from a source, and then to the one with the least delay. A delay that wasn't measured counts as 100 ms.
 - A relay is only given children once it reports that it has the broadcast.
 - A relay moves up when there's room nearer a source, but a departed relay's slot is kept for its children. It moves sideways if twice the new delay, plus 20 ms, is no more than its present one.

@@ -1,4 +1,5 @@
 import ./field { Field }
+import ./orphans { Outage }
 import ./replies
 import ./storm { Storm }
 
@@ -717,6 +718,14 @@ test "the slot that a swap frees isn't taken by a relay that's making way in ano
 }
 
 // ## Everything at once
+
+test "in a drawn station, an orphan gets a parent on its next call whenever there's room" {
+  set_time_limit(120s)
+  var it = Outage(u64(each(0..300)))
+  it.strike()
+  for _ in 0..12 { it.round() }
+  it.check_nobody_is_left_out()
+}
 
 test "the rules hold throughout a storm, and afterward the trees fill up and stop changing" {
   set_time_limit(120s)

@@ -1,0 +1,125 @@
+// Takes servers out of a drawn station, and judges what their children are told by a model of where
+// there's room. The model reads what the volunteers hold, and not the planner's records.
+import random
+import ./field { bitrate, Field, Volunteer }
+import ./report { Name }
+
+pub data Outage { rng: random.Rng, field: Field = Field {}, names: List<Name> = [] }
+
+// Each seed gives one or two sources and up to 24 relays, which have run for long enough that some
+// stations are in the middle of a swap.
+pub fn Outage.new(seed: u64) -> Outage {
+  var it = Outage { rng: random.new(seed) }
+  (sources, relays) = (1 + it.rng.below(2), 3 + it.rng.below(22))
+  it.names = List.filled_by(sources + relays, n => Name("r{n}"))
+  for n, name in it.names {
+    slots = if n < sources {
+      1 + it.rng.below(3)
+    } else {
+      [0, 0, 1, 1, 2, 2, 3, 6][it.rng.below(8)]
+    }
+
+    it.field.volunteers[name] = Volunteer {
+      is_source: n < sources,
+      spare: slots * bitrate,
+      listeners: it.rng.below(100),
+    }
+
+    for _ in 0..it.rng.below(4) {
+      it.field.volunteers[name].delays[it.names[it.rng.below(it.names.size)]] = if it.rng.below(4)
+          == 0 {
+        :down
+      } else {
+        :ms(it.rng.below(300))
+      }
+    }
+
+    it.field.check_in(name)
+  }
+
+  it.field.run([0s, 10s, 30s, 300s, 305s, 310s][it.rng.below(6)])
+  it
+}
+
+// Up to three servers leave or go silent. Each remembers its route, and may still be following it.
+pub fn Outage.strike(edit self) {
+  for _ in 0..1 + @rng.below(3) {
+    name = @names[@rng.below(@names.size)]
+    held = copy @field.volunteers[name]
+    if @rng.below(2) == 0 { @field.leave(name) }
+    @field.volunteers[name] = Volunteer { ..held, is_up: false }
+  }
+}
+
+// Everyone who's up checks in, in a drawn order.
+pub fn Outage.round(edit self) {
+  @field.now += 5s
+  @rng.shuffle(edit @names)
+  for name in copy @names {
+    if @field.volunteers[name].is_up { @check_in(name) }
+  }
+}
+
+fn Outage.check_in(edit self, name: Name) {
+  before = copy @field
+  orders = @field.call(name)
+  if before.volunteers[name].parent is some(parent) and not @field.is_present(parent) {
+    if @names.any(host => @has_room(before, host, name)) {
+      new_parent = orders.parent?.name else panic("{name} was left without a parent")
+      expect @field.is_present(new_parent)
+    }
+  }
+
+  @field.follow(name, orders)
+  if orders.again == 0s { @field.check_in(name) }
+}
+
+// ## Room
+
+// Whether `host` has the broadcast and a slot, and the orphan can reach it without breaking rule 1
+// or rule 3. A standby's slot will do, unless its holder needs it.
+fn Outage.has_room(self, before: Field, host: Name, orphan: Name) -> Bool {
+  used = before.volunteers.count((name, it) => {
+    name != orphan
+      and @field.is_present(name)
+      and (it.parent == host or (it.standby == host and not before.has_audio(name)))
+  })
+
+  before.has_audio(host)
+    and before.volunteers[orphan].delays.get(host) != :down
+    and used < before.volunteers[host].spare / bitrate
+    and is_safe_parent(before, host, orphan)
+}
+
+fn is_safe_parent(station: Field, host: Name, orphan: Name) -> Bool {
+  above_host = path_up_from(station, host)
+  not above_host.has(orphan) and station.volunteers.all((_, it) => {
+    (some(parent), some(standby)) = (it.parent, it.standby) else return true
+    not (above_host.has(parent) and path_up_from(station, standby).has(orphan))
+  })
+}
+
+// A server, and all that it may receive the broadcast through.
+fn path_up_from(station: Field, name: Name) -> Set<Name> {
+  var found = Set.of([name]), todo: List<Name> = [name]
+  while todo.pop() is some(next) {
+    it = station.volunteers[next]
+    for host in [it.parent, it.standby].filter_map(held => held) {
+      if found.add(host) { todo.push(host) }
+    }
+  }
+
+  found
+}
+
+// Expects that nobody is off the air while a server that it can reach has a slot with no child.
+pub fn Outage.check_nobody_is_left_out(self) {
+  for name, it in @field.volunteers {
+    if not it.is_up or @field.has_audio(name) { continue }
+    for host, server in @field.volunteers {
+      if not @field.has_audio(host) or it.delays.get(host) == :down { continue }
+      children = @field.volunteers.count((_, child) => child.is_up and child.parent == host)
+      expect children == server.spare / bitrate
+    }
+  }
+}
