@@ -87,11 +87,15 @@ pub State is saved_state.Stored {
 
     tx.guard_rule("a relay is only sent to servers that have a slot for it", has_slots)
 
-    // A loop could pass through a forgotten relay without the first rule seeing it.
-    has_forgotten_nobody = after.relays.all_changes(before.relays, (_, _, now) => now is not none)
+    // A loop could pass through a forgotten relay without the first rule seeing it. A newcomer may
+    // get that relay's id in the same change, so this goes by names.
+    has_forgotten_nobody = after.relays.all_changes(
+      before.relays,
+      (_, was, now) => was is none or was?.name == now?.name,
+    )
     tx.guard_rule(
       "a relay isn't forgotten while another may be connected to it",
-      has_forgotten_nobody or after.knows_every_host(),
+      has_forgotten_nobody or after.keeps_every_host(before),
     )
   }
 }
@@ -103,8 +107,10 @@ fn State.plan(self, size: Size) -> List<Links> {
   plan
 }
 
-fn State.knows_every_host(self) -> Bool {
-  @relays.all().all(row => row.value().links.hosts().all(host => @relays.has(host)))
+fn State.keeps_every_host(self, before: State) -> Bool {
+  @relays.all().all(row => row.value().links.hosts().all(host => {
+    @relays.get(host) is some(relay) and before.relays.get(host)?.name == relay.name
+  }))
 }
 
 fn State.has_slots(self, id: Id, route: Route) -> Bool {

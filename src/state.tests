@@ -4,20 +4,7 @@
 // feeds 2.
 fn is_allowed(make_edit: fn(edit State)) -> Bool {
   var before = State()
-  for name in ["a", "b", "c", "d"] {
-    feed = Feed(500, 100, [])
-    _ = before.add(Relay {
-      name,
-      address: "a:1",
-      is_source: false,
-      listeners: 0,
-      feed,
-      route_number: 0,
-      up_since: 0s,
-      heard_at: 0s,
-    })
-  }
-
+  for name in ["a", "b", "c", "d"] { enlist(edit before, name) }
   send(edit before, 1, Route { parent: 0 })
   send(edit before, 2, Route { parent: 1 })
 
@@ -25,6 +12,19 @@ fn is_allowed(make_edit: fn(edit State)) -> Bool {
   make_edit(edit after)
   saved_state.run_rules(before, after, edit tx)
   tx.broken_rule is none
+}
+
+fn enlist(edit state: State, name: Name) {
+  _ = state.add(Relay {
+    name,
+    address: "a:1",
+    is_source: false,
+    listeners: 0,
+    feed: Feed(500, 100, []),
+    route_number: 0,
+    up_since: 0s,
+    heard_at: 0s,
+  })
 }
 
 fn send(edit state: State, id: Id, route: Route) {
@@ -63,4 +63,14 @@ test "a route that has lost its slot can't be confirmed, or given out again" {
 test "a relay can't be forgotten while it has a child" {
   expect is_allowed(state => state.forget(2))
   expect not is_allowed(state => state.forget(1))
+}
+
+test "a relay that has a child can't be forgotten by giving its id to a newcomer" {
+  id = each(1, 2)
+  is_replaced = is_allowed(state => {
+    state.forget(id)
+    enlist(edit state, "e")
+  })
+
+  expect is_replaced == (id == 2)
 }
