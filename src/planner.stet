@@ -223,6 +223,10 @@ fn is_worth_keeping(search: Search, parent: Id) -> Bool {
 fn orders_for(state: State, id: Id, is_confirmed: Bool) -> Orders {
   relay = state.relay(id)
   route = relay.route()
+  if is_confirmed and route is some(it) and not state.has_slots(id, it) {
+    panic("a route is only confirmed if its servers have slots for the relay")
+  }
+
   Orders {
     route: relay.route_number,
     parent: route.map(it => peer(state, it.parent)),

@@ -1,3 +1,5 @@
+import sim
+import tasks
 import ./field { Field }
 import ./orphans { Outage }
 import ./replies
@@ -433,6 +435,23 @@ test "a standby that still has no room is replaced, or else withdrawn" {
   it.check_in("caen")
   it.check_in("metz")
   expect it.parent("metz") == "lyon" and it.standby("metz") == standby
+}
+
+test "no reply can confirm a route that has lost a slot, though the clock hasn't moved" {
+  var it = metz_with_a_standby()
+  metz = it.state.id_of("metz") else panic("it's known")
+  expect can_confirm(it.state, metz)
+
+  host = each("lyon", "nice")
+  it.volunteers[host].spare = 0
+  it.check_in(host)
+  sim.allow_panics(1)
+  expect it.state.clock == 0s and not can_confirm(it.state, metz)
+}
+
+fn can_confirm(state: State, id: Id) -> Bool {
+  _ = tasks.isolated(() => orders_for(state, id, is_confirmed: true)) catch _ { return false }
+  true
 }
 
 // ## Relays that come back

@@ -77,7 +77,8 @@ pub State is saved_state.Stored {
       has_same_links or routes.is_safe_change(before.plan(size), after.plan(size)),
     )
 
-    // A server may drop a relay between that relay's calls, so this can't hold of every route.
+    // A server may drop a relay between that relay's calls, so this can't hold of every route. A
+    // confirming call leaves no trace here unless the clock has moved, so its reply is checked too.
     has_slots = after.relays.all_changes(before.relays, (id, was, now) => {
       route = now?.route() else return true
       is_new = was?.route() != route or was?.route_number != now?.route_number
@@ -113,7 +114,7 @@ fn State.keeps_every_host(self, before: State) -> Bool {
   }))
 }
 
-fn State.has_slots(self, id: Id, route: Route) -> Bool {
+pub fn State.has_slots(self, id: Id, route: Route) -> Bool {
   @feeds(route.parent, id) and (route.standby is not some(standby) or @feeds(standby, id))
 }
 
