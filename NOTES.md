@@ -49,6 +49,7 @@ Standbys
 
 Too few slots
 - When a server's bandwidth falls, it drops standbys first, and then the children with the fewest listeners in their branches.
+- If the planner is restarted with another `--bitrate`, every server's slots change at once, as if its bandwidth had.
 - In a full tree, a relay that has no slots gives way to a waiting relay that has some, or that has over twice its listeners.
 
 Callers

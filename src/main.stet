@@ -6,7 +6,9 @@ import net
 import system
 import tasks
 import server/listener
+import server/rules
 import server/saved_state
+import ./planner
 import ./report { Bitrate }
 import ./roster { Roster }
 import ./state { database }
@@ -17,6 +19,10 @@ data Options is cli.Cli {
   roster: cli.File,        // the file of names, roles and tokens
   bitrate: Bitrate = 128,  // the broadcast's bitrate, in kbit/s
   data: cli.File?,         // the folder that holds the plan (data by default)
+}
+
+fn set_bitrate(bitrate: Bitrate) {
+  database.change(rules.no_caller(), (state, _) => planner.set_bitrate(edit state, bitrate))
 }
 
 fn run_listener(options: Options, callers: Roster) {
@@ -40,6 +46,9 @@ fn main() {
   callers = roster.read(options.roster.path())
   data: Path = options.data?.path() else "data"
   with saved_state.Store = database.open_in(data, saved_state.Options {}) {
-    database.upkeep().run(() => run_listener(options, callers))
+    database.upkeep().run(() => {
+      set_bitrate(options.bitrate)
+      run_listener(options, callers)
+    })
   }
 }

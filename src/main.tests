@@ -107,6 +107,20 @@ test "after a power failure and a long outage, relays carry on with their routes
   })
 }
 
+test "after a restart with a higher bitrate, a server that hasn't called yet isn't overbooked" {
+  with_server(() => {
+    start_paris()
+    sign_in("lyon")
+    expect call("lyon").starts_with("ROUTE 3 parent=paris")
+
+    scenarios.kill()
+    (bitrate, parent) = each(("128", "paris@paris:80"), ("256", "-"))
+    start(settings.map(word => word[..]) + ["--bitrate", bitrate])
+    sign_in("nice")
+    expect field_of(call("nice"), "parent") == parent
+  })
+}
+
 // Returns the value of a reply's field, such as `parent`.
 fn field_of(reply: Str, key: Str) -> Text {
   word = reply.words().first_where(it => it.starts_with("{key}=")) else panic("{reply}")
@@ -220,6 +234,17 @@ test "a call that can't be saved is refused" {
     sign_in("lyon")
     set_disk_fault(:full)
     expect call("lyon") == "ERR down"
+  })
+}
+
+test "the planner can restart on a full disk, and still lists the trees" {
+  with_server(() => {
+    start_paris()
+    scenarios.kill()
+    set_disk_fault(:full)
+    start(settings.map(word => word[..]))
+    sign_in("lyon")
+    expect send("lyon", "TREE").starts_with("TREE 1\nparis@")
   })
 }
 

@@ -5,7 +5,7 @@
 import ./feed { Feed }
 import ./placement { Search }
 import ./presence { call_interval }
-import ./report { Address, Bitrate, Caller, Name, Report }
+import ./report { Address, Bitrate, Caller, Kbps, Name, Report }
 import ./routes { Id, Route }
 import ./state { Relay, State }
 import ./survey { Survey }
@@ -43,7 +43,7 @@ pub fn call(
 
   known = state.id_of(caller.name)
   id = try (known else join(edit state, caller, report, bitrate))
-  set_bandwidth(edit state, id, report, bitrate)
+  set_bandwidth(edit state, id, report.spare, bitrate)
 
   if follows_latest_route(state, id, report) {
     state.confirm(id)
@@ -66,6 +66,13 @@ pub fn leave(edit state: State, name: Name) {
   if state.id_of(name) is some(id) { presence.give_up_on(edit state, id) }
 }
 
+// The plan may have been saved under another bitrate, which gave each server more or fewer slots.
+pub fn set_bitrate(edit state: State, bitrate: Bitrate) {
+  for (id, relay) in state.all_relays() {
+    if relay.feed.bitrate != bitrate { set_bandwidth(edit state, id, relay.feed.spare, bitrate) }
+  }
+}
+
 fn join(edit state: State, caller: Caller, report: Report, bitrate: Bitrate) -> Id? {
   route_number = state.new_route_number()
   state.add(Relay {
@@ -80,13 +87,13 @@ fn join(edit state: State, caller: Caller, report: Report, bitrate: Bitrate) -> 
   })
 }
 
-fn set_bandwidth(edit state: State, id: Id, report: Report, bitrate: Bitrate) {
+fn set_bandwidth(edit state: State, id: Id, spare: Kbps, bitrate: Bitrate) {
   var wanted = state.relay(id).feed.relays
-  if wanted.size > feed.slots_in(report.spare, bitrate) {
+  if wanted.size > feed.slots_in(spare, bitrate) {
     wanted = placement.in_order_of_need(Survey(state), id)
   }
 
-  state.update(id, relay => { relay.feed = Feed(report.spare, bitrate, wanted) })
+  state.update(id, relay => { relay.feed = Feed(spare, bitrate, wanted) })
 }
 
 // A relay that's still receiving from somewhere else hasn't finished its move.
