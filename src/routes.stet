@@ -25,6 +25,15 @@ pub fn Links.hosts(self) -> List<Id> {
   [@latest, @previous].flat_map(held => if held is some(route) { route.hosts() } else { [] })
 }
 
+pub fn Links.stays_below(self, limit: Int) -> Bool {
+  is_below(@latest, limit) and is_below(@previous, limit)
+}
+
+fn is_below(route: Route?, limit: Int) -> Bool {
+  it = route else return true
+  it.parent < limit and (it.standby is not some(standby) or standby < limit)
+}
+
 // ## What's safe
 
 pub spec fn is_on(route: Route?, id: Int) -> Bool {
@@ -46,13 +55,21 @@ pub spec fn passes(plan: [Links], top: Int, id: Int, hops: Int) -> Bool {
   }
 }
 
+// Unlike a plain Int, this has no limit, so any two paths can be joined.
+spec data Hops { count: Int }
+
 pub spec fn is_beneath(plan: [Links], id: Int, top: Int) -> Bool {
-  any hops: Int { passes(plan, top, id, hops) }
+  opaque
+  any hops: Hops { passes(plan, top, id, hops.count) }
+}
+
+pub spec fn is_in_branch(plan: [Links], id: Int, top: Int) -> Bool {
+  id == top or is_beneath(plan, id, top)
 }
 
 pub spec fn is_independent(plan: [Links], route: Route?) -> Bool {
   if route is some(it) and it.standby is some(standby) {
-    standby != it.parent and not is_beneath(plan, standby, it.parent)
+    not is_in_branch(plan, standby, it.parent)
   } else {
     true
   }
@@ -73,17 +90,65 @@ pub proof fn starts_safe(plan: [Links]) {
   claim is_safe(plan)
 }
 
+// When a relay moves, it takes its branch along. So it can't go into that branch, or into the
+// branch of anyone's parent if that one's standby is in its own.
+pub spec fn is_barred(plan: [Links], id: Int, host: Int) -> Bool {
+  opaque
+  is_in_branch(plan, host, id) or any other in 0..plan.size {
+    bars(plan, plan[other].latest, id, host) or bars(plan, plan[other].previous, id, host)
+  }
+}
+
+spec fn bars(plan: [Links], route: Route?, id: Int, host: Int) -> Bool {
+  route is some(it)
+    and it.standby is some(standby)
+    and is_in_branch(plan, standby, id)
+    and is_in_branch(plan, host, it.parent)
+}
+
+// Whether a safe plan stays safe if this relay is given this route.
+pub spec fn may_take(plan: [Links], id: Int, route: Route) -> Bool {
+  not is_barred(plan, id, route.parent)
+    and (route.standby is not some(standby) or not is_barred(plan, id, standby))
+    and is_independent(plan, route)
+}
+
+// Whether the plan has an entry for every server that its routes name.
+pub spec fn is_whole(plan: [Links]) -> Bool {
+  every links in plan { links.stays_below(plan.size) }
+}
+
+// Each route in `after` was there before, except for the latest one of `mover`.
+pub spec fn only_moves(before: [Links], after: [Links], mover: Int) -> Bool {
+  every id in 0..after.size {
+    was = if id < before.size { before[id] } else { Links {} }
+    is_old(was, after[id].previous) and (id == mover or is_old(was, after[id].latest))
+  }
+}
+
+pub const nobody = -1
+
 // ## Checking a change
 
 // Whether a plan may change from `before` to `after`. Any routes may be dropped, and one relay may
 // be given a new one.
 pub fn is_safe_change(before: [Links], after: [Links]) -> Bool {
   require before.size == after.size
+  claim never panics
   claim if result and is_safe(before) { is_safe(after) }
+
+  // It refuses no such change that leaves the plan safe.
+  claim every id: Int {
+    if only_moves(before, after, id) and is_whole(after) and is_safe(after) { result }
+  }
 
   var mover: Int? = none
   for id, links in after {
-    if not is_old(before[id], links.previous) { return false }
+    invariant if mover is some(first) {
+      0 <= first < id and not is_old(before[first], after[first].latest)
+    }
+
+    if not is_old(before[id], links.previous) or not links.stays_below(after.size) { return false }
     if not is_old(before[id], links.latest) {
       if mover is not none { return false }
       mover = id
@@ -101,14 +166,13 @@ pub fn is_safe_change(before: [Links], after: [Links]) -> Bool {
   proof dropping_is_safe(before, kept)
 
   route = after[id].latest else panic("dropping a route doesn't make a mover")
-  below = marks_beneath(kept, id)
-  barred = marks_barred(kept, below)
-  if barred[route.parent] { return false }
-  below_parent = marks_beneath(kept, route.parent)
-  if route.standby is some(standby) and (barred[standby] or below_parent[standby]) { return false }
+  proof moving_is_safe(kept, after, id, route)
+  proof safe_route_may_be_taken(kept, after, id, route)
 
-  proof moving_is_safe(kept, after, id, route, below, barred, below_parent)
-  true
+  barred = barred_for(kept, id)
+  if barred[route.parent] { return false }
+  standby = route.standby else return true
+  not barred[standby] and not marks_beneath(kept, route.parent)[standby]
 }
 
 fn is_old(links: Links, route: Route?) -> Bool {
@@ -116,50 +180,54 @@ fn is_old(links: Links, route: Route?) -> Bool {
 }
 
 // Marks the relays that `id` can't take as a parent or as a standby.
-pub fn barred_for(plan: [Links], id: Id) -> List<Bool> {
-  marks_barred(plan, marks_beneath(plan, id))
+pub fn barred_for(plan: [Links], id: Int) -> List<Bool> {
+  proved require is_whole(plan) and 0 <= id < plan.size
+  claim result.size == plan.size
+  claim every host in 0..plan.size { result[host] == is_barred(plan, id, host) }
+
+  below = marks_beneath(plan, id)
+  var tops = copy below
+  for at, links in plan {
+    invariant tops.size == plan.size
+    invariant every top in 0..plan.size {
+      tops[top] == (below[top] or any other in 0..at { is_backed_by(plan[other], below, top) })
+    }
+
+    if links.latest is some(route) and route.standby is some(standby) and below[standby] {
+      tops[route.parent] = true
+    }
+
+    if links.previous is some(route) and route.standby is some(standby) and below[standby] {
+      tops[route.parent] = true
+    }
+  }
+
+  prove every host in 0..plan.size {
+    is_reached(plan, tops, host) == is_barred(plan, id, host)
+  } by {
+    tops_reach_the_barred(plan, id, below, tops, host)
+  }
+
+  spread(plan, tops)
 }
 
 // Marks `top`, and each relay that may be beneath it.
 pub fn marks_beneath(plan: [Links], top: Int) -> List<Bool> {
-  claim is_closed(plan, result) and is_marked(result, top)
+  proved require is_whole(plan) and 0 <= top < plan.size
+  claim result.size == plan.size
+  claim every id in 0..plan.size { result[id] == is_in_branch(plan, id, top) }
 
   var marks = List.filled(plan.size, false)
   marks[top] = true
   spread(plan, marks)
 }
 
-// When a relay moves, it takes everything `below` it along. So it can't go beneath one of those,
-// or beneath the parent of anyone who has one of those as a standby.
-fn marks_barred(plan: [Links], below: [Bool]) -> List<Bool> {
-  require below.size == plan.size
-  claim is_closed(plan, result) and bars(plan, below, result)
-
-  var marks = copy below
-  for links in plan {
-    invariant every i in 0..plan.size {
-      if below[i] { marks[i] }
-    }
-
-    if links.latest is some(route) and route.standby is some(standby) and below[standby] {
-      marks[route.parent] = true
-    }
-
-    if links.previous is some(route) and route.standby is some(standby) and below[standby] {
-      marks[route.parent] = true
-    }
-  }
-
-  spread(plan, marks)
-}
-
 // Adds every relay that may be beneath a marked one.
 fn spread(plan: [Links], seeds: [Bool]) -> List<Bool> {
   require seeds.size == plan.size
-  claim is_closed(plan, result)
-  claim every id in 0..seeds.size {
-    if seeds[id] { result[id] }
-  }
+  proved require is_whole(plan)
+  claim result.size == plan.size
+  claim every id in 0..plan.size { result[id] == is_reached(plan, seeds, id) }
 
   users = users_of_each(plan)
   var marks = copy seeds, todo = List<Int>()
@@ -167,6 +235,8 @@ fn spread(plan: [Links], seeds: [Bool]) -> List<Bool> {
     invariant every done in 0..id {
       if seeds[done] { todo.has(done) }
     }
+
+    invariant every next in todo { is_marked(seeds, next) }
 
     if is_seed { todo.push(id) }
   }
@@ -179,6 +249,9 @@ fn spread(plan: [Links], seeds: [Bool]) -> List<Bool> {
       }
     }
 
+    invariant every next in todo { is_marked(marks, next) }
+    invariant is_between(plan, seeds, marks)
+
     for at, user in users[host] {
       invariant every done in 0..at { is_marked(marks, users[host][done]) }
       invariant every up in 0..marks.size {
@@ -187,11 +260,22 @@ fn spread(plan: [Links], seeds: [Bool]) -> List<Bool> {
         }
       }
 
+      invariant every next in todo { is_marked(marks, next) }
+      invariant is_between(plan, seeds, marks) and is_marked(marks, host)
+
       if not marks[user] {
+        proof users_are_reached(plan, seeds, host, user)
         marks[user] = true
         todo.push(user)
       }
     }
+  }
+
+  prove is_closed(plan, marks)
+  prove every top: Int, id: Int {
+    if is_marked(seeds, top) and is_beneath(plan, id, top) { is_marked(marks, id) }
+  } by {
+    marks_flow_down(plan, marks, top, id)
   }
 
   marks
@@ -199,15 +283,21 @@ fn spread(plan: [Links], seeds: [Bool]) -> List<Bool> {
 
 // For each server, lists the relays that may be connected to it.
 fn users_of_each(plan: [Links]) -> List<List<Int>> {
+  proved require is_whole(plan)
   claim result.size == plan.size
-  claim every id in 0..plan.size {
-    every host in 0..plan.size {
-      if is_linked(plan, id, host) { result[host].has(id) }
-    }
+  claim every host in 0..plan.size {
+    every id: Int { result[host].has(id) == is_linked(plan, id, host) }
   }
 
   var users = List.filled(plan.size, List<Int>())
   for id, links in plan {
+    invariant users.size == plan.size
+    invariant every host in 0..plan.size {
+      every user: Int {
+        users[host].has(user) == (user < id and is_linked(plan, user, host))
+      }
+    }
+
     add_user(edit users, id, links.latest)
     add_user(edit users, id, links.previous)
   }
@@ -216,10 +306,12 @@ fn users_of_each(plan: [Links]) -> List<List<Int>> {
 }
 
 fn add_user(edit users: List<List<Int>>, id: Int, route: Route?) {
+  proved require is_below(route, users.size)
   claim users.size == old users.size
   claim every host in 0..users.size {
-    (not is_on(route, host) or users[host].has(id))
-      and every other in (old users)[host] { users[host].has(other) }
+    every user: Int {
+      users[host].has(user) == ((old users)[host].has(user) or (user == id and is_on(route, host)))
+    }
   }
 
   it = route else return
