@@ -39,7 +39,11 @@ pub fn Feed.has_free_slot(self) -> Bool {
 
 // Does nothing if the relay has a slot already.
 pub fn Feed.add(edit self, id: Id) {
+  proved require @relays.has(id) or @has_free_slot()
   claim @relays.has(id) and @spare == old @spare and @bitrate == old @bitrate
+  claim every other: Id {
+    other == id or @relays.has(other) == (old @relays).has(other)
+  }
 
   if @relays.has(id) { return }
   if not @has_free_slot() { panic("the caller has made room") }
@@ -48,6 +52,11 @@ pub fn Feed.add(edit self, id: Id) {
 
 pub fn Feed.remove(edit self, id: Id) {
   claim not @relays.has(id) and @spare == old @spare and @bitrate == old @bitrate
+  claim every other: Id {
+    other == id or @relays.has(other) == (old @relays).has(other)
+  }
+
+  claim if (old @relays).has(id) { @has_free_slot() }
 
   @relays.retain(other => other != id)
 }

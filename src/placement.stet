@@ -2,13 +2,40 @@
 import ./report { Delay, Name }
 import ./routes { Id, Route }
 import ./state { Swap }
-import ./survey { Survey }
+import ./survey { plus, Survey }
 
 // What's assumed of a server that the relay hasn't measured.
 const assumed_delay_ms = 100
 
 // The trees as one relay sees them.
-pub data Search { survey: Survey, id: Id, delays: Map<Name, Delay> }
+pub data Search { survey: Survey, id: Id, delays: Map<Name, Delay> } where survey.has(id)
+
+spec fn Search.is_on_air(self, host: Id) -> Bool { @survey.has(host) and @survey.is_on_air(host) }
+
+// Whether the relay may connect to this server, if it has a slot.
+spec fn Search.is_open(self, host: Id) -> Bool {
+  @is_on_air(host)
+    and @can_reach(host)
+    and not @survey.relay(host).is_doubted
+    and not routes.is_barred(@survey.plan, @id, host)
+}
+
+// This is the room that rule 4 speaks of.
+pub spec fn Search.has_somewhere_to_go(self) -> Bool {
+  any host in @survey.on_air { @survey.has_a_slot_to_give(host) and @is_open(host) }
+}
+
+// Whether this server has a slot for the relay, or can take one from another.
+pub spec fn Search.can_be_fed_by(self, host: Id) -> Bool {
+  @survey.feeds(host, @id) or @survey.has_a_slot_to_give(host) or @has_outranked_child(host)
+}
+
+// What every parent that's proposed has to be.
+pub spec fn Search.is_fit_parent(self, host: Id) -> Bool {
+  @survey.has(host)
+    and @can_be_fed_by(host)
+    and (not routes.is_safe(@survey.plan) or not routes.is_barred(@survey.plan, @id, host))
+}
 
 // ## Delays
 
@@ -29,35 +56,68 @@ fn Search.is_much_quicker(self, host: Id, than: Id) -> Bool {
 
 // Finds a parent for a relay that has none.
 pub fn Search.find_parent(self) -> Id? {
+  claim never panics
+  claim if result is some(host) { @is_fit_parent(host) and @survey.is_on_air(host) }
+  claim if @has_somewhere_to_go() { result is not none }
+
+  proof if @survey.plan[@id].latest?.standby is some(standby) {
+    routes.links_are_not_barred(@survey.plan, @id, standby)
+  }
+
   if @survey.plan[@id].latest?.standby is some(standby) and @is_ready(standby) { return standby }
-  @nearest(host => @has_room(host) and not @survey.is_kept_for_a_swap(host, @id))
-    else @nearest(host => @survey.can_take_a_child(host))
+  roomy =
+    @survey.on_air.filter(host => @has_room(host) and not @survey.is_kept_for_a_swap(host, @id))
+  prove every host in roomy { @can_be_fed_by(host) }
+  if @nearest(roomy) is some(host) { return host }
+
+  last_resorts = @survey.on_air.filter(host => @survey.can_take_a_child(host))
+  prove every host in last_resorts { @can_be_fed_by(host) }
+  prove every host in @survey.on_air {
+    not @survey.has_a_slot_to_give(host) or last_resorts.has(host)
+  }
+
+  @nearest(last_resorts)
 }
 
 // Finds a parent for a relay that has to make way in a swap. Beneath the climber, it will end up
 // just one hop further from the source.
 pub fn Search.find_way_aside(self, swap: Swap) -> Id? {
-  hosts = @safe_hosts(host => {
+  claim never panics
+  claim if result is some(host) { @is_fit_parent(host) and @survey.is_on_air(host) }
+
+  roomy = @survey.on_air.filter(host => {
     not @survey.is_kept_for_a_swap(host, @id)
       and (@has_room(host) or @survey.can_take_a_child(host))
   })
 
-  hosts.min_by(host => (host != swap.climber, @survey.depth(host), @delay_ms(host)))
+  prove every host in roomy { @can_be_fed_by(host) }
+  @safe_hosts(roomy).min_by(host => (host != swap.climber, @survey.depth(host), @delay_ms(host)))
 }
 
 // Finds a parent that's nearer the source than the present one, or as near and much quicker.
 pub fn Search.find_better_parent(self, parent: Id) -> Id? {
+  proved require @survey.has(parent)
+  claim never panics
+  claim if result is some(host) { @is_fit_parent(host) and @survey.is_on_air(host) }
+
   if not @survey.is_on_air(parent) { return none }
   depth = @survey.depth(parent)
-  @nearest(host => {
+  better = @survey.on_air.filter(host => {
     @survey.depth(host) <= depth
       and @has_room(host)
       and not @is_reserved(host)
       and (@survey.depth(host) < depth or @is_much_quicker(host, parent))
   })
+
+  prove every host in better { @can_be_fed_by(host) }
+  @nearest(better)
 }
 
 fn Search.has_room(self, host: Id) -> Bool {
+  proved require @survey.has(host)
+  claim never panics
+  claim if result { @survey.feeds(host, @id) or @survey.has_a_slot_to_give(host) }
+
   feed = @survey.relay(host).feed
   feed.has_free_slot()
     or feed.relays.has(@id)
@@ -73,17 +133,27 @@ fn Search.is_reserved(self, host: Id) -> Bool {
   @survey.is_kept_for_orphans(host) or @survey.is_kept_for_a_swap(host, @id)
 }
 
-fn Search.nearest(self, is_suitable: fn(Id) -> Bool) -> Id? {
-  @safe_hosts(is_suitable).min_by(host => (@survey.depth(host), @delay_ms(host)))
+fn Search.nearest(self, suitable: [Id]) -> Id? {
+  proved require every host in suitable { @is_on_air(host) }
+  claim never panics
+  claim if result is some(host) {
+    suitable.has(host) and @is_open(host)
+  } else {
+    every host in suitable { not @is_open(host) }
+  }
+
+  @safe_hosts(suitable).min_by(host => (@survey.depth(host), @delay_ms(host)))
 }
 
-// Returns the suitable servers that are on the air, and that the relay may connect to. One that's
-// doubted has probably died, and would otherwise draw relays to the slots that its children left.
-fn Search.safe_hosts(self, is_suitable: fn(Id) -> Bool) -> List<Id> {
-  hosts = @survey.on_air.filter(host => {
-    is_suitable(host) and @can_reach(host) and not @survey.relay(host).is_doubted
-  })
+// Keeps the servers that the relay may connect to. One that's doubted has probably died, and would
+// otherwise draw relays to the slots that its children left.
+fn Search.safe_hosts(self, suitable: [Id]) -> List<Id> {
+  proved require every host in suitable { @is_on_air(host) }
+  claim never panics
+  claim every host in result { suitable.has(host) and @is_open(host) }
+  claim every host in suitable { not @is_open(host) or result.has(host) }
 
+  hosts = suitable.filter(host => @can_reach(host) and not @survey.relay(host).is_doubted)
   if hosts.is_empty() { return hosts }
   barred = routes.barred_for(@survey.plan, @id)
   hosts.filter(host => not barred[host])
@@ -99,6 +169,17 @@ fn Search.is_ready(self, standby: Id) -> Bool {
 // Returns the standby that the relay should have. That's the one whose path has least in common
 // with the parent's, and in a tie it's the one that the relay has already.
 pub fn Search.choose_standby(self, route: Route) -> Id? {
+  proved require @survey.plan[@id].latest == route
+  claim never panics except [plus]
+  claim if result is some(host) {
+    @survey.has(host) and (@survey.feeds(host, @id) or @survey.relay(host).feed.has_free_slot())
+  }
+
+  claim if result is some(host) and result != route.standby {
+    not routes.is_barred(@survey.plan, @id, host)
+      and not routes.is_in_branch(@survey.plan, host, route.parent)
+  }
+
   shared = @survey.shared_servers(route.parent)
   movers = @survey.movers_above()
   var present = route.standby
@@ -106,17 +187,28 @@ pub fn Search.choose_standby(self, route: Route) -> Id? {
     present = none
   }
 
-  hosts = @safe_hosts(host => {
+  better = @survey.on_air.filter(host => {
     @survey.relay(host).feed.has_free_slot()
       and not @is_reserved(host)
       and not bars_a_swap(movers, route, host)
       and (present is not some(standby) or shared[host] < shared[standby])
   })
 
+  prove every host in better {
+    @is_on_air(host) and @survey.relay(host).feed.has_free_slot()
+  }
+
+  hosts = @safe_hosts(better)
   if hosts.is_empty() { return present }
 
   below_parent = routes.marks_beneath(@survey.plan, route.parent)
   independent = hosts.filter(host => not below_parent[host])
+  prove every host in independent {
+    @is_open(host)
+      and @survey.relay(host).feed.has_free_slot()
+      and not routes.is_in_branch(@survey.plan, host, route.parent)
+  }
+
   independent.min_by(host => (shared[host], @survey.depth(host), @delay_ms(host))) else present
 }
 
@@ -130,40 +222,74 @@ fn bars_a_swap(movers: [Id?], route: Route, standby: Id) -> Bool {
 // Finds a parent that can feed this relay in place of a child that deserves the slot less. It's the
 // last resort, so it isn't used while there's room that this relay just can't take yet.
 pub fn Search.find_parent_by_force(self) -> Id? {
+  claim never panics
+  claim if result is some(host) { @is_fit_parent(host) and @survey.is_on_air(host) }
+
   has_room_elsewhere = @survey.on_air.any(host => {
     (@has_room(host) or @survey.can_take_a_child(host)) and @can_reach(host)
   })
 
   if has_room_elsewhere { return none }
 
-  @safe_hosts(host => @outranked_child(host) is not none).min_by(host => {
+  full = @survey.on_air.filter(host => @outranked_child(host) is not none)
+  prove every host in full { @has_outranked_child(host) }
+  @safe_hosts(full).min_by(host => {
     child = @outranked_child(host) else panic("this host has one")
     @survey.relay(child).listeners
   })
 }
 
+fn Search.outranked_child(self, host: Id) -> Id? {
+  proved require @survey.has(host)
+  claim never panics
+  claim (result is not none) == @has_outranked_child(host)
+  claim if result is some(id) { @survey.has(id) and @survey.feeds(host, id) }
+
+  @least_listened_to(@survey.children(host).filter(id => @outranks(id)))
+}
+
+spec fn Search.has_outranked_child(self, host: Id) -> Bool {
+  any id in @survey.relay(host).feed.relays { @survey.parent(id) == host and @outranks(id) }
+}
+
 // A child that can't pass the broadcast on gives way to a relay that can, which usually has room
 // for it. It also gives way to one that has over twice its listeners.
-fn Search.outranked_child(self, host: Id) -> Id? {
+fn Search.outranks(self, id: Id) -> Bool {
   me = @survey.relay(@id)
-  outranked = @survey.children(host).filter(id => {
-    child = @survey.relay(id)
-    child.feed.slots() == 0 and (me.feed.slots() > 0 or me.listeners > 2 * child.listeners)
-  })
+  child = @survey.relay(id)
+  child.feed.slots() == 0 and (me.feed.slots() > 0 or me.listeners > 2 * child.listeners)
+}
 
-  outranked.min_by(id => @survey.relay(id).listeners)
+fn Search.least_listened_to(self, relays: [Id]) -> Id? {
+  proved require every id in relays { @survey.has(id) }
+  claim never panics
+  claim if result is some(id) { relays.has(id) } else { relays.is_empty() }
+
+  relays.min_by(id => @survey.relay(id).listeners)
 }
 
 // Returns the relay that has to give up its slot, if this one is to be fed by `host`.
 pub fn Search.who_makes_room(self, host: Id) -> Id? {
+  proved require @survey.has(host) and @can_be_fed_by(host)
+  claim never panics
+  claim if result is some(id) {
+    @survey.feeds(host, id)
+  } else {
+    @survey.feeds(host, @id) or @survey.relay(host).feed.has_free_slot()
+  }
+
   feed = @survey.relay(host).feed
   if feed.has_free_slot() or feed.relays.has(@id) { return none }
-  @survey.idle_standbys(host).min_by(id => @survey.relay(id).listeners) else @outranked_child(host)
+  @least_listened_to(@survey.idle_standbys(host)) else @outranked_child(host)
 }
 
 // Puts the relays that `host` feeds in the order of their need for it: children before standbys,
 // and then the largest audience first.
 pub fn in_order_of_need(survey: Survey, host: Id) -> List<Id> {
+  proved require survey.has(host)
+  claim never panics except [plus]
+  claim every id in result { survey.feeds(host, id) }
+
   relays = survey.relay(host).feed.relays
   needs = relays.map(id => (survey.parent(id) != host, -survey.audience(id), id))
   needs.sorted().map(((_, _, id)) => id)

@@ -124,30 +124,61 @@ fn State.feeds(self, host: Id, id: Id) -> Bool {
 
 // ## Relays
 
+// A stored id is out of range, or belongs to a relay that has been forgotten.
+pub fn damaged_plan() -> never { panic("the plan refers to a relay that it doesn't have") }
+
+fn as_id(key: Int) -> Id { Id.of(key) else damaged_plan() }
+
+pub spec fn State.row(self, id: Int) -> Relay? {
+  if @relays.row(id) is some(it) { it.value } else { none }
+}
+
+pub spec fn State.knows(self, id: Int) -> Bool { @row(id) is not none }
+
 // Every id that's in use is below this.
 pub fn State.id_limit(self) -> Size {
+  claim result <= max_relays and every id: Int { not @knows(id) or id < result }
+
   var from_last = @relays.all().reversed()
-  if from_last.next() is some(row) { row.key() + 1 } else { 0 }
+  if from_last.next() is some(row) { as_id(row.key()) + 1 } else { 0 }
 }
 
 pub fn State.id_of(self, name: Str) -> Id? {
-  (id, _) = try @relays.find(it => it.name, name)
-  id
+  claim if result is some(id) { @row(id)?.name == name }
+  claim if result is none {
+    every id: Int { @row(id)?.name != name }
+  }
+
+  (key, _) = try @relays.find(it => it.name, name)
+  as_id(key)
 }
 
-pub fn State.relay(self, id: Id) -> Frozen<Relay> {
-  @relays.get(id) else panic("a relay is kept for as long as anything refers to it")
-}
+pub fn State.relay(self, id: Id) -> Frozen<Relay> { @relays.get(id) else damaged_plan() }
 
 // These are in the order of their ids.
-pub fn State.all_relays(self) -> List<(Int, Frozen<Relay>)> { @relays.all().to_list() }
+pub fn State.all_relays(self) -> List<(Id, Frozen<Relay>)> {
+  claim every (id, relay) in result { @row(id) == relay.value }
+  claim every id: Int {
+    not @knows(id) or any row in result { row.0 == id }
+  }
 
-// Returns the relays that aren't gone, but were last heard before this time.
-pub fn State.silent_since(self, time: Duration) -> List<Int> {
-  @relays.all_by(it => it.heard_ms).before(time.ms()).keys()
+  @relays.all().to_list().map(((key, relay)) => (as_id(key), relay))
 }
 
-pub fn State.gone_relays(self) -> List<Int> { @relays.all_by(it => it.gone).keys() }
+// Returns the relays that aren't gone, but were last heard before this time.
+pub fn State.silent_since(self, time: Duration) -> List<Id> {
+  claim every id in result {
+    @row(id) is some(it) and not it.is_gone and it.heard_at < time
+  }
+
+  @relays.all_by(it => it.heard_ms).before(time.ms()).keys().map(as_id)
+}
+
+pub fn State.gone_relays(self) -> List<Id> {
+  claim every id in result { @row(id)?.is_gone == true }
+
+  @relays.all_by(it => it.gone).keys().map(as_id)
+}
 
 pub fn State.update(edit self, id: Id, make_edit: fn(edit Relay)) {
   var relay = @relay(id).into_owned()

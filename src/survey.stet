@@ -1,56 +1,138 @@
 // The trees as they stand, worked out from the stored relays for one decision.
-import ./routes { Id, Links }
-import ./state { Relay, State, Swap }
+import server/store
+import ./routes { Id, Links, max_relays, Route }
+import ./state { damaged_plan, Relay, State, Swap }
+
+type Rows = List<Frozen<Relay>?>
 
 pub type Survey {
-  relays: List<Frozen<Relay>?>,
+  relays: Rows,
   pub readonly plan: List<Links>,
 
   // The relays that have the broadcast by an unbroken path from a source, nearest first.
   pub readonly on_air: List<Id> = [],
   depths: List<Size?>,
-  kept_for_orphans: Set<Id> = Set(),
+  kept_for_orphans: Set<Id>,
   swaps: List<Swap>,
 }
+  claim @plan.size == @relays.size and @depths.size == @relays.size and @relays.size <= max_relays
+  claim every id in 0..@relays.size { @plan[id] == (@relays[id]?.links else Links {}) }
+  claim has_all_it_names(@relays, @swaps)
+  claim every id in @on_air { id < @depths.size and @depths[id] is not none }
+  claim every id in 0..@depths.size {
+    if @depths[id] is some(depth) {
+      depth < @on_air.size
+        and @relays[id] is some(it)
+        and it.has_broadcast
+        and (it.is_source
+          or (it.links.latest is some(route) and @depths.get(route.parent) is some(some(_))))
+    }
+  }
 
 pub fn Survey.new(state: State) -> Survey {
+  claim every id: Int { result.row(id) == state.row(id) }
+  claim never panics except [
+    damaged_plan,
+    store.panic_key_has_wrong_type,
+    store.panic_too_many_rows,
+    store.panic_missing_row,
+  ]
+
   size = state.id_limit()
+  var relays: Rows = List.filled(size, none), plan = List.filled(size, Links {})
+  var sources = List<Id>(), kept_for_orphans = Set<Id>()
+  rows = state.all_relays()
+  spec listed = rows
+  for at, (id, relay) in take rows {
+    invariant relays.size == size and plan.size == size
+    invariant every i in 0..size { plan[i] == (relays[i]?.links else Links {}) }
+    invariant every i in 0..size { relays[i] is not some(it) or state.row(i) == it.value }
+    invariant every i in 0..at { relays[listed[i].0] is not none }
+    invariant every source in sources {
+      source < size
+        and relays[source] is not none
+        and state.row(source) is some(it)
+        and it.is_source
+        and it.has_broadcast
+    }
+
+    plan[id] = relay.links
+    if relay.is_source and relay.has_broadcast { sources.push(id) }
+    if (relay.is_gone or relay.is_starting_over) and relay.links.latest is some(route) {
+      kept_for_orphans.add(route.parent)
+    }
+
+    relays[id] = relay
+  }
+
+  // With this one check, nothing that reads a survey can meet an id that isn't in it.
+  if not has_all_it_names(relays, state.swaps) { damaged_plan() }
   var survey = Survey {
-    relays: List.filled(size, none),
-    plan: List.filled(size, Links {}),
+    relays,
+    plan,
     depths: List.filled(size, none),
+    kept_for_orphans,
     swaps: state.swaps,
   }
 
-  for (id, relay) in take state.all_relays() {
-    survey.plan[id] = relay.links
-    if relay.is_source and relay.has_broadcast { survey.add_on_air(id, 0) }
-    if (relay.is_gone or relay.is_starting_over) and relay.links.latest is some(route) {
-      survey.kept_for_orphans.add(route.parent)
-    }
+  survey.trace_broadcast(sources)
+  survey
+}
 
-    survey.relays[id] = relay
-  }
+fn has_all_it_names(relays: Rows, swaps: [Swap]) -> Bool {
+  swaps.all(
+    swap => has(relays, swap.climber) and has(relays, swap.weaker) and has(relays, swap.host)
+  )
+    and relays.all(row => {
+      it = row else return true
+      has_hosts(relays, it.links.latest)
+        and has_hosts(relays, it.links.previous)
+        and it.feed.relays.all(id => has(relays, id))
+    })
+}
 
-  var next = 0
-  while survey.on_air.get(next) is some(host) {
-    for id in survey.children(host) {
-      if survey.relay(id).has_broadcast { survey.add_on_air(id, survey.depth(host) + 1) }
+fn has_hosts(relays: Rows, route: Route?) -> Bool {
+  it = route else return true
+  has(relays, it.parent) and (it.standby is not some(standby) or has(relays, standby))
+}
+
+fn has(relays: Rows, id: Id) -> Bool { id < relays.size and relays[id] is not none }
+
+fn Survey.trace_broadcast(edit self, sources: [Id]) {
+  proved require every id in sources { @row(id) is some(it) and it.is_source and it.has_broadcast }
+  claim @relays == old @relays
+
+  for id in sources { @add_on_air(id, 0) }
+  var next: Size = 0
+  while @on_air.get(next) is some(host) {
+    for id in @children(host) {
+      invariant @is_on_air(host) and next < @on_air.size
+
+      if @relay(id).has_broadcast { @add_on_air(id, @depth(host) + 1) }
     }
 
     next += 1
   }
-
-  survey
 }
 
-fn Survey.add_on_air(edit self, id: Id, depth: Size) {
+inline fn Survey.add_on_air(edit self, id: Id, depth: Size) {
+  proved require depth <= @on_air.size
+  proved require @row(id) is some(it)
+    and it.has_broadcast
+    and (it.is_source or (@parent(id) is some(parent) and @is_on_air(parent)))
+
   @on_air.push(id)
   @depths[id] = depth
 }
 
+pub fn Survey.has(self, id: Id) -> Bool { has(@relays, id) }
+
+pub spec fn Survey.row(self, id: Int) -> Relay? {
+  if @relays.get(id) is some(some(it)) { it.value } else { none }
+}
+
 pub fn Survey.relay(self, id: Id) -> read Relay {
-  relay = @relays[id] else panic("a relay is kept for as long as anything refers to it")
+  relay = @relays[id] else panic("a survey has every relay that it names")
   relay.value
 }
 
@@ -59,6 +141,10 @@ pub fn Survey.parent(self, id: Id) -> Id? { @plan[id].latest?.parent }
 pub fn Survey.feeds(self, host: Id, id: Id) -> Bool { @relay(host).feed.relays.has(id) }
 
 pub fn Survey.children(self, host: Id) -> List<Id> {
+  proved require @has(host)
+  claim every id in result { @has(id) and @feeds(host, id) and @parent(id) == host }
+  claim every id in @relay(host).feed.relays { @parent(id) != host or result.has(id) }
+
   @relay(host).feed.relays.filter(id => @parent(id) == host)
 }
 
@@ -83,6 +169,9 @@ pub fn Survey.swap_waiting_on(self, id: Id) -> Swap? {
 
 // For each relay that's on the air, finds the nearest one on its path that a swap is about to move.
 pub fn Survey.movers_above(self) -> List<Id?> {
+  claim result.size == @plan.size
+  claim never panics
+
   var movers: List<Id?> = List.filled(@plan.size, none)
   for swap in @swaps {
     movers[swap.climber] = swap.climber
@@ -98,27 +187,48 @@ pub fn Survey.movers_above(self) -> List<Id?> {
 
 // Whether there's a slot that's free, or that only holds an idle standby.
 pub fn Survey.can_take_a_child(self, host: Id) -> Bool {
+  proved require @has(host)
+  claim result == @has_a_slot_to_give(host)
+
   @relay(host).feed.has_free_slot() or not @idle_standbys(host).is_empty()
 }
 
-// Returns the relays whose slot at `host` is only for a standby that they don't need right now.
+pub spec fn Survey.has_a_slot_to_give(self, host: Id) -> Bool {
+  @row(host) is some(it)
+    and (it.feed.has_free_slot() or any id in it.feed.relays { @is_idle_standby(host, id) })
+}
+
 pub fn Survey.idle_standbys(self, host: Id) -> List<Id> {
-  @relay(host).feed.relays.filter(id => {
-    @parent(id) != host and @plan[id].previous?.parent != host and @is_on_air(id)
-  })
+  proved require @has(host)
+  claim never panics
+  claim every id in result { @has(id) and @feeds(host, id) }
+  claim result.is_empty() == every id in @relay(host).feed.relays { not @is_idle_standby(host, id) }
+
+  @relay(host).feed.relays.filter(id => @is_idle_standby(host, id))
+}
+
+// Whether this relay's slot at `host` is only for a standby that it doesn't need right now.
+fn Survey.is_idle_standby(self, host: Id, id: Id) -> Bool {
+  @parent(id) != host and @plan[id].previous?.parent != host and @is_on_air(id)
 }
 
 // For each relay that's on the air, counts the servers that its path shares with the path of `id`.
 // A path includes both its source and the relay itself.
 pub fn Survey.shared_servers(self, id: Id) -> List<Int> {
+  proved require @has(id)
+  claim result.size == @plan.size
+  claim never panics except [plus]
+
   var counts = List.filled(@plan.size, 0), next: Id? = id
   while next is some(server) {
+    invariant next is not some(up) or @has(up)
+
     counts[server] = 1
     next = @parent(server)
   }
 
   for server in @on_air {
-    if @parent(server) is some(parent) { counts[server] += counts[parent] }
+    if @parent(server) is some(parent) { counts[server] = plus(counts[server], counts[parent]) }
   }
 
   counts
@@ -126,11 +236,20 @@ pub fn Survey.shared_servers(self, id: Id) -> List<Int> {
 
 // Counts the listeners of a relay and of everything beneath it.
 pub fn Survey.audience(self, id: Id) -> Int {
+  proved require @has(id)
+  claim result >= 0
+  claim never panics except [plus]
+
   var total = 0, todo: List<Id> = [id]
   while todo.pop() is some(next) {
-    total += @relay(next).listeners
+    invariant total >= 0 and every other in todo { @has(other) }
+
+    total = plus(total, @relay(next).listeners)
     todo.append(@children(next))
   }
 
   total
 }
+
+// Adds counts of servers or listeners. That these fit in 64 bits isn't proved.
+pub fn plus(a: Int, b: Int) -> Int { a + b }

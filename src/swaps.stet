@@ -3,10 +3,11 @@
 // Nobody loses the broadcast in a swap. First, standbys that lead into either relay's branch are
 // withdrawn, since they would bar the moves. Then the weaker relay moves away, and once it has
 // confirmed, the climber takes its slot. Each of those steps happens on that relay's own call.
+import server/store
 import ./placement { Search }
 import ./routes { Id }
-import ./state { Relay, State, Swap }
-import ./survey { Survey }
+import ./state { damaged_plan, Relay, State, Swap }
+import ./survey { plus, Survey }
 
 // Each swap costs some relays their standbys for a while, so only a few run at once.
 const max_swaps = 4
@@ -17,7 +18,7 @@ const probation = 5m
 
 // This grows fourfold in a relay's first hour. It has no steps, since a relay that had just passed
 // one would outrank its twin.
-fn steadiness(uptime: Duration) -> Int { 20 + min(uptime, 1h).seconds() / 60 }
+fn steadiness(uptime: Duration) -> Int { 20 + max(0s, min(uptime, 1h)).seconds() / 60 }
 
 fn merit(relay: Relay, now: Duration) -> Int {
   relay.feed.slots() * steadiness(now - relay.up_since)
@@ -30,6 +31,8 @@ fn outranks(climber: Relay, other: Relay, now: Duration) -> Bool {
 
 // Begins a swap for this relay, if it outranks one that's nearer the source.
 pub fn consider(edit state: State, search: Search) {
+  claim never panics except [plus, damaged_plan, store.panic_key_has_wrong_type]
+
   (survey, id, now) = (search.survey, search.id, state.clock)
   climber = survey.relay(id)
   is_ready = now - climber.up_since >= probation and now >= climber.next_swap_at
@@ -58,15 +61,25 @@ fn is_busy(state: State, id: Id) -> Bool { state.swaps.any(swap => swap.involves
 // Keeps the relays for which there's room outside their own branch, at a server other than their
 // parent.
 fn with_somewhere_to_go(survey: Survey, relays: [Id]) -> List<Id> {
+  proved require every id in relays { survey.has(id) }
+  claim never panics except [plus]
+  claim every id in result { relays.has(id) }
+
   if relays.is_empty() { return [] }
   var hosts_in_branch = List.filled(survey.plan.size, 0), hosts = 0
   for id in reverse survey.on_air {
+    invariant hosts >= 0
+      and hosts_in_branch.size == survey.plan.size
+      and every count in hosts_in_branch { count >= 0 }
+
     if survey.can_take_a_child(id) {
-      hosts_in_branch[id] += 1
-      hosts += 1
+      hosts_in_branch[id] = plus(hosts_in_branch[id], 1)
+      hosts = plus(hosts, 1)
     }
 
-    if survey.parent(id) is some(parent) { hosts_in_branch[parent] += hosts_in_branch[id] }
+    if survey.parent(id) is some(parent) {
+      hosts_in_branch[parent] = plus(hosts_in_branch[parent], hosts_in_branch[id])
+    }
   }
 
   relays.filter(id => {
