@@ -46,7 +46,7 @@ pub fn Feed.add(edit self, id: Id) {
   }
 
   if @relays.has(id) { return }
-  if not @has_free_slot() { panic("the caller has made room") }
+  if not @has_free_slot() { never }
   @relays.push(id)
 }
 

@@ -1,6 +1,8 @@
 // planner --listen HOST:PORT --roster FILE [--bitrate KBPS] [--data DIR]
 //
 // Arranges a radio station's volunteer relays into trees. README.md describes the protocol.
+must only panic explicitly
+
 import cli
 import net
 import system

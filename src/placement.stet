@@ -2,7 +2,7 @@
 import ./report { Delay, Name }
 import ./routes { Id, Route }
 import ./state { Swap }
-import ./survey { plus, Survey }
+import ./survey { Survey }
 
 // What's assumed of a server that the relay hasn't measured.
 const assumed_delay_ms = 100
@@ -27,7 +27,7 @@ pub spec fn Search.has_somewhere_to_go(self) -> Bool {
 
 // Whether this server has a slot for the relay, or can take one from another.
 pub spec fn Search.can_be_fed_by(self, host: Id) -> Bool {
-  @survey.feeds(host, @id) or @survey.has_a_slot_to_give(host) or @has_outranked_child(host)
+  @survey.lists(host, @id) or @survey.has_a_slot_to_give(host) or @has_outranked_child(host)
 }
 
 // What every parent that's proposed has to be.
@@ -39,16 +39,16 @@ pub spec fn Search.is_fit_parent(self, host: Id) -> Bool {
 
 // ## Delays
 
-fn Search.measured(self, host: Id) -> Delay? { @delays.get(@survey.relay(host).name) }
+inline fn Search.measured(self, host: Id) -> Delay? { @delays.get(@survey.relay(host).name) }
 
-pub fn Search.can_reach(self, host: Id) -> Bool { @measured(host) != :down }
+pub inline fn Search.can_reach(self, host: Id) -> Bool { @measured(host) != :down }
 
-fn Search.delay_ms(self, host: Id) -> Int {
+inline fn Search.delay_ms(self, host: Id) -> Int {
   if @measured(host) is some(:ms(ms)) { ms } else { assumed_delay_ms }
 }
 
 // The margin keeps jitter from moving a relay back and forth.
-fn Search.is_much_quicker(self, host: Id, than: Id) -> Bool {
+inline fn Search.is_much_quicker(self, host: Id, than: Id) -> Bool {
   @measured(host) is some(:ms(new)) and @measured(than) is some(:ms(now)) and 2 * new + 20 <= now
 }
 
@@ -56,7 +56,6 @@ fn Search.is_much_quicker(self, host: Id, than: Id) -> Bool {
 
 // Finds a parent for a relay that has none.
 pub fn Search.find_parent(self) -> Id? {
-  claim never panics
   claim if result is some(host) { @is_fit_parent(host) and @survey.is_on_air(host) }
   claim if @has_somewhere_to_go() { result is not none }
 
@@ -82,7 +81,6 @@ pub fn Search.find_parent(self) -> Id? {
 // Finds a parent for a relay that has to make way in a swap. Beneath the climber, it will end up
 // just one hop further from the source.
 pub fn Search.find_way_aside(self, swap: Swap) -> Id? {
-  claim never panics
   claim if result is some(host) { @is_fit_parent(host) and @survey.is_on_air(host) }
 
   roomy = @survey.on_air.filter(host => {
@@ -97,7 +95,6 @@ pub fn Search.find_way_aside(self, swap: Swap) -> Id? {
 // Finds a parent that's nearer the source than the present one, or as near and much quicker.
 pub fn Search.find_better_parent(self, parent: Id) -> Id? {
   proved require @survey.has(parent)
-  claim never panics
   claim if result is some(host) { @is_fit_parent(host) and @survey.is_on_air(host) }
 
   if not @survey.is_on_air(parent) { return none }
@@ -115,8 +112,7 @@ pub fn Search.find_better_parent(self, parent: Id) -> Id? {
 
 fn Search.has_room(self, host: Id) -> Bool {
   proved require @survey.has(host)
-  claim never panics
-  claim if result { @survey.feeds(host, @id) or @survey.has_a_slot_to_give(host) }
+  claim if result { @survey.lists(host, @id) or @survey.has_a_slot_to_give(host) }
 
   feed = @survey.relay(host).feed
   feed.has_free_slot()
@@ -135,7 +131,6 @@ fn Search.is_reserved(self, host: Id) -> Bool {
 
 fn Search.nearest(self, suitable: [Id]) -> Id? {
   proved require every host in suitable { @is_on_air(host) }
-  claim never panics
   claim if result is some(host) {
     suitable.has(host) and @is_open(host)
   } else {
@@ -149,7 +144,6 @@ fn Search.nearest(self, suitable: [Id]) -> Id? {
 // otherwise draw relays to the slots that its children left.
 fn Search.safe_hosts(self, suitable: [Id]) -> List<Id> {
   proved require every host in suitable { @is_on_air(host) }
-  claim never panics
   claim every host in result { suitable.has(host) and @is_open(host) }
   claim every host in suitable { not @is_open(host) or result.has(host) }
 
@@ -162,7 +156,7 @@ fn Search.safe_hosts(self, suitable: [Id]) -> List<Id> {
 // ## Standbys
 
 // Whether the relay could switch to this server right now.
-fn Search.is_ready(self, standby: Id) -> Bool {
+inline fn Search.is_ready(self, standby: Id) -> Bool {
   @survey.is_on_air(standby) and @survey.feeds(standby, @id) and @can_reach(standby)
 }
 
@@ -170,7 +164,6 @@ fn Search.is_ready(self, standby: Id) -> Bool {
 // with the parent's, and in a tie it's the one that the relay has already.
 pub fn Search.choose_standby(self, route: Route) -> Id? {
   proved require @survey.plan[@id].latest == route
-  claim never panics except [plus]
   claim if result is some(host) {
     @survey.has(host) and (@survey.feeds(host, @id) or @survey.relay(host).feed.has_free_slot())
   }
@@ -213,7 +206,7 @@ pub fn Search.choose_standby(self, route: Route) -> Id? {
 }
 
 // A standby that leads into a branch from outside limits where that branch can go.
-fn bars_a_swap(movers: [Id?], route: Route, standby: Id) -> Bool {
+inline fn bars_a_swap(movers: [Id?], route: Route, standby: Id) -> Bool {
   movers[standby] is not none and movers[standby] != movers[route.parent]
 }
 
@@ -222,7 +215,6 @@ fn bars_a_swap(movers: [Id?], route: Route, standby: Id) -> Bool {
 // Finds a parent that can feed this relay in place of a child that deserves the slot less. It's the
 // last resort, so it isn't used while there's room that this relay just can't take yet.
 pub fn Search.find_parent_by_force(self) -> Id? {
-  claim never panics
   claim if result is some(host) { @is_fit_parent(host) and @survey.is_on_air(host) }
 
   has_room_elsewhere = @survey.on_air.any(host => {
@@ -234,14 +226,13 @@ pub fn Search.find_parent_by_force(self) -> Id? {
   full = @survey.on_air.filter(host => @outranked_child(host) is not none)
   prove every host in full { @has_outranked_child(host) }
   @safe_hosts(full).min_by(host => {
-    child = @outranked_child(host) else panic("this host has one")
+    child = @outranked_child(host) else never
     @survey.relay(child).listeners
   })
 }
 
 fn Search.outranked_child(self, host: Id) -> Id? {
   proved require @survey.has(host)
-  claim never panics
   claim (result is not none) == @has_outranked_child(host)
   claim if result is some(id) { @survey.has(id) and @survey.feeds(host, id) }
 
@@ -249,12 +240,13 @@ fn Search.outranked_child(self, host: Id) -> Id? {
 }
 
 spec fn Search.has_outranked_child(self, host: Id) -> Bool {
-  any id in @survey.relay(host).feed.relays { @survey.parent(id) == host and @outranks(id) }
+  @survey.row(host) is some(it)
+    and any id in it.feed.relays { @survey.parent(id) == host and @outranks(id) }
 }
 
 // A child that can't pass the broadcast on gives way to a relay that can, which usually has room
 // for it. It also gives way to one that has over twice its listeners.
-fn Search.outranks(self, id: Id) -> Bool {
+inline fn Search.outranks(self, id: Id) -> Bool {
   me = @survey.relay(@id)
   child = @survey.relay(id)
   child.feed.slots() == 0 and (me.feed.slots() > 0 or me.listeners > 2 * child.listeners)
@@ -262,7 +254,6 @@ fn Search.outranks(self, id: Id) -> Bool {
 
 fn Search.least_listened_to(self, relays: [Id]) -> Id? {
   proved require every id in relays { @survey.has(id) }
-  claim never panics
   claim if result is some(id) { relays.has(id) } else { relays.is_empty() }
 
   relays.min_by(id => @survey.relay(id).listeners)
@@ -271,7 +262,6 @@ fn Search.least_listened_to(self, relays: [Id]) -> Id? {
 // Returns the relay that has to give up its slot, if this one is to be fed by `host`.
 pub fn Search.who_makes_room(self, host: Id) -> Id? {
   proved require @survey.has(host) and @can_be_fed_by(host)
-  claim never panics
   claim if result is some(id) {
     @survey.feeds(host, id)
   } else {
@@ -287,7 +277,6 @@ pub fn Search.who_makes_room(self, host: Id) -> Id? {
 // and then the largest audience first.
 pub fn in_order_of_need(survey: Survey, host: Id) -> List<Id> {
   proved require survey.has(host)
-  claim never panics except [plus]
   claim every id in result { survey.feeds(host, id) }
 
   relays = survey.relay(host).feed.relays

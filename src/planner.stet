@@ -6,7 +6,7 @@ import ./feed { Feed }
 import ./placement { Search }
 import ./presence { call_interval }
 import ./report { Address, Bitrate, Caller, Kbps, Name, Report }
-import ./routes { Id, Route }
+import ./routes { Id, Links, Route }
 import ./state { Relay, State }
 import ./survey { Survey }
 import ./swaps
@@ -44,12 +44,19 @@ pub fn call(
   known = state.id_of(caller.name)
   id = try (known else join(edit state, caller, report, bitrate))
   set_bandwidth(edit state, id, report.spare, bitrate)
+  act_on(edit state, id, caller, report, is_newcomer: known is none)
+  orders_for(state, id, follows_latest_route(state, id, report))
+}
+
+fn act_on(edit state: State, id: Id, caller: Caller, report: Report, is_newcomer: Bool) {
+  proved require state.knows(id) and (not is_newcomer or state.links_of(id) == Links {})
+  claim if follows(state, id, report) { state.is_served(id) }
 
   if follows_latest_route(state, id, report) {
     state.confirm(id)
     record(edit state, id, caller, report)
     replan(edit state, id, report)
-  } else if known is none {
+  } else if is_newcomer {
     // Whatever a newcomer is still connected to, nobody is put beneath it until it confirms.
     replan(edit state, id, report)
   } else if state.relay(id).is_gone and not state.relay(id).is_starting_over {
@@ -58,8 +65,6 @@ pub fn call(
   } else if report.route == 0 {
     note_restart(edit state, id)
   }
-
-  orders_for(state, id, follows_latest_route(state, id, report))
 }
 
 pub fn leave(edit state: State, name: Name) {
@@ -98,10 +103,21 @@ fn set_bandwidth(edit state: State, id: Id, spare: Kbps, bitrate: Bitrate) {
 
 // A relay that's still receiving from somewhere else hasn't finished its move.
 fn follows_latest_route(state: State, id: Id, report: Report) -> Bool {
+  claim result == follows(state, id, report)
+
   relay = state.relay(id)
   if report.route != relay.route_number { return false }
   from = report.from else return true
   relay.route() is some(route) and route.hosts().any(host => state.relay(host).name == from)
+}
+
+spec fn follows(state: State, id: Id, report: Report) -> Bool {
+  state.row(id) is some(relay)
+    and report.route == relay.route_number
+    and (report.from is none
+      or (relay.route() is some(route)
+        and (state.row(route.parent)?.name == report.from
+          or (route.standby is some(standby) and state.row(standby)?.name == report.from))))
 }
 
 // Only a call that confirms counts as being heard. Otherwise a relay that never finished its move
@@ -131,6 +147,9 @@ fn note_restart(edit state: State, id: Id) {
 }
 
 fn replan(edit state: State, id: Id, report: Report) {
+  proved require state.links_of(id).previous is none
+  claim state.is_served(id)
+
   relay = state.relay(id)
   if relay.is_source {
     // It has a route if it was a relay before the roster changed.
@@ -143,6 +162,7 @@ fn replan(edit state: State, id: Id, report: Report) {
   route = relay.links.latest else return rescue(edit state, search)
   if route.standby is some(standby) and has_switched_to(search, standby, report) {
     state.update(route.parent, host => { host.is_doubted = true })
+    proof routes.links_are_not_barred(search.survey.plan, id, standby)
     move(edit state, search, standby)
   } else if not is_working(state, search, route.parent) {
     rescue(edit state, search)
@@ -151,7 +171,16 @@ fn replan(edit state: State, id: Id, report: Report) {
   }
 }
 
+// Whether the survey is up to date, and its relay has confirmed its latest route.
+spec fn is_current(search: Search, state: State) -> Bool {
+  search.survey.matches(state) and state.links_of(search.id).previous is none
+}
+
 fn improve(edit state: State, search: Search, route: Route) {
+  proved require is_current(search, state) and state.links_of(search.id).latest == route
+  proved require state.lists(route.parent, search.id)
+  claim state.is_served(search.id)
+
   new_parent = if search.survey.swap_waiting_on(search.id) is some(swap) {
     search.find_way_aside(swap)
   } else {
@@ -165,6 +194,9 @@ fn improve(edit state: State, search: Search, route: Route) {
 }
 
 fn rescue(edit state: State, search: Search) {
+  proved require is_current(search, state)
+  claim state.is_served(search.id)
+
   if search.find_parent() is some(parent) { return move(edit state, search, parent) }
   route = search.survey.plan[search.id].latest
   if route is some(it) and is_worth_keeping(search, it.parent) {
@@ -179,6 +211,9 @@ fn rescue(edit state: State, search: Search) {
 // The new route has no standby, since that might be beneath the old parent, which the relay is
 // still using. It gets one when it confirms.
 fn move(edit state: State, search: Search, parent: Id) {
+  proved require is_current(search, state) and search.is_fit_parent(parent)
+  claim state.is_served(search.id)
+
   evicted = search.who_makes_room(parent)
   state.update(parent, host => {
     if evicted is some(id) { host.feed.remove(id) }
@@ -190,6 +225,10 @@ fn move(edit state: State, search: Search, parent: Id) {
 
 // The best standby may be one that's on the route already, but has dropped the relay from its feed.
 fn review_standby(edit state: State, search: Search, route: Route) {
+  proved require is_current(search, state) and state.links_of(search.id).latest == route
+  proved require state.lists(route.parent, search.id)
+  claim state.is_served(search.id) and state.swaps == old state.swaps
+
   standby = search.choose_standby(route)
   if standby is some(id) and not search.survey.feeds(id, search.id) {
     state.update(id, host => host.feed.add(search.id))
@@ -201,10 +240,14 @@ fn review_standby(edit state: State, search: Search, route: Route) {
 }
 
 fn has_switched_to(search: Search, standby: Id, report: Report) -> Bool {
+  proved require search.survey.has(standby)
+
   report.from == search.survey.relay(standby).name and is_worth_keeping(search, standby)
 }
 
 fn note_stranding(edit state: State, survey: Survey, id: Id) {
+  proved require survey.has(id)
+
   is_stranded = survey.parent(id) is some(parent) and not survey.is_on_air(parent)
   now = state.clock
   state.update(id, relay => {
@@ -213,6 +256,8 @@ fn note_stranding(edit state: State, survey: Survey, id: Id) {
 }
 
 fn is_working(state: State, search: Search, parent: Id) -> Bool {
+  proved require search.survey.has(parent)
+
   is_out_of_patience =
     state.relay(search.id).stranded_at is some(time) and state.clock - time >= patience
   is_worth_keeping(search, parent) and not state.relay(parent).is_gone and not is_out_of_patience
@@ -221,6 +266,8 @@ fn is_working(state: State, search: Search, parent: Id) -> Bool {
 // Whether to stay when there's nowhere else to go. A source that can't reach the planner may well
 // be broadcasting, but a relay that's gone has lost its own slot.
 fn is_worth_keeping(search: Search, parent: Id) -> Bool {
+  proved require search.survey.has(parent)
+
   host = search.survey.relay(parent)
   host.feed.relays.has(search.id)
     and search.can_reach(parent)
@@ -228,11 +275,11 @@ fn is_worth_keeping(search: Search, parent: Id) -> Bool {
 }
 
 fn orders_for(state: State, id: Id, is_confirmed: Bool) -> Orders {
+  proved require not is_confirmed or state.is_served(id)
+
   relay = state.relay(id)
   route = relay.route()
-  if is_confirmed and route is some(it) and not state.has_slots(id, it) {
-    panic("a route is only confirmed if its servers have slots for the relay")
-  }
+  if is_confirmed and route is some(it) and not state.has_slots(id, it) { never }
 
   Orders {
     route: relay.route_number,

@@ -1,5 +1,5 @@
 // Notices that relays have left or gone silent, and forgets them once that's safe.
-import ./routes { Id }
+import ./routes { Id, max_relays }
 import ./state { State }
 
 pub const call_interval = 5s
@@ -43,7 +43,7 @@ pub fn sweep(edit state: State) {
 
   gone = state.gone_relays()
   if gone.is_empty() { return }
-  var is_host = List.filled(state.id_limit(), false)
+  var is_host = List.filled(max_relays, false)
   for (_, relay) in state.all_relays() {
     for host in relay.links.hosts() { is_host[host] = true }
   }

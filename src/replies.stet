@@ -28,6 +28,8 @@ pub fn tree(state: State) -> Text {
 }
 
 fn describe(survey: Survey, id: Id) -> Text {
+  proved require survey.has(id)
+
   relay = survey.relay(id)
   depth: Text = if survey.is_on_air(id) {
     "{survey.depth(id)}"
@@ -43,4 +45,6 @@ fn describe(survey: Survey, id: Id) -> Text {
   "{relay.name}@{relay.address} depth={depth} parent={parent} standby={standby} slots={slots} listeners={relay.listeners}"
 }
 
-fn name_of(survey: Survey, id: Id?) -> Text { id.map(it => Text(survey.relay(it).name)) else "-" }
+inline fn name_of(survey: Survey, id: Id?) -> Text {
+  id.map(it => Text(survey.relay(it).name)) else "-"
+}

@@ -17,11 +17,15 @@ pub data Route { parent: Id, standby: Id? = none }
 pub data Links { latest: Route? = none, previous: Route? = none }
 
 pub fn Route.hosts(self) -> List<Id> {
+  claim every host: Id { result.has(host) == is_on(self, host) }
+
   if @standby is some(standby) { [@parent, standby] } else { [@parent] }
 }
 
 // The servers that the relay may be connected to. One may be listed twice.
 pub fn Links.hosts(self) -> List<Id> {
+  claim every host: Id { result.has(host) == @names(host) }
+
   [@latest, @previous].flat_map(held => if held is some(route) { route.hosts() } else { [] })
 }
 
@@ -40,9 +44,11 @@ pub spec fn is_on(route: Route?, id: Int) -> Bool {
   route is some(it) and (it.parent == id or (it.standby is some(standby) and standby == id))
 }
 
+pub spec fn Links.names(self, host: Int) -> Bool { is_on(@latest, host) or is_on(@previous, host) }
+
 // Whether relay `id` may be receiving the broadcast directly from `upstream`.
 pub spec fn is_linked(plan: [Links], id: Int, upstream: Int) -> Bool {
-  0 <= id < plan.size and (is_on(plan[id].latest, upstream) or is_on(plan[id].previous, upstream))
+  0 <= id < plan.size and plan[id].names(upstream)
 }
 
 // Whether the broadcast may pass through `top` on its way to `id`, in at most this many hops.

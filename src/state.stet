@@ -83,7 +83,7 @@ pub State is saved_state.Stored {
       route = now?.route() else return true
       is_new = was?.route() != route or was?.route_number != now?.route_number
       is_confirmed = was?.heard_at != now?.heard_at
-      not (is_new or is_confirmed) or after.has_slots(id, route)
+      not (is_new or is_confirmed) or after.has_slots(as_id(id), route)
     })
 
     tx.guard_rule("a relay is only sent to servers that have a slot for it", has_slots)
@@ -103,8 +103,11 @@ pub State is saved_state.Stored {
 
 // Returns each relay's links, at the index of its id.
 fn State.plan(self, size: Size) -> List<Links> {
+  proved require every id: Int { not @knows(id) or id < size }
+  claim result.size == size and every id in 0..size { result[id] == @links_of(id) }
+
   var plan = List.filled(size, Links {})
-  for row in @relays.all() { plan[row.key()] = row.value().links }
+  for row in @relays.all() { plan[as_id(row.key())] = row.value().links }
   plan
 }
 
@@ -134,6 +137,19 @@ pub spec fn State.row(self, id: Int) -> Relay? {
 }
 
 pub spec fn State.knows(self, id: Int) -> Bool { @row(id) is not none }
+
+pub spec fn State.links_of(self, id: Int) -> Links { @row(id)?.links else Links {} }
+
+// Whether `host` has this relay on its list of those to feed.
+pub spec fn State.lists(self, host: Int, id: Id) -> Bool {
+  @row(host) is some(it) and it.feed.relays.has(id)
+}
+
+// Whether each server on the route that this relay is told has a slot for it.
+pub spec fn State.is_served(self, id: Id) -> Bool {
+  @row(id)?.route() is not some(route)
+    or (@lists(route.parent, id) and (route.standby is not some(standby) or @lists(standby, id)))
+}
 
 // Every id that's in use is below this.
 pub fn State.id_limit(self) -> Size {
@@ -208,9 +224,11 @@ pub fn State.new_route_number(edit self) -> Int {
 
 // Gives a relay a new route, or tells it to disconnect. It keeps its old slots until it confirms.
 pub fn State.offer(edit self, id: Id, route: Route?) {
+  proved require @links_of(id).previous is none
+
   number = @new_route_number()
   @update(id, relay => {
-    if relay.links.previous is not none { panic("the relay has confirmed its last route") }
+    if relay.links.previous is not none { never }
     relay.links = Links { latest: route, previous: relay.links.latest }
     relay.route_number = number
   })
@@ -229,6 +247,8 @@ pub fn State.start_over(edit self, id: Id) {
 
 // Records that a relay has let go of its previous route, which frees that route's slots.
 pub fn State.confirm(edit self, id: Id) {
+  claim @links_of(id).previous is none
+
   if @relay(id).is_starting_over {
     return @update(id, relay => {
       relay.links = Links {}

@@ -1,5 +1,4 @@
 // The trees as they stand, worked out from the stored relays for one decision.
-import server/store
 import ./routes { Id, Links, max_relays, Route }
 import ./state { damaged_plan, Relay, State, Swap }
 
@@ -30,13 +29,7 @@ pub type Survey {
   }
 
 pub fn Survey.new(state: State) -> Survey {
-  claim every id: Int { result.row(id) == state.row(id) }
-  claim never panics except [
-    damaged_plan,
-    store.panic_key_has_wrong_type,
-    store.panic_too_many_rows,
-    store.panic_missing_row,
-  ]
+  claim result.matches(state) and every id: Int { result.row(id) == state.row(id) }
 
   size = state.id_limit()
   var relays: Rows = List.filled(size, none), plan = List.filled(size, Links {})
@@ -100,7 +93,7 @@ fn has(relays: Rows, id: Id) -> Bool { id < relays.size and relays[id] is not no
 
 fn Survey.trace_broadcast(edit self, sources: [Id]) {
   proved require every id in sources { @row(id) is some(it) and it.is_source and it.has_broadcast }
-  claim @relays == old @relays
+  claim @relays == old @relays and @swaps == old @swaps
 
   for id in sources { @add_on_air(id, 0) }
   var next: Size = 0
@@ -131,14 +124,25 @@ pub spec fn Survey.row(self, id: Int) -> Relay? {
   if @relays.get(id) is some(some(it)) { it.value } else { none }
 }
 
-pub fn Survey.relay(self, id: Id) -> read Relay {
-  relay = @relays[id] else panic("a survey has every relay that it names")
+pub spec fn Survey.lists(self, host: Id, id: Id) -> Bool {
+  @row(host) is some(it) and it.feed.relays.has(id)
+}
+
+// Whether the stored routes and slots are still as they were surveyed.
+pub spec fn Survey.matches(self, state: State) -> Bool {
+  @swaps == state.swaps and every id: Int {
+    @row(id)?.feed == state.row(id)?.feed and @row(id)?.links == state.row(id)?.links
+  }
+}
+
+pub inline fn Survey.relay(self, id: Id) -> read Relay {
+  relay = @relays[id] else never
   relay.value
 }
 
-pub fn Survey.parent(self, id: Id) -> Id? { @plan[id].latest?.parent }
+pub inline fn Survey.parent(self, id: Id) -> Id? { @plan[id].latest?.parent }
 
-pub fn Survey.feeds(self, host: Id, id: Id) -> Bool { @relay(host).feed.relays.has(id) }
+pub inline fn Survey.feeds(self, host: Id, id: Id) -> Bool { @relay(host).feed.relays.has(id) }
 
 pub fn Survey.children(self, host: Id) -> List<Id> {
   proved require @has(host)
@@ -148,10 +152,10 @@ pub fn Survey.children(self, host: Id) -> List<Id> {
   @relay(host).feed.relays.filter(id => @parent(id) == host)
 }
 
-pub fn Survey.is_on_air(self, id: Id) -> Bool { @depths[id] is not none }
+pub inline fn Survey.is_on_air(self, id: Id) -> Bool { @depths[id] is not none }
 
 // The number of hops from its source.
-pub fn Survey.depth(self, id: Id) -> Size { @depths[id] else panic("the relay is on the air") }
+pub inline fn Survey.depth(self, id: Id) -> Size { @depths[id] else never }
 
 // The slot of a relay that's gone is kept for its children, so that a relay that happens to call
 // first doesn't take it from them. That goes on while the relay is starting over.
@@ -170,7 +174,6 @@ pub fn Survey.swap_waiting_on(self, id: Id) -> Swap? {
 // For each relay that's on the air, finds the nearest one on its path that a swap is about to move.
 pub fn Survey.movers_above(self) -> List<Id?> {
   claim result.size == @plan.size
-  claim never panics
 
   var movers: List<Id?> = List.filled(@plan.size, none)
   for swap in @swaps {
@@ -200,7 +203,6 @@ pub spec fn Survey.has_a_slot_to_give(self, host: Id) -> Bool {
 
 pub fn Survey.idle_standbys(self, host: Id) -> List<Id> {
   proved require @has(host)
-  claim never panics
   claim every id in result { @has(id) and @feeds(host, id) }
   claim result.is_empty() == every id in @relay(host).feed.relays { not @is_idle_standby(host, id) }
 
@@ -208,7 +210,7 @@ pub fn Survey.idle_standbys(self, host: Id) -> List<Id> {
 }
 
 // Whether this relay's slot at `host` is only for a standby that it doesn't need right now.
-fn Survey.is_idle_standby(self, host: Id, id: Id) -> Bool {
+inline fn Survey.is_idle_standby(self, host: Id, id: Id) -> Bool {
   @parent(id) != host and @plan[id].previous?.parent != host and @is_on_air(id)
 }
 
@@ -217,7 +219,6 @@ fn Survey.is_idle_standby(self, host: Id, id: Id) -> Bool {
 pub fn Survey.shared_servers(self, id: Id) -> List<Int> {
   proved require @has(id)
   claim result.size == @plan.size
-  claim never panics except [plus]
 
   var counts = List.filled(@plan.size, 0), next: Id? = id
   while next is some(server) {
@@ -238,7 +239,6 @@ pub fn Survey.shared_servers(self, id: Id) -> List<Int> {
 pub fn Survey.audience(self, id: Id) -> Int {
   proved require @has(id)
   claim result >= 0
-  claim never panics except [plus]
 
   var total = 0, todo: List<Id> = [id]
   while todo.pop() is some(next) {
@@ -252,4 +252,4 @@ pub fn Survey.audience(self, id: Id) -> Int {
 }
 
 // Adds counts of servers or listeners. That these fit in 64 bits isn't proved.
-pub fn plus(a: Int, b: Int) -> Int { a + b }
+pub fn plus(a: Int, b: Int) -> Int { a.checked_add(b) else panic("a count is too large") }

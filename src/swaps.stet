@@ -3,10 +3,9 @@
 // Nobody loses the broadcast in a swap. First, standbys that lead into either relay's branch are
 // withdrawn, since they would bar the moves. Then the weaker relay moves away, and once it has
 // confirmed, the climber takes its slot. Each of those steps happens on that relay's own call.
-import server/store
 import ./placement { Search }
 import ./routes { Id }
-import ./state { damaged_plan, Relay, State, Swap }
+import ./state { Relay, State, Swap }
 import ./survey { plus, Survey }
 
 // Each swap costs some relays their standbys for a while, so only a few run at once.
@@ -31,8 +30,6 @@ fn outranks(climber: Relay, other: Relay, now: Duration) -> Bool {
 
 // Begins a swap for this relay, if it outranks one that's nearer the source.
 pub fn consider(edit state: State, search: Search) {
-  claim never panics except [plus, damaged_plan, store.panic_key_has_wrong_type]
-
   (survey, id, now) = (search.survey, search.id, state.clock)
   climber = survey.relay(id)
   is_ready = now - climber.up_since >= probation and now >= climber.next_swap_at
@@ -51,7 +48,7 @@ pub fn consider(edit state: State, search: Search) {
   weaker = with_somewhere_to_go(survey, outranked)
       .min_by(other => (survey.depth(other), merit(survey.relay(other), now)))
     else return
-  host = survey.parent(weaker) else panic("a source isn't outranked")
+  host = survey.parent(weaker) else never
   state.swaps.push(Swap { climber: id, weaker, host, ends_at: now + time_limit })
   state.update(id, relay => { relay.next_swap_at = now + probation })
 }
@@ -62,7 +59,6 @@ fn is_busy(state: State, id: Id) -> Bool { state.swaps.any(swap => swap.involves
 // parent.
 fn with_somewhere_to_go(survey: Survey, relays: [Id]) -> List<Id> {
   proved require every id in relays { survey.has(id) }
-  claim never panics except [plus]
   claim every id in result { relays.has(id) }
 
   if relays.is_empty() { return [] }
@@ -90,6 +86,8 @@ fn with_somewhere_to_go(survey: Survey, relays: [Id]) -> List<Id> {
 
 // Ends this climber's swap if other moves have left it nothing to gain.
 pub fn reconsider(edit state: State, survey: Survey, id: Id) {
+  proved require survey.has(id) and every swap in state.swaps { survey.has(swap.host) }
+
   state.swaps.retain(swap => {
     swap.climber != id
       or (survey.is_on_air(id)
