@@ -36,6 +36,8 @@ pub fn call(
   bitrate: Bitrate,
   now: Moment,
 ) -> Orders? {
+  claim if (old state).is_sound() { state.is_sound() }
+
   // A source may sit beside the planner, and go on calling while no volunteer can get through.
   if not caller.is_source { presence.advance_clock(edit state, now) }
   presence.sweep(edit state)
@@ -49,7 +51,9 @@ pub fn call(
 }
 
 fn act_on(edit state: State, id: Id, caller: Caller, report: Report, is_newcomer: Bool) {
-  proved require state.knows(id) and (not is_newcomer or state.links_of(id) == Links {})
+  proved require state.knows(id)
+  proved require not is_newcomer or (state.is_placeable(id) and state.links_of(id) == Links {})
+  claim if (old state).is_sound() { state.is_sound() }
   claim if follows(state, id, report) { state.is_served(id) }
 
   if follows_latest_route(state, id, report) {
@@ -68,17 +72,27 @@ fn act_on(edit state: State, id: Id, caller: Caller, report: Report, is_newcomer
 }
 
 pub fn leave(edit state: State, name: Name) {
+  claim if (old state).is_sound() { state.is_sound() }
+
   if state.id_of(name) is some(id) { presence.give_up_on(edit state, id) }
 }
 
 // The plan may have been saved under another bitrate, which gave each server more or fewer slots.
 pub fn set_bitrate(edit state: State, bitrate: Bitrate) {
+  claim if (old state).is_sound() { state.is_sound() }
+
   for (id, relay) in state.all_relays() {
+    invariant if (old state).is_sound() { state.is_sound() }
+
     if relay.feed.bitrate != bitrate { set_bandwidth(edit state, id, relay.feed.spare, bitrate) }
   }
 }
 
 fn join(edit state: State, caller: Caller, report: Report, bitrate: Bitrate) -> Id? {
+  proved require every id: Int { state.row(id)?.name != caller.name }
+  claim if (old state).is_sound() { state.is_sound() }
+  claim if result is some(id) { state.is_placeable(id) and state.links_of(id) == Links {} }
+
   route_number = state.new_route_number()
   state.add(Relay {
     name: caller.name,
@@ -93,6 +107,14 @@ fn join(edit state: State, caller: Caller, report: Report, bitrate: Bitrate) -> 
 }
 
 fn set_bandwidth(edit state: State, id: Id, spare: Kbps, bitrate: Bitrate) {
+  claim if (old state).is_sound() { state.is_sound() }
+  claim state.leaves_others(old state, id)
+  claim state.row(id) is some(it)
+    and (old state).row(id) is some(was)
+    and it == Relay { ..was, feed: it.feed }
+    and it.feed.spare == spare
+    and it.feed.bitrate == bitrate
+
   var wanted = state.relay(id).feed.relays
   if wanted.size > feed.slots_in(spare, bitrate) {
     wanted = placement.in_order_of_need(Survey(state), id)
@@ -123,6 +145,8 @@ spec fn follows(state: State, id: Id, report: Report) -> Bool {
 // Only a call that confirms counts as being heard. Otherwise a relay that never finished its move
 // could hold two routes' slots forever.
 fn record(edit state: State, id: Id, caller: Caller, report: Report) {
+  claim if (old state).is_sound() { state.is_sound() }
+
   now = state.clock
   state.update(id, relay => {
     if relay.is_gone { relay.up_since = now }
@@ -147,7 +171,9 @@ fn note_restart(edit state: State, id: Id) {
 }
 
 fn replan(edit state: State, id: Id, report: Report) {
-  proved require state.links_of(id).previous is none
+  proved require state.is_placeable(id) and state.links_of(id).previous is none
+  claim if (old state).is_sound() { state.is_sound() }
+  claim state.only_replans(old state, id)
   claim state.is_served(id)
 
   relay = state.relay(id)
@@ -161,7 +187,7 @@ fn replan(edit state: State, id: Id, report: Report) {
   note_stranding(edit state, search.survey, id)
   route = relay.links.latest else return rescue(edit state, search)
   if route.standby is some(standby) and has_switched_to(search, standby, report) {
-    state.update(route.parent, host => { host.is_doubted = true })
+    doubt(edit state, route.parent)
     proof routes.links_are_not_barred(search.survey.plan, id, standby)
     move(edit state, search, standby)
   } else if not is_working(state, search, route.parent) {
@@ -173,13 +199,20 @@ fn replan(edit state: State, id: Id, report: Report) {
 
 // Whether the survey is up to date, and its relay has confirmed its latest route.
 spec fn is_current(search: Search, state: State) -> Bool {
-  search.survey.matches(state) and state.links_of(search.id).previous is none
+  search.survey.matches(state)
+    and state.is_placeable(search.id)
+    and state.row(search.id)?.is_source == false
+    and state.links_of(search.id).previous is none
 }
 
 fn improve(edit state: State, search: Search, route: Route) {
   proved require is_current(search, state) and state.links_of(search.id).latest == route
   proved require state.lists(route.parent, search.id)
   claim state.is_served(search.id)
+  claim state.only_replans(old state, search.id)
+  claim if (old state).is_sound() and search.survey.has_only_present_on_air(old state) {
+    state.is_sound()
+  }
 
   new_parent = if search.survey.swap_waiting_on(search.id) is some(swap) {
     search.find_way_aside(swap)
@@ -196,6 +229,8 @@ fn improve(edit state: State, search: Search, route: Route) {
 fn rescue(edit state: State, search: Search) {
   proved require is_current(search, state)
   claim state.is_served(search.id)
+  claim state.only_replans(old state, search.id)
+  claim if (old state).is_sound() { state.is_sound() }
 
   if search.find_parent() is some(parent) { return move(edit state, search, parent) }
   route = search.survey.plan[search.id].latest
@@ -213,6 +248,8 @@ fn rescue(edit state: State, search: Search) {
 fn move(edit state: State, search: Search, parent: Id) {
   proved require is_current(search, state) and search.is_fit_parent(parent)
   claim state.is_served(search.id)
+  claim state.only_replans(old state, search.id)
+  claim if (old state).is_sound() { state.is_sound() }
 
   evicted = search.who_makes_room(parent)
   state.update(parent, host => {
@@ -228,6 +265,8 @@ fn review_standby(edit state: State, search: Search, route: Route) {
   proved require is_current(search, state) and state.links_of(search.id).latest == route
   proved require state.lists(route.parent, search.id)
   claim state.is_served(search.id) and state.swaps == old state.swaps
+  claim state.only_replans(old state, search.id)
+  claim if (old state).is_sound() { state.is_sound() }
 
   standby = search.choose_standby(route)
   if standby is some(id) and not search.survey.feeds(id, search.id) {
@@ -245,8 +284,17 @@ fn has_switched_to(search: Search, standby: Id, report: Report) -> Bool {
   report.from == search.survey.relay(standby).name and is_worth_keeping(search, standby)
 }
 
+fn doubt(edit state: State, parent: Id) {
+  claim if (old state).is_sound() { state.is_sound() }
+  claim every id: Id { state.only_takes_notes(old state, id) }
+
+  state.update(parent, host => { host.is_doubted = true })
+}
+
 fn note_stranding(edit state: State, survey: Survey, id: Id) {
   proved require survey.has(id)
+  claim if (old state).is_sound() { state.is_sound() }
+  claim state.only_takes_notes(old state, id)
 
   is_stranded = survey.parent(id) is some(parent) and not survey.is_on_air(parent)
   now = state.clock

@@ -16,7 +16,16 @@ pub fn advance_clock(edit state: State, now: Moment) {
 
 // Frees a relay's slots. Its links are kept, since it may still be passing the broadcast along.
 pub fn give_up_on(edit state: State, id: Id) {
-  for host in state.relay(id).links.hosts() { state.update(host, relay => relay.feed.remove(id)) }
+  claim if (old state).is_sound() { state.is_sound() }
+
+  hosts = state.relay(id).links.hosts()
+  for at, host in hosts {
+    invariant state.only_frees(old state, id)
+    invariant every done in 0..at { not state.lists(hosts[done], id) }
+
+    state.update(host, relay => relay.feed.remove(id))
+  }
+
   state.update(id, relay => {
     relay.is_gone = true
     relay.has_broadcast = false
@@ -28,6 +37,9 @@ pub fn give_up_on(edit state: State, id: Id) {
 // Takes back a relay that was given up on, and isn't following its latest route. It keeps its
 // children, and has as long as a newcomer to confirm that it's starting over. Then it's placed.
 pub fn take_back(edit state: State, id: Id) {
+  proved require state.row(id)?.is_gone == true
+  claim if (old state).is_sound() { state.is_sound() }
+
   state.start_over(id)
   now = state.clock
   state.update(id, relay => {
@@ -39,16 +51,55 @@ pub fn take_back(edit state: State, id: Id) {
 
 // Gives up on the relays that have gone silent, and forgets those that nobody is linked to.
 pub fn sweep(edit state: State) {
-  for id in state.silent_since(state.clock - max_silence) { give_up_on(edit state, id) }
+  claim if (old state).is_sound() { state.is_sound() }
+
+  for id in state.silent_since(state.clock - max_silence) {
+    invariant if (old state).is_sound() { state.is_sound() }
+
+    give_up_on(edit state, id)
+  }
+
+  forget_unlinked(edit state)
+}
+
+fn forget_unlinked(edit state: State) {
+  claim if (old state).is_sound() { state.is_sound() }
 
   gone = state.gone_relays()
   if gone.is_empty() { return }
+  is_host = mark_hosts(state)
+  for id in gone {
+    invariant state.swaps == (old state).swaps
+    invariant every other: Int {
+      state.row(other) == (old state).row(other)
+        or (not state.knows(other)
+          and 0 <= other < max_relays
+          and not is_host[other]
+          and not (old state).is_present(other))
+    }
+
+    if not is_host[id] { state.forget(id) }
+  }
+}
+
+// Marks each server that some relay may be connected to.
+fn mark_hosts(state: State) -> List<Bool> {
+  claim result.size == max_relays
+  claim every id: Int, host: Id {
+    if state.links_of(id).names(host) { result[host] }
+  }
+
   var is_host = List.filled(max_relays, false)
-  for (_, relay) in state.all_relays() {
+  rows = state.all_relays()
+  for at, (_, relay) in rows {
+    invariant every done in 0..at {
+      every host: Id {
+        if rows[done].1.links.names(host) { is_host[host] }
+      }
+    }
+
     for host in relay.links.hosts() { is_host[host] = true }
   }
 
-  for id in gone {
-    if not is_host[id] { state.forget(id) }
-  }
+  is_host
 }

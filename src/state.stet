@@ -1,4 +1,6 @@
 // The stored plan, and the rules that every change to it has to follow.
+part validity
+
 import server/saved_state
 import server/store
 import ./feed { Feed }
@@ -132,25 +134,6 @@ pub fn damaged_plan() -> never { panic("the plan refers to a relay that it doesn
 
 fn as_id(key: Int) -> Id { Id.of(key) else damaged_plan() }
 
-pub spec fn State.row(self, id: Int) -> Relay? {
-  if @relays.row(id) is some(it) { it.value } else { none }
-}
-
-pub spec fn State.knows(self, id: Int) -> Bool { @row(id) is not none }
-
-pub spec fn State.links_of(self, id: Int) -> Links { @row(id)?.links else Links {} }
-
-// Whether `host` has this relay on its list of those to feed.
-pub spec fn State.lists(self, host: Int, id: Id) -> Bool {
-  @row(host) is some(it) and it.feed.relays.has(id)
-}
-
-// Whether each server on the route that this relay is told has a slot for it.
-pub spec fn State.is_served(self, id: Id) -> Bool {
-  @row(id)?.route() is not some(route)
-    or (@lists(route.parent, id) and (route.standby is not some(standby) or @lists(standby, id)))
-}
-
 // Every id that's in use is below this.
 pub fn State.id_limit(self) -> Size {
   claim result <= max_relays and every id: Int { not @knows(id) or id < result }
@@ -204,6 +187,12 @@ pub fn State.update(edit self, id: Id, make_edit: fn(edit Relay)) {
 
 // Returns none if the plan is full.
 pub fn State.add(edit self, take relay: Relay) -> Id? {
+  claim if result is some(id) {
+    not (old self).knows(id) and @row(id) == old relay and @differs_only_at(old self, id)
+  } else {
+    identical(self, old self) and every id in 0..max_relays { @knows(id) }
+  }
+
   for id in 0..max_relays {
     if @relays.has(id) { continue }
     @relays.insert(id, Frozen.of(relay))
@@ -248,6 +237,8 @@ pub fn State.start_over(edit self, id: Id) {
 // Records that a relay has let go of its previous route, which frees that route's slots.
 pub fn State.confirm(edit self, id: Id) {
   claim @links_of(id).previous is none
+  claim if (old self).is_sound() { @is_sound() }
+  claim @row(id)?.is_starting_over == false and @leaves_others(old self, id)
 
   if @relay(id).is_starting_over {
     return @update(id, relay => {
@@ -258,7 +249,13 @@ pub fn State.confirm(edit self, id: Id) {
 
   links = @relay(id).links
   previous = links.previous else return
-  for host in previous.hosts() {
+  hosts = previous.hosts()
+  for at, host in hosts {
+    invariant @only_frees(old self, id)
+    invariant every done in 0..at {
+      routes.is_on(links.latest, hosts[done]) or not @lists(hosts[done], id)
+    }
+
     if links.latest is some(route) and route.hosts().has(host) { continue }
     @update(host, relay => relay.feed.remove(id))
   }

@@ -30,6 +30,7 @@ pub type Survey {
 
 pub fn Survey.new(state: State) -> Survey {
   claim result.matches(state) and every id: Int { result.row(id) == state.row(id) }
+  claim if state.is_sound() { result.has_only_present_on_air(state) }
 
   size = state.id_limit()
   var relays: Rows = List.filled(size, none), plan = List.filled(size, Links {})
@@ -126,6 +127,16 @@ pub spec fn Survey.row(self, id: Int) -> Relay? {
 
 pub spec fn Survey.lists(self, host: Id, id: Id) -> Bool {
   @row(host) is some(it) and it.feed.relays.has(id)
+}
+
+// Whether the relays that are on the air, and their parents, are all present.
+pub spec fn Survey.has_only_present_on_air(self, state: State) -> Bool {
+  every id: Id {
+    if @depths.get(id) is some(some(_)) {
+      state.is_present(id)
+        and (@plan[id].latest is not some(route) or state.is_present(route.parent))
+    }
+  }
 }
 
 // Whether the stored routes and slots are still as they were surveyed.

@@ -30,6 +30,14 @@ fn outranks(climber: Relay, other: Relay, now: Duration) -> Bool {
 
 // Begins a swap for this relay, if it outranks one that's nearer the source.
 pub fn consider(edit state: State, search: Search) {
+  claim if (old state).is_sound() and search.survey.has_only_present_on_air(old state) {
+    state.is_sound()
+  }
+
+  claim state.only_replans(old state, search.id)
+    and state.links_of(search.id) == (old state).links_of(search.id)
+  claim every host: Int, id: Id { state.lists(host, id) == (old state).lists(host, id) }
+
   (survey, id, now) = (search.survey, search.id, state.clock)
   climber = survey.relay(id)
   is_ready = now - climber.up_since >= probation and now >= climber.next_swap_at
@@ -45,10 +53,15 @@ pub fn consider(edit state: State, search: Search) {
       and not is_busy(state, host)
   })
 
+  prove every other in outranked {
+    survey.on_air.has(other) and survey.parent(other) is not none
+  }
+
   weaker = with_somewhere_to_go(survey, outranked)
       .min_by(other => (survey.depth(other), merit(survey.relay(other), now)))
     else return
   host = survey.parent(weaker) else never
+  prove survey.on_air.has(weaker)
   state.swaps.push(Swap { climber: id, weaker, host, ends_at: now + time_limit })
   state.update(id, relay => { relay.next_swap_at = now + probation })
 }
@@ -87,6 +100,7 @@ fn with_somewhere_to_go(survey: Survey, relays: [Id]) -> List<Id> {
 // Ends this climber's swap if other moves have left it nothing to gain.
 pub fn reconsider(edit state: State, survey: Survey, id: Id) {
   proved require survey.has(id) and every swap in state.swaps { survey.has(swap.host) }
+  claim if (old state).is_sound() { state.is_sound() }
 
   state.swaps.retain(swap => {
     swap.climber != id
@@ -98,6 +112,8 @@ pub fn reconsider(edit state: State, survey: Survey, id: Id) {
 
 // Ends the swaps that are complete or have run out of time.
 pub fn tidy(edit state: State) {
+  claim if (old state).is_sound() { state.is_sound() }
+
   state.swaps = state.swaps.filter(swap => {
     state.clock < swap.ends_at and state.relay(swap.climber).links.latest?.parent != swap.host
   })
