@@ -1,6 +1,6 @@
 // Chooses where a relay should go. These are only proposals, since State.rules has the last word.
 import ./report { Delay, Name }
-import ./routes { Id, Route }
+import ./routes { Id, Links, Route }
 import ./state { Swap }
 import ./survey { Survey }
 
@@ -35,6 +35,16 @@ pub spec fn Search.is_fit_parent(self, host: Id) -> Bool {
   @survey.has(host)
     and @can_be_fed_by(host)
     and (not routes.is_safe(@survey.plan) or not routes.is_barred(@survey.plan, @id, host))
+}
+
+// Whether these links are the relay's present ones, or add a route to them that's safe.
+pub spec fn Search.allows(self, links: Links) -> Bool {
+  was = @survey.plan[@id]
+  links == was
+    or (links.previous == was.latest
+      and (links.latest is not some(route)
+        or not routes.is_safe(@survey.plan)
+        or routes.may_take(@survey.plan, @id, route)))
 }
 
 // ## Delays

@@ -6,8 +6,8 @@ import ./feed { Feed }
 import ./placement { Search }
 import ./presence { call_interval }
 import ./report { Address, Bitrate, Caller, Kbps, Name, Report }
-import ./routes { Id, Links, Route }
-import ./state { Relay, State }
+import ./routes { Id, Links, max_relays, Route }
+import ./state { Relay, State, telling_nobody_is_allowed, telling_one_is_allowed }
 import ./survey { Survey }
 import ./swaps
 
@@ -36,29 +36,48 @@ pub fn call(
   bitrate: Bitrate,
   now: Moment,
 ) -> Orders? {
+  claim if (old state).is_valid() { state.is_valid() and state.may_follow(old state) }
+
+  tidy(edit state, caller, now)
+  spec tidied = state
+  proof telling_nobody_is_allowed(old state, state)
+
+  known = state.id_of(caller.name)
+  id = try (known else join(edit state, caller, report, bitrate))
+  set_bandwidth(edit state, id, report.spare, bitrate)
+  proof routes.dropping_is_safe(tidied.all_links(), state.all_links())
+  act_on(edit state, id, caller, report, is_newcomer: known is none)
+  proof telling_one_is_allowed(old state, tidied, state, id)
+  orders_for(state, id, follows_latest_route(state, id, report))
+}
+
+fn tidy(edit state: State, caller: Caller, now: Moment) {
   claim if (old state).is_sound() { state.is_sound() }
+  claim state.tells_nobody(old state)
 
   // A source may sit beside the planner, and go on calling while no volunteer can get through.
   if not caller.is_source { presence.advance_clock(edit state, now) }
   presence.sweep(edit state)
   swaps.tidy(edit state)
-
-  known = state.id_of(caller.name)
-  id = try (known else join(edit state, caller, report, bitrate))
-  set_bandwidth(edit state, id, report.spare, bitrate)
-  act_on(edit state, id, caller, report, is_newcomer: known is none)
-  orders_for(state, id, follows_latest_route(state, id, report))
 }
 
 fn act_on(edit state: State, id: Id, caller: Caller, report: Report, is_newcomer: Bool) {
   proved require state.knows(id)
   proved require not is_newcomer or (state.is_placeable(id) and state.links_of(id) == Links {})
-  claim if (old state).is_sound() { state.is_sound() }
-  claim if follows(state, id, report) { state.is_served(id) }
+  claim if (old state).is_valid() { state.is_valid() }
+  claim if is_newcomer or follows(state, id, report) { state.is_served(id) }
+  claim state.has_told_the_same(old state, id) or state.is_served(id)
+  claim state.leaves_others(old state, id) and state.leaves_an_old_route(old state, id)
+  claim state.row(id) is some(it)
+    and (old state).row(id) is some(was)
+    and it.name == was.name
+    and it.feed.spare == was.feed.spare
+    and it.feed.bitrate == was.feed.bitrate
 
   if follows_latest_route(state, id, report) {
     state.confirm(id)
     record(edit state, id, caller, report)
+    proof routes.dropping_is_safe((old state).all_links(), state.all_links())
     replan(edit state, id, report)
   } else if is_newcomer {
     // Whatever a newcomer is still connected to, nobody is put beneath it until it confirms.
@@ -66,26 +85,32 @@ fn act_on(edit state: State, id: Id, caller: Caller, report: Report, is_newcomer
   } else if state.relay(id).is_gone and not state.relay(id).is_starting_over {
     // This happens once, or a relay that never confirms could hold on to its children forever.
     presence.take_back(edit state, id)
+    proof routes.dropping_is_safe((old state).all_links(), state.all_links())
   } else if report.route == 0 {
     note_restart(edit state, id)
+    proof routes.dropping_is_safe((old state).all_links(), state.all_links())
   }
 }
 
 pub fn leave(edit state: State, name: Name) {
-  claim if (old state).is_sound() { state.is_sound() }
+  claim if (old state).is_valid() { state.is_valid() and state.may_follow(old state) }
 
   if state.id_of(name) is some(id) { presence.give_up_on(edit state, id) }
+  proof telling_nobody_is_allowed(old state, state)
 }
 
 // The plan may have been saved under another bitrate, which gave each server more or fewer slots.
 pub fn set_bitrate(edit state: State, bitrate: Bitrate) {
-  claim if (old state).is_sound() { state.is_sound() }
+  claim if (old state).is_valid() { state.is_valid() and state.may_follow(old state) }
 
   for (id, relay) in state.all_relays() {
+    invariant state.tells_nobody(old state)
     invariant if (old state).is_sound() { state.is_sound() }
 
     if relay.feed.bitrate != bitrate { set_bandwidth(edit state, id, relay.feed.spare, bitrate) }
   }
+
+  proof telling_nobody_is_allowed(old state, state)
 }
 
 fn join(edit state: State, caller: Caller, report: Report, bitrate: Bitrate) -> Id? {
@@ -173,22 +198,59 @@ fn note_restart(edit state: State, id: Id) {
 fn replan(edit state: State, id: Id, report: Report) {
   proved require state.is_placeable(id) and state.links_of(id).previous is none
   claim if (old state).is_sound() { state.is_sound() }
-  claim state.only_replans(old state, id)
+  claim if (old state).is_valid() { state.is_valid() }
+  claim state.only_replans(old state, id) and state.leaves_an_old_route(old state, id)
   claim state.is_served(id)
 
   relay = state.relay(id)
   if relay.is_source {
     // It has a route if it was a relay before the roster changed.
     if relay.links.latest is not none { state.offer(id, none) }
+    proof routes.dropping_is_safe((old state).all_links(), state.all_links())
     return
   }
 
   search = Search { survey: Survey(state), id, delays: report.delays }
   note_stranding(edit state, search.survey, id)
-  route = relay.links.latest else return rescue(edit state, search)
+  place(edit state, search, report)
+  proof allowed_links_are_safe(search, old state, state)
+}
+
+proof fn allowed_links_are_safe(search: Search, before: State, after: State) {
+  require search.survey.matches(before), after.leaves_others(before, search.id)
+  require search.allows(after.links_of(search.id))
+  claim if routes.is_safe(before.all_links()) { routes.is_safe(after.all_links()) }
+
+  spec plan = search.survey.plan
+  prove every id in 0..max_relays {
+    before.all_links()[id] == if id < plan.size { plan[id] } else { Links {} }
+  }
+
+  prove every id in 0..max_relays {
+    id == search.id or after.all_links()[id] == before.all_links()[id]
+  }
+
+  routes.dropping_is_safe(before.all_links(), plan)
+  if after.links_of(search.id) != plan[search.id]
+      and after.links_of(search.id).latest is some(route) {
+    routes.moving_is_safe(plan, after.all_links(), search.id, route)
+  } else {
+    routes.dropping_is_safe(plan, after.all_links())
+  }
+}
+
+fn place(edit state: State, search: Search, report: Report) {
+  proved require is_current(search, state)
+  claim state.is_served(search.id)
+  claim state.only_replans(old state, search.id) and search.allows(state.links_of(search.id))
+  claim if (old state).is_sound() and search.survey.has_only_present_on_air(old state) {
+    state.is_sound()
+  }
+
+  route = search.survey.plan[search.id].latest else return rescue(edit state, search)
   if route.standby is some(standby) and has_switched_to(search, standby, report) {
     doubt(edit state, route.parent)
-    proof routes.links_are_not_barred(search.survey.plan, id, standby)
+    proof routes.links_are_not_barred(search.survey.plan, search.id, standby)
     move(edit state, search, standby)
   } else if not is_working(state, search, route.parent) {
     rescue(edit state, search)
@@ -209,7 +271,7 @@ fn improve(edit state: State, search: Search, route: Route) {
   proved require is_current(search, state) and state.links_of(search.id).latest == route
   proved require state.lists(route.parent, search.id)
   claim state.is_served(search.id)
-  claim state.only_replans(old state, search.id)
+  claim state.only_replans(old state, search.id) and search.allows(state.links_of(search.id))
   claim if (old state).is_sound() and search.survey.has_only_present_on_air(old state) {
     state.is_sound()
   }
@@ -229,7 +291,7 @@ fn improve(edit state: State, search: Search, route: Route) {
 fn rescue(edit state: State, search: Search) {
   proved require is_current(search, state)
   claim state.is_served(search.id)
-  claim state.only_replans(old state, search.id)
+  claim state.only_replans(old state, search.id) and search.allows(state.links_of(search.id))
   claim if (old state).is_sound() { state.is_sound() }
 
   if search.find_parent() is some(parent) { return move(edit state, search, parent) }
@@ -248,7 +310,7 @@ fn rescue(edit state: State, search: Search) {
 fn move(edit state: State, search: Search, parent: Id) {
   proved require is_current(search, state) and search.is_fit_parent(parent)
   claim state.is_served(search.id)
-  claim state.only_replans(old state, search.id)
+  claim state.only_replans(old state, search.id) and search.allows(state.links_of(search.id))
   claim if (old state).is_sound() { state.is_sound() }
 
   evicted = search.who_makes_room(parent)
@@ -265,7 +327,7 @@ fn review_standby(edit state: State, search: Search, route: Route) {
   proved require is_current(search, state) and state.links_of(search.id).latest == route
   proved require state.lists(route.parent, search.id)
   claim state.is_served(search.id) and state.swaps == old state.swaps
-  claim state.only_replans(old state, search.id)
+  claim state.only_replans(old state, search.id) and search.allows(state.links_of(search.id))
   claim if (old state).is_sound() { state.is_sound() }
 
   standby = search.choose_standby(route)
@@ -274,6 +336,7 @@ fn review_standby(edit state: State, search: Search, route: Route) {
   }
 
   if standby != route.standby {
+    proof routes.links_are_not_barred(search.survey.plan, search.id, route.parent)
     state.offer(search.id, Route { parent: route.parent, standby })
   }
 }

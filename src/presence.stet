@@ -18,6 +18,8 @@ pub fn advance_clock(edit state: State, now: Moment) {
 pub fn give_up_on(edit state: State, id: Id) {
   claim if (old state).is_sound() { state.is_sound() }
 
+  claim state.tells_nobody(old state)
+
   hosts = state.relay(id).links.hosts()
   for at, host in hosts {
     invariant state.only_frees(old state, id)
@@ -53,7 +55,10 @@ pub fn take_back(edit state: State, id: Id) {
 pub fn sweep(edit state: State) {
   claim if (old state).is_sound() { state.is_sound() }
 
+  claim state.tells_nobody(old state)
+
   for id in state.silent_since(state.clock - max_silence) {
+    invariant state.tells_nobody(old state)
     invariant if (old state).is_sound() { state.is_sound() }
 
     give_up_on(edit state, id)
@@ -64,6 +69,8 @@ pub fn sweep(edit state: State) {
 
 fn forget_unlinked(edit state: State) {
   claim if (old state).is_sound() { state.is_sound() }
+
+  claim state.tells_nobody(old state)
 
   gone = state.gone_relays()
   if gone.is_empty() { return }

@@ -71,36 +71,65 @@ pub fn State.new() -> State { State {} }
 pub State is saved_state.Stored {
   // This runs after every change. If a rule is broken, nothing is saved and no route is given out.
   fn rules(before: State, after: State, edit tx: saved_state.Tx) {
-    has_same_links =
-      after.relays.all_changes(before.relays, (_, was, now) => was?.links == now?.links)
-    size = max(before.id_limit(), after.id_limit())
+    is_safe = after.changes_routes_safely(before)
     tx.guard_rule(
       "no relay is beneath itself, and no standby is beneath the parent that it stands in for",
-      has_same_links or routes.is_safe_change(before.plan(size), after.plan(size)),
+      is_safe,
     )
 
-    // A server may drop a relay between that relay's calls, so this can't hold of every route. A
-    // confirming call leaves no trace here unless the clock has moved, so its reply is checked too.
-    has_slots = after.relays.all_changes(before.relays, (id, was, now) => {
-      route = now?.route() else return true
-      is_new = was?.route() != route or was?.route_number != now?.route_number
-      is_confirmed = was?.heard_at != now?.heard_at
-      not (is_new or is_confirmed) or after.has_slots(as_id(id), route)
-    })
-
+    has_slots = after.has_slots_for_those_told(before)
     tx.guard_rule("a relay is only sent to servers that have a slot for it", has_slots)
 
-    // A loop could pass through a forgotten relay without the first rule seeing it. A newcomer may
-    // get that relay's id in the same change, so this goes by names.
-    has_forgotten_nobody = after.relays.all_changes(
-      before.relays,
-      (_, was, now) => was is none or was?.name == now?.name,
-    )
-    tx.guard_rule(
-      "a relay isn't forgotten while another may be connected to it",
-      has_forgotten_nobody or after.keeps_every_host(before),
-    )
+    keeps_hosts = after.forgets_no_host(before)
+    tx.guard_rule("a relay isn't forgotten while another may be connected to it", keeps_hosts)
+
+    // No change in the program breaks any of those. The checks stay for data from older builds.
+    if not tx.skips_proof {
+      proved require if before.is_valid() { after.is_valid() }
+      proved require if before.is_valid() { is_safe and has_slots and keeps_hosts }
+    }
   }
+}
+
+fn State.changes_routes_safely(self, before: State) -> Bool {
+  claim if @is_valid() and @has_one_mover(before) { result }
+
+  if @relays.all_changes(before.relays, (_, was, now) => was?.links == now?.links) { return true }
+  size = max(before.id_limit(), @id_limit())
+  (was, now) = (before.plan(size), @plan(size))
+  proof routes.dropping_is_safe(@all_links(), now)
+  prove every mover: Int {
+    if routes.only_moves(before.all_links(), @all_links(), mover) {
+      routes.only_moves(was, now, mover)
+    }
+  }
+
+  prove if @is_sound() { routes.is_whole(now) }
+  routes.is_safe_change(was, now)
+}
+
+// A server may drop a relay between that relay's calls, so this can't hold of every route. A
+// confirming call leaves no trace here unless the clock has moved, so its reply is checked too.
+fn State.has_slots_for_those_told(self, before: State) -> Bool {
+  claim if @serves_those_told(before) { result }
+
+  @relays.all_changes(before.relays, (id, was, now) => {
+    route = now?.route() else return true
+    is_new = was?.route() != route or was?.route_number != now?.route_number
+    is_confirmed = was?.heard_at != now?.heard_at
+    not (is_new or is_confirmed) or @has_slots(as_id(id), route)
+  })
+}
+
+// A loop could pass through a forgotten relay without the first rule seeing it. A newcomer may get
+// that relay's id in the same change, so this goes by names.
+fn State.forgets_no_host(self, before: State) -> Bool {
+  claim if @has_sound_links() and @has_the_same_hosts(before) { result }
+
+  @relays.all_changes(before.relays, (_, was, now) => was is none or was?.name == now?.name)
+    or @relays.all().all(row => row.value().links.hosts().all(host => {
+      @relays.get(host) is some(relay) and before.relays.get(host)?.name == relay.name
+    }))
 }
 
 // Returns each relay's links, at the index of its id.
@@ -111,12 +140,6 @@ fn State.plan(self, size: Size) -> List<Links> {
   var plan = List.filled(size, Links {})
   for row in @relays.all() { plan[as_id(row.key())] = row.value().links }
   plan
-}
-
-fn State.keeps_every_host(self, before: State) -> Bool {
-  @relays.all().all(row => row.value().links.hosts().all(host => {
-    @relays.get(host) is some(relay) and before.relays.get(host)?.name == relay.name
-  }))
 }
 
 pub fn State.has_slots(self, id: Id, route: Route) -> Bool {

@@ -13,6 +13,14 @@ pub spec fn State.is_present(self, id: Int) -> Bool { @row(id) is some(it) and n
 
 pub spec fn State.links_of(self, id: Int) -> Links { @row(id)?.links else Links {} }
 
+pub spec fn State.all_links(self) -> [Links] {
+  opaque
+
+  claim result.size == max_relays and every id in 0..max_relays { result[id] == @links_of(id) }
+
+  range_list(0, max_relays).map(id => @links_of(id))
+}
+
 // Whether `host` has this relay on its list of those to feed.
 pub spec fn State.lists(self, host: Int, id: Id) -> Bool {
   @row(host) is some(it) and it.feed.relays.has(id)
@@ -79,6 +87,8 @@ spec fn Relay.as_reported(self) -> Relay {
 
 // ## Between calls
 
+pub spec fn State.is_valid(self) -> Bool { @is_sound() and routes.is_safe(@all_links()) }
+
 // Nothing refers to a relay that has been forgotten, or that could be.
 pub spec fn State.is_sound(self) -> Bool {
   @has_sound_rows()
@@ -123,4 +133,78 @@ pub spec fn State.has_unique_names(self) -> Bool {
   }
 }
 
-pub proof fn starts_sound() { claim State().is_sound() }
+pub proof fn starts_valid() {
+  claim State().is_valid()
+
+  routes.starts_safe(State().all_links())
+}
+
+// ## One change
+
+// Whether the route that this relay may be leaving, if any, is one that it had before.
+pub spec fn State.leaves_an_old_route(self, before: State, id: Id) -> Bool {
+  previous = @links_of(id).previous
+  previous is none
+    or previous == before.links_of(id).latest
+    or previous == before.links_of(id).previous
+}
+
+// Whether every relay was there before, with the same routes, and hasn't been heard from.
+pub spec fn State.tells_nobody(self, before: State) -> Bool {
+  every id: Int { not @knows(id) or @has_told_the_same(before, id) }
+}
+
+pub spec fn State.has_told_the_same(self, before: State, id: Int) -> Bool {
+  @row(id) is some(now)
+    and before.row(id) is some(was)
+    and now.name == was.name
+    and now.links == was.links
+    and now.route_number == was.route_number
+    and now.is_starting_over == was.is_starting_over
+    and now.heard_at == was.heard_at
+}
+
+// This is what `State.rules` asks of a change, given that it leaves the plan valid.
+pub spec fn State.may_follow(self, before: State) -> Bool {
+  @has_one_mover(before) and @serves_those_told(before) and @has_the_same_hosts(before)
+}
+
+pub spec fn State.has_one_mover(self, before: State) -> Bool {
+  any mover: Int { routes.only_moves(before.all_links(), @all_links(), mover) }
+}
+
+pub spec fn State.serves_those_told(self, before: State) -> Bool {
+  every id: Id { @has_told_the_same(before, id) or @is_served(id) }
+}
+
+pub spec fn State.has_the_same_hosts(self, before: State) -> Bool {
+  every id: Int, host: Id {
+    if @links_of(id).names(host) { @row(host)?.name == before.row(host)?.name }
+  }
+}
+
+pub proof fn telling_nobody_is_allowed(before: State, after: State) {
+  require after.tells_nobody(before)
+  claim if before.is_valid() and after.is_sound() { after.is_valid() and after.may_follow(before) }
+
+  routes.dropping_is_safe(before.all_links(), after.all_links())
+}
+
+// A call first tidies the plan, and then acts for one relay, which may be a newcomer.
+pub proof fn telling_one_is_allowed(before: State, tidied: State, after: State, id: Id) {
+  require tidied.tells_nobody(before), after.leaves_others(tidied, id)
+  require tidied.row(id) is not some(was) or after.row(id)?.name == was.name
+  require after.has_told_the_same(tidied, id)
+    or (after.is_served(id) and after.leaves_an_old_route(tidied, id))
+  claim if tidied.is_sound() and after.is_valid() { after.may_follow(before) }
+
+  prove every other: Int {
+    other == id or not after.knows(other) or after.has_told_the_same(before, other)
+  }
+
+  prove routes.only_moves(before.all_links(), after.all_links(), id)
+  prove after.serves_those_told(before)
+
+  routes.link_is_a_path(after.all_links(), id, id)
+  prove if tidied.is_sound() and after.is_valid() { after.has_the_same_hosts(before) }
+}

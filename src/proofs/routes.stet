@@ -3,7 +3,7 @@ part of routes
 
 // ## Paths
 
-proof fn link_is_a_path(plan: [Links], id: Int, host: Int) {
+pub proof fn link_is_a_path(plan: [Links], id: Int, host: Int) {
   claim if is_linked(plan, id, host) { is_beneath(plan, id, host) }
 
   path_is_beneath(plan, host, id, Hops { count: 1 })
