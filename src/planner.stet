@@ -7,7 +7,7 @@ import ./placement { Search }
 import ./presence { call_interval }
 import ./report { Address, Bitrate, Caller, Kbps, Name, Report }
 import ./routes { Id, Links, max_relays, Route }
-import ./state { Relay, State, telling_nobody_is_allowed, telling_one_is_allowed }
+import ./state { damaged_plan, Relay, State, telling_nobody_is_allowed, telling_one_is_allowed }
 import ./survey { Survey }
 import ./swaps
 
@@ -36,6 +36,7 @@ pub fn call(
   bitrate: Bitrate,
   now: Moment,
 ) -> Orders? {
+  claim if (old state).is_sound() { damaged_plan never called }
   claim if (old state).is_valid() { state.is_valid() and state.may_follow(old state) }
 
   tidy(edit state, caller, now)
@@ -52,6 +53,7 @@ pub fn call(
 }
 
 fn tidy(edit state: State, caller: Caller, now: Moment) {
+  claim if (old state).is_sound() { damaged_plan never called }
   claim if (old state).is_sound() { state.is_sound() }
   claim state.tells_nobody(old state)
 
@@ -64,6 +66,8 @@ fn tidy(edit state: State, caller: Caller, now: Moment) {
 fn act_on(edit state: State, id: Id, caller: Caller, report: Report, is_newcomer: Bool) {
   proved require state.knows(id)
   proved require not is_newcomer or (state.is_placeable(id) and state.links_of(id) == Links {})
+  claim if (old state).is_sound() { state.is_sound() }
+  claim if (old state).is_sound() { damaged_plan never called }
   claim if (old state).is_valid() { state.is_valid() }
   claim if is_newcomer or follows(state, id, report) { state.is_served(id) }
   claim state.has_told_the_same(old state, id) or state.is_served(id)
@@ -93,6 +97,7 @@ fn act_on(edit state: State, id: Id, caller: Caller, report: Report, is_newcomer
 }
 
 pub fn leave(edit state: State, name: Name) {
+  claim if (old state).is_sound() { damaged_plan never called }
   claim if (old state).is_valid() { state.is_valid() and state.may_follow(old state) }
 
   if state.id_of(name) is some(id) { presence.give_up_on(edit state, id) }
@@ -101,6 +106,7 @@ pub fn leave(edit state: State, name: Name) {
 
 // The plan may have been saved under another bitrate, which gave each server more or fewer slots.
 pub fn set_bitrate(edit state: State, bitrate: Bitrate) {
+  claim if (old state).is_sound() { damaged_plan never called }
   claim if (old state).is_valid() { state.is_valid() and state.may_follow(old state) }
 
   for (id, relay) in state.all_relays() {
@@ -150,6 +156,7 @@ fn set_bandwidth(edit state: State, id: Id, spare: Kbps, bitrate: Bitrate) {
 
 // A relay that's still receiving from somewhere else hasn't finished its move.
 fn follows_latest_route(state: State, id: Id, report: Report) -> Bool {
+  claim if state.has_sound_links() and state.knows(id) { damaged_plan never called }
   claim result == follows(state, id, report)
 
   relay = state.relay(id)
@@ -197,6 +204,7 @@ fn note_restart(edit state: State, id: Id) {
 
 fn replan(edit state: State, id: Id, report: Report) {
   proved require state.is_placeable(id) and state.links_of(id).previous is none
+  claim if (old state).is_sound() { damaged_plan never called }
   claim if (old state).is_sound() { state.is_sound() }
   claim if (old state).is_valid() { state.is_valid() }
   claim state.only_replans(old state, id) and state.leaves_an_old_route(old state, id)
@@ -241,6 +249,7 @@ proof fn allowed_links_are_safe(search: Search, before: State, after: State) {
 
 fn place(edit state: State, search: Search, report: Report) {
   proved require is_current(search, state)
+  claim damaged_plan never called
   claim state.is_served(search.id)
   claim state.only_replans(old state, search.id) and search.allows(state.links_of(search.id))
   claim if (old state).is_sound() and search.survey.has_only_present_on_air(old state) {
@@ -270,6 +279,7 @@ spec fn is_current(search: Search, state: State) -> Bool {
 fn improve(edit state: State, search: Search, route: Route) {
   proved require is_current(search, state) and state.links_of(search.id).latest == route
   proved require state.lists(route.parent, search.id)
+  claim damaged_plan never called
   claim state.is_served(search.id)
   claim state.only_replans(old state, search.id) and search.allows(state.links_of(search.id))
   claim if (old state).is_sound() and search.survey.has_only_present_on_air(old state) {
@@ -290,6 +300,7 @@ fn improve(edit state: State, search: Search, route: Route) {
 
 fn rescue(edit state: State, search: Search) {
   proved require is_current(search, state)
+  claim damaged_plan never called
   claim state.is_served(search.id)
   claim state.only_replans(old state, search.id) and search.allows(state.links_of(search.id))
   claim if (old state).is_sound() { state.is_sound() }
@@ -309,6 +320,7 @@ fn rescue(edit state: State, search: Search) {
 // still using. It gets one when it confirms.
 fn move(edit state: State, search: Search, parent: Id) {
   proved require is_current(search, state) and search.is_fit_parent(parent)
+  claim damaged_plan never called
   claim state.is_served(search.id)
   claim state.only_replans(old state, search.id) and search.allows(state.links_of(search.id))
   claim if (old state).is_sound() { state.is_sound() }
@@ -326,6 +338,7 @@ fn move(edit state: State, search: Search, parent: Id) {
 fn review_standby(edit state: State, search: Search, route: Route) {
   proved require is_current(search, state) and state.links_of(search.id).latest == route
   proved require state.lists(route.parent, search.id)
+  claim damaged_plan never called
   claim state.is_served(search.id) and state.swaps == old state.swaps
   claim state.only_replans(old state, search.id) and search.allows(state.links_of(search.id))
   claim if (old state).is_sound() { state.is_sound() }
@@ -387,6 +400,7 @@ fn is_worth_keeping(search: Search, parent: Id) -> Bool {
 
 fn orders_for(state: State, id: Id, is_confirmed: Bool) -> Orders {
   proved require not is_confirmed or state.is_served(id)
+  claim if state.is_sound() and state.knows(id) { damaged_plan never called }
 
   relay = state.relay(id)
   route = relay.route()

@@ -1,6 +1,6 @@
 // Notices that relays have left or gone silent, and forgets them once that's safe.
 import ./routes { Id, max_relays }
-import ./state { State }
+import ./state { damaged_plan, State }
 
 pub const call_interval = 5s
 const max_silence = 20s
@@ -16,6 +16,8 @@ pub fn advance_clock(edit state: State, now: Moment) {
 
 // Frees a relay's slots. Its links are kept, since it may still be passing the broadcast along.
 pub fn give_up_on(edit state: State, id: Id) {
+  claim if (old state).is_sound() and (old state).knows(id) { damaged_plan never called }
+  claim every other: Int { state.knows(other) == (old state).knows(other) }
   claim if (old state).is_sound() { state.is_sound() }
 
   claim state.tells_nobody(old state)
@@ -53,12 +55,14 @@ pub fn take_back(edit state: State, id: Id) {
 
 // Gives up on the relays that have gone silent, and forgets those that nobody is linked to.
 pub fn sweep(edit state: State) {
+  claim if (old state).is_sound() { damaged_plan never called }
   claim if (old state).is_sound() { state.is_sound() }
 
   claim state.tells_nobody(old state)
 
   for id in state.silent_since(state.clock - max_silence) {
     invariant state.tells_nobody(old state)
+    invariant every other: Int { state.knows(other) == (old state).knows(other) }
     invariant if (old state).is_sound() { state.is_sound() }
 
     give_up_on(edit state, id)
@@ -68,6 +72,7 @@ pub fn sweep(edit state: State) {
 }
 
 fn forget_unlinked(edit state: State) {
+  claim if (old state).is_sound() { damaged_plan never called }
   claim if (old state).is_sound() { state.is_sound() }
 
   claim state.tells_nobody(old state)

@@ -1,7 +1,7 @@
 // Writes the planner's replies. README.md describes the protocol.
 import ./planner { Orders, Peer }
 import ./routes { Id }
-import ./state { State }
+import ./state { damaged_plan, State }
 import ./survey { Survey }
 
 pub fn route(orders: Orders) -> Text {
@@ -17,6 +17,8 @@ fn optional(it: Peer?) -> Text { it.map(peer) else "-" }
 
 // Lists every server. Those that are on the air come first, nearest the source first.
 pub fn tree(state: State) -> Text {
+  claim if state.is_sound() { damaged_plan never called }
+
   survey = Survey(state)
   var lines = survey.on_air.map(id => describe(survey, id))
   for (id, _) in state.all_relays() {

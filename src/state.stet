@@ -159,6 +159,7 @@ fn as_id(key: Int) -> Id { Id.of(key) else damaged_plan() }
 
 // Every id that's in use is below this.
 pub fn State.id_limit(self) -> Size {
+  claim if @has_sound_rows() { damaged_plan never called }
   claim result <= max_relays and every id: Int { not @knows(id) or id < result }
 
   var from_last = @relays.all().reversed()
@@ -166,6 +167,7 @@ pub fn State.id_limit(self) -> Size {
 }
 
 pub fn State.id_of(self, name: Str) -> Id? {
+  claim if @has_sound_rows() { damaged_plan never called }
   claim if result is some(id) { @row(id)?.name == name }
   claim if result is none {
     every id: Int { @row(id)?.name != name }
@@ -179,6 +181,7 @@ pub fn State.relay(self, id: Id) -> Frozen<Relay> { @relays.get(id) else damaged
 
 // These are in the order of their ids.
 pub fn State.all_relays(self) -> List<(Id, Frozen<Relay>)> {
+  claim if @has_sound_rows() { damaged_plan never called }
   claim every (id, relay) in result { @row(id) == relay.value }
   claim every id: Int {
     not @knows(id) or any row in result { row.0 == id }
@@ -189,6 +192,7 @@ pub fn State.all_relays(self) -> List<(Id, Frozen<Relay>)> {
 
 // Returns the relays that aren't gone, but were last heard before this time.
 pub fn State.silent_since(self, time: Duration) -> List<Id> {
+  claim if @has_sound_rows() { damaged_plan never called }
   claim every id in result {
     @row(id) is some(it) and not it.is_gone and it.heard_at < time
   }
@@ -197,6 +201,7 @@ pub fn State.silent_since(self, time: Duration) -> List<Id> {
 }
 
 pub fn State.gone_relays(self) -> List<Id> {
+  claim if @has_sound_rows() { damaged_plan never called }
   claim every id in result { @row(id)?.is_gone == true }
 
   @relays.all_by(it => it.gone).keys().map(as_id)

@@ -29,6 +29,7 @@ pub type Survey {
   }
 
 pub fn Survey.new(state: State) -> Survey {
+  claim if state.is_sound() { damaged_plan never called }
   claim result.matches(state) and every id: Int { result.row(id) == state.row(id) }
   claim if state.is_sound() { result.has_only_present_on_air(state) }
 
@@ -57,6 +58,21 @@ pub fn Survey.new(state: State) -> Survey {
     }
 
     relays[id] = relay
+  }
+
+  prove every id: Id { has(relays, id) == state.knows(id) }
+  prove if state.is_sound() {
+    every i in 0..size {
+      relays[i] is not some(it)
+        or (has_hosts(relays, it.links.latest) and has_hosts(relays, it.links.previous))
+    }
+  }
+
+  prove if state.is_sound() {
+    every i in 0..size {
+      relays[i] is not some(it)
+        or every id in it.feed.relays { state.lists(i, id) and has(relays, id) }
+    }
   }
 
   // With this one check, nothing that reads a survey can meet an id that isn't in it.
