@@ -2,6 +2,8 @@
 //
 // A relay's route only changes during its own call, and it's only sent to a server once it has
 // confirmed the last one.
+part promises, proofs/planner
+
 import ./feed { Feed }
 import ./placement { Search }
 import ./presence { call_interval }
@@ -36,8 +38,45 @@ pub fn call(
   bitrate: Bitrate,
   now: Moment,
 ) -> Orders? {
-  claim if (old state).is_sound() { damaged_plan never called }
+  // Rules 1 and 3 go on holding, and the store refuses nothing.
   claim if (old state).is_valid() { state.is_valid() and state.may_follow(old state) }
+  claim if (old state).is_sound() { damaged_plan never called }
+
+  // Only a newcomer is turned away, and only from a full plan.
+  claim if result is none {
+    every id in 0..max_relays { state.row(id) is some(it) and it.name != caller.name }
+  }
+
+  // Rule 2: the caller is never told to feed more than the bandwidth that it has just reported.
+  claim if result is some(orders) { orders.feed.size * bitrate <= report.spare }
+
+  // The reply says what's stored. If it confirms a route, that has its slots (rule 7), and its
+  // parent isn't a relay that's gone (rule 4).
+  claim if result is some(orders) {
+    any id: Id {
+      state.row(id) is some(it)
+        and it.name == caller.name
+        and it.feed.spare == report.spare
+        and it.feed.bitrate == bitrate
+        and orders.are_true_of(state, id)
+        and (orders.again == 0s or state.is_served(id))
+        and (orders.again == 0s or not (old state).is_sound() or state.is_not_orphaned(id))
+    }
+  }
+
+  // Rule 5: however long the planner was out, the gap counts as 5 seconds at most. Nobody is given
+  // up on within 20 seconds of being heard.
+  claim state.clock <= old state.clock + if caller.is_source { 0s } else { 5s }
+  claim every id: Int {
+    if (old state).was_heard_since(id, state.clock - 20s) { state.is_present(id) }
+  }
+
+  // Rule 6: nobody else's route changes, and nor does anything that it reported.
+  claim every id: Int {
+    if state.row(id) is some(it) and it.name != caller.name {
+      state.has_the_same_record(old state, id)
+    }
+  }
 
   tidy(edit state, caller, now)
   spec tidied = state
@@ -53,6 +92,11 @@ pub fn call(
 }
 
 fn tidy(edit state: State, caller: Caller, now: Moment) {
+  claim state.clock <= old state.clock + if caller.is_source { 0s } else { 5s }
+  claim every id: Int {
+    if (old state).was_heard_since(id, state.clock - 20s) { state.is_present(id) }
+  }
+
   claim if (old state).is_sound() { damaged_plan never called }
   claim if (old state).is_sound() { state.is_sound() }
   claim state.tells_nobody(old state)
@@ -66,10 +110,20 @@ fn tidy(edit state: State, caller: Caller, now: Moment) {
 fn act_on(edit state: State, id: Id, caller: Caller, report: Report, is_newcomer: Bool) {
   proved require state.knows(id)
   proved require not is_newcomer or (state.is_placeable(id) and state.links_of(id) == Links {})
+  claim if (old state).is_present(id) { state.is_present(id) }
   claim if (old state).is_sound() { state.is_sound() }
   claim if (old state).is_sound() { damaged_plan never called }
   claim if (old state).is_valid() { state.is_valid() }
   claim if is_newcomer or follows(state, id, report) { state.is_served(id) }
+  claim if (old state).is_sound()
+      and (follows(old state, id, report) or follows(state, id, report)) {
+    state.is_not_orphaned(id)
+  }
+
+  claim if not is_newcomer and not follows(old state, id, report) {
+    state.links_of(id) == (old state).links_of(id)
+  }
+
   claim state.has_told_the_same(old state, id) or state.is_served(id)
   claim state.leaves_others(old state, id) and state.leaves_an_old_route(old state, id)
   claim state.row(id) is some(it)
@@ -97,6 +151,13 @@ fn act_on(edit state: State, id: Id, caller: Caller, report: Report, is_newcomer
 }
 
 pub fn leave(edit state: State, name: Name) {
+  // Rule 6: nobody else is taken out, and no route changes.
+  claim every id: Int {
+    state.is_present(id) == ((old state).is_present(id) and (old state).row(id)?.name != name)
+      or not (old state).is_sound()
+  }
+
+  claim state.tells_nobody(old state)
   claim if (old state).is_sound() { damaged_plan never called }
   claim if (old state).is_valid() { state.is_valid() and state.may_follow(old state) }
 
@@ -106,10 +167,18 @@ pub fn leave(edit state: State, name: Name) {
 
 // The plan may have been saved under another bitrate, which gave each server more or fewer slots.
 pub fn set_bitrate(edit state: State, bitrate: Bitrate) {
+  claim every id: Int { state.row(id) is not some(it) or it.feed.bitrate == bitrate }
   claim if (old state).is_sound() { damaged_plan never called }
   claim if (old state).is_valid() { state.is_valid() and state.may_follow(old state) }
 
-  for (id, relay) in state.all_relays() {
+  rows = state.all_relays()
+  for at, (id, relay) in rows {
+    invariant every done in 0..at { state.row(rows[done].0)?.feed.bitrate == bitrate }
+    invariant every other: Int {
+      state.row(other)?.feed.bitrate is some(rate) and rate == bitrate
+        or state.row(other)?.feed.bitrate == (old state).row(other)?.feed.bitrate
+    }
+
     invariant state.tells_nobody(old state)
     invariant if (old state).is_sound() { state.is_sound() }
 
@@ -165,15 +234,6 @@ fn follows_latest_route(state: State, id: Id, report: Report) -> Bool {
   relay.route() is some(route) and route.hosts().any(host => state.relay(host).name == from)
 }
 
-spec fn follows(state: State, id: Id, report: Report) -> Bool {
-  state.row(id) is some(relay)
-    and report.route == relay.route_number
-    and (report.from is none
-      or (relay.route() is some(route)
-        and (state.row(route.parent)?.name == report.from
-          or (route.standby is some(standby) and state.row(standby)?.name == report.from))))
-}
-
 // Only a call that confirms counts as being heard. Otherwise a relay that never finished its move
 // could hold two routes' slots forever.
 fn record(edit state: State, id: Id, caller: Caller, report: Report) {
@@ -209,6 +269,7 @@ fn replan(edit state: State, id: Id, report: Report) {
   claim if (old state).is_valid() { state.is_valid() }
   claim state.only_replans(old state, id) and state.leaves_an_old_route(old state, id)
   claim state.is_served(id)
+  claim if (old state).is_sound() { state.is_not_orphaned(id) }
 
   relay = state.relay(id)
   if relay.is_source {
@@ -224,37 +285,11 @@ fn replan(edit state: State, id: Id, report: Report) {
   proof allowed_links_are_safe(search, old state, state)
 }
 
-proof fn allowed_links_are_safe(search: Search, before: State, after: State) {
-  require search.survey.matches(before), after.leaves_others(before, search.id)
-  require search.allows(after.links_of(search.id))
-  claim if routes.is_safe(before.all_links()) { routes.is_safe(after.all_links()) }
-
-  spec plan = search.survey.plan
-  prove every id in 0..max_relays {
-    before.all_links()[id] == if id < plan.size { plan[id] } else { Links {} }
-  }
-
-  prove every id in 0..max_relays {
-    id == search.id or after.all_links()[id] == before.all_links()[id]
-  }
-
-  routes.dropping_is_safe(before.all_links(), plan)
-  if after.links_of(search.id) != plan[search.id]
-      and after.links_of(search.id).latest is some(route) {
-    routes.moving_is_safe(plan, after.all_links(), search.id, route)
-  } else {
-    routes.dropping_is_safe(plan, after.all_links())
-  }
-}
-
 fn place(edit state: State, search: Search, report: Report) {
   proved require is_current(search, state)
+  claim if search.has_somewhere_to_go() { state.links_of(search.id).latest is not none }
   claim damaged_plan never called
-  claim state.is_served(search.id)
-  claim state.only_replans(old state, search.id) and search.allows(state.links_of(search.id))
-  claim if (old state).is_sound() and search.survey.has_only_present_on_air(old state) {
-    state.is_sound()
-  }
+  claim has_placed(search, old state, state)
 
   route = search.survey.plan[search.id].latest else return rescue(edit state, search)
   if route.standby is some(standby) and has_switched_to(search, standby, report) {
@@ -268,23 +303,11 @@ fn place(edit state: State, search: Search, report: Report) {
   }
 }
 
-// Whether the survey is up to date, and its relay has confirmed its latest route.
-spec fn is_current(search: Search, state: State) -> Bool {
-  search.survey.matches(state)
-    and state.is_placeable(search.id)
-    and state.row(search.id)?.is_source == false
-    and state.links_of(search.id).previous is none
-}
-
 fn improve(edit state: State, search: Search, route: Route) {
-  proved require is_current(search, state) and state.links_of(search.id).latest == route
-  proved require state.lists(route.parent, search.id)
+  proved require is_current(search, state) and can_keep(state, search.id, route)
+  claim state.links_of(search.id).latest is not none
   claim damaged_plan never called
-  claim state.is_served(search.id)
-  claim state.only_replans(old state, search.id) and search.allows(state.links_of(search.id))
-  claim if (old state).is_sound() and search.survey.has_only_present_on_air(old state) {
-    state.is_sound()
-  }
+  claim has_placed(search, old state, state)
 
   new_parent = if search.survey.swap_waiting_on(search.id) is some(swap) {
     search.find_way_aside(swap)
@@ -300,10 +323,9 @@ fn improve(edit state: State, search: Search, route: Route) {
 
 fn rescue(edit state: State, search: Search) {
   proved require is_current(search, state)
+  claim if search.has_somewhere_to_go() { state.links_of(search.id).latest is not none }
   claim damaged_plan never called
-  claim state.is_served(search.id)
-  claim state.only_replans(old state, search.id) and search.allows(state.links_of(search.id))
-  claim if (old state).is_sound() { state.is_sound() }
+  claim has_placed(search, old state, state)
 
   if search.find_parent() is some(parent) { return move(edit state, search, parent) }
   route = search.survey.plan[search.id].latest
@@ -320,10 +342,10 @@ fn rescue(edit state: State, search: Search) {
 // still using. It gets one when it confirms.
 fn move(edit state: State, search: Search, parent: Id) {
   proved require is_current(search, state) and search.is_fit_parent(parent)
+  proved require not state.is_sound() or state.may_broadcast(parent)
+  claim state.links_of(search.id).latest?.parent == parent
   claim damaged_plan never called
-  claim state.is_served(search.id)
-  claim state.only_replans(old state, search.id) and search.allows(state.links_of(search.id))
-  claim if (old state).is_sound() { state.is_sound() }
+  claim has_placed(search, old state, state)
 
   evicted = search.who_makes_room(parent)
   state.update(parent, host => {
@@ -336,12 +358,10 @@ fn move(edit state: State, search: Search, parent: Id) {
 
 // The best standby may be one that's on the route already, but has dropped the relay from its feed.
 fn review_standby(edit state: State, search: Search, route: Route) {
-  proved require is_current(search, state) and state.links_of(search.id).latest == route
-  proved require state.lists(route.parent, search.id)
+  proved require is_current(search, state) and can_keep(state, search.id, route)
+  claim state.links_of(search.id).latest is not none
   claim damaged_plan never called
-  claim state.is_served(search.id) and state.swaps == old state.swaps
-  claim state.only_replans(old state, search.id) and search.allows(state.links_of(search.id))
-  claim if (old state).is_sound() { state.is_sound() }
+  claim has_placed(search, old state, state) and state.swaps == old state.swaps
 
   standby = search.choose_standby(route)
   if standby is some(id) and not search.survey.feeds(id, search.id) {
@@ -400,6 +420,7 @@ fn is_worth_keeping(search: Search, parent: Id) -> Bool {
 
 fn orders_for(state: State, id: Id, is_confirmed: Bool) -> Orders {
   proved require not is_confirmed or state.is_served(id)
+  claim result.are_true_of(state, id) and (result.again > 0s) == is_confirmed
   claim if state.is_sound() and state.knows(id) { damaged_plan never called }
 
   relay = state.relay(id)

@@ -16,6 +16,10 @@ pub fn advance_clock(edit state: State, now: Moment) {
 
 // Frees a relay's slots. Its links are kept, since it may still be passing the broadcast along.
 pub fn give_up_on(edit state: State, id: Id) {
+  claim every other: Int {
+    state.is_present(other) == (other != id and (old state).is_present(other))
+  }
+
   claim if (old state).is_sound() and (old state).knows(id) { damaged_plan never called }
   claim every other: Int { state.knows(other) == (old state).knows(other) }
   claim if (old state).is_sound() { state.is_sound() }
@@ -55,12 +59,27 @@ pub fn take_back(edit state: State, id: Id) {
 
 // Gives up on the relays that have gone silent, and forgets those that nobody is linked to.
 pub fn sweep(edit state: State) {
+  // Those that were heard in time stay, and no others do. Silence is counted in whole milliseconds.
+  claim every id: Int {
+    if (old state).was_heard_since(id, state.clock - 20s) { state.is_present(id) }
+  }
+
+  claim every id: Int {
+    if state.row(id) is some(it) and not it.is_gone { it.heard_at.ms() >= (state.clock - 20s).ms() }
+  }
+
   claim if (old state).is_sound() { damaged_plan never called }
   claim if (old state).is_sound() { state.is_sound() }
 
   claim state.tells_nobody(old state)
 
-  for id in state.silent_since(state.clock - max_silence) {
+  silent = state.silent_since(state.clock - max_silence)
+  for at, id in silent {
+    invariant every other: Int {
+      state.is_present(other)
+        == ((old state).is_present(other) and not any done in 0..at { silent[done] == other })
+    }
+
     invariant state.tells_nobody(old state)
     invariant every other: Int { state.knows(other) == (old state).knows(other) }
     invariant if (old state).is_sound() { state.is_sound() }
@@ -72,6 +91,7 @@ pub fn sweep(edit state: State) {
 }
 
 fn forget_unlinked(edit state: State) {
+  claim every id: Int { state.is_present(id) == (old state).is_present(id) }
   claim if (old state).is_sound() { damaged_plan never called }
   claim if (old state).is_sound() { state.is_sound() }
 

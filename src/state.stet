@@ -192,6 +192,12 @@ pub fn State.all_relays(self) -> List<(Id, Frozen<Relay>)> {
 
 // Returns the relays that aren't gone, but were last heard before this time.
 pub fn State.silent_since(self, time: Duration) -> List<Id> {
+  claim every id: Int {
+    if @row(id) is some(it) and not it.is_gone and it.heard_at.ms() < time.ms() {
+      any found in result { found == id }
+    }
+  }
+
   claim if @has_sound_rows() { damaged_plan never called }
   claim every id in result {
     @row(id) is some(it) and not it.is_gone and it.heard_at < time

@@ -158,7 +158,10 @@ pub spec fn Survey.has_only_present_on_air(self, state: State) -> Bool {
 // Whether the stored routes and slots are still as they were surveyed.
 pub spec fn Survey.matches(self, state: State) -> Bool {
   @swaps == state.swaps and every id: Int {
-    @row(id)?.feed == state.row(id)?.feed and @row(id)?.links == state.row(id)?.links
+    @row(id)?.feed == state.row(id)?.feed
+      and @row(id)?.links == state.row(id)?.links
+      and @row(id)?.is_gone == state.row(id)?.is_gone
+      and @row(id)?.is_source == state.row(id)?.is_source
   }
 }
 

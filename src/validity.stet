@@ -11,6 +11,19 @@ pub spec fn State.knows(self, id: Int) -> Bool { @row(id) is not none }
 
 pub spec fn State.is_present(self, id: Int) -> Bool { @row(id) is some(it) and not it.is_gone }
 
+pub spec fn State.was_heard_since(self, id: Int, time: Duration) -> Bool {
+  @row(id) is some(it) and not it.is_gone and it.heard_at >= time
+}
+
+// A source that's gone may only have lost touch with the planner.
+pub spec fn State.may_broadcast(self, id: Int) -> Bool {
+  @row(id) is some(it) and (it.is_source or not it.is_gone)
+}
+
+pub spec fn State.is_not_orphaned(self, id: Id) -> Bool {
+  @row(id)?.route() is not some(route) or @may_broadcast(route.parent)
+}
+
 pub spec fn State.links_of(self, id: Int) -> Links { @row(id)?.links else Links {} }
 
 pub spec fn State.all_links(self) -> [Links] {
@@ -151,7 +164,17 @@ pub spec fn State.leaves_an_old_route(self, before: State, id: Id) -> Bool {
 
 // Whether every relay was there before, with the same routes, and hasn't been heard from.
 pub spec fn State.tells_nobody(self, before: State) -> Bool {
-  every id: Int { not @knows(id) or @has_told_the_same(before, id) }
+  every id: Int { not @knows(id) or @has_the_same_record(before, id) }
+}
+
+pub spec fn State.has_the_same_record(self, before: State, id: Int) -> Bool {
+  @has_told_the_same(before, id)
+    and @row(id) is some(now)
+    and before.row(id) is some(was)
+    and now.address == was.address
+    and now.is_source == was.is_source
+    and now.listeners == was.listeners
+    and now.feed.spare == was.feed.spare
 }
 
 pub spec fn State.has_told_the_same(self, before: State, id: Int) -> Bool {

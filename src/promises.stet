@@ -1,0 +1,55 @@
+// The terms in which `call` says what it promises. Only proofs use these.
+part of planner
+
+// ## The reply
+
+// The orders say just what's stored for this relay, which has the bandwidth that it reported.
+pub spec fn Orders.are_true_of(self, state: State, id: Id) -> Bool {
+  state.row(id) is some(relay)
+    and @route == relay.route_number
+    and @parent == peer_at(state, relay.route()?.parent)
+    and @standby == peer_at(state, relay.route()?.standby)
+    and @feed.size == relay.feed.relays.size
+    and every i in 0..@feed.size { @feed[i] == peer_at(state, relay.feed.relays[i]) }
+}
+
+spec fn peer_at(state: State, id: Id?) -> Peer? {
+  relay = try state.row(try id)
+  Peer { name: relay.name, address: relay.address }
+}
+
+// Whether the report confirms the route that the relay is told.
+spec fn follows(state: State, id: Id, report: Report) -> Bool {
+  state.row(id) is some(relay)
+    and report.route == relay.route_number
+    and (report.from is none
+      or (relay.route() is some(route)
+        and (state.row(route.parent)?.name == report.from
+          or (route.standby is some(standby) and state.row(standby)?.name == report.from))))
+}
+
+// ## Placing one relay
+
+// Whether the survey is up to date, and its relay has confirmed its latest route.
+spec fn is_current(search: Search, state: State) -> Bool {
+  search.survey.matches(state)
+    and (not state.is_sound() or search.survey.has_only_present_on_air(state))
+    and state.is_placeable(search.id)
+    and state.row(search.id)?.is_source == false
+    and state.links_of(search.id).previous is none
+}
+
+// Whether this parent still has a slot for the relay, and may still be broadcasting.
+spec fn can_keep(state: State, id: Id, route: Route) -> Bool {
+  state.links_of(id).latest == route
+    and state.lists(route.parent, id)
+    and state.may_broadcast(route.parent)
+}
+
+// The relay has been left with a safe route that has its slots, and nobody else has been moved.
+spec fn has_placed(search: Search, before: State, after: State) -> Bool {
+  after.only_replans(before, search.id)
+    and search.allows(after.links_of(search.id))
+    and after.is_served(search.id)
+    and (not before.is_sound() or (after.is_sound() and after.is_not_orphaned(search.id)))
+}
