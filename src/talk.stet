@@ -26,6 +26,12 @@ pub const options: listener.Options = listener.Options {
 }
 
 pub fn handle_connection(edit connection: listener.Connection, roster: Roster, bitrate: Bitrate) {
+  // Rule 6: each CALL and LEAVE is made in the name that the connection signed in with.
+  claim before planner.call(_, speaker, _, _, _) { sign_in returned some(speaker) }
+  claim before planner.leave(_, name) {
+    any sign_in(_, _, _) returned signed_in { signed_in?.name == name }
+  }
+
   connection.mark_idle()  // A shutdown doesn't wait for a connection that is between requests.
   hello = connection.read_line(max_hello_size)
   caller = sign_in(connection.socket, hello, roster) else return connection.send("ERR denied\n")
