@@ -425,6 +425,8 @@ fn orders_for(state: State, id: Id, is_confirmed: Bool) -> Orders {
 
   relay = state.relay(id)
   route = relay.route()
+
+  // This is proved, but it's still tested, since the store's check can miss a confirming call.
   if is_confirmed and route is some(it) and not state.has_slots(id, it) { never }
 
   Orders {

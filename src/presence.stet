@@ -23,7 +23,6 @@ pub fn give_up_on(edit state: State, id: Id) {
   claim if (old state).is_sound() and (old state).knows(id) { damaged_plan never called }
   claim every other: Int { state.knows(other) == (old state).knows(other) }
   claim if (old state).is_sound() { state.is_sound() }
-
   claim state.tells_nobody(old state)
 
   hosts = state.relay(id).links.hosts()
@@ -70,7 +69,6 @@ pub fn sweep(edit state: State) {
 
   claim if (old state).is_sound() { damaged_plan never called }
   claim if (old state).is_sound() { state.is_sound() }
-
   claim state.tells_nobody(old state)
 
   silent = state.silent_since(state.clock - max_silence)
@@ -94,7 +92,6 @@ fn forget_unlinked(edit state: State) {
   claim every id: Int { state.is_present(id) == (old state).is_present(id) }
   claim if (old state).is_sound() { damaged_plan never called }
   claim if (old state).is_sound() { state.is_sound() }
-
   claim state.tells_nobody(old state)
 
   gone = state.gone_relays()

@@ -3,7 +3,7 @@ part of planner
 
 // ## The reply
 
-// The orders say just what's stored for this relay, which has the bandwidth that it reported.
+// The orders say just what's stored for this relay.
 pub spec fn Orders.are_true_of(self, state: State, id: Id) -> Bool {
   state.row(id) is some(relay)
     and @route == relay.route_number

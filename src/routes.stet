@@ -132,7 +132,8 @@ pub spec fn only_moves(before: [Links], after: [Links], mover: Int) -> Bool {
   }
 }
 
-pub const nobody = -1
+// This is the mover in a change that only drops routes.
+const nobody = -1
 
 // ## Checking a change
 

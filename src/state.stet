@@ -92,6 +92,7 @@ pub State is saved_state.Stored {
 }
 
 fn State.changes_routes_safely(self, before: State) -> Bool {
+  claim if @has_sound_rows() and before.has_sound_rows() { damaged_plan never called }
   claim if @is_valid() and @has_one_mover(before) { result }
 
   if @relays.all_changes(before.relays, (_, was, now) => was?.links == now?.links) { return true }
@@ -111,13 +112,13 @@ fn State.changes_routes_safely(self, before: State) -> Bool {
 // A server may drop a relay between that relay's calls, so this can't hold of every route. A
 // confirming call leaves no trace here unless the clock has moved, so its reply is checked too.
 fn State.has_slots_for_those_told(self, before: State) -> Bool {
-  claim if @serves_those_told(before) { result }
+  claim if @has_sound_rows() and @serves_those_told(before) { result }
 
-  @relays.all_changes(before.relays, (id, was, now) => {
+  @relays.all_changes(before.relays, (key, was, now) => {
     route = now?.route() else return true
     is_new = was?.route() != route or was?.route_number != now?.route_number
     is_confirmed = was?.heard_at != now?.heard_at
-    not (is_new or is_confirmed) or @has_slots(as_id(id), route)
+    not (is_new or is_confirmed) or (Id.of(key) is some(id) and @has_slots(id, route))
   })
 }
 
@@ -135,6 +136,7 @@ fn State.forgets_no_host(self, before: State) -> Bool {
 // Returns each relay's links, at the index of its id.
 fn State.plan(self, size: Size) -> List<Links> {
   proved require every id: Int { not @knows(id) or id < size }
+  claim if @has_sound_rows() { damaged_plan never called }
   claim result.size == size and every id in 0..size { result[id] == @links_of(id) }
 
   var plan = List.filled(size, Links {})
@@ -187,7 +189,7 @@ pub fn State.all_relays(self) -> List<(Id, Frozen<Relay>)> {
     not @knows(id) or any row in result { row.0 == id }
   }
 
-  // Moving the rows spares a second count on each, which would slow every call by a tenth.
+  // A `map` would copy each row's pointer again, which makes every call a tenth slower.
   stored = @relays.all().to_list()
   spec listed = stored
   var rows = List<(Id, Frozen<Relay>)>()

@@ -17,6 +17,7 @@ pub type Survey {
   claim @plan.size == @relays.size and @depths.size == @relays.size and @relays.size <= max_relays
   claim every id in 0..@relays.size { @plan[id] == (@relays[id]?.links else Links {}) }
   claim has_all_it_names(@relays, @swaps)
+  // A relay is only on the air if it says so, and is a source or has a parent that's on the air.
   claim every id in @on_air { id < @depths.size and @depths[id] is not none }
   claim every id in 0..@depths.size {
     if @depths[id] is some(depth) {
