@@ -234,7 +234,6 @@ pub fn Search.find_parent_by_force(self) -> Id? {
   if has_room_elsewhere { return none }
 
   full = @survey.on_air.filter(host => @outranked_child(host) is not none)
-  prove every host in full { @has_outranked_child(host) }
   @safe_hosts(full).min_by(host => {
     child = @outranked_child(host) else never
     @survey.relay(child).listeners

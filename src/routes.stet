@@ -195,7 +195,6 @@ pub fn barred_for(plan: [Links], id: Int) -> List<Bool> {
   below = marks_beneath(plan, id)
   var tops = copy below
   for at, links in plan {
-    invariant tops.size == plan.size
     invariant every top in 0..plan.size {
       tops[top] == (below[top] or any other in 0..at { is_backed_by(plan[other], below, top) })
     }
@@ -267,9 +266,6 @@ fn spread(plan: [Links], seeds: [Bool]) -> List<Bool> {
         }
       }
 
-      invariant every next in todo { is_marked(marks, next) }
-      invariant is_between(plan, seeds, marks) and is_marked(marks, host)
-
       if not marks[user] {
         proof users_are_reached(plan, seeds, host, user)
         marks[user] = true
@@ -298,13 +294,6 @@ fn users_of_each(plan: [Links]) -> List<List<Int>> {
 
   var users = List.filled(plan.size, List<Int>())
   for id, links in plan {
-    invariant users.size == plan.size
-    invariant every host in 0..plan.size {
-      every user: Int {
-        users[host].has(user) == (user < id and is_linked(plan, user, host))
-      }
-    }
-
     add_user(edit users, id, links.latest)
     add_user(edit users, id, links.previous)
   }

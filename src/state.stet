@@ -99,12 +99,6 @@ fn State.changes_routes_safely(self, before: State) -> Bool {
   size = max(before.id_limit(), @id_limit())
   (was, now) = (before.plan(size), @plan(size))
   proof routes.dropping_is_safe(@all_links(), now)
-  prove every mover: Int {
-    if routes.only_moves(before.all_links(), @all_links(), mover) {
-      routes.only_moves(was, now, mover)
-    }
-  }
-
   prove if @is_sound() { routes.is_whole(now) }
   routes.is_safe_change(was, now)
 }

@@ -40,17 +40,9 @@ pub fn Survey.new(state: State) -> Survey {
   rows = state.all_relays()
   spec listed = rows
   for at, (id, relay) in take rows {
-    invariant relays.size == size and plan.size == size
     invariant every i in 0..size { plan[i] == (relays[i]?.links else Links {}) }
     invariant every i in 0..size { relays[i] is not some(it) or state.row(i) == it.value }
     invariant every i in 0..at { relays[listed[i].0] is not none }
-    invariant every source in sources {
-      source < size
-        and relays[source] is not none
-        and state.row(source) is some(it)
-        and it.is_source
-        and it.has_broadcast
-    }
 
     plan[id] = relay.links
     if relay.is_source and relay.has_broadcast { sources.push(id) }
@@ -66,13 +58,6 @@ pub fn Survey.new(state: State) -> Survey {
     every i in 0..size {
       relays[i] is not some(it)
         or (has_hosts(relays, it.links.latest) and has_hosts(relays, it.links.previous))
-    }
-  }
-
-  prove if state.is_sound() {
-    every i in 0..size {
-      relays[i] is not some(it)
-        or every id in it.feed.relays { state.lists(i, id) and has(relays, id) }
     }
   }
 
@@ -117,8 +102,6 @@ fn Survey.trace_broadcast(edit self, sources: [Id]) {
   var next: Size = 0
   while @on_air.get(next) is some(host) {
     for id in @children(host) {
-      invariant @is_on_air(host) and next < @on_air.size
-
       if @relay(id).has_broadcast { @add_on_air(id, @depth(host) + 1) }
     }
 
@@ -253,8 +236,6 @@ pub fn Survey.shared_servers(self, id: Id) -> List<Int> {
 
   var counts = List.filled(@plan.size, 0), next: Id? = id
   while next is some(server) {
-    invariant next is not some(up) or @has(up)
-
     counts[server] = 1
     next = @parent(server)
   }

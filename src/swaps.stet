@@ -53,15 +53,10 @@ pub fn consider(edit state: State, search: Search) {
       and not is_busy(state, host)
   })
 
-  prove every other in outranked {
-    survey.on_air.has(other) and survey.parent(other) is not none
-  }
-
   weaker = with_somewhere_to_go(survey, outranked)
       .min_by(other => (survey.depth(other), merit(survey.relay(other), now)))
     else return
   host = survey.parent(weaker) else never
-  prove survey.on_air.has(weaker)
   state.swaps.push(Swap { climber: id, weaker, host, ends_at: now + time_limit })
   state.update(id, relay => { relay.next_swap_at = now + probation })
 }

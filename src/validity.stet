@@ -226,7 +226,6 @@ pub proof fn telling_one_is_allowed(before: State, tidied: State, after: State, 
   }
 
   prove routes.only_moves(before.all_links(), after.all_links(), id)
-  prove after.serves_those_told(before)
 
   routes.link_is_a_path(after.all_links(), id, id)
   prove if tidied.is_sound() and after.is_valid() { after.has_the_same_hosts(before) }

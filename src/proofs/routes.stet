@@ -53,7 +53,6 @@ proof fn paths_join(plan: [Links]) {
     }
   } by {
     hops_add_up(plan, id, middle, top, lower.count, upper.count)
-    path_is_beneath(plan, top, id, Hops { count: lower.count + upper.count })
   }
 }
 
@@ -140,20 +139,7 @@ proof fn tops_reach_the_barred(plan: [Links], id: Int, below: [Bool], tops: [Boo
 
   claim is_reached(plan, tops, host) == is_barred(plan, id, host)
 
-  unfold is_barred(plan, id, host)
   prove if is_reached(plan, tops, host) { is_barred(plan, id, host) } by { paths_join(plan) }
-  prove tops[id]
-  prove every other in 0..plan.size {
-    if bars(plan, plan[other].latest, id, host) and plan[other].latest is some(route) {
-      tops[route.parent]
-    }
-  }
-
-  prove every other in 0..plan.size {
-    if bars(plan, plan[other].previous, id, host) and plan[other].previous is some(route) {
-      tops[route.parent]
-    }
-  }
 }
 
 // ## Dropping routes
@@ -182,7 +168,6 @@ proof fn dropping_adds_no_path(before: [Links], after: [Links]) {
     if passes(after, top, id, hops.count) { is_beneath(before, id, top) }
   } by {
     dropping_adds_no_hop(before, after, top, id, hops.count)
-    path_is_beneath(before, top, id, hops)
   }
 }
 
@@ -191,9 +176,6 @@ pub proof fn dropping_is_safe(before: [Links], after: [Links]) {
   claim if is_safe(before) { is_safe(after) }
 
   dropping_adds_no_path(before, after)
-  prove every id in 0..after.size {
-    if is_beneath(after, id, id) { id < before.size }
-  }
 }
 
 // ## Giving a route
@@ -233,7 +215,6 @@ proof fn new_paths(
       new_paths(before, after, mover, route, top, next, hops - 1)
       link_is_a_path(before, id, next)
       paths_join(before)
-      prove is_linked(before, id, next) or (id == mover and is_on(route, next))
     }
   }
 }
@@ -276,7 +257,6 @@ pub proof fn links_are_not_barred(plan: [Links], id: Int, host: Int) {
 
   link_is_a_path(plan, id, host)
   paths_join(plan)
-  unfold is_barred(plan, id, host)
 }
 
 proof fn safe_route_may_be_taken(kept: [Links], after: [Links], mover: Int, route: Route) {
@@ -289,7 +269,5 @@ proof fn safe_route_may_be_taken(kept: [Links], after: [Links], mover: Int, rout
     if is_safe(after) and is_on(route, host) { not is_barred(kept, mover, host) }
   } by {
     links_are_not_barred(after, mover, host)
-    unfold is_barred(after, mover, host)
-    unfold is_barred(kept, mover, host)
   }
 }
