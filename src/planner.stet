@@ -75,6 +75,7 @@ pub fn call(
   claim every id: Int {
     if state.row(id) is some(it) and it.name != caller.name {
       state.has_the_same_record(old state, id)
+        and (old state).row(id)?.feed.bitrate == it.feed.bitrate
     }
   }
 
@@ -99,7 +100,7 @@ fn tidy(edit state: State, caller: Caller, now: Moment) {
 
   claim if (old state).is_sound() { damaged_plan never called }
   claim if (old state).is_sound() { state.is_sound() }
-  claim state.tells_nobody(old state)
+  claim state.tells_nobody(old state) and state.keeps_bitrates(old state)
 
   // A source may sit beside the planner, and go on calling while no volunteer can get through.
   if not caller.is_source { presence.advance_clock(edit state, now) }
@@ -157,7 +158,7 @@ pub fn leave(edit state: State, name: Name) {
       or not (old state).is_sound()
   }
 
-  claim state.tells_nobody(old state)
+  claim state.tells_nobody(old state) and state.keeps_bitrates(old state)
   claim if (old state).is_sound() { damaged_plan never called }
   claim if (old state).is_valid() { state.is_valid() and state.may_follow(old state) }
 

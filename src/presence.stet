@@ -23,7 +23,7 @@ pub fn give_up_on(edit state: State, id: Id) {
   claim if (old state).is_sound() and (old state).knows(id) { damaged_plan never called }
   claim every other: Int { state.knows(other) == (old state).knows(other) }
   claim if (old state).is_sound() { state.is_sound() }
-  claim state.tells_nobody(old state)
+  claim state.tells_nobody(old state) and state.keeps_bitrates(old state)
 
   hosts = state.relay(id).links.hosts()
   for at, host in hosts {
@@ -69,7 +69,7 @@ pub fn sweep(edit state: State) {
 
   claim if (old state).is_sound() { damaged_plan never called }
   claim if (old state).is_sound() { state.is_sound() }
-  claim state.tells_nobody(old state)
+  claim state.tells_nobody(old state) and state.keeps_bitrates(old state)
 
   silent = state.silent_since(state.clock - max_silence)
   for at, id in silent {
@@ -78,7 +78,7 @@ pub fn sweep(edit state: State) {
         == ((old state).is_present(other) and not any done in 0..at { silent[done] == other })
     }
 
-    invariant state.tells_nobody(old state)
+    invariant state.tells_nobody(old state) and state.keeps_bitrates(old state)
     invariant every other: Int { state.knows(other) == (old state).knows(other) }
     invariant if (old state).is_sound() { state.is_sound() }
 
@@ -92,7 +92,7 @@ fn forget_unlinked(edit state: State) {
   claim every id: Int { state.is_present(id) == (old state).is_present(id) }
   claim if (old state).is_sound() { damaged_plan never called }
   claim if (old state).is_sound() { state.is_sound() }
-  claim state.tells_nobody(old state)
+  claim state.tells_nobody(old state) and state.keeps_bitrates(old state)
 
   gone = state.gone_relays()
   if gone.is_empty() { return }

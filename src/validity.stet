@@ -167,6 +167,13 @@ pub spec fn State.tells_nobody(self, before: State) -> Bool {
   every id: Int { not @knows(id) or @has_the_same_record(before, id) }
 }
 
+// Whether each server's slots are still counted at the same bitrate.
+pub spec fn State.keeps_bitrates(self, before: State) -> Bool {
+  every id: Int {
+    not @knows(id) or @row(id)?.feed.bitrate == before.row(id)?.feed.bitrate
+  }
+}
+
 pub spec fn State.has_the_same_record(self, before: State, id: Int) -> Bool {
   @has_told_the_same(before, id)
     and @row(id) is some(now)
