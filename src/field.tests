@@ -62,13 +62,18 @@ pub fn Field.report(self, name: Name) -> Report {
   }
 }
 
+pub fn Field.deliver(edit self, name: Name, report: Report) -> Orders {
+  @try_to_deliver(name, report) else panic("{name} was turned away")
+}
+
 // Delivers a call to the planner, and holds its change to the store's rules. Unless the reply only
 // repeats a route that isn't confirmed, each server that it names must be ready to feed the caller.
-pub fn Field.deliver(edit self, name: Name, report: Report) -> Orders {
+pub fn Field.try_to_deliver(edit self, name: Name, report: Report) -> Orders? {
   before = copy @state
   caller = Caller { name, is_source: @volunteers[name].is_source }
-  orders = planner.call(edit @state, caller, report, bitrate, @now) else panic("the plan is full")
+  reply = planner.call(edit @state, caller, report, bitrate, @now)
   expect keeps_rules(before, @state)
+  orders = try reply
   expect orders.feed.size * bitrate <= report.spare
 
   @reported_slots[name] = report.spare / bitrate

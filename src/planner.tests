@@ -375,6 +375,41 @@ test "a full tree gives a slot to a relay with over twice the listeners" {
   expect it.parents(["a", "b"]) == "- paris"
 }
 
+// ## When the plan is full
+
+// Returns a station that has room for this many servers. The rest of the plan is taken by relays
+// that are waiting for a parent.
+fn crowded(places: Int) -> Field {
+  var it = Field {}
+  for n in 0..max_relays - places {
+    _ = it.state.add(Relay {
+      name: "waiting{n}",
+      address: "a:1",
+      is_source: false,
+      listeners: 0,
+      feed: Feed(0, field.bitrate, []),
+      route_number: 0,
+      up_since: 0s,
+      heard_at: 0s,
+    })
+  }
+
+  it
+}
+
+fn Field.is_let_in(edit self, name: Name) -> Bool {
+  @try_to_deliver(name, @report(name)) is not none
+}
+
+test "a source that restarts gets back into a full plan, though a relay was waiting for a place" {
+  var it = crowded(1)
+  it.add_source("paris", 1)
+  it.leave("paris")
+  it.volunteers["a"] = field.Volunteer { spare: 0 }
+  _ = it.is_let_in("a")
+  expect it.is_let_in("paris")
+}
+
 // ## A standby's slot that was lost
 
 // Returns a station in which lyon and nice are beneath the source, and have one slot each. Those go
