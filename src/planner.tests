@@ -1,3 +1,4 @@
+import random
 import sim
 import tasks
 import ./field { Field }
@@ -408,6 +409,28 @@ test "a source that restarts gets back into a full plan, though a relay was wait
   it.volunteers["a"] = field.Volunteer { spare: 0 }
   _ = it.is_let_in("a")
   expect it.is_let_in("paris")
+}
+
+test "whoever comes and goes, every source has a place, and relays get all the others" {
+  var rng = random.new(u64(each(0..12))), it = crowded(4), relays_in = Set<Name>()
+  sources = 1 + rng.below(3)
+  names = List.filled_by(7, n => Name("r{n}"))
+  for n, name in names {
+    it.volunteers[name] = field.Volunteer { is_source: n < sources, spare: 0 }
+  }
+
+  for _ in 0..24 {
+    name = names[rng.below(names.size)]
+    if rng.below(4) == 0 {
+      it.leave(name)
+      _ = relays_in.swap_remove(name)
+    } else if it.volunteers[name].is_source {
+      expect it.is_let_in(name)
+    } else {
+      if relays_in.size < 4 - sources { relays_in.add(name) }
+      expect it.is_let_in(name) == relays_in.has(name)
+    }
+  }
 }
 
 // ## A standby's slot that was lost
