@@ -1,7 +1,7 @@
 // A station's volunteers, who follow the protocol as README.md gives it, for tests of the planner.
 // They know only what its replies tell them.
 import server/saved_state
-import ./planner { Orders }
+import ./planner { Orders, Station }
 import ./report { Caller, Delay, Kbps, Listeners, Name, Report }
 import ./state { State }
 
@@ -71,7 +71,8 @@ pub fn Field.deliver(edit self, name: Name, report: Report) -> Orders {
 pub fn Field.try_to_deliver(edit self, name: Name, report: Report) -> Orders? {
   before = copy @state
   caller = Caller { name, is_source: @volunteers[name].is_source }
-  reply = planner.call(edit @state, caller, report, bitrate, @now)
+  sources = @volunteers.filter_map((each, it) => if it.is_source { Text(each) } else { none })
+  reply = planner.call(edit @state, caller, report, Station { bitrate, sources }, @now)
   expect keeps_rules(before, @state)
   orders = try reply
   expect orders.feed.size * bitrate <= report.spare

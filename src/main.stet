@@ -10,7 +10,7 @@ import tasks
 import server/listener
 import server/rules
 import server/saved_state
-import ./planner
+import ./planner { Station }
 import ./report { Bitrate }
 import ./roster { Roster }
 import ./state { database }
@@ -29,12 +29,13 @@ fn set_bitrate(bitrate: Bitrate) {
 
 fn run_listener(options: Options, callers: Roster) {
   address = options.listen
+  station = Station { bitrate: options.bitrate, sources: callers.sources }
   has_listened = listener.serve(
     address.host,
     address.port,
     talk.options,
     port => Console.line("listening on {address.line_with_port(port)}"),
-    connection => talk.handle_connection(edit connection, callers, options.bitrate),
+    connection => talk.handle_connection(edit connection, callers, station),
     talk.send_goodbye,
   )
   if not has_listened { tasks.quit(1) }

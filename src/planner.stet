@@ -19,6 +19,9 @@ const call_interval_without_parent = 2s
 // failure doesn't scatter a whole branch.
 const patience = 10s
 
+// What the planner is started with.
+pub data Station { bitrate: Bitrate, sources: List<Text> }
+
 pub data Peer { name: Name, address: Address }
 
 // What a relay is told to do.
@@ -30,25 +33,30 @@ pub data Orders {
   again: Duration,   // When to call next, once it has followed these orders.
 }
 
-// Returns none if the caller is new and the plan is full.
+// Returns none if the caller is new and the plan has no place for it.
 pub fn call(
   edit state: State,
   caller: Caller,
   report: Report,
-  bitrate: Bitrate,
+  station: Station,
   now: Moment,
 ) -> Orders? {
   // Rules 1 and 3 go on holding, and the store refuses nothing.
   claim if (old state).is_valid() { state.is_valid() and state.may_follow(old state) }
   claim if (old state).is_sound() { damaged_plan never called }
 
-  // Only a newcomer is turned away, and only from a full plan.
+  // Only a newcomer is turned away, and only if the plan is full, apart from the sources' places.
   claim if result is none {
-    every id in 0..max_relays { state.row(id) is some(it) and it.name != caller.name }
+    every id: Int { state.row(id)?.name != caller.name }
+  }
+
+  claim if result is none {
+    (every id in 0..max_relays { state.knows(id) })
+      or (not caller.is_source and state.free_places() <= station.sources.size)
   }
 
   // Rule 2: the caller is never told to feed more than the bandwidth that it has just reported.
-  claim if result is some(orders) { orders.feed.size * bitrate <= report.spare }
+  claim if result is some(orders) { orders.feed.size * station.bitrate <= report.spare }
 
   // The reply says what's stored. If it confirms a route, that has its slots (rule 7), and its
   // parent isn't a relay that's gone (rule 4).
@@ -57,7 +65,7 @@ pub fn call(
       state.row(id) is some(it)
         and it.name == caller.name
         and it.feed.spare == report.spare
-        and it.feed.bitrate == bitrate
+        and it.feed.bitrate == station.bitrate
         and orders.are_true_of(state, id)
         and (orders.again == 0s or state.is_served(id))
         and (orders.again == 0s or not (old state).is_sound() or state.is_not_orphaned(id))
@@ -84,8 +92,8 @@ pub fn call(
   proof telling_nobody_is_allowed(old state, state)
 
   known = state.id_of(caller.name)
-  id = try (known else join(edit state, caller, report, bitrate))
-  set_bandwidth(edit state, id, report.spare, bitrate)
+  id = try (known else join(edit state, caller, report, station))
+  set_bandwidth(edit state, id, report.spare, station.bitrate)
   proof routes.dropping_is_safe(tidied.all_links(), state.all_links())
   act_on(edit state, id, caller, report, is_newcomer: known is none)
   proof telling_one_is_allowed(old state, tidied, state, id)
@@ -189,10 +197,14 @@ pub fn set_bitrate(edit state: State, bitrate: Bitrate) {
   proof telling_nobody_is_allowed(old state, state)
 }
 
-fn join(edit state: State, caller: Caller, report: Report, bitrate: Bitrate) -> Id? {
+fn join(edit state: State, caller: Caller, report: Report, station: Station) -> Id? {
   proved require every id: Int { state.row(id)?.name != caller.name }
   claim if (old state).is_sound() { state.is_sound() }
   claim if result is some(id) { state.is_placeable(id) and state.links_of(id) == Links {} }
+
+  // If relays filled the plan while a source was away, it could never bring them the broadcast.
+  absent_sources = station.sources.count(name => not state.has_name(name))
+  if not caller.is_source and state.free_places() <= absent_sources { return none }
 
   route_number = state.new_route_number()
   state.add(Relay {
@@ -200,7 +212,7 @@ fn join(edit state: State, caller: Caller, report: Report, bitrate: Bitrate) -> 
     address: report.address,
     is_source: caller.is_source,
     listeners: report.listeners,
-    feed: Feed(report.spare, bitrate, []),
+    feed: Feed(report.spare, station.bitrate, []),
     route_number,
     up_since: state.clock,
     heard_at: state.clock,

@@ -7,7 +7,7 @@ import ./report { Caller, Name }
 const relay_role = 0
 const source_role = 1
 
-pub type Roster { tokens: config.Tokens, sources: List<Text> }
+pub type Roster { tokens: config.Tokens, pub readonly sources: List<Text> }
 
 pub fn read(file: Path) -> Roster {
   tokens = config.tokens_from_file(file)

@@ -173,6 +173,11 @@ pub fn State.id_of(self, name: Str) -> Id? {
   as_id(key)
 }
 
+pub fn State.has_name(self, name: Str) -> Bool { @relays.find(it => it.name, name) is not none }
+
+// How many more servers the plan can hold.
+pub fn State.free_places(self) -> Int { max_relays - @relays.size() }
+
 pub fn State.relay(self, id: Id) -> Frozen<Relay> { @relays.get(id) else damaged_plan() }
 
 // These are in the order of their ids.

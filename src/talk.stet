@@ -4,10 +4,10 @@ import net
 import server/listener
 import server/rate
 import server/rules
-import ./planner
+import ./planner { Station }
 import ./protocol { Malformed }
 import ./replies
-import ./report { Bitrate, Caller, Report }
+import ./report { Caller, Report }
 import ./roster { Roster }
 import ./state { database }
 
@@ -25,7 +25,7 @@ pub const options: listener.Options = listener.Options {
   memory_per_connection: 64 << 10,
 }
 
-pub fn handle_connection(edit connection: listener.Connection, roster: Roster, bitrate: Bitrate) {
+pub fn handle_connection(edit connection: listener.Connection, roster: Roster, station: Station) {
   // Rule 6: each CALL and LEAVE is made in the name that the connection signed in with.
   claim before planner.call(_, speaker, _, _, _) { sign_in returned some(speaker) }
   claim before planner.leave(_, name) {
@@ -40,7 +40,7 @@ pub fn handle_connection(edit connection: listener.Connection, roster: Roster, b
   loop {
     connection.mark_idle()
     line = connection.read_line(max_line_size)
-    reply = respond(edit connection, caller, line, bitrate) catch e {
+    reply = respond(edit connection, caller, line, station) catch e {
       match e {
         Malformed(:unknown) => return connection.send("ERR unknown\n")
         Malformed(:bad(field)) => "ERR bad {field}"
@@ -66,14 +66,14 @@ fn respond(
   edit connection: listener.Connection,
   caller: Caller,
   line: [u8],
-  bitrate: Bitrate,
+  station: Station,
 ) -> Text {
   request = protocol.parse(line)
   limit = if request is :tree { tree_rate } else { change_rate }
   if not rate.spend(limit, caller.name, 1) { return "ERR busy" }
   match request {
     :hello(_) => fail Malformed.unknown
-    :call(report) => call(caller, report, bitrate)
+    :call(report) => call(caller, report, station)
     :tree => {
       connection.reserve_memory(database.state().id_limit() * tree_bytes_per_relay)
       replies.tree(database.state())
@@ -85,9 +85,9 @@ fn respond(
   }
 }
 
-fn call(caller: Caller, report: Report, bitrate: Bitrate) -> Text {
+fn call(caller: Caller, report: Report, station: Station) -> Text {
   database.change(rules.no_caller(), (state, tx) => {
-    orders = planner.call(edit state, caller, report, bitrate, tx.now) else return "ERR full"
+    orders = planner.call(edit state, caller, report, station, tx.now) else return "ERR full"
     replies.route(orders)
   })
 }

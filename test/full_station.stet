@@ -119,6 +119,19 @@ fn check(all: [Server]) {
   if standbys < servers / 2 { panic("too few relays have a standby") }
 }
 
+fn leave(socket: net.Conn) {
+  socket.add("LEAVE\n".bytes)
+  if read_line(socket) != "OK" { panic("a server couldn't leave") }
+}
+
+// Has the relay that the plan has no place for call, and returns its connection.
+fn turn_away_extra(port: net.Port) -> net.Conn {
+  extra = sign_in(port, servers)
+  extra.add(Server { id: servers, slots: 1 }.call().bytes)
+  if read_line(extra) != "ERR full" { panic("one server too many was let in") }
+  extra
+}
+
 fn start(port: net.Port) -> exec.Child {
   program = Env.get("PROGRAM") else panic("PROGRAM isn't set")
   command = exec.any_program(program, ["--listen", "127.0.0.1:{port}", "--roster", "roster"])
@@ -137,11 +150,15 @@ fn main() {
 
   first = start(port)
   var sockets = List.filled_by(servers, id => sign_in(port, id))
+
+  // The relays all get there before the sources, whose places are kept.
+  for id in 0..sources { all[id].has_left = true }
+  _ = round(edit all, sockets)
+  _ = turn_away_extra(port)
+  for id in 0..sources { all[id].has_left = false }
   settle(edit all, sockets)
 
-  extra = sign_in(port, servers)
-  extra.add(Server { id: servers, slots: 1 }.call().bytes)
-  if read_line(extra) != "ERR full" { panic("one server too many was let in") }
+  extra = turn_away_extra(port)
   extra.add("TREE\n".bytes)
   if not read_line(extra).starts_with("TREE {servers}\n") { panic("the listing is wrong") }
 
@@ -152,15 +169,13 @@ fn main() {
   if round(edit all, sockets) != 0 { panic("the restart moved somebody") }
 
   for id in sources..servers by 10 {
-    sockets[id].add("LEAVE\n".bytes)
-    if read_line(sockets[id]) != "OK" { panic("r{id} couldn't leave") }
+    leave(sockets[id])
     all[id].has_left = true
   }
 
   settle(edit all, sockets)
   for id in sources + 1..servers by 10 {
-    sockets[id].add("LEAVE\n".bytes)
-    if read_line(sockets[id]) != "OK" { panic("r{id} couldn't leave") }
+    leave(sockets[id])
     all[id] = Server { id, slots: all[id].slots }
   }
 
