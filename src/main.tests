@@ -180,6 +180,57 @@ test "a relay that comes back is placed afresh, though its reply is lost and the
   })
 }
 
+// Puts lyon and nice beneath the source. Returns the last reply that each of the three had.
+fn start_small_station() -> Map<Text, Text> {
+  var replies = Map<Text, Text>()
+  for name in ["paris", "lyon", "nice"] {
+    sign_in(name)
+    replies[name] = settle(name, 2, no_route)
+  }
+
+  replies["paris"] = settle("paris", 2, replies["paris"])
+  replies
+}
+
+fn expect_nobody_has_moved(replies: Map<Text, Text>) {
+  for name, last_reply in replies {
+    sign_in_again(name)
+    expect call_after(name, 2, last_reply) == last_reply
+  }
+}
+
+test "relays that wait out a stalled disk keep their places, though another keeps retrying" {
+  with_server(() => {
+    replies = start_small_station()
+    set_disk_fault(:slow(40s))
+    for name in ["paris", "nice"] { expect call_after(name, 2, replies[name]) == "" }
+    for _ in 0..7 {
+      sign_in_again("lyon")
+      expect call_after("lyon", 2, replies["lyon"]) == ""
+      wait(3s)
+    }
+
+    set_disk_fault(:ok)
+    wait(5s)
+    expect_nobody_has_moved(replies)
+  })
+}
+
+test "relays keep their places while the planner keeps crashing, though one gets through each time" {
+  with_server(() => {
+    replies = start_small_station()
+    for _ in 0..6 {
+      scenarios.kill()
+      wait(5s)
+      start(settings.map(word => word[..]))
+      sign_in_again("lyon")
+      _ = call_after("lyon", 2, replies["lyon"])
+    }
+
+    expect_nobody_has_moved(replies)
+  })
+}
+
 // This runs many times, with a crash, a power loss, a full disk or a failed sync at each step.
 test "whatever fails, a route that was given out is remembered" {
   with_server(() => {
