@@ -1,7 +1,8 @@
 // These tests run the real main on a simulated network, disk and clock.
 import tasks
 import server/scenarios {
-  checkpoint, power_loss, wait, send_sigterm, set_disk_fault, start, write_bytes, write_bytes_until,
+  checkpoint, DiskFault, power_loss, wait, send_sigterm, set_disk_fault, start, write_bytes,
+  write_bytes_until,
 }
 
 with scenarios
@@ -228,6 +229,45 @@ test "relays keep their places while the planner keeps crashing, though one gets
     }
 
     expect_nobody_has_moved(replies)
+  })
+}
+
+type Trouble = crashes | power_cuts | disk(DiskFault)
+
+// For five seconds the planner is in trouble, and only these relays are lucky enough to reach it.
+fn suffer(trouble: Trouble, lucky: [Text], replies: Map<Text, Text>) {
+  match trouble {
+    :crashes => scenarios.kill()
+    :power_cuts => power_loss()
+    :disk(fault) => set_disk_fault(fault, optional: true)
+  }
+
+  wait(5s)
+  if trouble is not :disk(_) { start(settings.map(word => word[..])) }
+  for name in lucky {
+    sign_in_again(name)
+    _ = call_after(name, 2, replies[name])
+  }
+}
+
+test "whatever ails the planner, nobody is moved for it, and real silence still counts afterward" {
+  with_server(() => {
+    replies = start_small_station()
+    trouble = each(Trouble.crashes, :power_cuts, :disk(:full), :disk(:slow(90s)))
+    callers: List<Text> = ["lyon", "paris"]
+    lucky = callers.first_items(each(0..=2))
+    for _ in 0..each(1, 8) { suffer(trouble, lucky, replies) }
+
+    set_disk_fault(:ok)
+    wait(2m)
+    expect_nobody_has_moved(replies)
+
+    for _ in 0..6 {
+      wait(5s)
+      for name in callers { _ = call_after(name, 2, replies[name]) }
+    }
+
+    expect field_of(call_after("paris", 2, replies["paris"]), "feed") == "lyon@lyon:80"
   })
 }
 
