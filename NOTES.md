@@ -17,6 +17,7 @@ None.
 Silence
 - A relay is given up on after 20 seconds without a call that confirms its latest route. It loses its slots, and rule 3 no longer covers the standby that it may remember. It can come back at any time.
 - Silence is only counted while some relay is calling. A gap with no calls, or with only sources' calls, counts as 5 seconds.
+- So does a stall of the planner's disk, however many relays retry during it. Nothing is counted in the planner's first 5 seconds, so a run of crashes counts for nothing.
 - If a source is gone, its children stay with it unless another tree has room, since it may still be broadcasting.
 - When the broadcast is cut further up, a relay waits 10 seconds for that to be mended before it's moved.
 - A parent that a child has just switched away from gets nobody new until it next calls.

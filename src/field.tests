@@ -2,6 +2,7 @@
 // They know only what its replies tell them.
 import server/saved_state
 import ./planner { Orders, Station }
+import ./presence
 import ./report { Caller, Delay, Kbps, Listeners, Name, Report }
 import ./state { State }
 
@@ -72,7 +73,8 @@ pub fn Field.try_to_deliver(edit self, name: Name, report: Report) -> Orders? {
   before = copy @state
   caller = Caller { name, is_source: @volunteers[name].is_source }
   sources = @volunteers.filter_map((each, it) => if it.is_source { Text(each) } else { none })
-  reply = planner.call(edit @state, caller, report, Station { bitrate, sources }, @now)
+  clock_limit = presence.clock_limit(@state, uptime: 1h)
+  reply = planner.call(edit @state, caller, report, Station { bitrate, sources }, @now, clock_limit)
   expect keeps_rules(before, @state)
   orders = try reply
   expect orders.feed.size * bitrate <= report.spare

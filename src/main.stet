@@ -30,12 +30,13 @@ fn set_bitrate(bitrate: Bitrate) {
 fn run_listener(options: Options, callers: Roster) {
   address = options.listen
   station = Station { bitrate: options.bitrate, sources: callers.sources }
+  service = talk.Service { roster: callers, station, started_at: Clock.monotonic() }
   has_listened = listener.serve(
     address.host,
     address.port,
     talk.options,
     port => Console.line("listening on {address.line_with_port(port)}"),
-    connection => talk.handle_connection(edit connection, callers, station),
+    connection => talk.handle_connection(edit connection, service),
     talk.send_goodbye,
   )
   if not has_listened { tasks.quit(1) }

@@ -40,6 +40,7 @@ pub fn call(
   report: Report,
   station: Station,
   now: Moment,
+  clock_limit: Duration,
 ) -> Orders? {
   // Rules 1 and 3 go on holding, and the store refuses nothing.
   claim if (old state).is_valid() { state.is_valid() and state.may_follow(old state) }
@@ -72,9 +73,10 @@ pub fn call(
     }
   }
 
-  // Rule 5: however long the planner was out, the gap counts as 5 seconds at most. Nobody is given
-  // up on within 20 seconds of being heard.
+  // Rule 5: however long the planner was out, the gap counts as 5 seconds at most, and no number of
+  // calls takes the clock past its limit. Nobody is given up on within 20 seconds of being heard.
   claim state.clock <= old state.clock + if caller.is_source { 0s } else { 5s }
+  claim state.clock <= max(old state.clock, clock_limit)
   claim every id: Int {
     if (old state).was_heard_since(id, state.clock - 20s) { state.is_present(id) }
   }
@@ -87,7 +89,7 @@ pub fn call(
     }
   }
 
-  tidy(edit state, caller, now)
+  tidy(edit state, caller, now, clock_limit)
   spec tidied = state
   proof telling_nobody_is_allowed(old state, state)
 
@@ -100,8 +102,9 @@ pub fn call(
   orders_for(state, id, follows_latest_route(state, id, report))
 }
 
-fn tidy(edit state: State, caller: Caller, now: Moment) {
+fn tidy(edit state: State, caller: Caller, now: Moment, clock_limit: Duration) {
   claim state.clock <= old state.clock + if caller.is_source { 0s } else { 5s }
+  claim state.clock <= max(old state.clock, clock_limit)
   claim every id: Int {
     if (old state).was_heard_since(id, state.clock - 20s) { state.is_present(id) }
   }
@@ -111,7 +114,7 @@ fn tidy(edit state: State, caller: Caller, now: Moment) {
   claim state.tells_nobody(old state) and state.keeps_bitrates(old state)
 
   // A source may sit beside the planner, and go on calling while no volunteer can get through.
-  if not caller.is_source { presence.advance_clock(edit state, now) }
+  if not caller.is_source { presence.advance_clock(edit state, now, clock_limit) }
   presence.sweep(edit state)
   swaps.tidy(edit state)
 }

@@ -7,11 +7,21 @@ const max_silence = 20s
 
 // The planner's clock only runs while relays are calling. If none has for a long time, the trouble
 // is more likely its own than theirs, so the gap counts as one interval.
-pub fn advance_clock(edit state: State, now: Moment) {
+pub fn advance_clock(edit state: State, now: Moment, limit: Duration) {
   claim old state.clock <= state.clock <= old state.clock + call_interval
+  claim state.clock <= max(old state.clock, limit)
 
-  if now > state.last_call { state.clock += min(now - state.last_call, call_interval) }
+  if now > state.last_call and limit > state.clock {
+    state.clock = min(state.clock + min(now - state.last_call, call_interval), limit)
+  }
+
   state.last_call = now
+}
+
+// How far the clock may run for now. A call shows that one relay can get through, but the others
+// may be waiting for a reply that's stuck behind a sync, or have yet to retry since a restart.
+pub fn clock_limit(saved: State, uptime: Duration) -> Duration {
+  if uptime < call_interval { saved.clock } else { saved.clock + call_interval }
 }
 
 // Frees a relay's slots. Its links are kept, since it may still be passing the broadcast along.

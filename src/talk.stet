@@ -5,6 +5,7 @@ import server/listener
 import server/rate
 import server/rules
 import ./planner { Station }
+import ./presence
 import ./protocol { Malformed }
 import ./replies
 import ./report { Caller, Report }
@@ -25,22 +26,26 @@ pub const options: listener.Options = listener.Options {
   memory_per_connection: 64 << 10,
 }
 
-pub fn handle_connection(edit connection: listener.Connection, roster: Roster, station: Station) {
+// What every connection is served with.
+pub data Service { roster: Roster, station: Station, started_at: MonotonicTime }
+
+pub fn handle_connection(edit connection: listener.Connection, service: Service) {
   // Rule 6: each CALL and LEAVE is made in the name that the connection signed in with.
-  claim before planner.call(_, speaker, _, _, _) { sign_in returned some(speaker) }
+  claim before planner.call(_, speaker, _, _, _, _) { sign_in returned some(speaker) }
   claim before planner.leave(_, name) {
     any sign_in(_, _, _) returned signed_in { signed_in?.name == name }
   }
 
   connection.mark_idle()  // A shutdown doesn't wait for a connection that is between requests.
   hello = connection.read_line(max_hello_size)
-  caller = sign_in(connection.socket, hello, roster) else return connection.send("ERR denied\n")
+  caller =
+    sign_in(connection.socket, hello, service.roster) else return connection.send("ERR denied\n")
   connection.send("OK {caller.name}\n")
 
   loop {
     connection.mark_idle()
     line = connection.read_line(max_line_size)
-    reply = respond(edit connection, caller, line, station) catch e {
+    reply = respond(edit connection, caller, line, service) catch e {
       match e {
         Malformed(:unknown) => return connection.send("ERR unknown\n")
         Malformed(:bad(field)) => "ERR bad {field}"
@@ -66,14 +71,14 @@ fn respond(
   edit connection: listener.Connection,
   caller: Caller,
   line: [u8],
-  station: Station,
+  service: Service,
 ) -> Text {
   request = protocol.parse(line)
   limit = if request is :tree { tree_rate } else { change_rate }
   if not rate.spend(limit, caller.name, 1) { return "ERR busy" }
   match request {
     :hello(_) => fail Malformed.unknown
-    :call(report) => call(caller, report, station)
+    :call(report) => call(caller, report, service)
     :tree => {
       connection.reserve_memory(database.state().id_limit() * tree_bytes_per_relay)
       replies.tree(database.state())
@@ -85,9 +90,11 @@ fn respond(
   }
 }
 
-fn call(caller: Caller, report: Report, station: Station) -> Text {
+fn call(caller: Caller, report: Report, service: Service) -> Text {
+  clock_limit = presence.clock_limit(database.state(), Clock.monotonic() - service.started_at)
   database.change(rules.no_caller(), (state, tx) => {
-    orders = planner.call(edit state, caller, report, station, tx.now) else return "ERR full"
+    orders = planner.call(edit state, caller, report, service.station, tx.now, clock_limit)
+      else return "ERR full"
     replies.route(orders)
   })
 }
