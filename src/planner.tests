@@ -290,6 +290,19 @@ test "nobody is sent to a parent that a child has just given up on, until it cal
   expect it.parents(["d", "f"]) == "e -"
 }
 
+test "a relay that's on the air isn't moved up to a server whose child has just found it down" {
+  var it = station(2)
+  for name in ["a", "b"] { it.add(name, 1) }
+  for (name, slots) in [("c", 0), ("d", 1), ("e", 0)] { it.add(name, slots) }
+  expect it.parents(["c", "d", "e"]) == "a b d"
+
+  it.crash("a")
+  it.volunteers["c"].from = none
+  it.measure("c", "a", :down)
+  for name in ["c", "e"] { it.check_in(name) }
+  expect it.parent("e") == "d" and it.has_audio("e")
+}
+
 test "an orphan goes to its standby first" {
   var it = lopsided()
   it.leave("c")
