@@ -74,6 +74,41 @@ fn Outage.check_in(edit self, name: Name) {
   if orders.again == 0s { @field.check_in(name) }
 }
 
+// ## A server that dies
+
+// A server dies without a word, and everyone else checks in, in a drawn order. Once a relay has
+// told the planner that it's failing, nobody may be sent to it.
+pub fn Outage.check_a_death(edit self) {
+  dead = @names[@rng.below(@names.size)]
+  @field.crash(dead)
+  var is_reported = false
+  @rng.shuffle(edit @names)
+  for name in copy @names {
+    if name == dead { continue }
+    was_reported = is_reported
+    had_it = @holds(name, dead)
+    if had_it {
+      @notice(name, dead)
+      is_reported = true
+    }
+
+    @field.check_in(name)
+    if was_reported or had_it { expect not @holds(name, dead) }
+  }
+}
+
+fn Outage.holds(self, name: Name, host: Name) -> Bool {
+  @field.volunteers[name].parent == host or @field.volunteers[name].standby == host
+}
+
+// A relay that switches to its standby needn't say why. Any other reports the server as down.
+fn Outage.notice(edit self, name: Name, dead: Name) {
+  @field.tune_in(name)
+  edit it = @field.volunteers[name]
+  has_switched = it.parent == dead and it.from is not none
+  if not has_switched or @rng.below(2) == 0 { it.delays[dead] = :down }
+}
+
 // ## Room
 
 // Whether `host` has the broadcast and a slot, and the orphan can reach it without breaking rule 1

@@ -817,6 +817,12 @@ test "in a drawn station, an orphan gets a parent on its next call whenever ther
   it.check_nobody_is_left_out()
 }
 
+test "in a drawn station, nobody is sent to a dead server once a relay has found it failing" {
+  set_time_limit(120s)
+  var it = Outage(u64(each(0..100)))
+  it.check_a_death()
+}
+
 test "the rules hold throughout a storm, and afterward the trees fill up and stop changing" {
   set_time_limit(120s)
   var it = Storm(u64(each(0..200)))
