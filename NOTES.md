@@ -20,7 +20,7 @@ Silence
 - So does a stall of the planner's disk, however many relays retry during it. Nothing is counted in the planner's first 5 seconds, so a run of crashes counts for nothing.
 - If a source is gone, its children stay with it unless another tree has room, since it may still be broadcasting.
 - When the broadcast is cut further up, a relay waits 10 seconds for that to be mended before it's moved.
-- A parent that a child has just switched away from gets nobody new until it next calls.
+- A server is doubted when a child switches away from it, or when a relay that has it as parent or standby reports it as `down`. It then gets nobody new until it next calls.
 
 Coming back
 - A relay that comes back, after leaving or being given up on, is placed by the usual rules, in the trees as they are now. It keeps the children that haven't moved.
@@ -29,7 +29,7 @@ Coming back
 - A relay that restarts without LEAVE, before it's given up on, keeps its place and its route's number.
 
 Parents
-- In rule 4, room is a slot that's free or only holds an idle standby, at a server that's on the air, that the orphan can reach, and that it can join without breaking rule 1 or 3. If another relay's standby is what's in the way, the orphan waits until that's withdrawn or its relay is forgotten.
+- In rule 4, room is a slot that's free or only holds an idle standby, at a server that's on the air and isn't doubted, that the orphan can reach, and that it can join without breaking rule 1 or 3. If another relay's standby is what's in the way, the orphan waits until that's withdrawn or its relay is forgotten.
 - An orphan goes to its standby. Otherwise a relay goes to the server with room that's fewest hops from a source, and then to the one with the least delay. A delay that wasn't measured counts as 100 ms.
 - A relay is only given children once it reports that it has the broadcast.
 - A relay moves up when there's room nearer a source, but a departed relay's slot is kept for its children. It moves sideways if twice the new delay, plus 20 ms, is no more than its present one.

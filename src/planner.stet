@@ -308,8 +308,8 @@ fn place(edit state: State, search: Search, report: Report) {
   claim has_placed(search, old state, state)
 
   route = search.survey.plan[search.id].latest else return rescue(edit state, search)
+  note_doubts(edit state, search, route, report)
   if route.standby is some(standby) and has_switched_to(search, standby, report) {
-    doubt(edit state, route.parent)
     proof routes.links_are_not_barred(search.survey.plan, search.id, standby)
     move(edit state, search, standby)
   } else if not is_working(state, search, route.parent) {
@@ -396,11 +396,23 @@ fn has_switched_to(search: Search, standby: Id, report: Report) -> Bool {
   report.from == search.survey.relay(standby).name and is_worth_keeping(search, standby)
 }
 
-fn doubt(edit state: State, parent: Id) {
-  claim if (old state).is_sound() { state.is_sound() }
+// Only servers on the relay's own route count. It's about to give up its slots there, which others
+// would take, and it can't go on casting doubt once it has.
+fn note_doubts(edit state: State, search: Search, route: Route, report: Report) {
+  proved require is_current(search, state) and search.survey.plan[search.id].latest == route
+  claim state.is_sound() == (old state).is_sound()
+  claim is_current(search, state) and state.only_takes_notes(old state, search.id)
+
+  has_switched = route.standby is some(standby) and has_switched_to(search, standby, report)
+  if has_switched or not search.can_reach(route.parent) { doubt(edit state, route.parent) }
+  if route.standby is some(standby) and not search.can_reach(standby) { doubt(edit state, standby) }
+}
+
+fn doubt(edit state: State, host: Id) {
+  claim state.is_sound() == (old state).is_sound()
   claim every id: Id { state.only_takes_notes(old state, id) }
 
-  state.update(parent, host => { host.is_doubted = true })
+  state.update(host, relay => { relay.is_doubted = true })
 }
 
 fn note_stranding(edit state: State, survey: Survey, id: Id) {

@@ -17,7 +17,7 @@ pub data Relay {
   route_number: Int,            // The number that the relay quotes to confirm `route()`.
   has_broadcast: Bool = false,  // By its own account, when it last confirmed a route.
   is_gone: Bool = false,        // It has left or gone silent.
-  is_doubted: Bool = false,     // Since it last called, a child has switched to its standby.
+  is_doubted: Bool = false,     // Since it last called, a relay that it feeds has found it failing.
 
   // It has come back, and been told to let go of its `links`, which have no slots any more.
   is_starting_over: Bool = false,
