@@ -231,6 +231,17 @@ test "a departed relay's slot goes to its child, whoever calls first" {
   expect it.parents(["c", "d"]) == "paris b"
 }
 
+test "a departed relay's slot goes to its child, though a relay that was waiting calls first" {
+  var it = station(1)
+  it.add("a", 1)
+  it.add("b", 0, listeners: 19)
+  it.add("w", 0)
+  expect it.parents(["a", "b", "w"]) == "paris a -"
+  it.leave("a")
+  for name in ["w", "b"] { it.check_in(name) }
+  expect it.parents(["b", "w"]) == "paris -"
+}
+
 // ## Standbys
 
 test "a standby is on another branch, and the source's own children have none" {
