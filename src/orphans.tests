@@ -74,6 +74,31 @@ fn Outage.check_in(edit self, name: Name) {
   if orders.again == 0s { @field.check_in(name) }
 }
 
+// ## Who calls first
+
+// A relay leaves, and one of its children is the last to call, after some newcomers too. If it
+// would have had the departed relay's slot by calling at once, there must still be room for it.
+pub fn Outage.check_a_late_orphan(edit self) {
+  @rng.shuffle(edit @names)
+  orphan: Name = @names.first_where(name => @grandparent(name) is not none) else return
+  host = @grandparent(orphan) else panic("it was just found")
+  departed = @field.volunteers[orphan].parent else panic("it was just found")
+  @field.leave(departed)
+  var at_once = copy @field
+  if at_once.call(orphan).parent?.name != host { return }
+
+  for name in copy @names {
+    if name != departed and @field.parent(name) != departed { @field.check_in(name) }
+  }
+
+  for n in 0..@rng.below(20) { @field.add("new{n}", 0, listeners: @rng.below(100)) }
+  expect @has_room(@field, host, orphan) and @field.call(orphan).parent is not none
+}
+
+fn Outage.grandparent(self, name: Name) -> Name? {
+  @field.volunteers[try @field.volunteers[name].parent].parent
+}
+
 // ## A server that dies
 
 // A server dies without a word, and everyone else checks in, in a drawn order. Once a relay has

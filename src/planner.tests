@@ -242,6 +242,16 @@ test "a departed relay's slot goes to its child, though a relay that was waiting
   expect it.parents(["b", "w"]) == "paris -"
 }
 
+test "only the one slot is kept for a departed relay's children" {
+  var it = chain()
+  it.volunteers["paris"].spare = 200
+  it.check_in("paris")
+  it.leave("a")
+  for name in ["v", "w"] { it.add(name, 0) }
+  it.check_in("b")
+  expect it.parents(["v", "w", "b"]) == "paris - paris"
+}
+
 // ## Standbys
 
 test "a standby is on another branch, and the source's own children have none" {
@@ -826,6 +836,12 @@ test "in a drawn station, an orphan gets a parent on its next call whenever ther
   it.strike()
   for _ in 0..12 { it.round() }
   it.check_nobody_is_left_out()
+}
+
+test "in a drawn station, an orphan that calls last still has the room that its parent left" {
+  set_time_limit(120s)
+  var it = Outage(u64(each(0..100)))
+  it.check_a_late_orphan()
 }
 
 test "in a drawn station, nobody is sent to a dead server once a relay has found it failing" {
