@@ -32,7 +32,8 @@ Parents
 - In rule 4, room is a slot that's free or only holds an idle standby, at a server that's on the air and isn't doubted, that the orphan can reach, and that it can join without breaking rule 1 or 3. If another relay's standby is what's in the way, the orphan waits until that's withdrawn or its relay is forgotten.
 - An orphan goes to its standby. Otherwise a relay goes to the server with room that's fewest hops from a source, and then to the one with the least delay. A delay that wasn't measured counts as 100 ms.
 - A relay is only given children once it reports that it has the broadcast.
-- A relay moves up when there's room nearer a source, but a departed relay's slot is kept for its children. It moves sideways if twice the new delay, plus 20 ms, is no more than its present one.
+- A departed relay's slot is kept for orphans until no relay holds the departed one as parent or standby. Meanwhile nobody moves up to that server or gets it as a standby.
+- A relay moves up when there's room nearer a source. It moves sideways if twice the new delay, plus 20 ms, is no more than its present one.
 - A relay that has no parent calls every 2 seconds, and others every 5.
 
 Strong and steady relays

@@ -17,6 +17,7 @@ spec fn Search.is_open(self, host: Id) -> Bool {
   @is_on_air(host)
     and @can_reach(host)
     and not @survey.relay(host).is_doubted
+    and not @would_crowd_out_orphans(host)
     and not routes.is_barred(@survey.plan, @id, host)
 }
 
@@ -139,6 +140,10 @@ fn Search.is_reserved(self, host: Id) -> Bool {
   @survey.is_kept_for_orphans(host) or @survey.is_kept_for_a_swap(host, @id)
 }
 
+inline fn Search.would_crowd_out_orphans(self, host: Id) -> Bool {
+  @survey.is_all_kept_for_orphans(host) and not @survey.is_orphan(@id)
+}
+
 fn Search.nearest(self, suitable: [Id]) -> Id? {
   proved require every host in suitable { @is_on_air(host) }
   claim if result is some(host) {
@@ -157,7 +162,10 @@ fn Search.safe_hosts(self, suitable: [Id]) -> List<Id> {
   claim every host in result { suitable.has(host) and @is_open(host) }
   claim every host in suitable { not @is_open(host) or result.has(host) }
 
-  hosts = suitable.filter(host => @can_reach(host) and not @survey.relay(host).is_doubted)
+  hosts = suitable.filter(host => {
+    @can_reach(host) and not @survey.relay(host).is_doubted and not @would_crowd_out_orphans(host)
+  })
+
   if hosts.is_empty() { return hosts }
   barred = routes.barred_for(@survey.plan, @id)
   hosts.filter(host => not barred[host])

@@ -646,11 +646,15 @@ test "a relay that comes back keeps its children and its old slot from others wh
 
 test "a relay that left partway through a move can come back" {
   var it = chain()
+  for (name, slots) in [("e", 1), ("d", 0)] { it.add(name, slots) }
   it.volunteers["paris"].spare = 200
   it.check_in("paris")
   expect it.call("b").parent?.name == "paris"
   it.leave("b")
-  it.add("d", 0)
+
+  // The slot that b was moving to is kept for orphans, so it takes one to fill it.
+  it.leave("e")
+  it.check_in("d")
   expect it.parent("d") == "paris"
 
   it.follow("b", it.restart("b"))

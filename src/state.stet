@@ -34,6 +34,9 @@ pub fn Relay.route(self) -> Route? {
   if @is_starting_over { none } else { @links.latest }
 }
 
+// Whether it has lost its slots, and hasn't been placed again.
+pub fn Relay.has_departed(self) -> Bool { @is_gone or @is_starting_over }
+
 // The climber is to take the weaker relay's slot at `host`.
 pub data Swap { climber: Id, weaker: Id, host: Id, ends_at: Duration }
 

@@ -11,7 +11,7 @@ pub type Survey {
   // The relays that have the broadcast by an unbroken path from a source, nearest first.
   pub readonly on_air: List<Id> = [],
   depths: List<Size?>,
-  kept_for_orphans: Set<Id>,
+  departed_from: Map<Id, List<Id>>,  // For each server, the children that it has lately lost.
   swaps: List<Swap>,
 }
   claim @plan.size == @relays.size and @depths.size == @relays.size and @relays.size <= max_relays
@@ -36,7 +36,7 @@ pub fn Survey.new(state: State) -> Survey {
 
   size = state.id_limit()
   var relays: Rows = List.filled(size, none), plan = List.filled(size, Links {})
-  var sources = List<Id>(), kept_for_orphans = Set<Id>()
+  var sources = List<Id>(), departed_from = Map<Id, List<Id>>()
   rows = state.all_relays()
   spec listed = rows
   for at, (id, relay) in take rows {
@@ -46,8 +46,8 @@ pub fn Survey.new(state: State) -> Survey {
 
     plan[id] = relay.links
     if relay.is_source and relay.has_broadcast { sources.push(id) }
-    if (relay.is_gone or relay.is_starting_over) and relay.links.latest is some(route) {
-      kept_for_orphans.add(route.parent)
+    if relay.has_departed() and relay.links.latest is some(route) {
+      departed_from.get_or_insert(route.parent, []).push(id)
     }
 
     relays[id] = relay
@@ -67,7 +67,7 @@ pub fn Survey.new(state: State) -> Survey {
     relays,
     plan,
     depths: List.filled(size, none),
-    kept_for_orphans,
+    departed_from,
     swaps: state.swaps,
   }
 
@@ -173,7 +173,20 @@ pub inline fn Survey.depth(self, id: Id) -> Size { @depths[id] else never }
 
 // The slot of a relay that's gone is kept for its children, so that a relay that happens to call
 // first doesn't take it from them. That goes on while the relay is starting over.
-pub fn Survey.is_kept_for_orphans(self, host: Id) -> Bool { @kept_for_orphans.has(host) }
+pub fn Survey.is_kept_for_orphans(self, host: Id) -> Bool { @departed_from.has(host) }
+
+// Whether those slots are all the room that the server has.
+pub fn Survey.is_all_kept_for_orphans(self, host: Id) -> Bool {
+  proved require @has(host)
+
+  departed = @departed_from.get(host) else return false
+  feed = @relay(host).feed
+  feed.slots() - feed.relays.size + @idle_standbys(host).size <= departed.size
+}
+
+pub inline fn Survey.is_orphan(self, id: Id) -> Bool {
+  @parent(id) is some(parent) and @relay(parent).has_departed()
+}
 
 // Whether a server's free slots are being kept for some climber other than `id`.
 pub fn Survey.is_kept_for_a_swap(self, host: Id, id: Id) -> Bool {
