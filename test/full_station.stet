@@ -132,9 +132,11 @@ fn turn_away_extra(port: net.Port) -> net.Conn {
   extra
 }
 
+// The planner gets 4,096 open files, which is all that many systems allow.
 fn start(port: net.Port) -> exec.Child {
   program = Env.get("PROGRAM") else panic("PROGRAM isn't set")
-  command = exec.any_program(program, ["--listen", "127.0.0.1:{port}", "--roster", "roster"])
+  script = `ulimit -n 4096 && exec "$0" --listen "$1" --roster roster`
+  command = exec.any_program("sh", ["-c", script, copy Str(program), "127.0.0.1:{port}"])
   :started(planner) = exec.start(command, exec.Start { output: :pipe, error: :inherit })
     else panic("the planner didn't start")
   if Exec.stream(planner, :output)?.next() is none { panic("the planner didn't start") }
