@@ -23,6 +23,7 @@ const tree_rate = rate.Rate { name: "trees", n: 1, per: 10s, burst: 10 }
 pub const options: listener.Options = listener.Options {
   request_read_timeout: 10s,
   shutdown_timeout: 4s,
+  files_per_connection: 0,
   memory_per_connection: 64 << 10,
 }
 
