@@ -320,6 +320,17 @@ test "a relay that floods the planner is refused, and others aren't" {
   })
 }
 
+// Signs in on a connection that has this number, and returns the reply.
+fn open_another(name: Str, number: Int) -> Text { send("{name}{number}", "HELLO {token_of(name)}") }
+
+test "a relay that never closes its connections is refused, and the source isn't" {
+  with_server(() => {
+    replies = List.filled_by(100, number => open_another("lyon", number))
+    expect replies.last() == "ERR busy"
+    start_paris()
+  })
+}
+
 test "a call that can't be saved is refused" {
   with_server(() => {
     sign_in("lyon")
