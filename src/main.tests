@@ -331,6 +331,35 @@ test "a relay that never closes its connections is refused, and the source isn't
   })
 }
 
+test "of a name's connections that come at once 64 get in, and one that ends in any way makes room" {
+  with_server(() => {
+    numbers = List.filled_by(70, number => number)
+    replies = simulate(only: [], () => tasks.map(numbers, n => open_another("lyon", n)))
+    expect replies.count(reply => reply == "OK lyon") == 64
+    expect replies.count(reply => reply == "ERR busy") == 6
+    sign_in("nice")
+
+    held = "lyon{replies.find_where(reply => reply == "OK lyon") else panic("64 got in")}"
+    match each(0..3) {
+      0 => scenarios.close(held)
+      1 => expect send(held, "PLAY") == "ERR unknown"
+      else => expect send(held, "x".repeat(20_000)) == "ERR long"
+    }
+
+    wait(1s)
+    expect open_another("lyon", 70) == "OK lyon" and open_another("lyon", 71) == "ERR busy"
+  })
+}
+
+test "a relay that loses a connection every second, without closing it, is never refused" {
+  with_server(() => {
+    for number in 0..150 {
+      expect open_another("lyon", number) == "OK lyon"
+      wait(1s)
+    }
+  })
+}
+
 test "a call that can't be saved is refused" {
   with_server(() => {
     sign_in("lyon")
