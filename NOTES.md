@@ -59,4 +59,5 @@ Callers
 - Of the plan's 2,000 places, one is kept for each source on the roster. A source that's added to the roster while the plan is full gets the next place that comes free.
 - A name has up to 64 letters, digits, dots, hyphens and underscores, and doesn't begin with a hyphen.
 - The planner believes what a relay reports. Anyone on the roster can see every server's address.
+- Each name may hold 64 connections. A HELLO on one more gets `ERR busy`, and that connection is closed.
 - Each name may make 5 calls a second, in bursts of 100, and one TREE in 10 seconds, in bursts of 10.

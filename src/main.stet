@@ -10,6 +10,7 @@ import tasks
 import server/listener
 import server/rules
 import server/saved_state
+import ./connections
 import ./planner { Station }
 import ./report { Bitrate }
 import ./roster { Roster }
@@ -52,7 +53,7 @@ fn main() {
   with saved_state.Store = database.open_in(data, saved_state.Options {}) {
     database.upkeep().run(() => {
       set_bitrate(options.bitrate)
-      run_listener(options, callers)
+      with connections.Connections = connections.new() { run_listener(options, callers) }
     })
   }
 }

@@ -4,6 +4,7 @@ import net
 import server/listener
 import server/rate
 import server/rules
+import ./connections
 import ./planner { Station }
 import ./presence
 import ./protocol { Malformed }
@@ -41,6 +42,8 @@ pub fn handle_connection(edit connection: listener.Connection, service: Service)
   hello = connection.read_line(max_hello_size)
   caller =
     sign_in(connection.socket, hello, service.roster) else return connection.send("ERR denied\n")
+  _seat =
+    connections.take_seat(caller.name, connection.socket) else return connection.send("ERR busy\n")
   connection.send("OK {caller.name}\n")
 
   loop {
