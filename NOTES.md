@@ -1,7 +1,11 @@
 # Notes
 
 ## Open questions
-None.
+1. **Should the planner give up on nearly everyone at once?** If a network fault lets just one relay reach it, the others are given up on after 20 seconds, and any parent that still gets through is told to cut them off. It could stop counting while most relays are silent, but it would then be slow to mend a real failure of many.
+2. **Should a source that can't reach the planner count as on the air while its children say that they're getting the broadcast?** Today its tree stays connected, but loses its standbys, and no orphan or newcomer is placed in it until the source calls again.
+3. **May an orphan's place outweigh another relay's standby?** Today an orphan is told `parent=-` if the only room would break rule 3 for a standby that's still held, even by a relay that's gone. That lasts some seconds. The alternative is to break rule 3 for that long.
+4. **May a relay stay on its old parent if the new one doesn't answer?** Today it has to let go. So if the planner fails just after giving out a move, before the new parent has heard of it, that relay is off the air until the planner is back, which falls short of rule 5. The alternative is to let it stay, and tell the planner so.
+5. **Should a server be passed over as a standby because its own standby leads through the relay's parent?** Today it is, so that rule 3 survives any number of switches, and some relays have no standby though another tree has free slots. The alternative is to judge by parents alone, and mend rule 3 after a switch.
 
 ## Rules that must always hold
 1. No relay is ever beneath one of its own descendants, even partway through a move, or after any number of relays have switched to their standbys.
