@@ -148,11 +148,21 @@ pub fn Field.crash(edit self, name: Name) {
 pub fn Field.follow(edit self, name: Name, orders: Orders) {
   edit it = @volunteers[name]
   it.feed = orders.feed.map(peer => peer.name)
-  if orders.route == it.route { return }
+  if orders.route == it.route and orders.parent?.name == it.parent { return }
   it.route = orders.route
   it.parent = orders.parent?.name
   it.standby = orders.standby?.name
   it.from = it.parent
+}
+
+// The new parent doesn't answer, so the relay stays on its old one, and lets go of all else.
+pub fn Field.stay(edit self, name: Name, orders: Orders) {
+  new_parent = orders.parent else panic("{name} wasn't told to move")
+  edit it = @volunteers[name]
+  it.feed = orders.feed.map(peer => peer.name)
+  it.route = orders.route
+  it.standby = none
+  it.delays[new_parent.name] = :down
 }
 
 pub fn Field.call(edit self, name: Name) -> Orders { @deliver(name, @report(name)) }

@@ -181,6 +181,35 @@ test "a relay that comes back is placed afresh, though its reply is lost and the
   })
 }
 
+test "a relay stays on its old parent, though the planner is killed just after it gives out a move" {
+  with_server(() => {
+    names = ["paris", "lyon", "nice"]
+    for name in names { sign_in(name) }
+    paris = settle("paris", 1, no_route)
+    lyon = settle("lyon", 1, no_route)
+    nice = settle("nice", 0, no_route)
+    wait(6s)
+    _ = settle("paris", 2, paris)
+    expect call_after("nice", 0, nice).starts_with("ROUTE 6 parent=paris@")
+
+    if each(true, false) {
+      scenarios.kill()
+      wait(30s)
+      start(settings.map(word => word[..]))
+      for name in names { sign_in_again(name) }
+    }
+
+    stay = "CALL address=nice:80 spare=0 listeners=10 from=lyon delays=paris:down"
+    for (route, again) in [(6, 0), (7, 5)] {
+      reply = send("nice", "{stay} route={route}")
+      expect reply == "ROUTE 7 parent=lyon@lyon:80 standby=- feed=- again={again}"
+      expect field_of(call_after("lyon", 1, lyon), "feed") == "nice@nice:80"
+    }
+
+    expect field_of(call_after("paris", 2, paris), "feed") == "lyon@lyon:80"
+  })
+}
+
 // Puts lyon and nice beneath the source. Returns the last reply that each of the three had.
 fn start_small_station() -> Map<Text, Text> {
   var replies = Map<Text, Text>()

@@ -722,6 +722,54 @@ test "the standby that's told again after a restart isn't put beneath the parent
   expect it.standby("metz") == "-" and it.parent("nice") == "lyon"
 }
 
+// ## A move that fails
+
+// Returns a station in which nice gets the broadcast from lyon, and the orders that move it up to
+// paris, which it hasn't followed.
+fn nice_is_told_to_move() -> (Field, Orders) {
+  var it = station(1)
+  for (name, slots) in [("lyon", 1), ("nice", 0)] { it.add(name, slots) }
+  it.run(6s)
+  it.volunteers["paris"].spare = 200
+  it.check_in("paris")
+  orders = it.call("nice")
+  expect it.parent("nice") == "lyon" and orders.parent?.name == "paris"
+  (it, orders)
+}
+
+test "a relay whose new parent doesn't answer is given its old one again" {
+  (start, move) = nice_is_told_to_move()
+  var it = start
+  it.stay("nice", move)
+  orders = it.call("nice")
+  expect orders.route > move.route and orders.parent?.name == "lyon" and orders.again == 0s
+  expect it.feed("lyon") == "nice"
+
+  // If that reply is lost, the same call gets it again.
+  expect it.call("nice") == orders
+
+  it.follow("nice", orders)
+  expect it.call("nice") == Orders { ..orders, again: 5s }
+  expect it.feed("lyon") == "nice" and it.feed("paris") == "lyon"
+}
+
+test "a move is repeated unless the new parent is down, and the old one is there and has the slot" {
+  (start, move) = nice_is_told_to_move()
+  var it = start
+  it.stay("nice", move)
+  match each(0..4) {
+    0 => {
+      it.volunteers["lyon"].spare = 0
+      expect it.feed("lyon") == ""
+    }
+    1 => it.leave("lyon")
+    2 => it.measure("nice", "paris", :ms(10))
+    else => it.volunteers["nice"].route -= 1
+  }
+
+  expect it.call("nice") == move
+}
+
 // ## Swaps
 
 // Runs the station, and checks that nobody is ever without a parent.
