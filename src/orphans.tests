@@ -134,6 +134,38 @@ fn Outage.notice(edit self, name: Name, dead: Name) {
   if not has_switched or @rng.below(2) == 0 { it.delays[dead] = :down }
 }
 
+// ## Moves that fail
+
+// A new source draws relays toward it, but no new parent answers. Before each relay can say so, the
+// planner may be out for a while, and newcomers may call. The relay must keep the broadcast.
+pub fn Outage.check_failed_moves(edit self) {
+  @field.add_source("new", 1 + @rng.below(3))
+  @rng.shuffle(edit @names)
+  for name in copy @names {
+    old_parent = @field.volunteers[name].parent
+    orders = @field.call(name)
+    if not @field.has_audio(name) or orders.parent?.name == old_parent {
+      @field.follow(name, orders)
+      @field.check_in(name)
+      continue
+    }
+
+    @field.stay(name, orders)
+    if @rng.below(8) == 0 {
+      @field.now += 10m
+      for other in copy @names {
+        if other != name { @field.check_in(other) }
+      }
+    }
+
+    if @rng.below(2) == 0 { @field.add("{name}-rival", 0, listeners: @rng.below(100)) }
+    @field.follow(name, @field.call(name))
+    expect @field.volunteers[name].parent == old_parent and @field.has_audio(name)
+    @field.check_in(name)
+    expect @field.has_audio(name)
+  }
+}
+
 // ## Room
 
 // Whether `host` has the broadcast and a slot, and the orphan can reach it without breaking rule 1

@@ -1,5 +1,5 @@
-// Puts a station through lost and late calls, half-finished moves, crashes and changes of
-// bandwidth. The rules are judged by what the volunteers hold, and not by the planner's records.
+// Puts a station through lost and late calls, half-finished and failed moves, crashes and changes
+// of bandwidth. The rules are judged by what the volunteers hold, not by the planner's records.
 import random
 import ./field { bitrate, Field, Volunteer }
 import ./planner { Orders }
@@ -45,6 +45,24 @@ fn Storm.advance(edit self, name: Name) {
   @half_done[name] = @field.deliver(name, @field.report(name))
 }
 
+// If the relay is partway through a move, it stays on its old parent, and says so. That call may be
+// late, or get no reply.
+fn Storm.fail_move(edit self, name: Name) {
+  orders = copy (@half_done.get(name) else return)
+  it = @field.volunteers[name]
+  if orders.route == it.route or it.parent is none or it.from != it.parent { return }
+  if orders.parent is none or orders.parent?.name == it.parent { return }
+
+  @field.stay(name, orders)
+  match @rng.below(3) {
+    0 => @late_calls.push((name, @field.report(name)))
+    1 => _ = @field.call(name)
+    else => {}
+  }
+
+  @half_done[name] = @field.call(name)
+}
+
 fn Storm.stop(edit self, name: Name, says_goodbye: Bool) {
   if says_goodbye { @field.leave(name) } else { @field.crash(name) }
   _ = @half_done.swap_remove(name)
@@ -71,6 +89,7 @@ pub fn Storm.step(edit self) {
       it.from = it.standby else it.from
     }
     25..=27 => @field.now += 1s * @rng.below(6)
+    28..=37 => @fail_move(name)
     else => @advance(name)
   }
 }
