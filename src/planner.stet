@@ -1,6 +1,6 @@
 // What the planner does when a relay calls. Nothing here waits, so its tests need no fakes.
 //
-// A relay's route only changes during its own call, and it's only sent to a server once it has
+// A relay's route only changes during its own call, and it's only sent to a new server once it has
 // confirmed the last one.
 part promises, proofs/planner
 
@@ -132,7 +132,9 @@ fn act_on(edit state: State, id: Id, caller: Caller, report: Report, is_newcomer
     state.is_not_orphaned(id)
   }
 
-  claim if not is_newcomer and not follows(old state, id, report) {
+  claim if not is_newcomer
+      and not follows(old state, id, report)
+      and not may_stay(old state, id, report) {
     state.links_of(id) == (old state).links_of(id)
   }
 
@@ -152,6 +154,9 @@ fn act_on(edit state: State, id: Id, caller: Caller, report: Report, is_newcomer
   } else if is_newcomer {
     // Whatever a newcomer is still connected to, nobody is put beneath it until it confirms.
     replan(edit state, id, report)
+  } else if may_stay(state, id, report) {
+    stay(edit state, id, caller, report)
+    proof routes.dropping_is_safe((old state).all_links(), state.all_links())
   } else if state.relay(id).is_gone and not state.relay(id).is_starting_over {
     // This happens once, or a relay that never confirms could hold on to its children forever.
     presence.take_back(edit state, id)
@@ -250,8 +255,29 @@ fn follows_latest_route(state: State, id: Id, report: Report) -> Bool {
   relay.route() is some(route) and route.hosts().any(host => state.relay(host).name == from)
 }
 
-// Only a call that confirms counts as being heard. Otherwise a relay that never finished its move
-// could hold two routes' slots forever.
+// Whether the relay has found its new parent down, and is still on an old one that can feed it.
+fn may_stay(state: State, id: Id, report: Report) -> Bool {
+  relay = state.relay(id)
+  (some(new_route), some(old_route)) = (relay.route(), relay.links.previous) else return false
+  old_parent = state.relay(old_route.parent)
+  report.route == relay.route_number
+    and report.from == old_parent.name
+    and report.delays.get(state.relay(new_route.parent).name) == :down
+    and old_parent.feed.relays.has(id)
+    and (old_parent.is_source or not old_parent.is_gone)
+}
+
+fn stay(edit state: State, id: Id, caller: Caller, report: Report) {
+  proved require may_stay(state, id, report)
+
+  Links { latest: some(new_route), previous: some(old_route) } = state.relay(id).links else never
+  doubt(edit state, new_route.parent)
+  state.turn_back(id, old_route, new_route)
+  record(edit state, id, caller, report)
+}
+
+// Only a call that confirms a route, or calls off a move, counts as being heard. Otherwise a relay
+// that never finished its move could hold two routes' slots forever.
 fn record(edit state: State, id: Id, caller: Caller, report: Report) {
   claim if (old state).is_sound() { state.is_sound() }
 

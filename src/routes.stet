@@ -182,8 +182,14 @@ pub fn is_safe_change(before: [Links], after: [Links]) -> Bool {
   not barred[standby] and not marks_beneath(kept, route.parent)[standby]
 }
 
+// A route is old if it's one of these, with or without its standby.
 fn is_old(links: Links, route: Route?) -> Bool {
-  route is none or route == links.latest or route == links.previous
+  it = route else return true
+  is_part_of(it, links.latest) or is_part_of(it, links.previous)
+}
+
+fn is_part_of(route: Route, whole: Route?) -> Bool {
+  route == whole or (route.standby is none and route.parent == whole?.parent)
 }
 
 // Marks the relays that `id` can't take as a parent or as a standby.

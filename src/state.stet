@@ -273,6 +273,24 @@ pub fn State.offer(edit self, id: Id, route: Route?) {
   })
 }
 
+// Calls off a move, for a relay that has let go of all but its old parent. The route that it was
+// given counts as held until it confirms, since its call may be an old one that was delayed.
+pub fn State.turn_back(edit self, id: Id, old_route: Route, new_route: Route) {
+  proved require @links_of(id) == Links { latest: new_route, previous: old_route }
+  claim if (old self).is_sound() { @is_sound() }
+
+  links = Links { latest: Route { parent: old_route.parent }, previous: new_route }
+  if old_route.standby is some(standby) and not links.hosts().has(standby) {
+    @update(standby, relay => relay.feed.remove(id))
+  }
+
+  number = @new_route_number()
+  @update(id, relay => {
+    relay.links = links
+    relay.route_number = number
+  })
+}
+
 // Tells a relay that has lost its slots to let go of every server. Unlike an offer, this can be
 // done partway through a move. Both of its routes still count as held until it confirms, since even
 // a call that says it has restarted may be an old one that was delayed.
