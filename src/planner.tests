@@ -164,6 +164,47 @@ test "nobody is given up on while only the source can reach the planner" {
   expect it.volunteers == before
 }
 
+// ## When most relays are silent
+
+test "nobody is cut off while only the source and one relay can reach the planner" {
+  var it = station(5)
+  silent: List<Name> = ["nice", "metz", "brest", "caen"]
+  for name in silent + ["lyon"] { it.add(name, 0) }
+  it.run(6s)
+  before = copy it.volunteers
+  for name in silent { it.volunteers[name].is_up = false }
+  it.run(40s)
+  expect it.feed("paris") == "nice metz brest caen lyon"
+
+  for name in silent {
+    it.now += 1s
+    it.volunteers[name].is_up = true
+    it.check_in(name)
+  }
+
+  it.run(5s)
+  expect it.volunteers == before
+}
+
+test "when most relays die, one that has lost the broadcast is still given a parent" {
+  var it = station(4)
+  dead: List<Name> = ["nice", "metz", "brest", "caen"]
+  for name in dead {
+    it.add(name, if name == "nice" { 1 } else { 0 })
+  }
+
+  it.add("lyon", 0)
+  it.run(6s)
+  expect it.parent("lyon") == "nice"
+
+  for name in dead { it.crash(name) }
+  it.run(each(0s, 1m))  // It may take lyon a while to notice.
+  it.volunteers["lyon"].from = none
+  it.measure("lyon", "nice", :down)
+  it.run(25s)
+  expect it.parent("lyon") == "paris"
+}
+
 // ## Delays and free slots
 
 // Returns a station in which a and b are beneath the source, and have two free slots each.
