@@ -166,6 +166,34 @@ pub fn Outage.check_failed_moves(edit self) {
   }
 }
 
+// ## A fault in front of the planner
+
+// Most relays, and perhaps some sources, can't reach the planner for a while, and the rest have the
+// broadcast. Each server tries every five seconds, at a moment of its own. Nobody may be cut off.
+pub fn Outage.check_a_broken_tunnel(edit self) {
+  @field.run(30s)
+  @rng.shuffle(edit @names)
+  relays = @names.filter(name => not @field.volunteers[name].is_source)
+  most = max(4, relays.size / 2 + 1)
+  if relays.size < most { return }
+
+  on_air = @names.filter(name => @field.has_audio(name))
+  lucky = on_air.first_items(@rng.below(relays.size - most + 1))
+  moments = @names.map(_ => @rng.below(5))
+  begins = 5 + @rng.below(5)
+  ends = begins + @rng.below(90)
+  for second in 0..ends + 10 {
+    @field.now += 1s
+    for n, name in @names {
+      is_blocked = begins <= second < ends and not lucky.has(name)
+      if second % 5 == moments[n] and not is_blocked { @field.check_in(name) }
+    }
+
+    expect @names.all(name => @field.is_present(name))
+    expect on_air.all(name => @field.has_audio(name))
+  }
+}
+
 // ## Room
 
 // Whether `host` has the broadcast and a slot, and the orphan can reach it without breaking rule 1

@@ -205,6 +205,42 @@ test "when most relays die, one that has lost the broadcast is still given a par
   expect it.parent("lyon") == "paris"
 }
 
+test "silence counts unless over half of the relays, and four, are silent and none is off the air" {
+  relays = each(1..=9)
+  (silent, is_one_off) = (each(0..relays), each(true, false))
+  var it = station(relays)
+  for n in 0..relays { it.add("r{n}", 0) }
+
+  // The other sources make no difference, whether or not they call.
+  are_sources_up = each(true, false)
+  for name in ["lille", "dijon"] {
+    it.add_source(name, 0)
+    it.volunteers[name].is_up = are_sources_up
+  }
+
+  for n in 0..silent { it.volunteers["r{n}"].is_up = false }
+  if is_one_off { it.volunteers["r{silent}"].from = none }
+  it.run(25s)
+  is_counted = silent < 4 or 2 * silent <= relays or is_one_off
+  expect it.call("paris").feed.size == if is_counted { relays - silent } else { relays }
+}
+
+test "ten seconds of a fault are counted, and only an off-air relay that calls makes it more" {
+  var it = station(5)
+  names: List<Name> = ["a", "b", "c", "d", "waiting"]
+  for name in ["lyon"] + names { it.add(name, 0) }
+  expect it.parent("waiting") == "-"
+  for name in names { it.volunteers[name].is_up = false }
+  it.now += each(0s, 1ms, 3s)
+  it.check_in("lyon")
+  it.run(10m)
+  expect it.state.clock == 10s
+
+  it.volunteers["waiting"].is_up = true
+  it.run(20s)
+  expect it.feed("paris") == "lyon waiting"
+}
+
 // ## Delays and free slots
 
 // Returns a station in which a and b are beneath the source, and have two free slots each.
@@ -947,6 +983,12 @@ test "in a drawn station, a relay that's told to move keeps the broadcast if the
   set_time_limit(120s)
   var it = Outage(u64(each(0..100)))
   it.check_failed_moves()
+}
+
+test "in a drawn station, a fault that keeps most relays from the planner cuts nobody off" {
+  set_time_limit(120s)
+  var it = Outage(u64(each(0..100)))
+  it.check_a_broken_tunnel()
 }
 
 test "the rules hold throughout a storm, and afterward the trees fill up and stop changing" {
