@@ -1,10 +1,9 @@
 # Notes
 
 ## Open questions
-1. **Should the planner give up on nearly everyone at once?** If a network fault lets just one relay reach it, the others are given up on after 20 seconds, and any parent that still gets through is told to cut them off. It could stop counting while most relays are silent, but it would then be slow to mend a real failure of many.
-2. **Should a source that can't reach the planner count as on the air while its children say that they're getting the broadcast?** Today its tree stays connected, but loses its standbys, and no orphan or newcomer is placed in it until the source calls again.
-3. **May an orphan's place outweigh another relay's standby?** Today an orphan is told `parent=-` if the only room would break rule 3 for a standby that's still held, even by a relay that's gone. That lasts some seconds. The alternative is to break rule 3 for that long.
-4. **Should a server be passed over as a standby because its own standby leads through the relay's parent?** Today it is, so that rule 3 survives any number of switches, and some relays have no standby though another tree has free slots. The alternative is to judge by parents alone, and mend rule 3 after a switch.
+1. **Should a source that can't reach the planner count as on the air while its children say that they're getting the broadcast?** Today its tree stays connected, but loses its standbys, and no orphan or newcomer is placed in it until the source calls again.
+2. **May an orphan's place outweigh another relay's standby?** Today an orphan is told `parent=-` if the only room would break rule 3 for a standby that's still held, even by a relay that's gone. That lasts some seconds. The alternative is to break rule 3 for that long.
+3. **Should a server be passed over as a standby because its own standby leads through the relay's parent?** Today it is, so that rule 3 survives any number of switches, and some relays have no standby though another tree has free slots. The alternative is to judge by parents alone, and mend rule 3 after a switch.
 
 ## Rules that must always hold
 1. No relay is ever beneath one of its own descendants, even partway through a move, or after any number of relays have switched to their standbys.
@@ -16,12 +15,14 @@
 7. When the planner gives out a new route, answers a call that confirms the latest one, or answers a relay that has come back, each server that it names as parent or standby has a slot for that relay.
 8. Rules 1 to 3 cover the route given to a relay that has come back, just as they cover any other, from the moment it's given out.
 9. A relay that's told to move can keep the broadcast while its old parent is there and has its slot, even if the planner fails at that moment.
+10. A fault that keeps most relays, four or more, from the planner cuts nobody off while the rest have the broadcast.
 
 ## Other rules
 Silence
 - A relay is given up on after 20 seconds without a call that confirms its latest route, or that has a move called off. It loses its slots, and rule 3 no longer covers the standby that it may remember. It can come back at any time.
 - Silence is only counted while some relay is calling. A gap with no calls, or with only sources' calls, counts as 5 seconds.
 - So does a stall of the planner's disk, however many relays retry during it. Nothing is counted in the planner's first 5 seconds, so a run of crashes counts for nothing.
+- In README.md's rule for when most relays are silent, what a relay last said is what it said when it was last heard. One that has joined or come back, and has yet to confirm a route, counts as having said `from=-`.
 - If a source is gone, its children stay with it unless another tree has room, since it may still be broadcasting.
 - When the broadcast is cut further up, a relay waits 10 seconds for that to be mended before it's moved.
 - A server is doubted when a child switches away from it, or when a relay that has it as parent or standby reports it as `down`. It then gets nobody new until it next calls.

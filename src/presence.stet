@@ -5,17 +5,45 @@ import ./state { damaged_plan, State }
 pub const call_interval = 5s
 const max_silence = 20s
 
+// If most relays, and at least this many, are silent for this long, the fault may not be theirs.
+const min_cut_off = 4
+const suspicious_silence = 10s
+
 // The planner's clock only runs while relays are calling. If none has for a long time, the trouble
 // is more likely its own than theirs, so the gap counts as one interval.
 pub fn advance_clock(edit state: State, now: Moment, limit: Duration) {
   claim old state.clock <= state.clock <= old state.clock + call_interval
   claim state.clock <= max(old state.clock, limit)
+  claim if (old state).is_sound() { damaged_plan never called }
 
   if now > state.last_call and limit > state.clock {
-    state.clock = min(state.clock + min(now - state.last_call, call_interval), limit)
+    time = min(state.clock + min(now - state.last_call, call_interval), limit)
+    state.clock = max(state.clock, stop_if_cut_off(state, time))
   }
 
   state.last_call = now
+}
+
+// Returns `time`, or the earlier time from which most relays seem cut off from the planner. That's
+// once they've been silent for a while, and so has any that last said it was off the air.
+fn stop_if_cut_off(state: State, time: Duration) -> Duration {
+  claim result <= time
+  claim if state.is_sound() { damaged_plan never called }
+
+  // This saves reading every row on an ordinary call.
+  if state.silent_since(time - suspicious_silence).size < min_cut_off { return time }
+
+  var heard = List<Duration>(), last_off_air = 0s
+  for (_, relay) in state.all_relays() {
+    if relay.is_source or relay.is_gone { continue }
+    heard.push(relay.heard_at)
+    if not relay.has_broadcast { last_off_air = max(last_off_air, relay.heard_at) }
+  }
+
+  heard.sort()
+  most = max(min_cut_off, heard.size / 2 + 1)
+  last_of_most = heard.get(most - 1) else return time
+  min(time, max(last_of_most, last_off_air) + suspicious_silence)
 }
 
 // How far the clock may run for now. A call shows that one relay can get through, but the others
