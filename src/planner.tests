@@ -847,6 +847,119 @@ test "a move is repeated unless the new parent is down, and the old one is there
   expect it.call("nice") == move
 }
 
+// ## A source that goes silent
+
+// Returns a station in which lyon and nice are beneath paris, and metz has the parent lyon and the
+// standby nice. Each of the first three has a slot to spare.
+fn roomy_station() -> Field {
+  var it = station(3)
+  for name in ["lyon", "nice"] { it.add(name, 3) }
+  it.volunteers["metz"] = field.Volunteer { spare: 0 }
+  it.measure("metz", "paris", :down)
+  it.run(6s)
+  expect it.parent("metz") == "lyon" and it.standby("metz") == "nice"
+  it
+}
+
+fn with_paris_silent() -> Field {
+  var it = roomy_station()
+  it.volunteers["paris"].is_up = false
+  it.run(30s)
+  it
+}
+
+test "a silent source's tree keeps its standbys and takes newcomers, while it gets the broadcast" {
+  var it = roomy_station()
+  it.volunteers["paris"].is_up = false
+  before = copy it.volunteers
+  it.run(30s)
+  expect it.volunteers == before
+  for (name, depth) in [("paris", "gone"), ("lyon", "1"), ("metz", "2")] {
+    expect it.listing(name).contains(" depth={depth} ")
+  }
+
+  it.volunteers["brest"] = field.Volunteer { spare: 0 }
+  it.measure("brest", "lyon", :ms(10))
+  it.measure("brest", "nice", :ms(50))
+  it.check_in("brest")
+  expect it.parent("brest") == "lyon" and it.standby("brest") == "nice"
+
+  for name in ["lyon", "nice"] {
+    it.volunteers[name].from = none
+    it.check_in(name)
+  }
+
+  it.add("caen", 0)
+  expect it.parent("caen") == "-"
+}
+
+test "a source that says LEAVE is off the air, whatever its children say" {
+  var it = if each(true, false) { roomy_station() } else { with_paris_silent() }
+  it.leave("paris")
+  it.run(each(5s, 30s))
+  it.add("brest", 0)
+  expect it.parent("brest") == "-" and it.standby("metz") == "-"
+  expect it.listing("lyon").contains(" depth=off ")
+}
+
+test "a silent source gets nobody new until it calls, and its tree is on the air throughout" {
+  var it = with_paris_silent()
+  it.add("brest", 0)
+  expect it.parent("brest") == "lyon"
+
+  if each(true, false) {
+    it.crash("paris")
+    it.follow("paris", it.restart("paris"))
+    for name in ["metz", "brest"] { it.check_in(name) }
+    expect it.standby("metz") == "nice" and it.parent("brest") == "lyon"
+  }
+
+  for name in ["paris", "brest"] { it.check_in(name) }
+  expect it.parents(["lyon", "nice", "brest"]) == "paris paris paris"
+}
+
+test "a silent source's child only moves to the tree of a source that still calls" {
+  var it = with_paris_silent()
+  it.add_source("lille", 1)
+  it.volunteers["caen"] = field.Volunteer { spare: 200 }
+  for name in ["lyon", "nice"] {
+    it.measure(name, "caen", :down)
+    it.measure("caen", name, :down)
+  }
+
+  it.check_in("caen")
+  it.volunteers["lille"].is_up = false
+  it.run(25s)
+  it.volunteers["lyon"].delays.clear()
+  it.run(5s)
+  expect it.parents(["lyon", "nice", "caen"]) == "paris paris lille"
+
+  it.volunteers["lille"].is_up = true
+  for name in ["lille", "lyon"] { it.check_in(name) }
+  expect it.parents(["lyon", "nice"]) == "caen paris"
+}
+
+test "a child that can't get the broadcast from a silent source lets go, and is then placed" {
+  var it = with_paris_silent()
+  it.volunteers["lyon"].from = none
+  it.measure("lyon", "paris", :down)
+  orders = it.call("lyon")
+  expect orders.parent is none and orders.again == 0s
+  it.follow("lyon", orders)
+  expect it.call("lyon").parent?.name == "nice"
+}
+
+test "no swap is begun for a slot at a silent source" {
+  var it = late_arrival(4)
+  it.volunteers["paris"].is_up = false
+  for _ in 0..70 {
+    it.run(5s)
+    expect it.state.swaps.all(swap => it.state.relay(swap.host).name != "paris")
+  }
+
+  expect it.parents(["a", "b", "c"]) == "paris paris a"
+}
+
 // ## Swaps
 
 // Runs the station, and checks that nobody is ever without a parent.
