@@ -2,9 +2,15 @@
 // there's room. The model reads what the volunteers hold, and not the planner's records.
 import random
 import ./field { bitrate, Field, Volunteer }
+import ./replies
 import ./report { Name }
 
-pub data Outage { rng: random.Rng, field: Field = Field {}, names: List<Name> = [] }
+pub data Outage {
+  rng: random.Rng,
+  field: Field = Field {},
+  names: List<Name> = [],
+  silent: List<Name> = [],  // Sources that go on broadcasting, but don't call.
+}
 
 // Each seed gives one or two sources and up to 24 relays, which have run for long enough that some
 // stations are in the middle of a swap.
@@ -56,7 +62,7 @@ pub fn Outage.round(edit self) {
   @field.now += 5s
   @rng.shuffle(edit @names)
   for name in copy @names {
-    if @field.volunteers[name].is_up { @check_in(name) }
+    if @field.volunteers[name].is_up and not @silent.has(name) { @check_in(name) }
   }
 }
 
@@ -68,6 +74,14 @@ fn Outage.check_in(edit self, name: Name) {
       new_parent = orders.parent?.name else panic("{name} was left without a parent")
       expect @field.is_present(new_parent)
     }
+  }
+
+  if @silent.all(source => not @field.is_present(source)) {
+    if orders.parent is some(new) and new.name != before.volunteers[name].parent {
+      expect @is_on_offer(before, new.name, name)
+    }
+
+    expect orders.standby is not some(standby) or not @silent.has(standby.name)
   }
 
   @field.follow(name, orders)
@@ -194,6 +208,47 @@ pub fn Outage.check_a_broken_tunnel(edit self) {
   }
 }
 
+// ## Silent sources
+
+// One source or both stop calling, and then relays leave and join. The trees must be mended as
+// ever, but nobody may be sent to a silent source, or from one to a tree whose source is silent.
+pub fn Outage.check_silent_sources(edit self) {
+  sources = @names.filter(name => @field.volunteers[name].is_source)
+  relays = @names.filter(name => not sources.has(name))
+  @silent = sources.first_items(1 + @rng.below(2))
+  for _ in 0..5 { @round() }
+
+  for n in 0..12 {
+    if n < 3 {
+      @field.leave(relays[@rng.below(relays.size)])
+      @field.volunteers["new{n}"] = Volunteer { spare: @rng.below(3) * bitrate }
+      @names.push("new{n}")
+    }
+
+    @round()
+  }
+
+  @check_nobody_is_left_out()
+  for line in replies.tree(@field.state).lines()[1..] {
+    name = Name(line.cut('@').0)
+    if @field.has_audio(name) and not @silent.has(name) {
+      expect line.contains(" depth={ancestors(@field, name).size} ")
+    }
+  }
+}
+
+// Whether the silent sources allow this relay to be given this parent.
+fn Outage.is_on_offer(self, station: Field, host: Name, name: Name) -> Bool {
+  is_silent_child = station.volunteers[name].parent is some(parent) and @silent.has(parent)
+  not @silent.has(host)
+    and not (is_silent_child and ancestors(station, host).any(above => @silent.has(above)))
+}
+
+fn ancestors(station: Field, name: Name) -> List<Name> {
+  parent = station.volunteers[name].parent else return []
+  [parent] + ancestors(station, parent)
+}
+
 // ## Room
 
 // Whether `host` has the broadcast and a slot, and the orphan can reach it without breaking rule 1
@@ -206,6 +261,7 @@ fn Outage.has_room(self, before: Field, host: Name, orphan: Name) -> Bool {
   })
 
   before.has_audio(host)
+    and @is_on_offer(before, host, orphan)
     and before.volunteers[orphan].delays.get(host) != :down
     and used < before.volunteers[host].spare / bitrate
     and is_safe_parent(before, host, orphan)
@@ -238,6 +294,7 @@ pub fn Outage.check_nobody_is_left_out(self) {
     if not it.is_up or @field.has_audio(name) { continue }
     for host, server in @field.volunteers {
       if not @field.has_audio(host) or it.delays.get(host) == :down { continue }
+      if @silent.has(host) { continue }
       children = @field.volunteers.count((_, child) => child.is_up and child.parent == host)
       expect children == server.spare / bitrate
     }

@@ -1104,6 +1104,12 @@ test "in a drawn station, a fault that keeps most relays from the planner cuts n
   it.check_a_broken_tunnel()
 }
 
+test "in a drawn station, the trees of silent sources are mended like any others" {
+  set_time_limit(120s)
+  var it = Outage(u64(each(0..100)))
+  it.check_silent_sources()
+}
+
 test "the rules hold throughout a storm, and afterward the trees fill up and stop changing" {
   set_time_limit(120s)
   var it = Storm(u64(each(0..200)))
