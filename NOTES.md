@@ -1,9 +1,8 @@
 # Notes
 
 ## Open questions
-1. **Should a source that can't reach the planner count as on the air while its children say that they're getting the broadcast?** Today its tree stays connected, but loses its standbys, and no orphan or newcomer is placed in it until the source calls again.
-2. **May an orphan's place outweigh another relay's standby?** Today an orphan is told `parent=-` if the only room would break rule 3 for a standby that's still held, even by a relay that's gone. That lasts some seconds. The alternative is to break rule 3 for that long.
-3. **Should a server be passed over as a standby because its own standby leads through the relay's parent?** Today it is, so that rule 3 survives any number of switches, and some relays have no standby though another tree has free slots. The alternative is to judge by parents alone, and mend rule 3 after a switch.
+1. **May an orphan's place outweigh another relay's standby?** Today an orphan is told `parent=-` if the only room would break rule 3 for a standby that's still held, even by a relay that's gone. That lasts some seconds. The alternative is to break rule 3 for that long.
+2. **Should a server be passed over as a standby because its own standby leads through the relay's parent?** Today it is, so that rule 3 survives any number of switches, and some relays have no standby though another tree has free slots. The alternative is to judge by parents alone, and mend rule 3 after a switch.
 
 ## Rules that must always hold
 1. No relay is ever beneath one of its own descendants, even partway through a move, or after any number of relays have switched to their standbys.
@@ -23,14 +22,15 @@ Silence
 - Silence is only counted while some relay is calling. A gap with no calls, or with only sources' calls, counts as 5 seconds.
 - So does a stall of the planner's disk, however many relays retry during it. Nothing is counted in the planner's first 5 seconds, so a run of crashes counts for nothing.
 - In README.md's rule for when most relays are silent, what a relay last said is what it said when it was last heard. One that has joined or come back, and has yet to confirm a route, counts as having said `from=-`.
-- If a source is gone, its children stay with it unless another tree has room, since it may still be broadcasting.
+- If a source is gone, its children stay with it unless there's room in the tree of a source that still calls. One that can't get the broadcast from it, and has no such tree to go to, is first told `parent=-`, and is then placed like any other relay.
+- A relay that says it gets the broadcast from a source that has gone silent is on the air, and so is its branch, at their usual depths. The source is listed as `gone`, isn't kept as a standby, and gets nobody new until a call of its own confirms its route. A source that says LEAVE is off the air.
 - When the broadcast is cut further up, a relay waits 10 seconds for that to be mended before it's moved.
 - A server is doubted when a child switches away from it, or when a relay that has it as parent or standby reports it as `down`. It then gets nobody new until it next calls.
 
 Coming back
 - A relay that comes back, after leaving or being given up on, is placed by the usual rules, in the trees as they are now. It keeps the children that haven't moved.
 - Unless its call confirms its latest route, its first reply is a new route with no parent and `again=0`. It's placed when it confirms that.
-- It has 20 seconds to confirm, and meanwhile its children treat it as a parent that's off the air. After that it's given up on again, and only a call that confirms keeps any children that it still has.
+- It has 20 seconds to confirm, and meanwhile its children treat it as a parent that's off the air, unless it's a source that had gone silent. After that it's given up on again, and only a call that confirms keeps any children that it still has.
 - A relay that restarts without LEAVE, before it's given up on, keeps its place and its route's number.
 
 Parents

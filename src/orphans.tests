@@ -67,6 +67,12 @@ pub fn Outage.round(edit self) {
 }
 
 fn Outage.check_in(edit self, name: Name) {
+  // The planner takes a relay's word for whether a silent source is broadcasting.
+  if @field.volunteers[name].parent is some(parent) and @field.volunteers[parent].is_source {
+    has_died = not @field.volunteers[parent].is_up and @field.standings.has(parent)
+    if has_died { @field.volunteers[name].from = none }
+  }
+
   before = copy @field
   orders = @field.call(name)
   if before.volunteers[name].parent is some(parent) and not @field.is_present(parent) {

@@ -23,7 +23,9 @@ spec fn Search.is_open(self, host: Id) -> Bool {
 
 // This is the room that rule 4 speaks of.
 pub spec fn Search.has_somewhere_to_go(self) -> Bool {
-  any host in @survey.on_air { @survey.has_a_slot_to_give(host) and @is_open(host) }
+  any host in @survey.on_air {
+    @survey.has_a_slot_to_give(host) and @is_open(host) and not @is_no_gain(host)
+  }
 }
 
 // Whether this server has a slot for the relay, or can take one from another.
@@ -74,15 +76,18 @@ pub fn Search.find_parent(self) -> Id? {
     routes.links_are_not_barred(@survey.plan, @id, standby)
   }
 
-  if @survey.plan[@id].latest?.standby is some(standby) and @is_ready(standby) { return standby }
-  roomy =
-    @survey.on_air.filter(host => @has_room(host) and not @survey.is_kept_for_a_swap(host, @id))
+  if @survey.plan[@id].latest?.standby is some(standby) and @is_ready(standby) {
+    if not @is_no_gain(standby) { return standby }
+  }
+
+  hosts = @possible_parents()
+  roomy = hosts.filter(host => @has_room(host) and not @survey.is_kept_for_a_swap(host, @id))
   prove every host in roomy { @can_be_fed_by(host) }
   if @nearest(roomy) is some(host) { return host }
 
-  last_resorts = @survey.on_air.filter(host => @survey.can_take_a_child(host))
+  last_resorts = hosts.filter(host => @survey.can_take_a_child(host))
   prove every host in last_resorts { @can_be_fed_by(host) }
-  prove every host in @survey.on_air {
+  prove every host in hosts {
     not @survey.has_a_slot_to_give(host) or last_resorts.has(host)
   }
 
@@ -142,6 +147,20 @@ fn Search.is_reserved(self, host: Id) -> Bool {
 
 inline fn Search.would_crowd_out_orphans(self, host: Id) -> Bool {
   @survey.is_all_kept_for_orphans(host) and not @survey.is_orphan(@id)
+}
+
+fn Search.possible_parents(self) -> List<Id> {
+  claim every host in result { @is_on_air(host) }
+  claim every host in @survey.on_air { @is_no_gain(host) or result.has(host) }
+
+  @survey.on_air.filter(host => not @is_no_gain(host))
+}
+
+// A silent source's own child is as near to it as can be, and another silent source is no surer.
+inline fn Search.is_no_gain(self, host: Id) -> Bool {
+  @survey.parent(@id) is some(parent)
+    and @survey.relay(parent).is_silent_source()
+    and @survey.is_in_a_silent_tree(host)
 }
 
 fn Search.nearest(self, suitable: [Id]) -> Id? {
@@ -241,7 +260,7 @@ pub fn Search.find_parent_by_force(self) -> Id? {
 
   if has_room_elsewhere { return none }
 
-  full = @survey.on_air.filter(host => @outranked_child(host) is not none)
+  full = @possible_parents().filter(host => @outranked_child(host) is not none)
   @safe_hosts(full).min_by(host => {
     child = @outranked_child(host) else never
     @survey.relay(child).listeners

@@ -178,7 +178,7 @@ pub fn leave(edit state: State, name: Name) {
   claim if (old state).is_sound() { damaged_plan never called }
   claim if (old state).is_valid() { state.is_valid() and state.may_follow(old state) }
 
-  if state.id_of(name) is some(id) { presence.give_up_on(edit state, id) }
+  if state.id_of(name) is some(id) { presence.give_up_on(edit state, id, has_left: true) }
   proof telling_nobody_is_allowed(old state, state)
 }
 

@@ -53,7 +53,8 @@ pub fn clock_limit(saved: State, uptime: Duration) -> Duration {
 }
 
 // Frees a relay's slots. Its links are kept, since it may still be passing the broadcast along.
-pub fn give_up_on(edit state: State, id: Id) {
+// A source that has only gone silent is taken to be broadcasting still.
+pub fn give_up_on(edit state: State, id: Id, has_left: Bool) {
   claim every other: Int {
     state.is_present(other) == (other != id and (old state).is_present(other))
   }
@@ -73,7 +74,7 @@ pub fn give_up_on(edit state: State, id: Id) {
 
   state.update(id, relay => {
     relay.is_gone = true
-    relay.has_broadcast = false
+    if has_left or not relay.is_source { relay.has_broadcast = false }
   })
 
   state.swaps.retain(swap => not swap.involves(id))
@@ -120,7 +121,7 @@ pub fn sweep(edit state: State) {
     invariant every other: Int { state.knows(other) == (old state).knows(other) }
     invariant if (old state).is_sound() { state.is_sound() }
 
-    give_up_on(edit state, id)
+    give_up_on(edit state, id, has_left: false)
   }
 
   forget_unlinked(edit state)

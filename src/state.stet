@@ -37,6 +37,9 @@ pub fn Relay.route(self) -> Route? {
 // Whether it has lost its slots, and hasn't been placed again.
 pub fn Relay.has_departed(self) -> Bool { @is_gone or @is_starting_over }
 
+// Whether it's a source that stopped calling without saying LEAVE, and hasn't confirmed since.
+pub fn Relay.is_silent_source(self) -> Bool { @is_source and @has_broadcast and @has_departed() }
+
 // The climber is to take the weaker relay's slot at `host`.
 pub data Swap { climber: Id, weaker: Id, host: Id, ends_at: Duration }
 

@@ -8,8 +8,10 @@ pub type Survey {
   relays: Rows,
   pub readonly plan: List<Links>,
 
-  // The relays that have the broadcast by an unbroken path from a source, nearest first.
+  // The relays that have the broadcast by an unbroken path from a source, nearest first. A source
+  // that has gone silent isn't listed, so it gets nobody new, but its tree is.
   pub readonly on_air: List<Id> = [],
+  in_silent_trees: Set<Id> = Set(),
   depths: List<Size?>,
   departed_from: Map<Id, List<Id>>,  // For each server, the children that it has lately lost.
   swaps: List<Swap>,
@@ -17,15 +19,19 @@ pub type Survey {
   claim @plan.size == @relays.size and @depths.size == @relays.size and @relays.size <= max_relays
   claim every id in 0..@relays.size { @plan[id] == (@relays[id]?.links else Links {}) }
   claim has_all_it_names(@relays, @swaps)
-  // A relay is only on the air if it says so, and is a source or has a parent that's on the air.
+  // A server is only on the air if it says so, and is a source that calls, or has a parent that's
+  // on the air or is a silent source.
   claim every id in @on_air { id < @depths.size and @depths[id] is not none }
   claim every id in 0..@depths.size {
     if @depths[id] is some(depth) {
-      depth < @on_air.size
+      depth <= @on_air.size
         and @relays[id] is some(it)
         and it.has_broadcast
+        and not it.is_silent_source()
         and (it.is_source
-          or (it.links.latest is some(route) and @depths.get(route.parent) is some(some(_))))
+          or (it.links.latest is some(route)
+            and (@depths.get(route.parent) is some(some(_))
+              or (@relays.get(route.parent) is some(some(host)) and host.is_silent_source()))))
     }
   }
 
@@ -98,22 +104,40 @@ fn Survey.trace_broadcast(edit self, sources: [Id]) {
   proved require every id in sources { @row(id) is some(it) and it.is_source and it.has_broadcast }
   claim @relays == old @relays and @swaps == old @swaps
 
-  for id in sources { @add_on_air(id, 0) }
-  var next: Size = 0
-  while @on_air.get(next) is some(host) {
-    for id in @children(host) {
-      if @relay(id).has_broadcast { @add_on_air(id, @depth(host) + 1) }
-    }
+  for id in sources {
+    if not @relay(id).is_silent_source() { @add_on_air(id, 0) }
+  }
 
+  var next: Size = @on_air.size
+  for id in sources { @add_children(id, 1) }
+  while @on_air.get(next) is some(host) {
+    @add_children(host, @depth(host) + 1)
     next += 1
   }
 }
 
+fn Survey.add_children(edit self, host: Id, depth: Size) {
+  proved require depth <= @on_air.size + 1
+  proved require @has(host) and (@is_on_air(host) or @relay(host).is_silent_source())
+  claim @relays == old @relays and @swaps == old @swaps
+  claim every id in 0..@depths.size { (old self).depths[id] is none or @depths[id] is not none }
+
+  is_silent_tree = @relay(host).is_silent_source() or @is_in_a_silent_tree(host)
+  for id in @children(host) {
+    if not @relay(id).has_broadcast or @relay(id).is_source { continue }
+    @add_on_air(id, depth)
+    if is_silent_tree { @in_silent_trees.add(id) }
+  }
+}
+
 inline fn Survey.add_on_air(edit self, id: Id, depth: Size) {
-  proved require depth <= @on_air.size
+  proved require depth <= @on_air.size + 1
   proved require @row(id) is some(it)
     and it.has_broadcast
-    and (it.is_source or (@parent(id) is some(parent) and @is_on_air(parent)))
+    and not it.is_silent_source()
+    and (it.is_source
+      or (@parent(id) is some(parent)
+        and (@is_on_air(parent) or @relay(parent).is_silent_source())))
 
   @on_air.push(id)
   @depths[id] = depth
@@ -129,13 +153,9 @@ pub spec fn Survey.lists(self, host: Id, id: Id) -> Bool {
   @row(host) is some(it) and it.feed.relays.has(id)
 }
 
-// Whether the relays that are on the air, and their parents, are all present.
 pub spec fn Survey.has_only_present_on_air(self, state: State) -> Bool {
   every id: Id {
-    if @depths.get(id) is some(some(_)) {
-      state.is_present(id)
-        and (@plan[id].latest is not some(route) or state.is_present(route.parent))
-    }
+    if @depths.get(id) is some(some(_)) { state.is_present(id) }
   }
 }
 
@@ -167,6 +187,9 @@ pub fn Survey.children(self, host: Id) -> List<Id> {
 }
 
 pub inline fn Survey.is_on_air(self, id: Id) -> Bool { @depths[id] is not none }
+
+// Whether it's on the air from a source that has gone silent.
+pub fn Survey.is_in_a_silent_tree(self, id: Id) -> Bool { @in_silent_trees.has(id) }
 
 // The number of hops from its source.
 pub inline fn Survey.depth(self, id: Id) -> Size { @depths[id] else never }

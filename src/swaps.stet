@@ -48,6 +48,7 @@ pub fn consider(edit state: State, search: Search) {
     host = survey.parent(other) else return false
     survey.depth(other) < survey.depth(id)
       and outranks(climber, survey.relay(other), now)
+      and survey.is_on_air(host)
       and search.can_reach(host)
       and not is_busy(state, other)
       and not is_busy(state, host)

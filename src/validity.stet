@@ -115,7 +115,7 @@ pub spec fn State.has_sound_rows(self) -> Bool {
   every id: Int {
     if @row(id) is some(it) {
       0 <= id < max_relays
-        and not (it.has_broadcast and it.is_gone)
+        and not (it.has_broadcast and it.is_gone and not it.is_source)
         and not (it.has_broadcast and it.is_source and it.links.latest is not none)
     }
   }
