@@ -960,6 +960,106 @@ test "no swap is begun for a slot at a silent source" {
   expect it.parents(["a", "b", "c"]) == "paris paris a"
 }
 
+// ## The standby of a relay that's gone
+
+const towns: List<Name> = ["paris", "lyon", "metz", "dijon", "nice", "caen", "brest", "pau"]
+
+fn Field.reach_only(edit self, name: Name, hosts: [Name]) {
+  @volunteers[name].delays.clear()
+  for town in towns {
+    if not hosts.has(town) { @measure(name, town, :down) }
+  }
+}
+
+// Adds a relay that gets this parent and this standby, by reporting the others as down.
+fn Field.put(edit self, name: Name, slots: Int, parent: Name, standby: Name? = none) {
+  @volunteers[name] = field.Volunteer { spare: slots * field.bitrate }
+  @reach_only(name, [parent])
+  @check_in(name)
+  if standby is some(host) { @reach_only(name, [parent, host]) }
+  @check_in(name)
+  expect @volunteers[name].parent == parent and @volunteers[name].standby == standby
+}
+
+// Returns a station in which metz feeds nice, and caen has the parent lyon and the standby nice.
+fn nice_stands_by_for_caen(source_slots: Int) -> Field {
+  var it = station(source_slots)
+  for (name, slots) in [("lyon", 3), ("metz", 1)] { it.put(name, slots, "paris") }
+  it.put("nice", 1, "metz")
+  it.put("caen", 1, "lyon", standby: "nice")
+  it
+}
+
+// Has metz leave, and returns what nice is then told if it can reach these servers.
+fn Field.orphan_nice(edit self, hosts: [Name]) -> Orders {
+  @leave("metz")
+  @volunteers["nice"].from = none
+  @reach_only("nice", hosts)
+  @call("nice")
+}
+
+test "an orphan doesn't wait on a gone relay's standby, which isn't given out again" {
+  var it = nice_stands_by_for_caen(2)
+  it.put("brest", 0, "caen")
+  it.run(6s)
+  old_call = it.report("caen")
+  if each(true, false) {
+    it.leave("caen")
+  } else {
+    it.crash("caen")
+    it.run(20s)
+    it.now += 1s
+  }
+
+  orders = it.orphan_nice(["lyon", "metz", "caen", "brest"])
+  expect orders.parent?.name == "lyon"
+  it.follow("nice", orders)
+  it.check_in("nice")
+
+  var reply = it.deliver("caen", old_call)
+  for _ in 0..3 {
+    expect reply.parent?.name == "lyon" and reply.standby is none
+    it.follow("caen", reply)
+    reply = it.deliver("caen", Report { ..it.report("caen"), delays: old_call.delays })
+  }
+}
+
+test "an orphan doesn't wait on the old standby of a relay that has only just come back" {
+  var it = nice_stands_by_for_caen(2)
+  it.put("brest", 0, "caen")
+  old_call = it.report("caen")
+  it.leave("caen")
+  _ = it.deliver("caen", Report { ..old_call, route: each(0, old_call.route) })
+  expect it.orphan_nice(["lyon"]).parent?.name == "lyon"
+}
+
+test "an orphan doesn't wait on a path that only leads through a gone relay's standby" {
+  var it = nice_stands_by_for_caen(3)
+  it.put("dijon", 2, "paris")
+  it.put("brest", 1, "caen")
+  it.put("pau", 0, "dijon", standby: "brest")
+  it.leave("caen")
+  expect it.orphan_nice(["dijon"]).parent?.name == "dijon"
+}
+
+test "an orphan still waits on a present relay's standby" {
+  var it = nice_stands_by_for_caen(2)
+  expect it.orphan_nice(["lyon"]).parent is none
+}
+
+test "an orphan isn't put beneath itself by way of a gone relay's standby" {
+  var it = nice_stands_by_for_caen(3)
+  it.put("dijon", 1, "paris")
+  it.put("brest", 1, "dijon", standby: "caen")
+  it.leave("caen")
+  orders = it.orphan_nice(["brest"])
+  expect orders.parent is none
+
+  it.follow("nice", orders)
+  for name in ["brest", "nice"] { it.check_in(name) }
+  expect it.parent("nice") == "brest"
+}
+
 // ## Swaps
 
 // Runs the station, and checks that nobody is ever without a parent.
