@@ -51,10 +51,14 @@ pub fn Outage.new(seed: u64) -> Outage {
 pub fn Outage.strike(edit self) {
   for _ in 0..1 + @rng.below(3) {
     name = @names[@rng.below(@names.size)]
-    held = copy @field.volunteers[name]
-    if @rng.below(2) == 0 { @field.leave(name) }
-    @field.volunteers[name] = Volunteer { ..held, is_up: false }
+    @take_out(name, says_goodbye: @rng.below(2) == 0)
   }
+}
+
+fn Outage.take_out(edit self, name: Name, says_goodbye: Bool) {
+  held = copy @field.volunteers[name]
+  if says_goodbye { @field.leave(name) }
+  @field.volunteers[name] = Volunteer { ..held, is_up: false }
 }
 
 // Everyone who's up checks in, in a drawn order.
@@ -255,6 +259,51 @@ fn ancestors(station: Field, name: Name) -> List<Name> {
   [parent] + ancestors(station, parent)
 }
 
+// ## The standby of a relay that's gone
+
+// A relay that has a standby leaves, and so does a server above that standby. Each orphan of the
+// second can reach just one server. Then the first comes back, and must be given a safe route.
+pub fn Outage.check_a_gone_standby(edit self) {
+  @rng.shuffle(edit @names)
+  gone: Name = @names.first_where(name => {
+    @field.volunteers[name].standby is not none
+      and @field.volunteers.any((_, it) => it.parent == name)
+  }) else return
+
+  above = ancestors(@field, @field.volunteers[gone].standby else panic("it was just found"))
+  if above.is_empty() { return }
+  departed = above[@rng.below(above.size)]
+  orphans = @names.filter(name => @field.volunteers[name].parent == departed and name != gone)
+  for name in [gone, departed] { @take_out(name, says_goodbye: true) }
+
+  for host in @names {
+    var trial = copy self
+    for orphan in orphans {
+      for other in @names {
+        if other != host { trial.field.volunteers[orphan].delays[other] = :down }
+      }
+
+      trial.check_in(orphan)
+    }
+
+    trial.check_return(gone)
+  }
+}
+
+fn Outage.check_return(edit self, name: Name) {
+  for _ in 0..3 {
+    @field.follow(name, @field.call(name))
+    expect @field.volunteers.all((each, it) => {
+      it.parent is not some(parent) or not path_up_from(@field.volunteers, parent).has(each)
+    })
+
+    station = @without_gone_standbys(@field)
+    if station[name].parent is some(parent) and station[name].standby is some(standby) {
+      expect not path_up_from(station, standby).has(parent)
+    }
+  }
+}
+
 // ## Room
 
 // Whether `host` has the broadcast and a slot, and the orphan can reach it without breaking rule 1
@@ -270,22 +319,33 @@ fn Outage.has_room(self, before: Field, host: Name, orphan: Name) -> Bool {
     and @is_on_offer(before, host, orphan)
     and before.volunteers[orphan].delays.get(host) != :down
     and used < before.volunteers[host].spare / bitrate
-    and is_safe_parent(before, host, orphan)
+    and @is_safe_parent(before, host, orphan)
 }
 
-fn is_safe_parent(station: Field, host: Name, orphan: Name) -> Bool {
+// Rule 1 counts every link, and rule 3 all but the standbys of relays that are gone.
+fn Outage.is_safe_parent(self, before: Field, host: Name, orphan: Name) -> Bool {
+  station = @without_gone_standbys(before)
   above_host = path_up_from(station, host)
-  not above_host.has(orphan) and station.volunteers.all((_, it) => {
+  not path_up_from(before.volunteers, host).has(orphan) and station.all((_, it) => {
     (some(parent), some(standby)) = (it.parent, it.standby) else return true
     not (above_host.has(parent) and path_up_from(station, standby).has(orphan))
   })
 }
 
+fn Outage.without_gone_standbys(self, station: Field) -> Map<Name, Volunteer> {
+  var volunteers = station.volunteers
+  for name in @names {
+    if not @field.is_present(name) { volunteers[name].standby = none }
+  }
+
+  volunteers
+}
+
 // A server, and all that it may receive the broadcast through.
-fn path_up_from(station: Field, name: Name) -> Set<Name> {
+fn path_up_from(station: Map<Name, Volunteer>, name: Name) -> Set<Name> {
   var found = Set.of([name]), todo: List<Name> = [name]
   while todo.pop() is some(next) {
-    it = station.volunteers[next]
+    it = station[next]
     for host in [it.parent, it.standby].filter_map(held => held) {
       if found.add(host) { todo.push(host) }
     }

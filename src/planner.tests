@@ -1210,6 +1210,12 @@ test "in a drawn station, the trees of silent sources are mended like any others
   it.check_silent_sources()
 }
 
+test "in a drawn station, an orphan gets any room that there is, whatever standby a gone relay had" {
+  set_time_limit(120s)
+  var it = Outage(u64(each(0..100)))
+  it.check_a_gone_standby()
+}
+
 test "the rules hold throughout a storm, and afterward the trees fill up and stop changing" {
   set_time_limit(120s)
   var it = Storm(u64(each(0..200)))
