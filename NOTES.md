@@ -1,14 +1,13 @@
 # Notes
 
 ## Open questions
-1. **May an orphan's place outweigh another relay's standby?** Today an orphan is told `parent=-` if the only room would break rule 3 for a standby that's still held, even by a relay that's gone. That lasts some seconds. The alternative is to break rule 3 for that long.
-2. **Should a server be passed over as a standby because its own standby leads through the relay's parent?** Today it is, so that rule 3 survives any number of switches, and some relays have no standby though another tree has free slots. The alternative is to judge by parents alone, and mend rule 3 after a switch.
+1. **Does a gone relay's standby count as part of the path to a present relay's standby?** Today it doesn't hold up an orphan, since it's to be no reason under rule 3. So if the gone relay is really still running, has switched to its standby, and hasn't yet been cut off there, a present relay's standby may depend on that relay's parent for a few seconds. The alternative is for the orphan to wait until no present relay is linked to the gone one.
 
 ## Rules that must always hold
 1. No relay is ever beneath one of its own descendants, even partway through a move, or after any number of relays have switched to their standbys.
 2. A parent never gets more children than its bandwidth allows.
-3. A relay's standby never receives the broadcast through that relay's current parent.
-4. When a relay leaves or goes silent, its children get new parents on their next calls, if there's room for them.
+3. A relay's standby never receives the broadcast through that relay's current parent. This is judged through standbys too, so that it survives any number of switches, but not through those of relays that are gone.
+4. When a relay leaves or goes silent, its children get new parents on their next calls, if there's room for them, whatever standby a gone relay had.
 5. An outage of the planner takes nobody off the air. Afterward it remembers every route that it gave out, and doesn't blame the relays for the silence.
 6. Only a relay can speak for itself.
 7. When the planner gives out a new route, answers a call that confirms the latest one, or answers a relay that has come back, each server that it names as parent or standby has a slot for that relay.
@@ -18,7 +17,7 @@
 
 ## Other rules
 Silence
-- A relay is given up on after 20 seconds without a call that confirms its latest route, or that has a move called off. It loses its slots, and rule 3 no longer covers the standby that it may remember. It can come back at any time.
+- A relay is given up on after 20 seconds without a call that confirms its latest route, or that has a move called off. It loses its slots, and rule 3 no longer covers the standby that it may remember, even if it comes back. Rule 1 still counts all of its links. It can come back at any time.
 - Silence is only counted while some relay is calling. A gap with no calls, or with only sources' calls, counts as 5 seconds.
 - So does a stall of the planner's disk, however many relays retry during it. Nothing is counted in the planner's first 5 seconds, so a run of crashes counts for nothing.
 - In README.md's rule for when most relays are silent, what a relay last said is what it said when it was last heard. One that has joined or come back, and has yet to confirm a route, counts as having said `from=-`.
@@ -34,7 +33,8 @@ Coming back
 - A relay that restarts without LEAVE, before it's given up on, keeps its place and its route's number.
 
 Parents
-- In rule 4, room is a slot that's free or only holds an idle standby, at a server that's on the air and isn't doubted, that the orphan can reach, and that it can join without breaking rule 1 or 3. If another relay's standby is what's in the way, the orphan waits until that's withdrawn or its relay is forgotten.
+- In rule 4, room is a slot that's free or only holds an idle standby, at a server that's on the air and isn't doubted, that the orphan can reach, and that it can join without breaking rule 1 or 3. If a present relay's standby is what's in the way, the orphan waits until that's withdrawn.
+- Any relay that's off the air may cross a gone relay's standby, as an orphan may. Others wait until that relay is forgotten or has confirmed a new route.
 - An orphan goes to its standby. Otherwise a relay goes to the server with room that's fewest hops from a source, and then to the one with the least delay. A delay that wasn't measured counts as 100 ms.
 - A relay is only given children once it reports that it has the broadcast.
 - A departed relay's slot is kept for orphans until no relay holds the departed one as parent or standby. Meanwhile nobody moves up to that server or gets it as a standby.
@@ -51,6 +51,7 @@ Standbys
 - A standby holds a slot, just as a parent does, since a relay switches to it without asking.
 - A source's own children have a standby only if there's a second source.
 - A standby is the safe server with a free slot whose path has least in common with the parent's. It's replaced when a more separate one has room.
+- A server is passed over as a standby if its own standby leads through the relay's parent. So some relays have no standby, though another tree has free slots.
 - A relay has no standby between being given a new parent and confirming it.
 - If a standby drops a relay from its feed, the relay's next confirming call gets it the best standby that has room, or none. If that's the same server, it feeds the relay again, and the route keeps its number.
 - A child can take a standby's slot until children have half of a server's slots, or two if that's more. A relay with nowhere else to go can take any.

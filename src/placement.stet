@@ -18,7 +18,23 @@ spec fn Search.is_open(self, host: Id) -> Bool {
     and @can_reach(host)
     and not @survey.relay(host).is_doubted
     and not @would_crowd_out_orphans(host)
-    and not routes.is_barred(@survey.plan, @id, host)
+    and not @is_barred(host)
+}
+
+// Whether connecting to this server would break rule 1 or rule 3.
+pub spec fn Search.is_unsafe(self, host: Id) -> Bool {
+  routes.is_in_branch(@survey.plan, host, @id) or routes.is_barred(@survey.covered(), @id, host)
+}
+
+spec fn Search.is_barred(self, host: Id) -> Bool {
+  @is_unsafe(host) or (not @is_in_need() and routes.is_barred(@survey.plan, @id, host))
+}
+
+// Whether the plan is safe to begin with, and the relay holds no slot from before it was gone.
+pub spec fn Search.starts_safe(self) -> Bool {
+  routes.has_no_loop(@survey.plan)
+    and routes.is_safe(@survey.covered())
+    and (not @survey.relay(@id).has_lapsed() or every host: Id { not @survey.lists(host, @id) })
 }
 
 // This is the room that rule 4 speaks of.
@@ -35,9 +51,7 @@ pub spec fn Search.can_be_fed_by(self, host: Id) -> Bool {
 
 // What every parent that's proposed has to be.
 pub spec fn Search.is_fit_parent(self, host: Id) -> Bool {
-  @survey.has(host)
-    and @can_be_fed_by(host)
-    and (not routes.is_safe(@survey.plan) or not routes.is_barred(@survey.plan, @id, host))
+  @survey.has(host) and @can_be_fed_by(host) and (not @starts_safe() or not @is_unsafe(host))
 }
 
 // Whether these links are the relay's present ones, or add a route to them that's safe.
@@ -46,8 +60,21 @@ pub spec fn Search.allows(self, links: Links) -> Bool {
   links == was
     or (links.previous == was.latest
       and (links.latest is not some(route)
-        or not routes.is_safe(@survey.plan)
-        or routes.may_take(@survey.plan, @id, route)))
+        or not @starts_safe()
+        or (routes.leads_out(@survey.plan, @id, route)
+          and routes.may_take(@survey.covered(), @id, route))))
+}
+
+// A relay may always be sent again to a server on its route that has a slot for it.
+pub proof fn own_hosts_are_safe(search: Search, host: Id) {
+  claim if search.starts_safe()
+      and routes.is_on(search.survey.plan[search.id].latest, host)
+      and search.survey.lists(host, search.id) {
+    not search.is_unsafe(host)
+  }
+
+  routes.links_lead_out(search.survey.plan, search.id, host)
+  routes.links_are_not_barred(search.survey.covered(), search.id, host)
 }
 
 // ## Delays
@@ -72,9 +99,7 @@ pub fn Search.find_parent(self) -> Id? {
   claim if result is some(host) { @is_fit_parent(host) and @survey.is_on_air(host) }
   claim if @has_somewhere_to_go() { result is not none }
 
-  proof if @survey.plan[@id].latest?.standby is some(standby) {
-    routes.links_are_not_barred(@survey.plan, @id, standby)
-  }
+  proof if @survey.plan[@id].latest?.standby is some(standby) { own_hosts_are_safe(self, standby) }
 
   if @survey.plan[@id].latest?.standby is some(standby) and @is_ready(standby) {
     if not @is_no_gain(standby) { return standby }
@@ -186,9 +211,24 @@ fn Search.safe_hosts(self, suitable: [Id]) -> List<Id> {
   })
 
   if hosts.is_empty() { return hosts }
-  barred = routes.barred_for(@survey.plan, @id)
+  barred = @barred()
   hosts.filter(host => not barred[host])
 }
+
+// A gone relay may have yet to be cut off by its standby. So rule 3 is still kept for that link by
+// a relay that loses nothing by waiting.
+fn Search.barred(self) -> List<Bool> {
+  claim result.size == @survey.plan.size
+  claim every host in 0..@survey.plan.size { result[host] == @is_barred(host) }
+
+  proof routes.dropping_bars_nobody(@survey.plan, @survey.covered(), @id)
+  if not @is_in_need() { return routes.barred_for(@survey.plan, @id) }
+  by_rule_1 = routes.marks_beneath(@survey.plan, @id)
+  by_rule_3 = routes.barred_for(@survey.covered_plan(), @id)
+  List.filled_by(by_rule_1.size, host => by_rule_1[host] or by_rule_3[host])
+}
+
+inline fn Search.is_in_need(self) -> Bool { @survey.is_orphan(@id) or not @survey.is_on_air(@id) }
 
 // ## Standbys
 
@@ -206,8 +246,7 @@ pub fn Search.choose_standby(self, route: Route) -> Id? {
   }
 
   claim if result is some(host) and result != route.standby {
-    not routes.is_barred(@survey.plan, @id, host)
-      and not routes.is_in_branch(@survey.plan, host, route.parent)
+    not @is_unsafe(host) and not routes.is_in_branch(@survey.plan, host, route.parent)
   }
 
   shared = @survey.shared_servers(route.parent)

@@ -9,7 +9,10 @@ import ./placement { Search }
 import ./presence { call_interval }
 import ./report { Address, Bitrate, Caller, Kbps, Name, Report }
 import ./routes { Id, Links, max_relays, Route }
-import ./state { damaged_plan, Relay, State, telling_nobody_is_allowed, telling_one_is_allowed }
+import ./state {
+  adding_no_link_is_safe, damaged_plan, Relay, State, telling_nobody_is_allowed,
+  telling_one_is_allowed,
+}
 import ./survey { Survey }
 import ./swaps
 
@@ -73,6 +76,13 @@ pub fn call(
     }
   }
 
+  // Rule 8: rule 3 covers any standby that the caller is told, even if it has just come back.
+  claim if (old state).is_valid() and result is some(orders) and orders.standby is not none {
+    every id: Int {
+      if state.row(id) is some(it) and it.name == caller.name { not it.has_lapsed() }
+    }
+  }
+
   // Rule 5: however long the planner was out, the gap counts as 5 seconds at most, and no number of
   // calls takes the clock past its limit. Nobody is given up on within 20 seconds of being heard.
   claim state.clock <= old state.clock + if caller.is_source { 0s } else { 5s }
@@ -96,7 +106,7 @@ pub fn call(
   known = state.id_of(caller.name)
   id = try (known else join(edit state, caller, report, station))
   set_bandwidth(edit state, id, report.spare, station.bitrate)
-  proof routes.dropping_is_safe(tidied.all_links(), state.all_links())
+  proof adding_no_link_is_safe(tidied, state)
   act_on(edit state, id, caller, report, is_newcomer: known is none)
   proof telling_one_is_allowed(old state, tidied, state, id)
   orders_for(state, id, follows_latest_route(state, id, report))
@@ -125,7 +135,7 @@ fn act_on(edit state: State, id: Id, caller: Caller, report: Report, is_newcomer
   claim if (old state).is_present(id) { state.is_present(id) }
   claim if (old state).is_sound() { state.is_sound() }
   claim if (old state).is_sound() { damaged_plan never called }
-  claim if (old state).is_valid() { state.is_valid() }
+  claim if (old state).is_valid() { state.is_valid() and state.revives_no_standby(old state, id) }
   claim if is_newcomer or follows(state, id, report) { state.is_served(id) }
   claim if (old state).is_sound()
       and (follows(old state, id, report) or follows(state, id, report)) {
@@ -138,32 +148,26 @@ fn act_on(edit state: State, id: Id, caller: Caller, report: Report, is_newcomer
     state.links_of(id) == (old state).links_of(id)
   }
 
+  claim state.is_present(id) or state.row(id)?.is_starting_over == true
   claim state.has_told_the_same(old state, id) or state.is_served(id)
   claim state.leaves_others(old state, id) and state.leaves_an_old_route(old state, id)
-  claim state.row(id) is some(it)
-    and (old state).row(id) is some(was)
-    and it.name == was.name
-    and it.feed.spare == was.feed.spare
-    and it.feed.bitrate == was.feed.bitrate
+  claim state.keeps_name_and_bandwidth(old state, id)
 
   if follows_latest_route(state, id, report) {
-    state.confirm(id)
-    record(edit state, id, caller, report)
-    proof routes.dropping_is_safe((old state).all_links(), state.all_links())
+    confirm(edit state, id, caller, report)
     replan(edit state, id, report)
   } else if is_newcomer {
     // Whatever a newcomer is still connected to, nobody is put beneath it until it confirms.
     replan(edit state, id, report)
   } else if may_stay(state, id, report) {
     stay(edit state, id, caller, report)
-    proof routes.dropping_is_safe((old state).all_links(), state.all_links())
   } else if state.relay(id).is_gone and not state.relay(id).is_starting_over {
     // This happens once, or a relay that never confirms could hold on to its children forever.
     presence.take_back(edit state, id)
-    proof routes.dropping_is_safe((old state).all_links(), state.all_links())
+    proof adding_no_link_is_safe(old state, state)
   } else if report.route == 0 {
     note_restart(edit state, id)
-    proof routes.dropping_is_safe((old state).all_links(), state.all_links())
+    proof adding_no_link_is_safe(old state, state)
   }
 }
 
@@ -255,6 +259,30 @@ fn follows_latest_route(state: State, id: Id, report: Report) -> Bool {
   relay.route() is some(route) and route.hosts().any(host => state.relay(host).name == from)
 }
 
+fn confirm(edit state: State, id: Id, caller: Caller, report: Report) {
+  proved require state.knows(id)
+  claim if (old state).is_sound() { damaged_plan never called }
+  claim if (old state).is_sound() { state.is_sound() }
+  claim if (old state).is_valid() {
+    state.is_safe()
+      and state.has_no_lapsed_slot(id)
+      and routes.is_old((old state).covered_links_of(id), state.covered_links_of(id).latest)
+  }
+
+  claim state.is_placeable(id)
+    and state.links_of(id) == Links { latest: (old state).row(id)?.route() }
+  claim state.leaves_others(old state, id) and state.keeps_name_and_bandwidth(old state, id)
+
+  state.confirm(id)
+  record(edit state, id, caller, report)
+  prove if (old state).is_valid() {
+    routes.is_old((old state).covered_links_of(id), state.covered_links_of(id).latest)
+  }
+
+  prove if (old state).is_valid() { state.adds_no_link(old state) }
+  proof adding_no_link_is_safe(old state, state)
+}
+
 // Whether the relay has found its new parent down, and is still on an old one that can feed it.
 fn may_stay(state: State, id: Id, report: Report) -> Bool {
   relay = state.relay(id)
@@ -268,12 +296,19 @@ fn may_stay(state: State, id: Id, report: Report) -> Bool {
 }
 
 fn stay(edit state: State, id: Id, caller: Caller, report: Report) {
-  proved require may_stay(state, id, report)
+  proved require state.knows(id) and may_stay(state, id, report)
+  claim if (old state).is_sound() { damaged_plan never called }
+  claim if (old state).is_sound() { state.is_sound() }
+  claim if (old state).is_valid() { state.is_valid() and state.revives_no_standby(old state, id) }
+  claim state.is_present(id) and state.is_served(id) and state.is_not_orphaned(id)
+  claim state.leaves_others(old state, id) and state.leaves_an_old_route(old state, id)
+  claim state.keeps_name_and_bandwidth(old state, id)
 
   Links { latest: some(new_route), previous: some(old_route) } = state.relay(id).links else never
   doubt(edit state, new_route.parent)
   state.turn_back(id, old_route, new_route)
   record(edit state, id, caller, report)
+  proof adding_no_link_is_safe(old state, state)
 }
 
 // Only a call that confirms a route, or calls off a move, counts as being heard. Otherwise a relay
@@ -284,6 +319,7 @@ fn record(edit state: State, id: Id, caller: Caller, report: Report) {
   now = state.clock
   state.update(id, relay => {
     if relay.is_gone { relay.up_since = now }
+    relay.is_back = relay.is_gone
     relay.is_gone = false
     relay.is_doubted = false
     relay.heard_at = now
@@ -308,7 +344,10 @@ fn replan(edit state: State, id: Id, report: Report) {
   proved require state.is_placeable(id) and state.links_of(id).previous is none
   claim if (old state).is_sound() { damaged_plan never called }
   claim if (old state).is_sound() { state.is_sound() }
-  claim if (old state).is_valid() { state.is_valid() }
+  claim if (old state).is_safe() and (old state).has_no_lapsed_slot(id) {
+    state.is_safe() and state.is_covered(id)
+  }
+
   claim state.only_replans(old state, id) and state.leaves_an_old_route(old state, id)
   claim state.is_served(id)
   claim if (old state).is_sound() { state.is_not_orphaned(id) }
@@ -317,7 +356,7 @@ fn replan(edit state: State, id: Id, report: Report) {
   if relay.is_source {
     // It has a route if it was a relay before the roster changed.
     if relay.links.latest is not none { state.offer(id, none) }
-    proof routes.dropping_is_safe((old state).all_links(), state.all_links())
+    proof adding_no_link_is_safe(old state, state)
     return
   }
 
@@ -336,7 +375,7 @@ fn place(edit state: State, search: Search, report: Report) {
   route = search.survey.plan[search.id].latest else return rescue(edit state, search)
   note_doubts(edit state, search, route, report)
   if route.standby is some(standby) and has_switched_to(search, standby, report) {
-    proof routes.links_are_not_barred(search.survey.plan, search.id, standby)
+    proof placement.own_hosts_are_safe(search, standby)
     move(edit state, search, standby)
   } else if not is_working(state, search, route.parent) {
     rescue(edit state, search)
@@ -411,7 +450,8 @@ fn review_standby(edit state: State, search: Search, route: Route) {
   }
 
   if standby != route.standby {
-    proof routes.links_are_not_barred(search.survey.plan, search.id, route.parent)
+    proof placement.own_hosts_are_safe(search, route.parent)
+    proof routes.dropping_adds_no_path(search.survey.plan, search.survey.covered())
     state.offer(search.id, Route { parent: route.parent, standby })
   }
 }

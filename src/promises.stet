@@ -51,5 +51,6 @@ spec fn has_placed(search: Search, before: State, after: State) -> Bool {
   after.only_replans(before, search.id)
     and search.allows(after.links_of(search.id))
     and after.is_served(search.id)
+    and (not before.has_no_lapsed_slot(search.id) or after.is_covered(search.id))
     and (not before.is_sound() or (after.is_sound() and after.is_not_orphaned(search.id)))
 }

@@ -3,6 +3,9 @@
 // The planner can't see when a relay acts on a route, or when it switches to its standby. So the
 // rules here count every link that a relay may be using as if it were in use. A `plan` has each
 // relay's links at the index of its id.
+//
+// Rule 1 is judged on all of the links. Rule 3 is judged on those that it covers, which leaves out
+// the standbys of relays that are gone.
 part proofs/routes
 
 // This counts sources too.
@@ -28,6 +31,12 @@ pub fn Links.hosts(self) -> List<Id> {
 
   [@latest, @previous].flat_map(held => if held is some(route) { route.hosts() } else { [] })
 }
+
+pub fn Links.without_standbys(self) -> Links {
+  Links { latest: without_standby(@latest), previous: without_standby(@previous) }
+}
+
+fn without_standby(route: Route?) -> Route? { Route { parent: (try route).parent } }
 
 pub fn Links.stays_below(self, limit: Int) -> Bool {
   is_below(@latest, limit) and is_below(@previous, limit)
@@ -81,6 +90,10 @@ pub spec fn is_independent(plan: [Links], route: Route?) -> Bool {
   }
 }
 
+pub spec fn has_no_loop(plan: [Links]) -> Bool {
+  every id in 0..plan.size { not is_beneath(plan, id, id) }
+}
+
 // No relay is beneath itself, and no relay's standby is its parent or is beneath its parent.
 pub spec fn is_safe(plan: [Links]) -> Bool {
   every id in 0..plan.size {
@@ -93,7 +106,7 @@ pub spec fn is_safe(plan: [Links]) -> Bool {
 // A new planner has given out no routes.
 pub proof fn starts_safe(plan: [Links]) {
   require every links in plan { links.latest is none and links.previous is none }
-  claim is_safe(plan)
+  claim is_safe(plan) and has_no_loop(plan)
 }
 
 // When a relay moves, it takes its branch along. So it can't go into that branch, or into the
@@ -119,6 +132,12 @@ pub spec fn may_take(plan: [Links], id: Int, route: Route) -> Bool {
     and is_independent(plan, route)
 }
 
+// Whether none of the route's servers is in this relay's own branch.
+pub spec fn leads_out(plan: [Links], id: Int, route: Route) -> Bool {
+  not is_in_branch(plan, route.parent, id)
+    and (route.standby is not some(standby) or not is_in_branch(plan, standby, id))
+}
+
 // Whether the plan has an entry for every server that its routes name.
 pub spec fn is_whole(plan: [Links]) -> Bool {
   every links in plan { links.stays_below(plan.size) }
@@ -133,7 +152,7 @@ pub spec fn only_moves(before: [Links], after: [Links], mover: Int) -> Bool {
 }
 
 // This is the mover in a change that only drops routes.
-const nobody = -1
+pub const nobody = -1
 
 // ## Checking a change
 
@@ -149,20 +168,8 @@ pub fn is_safe_change(before: [Links], after: [Links]) -> Bool {
     if only_moves(before, after, id) and is_whole(after) and is_safe(after) { result }
   }
 
-  var mover: Int? = none
-  for id, links in after {
-    invariant if mover is some(first) {
-      0 <= first < id and not is_old(before[first], after[first].latest)
-    }
-
-    if not is_old(before[id], links.previous) or not links.stays_below(after.size) { return false }
-    if not is_old(before[id], links.latest) {
-      if mover is not none { return false }
-      mover = id
-    }
-  }
-
-  id = mover else {
+  id = mover_in(before, after) else return false
+  if id == nobody {
     proof dropping_is_safe(before, after)
     return true
   }
@@ -182,8 +189,67 @@ pub fn is_safe_change(before: [Links], after: [Links]) -> Bool {
   not barred[standby] and not marks_beneath(kept, route.parent)[standby]
 }
 
+// The same, for rule 1 alone.
+pub fn adds_no_loop(before: [Links], after: [Links]) -> Bool {
+  require before.size == after.size
+  claim never panics
+  claim if result and has_no_loop(before) { has_no_loop(after) }
+  claim every id: Int {
+    if only_moves(before, after, id) and is_whole(after) and has_no_loop(after) { result }
+  }
+
+  id = mover_in(before, after) else return false
+  if id == nobody {
+    proof dropping_is_safe(before, after)
+    return true
+  }
+
+  var kept = copy after
+  kept[id].latest = none
+  proof dropping_is_safe(before, kept)
+
+  route = after[id].latest else panic("dropping a route doesn't make a mover")
+  proof moving_adds_no_loop(kept, after, id, route)
+  proof dropping_adds_no_path(after, kept)
+  proof links_lead_out(after, id, route.parent)
+  proof if route.standby is some(standby) { links_lead_out(after, id, standby) }
+
+  below = marks_beneath(kept, id)
+  not below[route.parent] and (route.standby is not some(standby) or not below[standby])
+}
+
+// Returns the relay that's given a new route, or `nobody`. Returns none if there's more than one,
+// or the plan isn't whole.
+fn mover_in(before: [Links], after: [Links]) -> Int? {
+  proved require before.size == after.size
+  claim never panics
+  claim if result is some(id) {
+    only_moves(before, after, id)
+      and is_whole(after)
+      and (id == nobody or (0 <= id < after.size and after[id].latest is not none))
+  }
+
+  claim every id: Int {
+    if only_moves(before, after, id) and is_whole(after) { result is not none }
+  }
+
+  var mover = nobody
+  for id, links in after {
+    invariant mover == nobody
+      or (0 <= mover < id and not is_old(before[mover], after[mover].latest))
+
+    if not is_old(before[id], links.previous) or not links.stays_below(after.size) { return none }
+    if not is_old(before[id], links.latest) {
+      if mover != nobody { return none }
+      mover = id
+    }
+  }
+
+  mover
+}
+
 // A route is old if it's one of these, with or without its standby.
-fn is_old(links: Links, route: Route?) -> Bool {
+pub fn is_old(links: Links, route: Route?) -> Bool {
   it = route else return true
   is_part_of(it, links.latest) or is_part_of(it, links.previous)
 }

@@ -22,6 +22,9 @@ pub data Relay {
   // It has come back, and been told to let go of its `links`, which have no slots any more.
   is_starting_over: Bool = false,
 
+  // It has come back by confirming its old route, and has yet to confirm the one that replaces it.
+  is_back: Bool = false,
+
   // These times are on the planner's clock.
   up_since: Duration,             // When it last joined, restarted or came back.
   heard_at: Duration,             // When it last joined, came back or confirmed a route.
@@ -36,6 +39,14 @@ pub fn Relay.route(self) -> Route? {
 
 // Whether it has lost its slots, and hasn't been placed again.
 pub fn Relay.has_departed(self) -> Bool { @is_gone or @is_starting_over }
+
+// Whether any standby in its `links` is from before it was gone, and so has no slot for it.
+pub fn Relay.has_lapsed(self) -> Bool { @has_departed() or @is_back }
+
+// The links that rule 3 counts.
+pub fn Relay.covered_links(self) -> Links {
+  if @has_lapsed() { @links.without_standbys() } else { @links }
+}
 
 // Whether it's a source that stopped calling without saying LEAVE, and hasn't confirmed since.
 pub fn Relay.is_silent_source(self) -> Bool { @is_source and @has_broadcast and @has_departed() }
@@ -101,12 +112,19 @@ fn State.changes_routes_safely(self, before: State) -> Bool {
   claim if @has_sound_rows() and before.has_sound_rows() { damaged_plan never called }
   claim if @is_valid() and @has_one_mover(before) { result }
 
-  if @relays.all_changes(before.relays, (_, was, now) => was?.links == now?.links) { return true }
+  adds_no_link = @relays.all_changes(before.relays, (_, was, now) => {
+    was?.links == now?.links and (was?.has_lapsed() != true or now?.has_lapsed() != false)
+  })
+
+  if adds_no_link { return true }
   size = max(before.id_limit(), @id_limit())
-  (was, now) = (before.plan(size), @plan(size))
+  (was, was_covered) = before.plans(size)
+  (now, now_covered) = @plans(size)
   proof routes.dropping_is_safe(@all_links(), now)
+  proof routes.dropping_is_safe(@covered_links(), now_covered)
   prove if @is_sound() { routes.is_whole(now) }
-  routes.is_safe_change(was, now)
+  prove if @is_sound() { routes.is_whole(now_covered) }
+  routes.adds_no_loop(was, now) and routes.is_safe_change(was_covered, now_covered)
 }
 
 // A server may drop a relay between that relay's calls, so this can't hold of every route. A
@@ -133,15 +151,21 @@ fn State.forgets_no_host(self, before: State) -> Bool {
     }))
 }
 
-// Returns each relay's links, at the index of its id.
-fn State.plan(self, size: Size) -> List<Links> {
+// Returns each relay's links at the index of its id, and likewise those that rule 3 counts.
+fn State.plans(self, size: Size) -> (List<Links>, List<Links>) {
   proved require every id: Int { not @knows(id) or id < size }
   claim if @has_sound_rows() { damaged_plan never called }
-  claim result.size == size and every id in 0..size { result[id] == @links_of(id) }
+  claim result.0.size == size and every id in 0..size { result.0[id] == @links_of(id) }
+  claim result.1.size == size and every id in 0..size { result.1[id] == @covered_links_of(id) }
 
-  var plan = List.filled(size, Links {})
-  for row in @relays.all() { plan[as_id(row.key())] = row.value().links }
-  plan
+  var all = List.filled(size, Links {}), covered = List.filled(size, Links {})
+  for row in @relays.all() {
+    id = as_id(row.key())
+    all[id] = row.value().links
+    covered[id] = row.value().covered_links()
+  }
+
+  (all, covered)
 }
 
 pub fn State.has_slots(self, id: Id, route: Route) -> Bool {
@@ -307,9 +331,10 @@ pub fn State.start_over(edit self, id: Id) {
 
 // Records that a relay has let go of its previous route, which frees that route's slots.
 pub fn State.confirm(edit self, id: Id) {
-  claim @links_of(id).previous is none
+  claim @links_of(id) == Links { latest: (old self).row(id)?.route() }
   claim if (old self).is_sound() { @is_sound() }
   claim @row(id)?.is_starting_over == false and @leaves_others(old self, id)
+  claim @keeps_name_and_bandwidth(old self, id) and @is_present(id) == (old self).is_present(id)
 
   if @relay(id).is_starting_over {
     return @update(id, relay => {

@@ -42,6 +42,24 @@ test "a standby can't be beneath the parent" {
   expect not is_allowed(state => send(edit state, 3, Route { parent: 0, standby: 2 }))
 }
 
+test "a gone relay's standby counts for rule 1, and for rule 3 only if it comes back with it" {
+  var before = State()
+  for name in ["a", "b", "c", "d"] { enlist(edit before, name) }
+  before.update(2, relay => {
+    relay.links = Links { latest: Route { parent: 1, standby: 3 } }
+    relay.is_gone = true
+  })
+
+  var looped = copy before, crossed = copy before
+  send(edit looped, 3, Route { parent: 2 })
+  send(edit crossed, 3, Route { parent: 1 })
+  expect not looped.changes_routes_safely(before) and crossed.changes_routes_safely(before)
+
+  var revived = copy crossed
+  revived.update(2, relay => { relay.is_gone = false })
+  expect not revived.changes_routes_safely(crossed)
+}
+
 test "a relay can't be sent to a parent or a standby that has no slot for it" {
   expect not is_allowed(state => state.offer(3, Route { parent: 0 }))
   expect not is_allowed(state => state.offer(2, Route { parent: 1, standby: 0 }))

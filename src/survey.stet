@@ -165,8 +165,25 @@ pub spec fn Survey.matches(self, state: State) -> Bool {
     @row(id)?.feed == state.row(id)?.feed
       and @row(id)?.links == state.row(id)?.links
       and @row(id)?.is_gone == state.row(id)?.is_gone
+      and @row(id)?.has_lapsed() == state.row(id)?.has_lapsed()
       and @row(id)?.is_source == state.row(id)?.is_source
   }
+}
+
+pub spec fn Survey.covered(self) -> [Links] {
+  opaque
+
+  claim result.size == @plan.size
+    and every id in 0..@plan.size { result[id] == (@row(id)?.covered_links() else Links {}) }
+
+  range_list(0, @plan.size).map(id => @row(id)?.covered_links() else Links {})
+}
+
+// The links that rule 3 counts.
+pub fn Survey.covered_plan(self) -> List<Links> {
+  claim result == @covered() and routes.is_whole(result)
+
+  @relays.map(row => row?.covered_links() else Links {})
 }
 
 pub inline fn Survey.relay(self, id: Id) -> read Relay {

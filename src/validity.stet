@@ -34,6 +34,19 @@ pub spec fn State.all_links(self) -> [Links] {
   range_list(0, max_relays).map(id => @links_of(id))
 }
 
+pub spec fn State.covered_links_of(self, id: Int) -> Links {
+  @row(id)?.covered_links() else Links {}
+}
+
+pub spec fn State.covered_links(self) -> [Links] {
+  opaque
+
+  claim result.size == max_relays
+    and every id in 0..max_relays { result[id] == @covered_links_of(id) }
+
+  range_list(0, max_relays).map(id => @covered_links_of(id))
+}
+
 // Whether `host` has this relay on its list of those to feed.
 pub spec fn State.lists(self, host: Int, id: Id) -> Bool {
   @row(host) is some(it) and it.feed.relays.has(id)
@@ -100,7 +113,27 @@ spec fn Relay.as_reported(self) -> Relay {
 
 // ## Between calls
 
-pub spec fn State.is_valid(self) -> Bool { @is_sound() and routes.is_safe(@all_links()) }
+pub spec fn State.is_valid(self) -> Bool {
+  @is_sound() and @is_safe() and every id: Int { @is_covered(id) }
+}
+
+// Rules 1 and 3.
+pub spec fn State.is_safe(self) -> Bool {
+  routes.has_no_loop(@all_links()) and routes.is_safe(@covered_links())
+}
+
+// Rule 8: only a relay that's gone has a route whose standby rule 3 doesn't cover.
+pub spec fn State.is_covered(self, id: Int) -> Bool {
+  @row(id) is not some(it)
+    or it.has_departed()
+    or not it.is_back
+    or it.links.latest?.standby is none
+}
+
+// Whether a relay that has just come back holds no slot, as is so until it's placed.
+pub spec fn State.has_no_lapsed_slot(self, id: Id) -> Bool {
+  @row(id)?.has_lapsed() != true or every host: Int { not @lists(host, id) }
+}
 
 // Nothing refers to a relay that has been forgotten, or that could be.
 pub spec fn State.is_sound(self) -> Bool {
@@ -150,6 +183,7 @@ pub proof fn starts_valid() {
   claim State().is_valid()
 
   routes.starts_safe(State().all_links())
+  routes.starts_safe(State().covered_links())
 }
 
 // ## One change
@@ -162,6 +196,11 @@ pub spec fn State.leaves_an_old_route(self, before: State, id: Id) -> Bool {
     or previous == before.links_of(id).previous
 }
 
+// Whether rule 3 counts no more of that route than it did.
+pub spec fn State.revives_no_standby(self, before: State, id: Id) -> Bool {
+  routes.is_old(before.covered_links_of(id), @covered_links_of(id).previous)
+}
+
 // Whether every relay was there before, with the same routes, and hasn't been heard from.
 pub spec fn State.tells_nobody(self, before: State) -> Bool {
   every id: Int { not @knows(id) or @has_the_same_record(before, id) }
@@ -172,6 +211,14 @@ pub spec fn State.keeps_bitrates(self, before: State) -> Bool {
   every id: Int {
     not @knows(id) or @row(id)?.feed.bitrate == before.row(id)?.feed.bitrate
   }
+}
+
+pub spec fn State.keeps_name_and_bandwidth(self, before: State, id: Id) -> Bool {
+  @row(id) is some(now)
+    and before.row(id) is some(was)
+    and now.name == was.name
+    and now.feed.spare == was.feed.spare
+    and now.feed.bitrate == was.feed.bitrate
 }
 
 pub spec fn State.has_the_same_record(self, before: State, id: Int) -> Bool {
@@ -191,6 +238,8 @@ pub spec fn State.has_told_the_same(self, before: State, id: Int) -> Bool {
     and now.links == was.links
     and now.route_number == was.route_number
     and now.is_starting_over == was.is_starting_over
+    and now.is_back == was.is_back
+    and (now.is_gone or not was.is_gone)
     and now.heard_at == was.heard_at
 }
 
@@ -200,7 +249,10 @@ pub spec fn State.may_follow(self, before: State) -> Bool {
 }
 
 pub spec fn State.has_one_mover(self, before: State) -> Bool {
-  any mover: Int { routes.only_moves(before.all_links(), @all_links(), mover) }
+  any mover: Int {
+    routes.only_moves(before.all_links(), @all_links(), mover)
+      and routes.only_moves(before.covered_links(), @covered_links(), mover)
+  }
 }
 
 pub spec fn State.serves_those_told(self, before: State) -> Bool {
@@ -213,11 +265,27 @@ pub spec fn State.has_the_same_hosts(self, before: State) -> Bool {
   }
 }
 
+pub spec fn State.adds_no_link(self, before: State) -> Bool {
+  routes.only_moves(before.all_links(), @all_links(), routes.nobody)
+    and routes.only_moves(before.covered_links(), @covered_links(), routes.nobody)
+}
+
+pub proof fn adding_no_link_is_safe(before: State, after: State) {
+  claim if before.is_safe() and after.adds_no_link(before) { after.is_safe() }
+
+  if after.adds_no_link(before) {
+    routes.dropping_is_safe(before.all_links(), after.all_links())
+    routes.dropping_is_safe(before.covered_links(), after.covered_links())
+  }
+}
+
 pub proof fn telling_nobody_is_allowed(before: State, after: State) {
   require after.tells_nobody(before)
   claim if before.is_valid() and after.is_sound() { after.is_valid() and after.may_follow(before) }
 
-  routes.dropping_is_safe(before.all_links(), after.all_links())
+  prove after.adds_no_link(before)
+
+  adding_no_link_is_safe(before, after)
 }
 
 // A call first tidies the plan, and then acts for one relay, which may be a newcomer.
@@ -226,13 +294,18 @@ pub proof fn telling_one_is_allowed(before: State, tidied: State, after: State, 
   require tidied.row(id) is not some(was) or after.row(id)?.name == was.name
   require after.has_told_the_same(tidied, id)
     or (after.is_served(id) and after.leaves_an_old_route(tidied, id))
-  claim if tidied.is_sound() and after.is_valid() { after.may_follow(before) }
+  claim if tidied.is_sound() and after.is_valid() and after.revives_no_standby(tidied, id) {
+    after.may_follow(before)
+  }
 
   prove every other: Int {
     other == id or not after.knows(other) or after.has_told_the_same(before, other)
   }
 
   prove routes.only_moves(before.all_links(), after.all_links(), id)
+  prove if after.revives_no_standby(tidied, id) {
+    routes.only_moves(before.covered_links(), after.covered_links(), id)
+  }
 
   routes.link_is_a_path(after.all_links(), id, id)
   prove if tidied.is_sound() and after.is_valid() { after.has_the_same_hosts(before) }

@@ -158,7 +158,7 @@ proof fn dropping_adds_no_hop(before: [Links], after: [Links], top: Int, id: Int
   }
 }
 
-proof fn dropping_adds_no_path(before: [Links], after: [Links]) {
+pub proof fn dropping_adds_no_path(before: [Links], after: [Links]) {
   require only_moves(before, after, nobody)
   claim every id: Int, top: Int {
     if is_beneath(after, id, top) { is_beneath(before, id, top) }
@@ -174,8 +174,24 @@ proof fn dropping_adds_no_path(before: [Links], after: [Links]) {
 pub proof fn dropping_is_safe(before: [Links], after: [Links]) {
   require only_moves(before, after, nobody), after.size <= 1 << 56
   claim if is_safe(before) { is_safe(after) }
+  claim if has_no_loop(before) { has_no_loop(after) }
 
   dropping_adds_no_path(before, after)
+}
+
+pub proof fn dropping_bars_nobody(before: [Links], after: [Links], id: Int) {
+  require only_moves(before, after, nobody), before.size == after.size, after.size <= 1 << 56
+  claim every host: Int {
+    if is_in_branch(before, host, id) or is_barred(after, id, host) { is_barred(before, id, host) }
+  }
+
+  dropping_adds_no_path(before, after)
+  prove every host: Int {
+    if is_in_branch(before, host, id) or is_barred(after, id, host) { is_barred(before, id, host) }
+  } by {
+    unfold is_barred(before, id, host)
+    unfold is_barred(after, id, host)
+  }
 }
 
 // ## Giving a route
@@ -248,6 +264,38 @@ pub proof fn moving_is_safe(before: [Links], after: [Links], mover: Int, route: 
     prove every id in 0..before.size { is_independent(after, before[id].latest) }
     prove every id in 0..before.size { is_independent(after, before[id].previous) }
   }
+}
+
+pub proof fn moving_adds_no_loop(before: [Links], after: [Links], mover: Int, route: Route) {
+  require only_moves(before, after, mover),
+    0 <= mover < after.size <= 1 << 56,
+    after[mover].latest == route
+  claim if has_no_loop(before) and leads_out(before, mover, route) { has_no_loop(after) }
+
+  prove every id: Int, hops: Hops {
+    if passes(after, id, id, hops.count) {
+      is_beneath(before, id, id) or goes_by(before, mover, route, id, id)
+    }
+  } by {
+    new_paths(before, after, mover, route, id, id, hops.count)
+  }
+
+  prove every id: Int {
+    if is_beneath(after, id, id) {
+      is_beneath(before, id, id) or goes_by(before, mover, route, id, id)
+    }
+  }
+
+  paths_join(before)
+}
+
+// A relay's own servers aren't in its branch.
+pub proof fn links_lead_out(plan: [Links], id: Int, host: Int) {
+  require plan.size <= 1 << 56
+  claim if has_no_loop(plan) and is_linked(plan, id, host) { not is_in_branch(plan, host, id) }
+
+  link_is_a_path(plan, id, host)
+  paths_join(plan)
 }
 
 // A relay may always be sent again to a server that it's linked to.
