@@ -54,7 +54,8 @@ Standbys
 - A server is passed over as a standby if its own standby leads through the relay's parent. So some relays have no standby, though another tree has free slots.
 - A relay has no standby between being given a new parent and confirming it.
 - If a standby drops a relay from its feed, the relay's next confirming call gets it the best standby that has room, or none. If that's the same server, it feeds the relay again, and the route keeps its number.
-- A child can take a standby's slot until children have half of a server's slots, or two if that's more. A relay with nowhere else to go can take any.
+- A child can take a standby's slot until children have half of a server's slots, or two if that's more. A relay with nowhere else to go can take any that's idle.
+- A standby's slot isn't idle while its relay is off the air. Nor is the slot at the old parent of a relay that's partway through a move.
 
 Too few slots
 - When a server's bandwidth falls, it drops standbys first, and then the children with the fewest listeners in their branches.

@@ -310,6 +310,7 @@ fn Search.outranked_child(self, host: Id) -> Id? {
   proved require @survey.has(host)
   claim (result is not none) == @has_outranked_child(host)
   claim if result is some(id) { @survey.has(id) and @survey.feeds(host, id) }
+  claim if result is some(id) { @survey.parent(id) == host and @outranks(id) }
 
   @least_listened_to(@survey.children(host).filter(id => @outranks(id)))
 }
@@ -341,6 +342,16 @@ pub fn Search.who_makes_room(self, host: Id) -> Id? {
     @survey.feeds(host, id)
   } else {
     @survey.feeds(host, @id) or @survey.relay(host).feed.has_free_slot()
+  }
+
+  // Apart from a child that's outranked, nobody loses a slot that it may be listening on, or that
+  // it needs because it's off the air.
+  claim if result is some(id) {
+    if @survey.parent(id) == host {
+      @outranks(id)
+    } else {
+      @survey.plan[id].previous?.parent != host and @survey.is_on_air(id)
+    }
   }
 
   feed = @survey.relay(host).feed

@@ -593,6 +593,18 @@ test "a standby feeds the relay again once the newcomer that took its slot has l
   it.expect_nice_to_stand_by_again()
 }
 
+test "a relay that's off the air keeps its standby's slot" {
+  var it = station(2)
+  for (name, slots) in [("lyon", 1), ("nice", 1), ("metz", 0)] { it.add(name, slots) }
+  it.run(6s)
+  expect it.parent("metz") == "lyon" and it.standby("metz") == "nice"
+
+  it.volunteers["lyon"].from = none
+  it.check_in("lyon")
+  it.add("brest", 0)
+  expect it.parent("brest") == "-" and it.feed("nice") == "metz"
+}
+
 test "a standby that still has no room is replaced, or else withdrawn" {
   var it = metz_with_a_standby()
   it.volunteers["nice"].spare = 0
@@ -845,6 +857,13 @@ test "a move is repeated unless the new parent is down, and the old one is there
   }
 
   expect it.call("nice") == move
+}
+
+test "a relay that's partway through a move keeps its slot at its old parent" {
+  (start, _) = nice_is_told_to_move()
+  var it = start
+  it.add("brest", 0)
+  expect it.parent("brest") == "-" and it.feed("lyon") == "nice"
 }
 
 // ## A source that goes silent

@@ -270,7 +270,7 @@ pub spec fn Survey.has_a_slot_to_give(self, host: Id) -> Bool {
 
 pub fn Survey.idle_standbys(self, host: Id) -> List<Id> {
   proved require @has(host)
-  claim every id in result { @has(id) and @feeds(host, id) }
+  claim every id in result { @has(id) and @feeds(host, id) and @is_idle_standby(host, id) }
   claim result.is_empty() == every id in @relay(host).feed.relays { not @is_idle_standby(host, id) }
 
   @relay(host).feed.relays.filter(id => @is_idle_standby(host, id))
