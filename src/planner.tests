@@ -866,6 +866,27 @@ test "a relay that's partway through a move keeps its slot at its old parent" {
   expect it.parent("brest") == "-" and it.feed("lyon") == "nice"
 }
 
+test "a server whose bandwidth falls drops any standby before a relay that's moving away" {
+  var it = station(2)
+  for (name, slots) in [("lyon", 3), ("metz", 1)] { it.put(name, slots, "paris") }
+  it.put("caen", 0, "metz", standby: "lyon")
+  for name in ["nice", "brest"] { it.put(name, 0, "lyon") }
+  for name in ["caen", "nice", "brest"] {
+    it.volunteers[name].listeners = each(1, 10, 100)
+    it.check_in(name)
+  }
+
+  it.volunteers["paris"].spare = 300
+  it.check_in("paris")
+  it.reach_only("nice", ["paris", "lyon"])
+  expect it.call("nice").parent?.name == "paris"
+
+  for (spare, fed) in [(200, "brest nice"), (100, "brest")] {
+    it.volunteers["lyon"].spare = spare
+    expect it.feed("lyon") == fed
+  }
+}
+
 // ## A source that goes silent
 
 // Returns a station in which lyon and nice are beneath paris, and metz has the parent lyon and the
