@@ -58,7 +58,7 @@ Standbys
 - A standby's slot isn't idle while its relay is off the air. Nor is the slot at the old parent of a relay that's partway through a move.
 
 Too few slots
-- When a server's bandwidth falls, it drops standbys first, and then the children with the fewest listeners in their branches.
+- When a server's bandwidth falls, it drops standbys first, then relays that are moving away from it, and then the children with the fewest listeners in their branches.
 - If the planner is restarted with another `--bitrate`, every server's slots change at once, as if its bandwidth had.
 - In a full tree, a relay that has no slots gives way to a waiting relay that has some, or that has over twice its listeners.
 

@@ -359,13 +359,20 @@ pub fn Search.who_makes_room(self, host: Id) -> Id? {
   @least_listened_to(@survey.idle_standbys(host)) else @outranked_child(host)
 }
 
-// Puts the relays that `host` feeds in the order of their need for it: children before standbys,
-// and then the largest audience first.
+// Puts the relays that `host` feeds in the order of their need for it: children, then those that
+// are moving away, and then standbys. Of each kind, the largest audience comes first.
 pub fn in_order_of_need(survey: Survey, host: Id) -> List<Id> {
   proved require survey.has(host)
   claim every id in result { survey.feeds(host, id) }
 
   relays = survey.relay(host).feed.relays
-  needs = relays.map(id => (survey.parent(id) != host, -survey.audience(id), id))
-  needs.sorted().map(((_, _, id)) => id)
+  needs = relays.map(id => {
+    (survey.parent(id) != host, not is_leaving(survey, host, id), -survey.audience(id), id)
+  })
+
+  needs.sorted().map(((_, _, _, id)) => id)
+}
+
+inline fn is_leaving(survey: Survey, host: Id, id: Id) -> Bool {
+  survey.parent(id) != host and survey.plan[id].previous?.parent == host
 }
