@@ -21,7 +21,7 @@ Silence
 - Silence is only counted while some relay is calling. A gap with no calls, or with only sources' calls, counts as 5 seconds.
 - So does a stall of the planner's disk, however many relays retry during it. Nothing is counted in the planner's first 5 seconds, so a run of crashes counts for nothing.
 - In README.md's rule for when most relays are silent, what a relay last said is what it said when it was last heard. One that has joined or come back, and has yet to confirm a route, counts as having said `from=-`.
-- If a source is gone, its children stay with it unless there's room in the tree of a source that still calls. One that can't get the broadcast from it, and has no such tree to go to, is first told `parent=-`, and is then placed like any other relay.
+- If a source is gone, its children stay with it unless there's room in the tree of a source that still calls. One that can't get the broadcast from it, and has no such tree to go to, is first told `parent=-`, and is then placed like any other relay. One that has switched to its standby keeps that, wherever it is.
 - A relay that says it gets the broadcast from a source that has gone silent is on the air, and so is its branch, at their usual depths. The source is listed as `gone`, isn't kept as a standby, and gets nobody new until a call of its own confirms its route. A source that says LEAVE is off the air.
 - When the broadcast is cut further up, a relay waits 10 seconds for that to be mended before it's moved.
 - A server is doubted when a child switches away from it, or when a relay that has it as parent or standby reports it as `down`. It then gets nobody new until it next calls.
