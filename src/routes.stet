@@ -200,6 +200,7 @@ pub fn adds_no_loop(before: [Links], after: [Links]) -> Bool {
 
   id = mover_in(before, after) else return false
   if id == nobody {
+    // Losing a link can't close a loop.
     proof dropping_is_safe(before, after)
     return true
   }

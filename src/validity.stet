@@ -274,16 +274,14 @@ pub proof fn adding_no_link_is_safe(before: State, after: State) {
   claim if before.is_safe() and after.adds_no_link(before) { after.is_safe() }
 
   if after.adds_no_link(before) {
-    routes.dropping_is_safe(before.all_links(), after.all_links())
-    routes.dropping_is_safe(before.covered_links(), after.covered_links())
+    routes.dropping_is_safe(before.all_links(), after.all_links())          // Rule 1.
+    routes.dropping_is_safe(before.covered_links(), after.covered_links())  // Rule 3.
   }
 }
 
 pub proof fn telling_nobody_is_allowed(before: State, after: State) {
   require after.tells_nobody(before)
   claim if before.is_valid() and after.is_sound() { after.is_valid() and after.may_follow(before) }
-
-  prove after.adds_no_link(before)
 
   adding_no_link_is_safe(before, after)
 }

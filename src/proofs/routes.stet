@@ -186,12 +186,6 @@ pub proof fn dropping_bars_nobody(before: [Links], after: [Links], id: Int) {
   }
 
   dropping_adds_no_path(before, after)
-  prove every host: Int {
-    if is_in_branch(before, host, id) or is_barred(after, id, host) { is_barred(before, id, host) }
-  } by {
-    unfold is_barred(before, id, host)
-    unfold is_barred(after, id, host)
-  }
 }
 
 // ## Giving a route
@@ -278,12 +272,6 @@ pub proof fn moving_adds_no_loop(before: [Links], after: [Links], mover: Int, ro
     }
   } by {
     new_paths(before, after, mover, route, id, id, hops.count)
-  }
-
-  prove every id: Int {
-    if is_beneath(after, id, id) {
-      is_beneath(before, id, id) or goes_by(before, mover, route, id, id)
-    }
   }
 
   paths_join(before)
