@@ -1,23 +1,26 @@
 # Notes
 
 ## Open questions
-1. **Does a gone relay's standby count as part of the path to a present relay's standby?** Today it doesn't hold up an orphan, since it's to be no reason under rule 3. So if the gone relay is really still running, has switched to its standby, and hasn't yet been cut off there, a present relay's standby may depend on that relay's parent for a few seconds. The alternative is for the orphan to wait until no present relay is linked to the gone one.
+1. **Should RISK count a route that hasn't been confirmed, or a server that's doubted?** Today it does, since it uses the routes that TREE shows. So rule 13 holds of the plan, and for a few seconds a listener may count as saved by a standby that its relay hasn't yet heard of, or that has just died. The alternative is to count those listeners as cut.
 
 ## Rules that must always hold
 1. No relay is ever beneath one of its own descendants, even partway through a move, or after any number of relays have switched to their standbys.
 2. A parent never gets more children than its bandwidth allows.
-3. A relay's standby never receives the broadcast through that relay's current parent. This is judged through standbys too, so that it survives any number of switches, but not through those of relays that are gone.
-4. When a relay leaves or goes silent, its children get new parents on their next calls, if there's room for them, whatever standby a gone relay had.
+3. A relay's standby never receives the broadcast through that relay's current parent. This is judged through standbys too, even those of relays that are gone, so that it survives any number of switches. Only a gone relay's own standby is exempt.
+4. When a relay leaves or goes silent, its children get new parents on their next calls, if there's room for them.
 5. An outage of the planner takes nobody off the air. Afterward it remembers every route that it gave out, and doesn't blame the relays for the silence.
 6. Only a relay can speak for itself.
 7. When the planner gives out a new route, answers a call that confirms the latest one, or answers a relay that has come back, each server that it names as parent or standby has a slot for that relay.
 8. Rules 1 to 3 cover the route given to a relay that has come back, just as they cover any other, from the moment it's given out.
 9. A relay that's told to move can keep the broadcast while its old parent is there and has its slot, even if the planner fails at that moment.
 10. A fault that keeps most relays, four or more, from the planner cuts nobody off while the rest have the broadcast.
+11. A relay that confirms its route is never left with a standby that shares a network with its parent's path, if it could have one that shares none, and no more servers.
+12. A failing network never keeps an orphan from room.
+13. RISK never counts as saved a listener whom that outage would cut off.
 
 ## Other rules
 Silence
-- A relay is given up on after 20 seconds without a call that confirms its latest route, or that has a move called off. It loses its slots, and rule 3 no longer covers the standby that it may remember, even if it comes back. Rule 1 still counts all of its links. It can come back at any time.
+- A relay is given up on after 20 seconds without a call that confirms its latest route, or that has a move called off. It loses its slots, and the standby that it may remember is exempt from rule 3, even if it comes back. All of its links still count as paths, for rules 1 and 3. It can come back at any time.
 - Silence is only counted while some relay is calling. A gap with no calls, or with only sources' calls, counts as 5 seconds.
 - So does a stall of the planner's disk, however many relays retry during it. Nothing is counted in the planner's first 5 seconds, so a run of crashes counts for nothing.
 - In README.md's rule for when most relays are silent, what a relay last said is what it said when it was last heard. One that has joined or come back, and has yet to confirm a route, counts as having said `from=-`.
@@ -33,8 +36,8 @@ Coming back
 - A relay that restarts without LEAVE, before it's given up on, keeps its place and its route's number.
 
 Parents
-- In rule 4, room is a slot that's free or only holds an idle standby, at a server that's on the air and isn't doubted, that the orphan can reach, and that it can join without breaking rule 1 or 3. If a present relay's standby is what's in the way, the orphan waits until that's withdrawn.
-- Any relay that's off the air may cross a gone relay's standby, as an orphan may. Others wait until that relay is forgotten or has confirmed a new route.
+- In rule 4, room is a slot that's free or only holds an idle standby, at a server that's on the air and isn't doubted, that the orphan can reach, and that it can join without breaking rule 1 or 3. If a present relay's standby is what's in the way, the orphan waits until that's withdrawn, even if the path to it leads through a gone relay's standby.
+- Only an orphan, or a relay that's off the air, may make a move that puts a gone relay's own standby beneath that relay's parent. Others wait until that relay is forgotten or has confirmed a new route.
 - An orphan goes to its standby. Otherwise a relay goes to the server with room that's fewest hops from a source, and then to the one with the least delay. A delay that wasn't measured counts as 100 ms.
 - A relay is only given children once it reports that it has the broadcast.
 - A departed relay's slot is kept for orphans until no relay holds the departed one as parent or standby. Meanwhile nobody moves up to that server or gets it as a standby.
@@ -50,12 +53,18 @@ Strong and steady relays
 Standbys
 - A standby holds a slot, just as a parent does, since a relay switches to it without asking.
 - A source's own children have a standby only if there's a second source.
-- A standby is the safe server with a free slot whose path has least in common with the parent's. It's replaced when a more separate one has room.
+- A standby is the safe server with a free slot whose path has the fewest servers in common with the parent's, then the fewest networks, then the fewest hops, and then the least delay. It's replaced when one that's better by the first two counts has a free slot.
 - A server is passed over as a standby if its own standby leads through the relay's parent. So some relays have no standby, though another tree has free slots.
 - A relay has no standby between being given a new parent and confirming it.
 - If a standby drops a relay from its feed, the relay's next confirming call gets it the best standby that has room, or none. If that's the same server, it feeds the relay again, and the route keeps its number.
 - A child can take a standby's slot until children have half of a server's slots, or two if that's more. A relay with nowhere else to go can take any that's idle.
 - A standby's slot isn't idle while its relay is off the air. Nor is the slot at the old parent of a relay that's partway through a move.
+
+Failing networks
+- In rule 11, a relay can't have a new standby whose path names a failing network. One that's still on its route isn't new, even if it had dropped the relay from its feed.
+- A silent source's child needs a parent, as any orphan does. So it may be sent to a server whose path names a failing network, if no other has room.
+- No swap is begun for a slot at such a server.
+- In a full tree, failing networks make no difference to which relay gives way.
 
 Too few slots
 - When a server's bandwidth falls, it drops standbys first, then relays that are moving away from it, and then the children with the fewest listeners in their branches.
@@ -66,6 +75,6 @@ Callers
 - `spare` is all the upload that a relay offers to other relays. It includes those that it feeds now, but not its own listeners.
 - Of the plan's 2,000 places, one is kept for each source on the roster. A source that's added to the roster while the plan is full gets the next place that comes free.
 - A name has up to 64 letters, digits, dots, hyphens and underscores, and doesn't begin with a hyphen.
-- The planner believes what a relay reports. Anyone on the roster can see every server's address.
+- The planner believes what a relay reports. Anyone on the roster can see every server's address and networks.
 - Each name may hold 64 connections. A HELLO on one more gets `ERR busy`, and that connection is closed.
-- Each name may make 5 calls a second, in bursts of 100, and one TREE in 10 seconds, in bursts of 10.
+- Each name may make 5 calls a second, in bursts of 100, and one TREE or RISK in 10 seconds, in bursts of 10.
