@@ -284,6 +284,7 @@ pub fn Outage.check_a_gone_standby(edit self) {
       }
 
       trial.check_in(orphan)
+      trial.check_standbys()
     }
 
     trial.check_return(gone)
@@ -297,10 +298,15 @@ fn Outage.check_return(edit self, name: Name) {
       it.parent is not some(parent) or not path_up_from(@field.volunteers, parent).has(each)
     })
 
-    station = @without_gone_standbys(@field)
-    if station[name].parent is some(parent) and station[name].standby is some(standby) {
-      expect not path_up_from(station, standby).has(parent)
-    }
+    @check_standbys()
+  }
+}
+
+// Rule 3, for every relay that's present.
+fn Outage.check_standbys(self) {
+  for name, it in @field.volunteers {
+    (some(parent), some(standby)) = (it.parent, it.standby) else continue
+    expect not @field.is_present(name) or not path_up_from(@field.volunteers, standby).has(parent)
   }
 }
 
@@ -322,23 +328,15 @@ fn Outage.has_room(self, before: Field, host: Name, orphan: Name) -> Bool {
     and @is_safe_parent(before, host, orphan)
 }
 
-// Rule 1 counts every link, and rule 3 all but the standbys of relays that are gone.
+// Every link counts as a path, but rule 3 doesn't protect the standby of a relay that's gone.
 fn Outage.is_safe_parent(self, before: Field, host: Name, orphan: Name) -> Bool {
-  station = @without_gone_standbys(before)
+  station = before.volunteers
   above_host = path_up_from(station, host)
-  not path_up_from(before.volunteers, host).has(orphan) and station.all((_, it) => {
+  not above_host.has(orphan) and station.all((name, it) => {
     (some(parent), some(standby)) = (it.parent, it.standby) else return true
-    not (above_host.has(parent) and path_up_from(station, standby).has(orphan))
+    not @field.is_present(name)
+      or not (above_host.has(parent) and path_up_from(station, standby).has(orphan))
   })
-}
-
-fn Outage.without_gone_standbys(self, station: Field) -> Map<Name, Volunteer> {
-  var volunteers = station.volunteers
-  for name in @names {
-    if not @field.is_present(name) { volunteers[name].standby = none }
-  }
-
-  volunteers
 }
 
 // A server, and all that it may receive the broadcast through.

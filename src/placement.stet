@@ -23,19 +23,16 @@ spec fn Search.is_open(self, host: Id) -> Bool {
 
 // Whether connecting to this server would break rule 1 or rule 3.
 pub spec fn Search.is_unsafe(self, host: Id) -> Bool {
-  routes.is_in_branch(@survey.plan, host, @id) or routes.is_barred(@survey.covered(), @id, host)
+  routes.is_barred(@survey.plan, @survey.covered(), @id, host)
 }
 
 spec fn Search.is_barred(self, host: Id) -> Bool {
-  @is_unsafe(host) or (not @is_in_need() and routes.is_barred(@survey.plan, @id, host))
+  @is_unsafe(host)
+    or (not @is_in_need() and routes.is_barred(@survey.plan, @survey.plan, @id, host))
 }
 
-// Whether the plan is safe to begin with, and the relay holds no slot from before it was gone.
-pub spec fn Search.starts_safe(self) -> Bool {
-  routes.has_no_loop(@survey.plan)
-    and routes.is_safe(@survey.covered())
-    and (not @survey.relay(@id).has_lapsed() or every host: Id { not @survey.lists(host, @id) })
-}
+// Whether the plan is safe to begin with.
+pub spec fn Search.starts_safe(self) -> Bool { routes.is_safe(@survey.plan, @survey.covered()) }
 
 // This is the room that rule 4 speaks of.
 pub spec fn Search.has_somewhere_to_go(self) -> Bool {
@@ -61,20 +58,16 @@ pub spec fn Search.allows(self, links: Links) -> Bool {
     or (links.previous == was.latest
       and (links.latest is not some(route)
         or not @starts_safe()
-        or (routes.leads_out(@survey.plan, @id, route)
-          and routes.may_take(@survey.covered(), @id, route))))
+        or routes.may_take(@survey.plan, @survey.covered(), @id, route)))
 }
 
-// A relay may always be sent again to a server on its route that has a slot for it.
+// A relay may always be sent again to a server on its route.
 pub proof fn own_hosts_are_safe(search: Search, host: Id) {
-  claim if search.starts_safe()
-      and routes.is_on(search.survey.plan[search.id].latest, host)
-      and search.survey.lists(host, search.id) {
+  claim if search.starts_safe() and routes.is_on(search.survey.plan[search.id].latest, host) {
     not search.is_unsafe(host)
   }
 
-  routes.links_lead_out(search.survey.plan, search.id, host)
-  routes.links_are_not_barred(search.survey.covered(), search.id, host)
+  routes.links_are_not_barred(search.survey.plan, search.survey.covered(), search.id, host)
 }
 
 // ## Delays
@@ -221,11 +214,9 @@ fn Search.barred(self) -> List<Bool> {
   claim result.size == @survey.plan.size
   claim every host in 0..@survey.plan.size { result[host] == @is_barred(host) }
 
-  proof routes.dropping_bars_nobody(@survey.plan, @survey.covered(), @id)
-  if not @is_in_need() { return routes.barred_for(@survey.plan, @id) }
-  by_rule_1 = routes.marks_beneath(@survey.plan, @id)
-  by_rule_3 = routes.barred_for(@survey.covered_plan(), @id)
-  List.filled_by(by_rule_1.size, host => by_rule_1[host] or by_rule_3[host])
+  proof routes.exempting_bars_nobody(@survey.plan, @survey.covered(), @id)
+  if not @is_in_need() { return routes.barred_for(@survey.plan, @survey.plan, @id) }
+  routes.barred_for(@survey.plan, @survey.covered_plan(), @id)
 }
 
 inline fn Search.is_in_need(self) -> Bool { @survey.is_orphan(@id) or not @survey.is_on_air(@id) }

@@ -451,7 +451,6 @@ fn review_standby(edit state: State, search: Search, route: Route) {
 
   if standby != route.standby {
     proof placement.own_hosts_are_safe(search, route.parent)
-    proof routes.dropping_adds_no_path(search.survey.plan, search.survey.covered())
     state.offer(search.id, Route { parent: route.parent, standby })
   }
 }

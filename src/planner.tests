@@ -760,7 +760,8 @@ test "a delayed call with route 0 doesn't let a silent relay's parent be put ben
 
   // b never saw the reply, so it still has the parent a, and feeds c.
   [a, c] = ["a", "c"].filter_map(name => it.state.id_of(name))[..] else panic("both are known")
-  expect routes.barred_for(Survey(it.state).plan, a)[c]
+  trees = Survey(it.state)
+  expect routes.barred_for(trees.plan, trees.covered_plan(), a)[c]
 }
 
 test "a relay that comes back but never confirms is given up on, and can still come back" {
@@ -1002,7 +1003,9 @@ test "no swap is begun for a slot at a silent source" {
 
 // ## The standby of a relay that's gone
 
-const towns: List<Name> = ["paris", "lyon", "metz", "dijon", "nice", "caen", "brest", "pau"]
+const towns: List<Name> = [
+  "paris", "lyon", "metz", "dijon", "nice", "caen", "brest", "pau", "lille", "nancy",
+]
 
 fn Field.reach_only(edit self, name: Name, hosts: [Name]) {
   @volunteers[name].delays.clear()
@@ -1073,13 +1076,62 @@ test "an orphan doesn't wait on the old standby of a relay that has only just co
   expect it.orphan_nice(["lyon"]).parent?.name == "lyon"
 }
 
-test "an orphan doesn't wait on a path that only leads through a gone relay's standby" {
+// Returns a station in which pau has the parent dijon and the standby brest. That's beneath caen,
+// which has left, and whose standby was nice.
+fn pau_leans_on_a_gone_standby() -> Field {
   var it = nice_stands_by_for_caen(3)
   it.put("dijon", 2, "paris")
   it.put("brest", 1, "caen")
   it.put("pau", 0, "dijon", standby: "brest")
   it.leave("caen")
-  expect it.orphan_nice(["dijon"]).parent?.name == "dijon"
+  it
+}
+
+test "an orphan waits on a present relay's standby, though the path is a gone relay's standby" {
+  var it = pau_leans_on_a_gone_standby()
+  expect it.orphan_nice(["dijon"]).parent is none
+}
+
+test "an orphan that waits on a path through a silent relay is placed once the standby is withdrawn" {
+  var it = station(3)
+  for (name, slots) in [("lyon", 2), ("metz", 1), ("dijon", 1)] { it.put(name, slots, "paris") }
+  for (name, parent) in [("nice", "metz"), ("caen", "nice")] { it.put(name, 1, parent) }
+  it.put("brest", 1, "dijon", standby: "caen")
+  it.put("lille", 1, "brest")
+  it.put("nancy", 0, "lyon", standby: "lille")
+
+  it.volunteers["brest"].is_up = false
+  it.run(15s)
+  for name in ["caen", "lille", "nancy"] { it.volunteers[name].is_up = false }
+  it.run(10s)
+  expect it.listing("brest").contains(" depth=gone ")
+
+  it.leave("metz")
+  it.volunteers["nice"].from = none
+  it.volunteers["nice"].delays = Map.of_pairs([("paris", :down), ("dijon", :down)])
+  it.check_in("nice")
+  expect it.parent("nice") == "-"
+
+  orders = it.call("nancy")
+  expect orders.standby is none and it.call("nice").parent is none
+  it.follow("nancy", orders)
+  it.check_in("nancy")
+  expect it.call("nice").parent?.name == "lyon"
+}
+
+test "a relay that an older build put across such a path can still be given a standby" {
+  var it = pau_leans_on_a_gone_standby()
+  it.follow("nice", it.orphan_nice(["dijon"]))
+  it.check_in("nice")
+  [nice, dijon] = ["nice", "dijon"].filter_map(name => it.state.id_of(name))[..] else never
+  it.state.update(dijon, relay => relay.feed.add(nice))
+  it.state.offer(nice, Route { parent: dijon })
+
+  it.add_source("lille", 1)
+  it.put("nancy", 1, "lille")
+  it.reach_only("nice", ["dijon", "nancy"])
+  it.check_in("nice")
+  expect it.parent("nice") == "dijon" and it.standby("nice") == "nancy"
 }
 
 test "an orphan still waits on a present relay's standby" {
@@ -1250,7 +1302,7 @@ test "in a drawn station, the trees of silent sources are mended like any others
   it.check_silent_sources()
 }
 
-test "in a drawn station, an orphan gets any room that there is, whatever standby a gone relay had" {
+test "in a drawn station, a gone relay's own standby keeps no orphan from room, and others' stay safe" {
   set_time_limit(120s)
   var it = Outage(u64(each(0..100)))
   it.check_a_gone_standby()

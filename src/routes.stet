@@ -4,8 +4,8 @@
 // rules here count every link that a relay may be using as if it were in use. A `plan` has each
 // relay's links at the index of its id.
 //
-// Rule 1 is judged on all of the links. Rule 3 is judged on those that it covers, which leaves out
-// the standbys of relays that are gone.
+// Every link counts as a path. But rule 3 only protects the `covered` routes, which are the plan's
+// without the standbys of relays that are gone.
 part proofs/routes
 
 // This counts sources too.
@@ -90,31 +90,27 @@ pub spec fn is_independent(plan: [Links], route: Route?) -> Bool {
   }
 }
 
-pub spec fn has_no_loop(plan: [Links]) -> Bool {
-  every id in 0..plan.size { not is_beneath(plan, id, id) }
-}
-
-// No relay is beneath itself, and no relay's standby is its parent or is beneath its parent.
-pub spec fn is_safe(plan: [Links]) -> Bool {
-  every id in 0..plan.size {
-    not is_beneath(plan, id, id)
-      and is_independent(plan, plan[id].latest)
-      and is_independent(plan, plan[id].previous)
+// No relay is beneath itself, and no covered standby is its relay's parent or is beneath that
+// parent.
+pub spec fn is_safe(plan: [Links], covered: [Links]) -> Bool {
+  (every id in 0..plan.size { not is_beneath(plan, id, id) }) and every id in 0..covered.size {
+    is_independent(plan, covered[id].latest) and is_independent(plan, covered[id].previous)
   }
 }
 
 // A new planner has given out no routes.
-pub proof fn starts_safe(plan: [Links]) {
+pub proof fn starts_safe(plan: [Links], covered: [Links]) {
   require every links in plan { links.latest is none and links.previous is none }
-  claim is_safe(plan) and has_no_loop(plan)
+  require every links in covered { links.latest is none and links.previous is none }
+  claim is_safe(plan, covered)
 }
 
 // When a relay moves, it takes its branch along. So it can't go into that branch, or into the
-// branch of anyone's parent if that one's standby is in its own.
-pub spec fn is_barred(plan: [Links], id: Int, host: Int) -> Bool {
+// branch of anyone's parent if that one's covered standby is in its own.
+pub spec fn is_barred(plan: [Links], covered: [Links], id: Int, host: Int) -> Bool {
   opaque
-  is_in_branch(plan, host, id) or any other in 0..plan.size {
-    bars(plan, plan[other].latest, id, host) or bars(plan, plan[other].previous, id, host)
+  is_in_branch(plan, host, id) or any other in 0..covered.size {
+    bars(plan, covered[other].latest, id, host) or bars(plan, covered[other].previous, id, host)
   }
 }
 
@@ -125,17 +121,15 @@ spec fn bars(plan: [Links], route: Route?, id: Int, host: Int) -> Bool {
     and is_in_branch(plan, host, it.parent)
 }
 
-// Whether a safe plan stays safe if this relay is given this route.
-pub spec fn may_take(plan: [Links], id: Int, route: Route) -> Bool {
-  not is_barred(plan, id, route.parent)
-    and (route.standby is not some(standby) or not is_barred(plan, id, standby))
-    and is_independent(plan, route)
+// Whether none of the route's servers is barred to this relay.
+pub spec fn may_link(plan: [Links], covered: [Links], id: Int, route: Route) -> Bool {
+  not is_barred(plan, covered, id, route.parent)
+    and (route.standby is not some(standby) or not is_barred(plan, covered, id, standby))
 }
 
-// Whether none of the route's servers is in this relay's own branch.
-pub spec fn leads_out(plan: [Links], id: Int, route: Route) -> Bool {
-  not is_in_branch(plan, route.parent, id)
-    and (route.standby is not some(standby) or not is_in_branch(plan, standby, id))
+// Whether a safe plan stays safe if this relay is given this route.
+pub spec fn may_take(plan: [Links], covered: [Links], id: Int, route: Route) -> Bool {
+  may_link(plan, covered, id, route) and is_independent(plan, route)
 }
 
 // Whether the plan has an entry for every server that its routes name.
@@ -158,65 +152,67 @@ pub const nobody = -1
 
 // Whether a plan may change from `before` to `after`. Any routes may be dropped, and one relay may
 // be given a new one.
-pub fn is_safe_change(before: [Links], after: [Links]) -> Bool {
-  require before.size == after.size
+pub fn is_safe_change(
+  before: [Links],
+  was_covered: [Links],
+  after: [Links],
+  covered: [Links],
+) -> Bool {
+  require before.size == after.size, was_covered.size == after.size, covered.size == after.size
   claim never panics
-  claim if result and is_safe(before) { is_safe(after) }
+  claim if result and is_safe(before, was_covered) { is_safe(after, covered) }
 
   // It refuses no such change that leaves the plan safe.
   claim every id: Int {
-    if only_moves(before, after, id) and is_whole(after) and is_safe(after) { result }
+    if only_moves(before, after, id)
+        and only_moves(was_covered, covered, id)
+        and is_whole(after)
+        and is_whole(covered)
+        and is_safe(after, covered) {
+      result
+    }
   }
 
   id = mover_in(before, after) else return false
-  if id == nobody {
-    proof dropping_is_safe(before, after)
-    return true
-  }
 
   // The routes that this change drops don't stand in the way of the new one.
   var kept = copy after
-  kept[id].latest = none
-  proof dropping_is_safe(before, kept)
+  if id != nobody { kept[id].latest = none }
+  proof dropping_is_safe(before, was_covered, kept, was_covered)
+  proof dropping_is_safe(after, covered, kept, covered)
+  if not covers_safely(kept, was_covered, covered) { return false }
+  if id == nobody { return true }
 
   route = after[id].latest else panic("dropping a route doesn't make a mover")
-  proof moving_is_safe(kept, after, id, route)
-  proof safe_route_may_be_taken(kept, after, id, route)
+  proof moving_is_safe(kept, after, covered, id, route)
+  proof safe_route_may_be_taken(kept, after, covered, id, route)
+  proof links_are_not_barred(kept, covered, id, route.parent)
+  proof if route.standby is some(standby) { links_are_not_barred(kept, covered, id, standby) }
 
-  barred = barred_for(kept, id)
-  if barred[route.parent] { return false }
-  standby = route.standby else return true
-  not barred[standby] and not marks_beneath(kept, route.parent)[standby]
+  // A link that the relay has already adds no path. It's only barred in data from an older build,
+  // and refusing it there would fail that relay's calls.
+  barred = barred_for(kept, covered, id)
+  held = kept[id].hosts()
+  route.hosts().all(host => not barred[host] or held.has(host))
 }
 
-// The same, for rule 1 alone.
-pub fn adds_no_loop(before: [Links], after: [Links]) -> Bool {
-  require before.size == after.size
+// Whether at most one route is newly covered, and that one keeps rule 3.
+fn covers_safely(plan: [Links], was_covered: [Links], covered: [Links]) -> Bool {
+  proved require is_whole(plan) and was_covered.size == plan.size and covered.size == plan.size
   claim never panics
-  claim if result and has_no_loop(before) { has_no_loop(after) }
+  claim if result { is_whole(covered) }
+  claim if result and is_safe(plan, was_covered) { is_safe(plan, covered) }
   claim every id: Int {
-    if only_moves(before, after, id) and is_whole(after) and has_no_loop(after) { result }
+    if only_moves(was_covered, covered, id) and is_whole(covered) and is_safe(plan, covered) {
+      result
+    }
   }
 
-  id = mover_in(before, after) else return false
-  if id == nobody {
-    // Losing a link can't close a loop.
-    proof dropping_is_safe(before, after)
-    return true
-  }
-
-  var kept = copy after
-  kept[id].latest = none
-  proof dropping_is_safe(before, kept)
-
-  route = after[id].latest else panic("dropping a route doesn't make a mover")
-  proof moving_adds_no_loop(kept, after, id, route)
-  proof dropping_adds_no_path(after, kept)
-  proof links_lead_out(after, id, route.parent)
-  proof if route.standby is some(standby) { links_lead_out(after, id, standby) }
-
-  below = marks_beneath(kept, id)
-  not below[route.parent] and (route.standby is not some(standby) or not below[standby])
+  id = mover_in(was_covered, covered) else return false
+  if id == nobody { return true }
+  route = covered[id].latest else panic("dropping a route doesn't make a mover")
+  standby = route.standby else return true
+  not marks_beneath(plan, route.parent)[standby]
 }
 
 // Returns the relay that's given a new route, or `nobody`. Returns none if there's more than one,
@@ -260,16 +256,17 @@ fn is_part_of(route: Route, whole: Route?) -> Bool {
 }
 
 // Marks the relays that `id` can't take as a parent or as a standby.
-pub fn barred_for(plan: [Links], id: Int) -> List<Bool> {
+pub fn barred_for(plan: [Links], covered: [Links], id: Int) -> List<Bool> {
   proved require is_whole(plan) and 0 <= id < plan.size
+  proved require is_whole(covered) and covered.size == plan.size
   claim result.size == plan.size
-  claim every host in 0..plan.size { result[host] == is_barred(plan, id, host) }
+  claim every host in 0..plan.size { result[host] == is_barred(plan, covered, id, host) }
 
   below = marks_beneath(plan, id)
   var tops = copy below
-  for at, links in plan {
+  for at, links in covered {
     invariant every top in 0..plan.size {
-      tops[top] == (below[top] or any other in 0..at { is_backed_by(plan[other], below, top) })
+      tops[top] == (below[top] or any other in 0..at { is_backed_by(covered[other], below, top) })
     }
 
     if links.latest is some(route) and route.standby is some(standby) and below[standby] {
@@ -282,9 +279,9 @@ pub fn barred_for(plan: [Links], id: Int) -> List<Bool> {
   }
 
   prove every host in 0..plan.size {
-    is_reached(plan, tops, host) == is_barred(plan, id, host)
+    is_reached(plan, tops, host) == is_barred(plan, covered, id, host)
   } by {
-    tops_reach_the_barred(plan, id, below, tops, host)
+    tops_reach_the_barred(plan, covered, id, below, tops, host)
   }
 
   spread(plan, tops)

@@ -14,9 +14,10 @@ fn may_receive_through(plan: [Links], id: Id) -> Set<Int> {
   found
 }
 
-fn model_is_safe(plan: [Links]) -> Bool {
+fn model_is_safe(plan: [Links], gone: [Few]) -> Bool {
   for id, links in plan {
     if may_receive_through(plan, id).has(id) { return false }
+    if gone.any(other => other == id) { continue }
     for held in [links.latest, links.previous] {
       route = held else continue
       standby = route.standby else continue
@@ -35,8 +36,18 @@ fn offered(plan: [Links], id: Id, route: Route) -> List<Links> {
   after
 }
 
-fn allows(plan: [Links], id: Id, route: Route) -> Bool {
-  is_safe_change(plan, offered(plan, id, route))
+fn covered(plan: [Links], gone: [Few]) -> List<Links> {
+  var kept = copy plan
+  for id in gone { kept[id] = plan[id].without_standbys() }
+  kept
+}
+
+fn may_become(before: [Links], after: [Links], gone: [Few] = []) -> Bool {
+  is_safe_change(before, covered(before, gone), after, covered(after, gone))
+}
+
+fn allows(plan: [Links], id: Id, route: Route, gone: [Few] = []) -> Bool {
+  may_become(plan, offered(plan, id, route), gone)
 }
 
 fn under(parent: Id, standby: Id? = none) -> Links { Links { latest: Route { parent, standby } } }
@@ -44,7 +55,11 @@ fn under(parent: Id, standby: Id? = none) -> Links { Links { latest: Route { par
 type Step = offer(Few, Few, Few?) | confirm(Few) | detach(Few)
 
 // The proof shows that nothing unsafe is allowed. This also shows that nothing safe is refused.
-test "a change is allowed exactly when it leaves the plan safe" (steps: List<Step>) {
+test "a change is allowed exactly when it leaves the plan safe" (
+  steps: List<Step>,
+  some_gone: [Few],
+) {
+  gone = some_gone.first_items(each(0, 1, 3))
   var plan = List.filled(6, Links {})
   for step in steps {
     var after = copy plan
@@ -54,8 +69,8 @@ test "a change is allowed exactly when it leaves the plan safe" (steps: List<Ste
       :detach(id) => after[id] = Links {}
     }
 
-    is_allowed = is_safe_change(plan, after)
-    expect is_allowed == model_is_safe(after)
+    is_allowed = may_become(plan, after, gone)
+    expect is_allowed == model_is_safe(after, gone)
     if is_allowed { plan = after }
   }
 }
@@ -77,6 +92,15 @@ test "a standby's ancestor can't move beneath the parent that the standby stands
   expect allows(plan, 2, Route { parent: 5 })
 }
 
+test "a gone relay's standby is exempt, but is still a path to a present relay's standby" {
+  // The standby of 5 is 4, which is beneath 3, whose standby is 2.
+  plan = [Links {}, under(0), under(0), under(0), under(3), under(1, standby: 4)]
+  with_standby = offered(plan, 3, Route { parent: 0, standby: 2 })
+  expect allows(plan, 2, Route { parent: 1 }, gone: [3])
+  expect not allows(with_standby, 2, Route { parent: 1 }, gone: [3])
+  expect allows(with_standby, 2, Route { parent: 1 }, gone: [3, 5])
+}
+
 test "two relays can't be given new routes in one change" {
-  expect not is_safe_change([Links {}, Links {}], [under(1), under(0)])
+  expect not may_become([Links {}, Links {}], [under(1), under(0)])
 }

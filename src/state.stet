@@ -43,7 +43,7 @@ pub fn Relay.has_departed(self) -> Bool { @is_gone or @is_starting_over }
 // Whether any standby in its `links` is from before it was gone, and so has no slot for it.
 pub fn Relay.has_lapsed(self) -> Bool { @has_departed() or @is_back }
 
-// The links that rule 3 counts.
+// The routes that rule 3 protects.
 pub fn Relay.covered_links(self) -> Links {
   if @has_lapsed() { @links.without_standbys() } else { @links }
 }
@@ -120,11 +120,10 @@ fn State.changes_routes_safely(self, before: State) -> Bool {
   size = max(before.id_limit(), @id_limit())
   (was, was_covered) = before.plans(size)
   (now, now_covered) = @plans(size)
-  proof routes.dropping_is_safe(@all_links(), now)
-  proof routes.dropping_is_safe(@covered_links(), now_covered)
+  proof routes.dropping_is_safe(@all_links(), @covered_links(), now, now_covered)
   prove if @is_sound() { routes.is_whole(now) }
   prove if @is_sound() { routes.is_whole(now_covered) }
-  routes.adds_no_loop(was, now) and routes.is_safe_change(was_covered, now_covered)
+  routes.is_safe_change(was, was_covered, now, now_covered)
 }
 
 // A server may drop a relay between that relay's calls, so this can't hold of every route. A
@@ -151,7 +150,7 @@ fn State.forgets_no_host(self, before: State) -> Bool {
     }))
 }
 
-// Returns each relay's links at the index of its id, and likewise those that rule 3 counts.
+// Returns each relay's links at the index of its id, and likewise the routes that rule 3 protects.
 fn State.plans(self, size: Size) -> (List<Links>, List<Links>) {
   proved require every id: Int { not @knows(id) or id < size }
   claim if @has_sound_rows() { damaged_plan never called }

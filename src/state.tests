@@ -42,7 +42,7 @@ test "a standby can't be beneath the parent" {
   expect not is_allowed(state => send(edit state, 3, Route { parent: 0, standby: 2 }))
 }
 
-test "a gone relay's standby counts for rule 1, and for rule 3 only if it comes back with it" {
+test "a gone relay's standby counts for rule 1, and rule 3 protects it only if it comes back with it" {
   var before = State()
   for name in ["a", "b", "c", "d"] { enlist(edit before, name) }
   before.update(2, relay => {
@@ -58,6 +58,20 @@ test "a gone relay's standby counts for rule 1, and for rule 3 only if it comes 
   var revived = copy crossed
   revived.update(2, relay => { relay.is_gone = false })
   expect not revived.changes_routes_safely(crossed)
+}
+
+test "a gone relay's standby can't lead from a present relay's standby to its parent" {
+  var before = State()
+  for name in ["a", "b", "c", "d", "e"] { enlist(edit before, name) }
+  send(edit before, 4, Route { parent: 0, standby: 2 })
+  before.update(2, relay => {
+    relay.links = Links { latest: Route { parent: 1, standby: 3 } }
+    relay.is_gone = true
+  })
+
+  var crossed = copy before
+  send(edit crossed, 3, Route { parent: 0 })
+  expect not crossed.changes_routes_safely(before)
 }
 
 test "a relay can't be sent to a parent or a standby that has no slot for it" {

@@ -153,8 +153,6 @@ pub fn Storm.check_rules(self) {
       // Later moves can't respect a route that's been forgotten, though few of them would cross it.
       expect @field.state.id_of(name) is not none
       standby = held_standby else continue
-
-      // This also follows gone relays' standbys, which an orphan may cross. No seed has one do so.
       expect standby != parent and not @may_receive_through(standby).has(parent)
     }
   }

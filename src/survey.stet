@@ -179,7 +179,7 @@ pub spec fn Survey.covered(self) -> [Links] {
   range_list(0, @plan.size).map(id => @row(id)?.covered_links() else Links {})
 }
 
-// The links that rule 3 counts.
+// The routes that rule 3 protects.
 pub fn Survey.covered_plan(self) -> List<Links> {
   claim result == @covered() and routes.is_whole(result)
 

@@ -118,9 +118,7 @@ pub spec fn State.is_valid(self) -> Bool {
 }
 
 // Rules 1 and 3.
-pub spec fn State.is_safe(self) -> Bool {
-  routes.has_no_loop(@all_links()) and routes.is_safe(@covered_links())
-}
+pub spec fn State.is_safe(self) -> Bool { routes.is_safe(@all_links(), @covered_links()) }
 
 // Rule 8: only a relay that's gone has a route whose standby rule 3 doesn't cover.
 pub spec fn State.is_covered(self, id: Int) -> Bool {
@@ -182,8 +180,7 @@ pub spec fn State.has_unique_names(self) -> Bool {
 pub proof fn starts_valid() {
   claim State().is_valid()
 
-  routes.starts_safe(State().all_links())
-  routes.starts_safe(State().covered_links())
+  routes.starts_safe(State().all_links(), State().covered_links())
 }
 
 // ## One change
@@ -196,7 +193,7 @@ pub spec fn State.leaves_an_old_route(self, before: State, id: Id) -> Bool {
     or previous == before.links_of(id).previous
 }
 
-// Whether rule 3 counts no more of that route than it did.
+// Whether rule 3 protects no more of that route than it did.
 pub spec fn State.revives_no_standby(self, before: State, id: Id) -> Bool {
   routes.is_old(before.covered_links_of(id), @covered_links_of(id).previous)
 }
@@ -274,8 +271,12 @@ pub proof fn adding_no_link_is_safe(before: State, after: State) {
   claim if before.is_safe() and after.adds_no_link(before) { after.is_safe() }
 
   if after.adds_no_link(before) {
-    routes.dropping_is_safe(before.all_links(), after.all_links())          // Rule 1.
-    routes.dropping_is_safe(before.covered_links(), after.covered_links())  // Rule 3.
+    routes.dropping_is_safe(
+      before.all_links(),
+      before.covered_links(),
+      after.all_links(),
+      after.covered_links(),
+    )
   }
 }
 

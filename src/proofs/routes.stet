@@ -126,20 +126,30 @@ proof fn users_are_reached(plan: [Links], seeds: [Bool], host: Int, user: Int) {
   paths_join(plan)
 }
 
-proof fn tops_reach_the_barred(plan: [Links], id: Int, below: [Bool], tops: [Bool], host: Int) {
+proof fn tops_reach_the_barred(
+  plan: [Links],
+  covered: [Links],
+  id: Int,
+  below: [Bool],
+  tops: [Bool],
+  host: Int,
+) {
   require is_whole(plan),
     0 <= id < plan.size <= 1 << 56,
     below.size == plan.size,
     tops.size == plan.size
-  require 0 <= host < plan.size
+  require is_whole(covered), covered.size == plan.size, 0 <= host < plan.size
   require every other in 0..plan.size { below[other] == is_in_branch(plan, other, id) }
   require every top in 0..plan.size {
-    tops[top] == (below[top] or any other in 0..plan.size { is_backed_by(plan[other], below, top) })
+    tops[top]
+      == (below[top] or any other in 0..plan.size { is_backed_by(covered[other], below, top) })
   }
 
-  claim is_reached(plan, tops, host) == is_barred(plan, id, host)
+  claim is_reached(plan, tops, host) == is_barred(plan, covered, id, host)
 
-  prove if is_reached(plan, tops, host) { is_barred(plan, id, host) } by { paths_join(plan) }
+  prove if is_reached(plan, tops, host) { is_barred(plan, covered, id, host) } by {
+    paths_join(plan)
+  }
 }
 
 // ## Dropping routes
@@ -158,7 +168,7 @@ proof fn dropping_adds_no_hop(before: [Links], after: [Links], top: Int, id: Int
   }
 }
 
-pub proof fn dropping_adds_no_path(before: [Links], after: [Links]) {
+proof fn dropping_adds_no_path(before: [Links], after: [Links]) {
   require only_moves(before, after, nobody)
   claim every id: Int, top: Int {
     if is_beneath(after, id, top) { is_beneath(before, id, top) }
@@ -171,21 +181,24 @@ pub proof fn dropping_adds_no_path(before: [Links], after: [Links]) {
   }
 }
 
-pub proof fn dropping_is_safe(before: [Links], after: [Links]) {
+pub proof fn dropping_is_safe(
+  before: [Links],
+  was_covered: [Links],
+  after: [Links],
+  covered: [Links],
+) {
   require only_moves(before, after, nobody), after.size <= 1 << 56
-  claim if is_safe(before) { is_safe(after) }
-  claim if has_no_loop(before) { has_no_loop(after) }
+  require only_moves(was_covered, covered, nobody), covered.size <= 1 << 56
+  claim if is_safe(before, was_covered) { is_safe(after, covered) }
 
   dropping_adds_no_path(before, after)
 }
 
-pub proof fn dropping_bars_nobody(before: [Links], after: [Links], id: Int) {
-  require only_moves(before, after, nobody), before.size == after.size, after.size <= 1 << 56
+pub proof fn exempting_bars_nobody(plan: [Links], covered: [Links], id: Int) {
+  require only_moves(plan, covered, nobody), plan.size == covered.size, plan.size <= 1 << 56
   claim every host: Int {
-    if is_in_branch(before, host, id) or is_barred(after, id, host) { is_barred(before, id, host) }
+    if is_barred(plan, covered, id, host) { is_barred(plan, plan, id, host) }
   }
-
-  dropping_adds_no_path(before, after)
 }
 
 // ## Giving a route
@@ -229,11 +242,19 @@ proof fn new_paths(
   }
 }
 
-pub proof fn moving_is_safe(before: [Links], after: [Links], mover: Int, route: Route) {
+pub proof fn moving_is_safe(
+  before: [Links],
+  after: [Links],
+  covered: [Links],
+  mover: Int,
+  route: Route,
+) {
   require only_moves(before, after, mover),
     0 <= mover < after.size <= 1 << 56,
     after[mover].latest == route
-  claim if is_safe(before) and may_take(before, mover, route) { is_safe(after) }
+  claim if is_safe(before, covered) and may_link(before, covered, mover, route) {
+    is_safe(after, covered) and (not is_independent(before, route) or is_independent(after, route))
+  }
 
   prove every top: Int, id: Int, hops: Hops {
     if passes(after, top, id, hops.count) {
@@ -250,60 +271,42 @@ pub proof fn moving_is_safe(before: [Links], after: [Links], mover: Int, route: 
   }
 
   // Taking the rules one at a time makes the proof much quicker.
-  if is_safe(before) and may_take(before, mover, route) {
-    unfold is_barred(before, mover, route.parent)
-    if route.standby is some(standby) { unfold is_barred(before, mover, standby) }
+  if is_safe(before, covered) and may_link(before, covered, mover, route) {
+    unfold is_barred(before, covered, mover, route.parent)
+    if route.standby is some(standby) { unfold is_barred(before, covered, mover, standby) }
     prove every id in 0..after.size { not is_beneath(after, id, id) } by { paths_join(before) }
-    prove is_independent(after, route)
-    prove every id in 0..before.size { is_independent(after, before[id].latest) }
-    prove every id in 0..before.size { is_independent(after, before[id].previous) }
+    prove if is_independent(before, route) { is_independent(after, route) }
+    prove every id in 0..covered.size { is_independent(after, covered[id].latest) }
+    prove every id in 0..covered.size { is_independent(after, covered[id].previous) }
   }
-}
-
-pub proof fn moving_adds_no_loop(before: [Links], after: [Links], mover: Int, route: Route) {
-  require only_moves(before, after, mover),
-    0 <= mover < after.size <= 1 << 56,
-    after[mover].latest == route
-  claim if has_no_loop(before) and leads_out(before, mover, route) { has_no_loop(after) }
-
-  prove every id: Int, hops: Hops {
-    if passes(after, id, id, hops.count) {
-      is_beneath(before, id, id) or goes_by(before, mover, route, id, id)
-    }
-  } by {
-    new_paths(before, after, mover, route, id, id, hops.count)
-  }
-
-  paths_join(before)
-}
-
-// A relay's own servers aren't in its branch.
-pub proof fn links_lead_out(plan: [Links], id: Int, host: Int) {
-  require plan.size <= 1 << 56
-  claim if has_no_loop(plan) and is_linked(plan, id, host) { not is_in_branch(plan, host, id) }
-
-  link_is_a_path(plan, id, host)
-  paths_join(plan)
 }
 
 // A relay may always be sent again to a server that it's linked to.
-pub proof fn links_are_not_barred(plan: [Links], id: Int, host: Int) {
+pub proof fn links_are_not_barred(plan: [Links], covered: [Links], id: Int, host: Int) {
   require plan.size <= 1 << 56
-  claim if is_safe(plan) and is_linked(plan, id, host) { not is_barred(plan, id, host) }
+  claim if is_safe(plan, covered) and is_linked(plan, id, host) {
+    not is_barred(plan, covered, id, host)
+  }
 
   link_is_a_path(plan, id, host)
   paths_join(plan)
 }
 
-proof fn safe_route_may_be_taken(kept: [Links], after: [Links], mover: Int, route: Route) {
+proof fn safe_route_may_be_taken(
+  kept: [Links],
+  after: [Links],
+  covered: [Links],
+  mover: Int,
+  route: Route,
+) {
   require only_moves(after, kept, nobody), kept.size == after.size, after.size <= 1 << 56
   require 0 <= mover < after.size, after[mover].latest == route
-  claim if is_safe(after) { may_take(kept, mover, route) }
+  claim if is_safe(after, covered) { may_link(kept, covered, mover, route) }
 
   dropping_adds_no_path(after, kept)
   prove every host in 0..max_relays {
-    if is_safe(after) and is_on(route, host) { not is_barred(kept, mover, host) }
+    if is_safe(after, covered) and is_on(route, host) { not is_barred(kept, covered, mover, host) }
   } by {
-    links_are_not_barred(after, mover, host)
+    links_are_not_barred(after, covered, mover, host)
   }
 }
