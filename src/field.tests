@@ -3,7 +3,7 @@
 import server/saved_state
 import ./planner { Orders, Station }
 import ./presence
-import ./report { Caller, Delay, Kbps, Listeners, Name, Report }
+import ./report { Caller, Delay, Kbps, Listeners, Name, Networks, Report }
 import ./state { State }
 
 pub const bitrate = 100
@@ -13,6 +13,7 @@ pub data Volunteer {
   spare: Kbps,
   listeners: Listeners = 10,
   delays: Map<Name, Delay> = Map(),
+  networks: Networks = [],
   route: Int = 0,
   parent: Name? = none,
   standby: Name? = none,
@@ -60,6 +61,7 @@ pub fn Field.report(self, name: Name) -> Report {
     route: it.route,
     from: it.from,
     delays: it.delays,
+    networks: it.networks,
   }
 }
 
@@ -142,7 +144,13 @@ pub fn Field.leave(edit self, name: Name) {
 // It stops without a word, and loses what it was told.
 pub fn Field.crash(edit self, name: Name) {
   edit it = @volunteers[name]
-  it = Volunteer { is_source: it.is_source, spare: it.spare, listeners: it.listeners, is_up: false }
+  it = Volunteer {
+    is_source: it.is_source,
+    spare: it.spare,
+    listeners: it.listeners,
+    networks: it.networks,
+    is_up: false,
+  }
 }
 
 pub fn Field.follow(edit self, name: Name, orders: Orders) {

@@ -93,6 +93,27 @@ test "TREE lists who is on the air, who is waiting and who is gone" {
   })
 }
 
+test "TREE lists a server's networks, which outlast a restart and a bad call" {
+  with_server(() => {
+    start_paris()
+    sign_in("lyon")
+    expect call("lyon").starts_with("ROUTE 3 ")
+    confirm = "CALL address=lyon:80 spare=256 listeners=10 route=3 from=paris"
+    expect send("lyon", "{confirm} networks=OVH,free").ends_with("again=5")
+
+    scenarios.kill()
+    start(settings.map(word => word[..]))
+    sign_in_again("lyon")
+    for bad in ["", "a,,b", "a,A", "a,b,c,d,e"] {
+      expect send("lyon", "{confirm} networks={bad}") == "ERR bad networks"
+      expect send("lyon", "TREE").ends_with(" listeners=10 networks=free,ovh")
+    }
+
+    expect send("lyon", confirm).ends_with("again=5")
+    expect send("lyon", "TREE").ends_with(" listeners=10")
+  })
+}
+
 test "after a power failure and a long outage, relays carry on with their routes" {
   with_server(() => {
     start_paris()

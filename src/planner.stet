@@ -222,6 +222,7 @@ fn join(edit state: State, caller: Caller, report: Report, station: Station) -> 
   state.add(Relay {
     name: caller.name,
     address: report.address,
+    networks: report.networks,
     is_source: caller.is_source,
     listeners: report.listeners,
     feed: Feed(report.spare, station.bitrate, []),
@@ -324,6 +325,7 @@ fn record(edit state: State, id: Id, caller: Caller, report: Report) {
     relay.is_doubted = false
     relay.heard_at = now
     relay.address = report.address
+    relay.networks = report.networks
     relay.is_source = caller.is_source
     relay.listeners = report.listeners
     relay.has_broadcast = if caller.is_source {

@@ -1152,6 +1152,20 @@ test "an orphan isn't put beneath itself by way of a gone relay's standby" {
   expect it.parent("nice") == "brest"
 }
 
+// ## Networks
+
+test "networks are recorded by the calls that record an address, and by no others" {
+  var it = station(1)
+  it.volunteers["lyon"] = field.Volunteer { spare: 0, networks: ["ovh"] }
+  orders = it.call("lyon")
+  it.volunteers["lyon"].networks = ["free"]
+  expect it.call("lyon") == orders and it.listing("lyon").ends_with(" listeners=10 networks=ovh")
+
+  it.follow("lyon", orders)
+  it.check_in("lyon")
+  expect it.listing("lyon").ends_with(" listeners=10 networks=free")
+}
+
 // ## Swaps
 
 // Runs the station, and checks that nobody is ever without a parent.

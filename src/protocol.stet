@@ -1,5 +1,5 @@
 // Parses a line into a request. README.md describes the protocol.
-import ./report { Address, Delay, Kbps, Listeners, Milliseconds, Name, Report }
+import ./report { Address, Delay, Kbps, Listeners, Milliseconds, Name, Networks, Report }
 
 pub type Request = hello(token: Text) | call(Report) | leave | tree
 
@@ -29,6 +29,8 @@ fn parse_report(words: [Str]) -> Report {
     from: parse_from(field(words, "from")),
     delays: parse_delays(optional_field(words, "delays") else "-")
       else fail Malformed.bad("delays"),
+    networks: parse_networks(optional_field(words, "networks") else "-")
+      else fail Malformed.bad("networks"),
   }
 }
 
@@ -54,6 +56,14 @@ fn parse_delays(text: Str) -> Map<Name, Delay>? {
 
 fn parse_delay(text: Str) -> Delay? {
   if text == "down" { :down } else { :ms(try Milliseconds.of(try text.parse_digits(10))) }
+}
+
+// Reads a list such as `OVH,roubaix`.
+fn parse_networks(text: Str) -> Networks? {
+  var names = List<Name>()
+  if text == "-" { return Networks.of(names) }
+  for word in text.split(',') { names.push(try Name.of(word.lower_ascii())) }
+  Networks.of(names.sorted())
 }
 
 // Returns the value of the word that has the form `key=value`.

@@ -20,6 +20,18 @@ test "delays are read by name" {
   expect report.delays == Map.of_pairs<Name, Delay>([("paris", :ms(12)), ("lyon", :down)])
 }
 
+test "networks are sorted and put in lower case, and there may be none" {
+  (word, networks) = each(
+    ("networks=Roubaix,OVH", "ovh roubaix"),
+    ("networks=d,C,b.1,A_-", "a_- b.1 c d"),
+    ("networks={"X".repeat(64)}", "x".repeat(64)),
+    ("networks=-", ""),
+    ("spare=640", ""),
+  )
+  :call(report) = parse(call_with(word)) else panic("it's a call")
+  expect report.networks.join(" ") == networks
+}
+
 test "a field that's missing, repeated or out of range is named" {
   word = each(
     "spare",
@@ -41,6 +53,16 @@ test "a field that's missing, repeated or out of range is named" {
     "address=lyon:0",
     "address=lyon:65536",
     "address=a,b@c:80",
+    "networks=",
+    "networks=a,",
+    "networks=a,,b",
+    "networks=a,b,A",
+    "networks=a,b,c,d,e",
+    "networks=-,a",
+    "networks=-a",
+    "networks=é",
+    "networks={"x".repeat(65)}",
+    "networks=a networks=b",
   )
   expect parse(call_with(word)) fails :bad(key) and word.starts_with(key)
 }
@@ -53,4 +75,5 @@ expect parse("") fails :unknown
 test "no line makes the parser panic" (line: [u8], rest: Str) {
   _ = parse(line) catch _ {}
   _ = parse(call_with(rest)) catch _ {}
+  _ = parse(call_with("networks={rest}")) catch _ {}
 }

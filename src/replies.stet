@@ -44,7 +44,13 @@ fn describe(survey: Survey, id: Id) -> Text {
   parent = name_of(survey, relay.route()?.parent)
   standby = name_of(survey, relay.route()?.standby)
   slots = "{relay.feed.relays.size}/{relay.feed.slots()}"
-  "{relay.name}@{relay.address} depth={depth} parent={parent} standby={standby} slots={slots} listeners={relay.listeners}"
+  networks: Text = if relay.networks.is_empty() {
+    ""
+  } else {
+    " networks={relay.networks.join(",")}"
+  }
+
+  "{relay.name}@{relay.address} depth={depth} parent={parent} standby={standby} slots={slots} listeners={relay.listeners}{networks}"
 }
 
 inline fn name_of(survey: Survey, id: Id?) -> Text {

@@ -8,6 +8,9 @@ pub type Bitrate = Int where 1 <= it <= 1_000_000  // The broadcast's, in kbit/s
 pub type Listeners = Int where 0 <= it <= 1_000_000_000
 pub type Milliseconds = Int where 0 <= it <= 3_600_000
 
+// The things whose failure would stop a server, such as a hosting company. They're kept in order.
+pub type Networks = List<Name> where is_network_list(it)
+
 // A server is down if the relay can't get the broadcast from it.
 pub type Delay = ms(Milliseconds) | down
 
@@ -16,6 +19,12 @@ fn is_name(text: Str) -> Bool {
   1 <= text.size <= 64
     and not text.starts_with("-")
     and text.bytes.all(c => c.is_letter() or c.is_digit() or c is '-' | '_' | '.')
+}
+
+fn is_network_list(names: [Name]) -> Bool {
+  names.size <= 4
+    and names.all(name => name == name.lower_ascii())
+    and every i in 1..names.size { names[i - 1] < names[i] }
 }
 
 // An address is HOST:PORT. The planner never connects to it, but passes it on to other relays, so
@@ -40,4 +49,5 @@ pub data Report {
   route: Int,   // The number of the route that it's following, or 0 if it has none.
   from: Name?,  // Who it's receiving the broadcast from.
   delays: Map<Name, Delay>,
+  networks: Networks,
 }

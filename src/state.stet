@@ -4,12 +4,13 @@ part validity
 import server/saved_state
 import server/store
 import ./feed { Feed }
-import ./report { Address, Listeners, Name }
+import ./report { Address, Listeners, Name, Networks }
 import ./routes { Id, Links, max_relays, Route }
 
 pub data Relay {
   name: Name,
   address: Address,
+  networks: Networks = [],
   is_source: Bool,
   listeners: Listeners,
   feed: Feed,
