@@ -254,7 +254,7 @@ fn Outage.is_on_offer(self, station: Field, host: Name, name: Name) -> Bool {
     and not (is_silent_child and ancestors(station, host).any(above => @silent.has(above)))
 }
 
-fn ancestors(station: Field, name: Name) -> List<Name> {
+pub fn ancestors(station: Field, name: Name) -> List<Name> {
   parent = station.volunteers[name].parent else return []
   [parent] + ancestors(station, parent)
 }
@@ -340,7 +340,7 @@ fn Outage.is_safe_parent(self, before: Field, host: Name, orphan: Name) -> Bool 
 }
 
 // A server, and all that it may receive the broadcast through.
-fn path_up_from(station: Map<Name, Volunteer>, name: Name) -> Set<Name> {
+pub fn path_up_from(station: Map<Name, Volunteer>, name: Name) -> Set<Name> {
   var found = Set.of([name]), todo: List<Name> = [name]
   while todo.pop() is some(next) {
     it = station[next]

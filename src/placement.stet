@@ -228,6 +228,14 @@ inline fn Search.is_ready(self, standby: Id) -> Bool {
   @survey.is_on_air(standby) and @survey.feeds(standby, @id) and @can_reach(standby)
 }
 
+spec fn Search.could_stand_by(self, host: Id, route: Route) -> Bool {
+  @is_open(host)
+    and @survey.relay(host).feed.has_free_slot()
+    and not @is_reserved(host)
+    and not bars_a_swap(@survey.movers_above(), route, host)
+    and not routes.is_in_branch(@survey.plan, host, route.parent)
+}
+
 // Returns the standby that the relay should have. That's the one whose path has least in common
 // with the parent's, and in a tie it's the one that the relay has already.
 pub fn Search.choose_standby(self, route: Route) -> Id? {
@@ -240,7 +248,15 @@ pub fn Search.choose_standby(self, route: Route) -> Id? {
     not @is_unsafe(host) and not routes.is_in_branch(@survey.plan, host, route.parent)
   }
 
-  shared = @survey.shared_servers(route.parent)
+  // Rule 11: no standby that the relay could have has less in common with its parent.
+  claim every host in @survey.on_air {
+    if @could_stand_by(host, route) {
+      shared = @in_common_with(route.parent)
+      result is some(chosen) and shared[chosen] <= shared[host]
+    }
+  }
+
+  shared = @in_common_with(route.parent)
   movers = @survey.movers_above()
   var present = route.standby
   if present is some(standby) and (not @is_ready(standby) or bars_a_swap(movers, route, standby)) {
@@ -270,6 +286,17 @@ pub fn Search.choose_standby(self, route: Route) -> Id? {
   }
 
   independent.min_by(host => (shared[host], @survey.depth(host), @delay_ms(host))) else present
+}
+
+// For each server that's on the air, counts the servers and then the networks that its path has in
+// common with the parent's. A network that the relay names would stop it whatever its standby.
+fn Search.in_common_with(self, parent: Id) -> List<(Int, Int)> {
+  proved require @survey.has(parent)
+  claim result.size == @survey.plan.size
+
+  servers = @survey.shared_servers(parent)
+  networks = @survey.shared_networks(parent, ignored: @survey.relay(@id).networks)
+  List.filled_by(servers.size, host => (servers[host], networks[host]))
 }
 
 // A standby that leads into a branch from outside limits where that branch can go.

@@ -2,8 +2,10 @@ import random
 import sim
 import tasks
 import ./field { Field }
+import ./networks { Trial }
 import ./orphans { Outage }
 import ./replies
+import ./report { Networks }
 import ./storm { Storm }
 
 fn station(source_slots: Int) -> Field {
@@ -1015,8 +1017,15 @@ fn Field.reach_only(edit self, name: Name, hosts: [Name]) {
 }
 
 // Adds a relay that gets this parent and this standby, by reporting the others as down.
-fn Field.put(edit self, name: Name, slots: Int, parent: Name, standby: Name? = none) {
-  @volunteers[name] = field.Volunteer { spare: slots * field.bitrate }
+fn Field.put(
+  edit self,
+  name: Name,
+  slots: Int,
+  parent: Name,
+  standby: Name? = none,
+  on: Networks = [],
+) {
+  @volunteers[name] = field.Volunteer { spare: slots * field.bitrate, networks: on }
   @reach_only(name, [parent])
   @check_in(name)
   if standby is some(host) { @reach_only(name, [parent, host]) }
@@ -1164,6 +1173,67 @@ test "networks are recorded by the calls that record an address, and by no other
   it.follow("lyon", orders)
   it.check_in("lyon")
   expect it.listing("lyon").ends_with(" listeners=10 networks=free")
+}
+
+fn the_four() -> Field {
+  var it = station(4)
+  for name in ["lyon", "nice"] { it.put(name, 2, "paris", on: ["ovh"]) }
+  it.put("metz", 2, "paris", on: ["free"])
+  it.put("caen", 2, "paris", on: ["scaleway"])
+  it
+}
+
+// Adds brest, which has no slots. Its delays to these servers are 10 ms, 20 ms and so on.
+fn Field.add_brest(edit self, hosts: [Name], on: Networks = []) {
+  @volunteers["brest"] = field.Volunteer { spare: 0, networks: on }
+  for at, host in hosts { @measure("brest", host, :ms(10 + 10 * at)) }
+  @check_in("brest")
+}
+
+fn Field.move_to(edit self, name: Name, networks: Networks) {
+  @volunteers[name].networks = networks
+  @check_in(name)
+}
+
+test "a standby is off the parent's networks, apart from those that the relay names itself" {
+  var it = the_four()
+  is_on_ovh = each(false, true)
+  it.add_brest(["lyon", "nice", "metz", "caen"], on: if is_on_ovh { ["ovh"] } else { [] })
+  (standby, ending) = if is_on_ovh { ("nice", " networks=ovh") } else { ("metz", "") }
+  expect it.parent("brest") == "lyon" and it.standby("brest") == standby
+  expect it.listing("brest").ends_with(" listeners=10{ending}")
+}
+
+test "a standby is replaced by one with fewer networks in common, and is kept in a tie" {
+  var it = the_four()
+  it.add_brest(["lyon", "nice", "metz", "caen"])
+  it.move_to("metz", ["free", "ovh"])
+  expect it.call("brest").standby?.name == "caen"
+
+  it.check_in("brest")
+  before = it.call("brest")
+  it.move_to("caen", ["ovh"])
+  expect it.call("brest") == before
+}
+
+test "a network that's named further up a standby's path is in common too" {
+  var it = station(3)
+  for name in ["lyon", "nice"] { it.put(name, 1, "paris", on: ["ovh"]) }
+  it.put("metz", 1, "paris", on: ["free"])
+  for (name, parent) in [("caen", "nice"), ("dijon", "metz")] { it.put(name, 1, parent) }
+  it.add_brest(["lyon", "caen", "dijon"])
+  expect it.parent("brest") == "lyon" and it.standby("brest") == "dijon"
+}
+
+test "a server in common counts for more than any number of networks" {
+  var it = station(2)
+  it.put("lyon", 2, "paris", on: ["free"])
+  it.put("nice", 1, "paris", on: ["ovh"])
+  it.put("metz", 1, "lyon", on: ["ovh"])
+  it.put("caen", 1, "lyon")
+  it.put("dijon", 1, "nice", on: ["free"])
+  it.add_brest(["metz", "caen", "dijon"])
+  expect it.parent("brest") == "metz" and it.standby("brest") == "dijon"
 }
 
 // ## Swaps
@@ -1320,6 +1390,12 @@ test "in a drawn station, a gone relay's own standby keeps no orphan from room, 
   set_time_limit(120s)
   var it = Outage(u64(each(0..100)))
   it.check_a_gone_standby()
+}
+
+test "in a drawn station that names networks, each relay has the best standby that it could have" {
+  set_time_limit(120s)
+  var it = Trial(u64(each(0..100)))
+  for _ in 0..12 { it.round() }
 }
 
 test "the rules hold throughout a storm, and afterward the trees fill up and stop changing" {

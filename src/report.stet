@@ -22,6 +22,8 @@ fn is_name(text: Str) -> Bool {
 }
 
 fn is_network_list(names: [Name]) -> Bool {
+  claim if names.is_empty() { result }
+
   names.size <= 4
     and names.all(name => name == name.lower_ascii())
     and every i in 1..names.size { names[i - 1] < names[i] }

@@ -1,4 +1,5 @@
 // The trees as they stand, worked out from the stored relays for one decision.
+import ./report { Name }
 import ./routes { Id, Links, max_relays, Route }
 import ./state { damaged_plan, Relay, State, Swap }
 
@@ -203,6 +204,20 @@ pub fn Survey.children(self, host: Id) -> List<Id> {
   @relay(host).feed.relays.filter(id => @parent(id) == host)
 }
 
+// The sources that have the broadcast, including any that have gone silent.
+pub fn Survey.sources(self) -> List<Id> {
+  claim every id in result {
+    @has(id) and @relay(id).is_source and @relay(id).has_broadcast
+  }
+
+  var sources = List<Id>()
+  for id, row in @relays {
+    if row is some(it) and it.is_source and it.has_broadcast { sources.push(id) }
+  }
+
+  sources
+}
+
 pub inline fn Survey.is_on_air(self, id: Id) -> Bool { @depths[id] is not none }
 
 // Whether it's on the air from a source that has gone silent.
@@ -298,6 +313,45 @@ pub fn Survey.shared_servers(self, id: Id) -> List<Int> {
   }
 
   counts
+}
+
+// Likewise counts the networks that both paths name, apart from those that are `ignored`.
+pub fn Survey.shared_networks(self, id: Id, ignored: [Name]) -> List<Int> {
+  proved require @has(id)
+  claim result.size == @plan.size
+
+  var networks = Set<Name>(), next: Id? = id
+  while next is some(server) {
+    invariant next is not some(it) or @has(it)
+
+    networks.extend(@relay(server).networks)
+    next = @parent(server)
+  }
+
+  for network in ignored { networks.swap_remove(network) }
+  var counts = List.filled(@plan.size, 0)
+  if networks.is_empty() { return counts }
+  for source in @sources() { @count_networks(source, 0, edit networks, edit counts) }
+  counts
+}
+
+// Fills in the counts of a branch. `unmet` has the networks that nothing above it names, so that
+// each counts once on a path. This takes one pass, however deep the tree is.
+fn Survey.count_networks(self, top: Id, above: Int, edit unmet: Set<Name>, edit counts: List<Int>) {
+  proved require @has(top) and counts.size == @plan.size
+  claim counts.size == @plan.size
+
+  var met = List<Name>()
+  for network in @relay(top).networks {
+    if unmet.swap_remove(network) { met.push(network) }
+  }
+
+  count = plus(above, met.size)
+  counts[top] = count
+
+  // allow(may-not-terminate): a source has no parent, so its branch is a tree.
+  for child in @children(top) { @count_networks(child, count, edit unmet, edit counts) }
+  unmet.extend(met)
 }
 
 // Counts the listeners of a relay and of everything beneath it.
