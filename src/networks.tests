@@ -101,18 +101,86 @@ fn Trial.rank(self, name: Name, host: Name) -> ((Int, Int), Int, Int) {
 
 // Whether the host has the broadcast and a free slot, and would break neither rule 1 nor rule 3.
 fn Trial.could_stand_by(self, host: Name, name: Name, parent: Name) -> Bool {
-  station = @field.volunteers
-  used = station.count((other, it) => {
+  used = @field.volunteers.count((other, it) => {
     (it.parent == host or it.standby == host) and not @field.cut_off.has((host, other))
   })
 
-  above_host = path_up_from(station, host)
   @field.has_audio(host)
-    and used < station[host].spare / bitrate
-    and not above_host.has(name)
-    and not above_host.has(parent)
-    and station.all((_, it) => {
-      (some(other_parent), some(standby)) = (it.parent, it.standby) else return true
-      not (above_host.has(other_parent) and path_up_from(station, standby).has(name))
-    })
+    and used < @field.volunteers[host].spare / bitrate
+    and not path_up_from(@field.volunteers, host).has(parent)
+    and @is_safe_link(host, name)
+}
+
+fn Trial.is_safe_link(self, host: Name, name: Name) -> Bool {
+  station = @field.volunteers
+  above_host = path_up_from(station, host)
+  not above_host.has(name) and station.all((_, it) => {
+    (some(parent), some(standby)) = (it.parent, it.standby) else return true
+    not (above_host.has(parent) and path_up_from(station, standby).has(name))
+  })
+}
+
+// ## A failing network
+
+// Some relays on one network stop calling, and are reported as down by those that hold them. They
+// go on broadcasting, so that the planner and the model agree on who is on the air.
+pub fn Trial.check_a_failure(edit self) {
+  network = companies[@rng.below(companies.size)]
+  stopped = @names.filter(name => {
+    it = @field.volunteers[name]
+    it.networks.has(network) and not it.is_source and @rng.below(4) > 0
+  })
+
+  var doubted = Set<Name>()
+  for _ in 0..2 {
+    @rng.shuffle(edit @names)
+    for name in copy @names {
+      if stopped.has(name) or @field.volunteers[name].is_source { continue }
+      edit it = @field.volunteers[name]
+      for host in [it.parent, it.standby].filter_map(held => held) {
+        if not stopped.has(host) { continue }
+        it.delays[host] = :down
+        doubted.add(host)
+      }
+
+      before = copy self
+      @field.check_in(name)
+      before.check_route(name, @field.volunteers[name], doubted)
+    }
+  }
+}
+
+// Judges what a relay holds after checking in, by the station as it was before.
+fn Trial.check_route(self, name: Name, now: Volunteer, doubted: Set<Name>) {
+  failing = companies.filter(network => {
+    doubted.count(host => @field.volunteers[host].networks.has(network)) >= 2
+  })
+
+  at_risk = @names.filter(host => networks_above(@field, host).has_any(Set.of(failing)))
+  had = @field.volunteers[name]
+  if now.standby is some(standby) and now.standby != had.standby { expect not at_risk.has(standby) }
+
+  rooms = @names.filter(host => not doubted.has(host) and @has_room(host, name))
+  needs_a_parent =
+    had.parent is not some(old_one) or doubted.has(old_one) or @field.cut_off.has((old_one, name))
+  parent = now.parent else {
+    expect needs_a_parent and rooms.is_empty()  // Rule 12.
+    return
+  }
+
+  if now.parent != had.parent and at_risk.has(parent) {
+    expect needs_a_parent and (parent == had.standby or rooms.all(host => at_risk.has(host)))
+  }
+}
+
+// Whether the host has a slot that's free or only holds an idle standby, which this relay may take.
+fn Trial.has_room(self, host: Name, name: Name) -> Bool {
+  used = @field.volunteers.count((other, it) => {
+    (it.parent == host or (it.standby == host and not @field.has_audio(other)))
+      and not @field.cut_off.has((host, other))
+  })
+
+  @field.has_audio(host)
+    and used < @field.volunteers[host].spare / bitrate
+    and @is_safe_link(host, name)
 }

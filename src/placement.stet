@@ -8,7 +8,14 @@ import ./survey { Survey }
 const assumed_delay_ms = 100
 
 // The trees as one relay sees them.
-pub data Search { survey: Survey, id: Id, delays: Map<Name, Delay> } where survey.has(id)
+pub data Search {
+  survey: Survey,
+  id: Id,
+  delays: Map<Name, Delay>,
+  at_risk: Set<Id> = Set(),  // The servers whose paths name a failing network.
+} where survey.has(id)
+
+pub inline fn Search.is_at_risk(self, host: Id) -> Bool { @at_risk.has(host) }
 
 spec fn Search.is_on_air(self, host: Id) -> Bool { @survey.has(host) and @survey.is_on_air(host) }
 
@@ -35,10 +42,13 @@ spec fn Search.is_barred(self, host: Id) -> Bool {
 pub spec fn Search.starts_safe(self) -> Bool { routes.is_safe(@survey.plan, @survey.covered()) }
 
 // This is the room that rule 4 speaks of.
+spec fn Search.is_room(self, host: Id) -> Bool {
+  @survey.has_a_slot_to_give(host) and @is_open(host) and not @is_no_gain(host)
+}
+
+// Rule 12: this takes no account of failing networks.
 pub spec fn Search.has_somewhere_to_go(self) -> Bool {
-  any host in @survey.on_air {
-    @survey.has_a_slot_to_give(host) and @is_open(host) and not @is_no_gain(host)
-  }
+  any host in @survey.on_air { @is_room(host) }
 }
 
 // Whether this server has a slot for the relay, or can take one from another.
@@ -92,6 +102,12 @@ pub fn Search.find_parent(self) -> Id? {
   claim if result is some(host) { @is_fit_parent(host) and @survey.is_on_air(host) }
   claim if @has_somewhere_to_go() { result is not none }
 
+  // Apart from its own standby, it's only sent to a server that's at risk if no other has room.
+  claim if result is some(host) and @is_at_risk(host) {
+    @survey.plan[@id].latest?.standby == host
+      or every other in @survey.on_air { @is_at_risk(other) or not @is_room(other) }
+  }
+
   proof if @survey.plan[@id].latest?.standby is some(standby) { own_hosts_are_safe(self, standby) }
 
   if @survey.plan[@id].latest?.standby is some(standby) and @is_ready(standby) {
@@ -99,6 +115,18 @@ pub fn Search.find_parent(self) -> Id? {
   }
 
   hosts = @possible_parents()
+  @nearest_with_room(hosts.filter(host => not @is_at_risk(host)))
+    else @nearest_with_room(hosts.filter(host => @is_at_risk(host)))
+}
+
+fn Search.nearest_with_room(self, hosts: [Id]) -> Id? {
+  proved require every host in hosts { @is_on_air(host) }
+  claim if result is some(host) {
+    hosts.has(host) and @is_open(host) and @can_be_fed_by(host)
+  } else {
+    every host in hosts { not @is_open(host) or not @survey.has_a_slot_to_give(host) }
+  }
+
   roomy = hosts.filter(host => @has_room(host) and not @survey.is_kept_for_a_swap(host, @id))
   prove every host in roomy { @can_be_fed_by(host) }
   if @nearest(roomy) is some(host) { return host }
@@ -116,9 +144,11 @@ pub fn Search.find_parent(self) -> Id? {
 // just one hop further from the source.
 pub fn Search.find_way_aside(self, swap: Swap) -> Id? {
   claim if result is some(host) { @is_fit_parent(host) and @survey.is_on_air(host) }
+  claim if result is some(host) { not @is_at_risk(host) }
 
   roomy = @survey.on_air.filter(host => {
     not @survey.is_kept_for_a_swap(host, @id)
+      and not @is_at_risk(host)
       and (@has_room(host) or @survey.can_take_a_child(host))
   })
 
@@ -130,6 +160,7 @@ pub fn Search.find_way_aside(self, swap: Swap) -> Id? {
 pub fn Search.find_better_parent(self, parent: Id) -> Id? {
   proved require @survey.has(parent)
   claim if result is some(host) { @is_fit_parent(host) and @survey.is_on_air(host) }
+  claim if result is some(host) { not @is_at_risk(host) }
 
   if not @survey.is_on_air(parent) { return none }
   depth = @survey.depth(parent)
@@ -137,6 +168,7 @@ pub fn Search.find_better_parent(self, parent: Id) -> Id? {
     @survey.depth(host) <= depth
       and @has_room(host)
       and not @is_reserved(host)
+      and not @is_at_risk(host)
       and (@survey.depth(host) < depth or @is_much_quicker(host, parent))
   })
 
@@ -232,6 +264,7 @@ spec fn Search.could_stand_by(self, host: Id, route: Route) -> Bool {
   @is_open(host)
     and @survey.relay(host).feed.has_free_slot()
     and not @is_reserved(host)
+    and (not @is_at_risk(host) or host == route.standby)
     and not bars_a_swap(@survey.movers_above(), route, host)
     and not routes.is_in_branch(@survey.plan, host, route.parent)
 }
@@ -245,7 +278,9 @@ pub fn Search.choose_standby(self, route: Route) -> Id? {
   }
 
   claim if result is some(host) and result != route.standby {
-    not @is_unsafe(host) and not routes.is_in_branch(@survey.plan, host, route.parent)
+    not @is_unsafe(host)
+      and not routes.is_in_branch(@survey.plan, host, route.parent)
+      and not @is_at_risk(host)
   }
 
   // Rule 11: no standby that the relay could have has less in common with its parent.
@@ -266,6 +301,7 @@ pub fn Search.choose_standby(self, route: Route) -> Id? {
   better = @survey.on_air.filter(host => {
     @survey.relay(host).feed.has_free_slot()
       and not @is_reserved(host)
+      and (not @is_at_risk(host) or host == route.standby)
       and not bars_a_swap(movers, route, host)
       and (present is not some(standby) or shared[host] < shared[standby])
   })

@@ -362,8 +362,12 @@ fn replan(edit state: State, id: Id, report: Report) {
     return
   }
 
-  search = Search { survey: Survey(state), id, delays: report.delays }
+  var search = Search { survey: Survey(state), id, delays: report.delays }
   note_stranding(edit state, search.survey, id)
+  if relay.links.latest is some(route) { note_doubts(edit state, search, route, report) }
+
+  // This has to come after the doubts, since those of this call count too.
+  search.at_risk = search.survey.dependents_of(state.failing_networks())
   place(edit state, search, report)
   proof allowed_links_are_safe(search, old state, state)
 }
@@ -375,7 +379,6 @@ fn place(edit state: State, search: Search, report: Report) {
   claim has_placed(search, old state, state)
 
   route = search.survey.plan[search.id].latest else return rescue(edit state, search)
-  note_doubts(edit state, search, route, report)
   if route.standby is some(standby) and has_switched_to(search, standby, report) {
     proof placement.own_hosts_are_safe(search, standby)
     move(edit state, search, standby)

@@ -1236,6 +1236,122 @@ test "a server in common counts for more than any number of networks" {
   expect it.parent("brest") == "metz" and it.standby("brest") == "dijon"
 }
 
+// ## A failing network
+
+// Returns a station in which brest has the parent lyon and the standby nice. They're on ovh, as
+// metz is, and caen isn't. All four are beneath the source.
+fn three_on_ovh(metz_slots: Int = 1, caen_slots: Int = 1) -> Field {
+  var it = station(4)
+  for name in ["lyon", "nice"] { it.put(name, 1, "paris", on: ["ovh"]) }
+  it.put("metz", metz_slots, "paris", on: ["ovh"])
+  it.put("caen", caen_slots, "paris", on: ["free"])
+  it.put("brest", 0, "lyon", standby: "nice")
+  it
+}
+
+// Has brest report lyon and nice as down, and returns the parent that it's told.
+fn Field.lose_lyon_and_nice(edit self) -> Text {
+  @volunteers["brest"].from = none
+  @volunteers["brest"].delays =
+    Map.of_pairs([("lyon", :down), ("nice", :down), ("metz", :ms(10)), ("caen", :ms(50))])
+  orders = @call("brest")
+  @follow("brest", orders)
+  @check_in("brest")
+  orders.parent?.name else "-"
+}
+
+test "a relay is kept off a failing network from the call that shows it, until its servers call" {
+  var it = three_on_ovh()
+  expect it.lose_lyon_and_nice() == "caen"
+  expect it.parent("brest") == "caen" and it.standby("brest") == "-"
+
+  for name in ["lyon", "metz"] { it.check_in(name) }
+  expect it.call("brest").parent?.name == "metz"
+}
+
+test "a relay is sent to a failing network if no other server has room" {
+  var it = three_on_ovh(caen_slots: 0)
+  expect it.lose_lyon_and_nice() == "metz"
+}
+
+test "a relay takes an idle standby's slot before a free one on a failing network" {
+  var it = three_on_ovh(metz_slots: 2, caen_slots: 3)
+  for name in ["pau", "lille"] { it.put(name, 0, "caen") }
+  it.put("dijon", 0, "metz", standby: "caen")
+  expect it.lose_lyon_and_nice() == "caen" and it.feed("caen") == "pau lille brest"
+}
+
+test "a network isn't failing for a server that's gone, or that doesn't name it" {
+  var it = three_on_ovh()
+  if each(true, false) { it.leave("nice") } else { it.move_to("nice", ["gandi"]) }
+  expect it.lose_lyon_and_nice() == "metz"
+}
+
+test "a relay keeps its parent or its standby on a failing network, and goes to that standby first" {
+  var it = three_on_ovh(metz_slots: 2, caen_slots: 4)
+  it.put("dijon", 0, "metz", standby: "caen")
+  it.put("pau", 0, "caen", standby: "metz")
+  _ = it.lose_lyon_and_nice()
+
+  // Once metz has dropped pau, it's no new standby.
+  for spare in [each(200, 100), 200] {
+    it.volunteers["metz"].spare = spare
+    it.check_in("metz")
+  }
+
+  for name in ["dijon", "pau"] { expect it.call(name).route == it.volunteers[name].route }
+  it.leave("caen")
+  it.add_source("lille", 1)
+  it.volunteers["pau"].delays.clear()
+  expect it.call("pau").parent?.name == "metz"
+}
+
+test "a silent source's networks are on the paths of its tree" {
+  var it = three_on_ovh()
+  it.add_source("lille", 1)
+  it.put("dijon", 1, "lille")
+  it.move_to("paris", ["ovh"])
+  for name in ["lyon", "nice", "metz", "caen"] { it.measure(name, "dijon", :down) }
+  it.volunteers["paris"].is_up = false
+  it.run(25s)
+  expect it.listing("paris").contains(" depth=gone ") and it.lose_lyon_and_nice() == "dijon"
+}
+
+// Has two servers that name ovh join, and has them doubted.
+fn Field.fail_ovh(edit self) {
+  for name in ["lille", "nancy"] {
+    @volunteers[name] = field.Volunteer { is_source: true, spare: 0, networks: ["ovh"] }
+    @check_in(name)
+    doubt(edit @state, @state.id_of(name) else panic("it has just joined"))
+  }
+}
+
+test "no swap is begun for a slot on a failing network" {
+  var it = late_arrival(4)
+  it.move_to("paris", ["ovh"])
+  it.run(295s)
+  it.now += 5s
+  it.fail_ovh()
+  it.check_in("c")
+  expect it.state.swaps.is_empty()
+
+  for name in ["lille", "c"] { it.check_in(name) }
+  expect it.state.swaps.size == 1
+}
+
+test "a relay that's making way in a swap doesn't move to a failing network" {
+  var it = late_arrival(4)
+  it.run(5m)
+  weaker = it.state.relay(it.state.swaps[0].weaker).name
+  it.move_to("paris", ["ovh"])
+  it.fail_ovh()
+  for name in ["c", "d", "e", "f", weaker] { it.check_in(name) }
+  expect it.parent(weaker) == "paris"
+
+  for name in ["lille", weaker] { it.check_in(name) }
+  expect it.parent(weaker) != "paris"
+}
+
 // ## Swaps
 
 // Runs the station, and checks that nobody is ever without a parent.
@@ -1396,6 +1512,13 @@ test "in a drawn station that names networks, each relay has the best standby th
   set_time_limit(120s)
   var it = Trial(u64(each(0..100)))
   for _ in 0..12 { it.round() }
+}
+
+test "in a drawn station, only a relay with nowhere else to go is sent to a failing network" {
+  set_time_limit(120s)
+  var it = Trial(u64(each(0..200)))
+  for _ in 0..3 { it.round() }
+  it.check_a_failure()
 }
 
 test "the rules hold throughout a storm, and afterward the trees fill up and stop changing" {

@@ -57,12 +57,18 @@ pub data Swap { climber: Id, weaker: Id, host: Id, ends_at: Duration }
 
 pub fn Swap.involves(self, id: Id) -> Bool { id == @climber or id == @weaker or id == @host }
 
-data RelayIndexes { name: store.Index<Text>, heard_ms: store.Index<Int>, gone: store.Index<Int> }
+data RelayIndexes {
+  name: store.Index<Text>,
+  heard_ms: store.Index<Int>,
+  gone: store.Index<Int>,
+  doubted: store.Index<Int>,
+}
 
 RelayIndexes is store.Indexes<Int, Frozen<Relay>> {
   fn add_keys(edit self, id: Int, relay: Frozen<Relay>) {
     @name.add_unique(relay.name)
     if relay.is_gone { @gone.add(id) } else { @heard_ms.add(relay.heard_at.ms()) }
+    if relay.is_doubted and not relay.is_gone { @doubted.add(id) }
   }
 }
 
@@ -254,6 +260,18 @@ pub fn State.gone_relays(self) -> List<Id> {
   claim every id in result { @row(id)?.is_gone == true }
 
   @relays.all_by(it => it.gone).keys().map(as_id)
+}
+
+// Returns the networks that are named by two or more present servers that are doubted.
+pub fn State.failing_networks(self) -> Set<Name> {
+  var named = Set<Name>(), failing = Set<Name>()
+  for row in @relays.all_by(it => it.doubted) {
+    for network in row.value().networks {
+      if not named.add(network) { failing.add(network) }
+    }
+  }
+
+  failing
 }
 
 pub fn State.update(edit self, id: Id, make_edit: fn(edit Relay)) {

@@ -354,6 +354,18 @@ fn Survey.count_networks(self, top: Id, above: Int, edit unmet: Set<Name>, edit 
   unmet.extend(met)
 }
 
+// Finds the servers that are on the air, or are silent sources, whose paths name one of these.
+pub fn Survey.dependents_of(self, networks: Set<Name>) -> Set<Id> {
+  var found = Set<Id>()
+  if networks.is_empty() { return found }
+  for id in @sources() + @on_air {
+    is_beneath_one = @parent(id) is some(parent) and found.has(parent)
+    if is_beneath_one or @relay(id).networks.any(network => networks.has(network)) { found.add(id) }
+  }
+
+  found
+}
+
 // Counts the listeners of a relay and of everything beneath it.
 pub fn Survey.audience(self, id: Id) -> Int {
   proved require @has(id)

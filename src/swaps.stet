@@ -50,6 +50,7 @@ pub fn consider(edit state: State, search: Search) {
       and outranks(climber, survey.relay(other), now)
       and survey.is_on_air(host)
       and search.can_reach(host)
+      and not search.is_at_risk(host)
       and not is_busy(state, other)
       and not is_busy(state, host)
   })
