@@ -114,6 +114,26 @@ test "TREE lists a server's networks, which outlast a restart and a bad call" {
   })
 }
 
+test "RISK answers a caller that isn't in the plan, saves nothing and shares TREE's allowance" {
+  with_server(() => {
+    sign_in("nice")
+    expect send("nice", "RISK") == "RISK 0"
+    start_paris()
+    _ = send("paris", "CALL address=paris:80 spare=256 listeners=5 route=1 from=- networks=Studio")
+    sign_in("lyon")
+    _ = settle("lyon", 0, no_route)
+
+    set_disk_fault(:full, optional: true)
+    replies = write_bytes_until("lyon", "TREE\nRISK\n".repeat(6), 2s, reply => {
+      reply.bytes().ends_with("ERR busy\nERR busy\n")
+    })
+
+    text = replies.bytes().utf8_lossy()
+    expect text.count("RISK 1\nstudio own=5 saved=0 cut=5\n") == 5 and text.count("TREE 2\n") == 5
+    expect text.count("ERR busy") == 2
+  })
+}
+
 test "after a power failure and a long outage, relays carry on with their routes" {
   with_server(() => {
     start_paris()
@@ -338,6 +358,7 @@ test "nothing runs without a good token" {
   with_server(() => {
     first = each(
       "HELLO lyon",
+      "RISK",
       "HELLO {token_of("brest")}",
       "CALL address=a:1 spare=1 listeners=1 route=0 from=-",
     )

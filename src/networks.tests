@@ -3,7 +3,9 @@
 import random
 import ./field { bitrate, Field, Volunteer }
 import ./orphans { ancestors, path_up_from }
+import ./replies
 import ./report { Name, Networks }
+import ./storm { Storm }
 
 const companies: List<Name> = ["free", "gandi", "ovh", "roubaix", "scaleway"]
 
@@ -20,7 +22,7 @@ pub fn Trial.new(seed: u64) -> Trial {
       is_source: n < sources,
       spare: slots * bitrate,
       listeners: it.rng.below(100),
-      networks: it.some_networks(),
+      networks: some_networks(edit it.rng),
     }
 
     for _ in 0..it.rng.below(6) {
@@ -36,10 +38,17 @@ pub fn Trial.new(seed: u64) -> Trial {
 
 fn Trial.some_name(edit self) -> Name { @names[@rng.below(@names.size)] }
 
-fn Trial.some_networks(edit self) -> Networks {
+fn some_networks(edit rng: random.Rng) -> Networks {
   var drawn = copy companies
-  @rng.shuffle(edit drawn)
-  drawn.first_items([0, 1, 1, 1, 2, 4][@rng.below(6)]).sorted()
+  rng.shuffle(edit drawn)
+  drawn.first_items([0, 1, 1, 1, 2, 4][rng.below(6)]).sorted()
+}
+
+pub fn name_networks(edit storm: Storm) {
+  for name in storm.names {
+    networks = some_networks(edit storm.rng)
+    storm.field.volunteers[name].networks = networks
+  }
 }
 
 // Everyone checks in, in a drawn order, and some name other networks than before.
@@ -47,7 +56,7 @@ pub fn Trial.round(edit self) {
   @field.now += 5s
   @rng.shuffle(edit @names)
   for name in copy @names {
-    networks = @some_networks()
+    networks = some_networks(edit @rng)
     if @rng.below(8) == 0 { @field.volunteers[name].networks = networks }
     before = copy @field
     @field.check_in(name)
@@ -183,4 +192,108 @@ fn Trial.has_room(self, host: Name, name: Name) -> Bool {
   @field.has_audio(host)
     and used < @field.volunteers[host].spare / bitrate
     and @is_safe_link(host, name)
+}
+
+// ## What an outage would cost
+
+// Rule 13: stops each network's servers, and lets the others try their parents and standbys.
+pub fn Trial.check_outages(self) {
+  lines = replies.risk(@field.state).lines().map(line => Text(line))
+  for network in companies {
+    hit = @names.filter(
+      name => @field.has_audio(name) and networks_above(@field, name).has(network)
+    )
+    var after = copy @field
+    for name in @names {
+      if @field.volunteers[name].networks.has(network) { after.crash(name) }
+    }
+
+    for _ in @names {
+      for name in hit { after.tune_in(name) }
+    }
+
+    own = @listeners(hit.filter(name => not after.volunteers[name].is_up))
+    saved = @listeners(hit.filter(name => after.has_audio(name)))
+    line = "{network} own={own} saved={saved} cut={@listeners(hit) - own - saved}"
+    expect lines.has(line) == not hit.is_empty()
+  }
+}
+
+fn Trial.listeners(self, names: [Name]) -> Int {
+  names.sum(name => Int(@field.volunteers[name].listeners))
+}
+
+// A server's line in TREE, and what that leaves out.
+data Listed {
+  is_on_air: Bool,
+  is_broadcasting_source: Bool,
+  parent: Name?,
+  standby: Name?,
+  feed: List<Name>,
+  listeners: Int,
+  networks: List<Text>,
+}
+
+fn read_tree(station: Field) -> Map<Name, Listed> {
+  var tree = Map<Name, Listed>()
+  for line in replies.tree(station.state).lines()[1..] {
+    name = Name(line.cut('@').0)
+    row = station.state.relay(station.state.id_of(name) else panic("it's listed"))
+    tree[name] = Listed {
+      is_on_air: value_in(line, "depth").to_int() is not none,
+      is_broadcasting_source: row.is_source and row.has_broadcast,
+      parent: Name.of(value_in(line, "parent")),
+      standby: Name.of(value_in(line, "standby")),
+      feed: row.feed.relays.map(id => Name(station.state.relay(id).name)),
+      listeners: value_in(line, "listeners").to_int() else panic("{line}"),
+      networks: value_in(line, "networks").split(',').map(network => Text(network)),
+    }
+  }
+
+  tree
+}
+
+fn value_in(line: Str, key: Str) -> Text {
+  line.words().filter_map(word => word.strip_prefix("{key}=")).first() else "-"
+}
+
+// Returns the reply to RISK. It's written from README.md's words, and reads the reply to TREE.
+pub fn slow_risk(station: Field) -> Text {
+  tree = read_tree(station)
+  var lines = List<(Int, Text)>()
+  for network in companies {
+    hit = tree.keys().filter(name => tree[name].is_on_air and path_names(tree, name, network))
+    var own = 0, saved = 0, cut = 0
+    for name in hit {
+      it = tree[name]
+      if it.networks.has(network) {
+        own += it.listeners
+      } else if has_a_chain(tree, name, network) {
+        saved += it.listeners
+      } else {
+        cut += it.listeners
+      }
+    }
+
+    if not hit.is_empty() {
+      lines.push((-cut, "\n{network} own={own} saved={saved} cut={cut}"))
+    }
+  }
+
+  "RISK {lines.size}{lines.sorted().map(((_, line)) => line).join("")}"
+}
+
+fn path_names(tree: Map<Name, Listed>, name: Name, network: Name) -> Bool {
+  it = tree[name]
+  it.networks.has(network) or (it.parent is some(parent) and path_names(tree, parent, network))
+}
+
+fn has_a_chain(tree: Map<Name, Listed>, name: Name, network: Name) -> Bool {
+  it = tree[name]
+  if it.networks.has(network) { return false }
+  it.is_broadcasting_source or [it.parent, it.standby].filter_map(held => held).any(host => {
+    tree[host].feed.has(name)
+      and (tree[host].is_on_air or (tree[host].is_broadcasting_source and host == it.parent))
+      and has_a_chain(tree, host, network)
+  })
 }

@@ -1,7 +1,7 @@
 // Parses a line into a request. README.md describes the protocol.
 import ./report { Address, Delay, Kbps, Listeners, Milliseconds, Name, Networks, Report }
 
-pub type Request = hello(token: Text) | call(Report) | leave | tree
+pub type Request = hello(token: Text) | call(Report) | leave | tree | risk
 
 pub type Malformed =
   | unknown           // There's no such command.
@@ -15,6 +15,7 @@ pub fn parse(line: [u8]) -> Request {
     ["CALL", ..] => :call(parse_report(words[1..]))
     ["LEAVE"] => :leave
     ["TREE"] => :tree
+    ["RISK"] => :risk
     else => fail Malformed.unknown
   }
 }

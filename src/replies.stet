@@ -1,5 +1,6 @@
 // Writes the planner's replies. README.md describes the protocol.
 import ./planner { Orders, Peer }
+import ./risk { costs }
 import ./routes { Id }
 import ./state { damaged_plan, State }
 import ./survey { Survey }
@@ -55,4 +56,13 @@ fn describe(survey: Survey, id: Id) -> Text {
 
 inline fn name_of(survey: Survey, id: Id?) -> Text {
   id.map(it => Text(survey.relay(it).name)) else "-"
+}
+
+pub fn risk(state: State) -> Text {
+  claim if state.is_sound() { damaged_plan never called }
+
+  var lines =
+    costs(Survey(state)).map(it => Text("{it.network} own={it.own} saved={it.saved} cut={it.cut}"))
+  lines.insert(0, "RISK {lines.size}")
+  lines.join("\n")
 }

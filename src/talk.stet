@@ -16,6 +16,7 @@ import ./state { database }
 const max_hello_size = 1_024
 const max_line_size = 16_384
 const tree_bytes_per_relay = 1_024  // The memory that it takes to build a listing.
+const risk_bytes_per_relay = 2_048  // A relay may have four lines in this one.
 
 // These are far more than a relay needs, and keep one that's stuck in a loop from slowing the rest.
 const change_rate = rate.Rate { name: "changes", n: 5, per: 1s, burst: 100 }
@@ -78,7 +79,7 @@ fn respond(
   service: Service,
 ) -> Text {
   request = protocol.parse(line)
-  limit = if request is :tree { tree_rate } else { change_rate }
+  limit = if request is :tree | :risk { tree_rate } else { change_rate }
   if not rate.spend(limit, caller.name, 1) { return "ERR busy" }
   match request {
     :hello(_) => fail Malformed.unknown
@@ -86,6 +87,10 @@ fn respond(
     :tree => {
       connection.reserve_memory(database.state().id_limit() * tree_bytes_per_relay)
       replies.tree(database.state())
+    }
+    :risk => {
+      connection.reserve_memory(database.state().id_limit() * risk_bytes_per_relay)
+      replies.risk(database.state())
     }
     :leave => {
       database.change(rules.no_caller(), (state, _) => planner.leave(edit state, caller.name))
