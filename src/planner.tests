@@ -1623,7 +1623,7 @@ test "in a drawn station, RISK gives the listeners who keep the broadcast when a
   }
 }
 
-test "throughout a storm, RISK agrees with a slow model" {
+test "in a storm where servers name networks, RISK agrees with a slow model, and the trees settle" {
   set_time_limit(120s)
   var it = Storm(u64(each(0..40)))
   networks.name_networks(edit it)
@@ -1633,6 +1633,12 @@ test "throughout a storm, RISK agrees with a slow model" {
     it.check_rules()
     expect replies.risk(it.field.state) == networks.slow_risk(it.field)
   }
+
+  it.calm(15m)
+  it.check_no_slot_is_wasted()
+  settled = it.field.highest_route
+  it.calm(30s)
+  expect it.field.highest_route == settled
 }
 
 test "the rules hold throughout a storm, and afterward the trees fill up and stop changing" {

@@ -15,8 +15,7 @@ import ./state { database }
 
 const max_hello_size = 1_024
 const max_line_size = 16_384
-const tree_bytes_per_relay = 1_024  // The memory that it takes to build a listing.
-const risk_bytes_per_relay = 2_048  // A relay may have four lines in this one.
+const listing_bytes_per_relay = 2_048  // The memory that it takes to answer TREE or RISK.
 
 // These are far more than a relay needs, and keep one that's stuck in a loop from slowing the rest.
 const change_rate = rate.Rate { name: "changes", n: 5, per: 1s, burst: 100 }
@@ -84,13 +83,9 @@ fn respond(
   match request {
     :hello(_) => fail Malformed.unknown
     :call(report) => call(caller, report, service)
-    :tree => {
-      connection.reserve_memory(database.state().id_limit() * tree_bytes_per_relay)
-      replies.tree(database.state())
-    }
-    :risk => {
-      connection.reserve_memory(database.state().id_limit() * risk_bytes_per_relay)
-      replies.risk(database.state())
+    :tree | :risk => {
+      connection.reserve_memory(database.state().id_limit() * listing_bytes_per_relay)
+      if request is :tree { replies.tree(database.state()) } else { replies.risk(database.state()) }
     }
     :leave => {
       database.change(rules.no_caller(), (state, _) => planner.leave(edit state, caller.name))

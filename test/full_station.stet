@@ -1,6 +1,7 @@
 // Runs the built planner with the most servers that it allows, all calling at once over real
 // sockets. It kills the planner once they've settled, and then has a tenth of them leave.
-// Last, another tenth leave and come straight back.
+// Then another tenth leave and come straight back. Last, each names four networks, and one asks for
+// RISK.
 import exec
 import io
 import net
@@ -16,6 +17,7 @@ data Server {
   parent: Int? = none,
   standby: Int? = none,
   has_left: Bool = false,
+  networks: Text = "-",
 }
 
 fn token(id: Int) -> Text { "token-of-server-{id}" }
@@ -47,7 +49,7 @@ fn sign_in(port: net.Port, id: Int) -> net.Conn {
 
 fn Server.call(self) -> Text {
   from: Text = if @parent is some(parent) { "r{parent}" } else { "-" }
-  "CALL address=r{@id}.example:8000 spare={@slots * 128} listeners=9 route={@route} from={from}\n"
+  "CALL address=r{@id}.example:8000 spare={@slots * 128} listeners=9 route={@route} from={from} networks={@networks}\n"
 }
 
 // Reads a field such as `parent=r7@r7.example:8000`.
@@ -132,6 +134,46 @@ fn turn_away_extra(port: net.Port) -> net.Conn {
   extra
 }
 
+// Has every server name four of the longest networks, which no other names.
+fn name_networks(edit all: List<Server>) {
+  for edit server in all {
+    server.networks = List.filled_by(4, n => "{server.id}-{n}".pad_start(64, 'x')).join(",")
+  }
+}
+
+// Each line has one server's own listeners, and divides those of the rest of its branch.
+fn check_risk(all: [Server], socket: net.Conn) {
+  var branches = List.filled(all.size, 0)
+  for server in all {
+    if server.has_left { continue }
+    for id in path(all, server.id) { branches[id] += 1 }
+  }
+
+  began = Clock.monotonic()
+  count = 4 * all.count(server => not server.has_left)
+  socket.add("RISK\n".bytes)
+  var reply = List<u8>()
+  while reply.count(byte => byte == '\n') <= count {
+    reply.extend(socket.next() else panic("the planner hung up"))
+  }
+
+  if Clock.monotonic() - began > 1s { panic("RISK took too long") }
+
+  text = reply.utf8_lossy()
+  lines = text.lines()
+  if lines[0] != "RISK {count}" or lines.size != count + 1 {
+    panic("RISK lists the wrong networks")
+  }
+
+  for line in lines[1..] {
+    [network, "own=9", saved, cut] = line.words().list()[..] else panic("{line}")
+    id = network.trim_chars("x").cut('-').0.to_int() else panic("{line}")
+    if number_in(saved) + number_in(cut) != 9 * (branches[id] - 1) { panic("{line}") }
+  }
+}
+
+fn number_in(field: Str) -> Int { field.cut('=').1?.to_int() else panic("{field}") }
+
 // The planner gets 4,096 open files, which is all that many systems allow.
 fn start(port: net.Port) -> exec.Child {
   program = Env.get("PROGRAM") else panic("PROGRAM isn't set")
@@ -182,5 +224,8 @@ fn main() {
   }
 
   settle(edit all, sockets)
+  name_networks(edit all)
+  if round(edit all, sockets) != 0 { panic("networks that nobody shares moved somebody") }
+  check_risk(all, sockets[0])
   if exec.stop(second, :term, 10s) is not :exited(0) { panic("the planner didn't stop cleanly") }
 }
