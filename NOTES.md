@@ -54,6 +54,7 @@ Standbys
 - A standby holds a slot, just as a parent does, since a relay switches to it without asking.
 - A source's own children have a standby only if there's a second source.
 - A standby is the safe server with a free slot whose path has the fewest servers in common with the parent's, then the fewest networks, then the fewest hops, and then the least delay. It's replaced when one that's better by the first two counts has a free slot.
+- In rule 11, a relay could have any safe server that's on the air, has a free slot and isn't doubted, and that it can reach. That leaves out slots that are kept for orphans or a swap, branches that a swap is moving, and new standbys on a failing network.
 - A server is passed over as a standby if its own standby leads through the relay's parent. So some relays have no standby, though another tree has free slots.
 - A relay has no standby between being given a new parent and confirming it.
 - If a standby drops a relay from its feed, the relay's next confirming call gets it the best standby that has room, or none. If that's the same server, it feeds the relay again, and the route keeps its number.
@@ -61,7 +62,7 @@ Standbys
 - A standby's slot isn't idle while its relay is off the air. Nor is the slot at the old parent of a relay that's partway through a move.
 
 Failing networks
-- In rule 11, a relay can't have a new standby whose path names a failing network. One that's still on its route isn't new, even if it had dropped the relay from its feed.
+- A standby that's still on a relay's route isn't new, even if it had dropped the relay from its feed. So a failing network doesn't keep it from feeding the relay again.
 - A silent source's child needs a parent, as any orphan does. So it may be sent to a server whose path names a failing network, if no other has room.
 - No swap is begun for a slot at such a server.
 - In a full tree, failing networks make no difference to which relay gives way.

@@ -128,11 +128,11 @@ fn Search.nearest_with_room(self, hosts: [Id]) -> Id? {
   }
 
   roomy = hosts.filter(host => @has_room(host) and not @survey.is_kept_for_a_swap(host, @id))
-  prove every host in roomy { @can_be_fed_by(host) }
+  prove every host in roomy { hosts.has(host) and @can_be_fed_by(host) }
   if @nearest(roomy) is some(host) { return host }
 
   last_resorts = hosts.filter(host => @survey.can_take_a_child(host))
-  prove every host in last_resorts { @can_be_fed_by(host) }
+  prove every host in last_resorts { hosts.has(host) and @can_be_fed_by(host) }
   prove every host in hosts {
     not @survey.has_a_slot_to_give(host) or last_resorts.has(host)
   }
@@ -310,6 +310,16 @@ pub fn Search.choose_standby(self, route: Route) -> Id? {
     @is_on_air(host) and @survey.relay(host).feed.has_free_slot()
   }
 
+  prove every host in @survey.on_air {
+    not @could_stand_by(host, route)
+      or better.has(host)
+      or (present is some(standby) and shared[standby] <= shared[host])
+  }
+
+  prove every host in better {
+    present is not some(standby) or shared[host] < shared[standby]
+  }
+
   hosts = @safe_hosts(better)
   if hosts.is_empty() { return present }
 
@@ -321,6 +331,8 @@ pub fn Search.choose_standby(self, route: Route) -> Id? {
       and not routes.is_in_branch(@survey.plan, host, route.parent)
   }
 
+  prove every host in independent { better.has(host) }
+  prove every host in better { not @could_stand_by(host, route) or independent.has(host) }
   independent.min_by(host => (shared[host], @survey.depth(host), @delay_ms(host))) else present
 }
 

@@ -106,8 +106,12 @@ pub fn call(
   known = state.id_of(caller.name)
   id = try (known else join(edit state, caller, report, station))
   set_bandwidth(edit state, id, report.spare, station.bitrate)
+  prove state.leaves_others(tidied, id)
+  prove state.adds_no_link(tidied)
   proof adding_no_link_is_safe(tidied, state)
+  prove if (old state).is_valid() { state.is_valid() }
   act_on(edit state, id, caller, report, is_newcomer: known is none)
+  prove state.leaves_others(tidied, id)
   proof telling_one_is_allowed(old state, tidied, state, id)
   orders_for(state, id, follows_latest_route(state, id, report))
 }
@@ -213,6 +217,9 @@ fn join(edit state: State, caller: Caller, report: Report, station: Station) -> 
   proved require every id: Int { state.row(id)?.name != caller.name }
   claim if (old state).is_sound() { state.is_sound() }
   claim if result is some(id) { state.is_placeable(id) and state.links_of(id) == Links {} }
+  claim if result is some(id) {
+    state.leaves_others(old state, id) and state.adds_no_link(old state)
+  }
 
   // If relays filled the plan while a source was away, it could never bring them the broadcast.
   absent_sources = station.sources.count(name => not state.has_name(name))
