@@ -262,10 +262,7 @@ inline fn Search.is_ready(self, standby: Id) -> Bool {
 
 spec fn Search.could_stand_by(self, host: Id, route: Route) -> Bool {
   @is_open(host)
-    and @survey.relay(host).feed.has_free_slot()
-    and not @is_reserved(host)
-    and (not @is_at_risk(host) or host == route.standby)
-    and not bars_a_swap(@survey.movers_above(), route, host)
+    and @has_a_standby_slot(host, route, @survey.movers_above())
     and not routes.is_in_branch(@survey.plan, host, route.parent)
 }
 
@@ -298,42 +295,62 @@ pub fn Search.choose_standby(self, route: Route) -> Id? {
     present = none
   }
 
-  better = @survey.on_air.filter(host => {
-    @survey.relay(host).feed.has_free_slot()
-      and not @is_reserved(host)
-      and (not @is_at_risk(host) or host == route.standby)
-      and not bars_a_swap(movers, route, host)
-      and (present is not some(standby) or shared[host] < shared[standby])
-  })
+  free = @survey.on_air.filter(host => @has_a_standby_slot(host, route, movers))
+  better = if present is some(standby) {
+    with_less_than(shared[standby], free, shared)
+  } else {
+    free
+  }
 
   prove every host in better {
-    @is_on_air(host) and @survey.relay(host).feed.has_free_slot()
+    @is_on_air(host) and @has_a_standby_slot(host, route, movers)
+  }
+
+  hosts = @independent_hosts(better, route.parent)
+  prove every host in hosts {
+    present is not some(standby) or shared[host] < shared[standby]
   }
 
   prove every host in @survey.on_air {
     not @could_stand_by(host, route)
-      or better.has(host)
+      or hosts.has(host)
       or (present is some(standby) and shared[standby] <= shared[host])
   }
 
-  prove every host in better {
-    present is not some(standby) or shared[host] < shared[standby]
+  hosts.min_by(host => (shared[host], @survey.depth(host), @delay_ms(host))) else present
+}
+
+// A server that's on the route already isn't a new standby, so it may be at risk.
+inline fn Search.has_a_standby_slot(self, host: Id, route: Route, movers: [Id?]) -> Bool {
+  @survey.relay(host).feed.has_free_slot()
+    and not @is_reserved(host)
+    and (not @is_at_risk(host) or host == route.standby)
+    and not bars_a_swap(movers, route, host)
+}
+
+fn with_less_than(limit: (Int, Int), hosts: [Id], shared: [(Int, Int)]) -> List<Id> {
+  proved require every host in hosts { host < shared.size }
+  claim every host in result { hosts.has(host) and shared[host] < limit }
+  claim every host in hosts { result.has(host) or limit <= shared[host] }
+
+  hosts.filter(host => shared[host] < limit)
+}
+
+// Keeps the servers that the relay may connect to, and that aren't in its parent's branch.
+fn Search.independent_hosts(self, suitable: [Id], parent: Id) -> List<Id> {
+  proved require @survey.has(parent) and every host in suitable { @is_on_air(host) }
+  claim every host in result {
+    suitable.has(host) and @is_open(host) and not routes.is_in_branch(@survey.plan, host, parent)
   }
 
-  hosts = @safe_hosts(better)
-  if hosts.is_empty() { return present }
-
-  below_parent = routes.marks_beneath(@survey.plan, route.parent)
-  independent = hosts.filter(host => not below_parent[host])
-  prove every host in independent {
-    @is_open(host)
-      and @survey.relay(host).feed.has_free_slot()
-      and not routes.is_in_branch(@survey.plan, host, route.parent)
+  claim every host in suitable {
+    result.has(host) or not @is_open(host) or routes.is_in_branch(@survey.plan, host, parent)
   }
 
-  prove every host in independent { better.has(host) }
-  prove every host in better { not @could_stand_by(host, route) or independent.has(host) }
-  independent.min_by(host => (shared[host], @survey.depth(host), @delay_ms(host))) else present
+  hosts = @safe_hosts(suitable)
+  if hosts.is_empty() { return hosts }
+  below_parent = routes.marks_beneath(@survey.plan, parent)
+  hosts.filter(host => not below_parent[host])
 }
 
 // For each server that's on the air, counts the servers and then the networks that its path has in
