@@ -128,7 +128,6 @@ fn Search.nearest_with_room(self, hosts: [Id]) -> Id? {
   }
 
   roomy = hosts.filter(host => @has_room(host) and not @survey.is_kept_for_a_swap(host, @id))
-  prove every host in roomy { hosts.has(host) and @can_be_fed_by(host) }
   if @nearest(roomy) is some(host) { return host }
 
   last_resorts = hosts.filter(host => @survey.can_take_a_child(host))

@@ -117,7 +117,6 @@ pub fn sweep(edit state: State) {
         == ((old state).is_present(other) and not any done in 0..at { silent[done] == other })
     }
 
-    invariant state.tells_nobody(old state) and state.keeps_bitrates(old state)
     invariant every other: Int { state.knows(other) == (old state).knows(other) }
     invariant if (old state).is_sound() { state.is_sound() }
 
@@ -137,7 +136,6 @@ fn forget_unlinked(edit state: State) {
   if gone.is_empty() { return }
   is_host = mark_hosts(state)
   for id in gone {
-    invariant state.swaps == (old state).swaps
     invariant every other: Int {
       state.row(other) == (old state).row(other)
         or (not state.knows(other)

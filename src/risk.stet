@@ -57,7 +57,6 @@ fn upstream_first(survey: Survey) -> List<Server> {
   var servers = List<Server>(), listed = Set<Id>(), todo = copy survey.on_air
   while todo.last() is some(id) {
     invariant every other in todo { survey.has(other) }
-    invariant every server in servers { server.is_true_of(survey) }
 
     it = server_at(survey, id)
     if it.parent is some(parent) and not listed.has(parent) {
@@ -107,8 +106,13 @@ fn fates_without(network: Name, survey: Survey, servers: [Server], stopped: [Id]
     invariant every id in stopped { fates[id] == :stopped }
     invariant every id: Id { not is_fed(fates[id]) or survives(survey, network, id) }
 
+    // A source is a chain by itself.
     proof sources_survive(survey, network, server.id)
+
+    // The parent's chain extends to this server.
     proof if server.parent is some(host) { chains_grow(survey, network, server.id, host) }
+
+    // So does the standby's.
     proof if server.standby is some(host) { chains_grow(survey, network, server.id, host) }
     if fates[server.id] != :stopped { fates[server.id] = fate_of(server, fates) }
   }

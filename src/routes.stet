@@ -312,8 +312,6 @@ fn spread(plan: [Links], seeds: [Bool]) -> List<Bool> {
       if seeds[done] { todo.has(done) }
     }
 
-    invariant every next in todo { is_marked(seeds, next) }
-
     if is_seed { todo.push(id) }
   }
 

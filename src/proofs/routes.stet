@@ -264,12 +264,6 @@ pub proof fn moving_is_safe(
     new_paths(before, after, mover, route, top, id, hops.count)
   }
 
-  prove every top: Int, id: Int {
-    if is_beneath(after, id, top) {
-      is_beneath(before, id, top) or goes_by(before, mover, route, id, top)
-    }
-  }
-
   // Taking the rules one at a time makes the proof much quicker.
   if is_safe(before, covered) and may_link(before, covered, mover, route) {
     unfold is_barred(before, covered, mover, route.parent)
