@@ -27,7 +27,7 @@ Silence
 - If a source is gone, its children stay with it unless there's room in the tree of a source that still calls. One that can't get the broadcast from it, and has no such tree to go to, is first told `parent=-`, and is then placed like any other relay. One that has switched to its standby keeps that, wherever it is.
 - A relay that says it gets the broadcast from a source that has gone silent is on the air, and so is its branch, at their usual depths. The source is listed as `gone`, isn't kept as a standby, and gets nobody new until a call of its own confirms its route. A source that says LEAVE is off the air.
 - When the broadcast is cut further up, a relay waits 10 seconds for that to be mended before it's moved.
-- A server is doubted when a child switches away from it, or when a relay that has it as parent or standby reports it as `down`. It then gets nobody new until it next calls.
+- A server is doubted when a child switches away from it, or when a relay that has it as parent or standby reports it as `down`. It then gets nobody new, and counts toward a failing network while it's present, until it next confirms its route or has a move called off.
 
 Coming back
 - A relay that comes back, after leaving or being given up on, is placed by the usual rules, in the trees as they are now. It keeps the children that haven't moved.
