@@ -1,7 +1,8 @@
 # Notes
 
 ## Open questions
-1. **Should RISK count a route that hasn't been confirmed, or a server that's doubted?** Today it does, since it uses the routes that TREE shows. So rule 13 holds of the plan, and for a few seconds a listener may count as saved by a standby that its relay hasn't yet heard of, or that has just died. The alternative is to count those listeners as cut.
+1. **May an orphan be sent to a leaving server, if it would otherwise have no parent?** Today it is. The ticket on handing over says that nobody is given such a server, but rule 4 promises an orphan any room that there is, and the ticket doesn't name that rule. The alternative is to leave the orphan off the air, so that the volunteer can go sooner.
+2. **Should a standby be withdrawn if it's all that bars a handover?** Today it's kept, unless it's leaving itself. So rule 3 can keep a child at a leaving server for good, though another has room. Withdrawing it would cost a third relay its standby.
 
 ## Rules that must always hold
 1. No relay is ever beneath one of its own descendants, even partway through a move, or after any number of relays have switched to their standbys.
@@ -16,7 +17,8 @@
 10. A fault that keeps most relays, four or more, from the planner cuts nobody off while the rest have the broadcast.
 11. A relay that confirms its route is never left with a standby that shares a network with its parent's path, if it could have one that shares none, and no more servers.
 12. A failing network never keeps an orphan from room.
-13. RISK never counts as saved a listener whom that outage would cut off.
+13. RISK never counts as saved a listener whom that outage would cut off, going by the routes that TREE shows.
+14. A child that's handed over can keep the broadcast throughout its move.
 
 ## Other rules
 Silence
@@ -66,6 +68,16 @@ Failing networks
 - A silent source's child needs a parent, as any orphan does. So it may be sent to a server whose path names a failing network, if no other has room.
 - No swap is begun for a slot at such a server.
 - In a full tree, failing networks make no difference to which relay gives way.
+
+Leaving servers
+- An orphan is only sent to a leaving server if no other has room, and no relay has to give way to it. Once it has been told `parent=-`, it waits like a newcomer.
+- A *working* server, to which a child may be handed over, is one that's on the air and isn't doubted. The child takes no other child's slot, and none that's kept for orphans. It may take one that's kept for a swap, or is on a failing network, as an orphan would.
+- A child that has nowhere to go doesn't move up, sideways or aside to a server with a leaving one on its path, or begin a swap for a slot there. Other relays may, and so may that child if its parent fails or drops it.
+- A server that's gone hands nobody over, unless it's a silent source. Its children are orphans like any others. TREE shows what it last recorded.
+- A swap ends if the server whose slot it's for begins leaving.
+- A leaving server's slots don't count as room for a swap's weaker relay, or keep a tree from counting as full.
+- In a full tree, a child doesn't give way while it's partway through a handover.
+- A leaving standby that has dropped a relay from its feed doesn't feed it again.
 
 Too few slots
 - When a server's bandwidth falls, it drops standbys first, then relays that are moving away from it, and then the children with the fewest listeners in their branches.
