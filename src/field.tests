@@ -14,6 +14,7 @@ pub data Volunteer {
   listeners: Listeners = 10,
   delays: Map<Name, Delay> = Map(),
   networks: Networks = [],
+  is_leaving: Bool = false,
   route: Int = 0,
   parent: Name? = none,
   standby: Name? = none,
@@ -62,6 +63,7 @@ pub fn Field.report(self, name: Name) -> Report {
     from: it.from,
     delays: it.delays,
     networks: it.networks,
+    is_leaving: it.is_leaving,
   }
 }
 

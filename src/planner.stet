@@ -230,6 +230,7 @@ fn join(edit state: State, caller: Caller, report: Report, station: Station) -> 
     name: caller.name,
     address: report.address,
     networks: report.networks,
+    is_leaving: report.is_leaving,
     is_source: caller.is_source,
     listeners: report.listeners,
     feed: Feed(report.spare, station.bitrate, []),
@@ -333,6 +334,7 @@ fn record(edit state: State, id: Id, caller: Caller, report: Report) {
     relay.heard_at = now
     relay.address = report.address
     relay.networks = report.networks
+    relay.is_leaving = report.is_leaving
     relay.is_source = caller.is_source
     relay.listeners = report.listeners
     relay.has_broadcast = if caller.is_source {

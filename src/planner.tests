@@ -1555,6 +1555,37 @@ test "the slot that a swap frees isn't taken by a relay that's making way in ano
   expect it.call("paris").feed.all(peer => peer.name.starts_with("strong"))
 }
 
+// ## Leaving servers
+
+fn Field.give_notice(edit self, name: Name) {
+  @volunteers[name].is_leaving = true
+  @check_in(name)
+}
+
+test "notice is recorded by the calls that record an address, and by no others" {
+  var it = station(1)
+  it.volunteers["lyon"] = field.Volunteer { spare: 0, is_leaving: true }
+  orders = it.call("lyon")
+  it.volunteers["lyon"].is_leaving = false
+  expect it.call("lyon") == orders and it.listing("lyon").ends_with(" listeners=10 leaving=yes")
+
+  it.follow("lyon", orders)
+  it.check_in("lyon")
+  expect it.listing("lyon").ends_with(" listeners=10")
+
+  it.volunteers["lyon"].networks = ["ovh"]
+  it.give_notice("lyon")
+  expect it.listing("lyon").ends_with(" networks=ovh leaving=yes")
+}
+
+test "notice is recorded by a call that has a move called off" {
+  (start, move) = nice_is_told_to_move()
+  var it = start
+  it.stay("nice", move)
+  it.volunteers["nice"].is_leaving = true
+  expect it.call("nice").parent?.name == "lyon" and it.listing("nice").ends_with(" leaving=yes")
+}
+
 // ## Everything at once
 
 test "in a drawn station, an orphan gets a parent on its next call whenever there's room" {

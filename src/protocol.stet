@@ -32,6 +32,11 @@ fn parse_report(words: [Str]) -> Report {
       else fail Malformed.bad("delays"),
     networks: parse_networks(optional_field(words, "networks") else "-")
       else fail Malformed.bad("networks"),
+    is_leaving: match optional_field(words, "leaving") {
+      some("yes") => true
+      some("no") | none => false
+      else => fail Malformed.bad("leaving")
+    },
   }
 }
 

@@ -32,6 +32,12 @@ test "networks are sorted and put in lower case, and there may be none" {
   expect report.networks.join(" ") == networks
 }
 
+test "a caller is only leaving if it says so" {
+  word = each("leaving=yes", "leaving=no", "spare=640")
+  :call(report) = parse(call_with(word)) else panic("it's a call")
+  expect report.is_leaving == (word == "leaving=yes")
+}
+
 test "a field that's missing, repeated or out of range is named" {
   word = each(
     "spare",
@@ -63,6 +69,11 @@ test "a field that's missing, repeated or out of range is named" {
     "networks=é",
     "networks={"x".repeat(65)}",
     "networks=a networks=b",
+    "leaving=",
+    "leaving=soon",
+    "leaving=YES",
+    "leaving=-",
+    "leaving=yes leaving=yes",
   )
   expect parse(call_with(word)) fails :bad(key) and word.starts_with(key)
 }

@@ -51,7 +51,8 @@ fn describe(survey: Survey, id: Id) -> Text {
     " networks={relay.networks.join(",")}"
   }
 
-  "{relay.name}@{relay.address} depth={depth} parent={parent} standby={standby} slots={slots} listeners={relay.listeners}{networks}"
+  leaving = if relay.is_leaving { " leaving=yes" } else { "" }
+  "{relay.name}@{relay.address} depth={depth} parent={parent} standby={standby} slots={slots} listeners={relay.listeners}{networks}{leaving}"
 }
 
 inline fn name_of(survey: Survey, id: Id?) -> Text {

@@ -52,4 +52,5 @@ pub data Report {
   from: Name?,  // Who it's receiving the broadcast from.
   delays: Map<Name, Delay>,
   networks: Networks,
+  is_leaving: Bool,
 }

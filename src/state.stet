@@ -17,6 +17,7 @@ pub data Relay {
   links: Links = Links {},
   route_number: Int,            // The number that the relay quotes to confirm `route()`.
   has_broadcast: Bool = false,  // By its own account, when it last confirmed a route.
+  is_leaving: Bool = false,     // It has given notice, so that its children can move first.
   is_gone: Bool = false,        // It has left or gone silent.
   is_doubted: Bool = false,     // Since it last called, a relay that it feeds has found it failing.
 

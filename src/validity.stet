@@ -224,6 +224,7 @@ pub spec fn State.has_the_same_record(self, before: State, id: Int) -> Bool {
     and before.row(id) is some(was)
     and now.address == was.address
     and now.networks == was.networks
+    and now.is_leaving == was.is_leaving
     and now.is_source == was.is_source
     and now.listeners == was.listeners
     and now.feed.spare == was.feed.spare
