@@ -71,6 +71,7 @@ Failing networks
 
 Leaving servers
 - An orphan is only sent to a leaving server if no other has room, and no relay has to give way to it. Once it has been told `parent=-`, it waits like a newcomer.
+- A relay that has already switched to a leaving standby has that as its parent, so that it keeps its slot. It's then handed over like any other child.
 - A *working* server, to which a child may be handed over, is one that's on the air and isn't doubted. The child takes no other child's slot, and none that's kept for orphans. It may take one that's kept for a swap, or is on a failing network, as an orphan would.
 - A child that has nowhere to go doesn't move up, sideways or aside to a server with a leaving one on its path, or begin a swap for a slot there. Other relays may, and so may that child if its parent fails or drops it.
 - A server that's gone hands nobody over, unless it's a silent source. Its children are orphans like any others. TREE shows what it last recorded.

@@ -46,9 +46,12 @@ spec fn Search.is_room(self, host: Id) -> Bool {
   @survey.has_a_slot_to_give(host) and @is_open(host) and not @is_no_gain(host)
 }
 
-// Rule 12: this takes no account of failing networks.
+// Rule 12: this takes no account of failing networks. Room at a leaving server only counts for an
+// orphan.
 pub spec fn Search.has_somewhere_to_go(self) -> Bool {
-  any host in @survey.on_air { @is_room(host) }
+  any host in @survey.on_air {
+    @is_room(host) and (not @survey.is_leaving(host) or @survey.is_orphan(@id))
+  }
 }
 
 // Whether this server has a slot for the relay, or can take one from another.
@@ -97,24 +100,35 @@ inline fn Search.is_much_quicker(self, host: Id, than: Id) -> Bool {
 
 // ## Parents
 
+pub type Servers = staying | leaving
+
+inline fn Search.is_among(self, servers: Servers, host: Id) -> Bool {
+  @survey.is_leaving(host) == (servers is :leaving)
+}
+
 // Finds a parent for a relay that has none.
-pub fn Search.find_parent(self) -> Id? {
+pub fn Search.find_parent(self, among: Servers) -> Id? {
   claim if result is some(host) { @is_fit_parent(host) and @survey.is_on_air(host) }
-  claim if @has_somewhere_to_go() { result is not none }
+  claim if result is some(host) {
+    @is_among(among, host)
+  } else {
+    every host in @survey.on_air { not @is_room(host) or not @is_among(among, host) }
+  }
 
   // Apart from its own standby, it's only sent to a server that's at risk if no other has room.
   claim if result is some(host) and @is_at_risk(host) {
-    @survey.plan[@id].latest?.standby == host
-      or every other in @survey.on_air { @is_at_risk(other) or not @is_room(other) }
+    @survey.plan[@id].latest?.standby == host or every other in @survey.on_air {
+      @is_at_risk(other) or not @is_room(other) or not @is_among(among, other)
+    }
   }
 
   proof if @survey.plan[@id].latest?.standby is some(standby) { own_hosts_are_safe(self, standby) }
 
   if @survey.plan[@id].latest?.standby is some(standby) and @is_ready(standby) {
-    if not @is_no_gain(standby) { return standby }
+    if @is_among(among, standby) and not @is_no_gain(standby) { return standby }
   }
 
-  hosts = @possible_parents()
+  hosts = @possible_parents(among)
   @nearest_with_room(hosts.filter(host => not @is_at_risk(host)))
     else @nearest_with_room(hosts.filter(host => @is_at_risk(host)))
 }
@@ -143,11 +157,12 @@ fn Search.nearest_with_room(self, hosts: [Id]) -> Id? {
 // just one hop further from the source.
 pub fn Search.find_way_aside(self, swap: Swap) -> Id? {
   claim if result is some(host) { @is_fit_parent(host) and @survey.is_on_air(host) }
-  claim if result is some(host) { not @is_at_risk(host) }
+  claim if result is some(host) { not @is_at_risk(host) and not @survey.is_leaving(host) }
 
   roomy = @survey.on_air.filter(host => {
     not @survey.is_kept_for_a_swap(host, @id)
       and not @is_at_risk(host)
+      and not @survey.is_leaving(host)
       and (@has_room(host) or @survey.can_take_a_child(host))
   })
 
@@ -159,7 +174,7 @@ pub fn Search.find_way_aside(self, swap: Swap) -> Id? {
 pub fn Search.find_better_parent(self, parent: Id) -> Id? {
   proved require @survey.has(parent)
   claim if result is some(host) { @is_fit_parent(host) and @survey.is_on_air(host) }
-  claim if result is some(host) { not @is_at_risk(host) }
+  claim if result is some(host) { not @is_at_risk(host) and not @survey.is_leaving(host) }
 
   if not @survey.is_on_air(parent) { return none }
   depth = @survey.depth(parent)
@@ -168,6 +183,7 @@ pub fn Search.find_better_parent(self, parent: Id) -> Id? {
       and @has_room(host)
       and not @is_reserved(host)
       and not @is_at_risk(host)
+      and not @survey.is_leaving(host)
       and (@survey.depth(host) < depth or @is_much_quicker(host, parent))
   })
 
@@ -198,11 +214,13 @@ inline fn Search.would_crowd_out_orphans(self, host: Id) -> Bool {
   @survey.is_all_kept_for_orphans(host) and not @survey.is_orphan(@id)
 }
 
-fn Search.possible_parents(self) -> List<Id> {
-  claim every host in result { @is_on_air(host) }
-  claim every host in @survey.on_air { @is_no_gain(host) or result.has(host) }
+fn Search.possible_parents(self, among: Servers) -> List<Id> {
+  claim every host in result { @is_on_air(host) and @is_among(among, host) }
+  claim every host in @survey.on_air {
+    result.has(host) or @is_no_gain(host) or not @is_among(among, host)
+  }
 
-  @survey.on_air.filter(host => not @is_no_gain(host))
+  @survey.on_air.filter(host => @is_among(among, host) and not @is_no_gain(host))
 }
 
 // A silent source's own child is as near to it as can be, and another silent source is no surer.
@@ -279,6 +297,8 @@ pub fn Search.choose_standby(self, route: Route) -> Id? {
       and not @is_at_risk(host)
   }
 
+  claim if result is some(host) { not @survey.is_leaving(host) }
+
   // Rule 11: no standby that the relay could have has less in common with its parent.
   claim every host in @survey.on_air {
     if @could_stand_by(host, route) {
@@ -290,7 +310,10 @@ pub fn Search.choose_standby(self, route: Route) -> Id? {
   shared = @in_common_with(route.parent)
   movers = @survey.movers_above()
   var present = route.standby
-  if present is some(standby) and (not @is_ready(standby) or bars_a_swap(movers, route, standby)) {
+  if present is some(standby)
+      and (not @is_ready(standby)
+        or @survey.is_leaving(standby)
+        or bars_a_swap(movers, route, standby)) {
     present = none
   }
 
@@ -322,6 +345,7 @@ pub fn Search.choose_standby(self, route: Route) -> Id? {
 // A server that's on the route already isn't a new standby, so it may be at risk.
 inline fn Search.has_a_standby_slot(self, host: Id, route: Route, movers: [Id?]) -> Bool {
   @survey.relay(host).feed.has_free_slot()
+    and not @survey.is_leaving(host)
     and not @is_reserved(host)
     and (not @is_at_risk(host) or host == route.standby)
     and not bars_a_swap(movers, route, host)
@@ -374,14 +398,17 @@ inline fn bars_a_swap(movers: [Id?], route: Route, standby: Id) -> Bool {
 // last resort, so it isn't used while there's room that this relay just can't take yet.
 pub fn Search.find_parent_by_force(self) -> Id? {
   claim if result is some(host) { @is_fit_parent(host) and @survey.is_on_air(host) }
+  claim if result is some(host) { not @survey.is_leaving(host) }
 
   has_room_elsewhere = @survey.on_air.any(host => {
-    (@has_room(host) or @survey.can_take_a_child(host)) and @can_reach(host)
+    (@has_room(host) or @survey.can_take_a_child(host))
+      and @can_reach(host)
+      and not @survey.is_leaving(host)
   })
 
   if has_room_elsewhere { return none }
 
-  full = @possible_parents().filter(host => @outranked_child(host) is not none)
+  full = @possible_parents(:staying).filter(host => @outranked_child(host) is not none)
   @safe_hosts(full).min_by(host => {
     child = @outranked_child(host) else never
     @survey.relay(child).listeners
@@ -449,12 +476,12 @@ pub fn in_order_of_need(survey: Survey, host: Id) -> List<Id> {
 
   relays = survey.relay(host).feed.relays
   needs = relays.map(id => {
-    (survey.parent(id) != host, not is_leaving(survey, host, id), -survey.audience(id), id)
+    (survey.parent(id) != host, not is_moving_away(survey, host, id), -survey.audience(id), id)
   })
 
   needs.sorted().map(((_, _, _, id)) => id)
 }
 
-inline fn is_leaving(survey: Survey, host: Id, id: Id) -> Bool {
+inline fn is_moving_away(survey: Survey, host: Id, id: Id) -> Bool {
   survey.parent(id) != host and survey.plan[id].previous?.parent == host
 }

@@ -422,11 +422,15 @@ fn rescue(edit state: State, search: Search) {
   claim damaged_plan never called
   claim has_placed(search, old state, state)
 
-  if search.find_parent() is some(parent) { return move(edit state, search, parent) }
+  if search.find_parent(among: :staying) is some(parent) { return move(edit state, search, parent) }
   route = search.survey.plan[search.id].latest
   if route is some(it) and is_worth_keeping(search, it.parent) {
     review_standby(edit state, search, it)
   } else if search.find_parent_by_force() is some(parent) {
+    move(edit state, search, parent)
+  } else if search.survey.is_orphan(search.id)
+      and search.find_parent(among: :leaving) is some(parent) {
+    // Rule 4 promises an orphan any room that there is.
     move(edit state, search, parent)
   } else if route is not none {
     state.offer(search.id, none)

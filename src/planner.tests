@@ -1586,6 +1586,134 @@ test "notice is recorded by a call that has a move called off" {
   expect it.call("nice").parent?.name == "lyon" and it.listing("nice").ends_with(" leaving=yes")
 }
 
+// Returns a station in which paris feeds lyon, nice and metz, which have two slots each.
+fn the_three() -> Field {
+  var it = station(3)
+  for name in ["lyon", "nice", "metz"] { it.put(name, 2, "paris") }
+  it
+}
+
+// In this one, brest has the parent lyon and the standby nice.
+fn the_three_and_brest() -> Field {
+  var it = the_three()
+  it.add_brest(["lyon", "nice", "metz"])
+  expect it.parent("brest") == "lyon" and it.standby("brest") == "nice"
+  it
+}
+
+// Has the relay make one call and follow the reply. Returns its parent and its standby.
+fn Field.next_route(edit self, name: Name) -> Text {
+  @follow(name, @call(name))
+  "{@parent(name)} {@standby(name)}"
+}
+
+fn Field.keeps_its_route(edit self, name: Name) -> Bool {
+  @call(name).route == @volunteers[name].route
+}
+
+test "a leaving server is given to nobody new, until it says that it's staying" {
+  var it = the_three()
+  it.give_notice("lyon")
+  it.add_brest(["lyon", "nice", "metz"])
+  expect it.parent("brest") == "nice" and it.standby("brest") == "metz"
+
+  it.volunteers["lyon"].is_leaving = false
+  it.check_in("lyon")
+  expect it.listing("lyon").ends_with(" listeners=10") and it.keeps_its_route("brest")
+
+  it.volunteers["caen"] = field.Volunteer { spare: 0, delays: it.volunteers["brest"].delays }
+  expect it.next_route("caen") == "lyon -"
+}
+
+test "a leaving standby is replaced, or else withdrawn" {
+  var it = the_three_and_brest()
+  it.give_notice("nice")
+  expect it.next_route("brest") == "lyon metz" and it.feed("nice") == "brest"
+  it.check_in("brest")
+  expect it.feed("nice") == ""
+
+  it.give_notice("metz")
+  expect it.next_route("brest") == "lyon -"
+}
+
+test "a leaving standby whose bandwidth dipped doesn't feed the relay again" {
+  var it = metz_with_a_standby()
+  for spare in [0, 100] {
+    it.volunteers["nice"].spare = spare
+    it.give_notice("nice")
+  }
+
+  expect it.next_route("metz") == "lyon -" and it.feed("nice") == ""
+}
+
+test "nobody moves up to a leaving server, but it moves up itself" {
+  var it = chain()
+  it.volunteers["paris"].spare = 200
+  it.check_in("paris")
+  (leaver, parent) = each(("paris", "b"), ("c", "paris"))
+  it.give_notice(leaver)
+  it.check_in("c")
+  expect it.parent("c") == parent
+}
+
+test "an orphan only goes to a leaving server if no other has room, and then to its standby" {
+  var it = the_three_and_brest()
+  it.measure("brest", "metz", :ms(15))
+  it.give_notice("nice")
+  is_metz_leaving = each(false, true)
+  if is_metz_leaving { it.give_notice("metz") }
+  it.leave("lyon")
+  it.measure("brest", "paris", :down)
+  expect it.next_route("brest") == if is_metz_leaving { "nice -" } else { "metz -" }
+}
+
+test "a leaving server's free slot is room for an orphan, but not for a newcomer" {
+  var it = station(2)
+  for name in ["lyon", "nice"] { it.put(name, 1, "paris") }
+  it.put("brest", 0, "lyon")
+  it.give_notice("nice")
+  it.add("caen", 0)
+  it.leave("lyon")
+  it.reach_only("brest", ["nice"])
+  expect it.next_route("brest") == "nice -" and it.parent("caen") == "-"
+}
+
+test "a tree is full though a leaving server has a free slot, and nobody gives way at that server" {
+  var it = station(2)
+  it.put("lyon", 2, "paris")
+  it.add("nice", 0, listeners: 20)
+  it.put("brest", 0, "lyon")
+  it.give_notice("lyon")
+  it.add("caen", 1)
+  expect it.feed("paris") == "lyon caen" and it.feed("lyon") == "brest"
+}
+
+test "no swap is begun for a slot at a leaving server, or if all the room is at such servers" {
+  var it = late_arrival(4)
+  it.run(295s)
+  for name in each("paris", "c d e f").words() { it.give_notice(name) }
+  it.now += 5s
+  it.check_in("c")
+  expect it.state.swaps.is_empty()
+}
+
+test "a swap ends if its slot is at a server that begins leaving" {
+  var it = late_arrival(4)
+  it.run(5m)
+  expect it.state.swaps.size == 1
+  it.give_notice("paris")
+  it.check_in("c")
+  expect it.state.swaps.is_empty()
+}
+
+test "a relay that's making way in a swap doesn't move to a leaving server" {
+  var it = late_arrival(4)
+  it.run(5m)
+  weaker = it.state.relay(it.state.swaps[0].weaker).name
+  for name in ["c", "d", "e", "f"] { it.give_notice(name) }
+  expect it.keeps_its_route(weaker) and it.state.swaps.size == 1
+}
+
 // ## Everything at once
 
 test "in a drawn station, an orphan gets a parent on its next call whenever there's room" {

@@ -196,6 +196,8 @@ pub inline fn Survey.parent(self, id: Id) -> Id? { @plan[id].latest?.parent }
 
 pub inline fn Survey.feeds(self, host: Id, id: Id) -> Bool { @relay(host).feed.relays.has(id) }
 
+pub inline fn Survey.is_leaving(self, id: Id) -> Bool { @relay(id).is_leaving }
+
 pub fn Survey.children(self, host: Id) -> List<Id> {
   proved require @has(host)
   claim every id in result { @has(id) and @feeds(host, id) and @parent(id) == host }

@@ -51,6 +51,7 @@ pub fn consider(edit state: State, search: Search) {
       and survey.is_on_air(host)
       and search.can_reach(host)
       and not search.is_at_risk(host)
+      and not survey.is_leaving(host)
       and not is_busy(state, other)
       and not is_busy(state, host)
   })
@@ -78,7 +79,7 @@ fn with_somewhere_to_go(survey: Survey, relays: [Id]) -> List<Id> {
       and hosts_in_branch.size == survey.plan.size
       and every count in hosts_in_branch { count >= 0 }
 
-    if survey.can_take_a_child(id) {
+    if has_room(survey, id) {
       hosts_in_branch[id] = plus(hosts_in_branch[id], 1)
       hosts = plus(hosts, 1)
     }
@@ -89,9 +90,13 @@ fn with_somewhere_to_go(survey: Survey, relays: [Id]) -> List<Id> {
   }
 
   relays.filter(id => {
-    parent_has_room = survey.parent(id) is some(parent) and survey.can_take_a_child(parent)
+    parent_has_room = survey.parent(id) is some(parent) and has_room(survey, parent)
     hosts - hosts_in_branch[id] > if parent_has_room { 1 } else { 0 }
   })
+}
+
+inline fn has_room(survey: Survey, host: Id) -> Bool {
+  survey.can_take_a_child(host) and not survey.is_leaving(host)
 }
 
 // Ends this climber's swap if other moves have left it nothing to gain.
@@ -107,11 +112,13 @@ pub fn reconsider(edit state: State, survey: Survey, id: Id) {
   })
 }
 
-// Ends the swaps that are complete or have run out of time.
+// Ends the swaps that are complete, have run out of time, or are for a slot at a leaving server.
 pub fn tidy(edit state: State) {
   claim if (old state).is_sound() { state.is_sound() }
 
   state.swaps = state.swaps.filter(swap => {
-    state.clock < swap.ends_at and state.relay(swap.climber).links.latest?.parent != swap.host
+    state.clock < swap.ends_at
+      and state.relay(swap.climber).links.latest?.parent != swap.host
+      and not state.relay(swap.host).is_leaving
   })
 }
