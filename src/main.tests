@@ -251,6 +251,34 @@ test "a relay stays on its old parent, though the planner is killed just after i
   })
 }
 
+test "notice outlasts a bad call and a restart, and children that call at once share the room" {
+  with_server(() => {
+    names = ["paris", "lyon", "nice", "metz", "caen"]
+    var replies = Map<Text, Text>()
+    for at, name in names {
+      sign_in(name)
+      replies[name] = settle(name, [2, 2, 1, 0, 0][at], no_route)
+    }
+
+    notice = "CALL address=lyon:80 spare=256 listeners=10 route=3 from=paris"
+    expect send("lyon", "{notice} networks=ovh leaving=yes")
+      == "ROUTE 3 parent=paris@paris:80 standby=- feed=metz@metz:80,caen@caen:80 again=5"
+    for bad in ["", "soon"] {
+      expect send("lyon", "{notice} leaving={bad}") == "ERR bad leaving"
+    }
+
+    scenarios.kill()
+    start(settings.map(word => word[..]))
+    for name in names { sign_in_again(name) }
+    expect send("nice", "TREE").contains(" listeners=10 networks=ovh leaving=yes\n")
+
+    children = ["metz", "caen"].first_items(each(1, 2))
+    told = simulate(only: [], () => tasks.map(children, name => call_after(name, 0, replies[name])))
+    expect told.count(reply => reply.contains(" parent=nice@")) == 1
+    expect told.count(reply => reply.contains(" parent=lyon@")) == children.size - 1
+  })
+}
+
 // Puts lyon and nice beneath the source. Returns the last reply that each of the three had.
 fn start_small_station() -> Map<Text, Text> {
   var replies = Map<Text, Text>()

@@ -13,9 +13,18 @@ pub data Search {
   id: Id,
   delays: Map<Name, Delay>,
   at_risk: Set<Id> = Set(),  // The servers whose paths name a failing network.
+
+  // If the relay's parent is leaving, the servers that have a leaving one on their paths.
+  leaving_branches: Set<Id> = Set(),
 } where survey.has(id)
 
 pub inline fn Search.is_at_risk(self, host: Id) -> Bool { @at_risk.has(host) }
+
+// Whether a relay that still has a parent may not move to this server. A leaving server's child
+// would gain nothing by moving beneath another.
+pub inline fn Search.is_closing(self, host: Id) -> Bool {
+  @survey.is_leaving(host) or @leaving_branches.has(host)
+}
 
 spec fn Search.is_on_air(self, host: Id) -> Bool { @survey.has(host) and @survey.is_on_air(host) }
 
@@ -128,7 +137,31 @@ pub fn Search.find_parent(self, among: Servers) -> Id? {
     if @is_among(among, standby) and not @is_no_gain(standby) { return standby }
   }
 
-  hosts = @possible_parents(among)
+  @best_with_room(@possible_parents(among))
+}
+
+// Finds a new parent for a relay whose own is leaving.
+pub fn Search.find_handover(self) -> Id? {
+  claim if result is some(host) { @is_fit_parent(host) and @survey.is_on_air(host) }
+
+  if not @survey.has_a_leaving_parent(@id) { return none }
+  standby = @survey.plan[@id].latest?.standby
+  if standby is some(host)
+      and @is_ready(host)
+      and not @is_closing(host)
+      and not @survey.relay(host).is_doubted {
+    proof own_hosts_are_safe(self, host)
+    return host
+  }
+
+  // A standby that has dropped the relay still comes first, if it has room again.
+  hosts = @survey.on_air.filter(host => not @is_closing(host))
+  @nearest_with_room(hosts.filter(host => host == standby)) else @best_with_room(hosts)
+}
+
+fn Search.best_with_room(self, hosts: [Id]) -> Id? {
+  proved require every host in hosts { @is_on_air(host) }
+
   @nearest_with_room(hosts.filter(host => not @is_at_risk(host)))
     else @nearest_with_room(hosts.filter(host => @is_at_risk(host)))
 }
@@ -157,12 +190,12 @@ fn Search.nearest_with_room(self, hosts: [Id]) -> Id? {
 // just one hop further from the source.
 pub fn Search.find_way_aside(self, swap: Swap) -> Id? {
   claim if result is some(host) { @is_fit_parent(host) and @survey.is_on_air(host) }
-  claim if result is some(host) { not @is_at_risk(host) and not @survey.is_leaving(host) }
+  claim if result is some(host) { not @is_at_risk(host) and not @is_closing(host) }
 
   roomy = @survey.on_air.filter(host => {
     not @survey.is_kept_for_a_swap(host, @id)
       and not @is_at_risk(host)
-      and not @survey.is_leaving(host)
+      and not @is_closing(host)
       and (@has_room(host) or @survey.can_take_a_child(host))
   })
 
@@ -174,7 +207,7 @@ pub fn Search.find_way_aside(self, swap: Swap) -> Id? {
 pub fn Search.find_better_parent(self, parent: Id) -> Id? {
   proved require @survey.has(parent)
   claim if result is some(host) { @is_fit_parent(host) and @survey.is_on_air(host) }
-  claim if result is some(host) { not @is_at_risk(host) and not @survey.is_leaving(host) }
+  claim if result is some(host) { not @is_at_risk(host) and not @is_closing(host) }
 
   if not @survey.is_on_air(parent) { return none }
   depth = @survey.depth(parent)
@@ -183,7 +216,7 @@ pub fn Search.find_better_parent(self, parent: Id) -> Id? {
       and @has_room(host)
       and not @is_reserved(host)
       and not @is_at_risk(host)
-      and not @survey.is_leaving(host)
+      and not @is_closing(host)
       and (@survey.depth(host) < depth or @is_much_quicker(host, parent))
   })
 
@@ -434,7 +467,9 @@ spec fn Search.has_outranked_child(self, host: Id) -> Bool {
 inline fn Search.outranks(self, id: Id) -> Bool {
   me = @survey.relay(@id)
   child = @survey.relay(id)
-  child.feed.slots() == 0 and (me.feed.slots() > 0 or me.listeners > 2 * child.listeners)
+  child.feed.slots() == 0
+    and (me.feed.slots() > 0 or me.listeners > 2 * child.listeners)
+    and not @survey.is_being_handed_over(id)
 }
 
 fn Search.least_listened_to(self, relays: [Id]) -> Id? {

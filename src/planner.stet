@@ -377,6 +377,10 @@ fn replan(edit state: State, id: Id, report: Report) {
 
   // This has to come after the doubts, since those of this call count too.
   search.at_risk = search.survey.dependents_of(state.failing_networks())
+  if search.survey.has_a_leaving_parent(id) {
+    search.leaving_branches = search.survey.leaving_branches()
+  }
+
   place(edit state, search, report)
   proof allowed_links_are_safe(search, old state, state)
 }
@@ -391,6 +395,8 @@ fn place(edit state: State, search: Search, report: Report) {
   if route.standby is some(standby) and has_switched_to(search, standby, report) {
     proof placement.own_hosts_are_safe(search, standby)
     move(edit state, search, standby)
+  } else if search.find_handover() is some(parent) {
+    move(edit state, search, parent)
   } else if not is_working(state, search, route.parent) {
     rescue(edit state, search)
   } else {

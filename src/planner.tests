@@ -1714,6 +1714,163 @@ test "a relay that's making way in a swap doesn't move to a leaving server" {
   expect it.keeps_its_route(weaker) and it.state.swaps.size == 1
 }
 
+// ## Handing over
+
+fn Field.forget_delays(edit self) {
+  for name in @volunteers.keys() { @volunteers[name].delays.clear() }
+}
+
+test "a leaving server's child goes to its standby, and is fed until it confirms" {
+  var it = the_three_and_brest()
+  it.volunteers["lyon"].is_leaving = true
+  expect it.keeps_its_route("lyon") and it.listing("lyon").ends_with(" listeners=10 leaving=yes")
+
+  it.measure("brest", "metz", :ms(each(30, 5)))
+  orders = it.call("brest")
+  expect orders.parent?.name == "nice" and orders.standby is none and orders.again == 0s
+  expect it.feed("lyon") == "brest"
+
+  it.follow("brest", orders)
+  expect it.next_route("brest") == "nice metz" and it.feed("lyon") == ""
+}
+
+test "children that have nowhere to go stay, and are handed over once there's room" {
+  var it = station(1)
+  it.put("lyon", 2, "paris")
+  for (name, slots) in [("nice", 1), ("brest", 0)] { it.put(name, slots, "lyon") }
+  before = it.highest_route
+  it.give_notice("lyon")
+  it.forget_delays()
+  it.run_without_a_gap(25s)
+  expect it.highest_route == before
+
+  it.volunteers["paris"].spare = 200
+  it.check_in("paris")
+  for (name, route) in [("nice", "paris -"), ("brest", "nice -")] {
+    expect it.next_route(name) == route
+    it.check_in(name)
+  }
+
+  expect it.feed("lyon") == ""
+}
+
+test "a child that's handed over takes an idle standby's slot, and its branch goes with it" {
+  var it = station(3)
+  for name in ["lyon", "nice", "metz"] { it.put(name, 1, "paris") }
+  it.put("caen", 1, "lyon")
+  it.put("dijon", 0, "caen")
+  it.put("brest", 0, "metz", standby: "nice")
+  it.give_notice("lyon")
+  it.forget_delays()
+  expect it.next_route("caen") == "nice -"
+  it.check_in("caen")
+  expect it.next_route("brest") == "metz -" and it.keeps_its_route("dijon")
+}
+
+test "a child isn't handed over to a standby that's leaving, doubted, down or off the air" {
+  var it = the_three_and_brest()
+  it.give_notice("lyon")
+  match each(0..4) {
+    0 => it.give_notice("nice")
+    1 => doubt(edit it.state, it.state.id_of("nice") else panic("it's known"))
+    2 => it.measure("brest", "nice", :down)
+    else => {
+      it.volunteers["nice"].from = none
+      it.check_in("nice")
+    }
+  }
+
+  expect it.next_route("brest") == "metz -"
+}
+
+test "a child is handed over to a standby that had dropped it, if that has room again" {
+  var it = the_three_and_brest()
+  it.give_notice("lyon")
+  for spare in [0, 100] {
+    it.volunteers["nice"].spare = spare
+    it.check_in("nice")
+  }
+
+  it.measure("brest", "metz", :ms(5))
+  expect it.next_route("brest") == "nice -"
+}
+
+test "a child isn't handed over or moved up to a server that's beneath another leaving one" {
+  var it = station(2)
+  for name in ["lyon", "nice"] { it.put(name, 1, "paris") }
+  for (name, parent) in [("metz", "nice"), ("caen", "lyon"), ("dijon", "caen")] {
+    it.put(name, 1, parent)
+  }
+
+  it.put("brest", 0, "dijon")
+  for name in ["nice", "dijon"] { it.give_notice(name) }
+  it.volunteers["brest"].delays.clear()
+  for _ in 0..3 { expect it.next_route("brest") == "dijon metz" }
+
+  // It goes there once it has no parent to stay with.
+  if each(true, false) { it.leave("dijon") } else { it.measure("brest", "dijon", :down) }
+  expect it.next_route("brest") == "metz -"
+}
+
+test "a leaving source hands its children over to another source's tree" {
+  var it = chain()
+  it.give_notice("paris")
+  expect it.keeps_its_route("a")
+  it.add_source("lille", 1)
+  it.run_without_a_gap(5s)
+  expect it.parents(["a", "b", "c"]) == "lille a b" and it.feed("paris") == ""
+}
+
+test "a child stays if its handover would put another relay's standby beneath that one's parent" {
+  var it = nice_stands_by_for_caen(2)
+  it.give_notice("metz")
+  it.reach_only("nice", ["metz", "lyon"])
+  it.run_without_a_gap(30s)
+  expect it.parent("nice") == "metz" and it.standby("caen") == "nice"
+}
+
+test "a child is only handed over to a failing network if no other server has room" {
+  var it = station(3)
+  it.put("lyon", 1, "paris")
+  it.put("nice", 1, "paris", on: ["ovh"])
+  (slots, route) = each((1, "metz -"), (0, "nice -"))
+  it.put("metz", slots, "paris")
+  it.put("brest", 0, "lyon")
+  it.give_notice("lyon")
+  it.fail_ovh()
+  it.forget_delays()
+  expect it.next_route("brest") == route
+}
+
+test "a child whose new parent doesn't answer stays with the leaving server, and then tries another" {
+  var it = the_three_and_brest()
+  it.give_notice("lyon")
+  it.stay("brest", it.call("brest"))
+  for route in ["lyon -", "metz -"] {
+    expect it.next_route("brest") == route and it.feed("lyon") == "brest"
+  }
+}
+
+test "a relay that has switched to a leaving standby keeps it until it's handed over" {
+  var it = the_three_and_brest()
+  it.give_notice("nice")
+  it.crash("lyon")
+  it.tune_in("brest")
+  for route in ["nice -", "metz -"] {
+    expect it.next_route("brest") == route and it.feed("nice") == "brest"
+  }
+}
+
+test "a child doesn't give way in a full tree while it's being handed over" {
+  var it = station(2)
+  for name in ["lyon", "nice"] { it.put(name, 1, "paris") }
+  it.put("brest", 0, "lyon", standby: "nice")
+  it.give_notice("lyon")
+  expect it.next_route("brest") == "nice -"
+  it.add("caen", 0, listeners: 100)
+  expect it.has_audio("brest") and it.keeps_its_route("brest")
+}
+
 // ## Everything at once
 
 test "in a drawn station, an orphan gets a parent on its next call whenever there's room" {

@@ -53,6 +53,9 @@ pub fn Relay.covered_links(self) -> Links {
 // Whether it's a source that stopped calling without saying LEAVE, and hasn't confirmed since.
 pub fn Relay.is_silent_source(self) -> Bool { @is_source and @has_broadcast and @has_departed() }
 
+// Once a server has left, its children are orphans like any others.
+pub fn Relay.is_handing_over(self) -> Bool { @is_leaving and (not @is_gone or @is_silent_source()) }
+
 // The climber is to take the weaker relay's slot at `host`.
 pub data Swap { climber: Id, weaker: Id, host: Id, ends_at: Duration }
 

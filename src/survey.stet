@@ -245,6 +245,17 @@ pub inline fn Survey.is_orphan(self, id: Id) -> Bool {
   @parent(id) is some(parent) and @relay(parent).has_departed()
 }
 
+pub inline fn Survey.has_a_leaving_parent(self, id: Id) -> Bool {
+  @parent(id) is some(parent) and @relay(parent).is_handing_over()
+}
+
+// Whether it has yet to confirm a move away from a leaving server.
+pub inline fn Survey.is_being_handed_over(self, id: Id) -> Bool {
+  @plan[id].previous is some(route)
+    and route.parent != @parent(id)
+    and @relay(route.parent).is_handing_over()
+}
+
 // Whether a server's free slots are being kept for some climber other than `id`.
 pub fn Survey.is_kept_for_a_swap(self, host: Id, id: Id) -> Bool {
   @swaps.any(swap => swap.host == host and swap.climber != id)
@@ -358,11 +369,18 @@ fn Survey.count_networks(self, top: Id, above: Int, edit unmet: Set<Name>, edit 
 
 // Finds the servers that are on the air, or are silent sources, whose paths name one of these.
 pub fn Survey.dependents_of(self, networks: Set<Name>) -> Set<Id> {
+  if networks.is_empty() { return Set() }
+  @branches_of(relay => relay.networks.any(network => networks.has(network)))
+}
+
+// Likewise finds those that have a leaving server on their paths.
+pub fn Survey.leaving_branches(self) -> Set<Id> { @branches_of(relay => relay.is_leaving) }
+
+fn Survey.branches_of(self, is_top: fn(Relay) -> Bool) -> Set<Id> {
   var found = Set<Id>()
-  if networks.is_empty() { return found }
   for id in @sources() + @on_air {
     is_beneath_one = @parent(id) is some(parent) and found.has(parent)
-    if is_beneath_one or @relay(id).networks.any(network => networks.has(network)) { found.add(id) }
+    if is_beneath_one or is_top(@relay(id)) { found.add(id) }
   }
 
   found
