@@ -64,7 +64,7 @@ pub fn Trial.round(edit self) {
   }
 }
 
-fn path(station: Field, name: Name) -> List<Name> { [name] + ancestors(station, name) }
+pub fn path(station: Field, name: Name) -> List<Name> { [name] + ancestors(station, name) }
 
 fn networks_above(station: Field, name: Name) -> Set<Name> {
   Set.of(path(station, name).flat_map(server => station.volunteers[server].networks))
@@ -104,8 +104,11 @@ fn Trial.in_common(self, name: Name, host: Name) -> (Int, Int) {
 }
 
 fn Trial.rank(self, name: Name, host: Name) -> ((Int, Int), Int, Int) {
-  delay = if @field.volunteers[name].delays.get(host) is some(:ms(ms)) { ms } else { 100 }
-  (@in_common(name, host), path(@field, host).size, delay)
+  (@in_common(name, host), path(@field, host).size, @delay_ms(name, host))
+}
+
+pub fn Trial.delay_ms(self, name: Name, host: Name) -> Int {
+  if @field.volunteers[name].delays.get(host) is some(:ms(ms)) { ms } else { 100 }
 }
 
 // Whether the host has the broadcast and a free slot, and would break neither rule 1 nor rule 3.
@@ -183,7 +186,7 @@ fn Trial.check_route(self, name: Name, now: Volunteer, doubted: Set<Name>) {
 }
 
 // Whether the host has a slot that's free or only holds an idle standby, which this relay may take.
-fn Trial.has_room(self, host: Name, name: Name) -> Bool {
+pub fn Trial.has_room(self, host: Name, name: Name) -> Bool {
   used = @field.volunteers.count((other, it) => {
     (it.parent == host or (it.standby == host and not @field.has_audio(other)))
       and not @field.cut_off.has((host, other))

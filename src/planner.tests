@@ -2,6 +2,7 @@ import random
 import sim
 import tasks
 import ./field { Field }
+import ./handovers
 import ./networks { Trial }
 import ./orphans { Outage }
 import ./replies
@@ -1937,6 +1938,29 @@ test "in a drawn station, RISK gives the listeners who keep the broadcast when a
     it.round()
     it.check_outages()
   }
+}
+
+test "in a drawn station, children are handed over as a slow model says, and keep the broadcast" {
+  set_time_limit(120s)
+  var it = Trial(u64(each(0..200)))
+  for _ in 0..8 { handovers.round(edit it) }
+}
+
+test "the rules hold throughout a storm where servers give notice, and the trees settle" {
+  set_time_limit(120s)
+  var it = Storm(u64(each(0..60)))
+  it.calm(290s)
+  for n in 0..600 {
+    if n % 40 == 0 { it.change_a_mind() }
+    it.step()
+    it.check_rules()
+  }
+
+  it.calm(15m)
+  it.check_no_server_is_overbooked()
+  settled = it.field.highest_route
+  it.calm(30s)
+  expect it.field.highest_route == settled
 }
 
 test "in a storm where servers name networks, RISK agrees with a slow model, and the trees settle" {

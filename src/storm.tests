@@ -68,6 +68,12 @@ fn Storm.stop(edit self, name: Name, says_goodbye: Bool) {
   _ = @half_done.swap_remove(name)
 }
 
+// Someone gives notice, or takes it back.
+pub fn Storm.change_a_mind(edit self) {
+  name = @some_name()
+  @field.volunteers[name].is_leaving = not @field.volunteers[name].is_leaving
+}
+
 pub fn Storm.step(edit self) {
   (name, other) = (@some_name(), @some_name())
   (slots, delay_ms) = (@some_slots(), @rng.below(300))
