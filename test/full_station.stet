@@ -7,22 +7,30 @@ import io
 import net
 import settings
 
-const servers = 2_000
-const sources = 2
+pub const servers = 2_000
+pub const sources = 2
 
-data Server {
+pub data Server {
   id: Int,
   slots: Int,
   route: Int = 0,
   parent: Int? = none,
   standby: Int? = none,
+  is_leaving: Bool = false,
   has_left: Bool = false,
+  is_feeding: Bool = false,
   networks: Text = "-",
+}
+
+pub fn all_servers() -> List<Server> {
+  List.filled_by(servers, id => {
+    Server { id, slots: if id < sources { 6 } else { [0, 1, 2, 3, 4, 8, 2][id % 7] } }
+  })
 }
 
 fn token(id: Int) -> Text { "token-of-server-{id}" }
 
-fn write_roster() {
+pub fn write_roster() {
   var text = ""
   for id in 0..=servers {
     text.add("r{id} {if id < sources { 1 } else { 0 }} {token(id)}\n")
@@ -40,7 +48,7 @@ fn read_line(socket: net.Conn) -> Text {
   bytes.utf8_lossy().trim_end()
 }
 
-fn sign_in(port: net.Port, id: Int) -> net.Conn {
+pub fn sign_in(port: net.Port, id: Int) -> net.Conn {
   socket = net.connect("127.0.0.1", port)
   socket.add("HELLO {token(id)}\n".bytes)
   if read_line(socket) != "OK r{id}" { panic("r{id} couldn't sign in") }
@@ -49,7 +57,8 @@ fn sign_in(port: net.Port, id: Int) -> net.Conn {
 
 fn Server.call(self) -> Text {
   from: Text = if @parent is some(parent) { "r{parent}" } else { "-" }
-  "CALL address=r{@id}.example:8000 spare={@slots * 128} listeners=9 route={@route} from={from} networks={@networks}\n"
+  leaving = if @is_leaving { "yes" } else { "no" }
+  "CALL address=r{@id}.example:8000 spare={@slots * 128} listeners=9 route={@route} from={from} networks={@networks} leaving={leaving}\n"
 }
 
 // Reads a field such as `parent=r7@r7.example:8000`.
@@ -59,13 +68,14 @@ fn id_in(field: Str) -> Int? { (try field.cut('=').1).cut('@').0.trim_prefix("r"
 fn Server.follow(edit self, reply: Str) -> Bool {
   ["ROUTE", number, parent, standby, feed, _] = reply.words().list()[..] else panic("{reply}")
   if feed.count("@") > @slots { panic("r{@id} is told to feed too many") }
+  @is_feeding = feed != "feed=-"
   route = number.to_int() else panic("{reply}")
   (@parent, @standby) = (id_in(parent), id_in(standby))
   replace(edit @route, route) != route
 }
 
 // Has everyone call at once. Returns the number of new routes.
-fn round(edit all: List<Server>, sockets: [net.Conn]) -> Int {
+pub fn round(edit all: List<Server>, sockets: [net.Conn]) -> Int {
   for server in all {
     if not server.has_left { sockets[server.id].add(server.call().bytes) }
   }
@@ -80,7 +90,7 @@ fn round(edit all: List<Server>, sockets: [net.Conn]) -> Int {
 
 // One round without a new route isn't enough. Its calls confirm the last round's routes, which
 // frees slots that those who called earlier haven't seen yet.
-fn settle(edit all: List<Server>, sockets: [net.Conn]) {
+pub fn settle(edit all: List<Server>, sockets: [net.Conn]) {
   var quiet_rounds = 0
   for _ in 0..80 {
     quiet_rounds = if round(edit all, sockets) == 0 { quiet_rounds + 1 } else { 0 }
@@ -91,7 +101,7 @@ fn settle(edit all: List<Server>, sockets: [net.Conn]) {
 }
 
 // Returns the servers from this one up to its source.
-fn path(all: [Server], id: Int) -> List<Int> {
+pub fn path(all: [Server], id: Int) -> List<Int> {
   var ids: List<Int> = [id], next = id
   while all[next].parent is some(parent) {
     if ids.has(parent) { panic("r{parent} is beneath itself") }
@@ -103,7 +113,7 @@ fn path(all: [Server], id: Int) -> List<Int> {
   ids
 }
 
-fn check(all: [Server]) {
+pub fn check(all: [Server]) {
   var used = List.filled(all.size, 0), deepest = 0, standbys = 0
   for server in all {
     if server.has_left { continue }
@@ -121,7 +131,7 @@ fn check(all: [Server]) {
   if standbys < servers / 2 { panic("too few relays have a standby") }
 }
 
-fn leave(socket: net.Conn) {
+pub fn leave(socket: net.Conn) {
   socket.add("LEAVE\n".bytes)
   if read_line(socket) != "OK" { panic("a server couldn't leave") }
 }
@@ -175,7 +185,7 @@ fn check_risk(all: [Server], socket: net.Conn) {
 fn number_in(field: Str) -> Int { field.cut('=').1?.to_int() else panic("{field}") }
 
 // The planner gets 4,096 open files, which is all that many systems allow.
-fn start(port: net.Port) -> exec.Child {
+pub fn start(port: net.Port) -> exec.Child {
   program = Env.get("PROGRAM") else panic("PROGRAM isn't set")
   script = `ulimit -n 4096 && exec "$0" --listen "$1" --roster roster`
   command = exec.any_program("sh", ["-c", script, copy Str(program), "127.0.0.1:{port}"])
@@ -188,9 +198,7 @@ fn start(port: net.Port) -> exec.Child {
 fn main() {
   port = settings.port("PORT") else panic("PORT isn't set")
   write_roster()
-  var all = List.filled_by(servers, id => {
-    Server { id, slots: if id < sources { 6 } else { [0, 1, 2, 3, 4, 8, 2][id % 7] } }
-  })
+  var all = all_servers()
 
   first = start(port)
   var sockets = List.filled_by(servers, id => sign_in(port, id))
