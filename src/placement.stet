@@ -63,9 +63,19 @@ pub spec fn Search.has_somewhere_to_go(self) -> Bool {
   }
 }
 
+pub spec fn Search.can_be_handed_over(self) -> Bool {
+  @survey.has_a_leaving_parent(@id) and any host in @survey.on_air {
+    @survey.has_a_slot_to_give(host) and @is_open(host) and not @is_closing(host)
+  }
+}
+
 // Whether this server has a slot for the relay, or can take one from another.
 pub spec fn Search.can_be_fed_by(self, host: Id) -> Bool {
-  @survey.lists(host, @id) or @survey.has_a_slot_to_give(host) or @has_outranked_child(host)
+  @has_a_slot_at(host) or @has_outranked_child(host)
+}
+
+spec fn Search.has_a_slot_at(self, host: Id) -> Bool {
+  @survey.lists(host, @id) or @survey.has_a_slot_to_give(host)
 }
 
 // What every parent that's proposed has to be.
@@ -143,6 +153,16 @@ pub fn Search.find_parent(self, among: Servers) -> Id? {
 // Finds a new parent for a relay whose own is leaving.
 pub fn Search.find_handover(self) -> Id? {
   claim if result is some(host) { @is_fit_parent(host) and @survey.is_on_air(host) }
+  claim if @can_be_handed_over() { result is not none }
+
+  // It's a working server, where no child has to give way.
+  claim if result is some(host) {
+    @survey.has_a_leaving_parent(@id)
+      and not @is_closing(host)
+      and @can_reach(host)
+      and not @survey.relay(host).is_doubted
+      and @has_a_slot_at(host)
+  }
 
   if not @survey.has_a_leaving_parent(@id) { return none }
   standby = @survey.plan[@id].latest?.standby
@@ -161,6 +181,17 @@ pub fn Search.find_handover(self) -> Id? {
 
 fn Search.best_with_room(self, hosts: [Id]) -> Id? {
   proved require every host in hosts { @is_on_air(host) }
+  claim if result is some(host) {
+    hosts.has(host) and @is_open(host) and @has_a_slot_at(host)
+  } else {
+    every host in hosts { not @is_open(host) or not @survey.has_a_slot_to_give(host) }
+  }
+
+  claim if result is some(host) and @is_at_risk(host) {
+    every other in hosts {
+      @is_at_risk(other) or not @is_open(other) or not @survey.has_a_slot_to_give(other)
+    }
+  }
 
   @nearest_with_room(hosts.filter(host => not @is_at_risk(host)))
     else @nearest_with_room(hosts.filter(host => @is_at_risk(host)))
@@ -169,7 +200,7 @@ fn Search.best_with_room(self, hosts: [Id]) -> Id? {
 fn Search.nearest_with_room(self, hosts: [Id]) -> Id? {
   proved require every host in hosts { @is_on_air(host) }
   claim if result is some(host) {
-    hosts.has(host) and @is_open(host) and @can_be_fed_by(host)
+    hosts.has(host) and @is_open(host) and @has_a_slot_at(host)
   } else {
     every host in hosts { not @is_open(host) or not @survey.has_a_slot_to_give(host) }
   }
@@ -178,7 +209,7 @@ fn Search.nearest_with_room(self, hosts: [Id]) -> Id? {
   if @nearest(roomy) is some(host) { return host }
 
   last_resorts = hosts.filter(host => @survey.can_take_a_child(host))
-  prove every host in last_resorts { hosts.has(host) and @can_be_fed_by(host) }
+  prove every host in last_resorts { hosts.has(host) and @has_a_slot_at(host) }
   prove every host in hosts {
     not @survey.has_a_slot_to_give(host) or last_resorts.has(host)
   }
@@ -221,6 +252,7 @@ pub fn Search.find_better_parent(self, parent: Id) -> Id? {
   })
 
   prove every host in better { @can_be_fed_by(host) }
+  prove every host in better { not @is_at_risk(host) and not @is_closing(host) }
   @nearest(better)
 }
 
@@ -442,6 +474,7 @@ pub fn Search.find_parent_by_force(self) -> Id? {
   if has_room_elsewhere { return none }
 
   full = @possible_parents(:staying).filter(host => @outranked_child(host) is not none)
+  prove every host in full { @is_on_air(host) and not @survey.is_leaving(host) }
   @safe_hosts(full).min_by(host => {
     child = @outranked_child(host) else never
     @survey.relay(child).listeners

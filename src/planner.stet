@@ -391,6 +391,16 @@ fn place(edit state: State, search: Search, report: Report) {
   claim damaged_plan never called
   claim has_placed(search, old state, state)
 
+  // Unless it has switched to its standby, it's kept off leaving servers, and is handed over
+  // whenever there's somewhere to go.
+  claim if search.survey.plan[search.id].latest?.standby is not some(standby)
+      or report.from != search.survey.relay(standby).name {
+    told = state.links_of(search.id).latest
+    avoids_leavers(search, told)
+      and (not search.can_be_handed_over()
+        or (told is some(it) and search.survey.has(it.parent) and not search.is_closing(it.parent)))
+  }
+
   route = search.survey.plan[search.id].latest else return rescue(edit state, search)
   if route.standby is some(standby) and has_switched_to(search, standby, report) {
     proof placement.own_hosts_are_safe(search, standby)
@@ -409,6 +419,7 @@ fn improve(edit state: State, search: Search, route: Route) {
   claim state.links_of(search.id).latest is not none
   claim damaged_plan never called
   claim has_placed(search, old state, state)
+  claim avoids_leavers(search, state.links_of(search.id).latest)
 
   new_parent = if search.survey.swap_waiting_on(search.id) is some(swap) {
     search.find_way_aside(swap)
@@ -427,6 +438,7 @@ fn rescue(edit state: State, search: Search) {
   claim if search.has_somewhere_to_go() { state.links_of(search.id).latest is not none }
   claim damaged_plan never called
   claim has_placed(search, old state, state)
+  claim avoids_leavers(search, state.links_of(search.id).latest)
 
   if search.find_parent(among: :staying) is some(parent) { return move(edit state, search, parent) }
   route = search.survey.plan[search.id].latest
@@ -448,7 +460,7 @@ fn rescue(edit state: State, search: Search) {
 fn move(edit state: State, search: Search, parent: Id) {
   proved require is_current(search, state) and search.is_fit_parent(parent)
   proved require not state.is_sound() or state.may_broadcast(parent)
-  claim state.links_of(search.id).latest?.parent == parent
+  claim state.links_of(search.id).latest == Route { parent }
   claim damaged_plan never called
   claim has_placed(search, old state, state)
 
@@ -467,6 +479,7 @@ fn review_standby(edit state: State, search: Search, route: Route) {
   claim state.links_of(search.id).latest is not none
   claim damaged_plan never called
   claim has_placed(search, old state, state) and state.swaps == old state.swaps
+  claim avoids_leavers(search, state.links_of(search.id).latest)
 
   standby = search.choose_standby(route)
   if standby is some(id) and not search.survey.feeds(id, search.id) {

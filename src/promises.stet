@@ -46,11 +46,27 @@ spec fn can_keep(state: State, id: Id, route: Route) -> Bool {
     and state.may_broadcast(route.parent)
 }
 
+// Rule 14: being given a route costs a relay none of the slots that it has.
+spec fn keeps_its_slots(id: Id, before: State, after: State) -> Bool {
+  every host: Int { not before.lists(host, id) or after.lists(host, id) }
+}
+
+// Whether the route has no leaving standby, and only an orphan has a leaving parent that's new.
+spec fn avoids_leavers(search: Search, route: Route?) -> Bool {
+  it = route else return true
+  survey = search.survey
+  (it.standby is not some(standby) or survey.row(standby)?.is_leaving == false)
+    and (survey.row(it.parent)?.is_leaving == false
+      or it.parent == survey.parent(search.id)
+      or survey.is_orphan(search.id))
+}
+
 // The relay has been left with a safe route that has its slots, and nobody else has been moved.
 spec fn has_placed(search: Search, before: State, after: State) -> Bool {
   after.only_replans(before, search.id)
     and search.allows(after.links_of(search.id))
     and after.is_served(search.id)
+    and keeps_its_slots(search.id, before, after)
     and (not before.has_no_lapsed_slot(search.id) or after.is_covered(search.id))
     and (not before.is_sound() or (after.is_sound() and after.is_not_orphaned(search.id)))
 }
