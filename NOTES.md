@@ -40,7 +40,7 @@ Coming back
 Parents
 - In rule 4, room is a slot that's free or only holds an idle standby, at a server that's on the air and isn't doubted, that the orphan can reach, and that it can join without breaking rule 1 or 3. If a present relay's standby is what's in the way, the orphan waits until that's withdrawn, even if the path to it leads through a gone relay's standby.
 - Only an orphan, or a relay that's off the air, may make a move that puts a gone relay's own standby beneath that relay's parent. Others wait until that relay is forgotten or has confirmed a new route.
-- An orphan goes to its standby. Otherwise a relay goes to the server with room that's fewest hops from a source, and then to the one with the least delay. A delay that wasn't measured counts as 100 ms.
+- An orphan goes to its standby, unless that's leaving. Otherwise a relay goes to the server with room that's fewest hops from a source, and then to the one with the least delay. A delay that wasn't measured counts as 100 ms.
 - A relay is only given children once it reports that it has the broadcast.
 - A departed relay's slot is kept for orphans until no relay holds the departed one as parent or standby. Meanwhile nobody moves up to that server or gets it as a standby.
 - A relay moves up when there's room nearer a source. It moves sideways if twice the new delay, plus 20 ms, is no more than its present one.
@@ -56,7 +56,7 @@ Standbys
 - A standby holds a slot, just as a parent does, since a relay switches to it without asking.
 - A source's own children have a standby only if there's a second source.
 - A standby is the safe server with a free slot whose path has the fewest servers in common with the parent's, then the fewest networks, then the fewest hops, and then the least delay. It's replaced when one that's better by the first two counts has a free slot.
-- In rule 11, a relay could have any safe server that's on the air, has a free slot and isn't doubted, and that it can reach. That leaves out slots that are kept for orphans or a swap, branches that a swap is moving, and new standbys on a failing network.
+- In rule 11, a relay could have any safe server that's on the air, has a free slot and isn't doubted, and that it can reach. That leaves out leaving servers, slots that are kept for orphans or a swap, branches that a swap is moving, and new standbys on a failing network.
 - A server is passed over as a standby if its own standby leads through the relay's parent. So some relays have no standby, though another tree has free slots.
 - A relay has no standby between being given a new parent and confirming it.
 - If a standby drops a relay from its feed, the relay's next confirming call gets it the best standby that has room, or none. If that's the same server, it feeds the relay again, and the route keeps its number.
@@ -70,7 +70,7 @@ Failing networks
 - In a full tree, failing networks make no difference to which relay gives way.
 
 Leaving servers
-- An orphan is only sent to a leaving server if no other has room, and no relay has to give way to it. Once it has been told `parent=-`, it waits like a newcomer.
+- An orphan is only sent to a leaving server if no other has room, and no relay has to give way to it. Its standby comes first among those. Once it has been told `parent=-`, it waits like a newcomer.
 - A relay that has already switched to a leaving standby has that as its parent, so that it keeps its slot. It's then handed over like any other child.
 - A *working* server, to which a child may be handed over, is one that's on the air and isn't doubted. The child takes no other child's slot, and none that's kept for orphans. It may take one that's kept for a swap, or is on a failing network, as an orphan would.
 - A child that has nowhere to go doesn't move up, sideways or aside to a server with a leaving one on its path, or begin a swap for a slot there. Other relays may, and so may that child if its parent fails or drops it.
