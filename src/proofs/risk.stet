@@ -54,6 +54,7 @@ proof fn sources_survive(survey: Survey, network: Name, id: Id) {
     survives(survey, network, id)
   }
 
+  // A source is a chain by itself, with no links.
   chain_is_enough(survey, network, id, Length { links: 0 })
 }
 
