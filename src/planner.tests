@@ -6,7 +6,7 @@ import ./handovers
 import ./networks { Trial }
 import ./orphans { Outage }
 import ./replies
-import ./report { Networks }
+import ./report { Listeners, Networks }
 import ./storm { Storm }
 
 fn station(source_slots: Int) -> Field {
@@ -1870,6 +1870,39 @@ test "a child doesn't give way in a full tree while it's being handed over" {
   expect it.next_route("brest") == "nice -"
   it.add("caen", 0, listeners: 100)
   expect it.has_audio("brest") and it.keeps_its_route("brest")
+}
+
+// ## When a parent dies
+
+// Adds a relay that has no slots, and has yet to call. Its delays are 10 ms, 20 ms and so on.
+fn Field.enlist(edit self, name: Name, hosts: [Name], listeners: Listeners = 10) {
+  @volunteers[name] = field.Volunteer { spare: 0, listeners }
+  for at, host in hosts { @measure(name, host, :ms(10 + 10 * at)) }
+}
+
+test "a relay that switches to a standby that has dropped it isn't sent back, and nor is a newcomer" {
+  var it = station(3)
+  for (name, slots) in [("lyon", 2), ("nice", 1), ("metz", 4)] { it.put(name, slots, "paris") }
+  it.forget_delays()
+  it.add_brest(["lyon", "nice", "metz"])
+  expect it.parent("brest") == "lyon" and it.standby("brest") == "nice"
+
+  it.crash("lyon")
+  is_slot_taken = each(true, false)
+  if is_slot_taken {
+    it.enlist("dijon", ["nice"])
+    expect it.next_route("dijon") == "nice -"
+  } else {
+    for spare in [0, 100] {
+      it.volunteers["nice"].spare = spare
+      it.check_in("nice")
+    }
+  }
+
+  it.volunteers["brest"].from = "nice"
+  expect it.next_route("brest") == if is_slot_taken { "metz -" } else { "nice -" }
+  it.enlist("caen", ["lyon", "nice", "metz"])
+  expect it.next_route("caen") == "metz -"
 }
 
 // ## Everything at once
