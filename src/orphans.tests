@@ -158,6 +158,31 @@ fn Outage.notice(edit self, name: Name, dead: Name) {
   if not has_switched or @rng.below(2) == 0 { it.delays[dead] = :down }
 }
 
+// A relay switches to its standby, and doesn't say why. Whatever becomes of that standby before it
+// calls, neither it nor a newcomer may be sent to its old parent.
+pub fn Outage.check_a_switch(edit self) {
+  @rng.shuffle(edit @names)
+  name: Name = @names.first_where(it => @field.volunteers[it].standby is not none) else return
+  (dead, standby) = (Name(@field.parent(name)), Name(@field.standby(name)))
+  @field.crash(dead)
+  @field.volunteers[name].from = standby
+  match @rng.below(4) {
+    0 => @field.leave(standby)
+    1 => @field.volunteers[name].delays[standby] = :down
+    else => for spare in [0, @rng.below(2) * bitrate] {
+      @field.volunteers[standby].spare = spare
+      @field.check_in(standby)
+    }
+  }
+
+  @field.check_in(name)
+  expect not @holds(name, dead)
+  for n in 0..3 {
+    @field.add("new{n}", @rng.below(2))
+    expect not @holds("new{n}", dead)
+  }
+}
+
 // ## Moves that fail
 
 // A new source draws relays toward it, but no new parent answers. Before each relay can say so, the

@@ -1927,6 +1927,12 @@ test "in a drawn station, nobody is sent to a dead server once a relay has found
   it.check_a_death()
 }
 
+test "in a drawn station, nobody is sent to a parent that a relay has switched away from" {
+  set_time_limit(120s)
+  var it = Outage(u64(each(0..100)))
+  it.check_a_switch()
+}
+
 test "in a drawn station, a relay that's told to move keeps the broadcast if the move fails" {
   set_time_limit(120s)
   var it = Outage(u64(each(0..100)))
