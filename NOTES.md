@@ -41,6 +41,7 @@ Parents
 - In rule 4, room is a slot that's free or only holds an idle standby, at a server that's on the air and isn't doubted, that the orphan can reach, and that it can join without breaking rule 1 or 3. If a present relay's standby is what's in the way, the orphan waits until that's withdrawn, even if the path to it leads through a gone relay's standby.
 - Only an orphan, or a relay that's off the air, may make a move that puts a gone relay's own standby beneath that relay's parent. Others wait until that relay is forgotten or has confirmed a new route.
 - An orphan goes to its standby, unless that's leaving. Otherwise a relay goes to the server with room that's fewest hops from a source, and then to the one with the least delay. A delay that wasn't measured counts as 100 ms.
+- A confirming call whose `from` is the relay's standby counts as reporting its parent `down`. The relay keeps that standby as its parent only if it still has its slot there. Otherwise the standby is one server among the others, even if it has room again.
 - A relay is only given children once it reports that it has the broadcast.
 - A departed relay's slot is kept for orphans until no relay holds the departed one as parent or standby. Meanwhile nobody moves up to that server or gets it as a standby.
 - A relay moves up when there's room nearer a source. It moves sideways if twice the new delay, plus 20 ms, is no more than its present one.

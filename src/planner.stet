@@ -7,7 +7,7 @@ part promises, proofs/planner
 import ./feed { Feed }
 import ./placement { Search }
 import ./presence { call_interval }
-import ./report { Address, Bitrate, Caller, Kbps, Name, Report }
+import ./report { Address, Bitrate, Caller, Delay, Kbps, Name, Report }
 import ./routes { Id, Links, max_relays, Route }
 import ./state {
   adding_no_link_is_safe, damaged_plan, Relay, State, telling_nobody_is_allowed,
@@ -371,9 +371,9 @@ fn replan(edit state: State, id: Id, report: Report) {
     return
   }
 
-  var search = Search { survey: Survey(state), id, delays: report.delays }
+  var search = Search { survey: Survey(state), id, delays: implied_delays(state, id, report) }
   note_stranding(edit state, search.survey, id)
-  if relay.links.latest is some(route) { note_doubts(edit state, search, route, report) }
+  if relay.links.latest is some(route) { note_doubts(edit state, search, route) }
 
   // This has to come after the doubts, since those of this call count too.
   search.at_risk = search.survey.dependents_of(state.failing_networks())
@@ -498,15 +498,26 @@ fn has_switched_to(search: Search, standby: Id, report: Report) -> Bool {
   report.from == search.survey.relay(standby).name and is_worth_keeping(search, standby)
 }
 
+// A relay only switches to its standby if its parent fails, so that's a report that it's down.
+fn implied_delays(state: State, id: Id, report: Report) -> Map<Name, Delay> {
+  var delays = copy report.delays
+  if state.relay(id).links.latest is some(route)
+      and route.standby is some(standby)
+      and report.from == state.relay(standby).name {
+    delays[state.relay(route.parent).name] = :down
+  }
+
+  delays
+}
+
 // Only servers on the relay's own route count. It's about to give up its slots there, which others
 // would take, and it can't go on casting doubt once it has.
-fn note_doubts(edit state: State, search: Search, route: Route, report: Report) {
+fn note_doubts(edit state: State, search: Search, route: Route) {
   proved require is_current(search, state) and search.survey.plan[search.id].latest == route
   claim state.is_sound() == (old state).is_sound()
   claim is_current(search, state) and state.only_takes_notes(old state, search.id)
 
-  has_switched = route.standby is some(standby) and has_switched_to(search, standby, report)
-  if has_switched or not search.can_reach(route.parent) { doubt(edit state, route.parent) }
+  if not search.can_reach(route.parent) { doubt(edit state, route.parent) }
   if route.standby is some(standby) and not search.can_reach(standby) { doubt(edit state, standby) }
 }
 
