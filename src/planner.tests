@@ -1905,6 +1905,45 @@ test "a relay that switches to a standby that has dropped it isn't sent back, an
   expect it.next_route("caen") == "metz -"
 }
 
+// The relay has lost the broadcast, and will report this server as down.
+fn Field.lose(edit self, name: Name, host: Name) {
+  @volunteers[name].from = none
+  @measure(name, host, :down)
+}
+
+test "the relay that first reports a dead parent doesn't take its sibling's standby's slot" {
+  var it = station(2)
+  for (name, slots) in [("lyon", 2), ("nice", 1)] { it.put(name, slots, "paris") }
+  it.forget_delays()
+  for (name, listeners) in [("brest", 100), ("caen", 50)] {
+    it.enlist(name, ["lyon", "nice"], listeners)
+    it.check_in(name)
+  }
+
+  expect it.parents(["brest", "caen"]) == "lyon lyon"
+  expect it.standby("brest") == "nice" and it.standby("caen") == "-"
+
+  it.crash("lyon")
+  it.lose("caen", "lyon")
+  expect it.next_route("caen") == "- -" and it.feed("nice") == "brest"
+  it.volunteers["brest"].from = "nice"
+  expect it.next_route("brest") == "nice -"
+}
+
+test "a standby's slot isn't idle while a server further up is doubted, and is once that calls" {
+  var it = station(2)
+  for (name, slots) in [("lyon", 2), ("dijon", 1)] { it.put(name, slots, "paris") }
+  it.put("nice", 1, "dijon")
+  for (name, slots) in [("metz", 1), ("caen", 0)] { it.put(name, slots, "lyon") }
+  it.put("brest", 0, "metz", standby: "nice")
+  it.forget_delays()
+
+  it.lose("caen", "lyon")
+  expect it.next_route("caen") == "- -"
+  it.check_in("lyon")
+  expect it.next_route("caen") == "nice -"
+}
+
 // ## Everything at once
 
 test "in a drawn station, an orphan gets a parent on its next call whenever there's room" {
