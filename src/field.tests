@@ -4,7 +4,8 @@ import server/saved_state
 import ./planner { Orders, Station }
 import ./presence
 import ./report { Caller, Delay, Kbps, Listeners, Name, Networks, Report }
-import ./state { State }
+import ./routes { Id }
+import ./state { Relay, State }
 
 pub const bitrate = 100
 
@@ -86,6 +87,8 @@ pub fn Field.try_to_deliver(edit self, name: Name, report: Report) -> Orders? {
   @reported_slots[name] = report.spare / bitrate
   @note_cuts(before, name)
   if orders.parent is some(parent) { @note_cuts(before, parent.name) }
+  hosts = [orders.parent, orders.standby].filter_map(it => it)
+  for host in hosts { @check_needed_standbys(before, host.name) }
 
   is_new_route = orders.route > @highest_route
   is_confirmed = orders.again > 0s
@@ -94,7 +97,7 @@ pub fn Field.try_to_deliver(edit self, name: Name, report: Report) -> Orders? {
   @standings[name].routes.add(orders.route)
   if is_new_route or is_confirmed or is_back {
     @standings[name].heard_at = @state.clock
-    for host in [orders.parent, orders.standby].filter_map(it => it) {
+    for host in hosts {
       expect @has_slot_for(host.name, name)
       _ = @cut_off.swap_remove((host.name, name))
     }
@@ -112,6 +115,25 @@ fn Field.note_cuts(edit self, before: State, host: Name) {
   for name in list_of(before, host) {
     if not fed.has(name) { @cut_off.add((host, name)) }
   }
+}
+
+// Rule 15: if this server has dropped a relay that has it as standby, for the caller's sake, then
+// nothing on the path of that relay's parent is doubted.
+fn Field.check_needed_standbys(self, before: State, host: Name) {
+  for name in list_of(before, host) {
+    if @has_slot_for(host, name) or not @is_present(name) { continue }
+    route = @record_of(name).route() else continue
+    if route.standby != @state.id_of(host) { continue }
+    var next: Id? = route.parent
+    while next is some(server) {
+      expect not @state.relay(server).is_doubted
+      next = @state.relay(server).route()?.parent
+    }
+  }
+}
+
+pub fn Field.record_of(self, name: Name) -> Frozen<Relay> {
+  @state.relay(@state.id_of(name) else panic("{name} isn't in the plan"))
 }
 
 fn list_of(state: State, host: Name) -> List<Name> {
@@ -214,7 +236,7 @@ fn Field.would_send(self, host: Name, name: Name) -> Bool {
 }
 
 // A server that gets an unknown relay asks the planner for its list again, so this reads that list.
-fn Field.has_slot_for(self, host: Name, name: Name) -> Bool {
+pub fn Field.has_slot_for(self, host: Name, name: Name) -> Bool {
   host_id = @state.id_of(host) else return false
   id = @state.id_of(name) else return false
   @state.relay(host_id).feed.relays.has(id)

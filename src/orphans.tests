@@ -146,6 +146,30 @@ pub fn Outage.check_a_death(edit self) {
   }
 }
 
+// A server dies, and one of its children says so. Newcomers then take all the room that they can.
+// The relays that are still beneath the dead server must keep their standbys' slots.
+pub fn Outage.check_late_switches(edit self) {
+  @rng.shuffle(edit @names)
+  first: Name = @names.first_where(it => @field.volunteers[it].parent is not none) else return
+  dead = Name(@field.parent(first))
+  @field.crash(dead)
+  saved = @names.filter(name => {
+    name != first
+      and ancestors(@field, name).has(dead)
+      and not ancestors(@field, name).has(first)
+      and @has_a_standby_slot(name)
+  })
+
+  @notice(first, dead)
+  @field.check_in(first)
+  for n in 0..10 { @field.add("new{n}", 0, listeners: 0) }
+  expect saved.all(name => @has_a_standby_slot(name))
+}
+
+fn Outage.has_a_standby_slot(self, name: Name) -> Bool {
+  @field.volunteers[name].standby is some(standby) and @field.has_slot_for(standby, name)
+}
+
 fn Outage.holds(self, name: Name, host: Name) -> Bool {
   @field.volunteers[name].parent == host or @field.volunteers[name].standby == host
 }

@@ -1966,6 +1966,12 @@ test "in a drawn station, nobody is sent to a dead server once a relay has found
   it.check_a_death()
 }
 
+test "in a drawn station, the relays beneath a server that's reported dead keep their standbys" {
+  set_time_limit(120s)
+  var it = Outage(u64(each(0..100)))
+  it.check_late_switches()
+}
+
 test "in a drawn station, nobody is sent to a parent that a relay has switched away from" {
   set_time_limit(120s)
   var it = Outage(u64(each(0..100)))
