@@ -19,6 +19,7 @@
 12. A failing network never keeps an orphan from room.
 13. RISK never counts as saved a listener whom that outage would cut off, going by the routes that TREE shows.
 14. A child that's handed over can keep the broadcast throughout its move.
+15. No relay takes another's standby slot while a server on the path of that other's parent is doubted.
 
 ## Other rules
 Silence
@@ -29,7 +30,7 @@ Silence
 - If a source is gone, its children stay with it unless there's room in the tree of a source that still calls. One that can't get the broadcast from it, and has no such tree to go to, is first told `parent=-`, and is then placed like any other relay. One that has switched to its standby keeps that, wherever it is.
 - A relay that says it gets the broadcast from a source that has gone silent is on the air, and so is its branch, at their usual depths. The source is listed as `gone`, isn't kept as a standby, and gets nobody new until a call of its own confirms its route. A source that says LEAVE is off the air.
 - When the broadcast is cut further up, a relay waits 10 seconds for that to be mended before it's moved.
-- A server is doubted when a child switches away from it, or when a relay that has it as parent or standby reports it as `down`. It then gets nobody new, and counts toward a failing network while it's present, until it next confirms its route or has a move called off.
+- A server is doubted when a child switches away from it, or when a relay that has it as parent or standby reports it as `down`. From that very call it gets nobody new, and counts toward a failing network while it's present, until it next confirms its route or has a move called off.
 
 Coming back
 - A relay that comes back, after leaving or being given up on, is placed by the usual rules, in the trees as they are now. It keeps the children that haven't moved.
@@ -62,7 +63,7 @@ Standbys
 - A relay has no standby between being given a new parent and confirming it.
 - If a standby drops a relay from its feed, the relay's next confirming call gets it the best standby that has room, or none. If that's the same server, it feeds the relay again, and the route keeps its number.
 - A child can take a standby's slot until children have half of a server's slots, or two if that's more. A relay with nowhere else to go can take any that's idle.
-- A standby's slot isn't idle while its relay is off the air. Nor is the slot at the old parent of a relay that's partway through a move.
+- A standby's slot isn't idle while its relay is off the air, or while a server on the path of that relay's parent is doubted. Nor is the slot at the old parent of a relay that's partway through a move.
 
 Failing networks
 - A standby that's still on a relay's route isn't new, even if it had dropped the relay from its feed. So a failing network doesn't keep it from feeding the relay again.

@@ -118,22 +118,22 @@ fn Field.note_cuts(edit self, before: State, host: Name) {
 }
 
 // Rule 15: if this server has dropped a relay that has it as standby, for the caller's sake, then
-// nothing on the path of that relay's parent is doubted.
+// nothing that was on the path of that relay's parent is doubted.
 fn Field.check_needed_standbys(self, before: State, host: Name) {
   for name in list_of(before, host) {
     if @has_slot_for(host, name) or not @is_present(name) { continue }
-    route = @record_of(name).route() else continue
+    route = @state.relay(@state.id_of(name) else panic("it's present")).route() else continue
     if route.standby != @state.id_of(host) { continue }
     var next: Id? = route.parent
     while next is some(server) {
       expect not @state.relay(server).is_doubted
-      next = @state.relay(server).route()?.parent
+      next = before.relay(server).route()?.parent
     }
   }
 }
 
-pub fn Field.record_of(self, name: Name) -> Frozen<Relay> {
-  @state.relay(@state.id_of(name) else panic("{name} isn't in the plan"))
+pub fn Field.is_doubted(self, name: Name) -> Bool {
+  @state.id_of(name) is some(id) and @state.relay(id).is_doubted
 }
 
 fn list_of(state: State, host: Name) -> List<Name> {

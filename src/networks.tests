@@ -9,7 +9,12 @@ import ./storm { Storm }
 
 const companies: List<Name> = ["free", "gandi", "ovh", "roubaix", "scaleway"]
 
-pub data Trial { rng: random.Rng, field: Field = Field {}, names: List<Name> = [] }
+pub data Trial {
+  rng: random.Rng,
+  field: Field = Field {},
+  names: List<Name> = [],
+  doubted: Set<Name> = Set(),
+}
 
 // Each seed gives one or two sources and up to 20 relays. None is old enough to begin a swap.
 pub fn Trial.new(seed: u64) -> Trial {
@@ -143,7 +148,6 @@ pub fn Trial.check_a_failure(edit self) {
     it.networks.has(network) and not it.is_source and @rng.below(4) > 0
   })
 
-  var doubted = Set<Name>()
   for _ in 0..2 {
     @rng.shuffle(edit @names)
     for name in copy @names {
@@ -152,29 +156,29 @@ pub fn Trial.check_a_failure(edit self) {
       for host in [it.parent, it.standby].filter_map(held => held) {
         if not stopped.has(host) { continue }
         it.delays[host] = :down
-        doubted.add(host)
+        @doubted.add(host)
       }
 
       before = copy self
       @field.check_in(name)
-      before.check_route(name, @field.volunteers[name], doubted)
+      before.check_route(name, @field.volunteers[name])
     }
   }
 }
 
 // Judges what a relay holds after checking in, by the station as it was before.
-fn Trial.check_route(self, name: Name, now: Volunteer, doubted: Set<Name>) {
+fn Trial.check_route(self, name: Name, now: Volunteer) {
   failing = companies.filter(network => {
-    doubted.count(host => @field.volunteers[host].networks.has(network)) >= 2
+    @doubted.count(host => @field.volunteers[host].networks.has(network)) >= 2
   })
 
   at_risk = @names.filter(host => networks_above(@field, host).has_any(Set.of(failing)))
   had = @field.volunteers[name]
   if now.standby is some(standby) and now.standby != had.standby { expect not at_risk.has(standby) }
 
-  rooms = @names.filter(host => not doubted.has(host) and @has_room(host, name))
+  rooms = @names.filter(host => not @doubted.has(host) and @has_room(host, name))
   needs_a_parent =
-    had.parent is not some(old_one) or doubted.has(old_one) or @field.cut_off.has((old_one, name))
+    had.parent is not some(old_one) or @doubted.has(old_one) or @field.cut_off.has((old_one, name))
   parent = now.parent else {
     expect needs_a_parent and rooms.is_empty()  // Rule 12.
     return
@@ -188,13 +192,17 @@ fn Trial.check_route(self, name: Name, now: Volunteer, doubted: Set<Name>) {
 // Whether the host has a slot that's free or only holds an idle standby, which this relay may take.
 pub fn Trial.has_room(self, host: Name, name: Name) -> Bool {
   used = @field.volunteers.count((other, it) => {
-    (it.parent == host or (it.standby == host and not @field.has_audio(other)))
+    (it.parent == host or (it.standby == host and @needs_its_standby(other)))
       and not @field.cut_off.has((host, other))
   })
 
   @field.has_audio(host)
     and used < @field.volunteers[host].spare / bitrate
     and @is_safe_link(host, name)
+}
+
+fn Trial.needs_its_standby(self, name: Name) -> Bool {
+  not @field.has_audio(name) or ancestors(@field, name).any(above => @doubted.has(above))
 }
 
 // ## What an outage would cost

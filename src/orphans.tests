@@ -1,5 +1,5 @@
 // Takes servers out of a drawn station, and judges what their children are told by a model of where
-// there's room. The model reads what the volunteers hold, and not the planner's records.
+// there's room. The model reads what the volunteers hold, and asks the planner only who is doubted.
 import random
 import ./field { bitrate, Field, Volunteer }
 import ./replies
@@ -367,7 +367,7 @@ fn Outage.has_room(self, before: Field, host: Name, orphan: Name) -> Bool {
   used = before.volunteers.count((name, it) => {
     name != orphan
       and @field.is_present(name)
-      and (it.parent == host or (it.standby == host and not before.has_audio(name)))
+      and (it.parent == host or (it.standby == host and @needs_its_standby(before, name)))
   })
 
   before.has_audio(host)
@@ -375,6 +375,10 @@ fn Outage.has_room(self, before: Field, host: Name, orphan: Name) -> Bool {
     and before.volunteers[orphan].delays.get(host) != :down
     and used < before.volunteers[host].spare / bitrate
     and @is_safe_parent(before, host, orphan)
+}
+
+fn Outage.needs_its_standby(self, before: Field, name: Name) -> Bool {
+  not before.has_audio(name) or ancestors(before, name).any(above => @field.is_doubted(above))
 }
 
 // Every link counts as a path, but rule 3 doesn't protect the standby of a relay that's gone.

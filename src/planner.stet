@@ -371,11 +371,12 @@ fn replan(edit state: State, id: Id, report: Report) {
     return
   }
 
-  var search = Search { survey: Survey(state), id, delays: implied_delays(state, id, report) }
-  note_stranding(edit state, search.survey, id)
-  if relay.links.latest is some(route) { note_doubts(edit state, search, route) }
+  // The doubts have to come before the survey, since those of this call count too.
+  delays = implied_delays(state, id, report)
+  if relay.links.latest is some(route) { note_doubts(edit state, route, delays) }
 
-  // This has to come after the doubts, since those of this call count too.
+  var search = Search { survey: Survey(state), id, delays }
+  note_stranding(edit state, search.survey, id)
   search.at_risk = search.survey.dependents_of(state.failing_networks())
   if search.survey.has_a_leaving_parent(id) {
     search.leaving_branches = search.survey.leaving_branches()
@@ -512,13 +513,14 @@ fn implied_delays(state: State, id: Id, report: Report) -> Map<Name, Delay> {
 
 // Only servers on the relay's own route count. It's about to give up its slots there, which others
 // would take, and it can't go on casting doubt once it has.
-fn note_doubts(edit state: State, search: Search, route: Route) {
-  proved require is_current(search, state) and search.survey.plan[search.id].latest == route
+fn note_doubts(edit state: State, route: Route, delays: Map<Name, Delay>) {
   claim state.is_sound() == (old state).is_sound()
-  claim is_current(search, state) and state.only_takes_notes(old state, search.id)
+  claim every id: Id { state.only_takes_notes(old state, id) }
+  claim if every host in route.hosts() { (old state).knows(host) } { damaged_plan never called }
 
-  if not search.can_reach(route.parent) { doubt(edit state, route.parent) }
-  if route.standby is some(standby) and not search.can_reach(standby) { doubt(edit state, standby) }
+  for host in route.hosts() {
+    if delays.get(state.relay(host).name) == :down { doubt(edit state, host) }
+  }
 }
 
 fn doubt(edit state: State, host: Id) {

@@ -13,6 +13,7 @@ pub type Survey {
   // that has gone silent isn't listed, so it gets nobody new, but its tree is.
   pub readonly on_air: List<Id> = [],
   in_silent_trees: Set<Id> = Set(),
+  beneath_doubts: Set<Id> = Set(),  // Those that have a doubted server on their parent's path.
   depths: List<Size?>,
   departed_from: Map<Id, List<Id>>,  // For each server, the children that it has lately lost.
   swaps: List<Swap>,
@@ -124,10 +125,12 @@ fn Survey.add_children(edit self, host: Id, depth: Size) {
   claim every id in 0..@depths.size { (old self).depths[id] is none or @depths[id] is not none }
 
   is_silent_tree = @relay(host).is_silent_source() or @is_in_a_silent_tree(host)
+  is_in_doubt = @relay(host).is_doubted or @beneath_doubts.has(host)
   for id in @children(host) {
     if not @relay(id).has_broadcast or @relay(id).is_source { continue }
     @add_on_air(id, depth)
     if is_silent_tree { @in_silent_trees.add(id) }
+    if is_in_doubt { @beneath_doubts.add(id) }
   }
 }
 
@@ -306,7 +309,10 @@ pub fn Survey.idle_standbys(self, host: Id) -> List<Id> {
 
 // Whether this relay's slot at `host` is only for a standby that it doesn't need right now.
 inline fn Survey.is_idle_standby(self, host: Id, id: Id) -> Bool {
-  @parent(id) != host and @plan[id].previous?.parent != host and @is_on_air(id)
+  @parent(id) != host
+    and @plan[id].previous?.parent != host
+    and @is_on_air(id)
+    and not @beneath_doubts.has(id)
 }
 
 // For each relay that's on the air, counts the servers that its path shares with the path of `id`.
