@@ -170,18 +170,21 @@ fn field_of(reply: Str, key: Str) -> Text {
 }
 
 // A relay with this many slots calls, as one that's following the route in `last_reply`.
-fn call_after(name: Str, slots: Int, last_reply: Str) -> Text {
+fn call_after(name: Str, slots: Int, last_reply: Str, ending: Str = "") -> Text {
   route = last_reply.words().get(1) else panic("{last_reply}")
   parent = field_of(last_reply, "parent")
   from = parent.cut('@').0
-  send(name, "CALL address={name}:80 spare={slots * 128} listeners=5 route={route} from={from}")
+  send(
+    name,
+    "CALL address={name}:80 spare={slots * 128} listeners=5 route={route} from={from}{ending}",
+  )
 }
 
 // Follows routes until there's nothing to confirm, and returns the last reply.
-fn settle(name: Str, slots: Int, last_reply: Str) -> Text {
+fn settle(name: Str, slots: Int, last_reply: Str, ending: Str = "") -> Text {
   var reply = Text(last_reply)
   for _ in 0..10 {
-    reply = call_after(name, slots, reply)
+    reply = call_after(name, slots, reply, ending)
     if field_of(reply, "again") != "0" { return reply }
   }
 
@@ -276,6 +279,31 @@ test "notice outlasts a bad call and a restart, and children that call at once s
     told = simulate(only: [], () => tasks.map(children, name => call_after(name, 0, replies[name])))
     expect told.count(reply => reply.contains(" parent=nice@")) == 1
     expect told.count(reply => reply.contains(" parent=lyon@")) == children.size - 1
+  })
+}
+
+test "a relay that has been left without a parent gets room at a leaving server, after a restart too" {
+  with_server(() => {
+    names = ["paris", "lyon", "nice", "metz", "caen"]
+    for name in names { sign_in(name) }
+    paris = settle("paris", 2, no_route)
+    lyon = settle("lyon", 2, no_route)
+    _ = settle("nice", 1, no_route)
+    var caen = settle("caen", 1, no_route, " delays=lyon:down")
+    metz = settle("metz", 0, no_route)
+    expect metz.contains(" parent=lyon@lyon:80 standby=caen@caen:80 ")
+
+    _ = settle("lyon", 2, lyon, " leaving=yes")
+    expect send("nice", "LEAVE") == "OK"
+    _ = settle("paris", 1, paris)
+    caen = settle("caen", 1, caen.replace("nice@nice:80", "-"))
+    expect field_of(caen, "parent") == "-"
+
+    scenarios.kill()
+    start(settings.map(word => word[..]))
+    for name in names { sign_in_again(name) }
+    expect settle("metz", 0, metz).contains(" parent=lyon@lyon:80 standby=- ")
+    expect field_of(call_after("caen", 1, caen), "parent") == "lyon@lyon:80"
   })
 }
 

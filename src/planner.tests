@@ -1679,6 +1679,22 @@ test "a leaving server's free slot is room for an orphan, but not for a newcomer
   expect it.next_route("brest") == "nice -" and it.parent("caen") == "-"
 }
 
+test "a leaving server's slots are room for the children of one that crashes, but not for a newcomer" {
+  var it = station(2)
+  for (name, slots) in [("lyon", 3), ("nice", 2)] { it.put(name, slots, "paris") }
+  for name in ["brest", "caen"] { it.put(name, 0, "nice") }
+  it.forget_delays()
+  it.give_notice("lyon")
+  it.crash("nice")
+  for name in ["brest", "caen"] {
+    it.lose(name, "nice")
+    expect it.next_route(name) == "lyon -"
+  }
+
+  it.enlist("dijon", [])
+  for _ in 0..2 { expect it.next_route("dijon") == "- -" }
+}
+
 test "a tree is full though a leaving server has a free slot, and nobody gives way at that server" {
   var it = station(2)
   it.put("lyon", 2, "paris")
