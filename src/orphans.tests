@@ -55,7 +55,7 @@ pub fn Outage.strike(edit self) {
   }
 }
 
-fn Outage.take_out(edit self, name: Name, says_goodbye: Bool) {
+pub fn Outage.take_out(edit self, name: Name, says_goodbye: Bool) {
   held = copy @field.volunteers[name]
   if says_goodbye { @field.leave(name) }
   @field.volunteers[name] = Volunteer { ..held, is_up: false }
@@ -363,7 +363,7 @@ fn Outage.check_standbys(self) {
 
 // Whether `host` has the broadcast and a slot, and the orphan can reach it without breaking rule 1
 // or rule 3. A standby's slot will do, unless its holder needs it.
-fn Outage.has_room(self, before: Field, host: Name, orphan: Name) -> Bool {
+pub fn Outage.has_room(self, before: Field, host: Name, orphan: Name) -> Bool {
   used = before.volunteers.count((name, it) => {
     name != orphan
       and @field.is_present(name)

@@ -3,6 +3,7 @@ import sim
 import tasks
 import ./field { Field }
 import ./handovers
+import ./losses { Losses }
 import ./networks { Trial }
 import ./orphans { Outage }
 import ./replies
@@ -1968,6 +1969,12 @@ test "in a drawn station, an orphan gets a parent on its next call whenever ther
   it.strike()
   for _ in 0..12 { it.round() }
   it.check_nobody_is_left_out()
+}
+
+test "in a drawn station, a relay that has lost its parent gets any room, even at a leaving server" {
+  set_time_limit(120s)
+  var it = Losses(u64(each(0..100)))
+  for _ in 0..10 { it.round() }
 }
 
 test "in a drawn station, an orphan that calls last still has the room that its parent left" {

@@ -1,0 +1,92 @@
+// Has relays lose their parents in every way, in a drawn station where most servers are leaving,
+// and judges each reply by the model of room in orphans.tests.
+import ./field { bitrate, Field, Volunteer }
+import ./orphans { Outage }
+import ./report { Name }
+
+pub data Losses {
+  outage: Outage,
+  served: Set<Name>,  // The relays that have had a parent since they joined or came back.
+}
+
+pub fn Losses.new(seed: u64) -> Losses {
+  outage = Outage(seed)
+  served = Set.of(outage.names.filter(name => outage.field.parent(name) != "-"))
+  Losses { outage, served }
+}
+
+// A newcomer joins, and then everyone has a turn, in a drawn order.
+pub fn Losses.round(edit self) {
+  newcomer: Name = "new{@outage.names.size}"
+  @outage.field.volunteers[newcomer] = Volunteer { spare: 0 }
+  @outage.names.push(newcomer)
+
+  @outage.field.now += 5s
+  @outage.rng.shuffle(edit @outage.names)
+  for name in copy @outage.names {
+    befall(edit @outage, name)
+    if not @outage.field.volunteers[name].is_up { continue }
+    @outage.field.volunteers[name].is_leaving = @outage.rng.below(4) > 0
+    @check_in(name)
+  }
+}
+
+fn befall(edit it: Outage, name: Name) {
+  if it.field.volunteers[name].is_source { return }
+  match it.rng.below(16) {
+    0 => it.take_out(name, says_goodbye: it.rng.below(2) == 0)
+    1..=2 => it.field.volunteers[name].is_up = true
+    3..=4 => it.field.volunteers[name].spare = it.rng.below(4) * bitrate
+    else => {}
+  }
+
+  parent: Name = it.field.volunteers[name].parent else return
+  if not it.field.volunteers[parent].is_up or it.rng.below(16) == 0 {
+    it.field.volunteers[name].from = none
+    it.field.volunteers[name].delays[parent] = :down
+  }
+}
+
+fn Losses.check_in(edit self, name: Name) {
+  for _ in 0..10 {
+    var before = copy @outage.field
+    orders = @outage.field.call(name)
+
+    // The call itself may move the clock past the time when the caller is given up on.
+    before.state.clock = @outage.field.state.clock
+    if before.is_present(name) {
+      @check_parent(before, name, orders.parent?.name)
+    } else {
+      _ = @served.swap_remove(name)
+    }
+
+    if orders.parent is not none { @served.add(name) }
+    @outage.field.follow(name, orders)
+    if orders.again > 0s { return }
+  }
+
+  panic("the planner keeps changing its mind")
+}
+
+// Rule 16. A leaving server is the last resort, and is never for a relay that has had no parent.
+fn Losses.check_parent(self, before: Field, name: Name, told: Name?) {
+  parent = told else {
+    expect not @served.has(name) or @rooms(before, name).is_empty()
+    return
+  }
+
+  if parent != before.parent(name) and before.volunteers[parent].is_leaving {
+    expect @served.has(name)
+    expect @rooms(before, name).all(host => before.volunteers[host].is_leaving)
+  }
+}
+
+// This leaves out any server that may be keeping a departed relay's slot for its orphans.
+fn Losses.rooms(self, before: Field, name: Name) -> List<Name> {
+  now = @outage.field
+  @outage.names.filter(host => {
+    @outage.has_room(before, host, name)
+      and not now.is_doubted(host)
+      and before.volunteers.all((other, it) => it.parent != host or now.is_present(other))
+  })
+}
