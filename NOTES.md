@@ -1,8 +1,7 @@
 # Notes
 
 ## Open questions
-1. **May an orphan be sent to a leaving server, if it would otherwise have no parent?** Today it is. The ticket on handing over says that nobody is given such a server, but rule 4 promises an orphan any room that there is, and the ticket doesn't name that rule. The alternative is to leave the orphan off the air, so that the volunteer can go sooner.
-2. **Should a standby be withdrawn if it's all that bars a handover?** Today it's kept, unless it's leaving itself. So rule 3 can keep a child at a leaving server for good, though another has room. Withdrawing it would cost a third relay its standby.
+1. **Should a standby be withdrawn if it's all that bars a handover?** Today it's kept, unless it's leaving itself. So rule 3 can keep a child at a leaving server for good, though another has room. Withdrawing it would cost a third relay its standby.
 
 ## Rules that must always hold
 1. No relay is ever beneath one of its own descendants, even partway through a move, or after any number of relays have switched to their standbys.
@@ -20,6 +19,7 @@
 13. RISK never counts as saved a listener whom that outage would cut off, going by the routes that TREE shows.
 14. A child that's handed over can keep the broadcast throughout its move.
 15. No relay takes another's standby slot while a server on the path of that other's parent is doubted.
+16. A relay that has lost its parent gets one on its next confirming call if there's room, even at a leaving server.
 
 ## Other rules
 Silence
@@ -40,6 +40,7 @@ Coming back
 
 Parents
 - In rule 4, room is a slot that's free or only holds an idle standby, at a server that's on the air and isn't doubted, that the orphan can reach, and that it can join without breaking rule 1 or 3. If a present relay's standby is what's in the way, the orphan waits until that's withdrawn, even if the path to it leads through a gone relay's standby.
+- Room is the same in rule 16, except that a slot that's kept for orphans is only room for a relay whose route names a departed parent. In both rules, a silent source's child has no room in a silent source's tree.
 - Only an orphan, or a relay that's off the air, may make a move that puts a gone relay's own standby beneath that relay's parent. Others wait until that relay is forgotten or has confirmed a new route.
 - An orphan goes to its standby, unless that's leaving. Otherwise a relay goes to the server with room that's fewest hops from a source, and then to the one with the least delay. A delay that wasn't measured counts as 100 ms.
 - A confirming call whose `from` is the relay's standby counts as reporting its parent `down`. The relay keeps that standby as its parent only if it still has its slot there. Otherwise the standby is one server among the others, even if it has room again.
@@ -72,7 +73,9 @@ Failing networks
 - In a full tree, failing networks make no difference to which relay gives way.
 
 Leaving servers
-- An orphan is only sent to a leaving server if no other has room, and no relay has to give way to it. Its standby comes first among those. Once it has been told `parent=-`, it waits like a newcomer.
+- Among the leaving servers that a relay may be sent to, its standby comes first. A relay that's keeping a parent that's off the air, or a source that's gone, isn't sent to one until it reports that parent `down`.
+- The old route of a relay that comes back doesn't count as having had a parent since. But if it confirms that route, and that parent is gone, it's an orphan for that call.
+- A relay that was already waiting for a parent in an older build's data counts as a newcomer until it gets one.
 - A relay that has already switched to a leaving standby has that as its parent, so that it keeps its slot. It's then handed over like any other child.
 - A *working* server, to which a child may be handed over, is one that's on the air and isn't doubted. The child takes no other child's slot, and none that's kept for orphans. It may take one that's kept for a swap, or is on a failing network, as an orphan would.
 - A child that has nowhere to go doesn't move up, sideways or aside to a server with a leaving one on its path, or begin a swap for a slot there. Other relays may, and so may that child if its parent fails or drops it.

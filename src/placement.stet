@@ -55,11 +55,10 @@ spec fn Search.is_room(self, host: Id) -> Bool {
   @survey.has_a_slot_to_give(host) and @is_open(host) and not @is_no_gain(host)
 }
 
-// Rule 12: this takes no account of failing networks. Room at a leaving server only counts for an
-// orphan.
+// Rule 12: this takes no account of failing networks.
 pub spec fn Search.has_somewhere_to_go(self) -> Bool {
   any host in @survey.on_air {
-    @is_room(host) and (not @survey.is_leaving(host) or @survey.is_orphan(@id))
+    @is_room(host) and (not @survey.is_leaving(host) or @survey.may_use_a_leaver(@id))
   }
 }
 

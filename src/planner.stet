@@ -447,9 +447,9 @@ fn rescue(edit state: State, search: Search) {
     review_standby(edit state, search, it)
   } else if search.find_parent_by_force() is some(parent) {
     move(edit state, search, parent)
-  } else if search.survey.is_orphan(search.id)
+  } else if search.survey.may_use_a_leaver(search.id)
       and search.find_parent(among: :leaving) is some(parent) {
-    // Rule 4 promises an orphan any room that there is.
+    // Rules 4 and 16 promise it any room that there is.
     move(edit state, search, parent)
   } else if route is not none {
     state.offer(search.id, none)

@@ -1696,6 +1696,24 @@ test "a leaving server's slots are room for the children of one that crashes, bu
   for _ in 0..2 { expect it.next_route("dijon") == "- -" }
 }
 
+test "a relay may use a leaving server however long it has waited, but not once it has come back" {
+  var it = station(2)
+  for name in ["lyon", "nice"] { it.put(name, 1, "paris") }
+  for (name, parent) in [("brest", "nice"), ("caen", "brest")] { it.put(name, 1, parent) }
+  it.give_notice("lyon")
+  it.volunteers["nice"].spare = 0
+  it.check_in("nice")
+  it.run(each(0s, 1h))
+
+  // It isn't forgotten, since it has a child. It comes back with its old route, or with none.
+  is_back = each(false, true)
+  if is_back { leave(edit it.state, "brest") }
+  if each(false, true) { it.volunteers["brest"].route = 0 }
+  it.reach_only("brest", ["lyon", "nice"])
+  for _ in 0..2 { it.check_in("brest") }
+  expect it.parent("brest") == if is_back { "-" } else { "lyon" }
+}
+
 test "a tree is full though a leaving server has a free slot, and nobody gives way at that server" {
   var it = station(2)
   it.put("lyon", 2, "paris")

@@ -74,6 +74,7 @@ pub fn give_up_on(edit state: State, id: Id, has_left: Bool) {
 
   state.update(id, relay => {
     relay.is_gone = true
+    relay.has_lost_a_parent = false
     if has_left or not relay.is_source { relay.has_broadcast = false }
   })
 

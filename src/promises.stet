@@ -51,14 +51,14 @@ spec fn keeps_its_slots(id: Id, before: State, after: State) -> Bool {
   every host: Int { not before.lists(host, id) or after.lists(host, id) }
 }
 
-// Whether the route has no leaving standby, and only an orphan has a leaving parent that's new.
+// Whether the route has no leaving standby, and doesn't give a newcomer a leaving parent.
 spec fn avoids_leavers(search: Search, route: Route?) -> Bool {
   it = route else return true
   survey = search.survey
   (it.standby is not some(standby) or survey.row(standby)?.is_leaving == false)
     and (survey.row(it.parent)?.is_leaving == false
       or it.parent == survey.parent(search.id)
-      or survey.is_orphan(search.id))
+      or survey.may_use_a_leaver(search.id))
 }
 
 // The relay has been left with a safe route that has its slots, and nobody else has been moved.

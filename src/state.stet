@@ -27,6 +27,9 @@ pub data Relay {
   // It has come back by confirming its old route, and has yet to confirm the one that replaces it.
   is_back: Bool = false,
 
+  // Since it joined or came back, it has confirmed a route that took its parent away.
+  has_lost_a_parent: Bool = false,
+
   // These times are on the planner's clock.
   up_since: Duration,             // When it last joined, restarted or came back.
   heard_at: Duration,             // When it last joined, came back or confirmed a route.
@@ -44,6 +47,11 @@ pub fn Relay.has_departed(self) -> Bool { @is_gone or @is_starting_over }
 
 // Whether any standby in its `links` is from before it was gone, and so has no slot for it.
 pub fn Relay.has_lapsed(self) -> Bool { @has_departed() or @is_back }
+
+// This counts from when it joined or came back.
+pub fn Relay.has_had_a_parent(self) -> Bool {
+  @has_lost_a_parent or (@links.latest is not none and not @has_lapsed())
+}
 
 // The routes that rule 3 protects.
 pub fn Relay.covered_links(self) -> Links {
@@ -378,5 +386,8 @@ pub fn State.confirm(edit self, id: Id) {
     @update(host, relay => relay.feed.remove(id))
   }
 
-  @update(id, relay => { relay.links.previous = none })
+  @update(id, relay => {
+    relay.links.previous = none
+    if links.latest is none and not relay.has_lapsed() { relay.has_lost_a_parent = true }
+  })
 }

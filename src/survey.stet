@@ -248,6 +248,11 @@ pub inline fn Survey.is_orphan(self, id: Id) -> Bool {
   @parent(id) is some(parent) and @relay(parent).has_departed()
 }
 
+// Whether room at a leaving server counts for this relay. It doesn't for a newcomer.
+pub inline fn Survey.may_use_a_leaver(self, id: Id) -> Bool {
+  @relay(id).has_had_a_parent() or @is_orphan(id)
+}
+
 pub inline fn Survey.has_a_leaving_parent(self, id: Id) -> Bool {
   @parent(id) is some(parent) and @relay(parent).is_handing_over()
 }
