@@ -1865,6 +1865,46 @@ test "a child stays if its handover would put another relay's standby beneath th
   expect it.parent("nice") == "metz" and it.standby("caen") == "nice"
 }
 
+test "a leaving standby isn't replaced by its own child, which could then not be handed over" {
+  var it = station(2)
+  for (name, slots) in [("lyon", 2), ("nice", 1)] { it.put(name, slots, "paris") }
+  it.put("caen", 1, "lyon")
+  it.put("brest", 5, "nice", standby: "lyon")
+  it.forget_delays()
+  it.give_notice("lyon")
+  for (name, route) in [("brest", "nice -"), ("caen", "brest -")] {
+    expect it.next_route(name) == route
+    it.check_in(name)
+  }
+
+  expect it.feed("lyon") == ""
+}
+
+// Returns a station in which lyon feeds caen, and brest has the parent nice and the standby caen.
+fn caen_stands_by_for_brest() -> Field {
+  var it = station(2)
+  for (name, slots) in [("lyon", 1), ("nice", 2)] { it.put(name, slots, "paris") }
+  it.put("caen", 1, "lyon")
+  it.put("brest", 0, "nice", standby: "caen")
+  it.forget_delays()
+  it
+}
+
+test "a standby beneath a leaving server is withdrawn, and the child keeps its parent till then" {
+  var it = caen_stands_by_for_brest()
+  it.give_notice("lyon")
+  expect it.keeps_its_route("caen")
+  expect it.next_route("brest") == "nice -" and it.keeps_its_route("caen")
+  it.check_in("brest")
+  expect it.next_route("caen") == "nice -"
+}
+
+test "a standby beneath a leaving server is kept if the parent is beneath that server too" {
+  var it = caen_stands_by_for_brest()
+  it.give_notice("paris")
+  for name in ["caen", "brest", "caen"] { expect it.keeps_its_route(name) }
+}
+
 test "a child is only handed over to a failing network if no other server has room" {
   var it = station(3)
   it.put("lyon", 1, "paris")
