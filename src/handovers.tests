@@ -1,5 +1,6 @@
 // Has servers in a drawn station give notice, and judges each reply by a slow model of the rules
 // for handing over. The model reads what the volunteers hold, and not the planner's records.
+import ./field { Field }
 import ./networks { path, Trial }
 import ./planner { Orders }
 import ./report { Name }
@@ -15,6 +16,29 @@ pub fn round(edit it: Trial) {
     }
 
     check_in(edit it, name)
+  }
+}
+
+// Some servers give notice, and then everyone goes on calling for a minute.
+pub fn wait_for_handovers(edit it: Trial) {
+  for name in copy it.names {
+    it.field.volunteers[name].is_leaving = it.rng.below(5) == 0
+    it.field.check_in(name)
+  }
+
+  for _ in 0..12 { it.round() }
+}
+
+// Rule 17: in a station that has settled, a leaving server only has a child if other children fill
+// every server that it could go to. No standby is an excuse.
+pub fn check_none_is_held_up(station: Field) {
+  on_air = station.volunteers.keys().filter(name => station.has_audio(name))
+  leavers = on_air.filter(name => station.volunteers[name].is_leaving)
+  if not on_air.any(name => leavers.any(leaver => station.parent(name) == leaver)) { return }
+  for host in on_air {
+    if path(station, host).any(server => leavers.has(server)) { continue }
+    children = on_air.count(name => station.parent(name) == host)
+    expect children == station.reported_slots[host]
   }
 }
 
@@ -62,7 +86,10 @@ fn expect_no_gap(before: Trial, after: Trial) {
 fn check_reply(it: Trial, name: Name, orders: Orders) {
   had = it.field.volunteers[name]
   parent = orders.parent?.name
-  expect orders.standby is not some(standby) or not is_leaving(it, standby.name)
+  if orders.standby is some(standby) and parent is some(kept) {
+    expect not it.is_ruled_out_by_a_notice(standby.name, kept)
+  }
+
   expect parent == had.parent or parent is not some(new) or not is_leaving(it, new)
   if not is_fed_by_a_leaver(it, name) { return }
 

@@ -125,7 +125,15 @@ fn Trial.could_stand_by(self, host: Name, name: Name, parent: Name) -> Bool {
   @field.has_audio(host)
     and used < @field.volunteers[host].spare / bitrate
     and not path_up_from(@field.volunteers, host).has(parent)
+    and not @is_ruled_out_by_a_notice(host, parent)
     and @is_safe_link(host, name)
+}
+
+pub fn Trial.is_ruled_out_by_a_notice(self, standby: Name, parent: Name) -> Bool {
+  path(@field, standby).any(server => {
+    @field.volunteers[server].is_leaving
+      and (server == standby or not path(@field, parent).has(server))
+  })
 }
 
 fn Trial.is_safe_link(self, host: Name, name: Name) -> Bool {

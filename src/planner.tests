@@ -2111,6 +2111,13 @@ test "in a drawn station, children are handed over as a slow model says, and kee
   for _ in 0..8 { handovers.round(edit it) }
 }
 
+test "in a drawn station, no standby holds up a handover for good, and each is the best allowed" {
+  set_time_limit(120s)
+  var it = Trial(u64(each(0..100)))
+  handovers.wait_for_handovers(edit it)
+  handovers.check_none_is_held_up(it.field)
+}
+
 test "the rules hold throughout a storm where servers give notice, and the trees settle" {
   set_time_limit(120s)
   var it = Storm(u64(each(0..60)))
@@ -2123,6 +2130,7 @@ test "the rules hold throughout a storm where servers give notice, and the trees
 
   it.calm(15m)
   it.check_no_server_is_overbooked()
+  handovers.check_none_is_held_up(it.field)
   settled = it.field.highest_route
   it.calm(30s)
   expect it.field.highest_route == settled
