@@ -1,7 +1,7 @@
 # Notes
 
 ## Open questions
-1. **Should a standby be withdrawn if it's all that bars a handover?** Today it's kept, unless it's leaving itself. So rule 3 can keep a child at a leaving server for good, though another has room. Withdrawing it would cost a third relay its standby.
+1. **Should a doubt about a silent source run out?** Today it lasts until that source calls, even if its other children still get the broadcast. Rule 15 then protects every standby's slot in its tree, so a handover or an orphan whose only room is such a slot waits that long, despite rule 17. Ending the doubt would free those slots, but they're needed if the source has really died.
 
 ## Rules that must always hold
 1. No relay is ever beneath one of its own descendants, even partway through a move, or after any number of relays have switched to their standbys.
@@ -20,6 +20,7 @@
 14. A child that's handed over can keep the broadcast throughout its move.
 15. No relay takes another's standby slot while a server on the path of that other's parent is doubted.
 16. A relay that has lost its parent gets one on its next confirming call if there's room, even at a leaving server.
+17. While relays keep calling, no standby holds up a handover for good.
 
 ## Other rules
 Silence
@@ -59,7 +60,7 @@ Standbys
 - A standby holds a slot, just as a parent does, since a relay switches to it without asking.
 - A source's own children have a standby only if there's a second source.
 - A standby is the safe server with a free slot whose path has the fewest servers in common with the parent's, then the fewest networks, then the fewest hops, and then the least delay. It's replaced when one that's better by the first two counts has a free slot.
-- In rule 11, a relay could have any safe server that's on the air, has a free slot and isn't doubted, and that it can reach. That leaves out leaving servers, slots that are kept for orphans or a swap, branches that a swap is moving, and new standbys on a failing network.
+- In rule 11, a relay could have any safe server that's on the air, has a free slot and isn't doubted, and that it can reach. That leaves out leaving servers, those beneath one that isn't on the parent's path too, slots that are kept for orphans or a swap, branches that a swap is moving, and new standbys on a failing network.
 - A server is passed over as a standby if its own standby leads through the relay's parent. So some relays have no standby, though another tree has free slots.
 - A relay has no standby between being given a new parent and confirming it.
 - If a standby drops a relay from its feed, the relay's next confirming call gets it the best standby that has room, or none. If that's the same server, it feeds the relay again, and the route keeps its number.
@@ -77,6 +78,7 @@ Leaving servers
 - The old route of a relay that comes back doesn't count as having had a parent since. But if it confirms that route, and that parent is gone, it's an orphan for that call.
 - A relay that was already waiting for a parent in an older build's data counts as a newcomer until it gets one.
 - A relay that has already switched to a leaving standby has that as its parent, so that it keeps its slot. It's then handed over like any other child.
+- An orphan still goes to its standby first if that's only beneath a leaving server.
 - A *working* server, to which a child may be handed over, is one that's on the air and isn't doubted. The child takes no other child's slot, and none that's kept for orphans. It may take one that's kept for a swap, or is on a failing network, as an orphan would.
 - A child that has nowhere to go doesn't move up, sideways or aside to a server with a leaving one on its path, or begin a swap for a slot there. Other relays may, and so may that child if its parent fails or drops it.
 - A server that's gone hands nobody over, unless it's a silent source. Its children are orphans like any others. TREE shows what it last recorded.

@@ -16,6 +16,9 @@ pub data Search {
 
   // If the relay's parent is leaving, the servers that have a leaving one on their paths.
   leaving_branches: Set<Id> = Set(),
+
+  // The servers whose paths have a leaving one that isn't on the path of the relay's parent.
+  other_leaving_branches: Set<Id> = Set(),
 } where survey.has(id)
 
 pub inline fn Search.is_at_risk(self, host: Id) -> Bool { @at_risk.has(host) }
@@ -24,6 +27,12 @@ pub inline fn Search.is_at_risk(self, host: Id) -> Bool { @at_risk.has(host) }
 // would gain nothing by moving beneath another.
 pub inline fn Search.is_closing(self, host: Id) -> Bool {
   @survey.is_leaving(host) or @leaving_branches.has(host)
+}
+
+// Whether this server can't be the relay's standby, since that could hold up a handover. By rule 3,
+// a branch can't move beneath the parent of a relay whose standby is in that branch.
+pub inline fn Search.bars_a_handover(self, standby: Id) -> Bool {
+  @survey.is_leaving(standby) or @other_leaving_branches.has(standby)
 }
 
 spec fn Search.is_on_air(self, host: Id) -> Bool { @survey.has(host) and @survey.is_on_air(host) }
@@ -361,7 +370,7 @@ pub fn Search.choose_standby(self, route: Route) -> Id? {
       and not @is_at_risk(host)
   }
 
-  claim if result is some(host) { not @survey.is_leaving(host) }
+  claim if result is some(host) { not @bars_a_handover(host) }
 
   // Rule 11: no standby that the relay could have has less in common with its parent.
   claim every host in @survey.on_air {
@@ -376,7 +385,7 @@ pub fn Search.choose_standby(self, route: Route) -> Id? {
   var present = route.standby
   if present is some(standby)
       and (not @is_ready(standby)
-        or @survey.is_leaving(standby)
+        or @bars_a_handover(standby)
         or bars_a_swap(movers, route, standby)) {
     present = none
   }
@@ -409,7 +418,7 @@ pub fn Search.choose_standby(self, route: Route) -> Id? {
 // A server that's on the route already isn't a new standby, so it may be at risk.
 inline fn Search.has_a_standby_slot(self, host: Id, route: Route, movers: [Id?]) -> Bool {
   @survey.relay(host).feed.has_free_slot()
-    and not @survey.is_leaving(host)
+    and not @bars_a_handover(host)
     and not @is_reserved(host)
     and (not @is_at_risk(host) or host == route.standby)
     and not bars_a_swap(movers, route, host)

@@ -382,6 +382,10 @@ fn replan(edit state: State, id: Id, report: Report) {
     search.leaving_branches = search.survey.leaving_branches()
   }
 
+  if search.survey.parent(id) is some(parent) {
+    search.other_leaving_branches = search.survey.leaving_branches_apart_from(parent)
+  }
+
   place(edit state, search, report)
   proof allowed_links_are_safe(search, old state, state)
 }

@@ -1841,7 +1841,8 @@ test "a child isn't handed over or moved up to a server that's beneath another l
   it.put("brest", 0, "dijon")
   for name in ["nice", "dijon"] { it.give_notice(name) }
   it.volunteers["brest"].delays.clear()
-  for _ in 0..3 { expect it.next_route("brest") == "dijon metz" }
+  it.measure("brest", "metz", :ms(10))
+  for _ in 0..3 { expect it.next_route("brest") == "dijon -" }
 
   // It goes there once it has no parent to stay with.
   if each(true, false) { it.leave("dijon") } else { it.measure("brest", "dijon", :down) }
@@ -1857,12 +1858,13 @@ test "a leaving source hands its children over to another source's tree" {
   expect it.parents(["a", "b", "c"]) == "lille a b" and it.feed("paris") == ""
 }
 
-test "a child stays if its handover would put another relay's standby beneath that one's parent" {
+test "a child stays while its handover would put another relay's standby beneath that one's parent" {
   var it = nice_stands_by_for_caen(2)
   it.give_notice("metz")
   it.reach_only("nice", ["metz", "lyon"])
+  expect it.keeps_its_route("nice")
   it.run_without_a_gap(30s)
-  expect it.parent("nice") == "metz" and it.standby("caen") == "nice"
+  expect it.parent("nice") == "lyon" and it.standby("caen") == "-"
 }
 
 test "a leaving standby isn't replaced by its own child, which could then not be handed over" {

@@ -51,11 +51,11 @@ spec fn keeps_its_slots(id: Id, before: State, after: State) -> Bool {
   every host: Int { not before.lists(host, id) or after.lists(host, id) }
 }
 
-// Whether the route has no leaving standby, and doesn't give a newcomer a leaving parent.
+// Whether the route has no standby that bars a handover, and gives no newcomer a leaving parent.
 spec fn avoids_leavers(search: Search, route: Route?) -> Bool {
   it = route else return true
   survey = search.survey
-  (it.standby is not some(standby) or survey.row(standby)?.is_leaving == false)
+  (it.standby is not some(standby) or (survey.has(standby) and not search.bars_a_handover(standby)))
     and (survey.row(it.parent)?.is_leaving == false
       or it.parent == survey.parent(search.id)
       or survey.may_use_a_leaver(search.id))

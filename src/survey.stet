@@ -16,6 +16,7 @@ pub type Survey {
   beneath_doubts: Set<Id> = Set(),  // Those that have a doubted server on their parent's path.
   depths: List<Size?>,
   departed_from: Map<Id, List<Id>>,  // For each server, the children that it has lately lost.
+  leavers: Set<Id>,
   swaps: List<Swap>,
 }
   claim @plan.size == @relays.size and @depths.size == @relays.size and @relays.size <= max_relays
@@ -44,7 +45,7 @@ pub fn Survey.new(state: State) -> Survey {
 
   size = state.id_limit()
   var relays: Rows = List.filled(size, none), plan = List.filled(size, Links {})
-  var sources = List<Id>(), departed_from = Map<Id, List<Id>>()
+  var sources = List<Id>(), departed_from = Map<Id, List<Id>>(), leavers = Set<Id>()
   rows = state.all_relays()
   spec listed = rows
   for at, (id, relay) in take rows {
@@ -54,6 +55,7 @@ pub fn Survey.new(state: State) -> Survey {
 
     plan[id] = relay.links
     if relay.is_source and relay.has_broadcast { sources.push(id) }
+    if relay.is_leaving { leavers.add(id) }
     if relay.has_departed() and relay.links.latest is some(route) {
       departed_from.get_or_insert(route.parent, []).push(id)
     }
@@ -76,6 +78,7 @@ pub fn Survey.new(state: State) -> Survey {
     plan,
     depths: List.filled(size, none),
     departed_from,
+    leavers,
     swaps: state.swaps,
   }
 
@@ -381,17 +384,31 @@ fn Survey.count_networks(self, top: Id, above: Int, edit unmet: Set<Name>, edit 
 // Finds the servers that are on the air, or are silent sources, whose paths name one of these.
 pub fn Survey.dependents_of(self, networks: Set<Name>) -> Set<Id> {
   if networks.is_empty() { return Set() }
-  @branches_of(relay => relay.networks.any(network => networks.has(network)))
+  @branches_of(id => @relay(id).networks.any(network => networks.has(network)))
 }
 
 // Likewise finds those that have a leaving server on their paths.
-pub fn Survey.leaving_branches(self) -> Set<Id> { @branches_of(relay => relay.is_leaving) }
+pub fn Survey.leaving_branches(self) -> Set<Id> { @branches_of(id => @is_leaving(id)) }
 
-fn Survey.branches_of(self, is_top: fn(Relay) -> Bool) -> Set<Id> {
+// The same, but a leaving server doesn't count if it's on the path of `id` too.
+pub fn Survey.leaving_branches_apart_from(self, id: Id) -> Set<Id> {
+  proved require @has(id)
+
+  var leavers = copy @leavers, next: Id? = id
+  while next is some(server) and not leavers.is_empty() {
+    leavers.swap_remove(server)
+    next = @parent(server)
+  }
+
+  if leavers.is_empty() { return Set() }
+  @branches_of(server => leavers.has(server))
+}
+
+fn Survey.branches_of(self, is_top: fn(Id) -> Bool) -> Set<Id> {
   var found = Set<Id>()
   for id in @sources() + @on_air {
     is_beneath_one = @parent(id) is some(parent) and found.has(parent)
-    if is_beneath_one or is_top(@relay(id)) { found.add(id) }
+    if is_beneath_one or is_top(id) { found.add(id) }
   }
 
   found
