@@ -1540,6 +1540,22 @@ test "a swap ends if one of its relays leaves, or can't move" {
   expect it.state.swaps.is_empty() and it.parent(weaker) == "paris"
 }
 
+test "a strong relay takes another's place, once the weakest has failed to move aside" {
+  var it = station(3)
+  for (name, slots) in [("lyon", 1), ("nice", 2), ("metz", 2)] { it.put(name, slots, "paris") }
+  it.forget_delays()
+  it.reach_only("lyon", ["paris"])
+  it.enlist("brest", ["nice", "metz"])
+  it.volunteers["brest"].spare = 2_000
+  it.enlist("caen", ["metz", "lyon"])
+  for name in ["brest", "caen"] { it.check_in(name) }
+
+  it.run_without_a_gap(595s)
+  expect it.parent("brest") == "nice" and it.state.swaps.is_empty()
+  it.run_without_a_gap(65s)
+  expect it.parents(["brest", "lyon"]) == "paris paris"
+}
+
 test "the slot that a swap frees isn't taken by a relay that's making way in another" {
   var it = station(2)
   for n in 0..14 { it.add("weak{n}", 2) }
