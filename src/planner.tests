@@ -1556,6 +1556,39 @@ test "a strong relay takes another's place, once the weakest has failed to move 
   expect it.parents(["brest", "lyon"]) == "paris paris"
 }
 
+// Runs the station for five minutes, and returns the relays whose places this one tried for.
+fn Field.next_tries(edit self, climber: Name) -> List<Name> {
+  var tried = List<Name>()
+  for _ in 0..60 {
+    @run(5s)
+    swap = @state.swaps.first_where(it => it.climber == @state.id_of(climber)) else continue
+    tried.push_unique(@state.relay(swap.weaker).name)
+  }
+
+  tried
+}
+
+test "whichever relays can't move aside, a strong one tries each place in turn until it has one" {
+  var rng = random.new(u64(each(0..40)))
+  weak = List.filled_by(2 + rng.below(4), n => Name(towns[1 + n]))
+  var it = station(weak.size)
+  for name in weak { it.put(name, 1 + rng.below(3), "paris") }
+  it.add("nancy", 20)
+  it.run(295s)
+
+  // None of them can reach another parent, until one can from some try on.
+  (freed, freed_at) = (weak[rng.below(weak.size)], rng.below(weak.size + 2))
+  order = weak.sorted_by(name => it.volunteers[name].spare)
+  for turn in 0..freed_at + weak.size {
+    if turn == freed_at { it.volunteers[freed].delays.clear() }
+    next = order[turn % order.size]
+    expect it.next_tries("nancy") == [next]
+    if turn >= freed_at and next == freed { break }
+  }
+
+  expect it.parent("nancy") == "paris"
+}
+
 test "the slot that a swap frees isn't taken by a relay that's making way in another" {
   var it = station(2)
   for n in 0..14 { it.add("weak{n}", 2) }
