@@ -54,6 +54,7 @@ Parents
 Strong and steady relays
 - A relay's merit is its slots times its steadiness, which grows fourfold over its first hour. A restart or a silence begins that hour again.
 - A relay that has been up for 5 minutes takes the place of one nearer a source, if it has at least twice the merit. It tries at most once in 5 minutes.
+- A relay has failed to move aside if it hasn't confirmed a move away when the swap's minute is up. The stronger one doesn't try for that place again while another that qualifies is untried. If all have failed, it tries the one that failed longest ago. It remembers them until it's forgotten itself.
 - A swap never interrupts the broadcast, so it needs room for the weaker relay outside that relay's own branch. Four swaps run at a time, for up to a minute each, and meanwhile their branches don't serve as standbys for others.
 
 Standbys

@@ -1589,6 +1589,18 @@ test "whichever relays can't move aside, a strong one tries each place in turn u
   expect it.parent("nancy") == "paris"
 }
 
+test "a relay has failed to move aside if its move is only called off after the swap has ended" {
+  var it = station(2)
+  for (name, slots) in [("lyon", 1), ("nice", 2)] { it.put(name, slots, "paris") }
+  it.put("brest", 20, "nice")
+  it.reach_only("brest", ["nice", "paris"])
+  it.run(355s)
+  it.volunteers["lyon"].delays.clear()
+  it.stay("lyon", it.call("lyon"))
+  it.run(5s)
+  expect it.parent("lyon") == "paris" and it.next_tries("brest") == ["nice"]
+}
+
 test "the slot that a swap frees isn't taken by a relay that's making way in another" {
   var it = station(2)
   for n in 0..14 { it.add("weak{n}", 2) }

@@ -35,6 +35,9 @@ pub data Relay {
   heard_at: Duration,             // When it last joined, came back or confirmed a route.
   stranded_at: Duration? = none,  // When its parent was first seen to be off the air.
   next_swap_at: Duration = 0s,
+
+  // The relays that have failed to move aside for it, with the latest last. Ids would be reused.
+  blocked_by: List<Name> = [],
 }
 
 // The route that the relay is told to follow.

@@ -56,12 +56,19 @@ pub fn consider(edit state: State, search: Search) {
       and not is_busy(state, host)
   })
 
-  weaker = with_somewhere_to_go(survey, outranked)
-      .min_by(other => (survey.depth(other), merit(survey.relay(other), now)))
-    else return
+  weaker = with_somewhere_to_go(survey, outranked).min_by(other => {
+    it = survey.relay(other)
+    (turn_of(it, climber), survey.depth(other), merit(it, now))
+  }) else return
+
   host = survey.parent(weaker) else never
   state.swaps.push(Swap { climber: id, weaker, host, ends_at: now + time_limit })
   state.update(id, relay => { relay.next_swap_at = now + probation })
+}
+
+// Those that have failed to move aside come after all the rest, and then take turns.
+fn turn_of(other: Relay, climber: Relay) -> Int {
+  if climber.blocked_by.find(other.name) is some(at) { at + 1 } else { 0 }
 }
 
 fn is_busy(state: State, id: Id) -> Bool { state.swaps.any(swap => swap.involves(id)) }
@@ -116,9 +123,24 @@ pub fn reconsider(edit state: State, survey: Survey, id: Id) {
 pub fn tidy(edit state: State) {
   claim if (old state).is_sound() { state.is_sound() }
 
+  for swap in copy state.swaps {
+    if state.clock >= swap.ends_at { note_timeout(edit state, swap) }
+  }
+
   state.swaps = state.swaps.filter(swap => {
     state.clock < swap.ends_at
       and state.relay(swap.climber).links.latest?.parent != swap.host
       and not state.relay(swap.host).is_leaving
+  })
+}
+
+// It's only held against the weaker relay if that has yet to confirm a move away.
+fn note_timeout(edit state: State, swap: Swap) {
+  weaker = state.relay(swap.weaker)
+  links = weaker.links
+  if links.latest?.parent != swap.host and links.previous?.parent != swap.host { return }
+  state.update(swap.climber, climber => {
+    climber.blocked_by.retain(name => name != weaker.name)
+    climber.blocked_by.push(weaker.name)
   })
 }
