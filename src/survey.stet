@@ -13,13 +13,14 @@ pub type Survey {
   // that has gone silent isn't listed, so it gets nobody new, but its tree is.
   pub readonly on_air: List<Id> = [],
   in_silent_trees: Set<Id> = Set(),
-  beneath_doubts: Set<Id> = Set(),  // Those that have a doubted server on their parent's path.
   depths: List<Size?>,
+  is_beneath_a_doubt: List<Bool>,    // Whether a server on the path of its parent is doubted.
   departed_from: Map<Id, List<Id>>,  // For each server, the children that it has lately lost.
   leavers: Set<Id>,
   swaps: List<Swap>,
 }
   claim @plan.size == @relays.size and @depths.size == @relays.size and @relays.size <= max_relays
+  claim @is_beneath_a_doubt.size == @relays.size
   claim every id in 0..@relays.size { @plan[id] == (@relays[id]?.links else Links {}) }
   claim has_all_it_names(@relays, @swaps)
   // A server is only on the air if it says so, and is a source that calls, or has a parent that's
@@ -77,6 +78,7 @@ pub fn Survey.new(state: State) -> Survey {
     relays,
     plan,
     depths: List.filled(size, none),
+    is_beneath_a_doubt: List.filled(size, false),
     departed_from,
     leavers,
     swaps: state.swaps,
@@ -128,12 +130,12 @@ fn Survey.add_children(edit self, host: Id, depth: Size) {
   claim every id in 0..@depths.size { (old self).depths[id] is none or @depths[id] is not none }
 
   is_silent_tree = @relay(host).is_silent_source() or @is_in_a_silent_tree(host)
-  is_in_doubt = @relay(host).is_doubted or @beneath_doubts.has(host)
+  is_in_doubt = @relay(host).is_doubted or @is_beneath_a_doubt[host]
   for id in @children(host) {
     if not @relay(id).has_broadcast or @relay(id).is_source { continue }
     @add_on_air(id, depth)
     if is_silent_tree { @in_silent_trees.add(id) }
-    if is_in_doubt { @beneath_doubts.add(id) }
+    @is_beneath_a_doubt[id] = is_in_doubt
   }
 }
 
@@ -320,7 +322,7 @@ inline fn Survey.is_idle_standby(self, host: Id, id: Id) -> Bool {
   @parent(id) != host
     and @plan[id].previous?.parent != host
     and @is_on_air(id)
-    and not @beneath_doubts.has(id)
+    and not @is_beneath_a_doubt[id]
 }
 
 // For each relay that's on the air, counts the servers that its path shares with the path of `id`.
