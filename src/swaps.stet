@@ -5,7 +5,7 @@
 // confirmed, the climber takes its slot. Each of those steps happens on that relay's own call.
 import ./placement { Search }
 import ./routes { Id }
-import ./state { Relay, State, Swap }
+import ./state { damaged_plan, Relay, State, Swap }
 import ./survey { plus, Survey }
 
 // Each swap costs some relays their standbys for a while, so only a few run at once.
@@ -122,8 +122,11 @@ pub fn reconsider(edit state: State, survey: Survey, id: Id) {
 // Ends the swaps that are complete, have run out of time, or are for a slot at a leaving server.
 pub fn tidy(edit state: State) {
   claim if (old state).is_sound() { state.is_sound() }
+  claim if (old state).is_sound() { damaged_plan never called }
 
   for swap in copy state.swaps {
+    invariant every id: Int { state.knows(id) == (old state).knows(id) }
+
     if state.clock >= swap.ends_at { note_timeout(edit state, swap) }
   }
 
