@@ -530,12 +530,12 @@ pub fn Search.who_makes_room(self, host: Id) -> Id? {
   }
 
   // Apart from a child that's outranked, nobody loses a slot that it may be listening on, or that
-  // it needs because it's off the air.
+  // it needs because it's off the air or beneath a doubted server.
   claim if result is some(id) {
     if @survey.parent(id) == host {
       @outranks(id)
     } else {
-      @survey.plan[id].previous?.parent != host and @survey.is_on_air(id)
+      @survey.plan[id].previous?.parent != host and @survey.is_clear_of_doubt(id)
     }
   }
 

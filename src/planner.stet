@@ -363,6 +363,26 @@ fn replan(edit state: State, id: Id, report: Report) {
   claim state.is_served(id)
   claim if (old state).is_sound() { state.is_not_orphaned(id) }
 
+  // Rule 15: nobody beneath a doubted server loses a standby's slot, even if the doubt is new.
+  claim every host: Id, other: Id, hops: Int {
+    if (old state).is_sound()
+        and (old state).lists(host, other)
+        and (old state).links_of(other).latest?.parent != host
+        and (old state).above(other, hops) is some(server)
+        and state.row(server)?.is_doubted == true {
+      state.lists(host, other)
+    }
+  }
+
+  // A switch to the standby always casts doubt on the parent.
+  claim if (old state).row(id)?.is_source == false
+      and (old state).links_of(id).latest is some(route)
+      and route.standby is some(standby)
+      and (old state).row(standby) is some(it)
+      and report.from == it.name {
+    state.row(route.parent)?.is_doubted == true
+  }
+
   relay = state.relay(id)
   if relay.is_source {
     // It has a route if it was a relay before the roster changed.
@@ -376,6 +396,16 @@ fn replan(edit state: State, id: Id, report: Report) {
   if relay.links.latest is some(route) { note_doubts(edit state, route, delays) }
 
   var search = Search { survey: Survey(state), id, delays }
+  prove every other: Id, hops: Int {
+    if (old state).is_sound()
+        and search.survey.is_clear_of_doubt(other)
+        and (old state).above(other, hops) is some(server) {
+      state.row(server)?.is_doubted == false
+    }
+  } by {
+    survey.doubts_reach_down(search.survey, old state, other, hops)
+  }
+
   note_stranding(edit state, search.survey, id)
   search.at_risk = search.survey.dependents_of(state.failing_networks())
   if search.survey.has_a_leaving_parent(id) {
@@ -521,6 +551,9 @@ fn note_doubts(edit state: State, route: Route, delays: Map<Name, Delay>) {
   claim state.is_sound() == (old state).is_sound()
   claim every id: Id { state.only_takes_notes(old state, id) }
   claim if every host in route.hosts() { (old state).knows(host) } { damaged_plan never called }
+  claim every host in route.hosts() {
+    if state.row(host) is some(it) and delays.get(it.name) == :down { it.is_doubted }
+  }
 
   for host in route.hosts() {
     if delays.get(state.relay(host).name) == :down { doubt(edit state, host) }
@@ -537,7 +570,7 @@ fn doubt(edit state: State, host: Id) {
 fn note_stranding(edit state: State, survey: Survey, id: Id) {
   proved require survey.has(id)
   claim if (old state).is_sound() { state.is_sound() }
-  claim state.only_takes_notes(old state, id)
+  claim state.only_takes_notes(old state, id) and state.has_the_same_doubts(old state)
 
   is_stranded = survey.parent(id) is some(parent) and not survey.is_on_air(parent)
   now = state.clock

@@ -51,6 +51,15 @@ spec fn keeps_its_slots(id: Id, before: State, after: State) -> Bool {
   every host: Int { not before.lists(host, id) or after.lists(host, id) }
 }
 
+// Any other relay that loses a slot is a child that gives way, or has an idle standby.
+spec fn takes_no_needed_standby(survey: Survey, before: State, after: State) -> Bool {
+  every host: Id, id: Id {
+    if before.lists(host, id) and not after.lists(host, id) {
+      survey.has(id) and (survey.parent(id) == host or survey.is_clear_of_doubt(id))
+    }
+  }
+}
+
 // Whether the route has no standby that bars a handover, and gives no newcomer a leaving parent.
 spec fn avoids_leavers(search: Search, route: Route?) -> Bool {
   it = route else return true
@@ -67,6 +76,8 @@ spec fn has_placed(search: Search, before: State, after: State) -> Bool {
     and search.allows(after.links_of(search.id))
     and after.is_served(search.id)
     and keeps_its_slots(search.id, before, after)
+    and takes_no_needed_standby(search.survey, before, after)
+    and after.has_the_same_doubts(before)
     and (not before.has_no_lapsed_slot(search.id) or after.is_covered(search.id))
     and (not before.is_sound() or (after.is_sound() and after.is_not_orphaned(search.id)))
 }

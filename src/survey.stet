@@ -38,6 +38,13 @@ pub type Survey {
               or (@relays.get(route.parent) is some(some(host)) and host.is_silent_source()))))
     }
   }
+  claim every id in 0..@depths.size {
+    @is_beneath_a_doubt[id]
+      == (@depths[id] is not none
+        and @relays[id]?.is_source == false
+        and @plan[id].latest is some(route)
+        and (@relays[route.parent]?.is_doubted == true or @is_beneath_a_doubt[route.parent]))
+  }
 
 pub fn Survey.new(state: State) -> Survey {
   claim if state.is_sound() { damaged_plan never called }
@@ -130,12 +137,10 @@ fn Survey.add_children(edit self, host: Id, depth: Size) {
   claim every id in 0..@depths.size { (old self).depths[id] is none or @depths[id] is not none }
 
   is_silent_tree = @relay(host).is_silent_source() or @is_in_a_silent_tree(host)
-  is_in_doubt = @relay(host).is_doubted or @is_beneath_a_doubt[host]
   for id in @children(host) {
     if not @relay(id).has_broadcast or @relay(id).is_source { continue }
     @add_on_air(id, depth)
     if is_silent_tree { @in_silent_trees.add(id) }
-    @is_beneath_a_doubt[id] = is_in_doubt
   }
 }
 
@@ -148,6 +153,9 @@ inline fn Survey.add_on_air(edit self, id: Id, depth: Size) {
       or (@parent(id) is some(parent)
         and (@is_on_air(parent) or @relay(parent).is_silent_source())))
 
+  @is_beneath_a_doubt[id] = not @relay(id).is_source
+    and @parent(id) is some(parent)
+    and (@relay(parent).is_doubted or @is_beneath_a_doubt[parent])
   @on_air.push(id)
   @depths[id] = depth
 }
@@ -323,6 +331,30 @@ inline fn Survey.is_idle_standby(self, host: Id, id: Id) -> Bool {
     and @plan[id].previous?.parent != host
     and @is_on_air(id)
     and not @is_beneath_a_doubt[id]
+}
+
+// A standby is only idle if no server above its relay is doubted, however far up.
+pub proof fn doubts_reach_down(survey: Survey, state: State, id: Id, hops: Int) {
+  require state.has_sound_rows(),
+    every other: Int {
+      survey.row(other)?.links == state.row(other)?.links
+        and survey.row(other)?.is_source == state.row(other)?.is_source
+        and survey.row(other)?.has_broadcast == state.row(other)?.has_broadcast
+    }
+
+  claim if survey.is_clear_of_doubt(id) and state.above(id, hops) is some(server) {
+    survey.row(server)?.is_doubted == false
+  }
+
+  decreases hops
+
+  if hops > 0 and state.links_of(id).latest is some(route) {
+    doubts_reach_down(survey, state, route.parent, hops - 1)
+  }
+}
+
+pub spec fn Survey.is_clear_of_doubt(self, id: Id) -> Bool {
+  @has(id) and @is_on_air(id) and not @is_beneath_a_doubt[id]
 }
 
 // For each relay that's on the air, counts the servers that its path shares with the path of `id`.

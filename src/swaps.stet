@@ -37,6 +37,7 @@ pub fn consider(edit state: State, search: Search) {
   claim state.only_replans(old state, search.id)
     and state.links_of(search.id) == (old state).links_of(search.id)
   claim every host: Int, id: Id { state.lists(host, id) == (old state).lists(host, id) }
+  claim state.has_the_same_doubts(old state)
 
   (survey, id, now) = (search.survey, search.id, state.clock)
   climber = survey.relay(id)

@@ -26,6 +26,14 @@ pub spec fn State.is_not_orphaned(self, id: Id) -> Bool {
 
 pub spec fn State.links_of(self, id: Int) -> Links { @row(id)?.links else Links {} }
 
+// The server that's this many hops above the relay's parent.
+pub spec fn State.above(self, id: Id, hops: Int) -> Id? {
+  decreases hops
+
+  parent = try @links_of(id).latest?.parent
+  if hops <= 0 { parent } else { @above(parent, hops - 1) }
+}
+
 pub spec fn State.all_links(self) -> [Links] {
   opaque
 
@@ -103,6 +111,10 @@ pub spec fn State.leaves_others(self, before: State, id: Id) -> Bool {
   every other: Int {
     other == id or @row(other)?.own_part() == before.row(other)?.own_part()
   }
+}
+
+pub spec fn State.has_the_same_doubts(self, before: State) -> Bool {
+  every id: Int { @row(id)?.is_doubted == before.row(id)?.is_doubted }
 }
 
 spec fn Relay.own_part(self) -> Relay { Relay { ..@without_slots(), is_doubted: false } }
