@@ -483,7 +483,15 @@ pub fn Search.find_parent_by_force(self) -> Id? {
 
   full = @possible_parents(:staying).filter(host => @outranked_child(host) is not none)
   prove every host in full { @is_on_air(host) and not @survey.is_leaving(host) }
-  @safe_hosts(full).min_by(host => {
+  @with_least_to_lose(@safe_hosts(full))
+}
+
+// Finds the server whose outranked child has the fewest listeners.
+fn Search.with_least_to_lose(self, hosts: [Id]) -> Id? {
+  proved require every host in hosts { @survey.has(host) and @has_outranked_child(host) }
+  claim if result is some(host) { hosts.has(host) }
+
+  hosts.min_by(host => {
     child = @outranked_child(host) else never
     @survey.relay(child).listeners
   })

@@ -376,11 +376,8 @@ fn replan(edit state: State, id: Id, report: Report) {
 
   // A switch to the standby always casts doubt on the parent.
   claim if (old state).row(id)?.is_source == false
-      and (old state).links_of(id).latest is some(route)
-      and route.standby is some(standby)
-      and (old state).row(standby) is some(it)
-      and report.from == it.name {
-    state.row(route.parent)?.is_doubted == true
+      and parent_switched_from(old state, id, report) is some(parent) {
+    state.row(parent)?.is_doubted == true
   }
 
   relay = state.relay(id)
@@ -394,6 +391,9 @@ fn replan(edit state: State, id: Id, report: Report) {
   // The doubts have to come before the survey, since those of this call count too.
   delays = implied_delays(state, id, report)
   if relay.links.latest is some(route) { note_doubts(edit state, route, delays) }
+  prove if parent_switched_from(old state, id, report) is some(parent) {
+    state.row(parent)?.is_doubted == true
+  }
 
   var search = Search { survey: Survey(state), id, delays }
   prove every other: Id, hops: Int {
@@ -535,6 +535,10 @@ fn has_switched_to(search: Search, standby: Id, report: Report) -> Bool {
 
 // A relay only switches to its standby if its parent fails, so that's a report that it's down.
 fn implied_delays(state: State, id: Id, report: Report) -> Map<Name, Delay> {
+  claim if parent_switched_from(state, id, report) is some(parent) {
+    state.row(parent) is some(it) and result.get(it.name) == :down
+  }
+
   var delays = copy report.delays
   if state.relay(id).links.latest is some(route)
       and route.standby is some(standby)

@@ -30,6 +30,13 @@ spec fn follows(state: State, id: Id, report: Report) -> Bool {
 
 // ## Placing one relay
 
+// Returns the relay's parent, if the report says that it's listening to its standby.
+spec fn parent_switched_from(state: State, id: Id, report: Report) -> Id? {
+  route = try state.links_of(id).latest
+  standby = try state.row(try route.standby)
+  if report.from == standby.name { route.parent } else { none }
+}
+
 // Whether the survey is up to date, and its relay has confirmed its latest route.
 spec fn is_current(search: Search, state: State) -> Bool {
   search.survey.matches(state)
