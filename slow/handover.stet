@@ -8,8 +8,8 @@ import ../test/full_station {
   write_roster,
 }
 
-// Has a tenth of the relays give notice. Those whose feeds empty then leave, which moves nobody
-// off the air.
+// Has a tenth of the relays give notice. Their feeds all empty, and then they leave, which takes
+// nobody off the air.
 fn hand_over(edit all: List<Server>, sockets: [net.Conn]) {
   for id in sources + 2..servers by 10 { all[id].is_leaving = true }
   settle(edit all, sockets)
@@ -21,9 +21,8 @@ fn hand_over(edit all: List<Server>, sockets: [net.Conn]) {
 
   check(all)
 
-  // There's plenty of room, but rule 3 may bar all of it to a child with a large branch.
   waiting = all.count(server => server.is_leaving and server.is_feeding)
-  if waiting > servers / 100 { panic("{waiting} relays couldn't hand over") }
+  if waiting > 0 { panic("{waiting} relays couldn't hand over") }
 }
 
 fn main() {
