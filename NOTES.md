@@ -13,7 +13,7 @@
 7. When the planner gives out a new route, answers a call that confirms the latest one, or answers a relay that has come back, each server that it names as parent or standby has a slot for that relay.
 8. Rules 1 to 3 cover the route given to a relay that has come back, just as they cover any other, from the moment it's given out.
 9. A relay that's told to move can keep the broadcast while its old parent is there and has its slot, even if the planner fails at that moment.
-10. A fault that keeps most relays, four or more, from the planner cuts nobody off while the rest have the broadcast.
+10. One unbroken fault that keeps most relays, four or more, from the planner cuts nobody off while the rest have the broadcast.
 11. A relay that confirms its route is never left with a standby that shares a network with its parent's path, if it could have one that shares none, and no more servers.
 12. A failing network never keeps an orphan from room.
 13. RISK never counts as saved a listener whom that outage would cut off, going by the routes that TREE shows.
