@@ -1,26 +1,21 @@
 # Notes
 
-## Open questions
-1. **Should a doubt about a silent source run out?** Today it lasts until that source calls, even if its other children still get the broadcast. Rule 15 then protects every standby's slot in its tree, so a handover or an orphan whose only room is such a slot waits that long, despite rule 17. Ending the doubt would free those slots, but they're needed if the source has really died.
-
 ## Rules that must always hold
+The first three hold of every route from the moment it's given out, even to a relay that has come back.
+
 1. No relay is ever beneath one of its own descendants, even partway through a move, or after any number of relays have switched to their standbys.
 2. A parent never gets more children than its bandwidth allows.
 3. A relay's standby never receives the broadcast through that relay's current parent. This is judged through standbys too, even those of relays that are gone, so that it survives any number of switches. Only a gone relay's own standby is exempt.
-4. When a relay leaves or goes silent, its children get new parents on their next calls, if there's room for them.
+4. A relay whose parent has left or gone silent, or that has lost its parent in any other way, gets a new one on its next confirming call if there's room, even at a leaving server or on a failing network.
 5. An outage of the planner takes nobody off the air. Afterward it remembers every route that it gave out, and doesn't blame the relays for the silence.
 6. Only a relay can speak for itself.
 7. When the planner gives out a new route, answers a call that confirms the latest one, or answers a relay that has come back, each server that it names as parent or standby has a slot for that relay.
-8. Rules 1 to 3 cover the route given to a relay that has come back, just as they cover any other, from the moment it's given out.
-9. A relay that's told to move can keep the broadcast while its old parent is there and has its slot, even if the planner fails at that moment.
-10. One unbroken fault that keeps most relays, four or more, from the planner cuts nobody off while the rest have the broadcast.
-11. A relay that confirms its route is never left with a standby that shares a network with its parent's path, if it could have one that shares none, and no more servers.
-12. A failing network never keeps an orphan from room.
-13. RISK never counts as saved a listener whom that outage would cut off, going by the routes that TREE shows.
-14. A child that's handed over can keep the broadcast throughout its move.
-15. No relay takes another's standby slot while a server on the path of that other's parent is doubted.
-16. A relay that has lost its parent gets one on its next confirming call if there's room, even at a leaving server.
-17. While relays keep calling, no standby holds up a handover for good.
+8. A relay that's handed over, or is told to move for any other reason, can keep the broadcast throughout its move while its old parent is there and has its slot, even if the planner fails at that moment.
+9. One unbroken fault that keeps most relays, four or more, from the planner cuts nobody off while the rest have the broadcast.
+10. A relay that confirms its route is never left with a standby that shares a network with its parent's path, if it could have one that shares none, and no more servers.
+11. RISK never counts as saved a listener whom that outage would cut off, going by the routes that TREE shows.
+12. No relay takes another's standby slot while a server on the path of that other's parent is doubted.
+13. While relays keep calling, no standby holds up a handover for good. The one exception is a standby whose slot rule 12 protects because a silent source is doubted. That doubt lasts until the source calls, since the planner can't tell whether it has died.
 
 ## Other rules
 Silence
@@ -41,7 +36,7 @@ Coming back
 
 Parents
 - In rule 4, room is a slot that's free or only holds an idle standby, at a server that's on the air and isn't doubted, that the orphan can reach, and that it can join without breaking rule 1 or 3. If a present relay's standby is what's in the way, the orphan waits until that's withdrawn, even if the path to it leads through a gone relay's standby.
-- Room is the same in rule 16, except that a slot that's kept for orphans is only room for a relay whose route names a departed parent. In both rules, a silent source's child has no room in a silent source's tree.
+- A slot that's kept for orphans is only room for a relay whose route names a departed parent. A silent source's child has no room in a silent source's tree.
 - Only an orphan, or a relay that's off the air, may make a move that puts a gone relay's own standby beneath that relay's parent. Others wait until that relay is forgotten or has confirmed a new route.
 - An orphan goes to its standby, unless that's leaving. Otherwise a relay goes to the server with room that's fewest hops from a source, and then to the one with the least delay. A delay that wasn't measured counts as 100 ms.
 - A confirming call whose `from` is the relay's standby counts as reporting its parent `down`. The relay keeps that standby as its parent only if it still has its slot there. Otherwise the standby is one server among the others, even if it has room again.
@@ -61,7 +56,7 @@ Standbys
 - A standby holds a slot, just as a parent does, since a relay switches to it without asking.
 - A source's own children have a standby only if there's a second source.
 - A standby is the safe server with a free slot whose path has the fewest servers in common with the parent's, then the fewest networks, then the fewest hops, and then the least delay. It's replaced when one that's better by the first two counts has a free slot.
-- In rule 11, a relay could have any safe server that's on the air, has a free slot and isn't doubted, and that it can reach. That leaves out leaving servers, those beneath one that isn't on the parent's path too, slots that are kept for orphans or a swap, branches that a swap is moving, and new standbys on a failing network.
+- In rule 10, a relay could have any safe server that's on the air, has a free slot and isn't doubted, and that it can reach. That leaves out leaving servers, those beneath one that isn't on the parent's path too, slots that are kept for orphans or a swap, branches that a swap is moving, and new standbys on a failing network.
 - A server is passed over as a standby if its own standby leads through the relay's parent. So some relays have no standby, though another tree has free slots.
 - A relay has no standby between being given a new parent and confirming it.
 - If a standby drops a relay from its feed, the relay's next confirming call gets it the best standby that has room, or none. If that's the same server, it feeds the relay again, and the route keeps its number.

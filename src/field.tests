@@ -117,7 +117,7 @@ fn Field.note_cuts(edit self, before: State, host: Name) {
   }
 }
 
-// Rule 15: if this server has dropped a relay that has it as standby, for the caller's sake, then
+// Rule 12: if this server has dropped a relay that has it as standby, for the caller's sake, then
 // nothing that was on the path of that relay's parent is doubted.
 fn Field.check_needed_standbys(self, before: State, host: Name) {
   for name in list_of(before, host) {

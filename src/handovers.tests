@@ -29,7 +29,7 @@ pub fn wait_for_handovers(edit it: Trial) {
   for _ in 0..12 { it.round() }
 }
 
-// Rule 17: in a station that has settled, a leaving server only has a child if other children fill
+// Rule 13: in a station that has settled, a leaving server only has a child if other children fill
 // every server that it could go to. No standby is an excuse.
 pub fn check_none_is_held_up(station: Field) {
   on_air = station.volunteers.keys().filter(name => station.has_audio(name))
@@ -78,7 +78,7 @@ fn recover(edit it: Trial, name: Name, orders: Orders) {
   }
 }
 
-// Rule 14.
+// Rule 8.
 fn expect_no_gap(before: Trial, after: Trial) {
   expect before.names.all(name => after.field.has_audio(name) or not before.field.has_audio(name))
 }

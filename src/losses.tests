@@ -68,7 +68,7 @@ fn Losses.check_in(edit self, name: Name) {
   panic("the planner keeps changing its mind")
 }
 
-// Rule 16. A leaving server is the last resort, and is never for a relay that has had no parent.
+// Rule 4. A leaving server is the last resort, and is never for a relay that has had no parent.
 fn Losses.check_parent(self, before: Field, name: Name, told: Name?) {
   parent = told else {
     expect not @served.has(name) or @rooms(before, name).is_empty()

@@ -77,7 +77,7 @@ fn networks_above(station: Field, name: Name) -> Set<Name> {
 
 // ## Standbys
 
-// Rule 11 follows from this. A standby is also kept in a tie, and a new one is the nearest.
+// Rule 10 follows from this. A standby is also kept in a tie, and a new one is the nearest.
 fn Trial.check_standby(self, name: Name, before: Field) {
   it = @field.volunteers[name]
   parent = it.parent else return
@@ -188,7 +188,7 @@ fn Trial.check_route(self, name: Name, now: Volunteer) {
   needs_a_parent =
     had.parent is not some(old_one) or @doubted.has(old_one) or @field.cut_off.has((old_one, name))
   parent = now.parent else {
-    expect needs_a_parent and rooms.is_empty()  // Rule 12.
+    expect needs_a_parent and rooms.is_empty()  // Rule 4.
     return
   }
 
@@ -215,7 +215,7 @@ fn Trial.needs_its_standby(self, name: Name) -> Bool {
 
 // ## What an outage would cost
 
-// Rule 13: stops each network's servers, and lets the others try their parents and standbys.
+// Rule 11: stops each network's servers, and lets the others try their parents and standbys.
 pub fn Trial.check_outages(self) {
   lines = replies.risk(@field.state).lines().map(line => Text(line))
   for network in companies {

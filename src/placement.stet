@@ -64,7 +64,7 @@ spec fn Search.is_room(self, host: Id) -> Bool {
   @survey.has_a_slot_to_give(host) and @is_open(host) and not @is_no_gain(host)
 }
 
-// Rule 12: this takes no account of failing networks.
+// Rule 4: this takes no account of failing networks.
 pub spec fn Search.has_somewhere_to_go(self) -> Bool {
   any host in @survey.on_air {
     @is_room(host) and (not @survey.is_leaving(host) or @survey.may_use_a_leaver(@id))
@@ -372,7 +372,7 @@ pub fn Search.choose_standby(self, route: Route) -> Id? {
 
   claim if result is some(host) { not @bars_a_handover(host) }
 
-  // Rule 11: no standby that the relay could have has less in common with its parent.
+  // Rule 10: no standby that the relay could have has less in common with its parent.
   claim every host in @survey.on_air {
     if @could_stand_by(host, route) {
       shared = @in_common_with(route.parent)

@@ -76,7 +76,7 @@ pub fn call(
     }
   }
 
-  // Rule 8: rule 3 covers any standby that the caller is told, even if it has just come back.
+  // Rule 3 covers any standby that the caller is told, even if it has just come back.
   claim if (old state).is_valid() and result is some(orders) and orders.standby is not none {
     every id: Int {
       if state.row(id) is some(it) and it.name == caller.name { not it.has_lapsed() }
@@ -363,7 +363,7 @@ fn replan(edit state: State, id: Id, report: Report) {
   claim state.is_served(id)
   claim if (old state).is_sound() { state.is_not_orphaned(id) }
 
-  // Rule 15: nobody beneath a doubted server loses a standby's slot, even if the doubt is new.
+  // Rule 12: nobody beneath a doubted server loses a standby's slot, even if the doubt is new.
   claim every host: Id, other: Id, hops: Int {
     if (old state).is_sound()
         and (old state).lists(host, other)
@@ -483,7 +483,7 @@ fn rescue(edit state: State, search: Search) {
     move(edit state, search, parent)
   } else if search.survey.may_use_a_leaver(search.id)
       and search.find_parent(among: :leaving) is some(parent) {
-    // Rules 4 and 16 promise it any room that there is.
+    // Rule 4 promises it any room that there is.
     move(edit state, search, parent)
   } else if route is not none {
     state.offer(search.id, none)

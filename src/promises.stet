@@ -53,7 +53,7 @@ spec fn can_keep(state: State, id: Id, route: Route) -> Bool {
     and state.may_broadcast(route.parent)
 }
 
-// Rule 14: being given a route costs a relay none of the slots that it has.
+// Rule 8: being given a route costs a relay none of the slots that it has.
 spec fn keeps_its_slots(id: Id, before: State, after: State) -> Bool {
   every host: Int { not before.lists(host, id) or after.lists(host, id) }
 }

@@ -97,7 +97,7 @@ fn fates_without(network: Name, survey: Survey, servers: [Server], stopped: [Id]
 
   claim result.size == max_relays
 
-  // Rule 13: a server is only saved if a chain that avoids the network leads to a source.
+  // Rule 11: a server is only saved if a chain that avoids the network leads to a source.
   claim every id: Id { result[id] != :saved or survives(survey, network, id) }
 
   var fates = List.filled(max_relays, Fate.cut)

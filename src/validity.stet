@@ -132,7 +132,7 @@ pub spec fn State.is_valid(self) -> Bool {
 // Rules 1 and 3.
 pub spec fn State.is_safe(self) -> Bool { routes.is_safe(@all_links(), @covered_links()) }
 
-// Rule 8: only a relay that's gone has a route whose standby rule 3 doesn't cover.
+// Only a relay that's gone has a route whose standby rule 3 doesn't cover.
 pub spec fn State.is_covered(self, id: Int) -> Bool {
   @row(id) is not some(it)
     or it.has_departed()
