@@ -1,6 +1,6 @@
 // Has servers in a drawn station give notice, and judges each reply by a slow model of the rules
 // for handing over. The model reads what the volunteers hold, and not the planner's records.
-import ./field { Field }
+import ./testing/field { Field }
 import ./networks { path, Trial }
 import ./planner { Orders }
 import ./report { Name }

@@ -1,6 +1,6 @@
 // Has relays lose their parents in every way, in a drawn station where most servers are leaving,
 // and judges each reply by the model of room in orphans.tests.
-import ./field { bitrate, Field, Volunteer }
+import ./testing/field { bitrate, Field, Volunteer }
 import ./orphans { Outage }
 import ./report { Name }
 

@@ -1,7 +1,7 @@
 // Draws stations whose servers name networks, and judges the planner by a slow model of the rules
 // for those. The model reads what the volunteers hold, and not the planner's records.
 import random
-import ./field { bitrate, Field, Volunteer }
+import ./testing/field { bitrate, Field, Volunteer }
 import ./orphans { ancestors, path_up_from }
 import ./replies
 import ./report { Name, Networks }

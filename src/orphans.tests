@@ -1,7 +1,7 @@
 // Takes servers out of a drawn station, and judges what their children are told by a model of where
 // there's room. The model reads what the volunteers hold, and asks the planner only who is doubted.
 import random
-import ./field { bitrate, Field, Volunteer }
+import ./testing/field { bitrate, Field, Volunteer }
 import ./replies
 import ./report { Name }
 

@@ -1,20 +1,17 @@
 import random
 import sim
 import tasks
-import ./field { Field }
+import ./testing/field { Field, towns }
+import ./testing/stations {
+  chain, fork, late_arrival, metz_with_a_standby, nice_is_told_to_move, nice_stands_by_for_caen,
+  station,
+}
 import ./handovers
 import ./losses { Losses }
 import ./networks { Trial }
 import ./orphans { Outage }
 import ./replies
-import ./report { Listeners, Networks }
 import ./storm { Storm }
-
-fn station(source_slots: Int) -> Field {
-  var it = Field {}
-  it.add_source("paris", source_slots)
-  it
-}
 
 test "relays fill the slots nearest the source, and wait when there are none" {
   var it = station(2)
@@ -59,14 +56,6 @@ test "a relay that becomes a source lets go of its parent" {
 }
 
 // ## Leaving and silence
-
-// Returns a station whose relays, which have one slot each, form the chain paris, a, b, c.
-fn chain() -> Field {
-  var it = station(1)
-  for name in ["a", "b", "c"] { it.add(name, 1) }
-  expect it.parents(["a", "b", "c"]) == "paris a b"
-  it
-}
 
 test "when a relay leaves, its child takes its place on the next call, and keeps its own child" {
   var it = chain()
@@ -246,17 +235,6 @@ test "ten seconds of a fault are counted, and only an off-air relay that calls m
 }
 
 // ## Delays and free slots
-
-// Returns a station in which a and b are beneath the source, and have two free slots each.
-fn fork() -> Field {
-  var it = station(2)
-  for name in ["a", "b"] { it.add(name, 2) }
-  it
-}
-
-fn Field.measure(edit self, name: Name, host: Name, delay: report.Delay) {
-  @volunteers[name].delays[host] = delay
-}
 
 test "of two parents that are equally near the source, a newcomer gets the quicker" {
   var it = fork()
@@ -550,30 +528,6 @@ test "whoever comes and goes, every source has a place, and relays get all the o
 
 // ## A standby's slot that was lost
 
-// Returns a station in which lyon and nice are beneath the source, and have one slot each. Those go
-// to metz, which has the parent lyon and the standby nice.
-fn metz_with_a_standby() -> Field {
-  var it = station(2)
-  for name in ["lyon", "nice"] { it.add(name, 1) }
-  it.volunteers["metz"] = field.Volunteer { spare: 100 }
-  it.measure("metz", "lyon", :ms(10))
-  it.measure("metz", "nice", :ms(50))
-  it.check_in("metz")
-  expect it.parent("metz") == "lyon" and it.standby("metz") == "nice"
-  it
-}
-
-// Has the server call, and returns whom it's told to feed.
-fn Field.feed(edit self, name: Name) -> Text {
-  @call(name).feed.map(peer => Text(peer.name)).join(" ")
-}
-
-// Returns the server's line in TREE.
-fn Field.listing(self, name: Name) -> Text {
-  tree = replies.tree(@state)
-  tree.lines().first_where(line => line.starts_with("{name}@")) else panic("it's listed")
-}
-
 fn Field.expect_nice_to_stand_by_again(edit self) {
   @check_in("metz")
   expect @parent("metz") == "lyon" and @standby("metz") == "nice"
@@ -648,19 +602,6 @@ fn lyon_with_two_children() -> Field {
   for (name, slots) in [("lyon", 2), ("nice", 1), ("metz", 0)] { it.add(name, slots) }
   expect it.parents(["lyon", "nice", "metz"]) == "paris lyon lyon"
   it
-}
-
-// Starts a relay that had stopped, and returns the reply to its first call, which it hasn't yet
-// followed. Each server that the reply names must feed it.
-fn Field.restart(edit self, name: Name) -> Orders {
-  @volunteers[name].is_up = true
-  expect @report(name).route == 0 and @report(name).from is none
-  orders = @call(name)
-  for host in [orders.parent, orders.standby] {
-    if host is some(it) { expect @call(it.name).feed.any(peer => peer.name == name) }
-  }
-
-  orders
 }
 
 test "a relay that comes back isn't sent to the parent at which another has taken its place" {
@@ -817,19 +758,6 @@ test "the standby that's told again after a restart isn't put beneath the parent
 }
 
 // ## A move that fails
-
-// Returns a station in which nice gets the broadcast from lyon, and the orders that move it up to
-// paris, which it hasn't followed.
-fn nice_is_told_to_move() -> (Field, Orders) {
-  var it = station(1)
-  for (name, slots) in [("lyon", 1), ("nice", 0)] { it.add(name, slots) }
-  it.run(6s)
-  it.volunteers["paris"].spare = 200
-  it.check_in("paris")
-  orders = it.call("nice")
-  expect it.parent("nice") == "lyon" and orders.parent?.name == "paris"
-  (it, orders)
-}
 
 test "a relay whose new parent doesn't answer is given its old one again" {
   (start, move) = nice_is_told_to_move()
@@ -1007,43 +935,6 @@ test "no swap is begun for a slot at a silent source" {
 
 // ## The standby of a relay that's gone
 
-const towns: List<Name> = [
-  "paris", "lyon", "metz", "dijon", "nice", "caen", "brest", "pau", "lille", "nancy",
-]
-
-fn Field.reach_only(edit self, name: Name, hosts: [Name]) {
-  @volunteers[name].delays.clear()
-  for town in towns {
-    if not hosts.has(town) { @measure(name, town, :down) }
-  }
-}
-
-// Adds a relay that gets this parent and this standby, by reporting the others as down.
-fn Field.put(
-  edit self,
-  name: Name,
-  slots: Int,
-  parent: Name,
-  standby: Name? = none,
-  on: Networks = [],
-) {
-  @volunteers[name] = field.Volunteer { spare: slots * field.bitrate, networks: on }
-  @reach_only(name, [parent])
-  @check_in(name)
-  if standby is some(host) { @reach_only(name, [parent, host]) }
-  @check_in(name)
-  expect @volunteers[name].parent == parent and @volunteers[name].standby == standby
-}
-
-// Returns a station in which metz feeds nice, and caen has the parent lyon and the standby nice.
-fn nice_stands_by_for_caen(source_slots: Int) -> Field {
-  var it = station(source_slots)
-  for (name, slots) in [("lyon", 3), ("metz", 1)] { it.put(name, slots, "paris") }
-  it.put("nice", 1, "metz")
-  it.put("caen", 1, "lyon", standby: "nice")
-  it
-}
-
 // Has metz leave, and returns what nice is then told if it can reach these servers.
 fn Field.orphan_nice(edit self, hosts: [Name]) -> Orders {
   @leave("metz")
@@ -1186,15 +1077,10 @@ fn the_four() -> Field {
 }
 
 // Adds brest, which has no slots. Its delays to these servers are 10 ms, 20 ms and so on.
-fn Field.add_brest(edit self, hosts: [Name], on: Networks = []) {
+fn Field.add_brest(edit self, hosts: [Name], on: report.Networks = []) {
   @volunteers["brest"] = field.Volunteer { spare: 0, networks: on }
   for at, host in hosts { @measure("brest", host, :ms(10 + 10 * at)) }
   @check_in("brest")
-}
-
-fn Field.move_to(edit self, name: Name, networks: Networks) {
-  @volunteers[name].networks = networks
-  @check_in(name)
 }
 
 test "a standby is off the parent's networks, apart from those that the relay names itself" {
@@ -1319,15 +1205,6 @@ test "a silent source's networks are on the paths of its tree" {
   expect it.listing("paris").contains(" depth=gone ") and it.lose_lyon_and_nice() == "dijon"
 }
 
-// Has two servers that name ovh join, and has them doubted.
-fn Field.fail_ovh(edit self) {
-  for name in ["lille", "nancy"] {
-    @volunteers[name] = field.Volunteer { is_source: true, spare: 0, networks: ["ovh"] }
-    @check_in(name)
-    doubt(edit @state, @state.id_of(name) else panic("it has just joined"))
-  }
-}
-
 test "no swap is begun for a slot on a failing network" {
   var it = late_arrival(4)
   it.move_to("paris", ["ovh"])
@@ -1448,24 +1325,6 @@ test "a silent source's networks aren't listed once none of its tree is on the a
 }
 
 // ## Swaps
-
-// Runs the station, and checks that nobody is ever without a parent.
-fn Field.run_without_a_gap(edit self, duration: Duration) {
-  end = @now + duration
-  while @now < end {
-    @run(5s)
-    for name in @volunteers.keys() { expect @has_audio(name) }
-  }
-}
-
-// Returns a station in which c, with this many slots, is beneath a. Both a and b have two.
-fn late_arrival(slots: Int) -> Field {
-  var it = fork()
-  it.add("c", slots)
-  for name in ["d", "e", "f"] { it.add(name, 1) }
-  expect it.parents(["a", "b", "c"]) == "paris paris a"
-  it
-}
 
 test "a relay that's twice as strong as one above takes its place, once it has lasted five minutes" {
   var it = late_arrival(4)
@@ -1620,11 +1479,6 @@ test "the slot that a swap frees isn't taken by a relay that's making way in ano
 
 // ## Leaving servers
 
-fn Field.give_notice(edit self, name: Name) {
-  @volunteers[name].is_leaving = true
-  @check_in(name)
-}
-
 test "notice is recorded by the calls that record an address, and by no others" {
   var it = station(1)
   it.volunteers["lyon"] = field.Volunteer { spare: 0, is_leaving: true }
@@ -1662,16 +1516,6 @@ fn the_three_and_brest() -> Field {
   it.add_brest(["lyon", "nice", "metz"])
   expect it.parent("brest") == "lyon" and it.standby("brest") == "nice"
   it
-}
-
-// Has the relay make one call and follow the reply. Returns its parent and its standby.
-fn Field.next_route(edit self, name: Name) -> Text {
-  @follow(name, @call(name))
-  "{@parent(name)} {@standby(name)}"
-}
-
-fn Field.keeps_its_route(edit self, name: Name) -> Bool {
-  @call(name).route == @volunteers[name].route
 }
 
 test "a leaving server is given to nobody new, until it says that it's staying" {
@@ -1813,10 +1657,6 @@ test "a relay that's making way in a swap doesn't move to a leaving server" {
 
 // ## Handing over
 
-fn Field.forget_delays(edit self) {
-  for name in @volunteers.keys() { @volunteers[name].delays.clear() }
-}
-
 test "a leaving server's child goes to its standby, and is fed until it confirms" {
   var it = the_three_and_brest()
   it.volunteers["lyon"].is_leaving = true
@@ -1869,7 +1709,7 @@ test "a child isn't handed over to a standby that's leaving, doubted, down or of
   it.give_notice("lyon")
   match each(0..4) {
     0 => it.give_notice("nice")
-    1 => doubt(edit it.state, it.state.id_of("nice") else panic("it's known"))
+    1 => it.doubt("nice")
     2 => it.measure("brest", "nice", :down)
     else => {
       it.volunteers["nice"].from = none
@@ -2012,12 +1852,6 @@ test "a child doesn't give way in a full tree while it's being handed over" {
 
 // ## When a parent dies
 
-// Adds a relay that has no slots, and has yet to call. Its delays are 10 ms, 20 ms and so on.
-fn Field.enlist(edit self, name: Name, hosts: [Name], listeners: Listeners = 10) {
-  @volunteers[name] = field.Volunteer { spare: 0, listeners }
-  for at, host in hosts { @measure(name, host, :ms(10 + 10 * at)) }
-}
-
 test "a relay that switches to a standby that has dropped it isn't sent back, and nor is a newcomer" {
   var it = station(3)
   for (name, slots) in [("lyon", 2), ("nice", 1), ("metz", 4)] { it.put(name, slots, "paris") }
@@ -2041,12 +1875,6 @@ test "a relay that switches to a standby that has dropped it isn't sent back, an
   expect it.next_route("brest") == if is_slot_taken { "metz -" } else { "nice -" }
   it.enlist("caen", ["lyon", "nice", "metz"])
   expect it.next_route("caen") == "metz -"
-}
-
-// The relay has lost the broadcast, and will report this server as down.
-fn Field.lose(edit self, name: Name, host: Name) {
-  @volunteers[name].from = none
-  @measure(name, host, :down)
 }
 
 test "the relay that first reports a dead parent doesn't take its sibling's standby's slot" {

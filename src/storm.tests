@@ -1,7 +1,7 @@
 // Puts a station through lost and late calls, half-finished and failed moves, crashes and changes
 // of bandwidth. The rules are judged by what the volunteers hold, not by the planner's records.
 import random
-import ./field { bitrate, Field, Volunteer }
+import ./testing/field { bitrate, Field, Volunteer }
 import ./planner { Orders }
 import ./report { Name, Report }
 

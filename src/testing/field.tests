@@ -1,11 +1,12 @@
 // A station's volunteers, who follow the protocol as README.md gives it, for tests of the planner.
 // They know only what its replies tell them.
 import server/saved_state
-import ./planner { Orders, Station }
-import ./presence
-import ./report { Caller, Delay, Kbps, Listeners, Name, Networks, Report }
-import ./routes { Id }
-import ./state { Relay, State }
+import ../planner { Orders, Station }
+import ../presence
+import ../report { Caller, Delay, Kbps, Listeners, Name, Networks, Report }
+import ../routes { Id }
+import ../state { Relay, State }
+import ../replies
 
 pub const bitrate = 100
 
@@ -40,19 +41,7 @@ pub data Field {
   cut_off: Set<(Name, Name)> = Set(),
 }
 
-pub fn Field.add_source(edit self, name: Name, slots: Int) {
-  @volunteers[name] = Volunteer { is_source: true, spare: slots * bitrate }
-  @check_in(name)
-}
-
-pub fn Field.add(edit self, name: Name, slots: Int, listeners: Listeners = 10) {
-  @volunteers[name] = Volunteer { spare: slots * bitrate, listeners }
-  @check_in(name)
-}
-
-pub fn Field.parent(self, name: Name) -> Str { @volunteers[name].parent else "-" }
-
-pub fn Field.standby(self, name: Name) -> Str { @volunteers[name].standby else "-" }
+// ## Delivering a call, and checking the reply
 
 pub fn Field.report(self, name: Name) -> Report {
   it = @volunteers[name]
@@ -132,10 +121,6 @@ fn Field.check_needed_standbys(self, before: State, host: Name) {
   }
 }
 
-pub fn Field.is_doubted(self, name: Name) -> Bool {
-  @state.id_of(name) is some(id) and @state.relay(id).is_doubted
-}
-
 fn list_of(state: State, host: Name) -> List<Name> {
   host_id = state.id_of(host) else return []
   state.relay(host_id).feed.relays.map(id => Name(state.relay(id).name))
@@ -155,6 +140,41 @@ fn keeps_rules(before: State, after: State) -> Bool {
   var tx = saved_state.fake_tx("", Moment.epoch())
   saved_state.run_rules(before, after, edit tx)
   tx.broken_rule is none
+}
+
+// ## Joining and leaving
+
+pub fn Field.add_source(edit self, name: Name, slots: Int) {
+  @volunteers[name] = Volunteer { is_source: true, spare: slots * bitrate }
+  @check_in(name)
+}
+
+pub fn Field.add(edit self, name: Name, slots: Int, listeners: Listeners = 10) {
+  @volunteers[name] = Volunteer { spare: slots * bitrate, listeners }
+  @check_in(name)
+}
+
+// Adds a relay that gets this parent and this standby, by reporting the others as down.
+pub fn Field.put(
+  edit self,
+  name: Name,
+  slots: Int,
+  parent: Name,
+  standby: Name? = none,
+  on: Networks = [],
+) {
+  @volunteers[name] = Volunteer { spare: slots * bitrate, networks: on }
+  @reach_only(name, [parent])
+  @check_in(name)
+  if standby is some(host) { @reach_only(name, [parent, host]) }
+  @check_in(name)
+  expect @volunteers[name].parent == parent and @volunteers[name].standby == standby
+}
+
+// Adds a relay that has no slots, and has yet to call. Its delays are 10 ms, 20 ms and so on.
+pub fn Field.enlist(edit self, name: Name, hosts: [Name], listeners: Listeners = 10) {
+  @volunteers[name] = Volunteer { spare: 0, listeners }
+  for at, host in hosts { @measure(name, host, :ms(10 + 10 * at)) }
 }
 
 pub fn Field.leave(edit self, name: Name) {
@@ -177,6 +197,66 @@ pub fn Field.crash(edit self, name: Name) {
   }
 }
 
+// Starts a relay that had stopped, and returns the reply to its first call, which it hasn't yet
+// followed. Each server that the reply names must feed it.
+pub fn Field.restart(edit self, name: Name) -> Orders {
+  @volunteers[name].is_up = true
+  expect @report(name).route == 0 and @report(name).from is none
+  orders = @call(name)
+  for host in [orders.parent, orders.standby] {
+    if host is some(it) { expect @call(it.name).feed.any(peer => peer.name == name) }
+  }
+
+  orders
+}
+
+// ## Delays and failures
+
+pub fn Field.measure(edit self, name: Name, host: Name, delay: Delay) {
+  @volunteers[name].delays[host] = delay
+}
+
+// The relay has lost the broadcast, and will report this server as down.
+pub fn Field.lose(edit self, name: Name, host: Name) {
+  @volunteers[name].from = none
+  @measure(name, host, :down)
+}
+
+pub const towns: List<Name> = [
+  "paris", "lyon", "metz", "dijon", "nice", "caen", "brest", "pau", "lille", "nancy",
+]
+
+// The relay will report every other town as down.
+pub fn Field.reach_only(edit self, name: Name, hosts: [Name]) {
+  @volunteers[name].delays.clear()
+  for town in towns {
+    if not hosts.has(town) { @measure(name, town, :down) }
+  }
+}
+
+pub fn Field.forget_delays(edit self) {
+  for name in @volunteers.keys() { @volunteers[name].delays.clear() }
+}
+
+// Has the planner doubt this server, without any relay's report.
+pub fn Field.doubt(edit self, name: Name) {
+  id = @state.id_of(name) else panic("{name} hasn't joined")
+  @state.update(id, relay => { relay.is_doubted = true })
+}
+
+// Has two servers that name ovh join, and has them doubted.
+pub fn Field.fail_ovh(edit self) {
+  for name in ["lille", "nancy"] {
+    @volunteers[name] = Volunteer { is_source: true, spare: 0, networks: ["ovh"] }
+    @check_in(name)
+    @doubt(name)
+  }
+}
+
+// ## Calling, and following the reply
+
+pub fn Field.call(edit self, name: Name) -> Orders { @deliver(name, @report(name)) }
+
 pub fn Field.follow(edit self, name: Name, orders: Orders) {
   edit it = @volunteers[name]
   it.feed = orders.feed.map(peer => peer.name)
@@ -197,7 +277,12 @@ pub fn Field.stay(edit self, name: Name, orders: Orders) {
   it.delays[new_parent.name] = :down
 }
 
-pub fn Field.call(edit self, name: Name) -> Orders { @deliver(name, @report(name)) }
+// A relay that isn't getting the broadcast tries its parent, and then its standby.
+pub fn Field.tune_in(edit self, name: Name) {
+  if @has_audio(name) { return }
+  hosts = [@volunteers[name].parent, @volunteers[name].standby].filter_map(host => host)
+  @volunteers[name].from = hosts.first_where(host => @would_send(host, name))
+}
 
 // Calls and follows the orders, until there's nothing to confirm.
 pub fn Field.check_in(edit self, name: Name) {
@@ -208,6 +293,32 @@ pub fn Field.check_in(edit self, name: Name) {
   }
 
   panic("the planner keeps changing its mind")
+}
+
+// Has the server call, and returns whom it's told to feed.
+pub fn Field.feed(edit self, name: Name) -> Text {
+  @call(name).feed.map(peer => Text(peer.name)).join(" ")
+}
+
+// Has the relay make one call and follow the reply. Returns its parent and its standby.
+pub fn Field.next_route(edit self, name: Name) -> Text {
+  @follow(name, @call(name))
+  "{@parent(name)} {@standby(name)}"
+}
+
+// Has the relay call, and returns whether it's told the route that it has.
+pub fn Field.keeps_its_route(edit self, name: Name) -> Bool {
+  @call(name).route == @volunteers[name].route
+}
+
+pub fn Field.move_to(edit self, name: Name, networks: Networks) {
+  @volunteers[name].networks = networks
+  @check_in(name)
+}
+
+pub fn Field.give_notice(edit self, name: Name) {
+  @volunteers[name].is_leaving = true
+  @check_in(name)
 }
 
 // Has everyone who's up check in every five seconds, for this long.
@@ -221,8 +332,33 @@ pub fn Field.run(edit self, duration: Duration) {
   }
 }
 
+// Runs the station, and checks that nobody is ever without a parent.
+pub fn Field.run_without_a_gap(edit self, duration: Duration) {
+  end = @now + duration
+  while @now < end {
+    @run(5s)
+    for name in @volunteers.keys() { expect @has_audio(name) }
+  }
+}
+
+// ## Looking, without a call
+
+pub fn Field.parent(self, name: Name) -> Str { @volunteers[name].parent else "-" }
+
+pub fn Field.standby(self, name: Name) -> Str { @volunteers[name].standby else "-" }
+
 pub fn Field.parents(self, names: [Name]) -> Text {
   names.map(name => Text(@parent(name))).join(" ")
+}
+
+// Returns the server's line in TREE.
+pub fn Field.listing(self, name: Name) -> Text {
+  tree = replies.tree(@state)
+  tree.lines().first_where(line => line.starts_with("{name}@")) else panic("it's listed")
+}
+
+pub fn Field.is_doubted(self, name: Name) -> Bool {
+  @state.id_of(name) is some(id) and @state.relay(id).is_doubted
 }
 
 // Whether the broadcast really reaches this volunteer.
@@ -240,11 +376,4 @@ pub fn Field.has_slot_for(self, host: Name, name: Name) -> Bool {
   host_id = @state.id_of(host) else return false
   id = @state.id_of(name) else return false
   @state.relay(host_id).feed.relays.has(id)
-}
-
-// A relay that isn't getting the broadcast tries its parent, and then its standby.
-pub fn Field.tune_in(edit self, name: Name) {
-  if @has_audio(name) { return }
-  hosts = [@volunteers[name].parent, @volunteers[name].standby].filter_map(host => host)
-  @volunteers[name].from = hosts.first_where(host => @would_send(host, name))
 }
