@@ -5,7 +5,6 @@ import ./testing/field { bitrate, Field, Volunteer }
 import ./orphans { ancestors, path_up_from }
 import ./replies
 import ./report { Name, Networks }
-import ./storm { Storm }
 
 const companies: List<Name> = ["free", "gandi", "ovh", "roubaix", "scaleway"]
 
@@ -43,17 +42,10 @@ pub fn Trial.new(seed: u64) -> Trial {
 
 fn Trial.some_name(edit self) -> Name { @names[@rng.below(@names.size)] }
 
-fn some_networks(edit rng: random.Rng) -> Networks {
+pub fn some_networks(edit rng: random.Rng) -> Networks {
   var drawn = copy companies
   rng.shuffle(edit drawn)
   drawn.first_items([0, 1, 1, 1, 2, 4][rng.below(6)]).sorted()
-}
-
-pub fn name_networks(edit storm: Storm) {
-  for name in storm.names {
-    networks = some_networks(edit storm.rng)
-    storm.field.volunteers[name].networks = networks
-  }
 }
 
 // Everyone checks in, in a drawn order, and some name other networks than before.

@@ -11,7 +11,6 @@ import ./losses { Losses }
 import ./networks { Trial }
 import ./orphans { Outage }
 import ./replies
-import ./storm { Storm }
 
 test "relays fill the slots nearest the source, and wait when there are none" {
   var it = station(2)
@@ -38,7 +37,7 @@ test "nobody is put beneath a relay until it says that it has the broadcast" {
 
 test "a route is repeated until it's confirmed" {
   var it = station(2)
-  it.volunteers["a"] = field.Volunteer { spare: 0 }
+  it.enlist("a", [])
   lost = it.call("a")
   expect it.call("a") == lost and lost.again == 0s
 
@@ -113,7 +112,7 @@ test "a relay that calls but never confirms its route is given up on" {
   expect it.call("paris").feed.size == 1
   it.run(5s)
   it.add("b", 0)
-  expect it.call("paris").feed.map(peer => peer.name) == ["b"]
+  expect it.call_for_feed("paris") == "b"
 }
 
 test "a branch whose top never gets the broadcast moves away from it" {
@@ -167,7 +166,7 @@ test "nobody is cut off while only the source and one relay can reach the planne
   before = copy it.volunteers
   for name in silent { it.volunteers[name].is_up = false }
   it.run(40s)
-  expect it.feed("paris") == "nice metz brest caen lyon"
+  expect it.call_for_feed("paris") == "nice metz brest caen lyon"
 
   for name in silent {
     it.now += 1s
@@ -192,8 +191,7 @@ test "when most relays die, one that has lost the broadcast is still given a par
 
   for name in dead { it.crash(name) }
   it.run(each(0s, 1m))  // It may take lyon a while to notice.
-  it.volunteers["lyon"].from = none
-  it.measure("lyon", "nice", :down)
+  it.lose("lyon", "nice")
   it.run(25s)
   expect it.parent("lyon") == "paris"
 }
@@ -231,7 +229,7 @@ test "ten seconds of a fault are counted, and only an off-air relay that calls m
 
   it.volunteers["waiting"].is_up = true
   it.run(20s)
-  expect it.feed("paris") == "lyon waiting"
+  expect it.call_for_feed("paris") == "lyon waiting"
 }
 
 // ## Delays and free slots
@@ -273,10 +271,8 @@ test "a relay moves up to a free slot, and holds its old one until it confirms" 
   var it = chain()
   it.volunteers["paris"].spare = 200
   it.check_in("paris")
-  orders = it.call("c")
-  expect orders.parent?.name == "paris" and it.call("b").feed.size == 1
+  expect it.next_route("c") == "paris -" and it.call("b").feed.size == 1
 
-  it.follow("c", orders)
   it.check_in("c")
   expect it.call("b").feed.is_empty()
 }
@@ -377,8 +373,7 @@ test "a relay that's on the air isn't moved up to a server whose child has just 
   expect it.parents(["c", "d", "e"]) == "a b d"
 
   it.crash("a")
-  it.volunteers["c"].from = none
-  it.measure("c", "a", :down)
+  it.lose("c", "a")
   for name in ["c", "e"] { it.check_in(name) }
   expect it.parent("e") == "d" and it.has_audio("e")
 }
@@ -438,12 +433,12 @@ test "a server whose bandwidth falls drops standbys first, and then its smallest
   expect it.parents(["c", "d", "e"]) == "a a b" and it.standby("e") == "a"
 
   it.volunteers["a"].spare = 200
-  expect it.call("a").feed.map(peer => peer.name) == ["c", "d"]
+  expect it.call_for_feed("a") == "c d"
 
   it.add("f", 0, listeners: 40)
   expect it.parent("f") == "d"
   it.volunteers["a"].spare = 100
-  expect it.call("a").feed.map(peer => peer.name) == ["d"]
+  expect it.call_for_feed("a") == "d"
 
   orders = it.call("c")
   expect orders.parent is none and orders.standby is none
@@ -499,7 +494,7 @@ test "a source that restarts gets back into a full plan, though a relay was wait
   var it = crowded(1)
   it.add_source("paris", 1)
   it.leave("paris")
-  it.volunteers["a"] = field.Volunteer { spare: 0 }
+  it.enlist("a", [])
   _ = it.is_let_in("a")
   expect it.is_let_in("paris")
 }
@@ -531,13 +526,13 @@ test "whoever comes and goes, every source has a place, and relays get all the o
 fn Field.expect_nice_to_stand_by_again(edit self) {
   @check_in("metz")
   expect @parent("metz") == "lyon" and @standby("metz") == "nice"
-  expect @feed("nice") == "metz" and @listing("nice").contains("slots=1/1")
+  expect @call_for_feed("nice") == "metz" and @listing("nice").contains("slots=1/1")
 }
 
 test "a standby whose bandwidth dipped feeds the relay again" {
   var it = metz_with_a_standby()
   it.volunteers["nice"].spare = 0
-  expect it.feed("nice") == ""
+  expect it.call_for_feed("nice") == ""
   it.volunteers["nice"].spare = 100
   it.check_in("nice")
   it.expect_nice_to_stand_by_again()
@@ -546,7 +541,7 @@ test "a standby whose bandwidth dipped feeds the relay again" {
 test "a standby feeds the relay again once the newcomer that took its slot has left" {
   var it = metz_with_a_standby()
   it.add("brest", 0)
-  expect it.parent("brest") == "nice" and it.feed("nice") == "brest"
+  expect it.parent("brest") == "nice" and it.call_for_feed("nice") == "brest"
   it.leave("brest")
   it.expect_nice_to_stand_by_again()
 }
@@ -560,7 +555,7 @@ test "a relay that's off the air keeps its standby's slot" {
   it.volunteers["lyon"].from = none
   it.check_in("lyon")
   it.add("brest", 0)
-  expect it.parent("brest") == "-" and it.feed("nice") == "metz"
+  expect it.parent("brest") == "-" and it.call_for_feed("nice") == "metz"
 }
 
 test "a standby that still has no room is replaced, or else withdrawn" {
@@ -622,7 +617,7 @@ test "a relay that comes back isn't sent to the parent at which another has take
   it.follow("lyon", orders)
   for name in ["lyon", "metz"] { it.check_in(name) }
   expect it.parents(["lyon", "nice", "metz"]) == "nice paris lyon"
-  expect it.feed("lyon") == "metz" and it.feed("paris") == "nice"
+  expect it.call_for_feed("lyon") == "metz" and it.call_for_feed("paris") == "nice"
 }
 
 test "a relay that comes back at once gets its place again, and keeps its children" {
@@ -651,10 +646,10 @@ test "a standby that's given to a relay that comes back isn't then put beneath i
   }
 
   expect (orders.standby?.name == "nice") == (confirmed == 2)
-  it.volunteers["brest"].delays = Map.of_pairs([("metz", :down), ("lyon", :down)])
-  it.measure("nice", "paris", :down)
+  it.volunteers["brest"].delays.clear()
+  for host in ["metz", "lyon"] { it.lose("brest", host) }
+  it.lose("nice", "paris")
   for name in ["brest", "nice"] {
-    it.volunteers[name].from = none
     it.check_in(name)
     var above: Text = orders.standby?.name else "-"
     while above != "-" {
@@ -693,7 +688,7 @@ test "a relay that left partway through a move can come back" {
 
   it.follow("b", it.restart("b"))
   for name in ["b", "c"] { it.check_in(name) }
-  expect it.parents(["b", "c"]) == "a b" and it.feed("paris") == "a d"
+  expect it.parents(["b", "c"]) == "a b" and it.call_for_feed("paris") == "a d"
 }
 
 test "a delayed call with route 0 doesn't let a silent relay's parent be put beneath it" {
@@ -765,14 +760,14 @@ test "a relay whose new parent doesn't answer is given its old one again" {
   it.stay("nice", move)
   orders = it.call("nice")
   expect orders.route > move.route and orders.parent?.name == "lyon" and orders.again == 0s
-  expect it.feed("lyon") == "nice"
+  expect it.call_for_feed("lyon") == "nice"
 
   // If that reply is lost, the same call gets it again.
   expect it.call("nice") == orders
 
   it.follow("nice", orders)
   expect it.call("nice") == Orders { ..orders, again: 5s }
-  expect it.feed("lyon") == "nice" and it.feed("paris") == "lyon"
+  expect it.call_for_feed("lyon") == "nice" and it.call_for_feed("paris") == "lyon"
 }
 
 test "a move is repeated unless the new parent is down, and the old one is there and has the slot" {
@@ -782,7 +777,7 @@ test "a move is repeated unless the new parent is down, and the old one is there
   match each(0..4) {
     0 => {
       it.volunteers["lyon"].spare = 0
-      expect it.feed("lyon") == ""
+      expect it.call_for_feed("lyon") == ""
     }
     1 => it.leave("lyon")
     2 => it.measure("nice", "paris", :ms(10))
@@ -796,7 +791,7 @@ test "a relay that's partway through a move keeps its slot at its old parent" {
   (start, _) = nice_is_told_to_move()
   var it = start
   it.add("brest", 0)
-  expect it.parent("brest") == "-" and it.feed("lyon") == "nice"
+  expect it.parent("brest") == "-" and it.call_for_feed("lyon") == "nice"
 }
 
 test "a server whose bandwidth falls drops any standby before a relay that's moving away" {
@@ -816,7 +811,7 @@ test "a server whose bandwidth falls drops any standby before a relay that's mov
 
   for (spare, fed) in [(200, "brest nice"), (100, "brest")] {
     it.volunteers["lyon"].spare = spare
-    expect it.feed("lyon") == fed
+    expect it.call_for_feed("lyon") == fed
   }
 }
 
@@ -914,8 +909,7 @@ test "a silent source's child only moves to the tree of a source that still call
 
 test "a child that can't get the broadcast from a silent source lets go, and is then placed" {
   var it = with_paris_silent()
-  it.volunteers["lyon"].from = none
-  it.measure("lyon", "paris", :down)
+  it.lose("lyon", "paris")
   orders = it.call("lyon")
   expect orders.parent is none and orders.again == 0s
   it.follow("lyon", orders)
@@ -1009,14 +1003,12 @@ test "an orphan that waits on a path through a silent relay is placed once the s
   expect it.listing("brest").contains(" depth=gone ")
 
   it.leave("metz")
-  it.volunteers["nice"].from = none
-  it.volunteers["nice"].delays = Map.of_pairs([("paris", :down), ("dijon", :down)])
+  it.volunteers["nice"].delays.clear()
+  for host in ["paris", "dijon"] { it.lose("nice", host) }
   it.check_in("nice")
   expect it.parent("nice") == "-"
 
-  orders = it.call("nancy")
-  expect orders.standby is none and it.call("nice").parent is none
-  it.follow("nancy", orders)
+  expect it.next_route("nancy") == "lyon -" and it.call("nice").parent is none
   it.check_in("nancy")
   expect it.call("nice").parent?.name == "lyon"
 }
@@ -1076,17 +1068,11 @@ fn the_four() -> Field {
   it
 }
 
-// Adds brest, which has no slots. Its delays to these servers are 10 ms, 20 ms and so on.
-fn Field.add_brest(edit self, hosts: [Name], on: report.Networks = []) {
-  @volunteers["brest"] = field.Volunteer { spare: 0, networks: on }
-  for at, host in hosts { @measure("brest", host, :ms(10 + 10 * at)) }
-  @check_in("brest")
-}
-
 test "a standby is off the parent's networks, apart from those that the relay names itself" {
   var it = the_four()
   is_on_ovh = each(false, true)
-  it.add_brest(["lyon", "nice", "metz", "caen"], on: if is_on_ovh { ["ovh"] } else { [] })
+  it.enlist("brest", ["lyon", "nice", "metz", "caen"], on: if is_on_ovh { ["ovh"] } else { [] })
+  it.check_in("brest")
   (standby, ending) = if is_on_ovh { ("nice", " networks=ovh") } else { ("metz", "") }
   expect it.parent("brest") == "lyon" and it.standby("brest") == standby
   expect it.listing("brest").ends_with(" listeners=10{ending}")
@@ -1094,13 +1080,14 @@ test "a standby is off the parent's networks, apart from those that the relay na
 
 test "a standby is replaced by one with fewer networks in common, and is kept in a tie" {
   var it = the_four()
-  it.add_brest(["lyon", "nice", "metz", "caen"])
-  it.move_to("metz", ["free", "ovh"])
+  it.enlist("brest", ["lyon", "nice", "metz", "caen"])
+  it.check_in("brest")
+  it.report_networks("metz", ["free", "ovh"])
   expect it.call("brest").standby?.name == "caen"
 
   it.check_in("brest")
   before = it.call("brest")
-  it.move_to("caen", ["ovh"])
+  it.report_networks("caen", ["ovh"])
   expect it.call("brest") == before
 }
 
@@ -1109,7 +1096,8 @@ test "a network that's named further up a standby's path is in common too" {
   for name in ["lyon", "nice"] { it.put(name, 1, "paris", on: ["ovh"]) }
   it.put("metz", 1, "paris", on: ["free"])
   for (name, parent) in [("caen", "nice"), ("dijon", "metz")] { it.put(name, 1, parent) }
-  it.add_brest(["lyon", "caen", "dijon"])
+  it.enlist("brest", ["lyon", "caen", "dijon"])
+  it.check_in("brest")
   expect it.parent("brest") == "lyon" and it.standby("brest") == "dijon"
 }
 
@@ -1120,7 +1108,8 @@ test "a server in common counts for more than any number of networks" {
   it.put("metz", 1, "lyon", on: ["ovh"])
   it.put("caen", 1, "lyon")
   it.put("dijon", 1, "nice", on: ["free"])
-  it.add_brest(["metz", "caen", "dijon"])
+  it.enlist("brest", ["metz", "caen", "dijon"])
+  it.check_in("brest")
   expect it.parent("brest") == "metz" and it.standby("brest") == "dijon"
 }
 
@@ -1137,20 +1126,18 @@ fn three_on_ovh(metz_slots: Int = 1, caen_slots: Int = 1) -> Field {
   it
 }
 
-// Has brest report lyon and nice as down, and returns the parent that it's told.
+// Has brest report lyon and nice as down, and returns the route that it's told.
 fn Field.lose_lyon_and_nice(edit self) -> Text {
-  @volunteers["brest"].from = none
-  @volunteers["brest"].delays =
-    Map.of_pairs([("lyon", :down), ("nice", :down), ("metz", :ms(10)), ("caen", :ms(50))])
-  orders = @call("brest")
-  @follow("brest", orders)
+  @volunteers["brest"].delays = Map.of_pairs([("metz", :ms(10)), ("caen", :ms(50))])
+  for host in ["lyon", "nice"] { @lose("brest", host) }
+  route = @next_route("brest")
   @check_in("brest")
-  orders.parent?.name else "-"
+  route
 }
 
 test "a relay is kept off a failing network from the call that shows it, until its servers call" {
   var it = three_on_ovh()
-  expect it.lose_lyon_and_nice() == "caen"
+  expect it.lose_lyon_and_nice() == "caen -"
   expect it.parent("brest") == "caen" and it.standby("brest") == "-"
 
   for name in ["lyon", "metz"] { it.check_in(name) }
@@ -1159,20 +1146,20 @@ test "a relay is kept off a failing network from the call that shows it, until i
 
 test "a relay is sent to a failing network if no other server has room" {
   var it = three_on_ovh(caen_slots: 0)
-  expect it.lose_lyon_and_nice() == "metz"
+  expect it.lose_lyon_and_nice() == "metz -"
 }
 
 test "a relay takes an idle standby's slot before a free one on a failing network" {
   var it = three_on_ovh(metz_slots: 2, caen_slots: 3)
   for name in ["pau", "lille"] { it.put(name, 0, "caen") }
   it.put("dijon", 0, "metz", standby: "caen")
-  expect it.lose_lyon_and_nice() == "caen" and it.feed("caen") == "pau lille brest"
+  expect it.lose_lyon_and_nice() == "caen -" and it.call_for_feed("caen") == "pau lille brest"
 }
 
 test "a network isn't failing for a server that's gone, or that doesn't name it" {
   var it = three_on_ovh()
-  if each(true, false) { it.leave("nice") } else { it.move_to("nice", ["gandi"]) }
-  expect it.lose_lyon_and_nice() == "metz"
+  if each(true, false) { it.leave("nice") } else { it.report_networks("nice", ["gandi"]) }
+  expect it.lose_lyon_and_nice() == "metz -"
 }
 
 test "a relay keeps its parent or its standby on a failing network, and goes to that standby first" {
@@ -1198,16 +1185,16 @@ test "a silent source's networks are on the paths of its tree" {
   var it = three_on_ovh()
   it.add_source("lille", 1)
   it.put("dijon", 1, "lille")
-  it.move_to("paris", ["ovh"])
+  it.report_networks("paris", ["ovh"])
   for name in ["lyon", "nice", "metz", "caen"] { it.measure(name, "dijon", :down) }
   it.volunteers["paris"].is_up = false
   it.run(25s)
-  expect it.listing("paris").contains(" depth=gone ") and it.lose_lyon_and_nice() == "dijon"
+  expect it.listing("paris").contains(" depth=gone ") and it.lose_lyon_and_nice() == "dijon -"
 }
 
 test "no swap is begun for a slot on a failing network" {
   var it = late_arrival(4)
-  it.move_to("paris", ["ovh"])
+  it.report_networks("paris", ["ovh"])
   it.run(295s)
   it.now += 5s
   it.fail_ovh()
@@ -1222,7 +1209,7 @@ test "a relay that's making way in a swap doesn't move to a failing network" {
   var it = late_arrival(4)
   it.run(5m)
   weaker = it.state.relay(it.state.swaps[0].weaker).name
-  it.move_to("paris", ["ovh"])
+  it.report_networks("paris", ["ovh"])
   it.fail_ovh()
   for name in ["c", "d", "e", "f", weaker] { it.check_in(name) }
   expect it.parent(weaker) == "paris"
@@ -1236,7 +1223,7 @@ test "a relay that's making way in a swap doesn't move to a failing network" {
 // Returns a station in which lyon feeds caen and brest, whose standbys are metz and nice.
 fn station_at_risk() -> Field {
   var it = station(3)
-  it.move_to("paris", ["studio"])
+  it.report_networks("paris", ["studio"])
   it.put("lyon", 2, "paris", on: ["ovh"])
   it.put("nice", 1, "paris", on: ["ovh"])
   it.put("metz", 1, "paris", on: ["free"])
@@ -1290,7 +1277,7 @@ test "a silent source counts as a parent, but not as a standby, and its listener
   var it = station_at_risk()
   it.add_source("lille", 1)
   it.put("pau", 0, "lille")
-  it.move_to("lille", ["gandi"])
+  it.report_networks("lille", ["gandi"])
   it.volunteers["paris"].spare = 400
   it.check_in("paris")
   it.reach_only("pau", ["lille", "paris"])
@@ -1313,7 +1300,7 @@ test "a silent source counts as a parent, but not as a standby, and its listener
 
 test "a silent source's networks aren't listed once none of its tree is on the air" {
   var it = station(1)
-  it.move_to("paris", ["studio"])
+  it.report_networks("paris", ["studio"])
   it.add("lyon", 0)
   it.volunteers["paris"].is_up = false
   it.run(25s)
@@ -1513,7 +1500,8 @@ fn the_three() -> Field {
 // In this one, brest has the parent lyon and the standby nice.
 fn the_three_and_brest() -> Field {
   var it = the_three()
-  it.add_brest(["lyon", "nice", "metz"])
+  it.enlist("brest", ["lyon", "nice", "metz"])
+  it.check_in("brest")
   expect it.parent("brest") == "lyon" and it.standby("brest") == "nice"
   it
 }
@@ -1521,7 +1509,8 @@ fn the_three_and_brest() -> Field {
 test "a leaving server is given to nobody new, until it says that it's staying" {
   var it = the_three()
   it.give_notice("lyon")
-  it.add_brest(["lyon", "nice", "metz"])
+  it.enlist("brest", ["lyon", "nice", "metz"])
+  it.check_in("brest")
   expect it.parent("brest") == "nice" and it.standby("brest") == "metz"
 
   it.volunteers["lyon"].is_leaving = false
@@ -1535,9 +1524,9 @@ test "a leaving server is given to nobody new, until it says that it's staying" 
 test "a leaving standby is replaced, or else withdrawn" {
   var it = the_three_and_brest()
   it.give_notice("nice")
-  expect it.next_route("brest") == "lyon metz" and it.feed("nice") == "brest"
+  expect it.next_route("brest") == "lyon metz" and it.call_for_feed("nice") == "brest"
   it.check_in("brest")
-  expect it.feed("nice") == ""
+  expect it.call_for_feed("nice") == ""
 
   it.give_notice("metz")
   expect it.next_route("brest") == "lyon -"
@@ -1550,7 +1539,7 @@ test "a leaving standby whose bandwidth dipped doesn't feed the relay again" {
     it.give_notice("nice")
   }
 
-  expect it.next_route("metz") == "lyon -" and it.feed("nice") == ""
+  expect it.next_route("metz") == "lyon -" and it.call_for_feed("nice") == ""
 }
 
 test "nobody moves up to a leaving server, but it moves up itself" {
@@ -1626,7 +1615,7 @@ test "a tree is full though a leaving server has a free slot, and nobody gives w
   it.put("brest", 0, "lyon")
   it.give_notice("lyon")
   it.add("caen", 1)
-  expect it.feed("paris") == "lyon caen" and it.feed("lyon") == "brest"
+  expect it.call_for_feed("paris") == "lyon caen" and it.call_for_feed("lyon") == "brest"
 }
 
 test "no swap is begun for a slot at a leaving server, or if all the room is at such servers" {
@@ -1665,10 +1654,10 @@ test "a leaving server's child goes to its standby, and is fed until it confirms
   it.measure("brest", "metz", :ms(each(30, 5)))
   orders = it.call("brest")
   expect orders.parent?.name == "nice" and orders.standby is none and orders.again == 0s
-  expect it.feed("lyon") == "brest"
+  expect it.call_for_feed("lyon") == "brest"
 
   it.follow("brest", orders)
-  expect it.next_route("brest") == "nice metz" and it.feed("lyon") == ""
+  expect it.next_route("brest") == "nice metz" and it.call_for_feed("lyon") == ""
 }
 
 test "children that have nowhere to go stay, and are handed over once there's room" {
@@ -1688,7 +1677,7 @@ test "children that have nowhere to go stay, and are handed over once there's ro
     it.check_in(name)
   }
 
-  expect it.feed("lyon") == ""
+  expect it.call_for_feed("lyon") == ""
 }
 
 test "a child that's handed over takes an idle standby's slot, and its branch goes with it" {
@@ -1756,7 +1745,7 @@ test "a leaving source hands its children over to another source's tree" {
   expect it.keeps_its_route("a")
   it.add_source("lille", 1)
   it.run_without_a_gap(5s)
-  expect it.parents(["a", "b", "c"]) == "lille a b" and it.feed("paris") == ""
+  expect it.parents(["a", "b", "c"]) == "lille a b" and it.call_for_feed("paris") == ""
 }
 
 test "a child stays while its handover would put another relay's standby beneath that one's parent" {
@@ -1780,7 +1769,7 @@ test "a leaving standby isn't replaced by its own child, which could then not be
     it.check_in(name)
   }
 
-  expect it.feed("lyon") == ""
+  expect it.call_for_feed("lyon") == ""
 }
 
 // Returns a station in which lyon feeds caen, and brest has the parent nice and the standby caen.
@@ -1826,7 +1815,7 @@ test "a child whose new parent doesn't answer stays with the leaving server, and
   it.give_notice("lyon")
   it.stay("brest", it.call("brest"))
   for route in ["lyon -", "metz -"] {
-    expect it.next_route("brest") == route and it.feed("lyon") == "brest"
+    expect it.next_route("brest") == route and it.call_for_feed("lyon") == "brest"
   }
 }
 
@@ -1836,7 +1825,7 @@ test "a relay that has switched to a leaving standby keeps it until it's handed 
   it.crash("lyon")
   it.tune_in("brest")
   for route in ["nice -", "metz -"] {
-    expect it.next_route("brest") == route and it.feed("nice") == "brest"
+    expect it.next_route("brest") == route and it.call_for_feed("nice") == "brest"
   }
 }
 
@@ -1856,7 +1845,8 @@ test "a relay that switches to a standby that has dropped it isn't sent back, an
   var it = station(3)
   for (name, slots) in [("lyon", 2), ("nice", 1), ("metz", 4)] { it.put(name, slots, "paris") }
   it.forget_delays()
-  it.add_brest(["lyon", "nice", "metz"])
+  it.enlist("brest", ["lyon", "nice", "metz"])
+  it.check_in("brest")
   expect it.parent("brest") == "lyon" and it.standby("brest") == "nice"
 
   it.crash("lyon")
@@ -1891,7 +1881,7 @@ test "the relay that first reports a dead parent doesn't take its sibling's stan
 
   it.crash("lyon")
   it.lose("caen", "lyon")
-  expect it.next_route("caen") == "- -" and it.feed("nice") == "brest"
+  expect it.next_route("caen") == "- -" and it.call_for_feed("nice") == "brest"
   it.volunteers["brest"].from = "nice"
   expect it.next_route("brest") == "nice -"
 }
@@ -2007,57 +1997,4 @@ test "in a drawn station, no standby holds up a handover for good, and each is t
   var it = Trial(u64(each(0..100)))
   handovers.wait_for_handovers(edit it)
   handovers.check_none_is_held_up(it.field)
-}
-
-test "the rules hold throughout a storm where servers give notice, and the trees settle" {
-  set_time_limit(120s)
-  var it = Storm(u64(each(0..60)))
-  it.calm(290s)
-  for n in 0..600 {
-    if n % 40 == 0 { it.change_a_mind() }
-    it.step()
-    it.check_rules()
-  }
-
-  it.calm(15m)
-  it.check_no_server_is_overbooked()
-  handovers.check_none_is_held_up(it.field)
-  settled = it.field.highest_route
-  it.calm(30s)
-  expect it.field.highest_route == settled
-}
-
-test "in a storm where servers name networks, RISK agrees with a slow model, and the trees settle" {
-  set_time_limit(120s)
-  var it = Storm(u64(each(0..40)))
-  networks.name_networks(edit it)
-  it.calm(290s)
-  for _ in 0..600 {
-    it.step()
-    it.check_rules()
-    expect replies.risk(it.field.state) == networks.slow_risk(it.field)
-  }
-
-  it.calm(15m)
-  it.check_no_slot_is_wasted()
-  settled = it.field.highest_route
-  it.calm(30s)
-  expect it.field.highest_route == settled
-}
-
-test "the rules hold throughout a storm, and afterward the trees fill up and stop changing" {
-  set_time_limit(120s)
-  var it = Storm(u64(each(0..200)))
-  it.calm(290s)  // The first swaps will begin during the storm.
-  for _ in 0..600 {
-    it.step()
-    it.check_rules()
-  }
-
-  it.calm(15m)
-  it.check_no_server_is_overbooked()
-  it.check_no_slot_is_wasted()
-  settled = it.field.highest_route
-  it.calm(30s)
-  expect it.field.highest_route == settled
 }

@@ -2,10 +2,13 @@
 // of bandwidth. The rules are judged by what the volunteers hold, not by the planner's records.
 import random
 import ./testing/field { bitrate, Field, Volunteer }
+import ./handovers
+import ./networks
 import ./planner { Orders }
+import ./replies
 import ./report { Name, Report }
 
-pub data Storm {
+data Storm {
   rng: random.Rng,
   field: Field = Field {},
   names: List<Name> = [],
@@ -16,7 +19,7 @@ pub data Storm {
 }
 
 // Each seed gives a station with one or two sources, and up to a dozen relays.
-pub fn Storm.new(seed: u64) -> Storm {
+fn Storm.new(seed: u64) -> Storm {
   var storm = Storm { rng: random.new(seed) }
   for _ in 0..1 + storm.rng.below(2) { storm.enlist(is_source: true) }
   for _ in 0..3 + storm.rng.below(10) { storm.enlist(is_source: false) }
@@ -32,6 +35,57 @@ fn Storm.enlist(edit self, is_source: Bool) {
 }
 
 fn Storm.some_slots(edit self) -> Int { [0, 0, 1, 2, 2, 3, 4, 8][@rng.below(8)] }
+
+fn Storm.name_networks(edit self) {
+  for name in @names {
+    drawn = networks.some_networks(edit @rng)
+    @field.volunteers[name].networks = drawn
+  }
+}
+
+// Runs a storm between two calms, and checks the rules after each step. `take_step` is given the
+// step's number.
+fn Storm.run(edit self, take_step: fn(edit Storm, Int)) {
+  @calm(290s)  // The first swaps will begin during the storm.
+  for n in 0..600 {
+    take_step(edit self, n)
+    @check_rules()
+  }
+
+  @calm(15m)
+  @check_no_server_is_overbooked()
+  @check_trees_have_settled()
+}
+
+test "the rules hold throughout a storm, and afterward the trees fill up and stop changing" {
+  set_time_limit(120s)
+  var it = Storm(u64(each(0..200)))
+  it.run((storm, _) => storm.step())
+  it.check_no_slot_is_wasted()
+}
+
+test "the rules hold throughout a storm where servers give notice, and the trees settle" {
+  set_time_limit(120s)
+  var it = Storm(u64(each(0..60)))
+  it.run((storm, n) => {
+    if n % 40 == 0 { storm.change_a_mind() }
+    storm.step()
+  })
+
+  handovers.check_none_is_held_up(it.field)
+}
+
+test "in a storm where servers name networks, RISK agrees with a slow model, and the trees settle" {
+  set_time_limit(120s)
+  var it = Storm(u64(each(0..40)))
+  it.name_networks()
+  it.run((storm, _) => {
+    storm.step()
+    expect replies.risk(storm.field.state) == networks.slow_risk(storm.field)
+  })
+
+  it.check_no_slot_is_wasted()
+}
 
 // ## What can happen
 
@@ -69,12 +123,12 @@ fn Storm.stop(edit self, name: Name, says_goodbye: Bool) {
 }
 
 // Someone gives notice, or takes it back.
-pub fn Storm.change_a_mind(edit self) {
+fn Storm.change_a_mind(edit self) {
   name = @some_name()
   @field.volunteers[name].is_leaving = not @field.volunteers[name].is_leaving
 }
 
-pub fn Storm.step(edit self) {
+fn Storm.step(edit self) {
   (name, other) = (@some_name(), @some_name())
   (slots, delay_ms) = (@some_slots(), @rng.below(300))
   match @rng.below(100) {
@@ -147,7 +201,7 @@ fn Storm.check_bandwidth(self) {
   for host, load in loads { expect load <= @field.reported_slots[host] }
 }
 
-pub fn Storm.check_rules(self) {
+fn Storm.check_rules(self) {
   @check_bandwidth()
   for name in @names {
     expect not @may_receive_through(name).has(name)
@@ -167,7 +221,7 @@ pub fn Storm.check_rules(self) {
 // ## Afterward
 
 // The network recovers, and everyone who's up calls on time.
-pub fn Storm.calm(edit self, duration: Duration) {
+fn Storm.calm(edit self, duration: Duration) {
   for name in @names {
     @field.volunteers[name].delays.retain((_, delay) => delay != :down)
   }
@@ -191,15 +245,21 @@ pub fn Storm.calm(edit self, duration: Duration) {
   }
 }
 
+fn Storm.check_trees_have_settled(self) {
+  var later = copy self
+  later.calm(30s)
+  expect later.field.highest_route == @field.highest_route
+}
+
 // Once the trees have settled, nobody still holds a server that has dropped it.
-pub fn Storm.check_no_server_is_overbooked(self) {
+fn Storm.check_no_server_is_overbooked(self) {
   for host, server in @field.volunteers {
     holders = @field.volunteers.count((_, it) => it.parent == host or it.standby == host)
     if server.is_up { expect holders * bitrate <= server.spare }
   }
 }
 
-pub fn Storm.check_no_slot_is_wasted(self) {
+fn Storm.check_no_slot_is_wasted(self) {
   up = @names.filter(name => @field.volunteers[name].is_up)
   if up.all(name => @field.has_audio(name)) { return }
   for host in up {

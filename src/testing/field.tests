@@ -172,8 +172,14 @@ pub fn Field.put(
 }
 
 // Adds a relay that has no slots, and has yet to call. Its delays are 10 ms, 20 ms and so on.
-pub fn Field.enlist(edit self, name: Name, hosts: [Name], listeners: Listeners = 10) {
-  @volunteers[name] = Volunteer { spare: 0, listeners }
+pub fn Field.enlist(
+  edit self,
+  name: Name,
+  hosts: [Name],
+  listeners: Listeners = 10,
+  on: Networks = [],
+) {
+  @volunteers[name] = Volunteer { spare: 0, listeners, networks: on }
   for at, host in hosts { @measure(name, host, :ms(10 + 10 * at)) }
 }
 
@@ -296,7 +302,7 @@ pub fn Field.check_in(edit self, name: Name) {
 }
 
 // Has the server call, and returns whom it's told to feed.
-pub fn Field.feed(edit self, name: Name) -> Text {
+pub fn Field.call_for_feed(edit self, name: Name) -> Text {
   @call(name).feed.map(peer => Text(peer.name)).join(" ")
 }
 
@@ -311,7 +317,7 @@ pub fn Field.keeps_its_route(edit self, name: Name) -> Bool {
   @call(name).route == @volunteers[name].route
 }
 
-pub fn Field.move_to(edit self, name: Name, networks: Networks) {
+pub fn Field.report_networks(edit self, name: Name, networks: Networks) {
   @volunteers[name].networks = networks
   @check_in(name)
 }
