@@ -1,7 +1,8 @@
 // Has servers in a drawn station give notice, and judges each reply by a slow model of the rules
 // for handing over. The model reads what the volunteers hold, and not the planner's records.
 import ./testing/field { Field }
-import ./networks { path, Trial }
+import ./testing/model { has_room, path, Trouble }
+import ./networks { Trial }
 import ./planner { Orders }
 import ./report { Name }
 
@@ -94,8 +95,7 @@ fn check_reply(it: Trial, name: Name, orders: Orders) {
   if not is_fed_by_a_leaver(it, name) { return }
 
   choices = it.names.filter(host => {
-    it.has_room(host, name)
-      and had.delays.get(host) != :down
+    has_room(it.field, Trouble {}, host, name)
       and not path(it.field, host).any(server => is_leaving(it, server))
   })
 

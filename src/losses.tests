@@ -1,6 +1,7 @@
 // Has relays lose their parents in every way, in a drawn station where most servers are leaving,
-// and judges each reply by the model of room in orphans.tests.
+// and judges each reply by the model of room.
 import ./testing/field { bitrate, Field, Volunteer }
+import ./testing/model { has_room }
 import ./orphans { Outage }
 import ./report { Name }
 
@@ -83,10 +84,10 @@ fn Losses.check_parent(self, before: Field, name: Name, told: Name?) {
 
 // This leaves out any server that may be keeping a departed relay's slot for its orphans.
 fn Losses.rooms(self, before: Field, name: Name) -> List<Name> {
-  now = @outage.field
+  trouble = @outage.trouble()
   @outage.names.filter(host => {
-    @outage.has_room(before, host, name)
-      and not now.is_doubted(host)
-      and before.volunteers.all((other, it) => it.parent != host or now.is_present(other))
+    has_room(before, trouble, host, name)
+      and not trouble.doubted.has(host)
+      and before.volunteers.all((other, it) => it.parent != host or not trouble.gone.has(other))
   })
 }

@@ -2,18 +2,13 @@
 // for those. The model reads what the volunteers hold, and not the planner's records.
 import random
 import ./testing/field { bitrate, Field, Volunteer }
-import ./orphans { ancestors, path_up_from }
+import ./testing/model { has_room, is_safe_link, path, path_up_from, Trouble }
 import ./replies
 import ./report { Name, Networks }
 
 const companies: List<Name> = ["free", "gandi", "ovh", "roubaix", "scaleway"]
 
-pub data Trial {
-  rng: random.Rng,
-  field: Field = Field {},
-  names: List<Name> = [],
-  doubted: Set<Name> = Set(),
-}
+pub data Trial { rng: random.Rng, field: Field = Field {}, names: List<Name> = [] }
 
 // Each seed gives one or two sources and up to 20 relays. None is old enough to begin a swap.
 pub fn Trial.new(seed: u64) -> Trial {
@@ -60,8 +55,6 @@ pub fn Trial.round(edit self) {
     @check_standby(name, before)
   }
 }
-
-pub fn path(station: Field, name: Name) -> List<Name> { [name] + ancestors(station, name) }
 
 fn networks_above(station: Field, name: Name) -> Set<Name> {
   Set.of(path(station, name).flat_map(server => station.volunteers[server].networks))
@@ -118,22 +111,13 @@ fn Trial.could_stand_by(self, host: Name, name: Name, parent: Name) -> Bool {
     and used < @field.volunteers[host].spare / bitrate
     and not path_up_from(@field.volunteers, host).has(parent)
     and not @is_ruled_out_by_a_notice(host, parent)
-    and @is_safe_link(host, name)
+    and is_safe_link(@field, Trouble {}, host, name)
 }
 
 pub fn Trial.is_ruled_out_by_a_notice(self, standby: Name, parent: Name) -> Bool {
   path(@field, standby).any(server => {
     @field.volunteers[server].is_leaving
       and (server == standby or not path(@field, parent).has(server))
-  })
-}
-
-fn Trial.is_safe_link(self, host: Name, name: Name) -> Bool {
-  station = @field.volunteers
-  above_host = path_up_from(station, host)
-  not above_host.has(name) and station.all((_, it) => {
-    (some(parent), some(standby)) = (it.parent, it.standby) else return true
-    not (above_host.has(parent) and path_up_from(station, standby).has(name))
   })
 }
 
@@ -148,6 +132,8 @@ pub fn Trial.check_a_failure(edit self) {
     it.networks.has(network) and not it.is_source and @rng.below(4) > 0
   })
 
+  // This keeps its own count of doubts, and doesn't ask the planner.
+  var trouble = Trouble {}
   for _ in 0..2 {
     @rng.shuffle(edit @names)
     for name in copy @names {
@@ -156,29 +142,31 @@ pub fn Trial.check_a_failure(edit self) {
       for host in [it.parent, it.standby].filter_map(held => held) {
         if not stopped.has(host) { continue }
         it.delays[host] = :down
-        @doubted.add(host)
+        trouble.doubted.add(host)
       }
 
       before = copy self
       @field.check_in(name)
-      before.check_route(name, @field.volunteers[name])
+      before.check_route(trouble, name, @field.volunteers[name])
     }
   }
 }
 
 // Judges what a relay holds after checking in, by the station as it was before.
-fn Trial.check_route(self, name: Name, now: Volunteer) {
+fn Trial.check_route(self, trouble: Trouble, name: Name, now: Volunteer) {
   failing = companies.filter(network => {
-    @doubted.count(host => @field.volunteers[host].networks.has(network)) >= 2
+    trouble.doubted.count(host => @field.volunteers[host].networks.has(network)) >= 2
   })
 
   at_risk = @names.filter(host => networks_above(@field, host).has_any(Set.of(failing)))
   had = @field.volunteers[name]
   if now.standby is some(standby) and now.standby != had.standby { expect not at_risk.has(standby) }
 
-  rooms = @names.filter(host => not @doubted.has(host) and @has_room(host, name))
-  needs_a_parent =
-    had.parent is not some(old_one) or @doubted.has(old_one) or @field.cut_off.has((old_one, name))
+  rooms =
+    @names.filter(host => not trouble.doubted.has(host) and has_room(@field, trouble, host, name))
+  needs_a_parent = had.parent is not some(old_one)
+    or trouble.doubted.has(old_one)
+    or @field.cut_off.has((old_one, name))
   parent = now.parent else {
     expect needs_a_parent and rooms.is_empty()  // Rule 4.
     return
@@ -187,22 +175,6 @@ fn Trial.check_route(self, name: Name, now: Volunteer) {
   if now.parent != had.parent and at_risk.has(parent) {
     expect needs_a_parent and (parent == had.standby or rooms.all(host => at_risk.has(host)))
   }
-}
-
-// Whether the host has a slot that's free or only holds an idle standby, which this relay may take.
-pub fn Trial.has_room(self, host: Name, name: Name) -> Bool {
-  used = @field.volunteers.count((other, it) => {
-    (it.parent == host or (it.standby == host and @needs_its_standby(other)))
-      and not @field.cut_off.has((host, other))
-  })
-
-  @field.has_audio(host)
-    and used < @field.volunteers[host].spare / bitrate
-    and @is_safe_link(host, name)
-}
-
-fn Trial.needs_its_standby(self, name: Name) -> Bool {
-  not @field.has_audio(name) or ancestors(@field, name).any(above => @doubted.has(above))
 }
 
 // ## What an outage would cost

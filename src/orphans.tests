@@ -2,6 +2,7 @@
 // there's room. The model reads what the volunteers hold, and asks the planner only who is doubted.
 import random
 import ./testing/field { bitrate, Field, Volunteer }
+import ./testing/model { ancestors, has_room, is_on_offer, path_up_from, Trouble }
 import ./replies
 import ./report { Name }
 
@@ -80,7 +81,8 @@ fn Outage.check_in(edit self, name: Name) {
   before = copy @field
   orders = @field.call(name)
   if before.volunteers[name].parent is some(parent) and not @field.is_present(parent) {
-    if @names.any(host => @has_room(before, host, name)) {
+    trouble = @trouble()
+    if @names.any(host => has_room(before, trouble, host, name)) {
       new_parent = orders.parent?.name else panic("{name} was left without a parent")
       expect @field.is_present(new_parent)
     }
@@ -88,7 +90,7 @@ fn Outage.check_in(edit self, name: Name) {
 
   if @silent.all(source => not @field.is_present(source)) {
     if orders.parent is some(new) and new.name != before.volunteers[name].parent {
-      expect @is_on_offer(before, new.name, name)
+      expect is_on_offer(before, @silent, new.name, name)
     }
 
     expect orders.standby is not some(standby) or not @silent.has(standby.name)
@@ -116,7 +118,7 @@ pub fn Outage.check_a_late_orphan(edit self) {
   }
 
   for n in 0..@rng.below(20) { @field.add("new{n}", 0, listeners: @rng.below(100)) }
-  expect @has_room(@field, host, orphan) and @field.call(orphan).parent is not none
+  expect has_room(@field, @trouble(), host, orphan) and @field.call(orphan).parent is not none
 }
 
 fn Outage.grandparent(self, name: Name) -> Name? {
@@ -296,18 +298,6 @@ pub fn Outage.check_silent_sources(edit self) {
   }
 }
 
-// Whether the silent sources allow this relay to be given this parent.
-fn Outage.is_on_offer(self, station: Field, host: Name, name: Name) -> Bool {
-  is_silent_child = station.volunteers[name].parent is some(parent) and @silent.has(parent)
-  not @silent.has(host)
-    and not (is_silent_child and ancestors(station, host).any(above => @silent.has(above)))
-}
-
-pub fn ancestors(station: Field, name: Name) -> List<Name> {
-  parent = station.volunteers[name].parent else return []
-  [parent] + ancestors(station, parent)
-}
-
 // ## The standby of a relay that's gone
 
 // A relay that has a standby leaves, and so does a server above that standby. Each orphan of the
@@ -361,48 +351,14 @@ fn Outage.check_standbys(self) {
 
 // ## Room
 
-// Whether `host` has the broadcast and a slot, and the orphan can reach it without breaking rule 1
-// or rule 3. A standby's slot will do, unless its holder needs it.
-pub fn Outage.has_room(self, before: Field, host: Name, orphan: Name) -> Bool {
-  used = before.volunteers.count((name, it) => {
-    name != orphan
-      and @field.is_present(name)
-      and (it.parent == host or (it.standby == host and @needs_its_standby(before, name)))
-  })
-
-  before.has_audio(host)
-    and @is_on_offer(before, host, orphan)
-    and before.volunteers[orphan].delays.get(host) != :down
-    and used < before.volunteers[host].spare / bitrate
-    and @is_safe_parent(before, host, orphan)
-}
-
-fn Outage.needs_its_standby(self, before: Field, name: Name) -> Bool {
-  not before.has_audio(name) or ancestors(before, name).any(above => @field.is_doubted(above))
-}
-
-// Every link counts as a path, but rule 3 doesn't protect the standby of a relay that's gone.
-fn Outage.is_safe_parent(self, before: Field, host: Name, orphan: Name) -> Bool {
-  station = before.volunteers
-  above_host = path_up_from(station, host)
-  not above_host.has(orphan) and station.all((name, it) => {
-    (some(parent), some(standby)) = (it.parent, it.standby) else return true
-    not @field.is_present(name)
-      or not (above_host.has(parent) and path_up_from(station, standby).has(orphan))
-  })
-}
-
-// A server, and all that it may receive the broadcast through.
-pub fn path_up_from(station: Map<Name, Volunteer>, name: Name) -> Set<Name> {
-  var found = Set.of([name]), todo: List<Name> = [name]
-  while todo.pop() is some(next) {
-    it = station[next]
-    for host in [it.parent, it.standby].filter_map(held => held) {
-      if found.add(host) { todo.push(host) }
-    }
+// This takes the planner's word for who is doubted.
+pub fn Outage.trouble(self) -> Trouble {
+  names = @field.volunteers.keys()
+  Trouble {
+    gone: Set.of(names.filter(name => not @field.is_present(name))),
+    doubted: Set.of(names.filter(name => @field.is_doubted(name))),
+    silent: @silent,
   }
-
-  found
 }
 
 // Expects that nobody is off the air while a server that it can reach has a slot with no child.
