@@ -1,14 +1,15 @@
 // Has servers in a drawn station give notice, and judges each reply by a slow model of the rules
 // for handing over. The model reads what the volunteers hold, and not the planner's records.
-import ./testing/field { Field }
-import ./testing/model { has_room, path, Trouble }
-import ./networks { Trial }
+import ./networks
 import ./planner { Orders }
 import ./report { Name }
+import ./testing/drawn { Drawn, networked }
+import ./testing/field { Field }
+import ./testing/model { delay_ms, has_room, is_ruled_out_by_a_notice, path, Trouble }
 
 // Everyone checks in, in a drawn order. Some give notice, and some take it back. Nobody who has the
 // broadcast may lose it by a handover.
-pub fn round(edit it: Trial) {
+fn round(edit it: Drawn) {
   it.field.now += 5s
   it.rng.shuffle(edit it.names)
   for name in copy it.names {
@@ -21,13 +22,13 @@ pub fn round(edit it: Trial) {
 }
 
 // Some servers give notice, and then everyone goes on calling for a minute.
-pub fn wait_for_handovers(edit it: Trial) {
+fn wait_for_handovers(edit it: Drawn) {
   for name in copy it.names {
     it.field.volunteers[name].is_leaving = it.rng.below(5) == 0
     it.field.check_in(name)
   }
 
-  for _ in 0..12 { it.round() }
+  for _ in 0..12 { networks.round(edit it) }
 }
 
 // Rule 13: in a station that has settled, a leaving server only has a child if other children fill
@@ -43,7 +44,7 @@ pub fn check_none_is_held_up(station: Field) {
   }
 }
 
-fn check_in(edit it: Trial, name: Name) {
+fn check_in(edit it: Drawn, name: Name) {
   for _ in 0..20 {
     before = copy it
     had = before.field.volunteers[name]
@@ -71,7 +72,7 @@ fn check_in(edit it: Trial, name: Name) {
 }
 
 // After a move has failed, the server that didn't answer calls, so that it's no longer doubted.
-fn recover(edit it: Trial, name: Name, orders: Orders) {
+fn recover(edit it: Drawn, name: Name, orders: Orders) {
   it.field.follow(name, orders)
   it.field.check_in(name)
   for host, delay in copy it.field.volunteers[name].delays {
@@ -80,15 +81,15 @@ fn recover(edit it: Trial, name: Name, orders: Orders) {
 }
 
 // Rule 8.
-fn expect_no_gap(before: Trial, after: Trial) {
+fn expect_no_gap(before: Drawn, after: Drawn) {
   expect before.names.all(name => after.field.has_audio(name) or not before.field.has_audio(name))
 }
 
-fn check_reply(it: Trial, name: Name, orders: Orders) {
+fn check_reply(it: Drawn, name: Name, orders: Orders) {
   had = it.field.volunteers[name]
   parent = orders.parent?.name
   if orders.standby is some(standby) and parent is some(kept) {
-    expect not it.is_ruled_out_by_a_notice(standby.name, kept)
+    expect not is_ruled_out_by_a_notice(it.field, standby.name, kept)
   }
 
   expect parent == had.parent or parent is not some(new) or not is_leaving(it, new)
@@ -109,9 +110,9 @@ fn check_reply(it: Trial, name: Name, orders: Orders) {
   }
 }
 
-fn is_leaving(it: Trial, name: Name) -> Bool { it.field.volunteers[name].is_leaving }
+fn is_leaving(it: Drawn, name: Name) -> Bool { it.field.volunteers[name].is_leaving }
 
-fn is_fed_by_a_leaver(it: Trial, name: Name) -> Bool {
+fn is_fed_by_a_leaver(it: Drawn, name: Name) -> Bool {
   it.field.has_audio(name)
     and it.field.volunteers[name].parent is some(parent)
     and is_leaving(it, parent)
@@ -119,11 +120,24 @@ fn is_fed_by_a_leaver(it: Trial, name: Name) -> Bool {
 
 // The usual order is by hops and then by delay. But once children have half of a server's slots, or
 // two if that's more, a standby's slot there comes last.
-fn rank(it: Trial, name: Name, host: Name) -> (Bool, Int, Int) {
+fn rank(it: Drawn, name: Name, host: Name) -> (Bool, Int, Int) {
   fed = it.names.filter(other => not it.field.cut_off.has((host, other)))
   children = fed.count(other => it.field.volunteers[other].parent == host)
   standbys = fed.count(other => it.field.volunteers[other].standby == host)
   slots = it.field.reported_slots[host]
   comes_last = children + standbys == slots and (2 * children >= slots and children >= 2)
-  (comes_last, path(it.field, host).size, it.delay_ms(name, host))
+  (comes_last, path(it.field, host).size, delay_ms(it.field, name, host))
+}
+
+test "in a drawn station, children are handed over as a slow model says, and keep the broadcast" {
+  set_time_limit(120s)
+  var it = Drawn(networked, seed: each(0..200))
+  for _ in 0..8 { round(edit it) }
+}
+
+test "in a drawn station, no standby holds up a handover for good, and each is the best allowed" {
+  set_time_limit(120s)
+  var it = Drawn(networked, seed: each(0..100))
+  wait_for_handovers(edit it)
+  check_none_is_held_up(it.field)
 }

@@ -1,38 +1,38 @@
 // Has relays lose their parents in every way, in a drawn station where most servers are leaving,
 // and judges each reply by the model of room.
+import ./report { Name }
+import ./testing/drawn { cramped, Drawn }
 import ./testing/field { bitrate, Field, Volunteer }
 import ./testing/model { has_room }
-import ./orphans { Outage }
-import ./report { Name }
 
-pub data Losses {
-  outage: Outage,
+data Losses {
+  station: Drawn,
   served: Set<Name>,  // The relays that have had a parent since they joined or came back.
 }
 
-pub fn Losses.new(seed: u64) -> Losses {
-  outage = Outage(seed)
-  served = Set.of(outage.names.filter(name => outage.field.parent(name) != "-"))
-  Losses { outage, served }
+fn Losses.new(seed: Int) -> Losses {
+  station = Drawn(cramped, seed)
+  served = Set.of(station.names.filter(name => station.field.parent(name) != "-"))
+  Losses { station, served }
 }
 
 // A newcomer joins, and then everyone has a turn, in a drawn order.
-pub fn Losses.round(edit self) {
-  newcomer: Name = "new{@outage.names.size}"
-  @outage.field.volunteers[newcomer] = Volunteer { spare: 0 }
-  @outage.names.push(newcomer)
+fn Losses.round(edit self) {
+  newcomer: Name = "new{@station.names.size}"
+  @station.field.volunteers[newcomer] = Volunteer { spare: 0 }
+  @station.names.push(newcomer)
 
-  @outage.field.now += 5s
-  @outage.rng.shuffle(edit @outage.names)
-  for name in copy @outage.names {
-    befall(edit @outage, name)
-    if not @outage.field.volunteers[name].is_up { continue }
-    @outage.field.volunteers[name].is_leaving = @outage.rng.below(4) > 0
+  @station.field.now += 5s
+  @station.rng.shuffle(edit @station.names)
+  for name in copy @station.names {
+    befall(edit @station, name)
+    if not @station.field.volunteers[name].is_up { continue }
+    @station.field.volunteers[name].is_leaving = @station.rng.below(4) > 0
     @check_in(name)
   }
 }
 
-fn befall(edit it: Outage, name: Name) {
+fn befall(edit it: Drawn, name: Name) {
   if it.field.volunteers[name].is_source { return }
   match it.rng.below(16) {
     0 => it.take_out(name, says_goodbye: it.rng.below(2) == 0)
@@ -50,11 +50,11 @@ fn befall(edit it: Outage, name: Name) {
 
 fn Losses.check_in(edit self, name: Name) {
   for _ in 0..10 {
-    var before = copy @outage.field
-    orders = @outage.field.call(name)
+    var before = copy @station.field
+    orders = @station.field.call(name)
 
     // The call itself may move the clock past the time when the caller is given up on.
-    before.state.clock = @outage.field.state.clock
+    before.state.clock = @station.field.state.clock
     if before.is_present(name) {
       @check_parent(before, name, orders.parent?.name)
     } else {
@@ -62,7 +62,7 @@ fn Losses.check_in(edit self, name: Name) {
     }
 
     if orders.parent is not none { @served.add(name) }
-    @outage.field.follow(name, orders)
+    @station.field.follow(name, orders)
     if orders.again > 0s { return }
   }
 
@@ -84,10 +84,16 @@ fn Losses.check_parent(self, before: Field, name: Name, told: Name?) {
 
 // This leaves out any server that may be keeping a departed relay's slot for its orphans.
 fn Losses.rooms(self, before: Field, name: Name) -> List<Name> {
-  trouble = @outage.trouble()
-  @outage.names.filter(host => {
+  trouble = @station.trouble()
+  @station.names.filter(host => {
     has_room(before, trouble, host, name)
       and not trouble.doubted.has(host)
       and before.volunteers.all((other, it) => it.parent != host or not trouble.gone.has(other))
   })
+}
+
+test "in a drawn station, a relay that has lost its parent gets any room, even at a leaving server" {
+  set_time_limit(120s)
+  var it = Losses(seed: each(0..100))
+  for _ in 0..10 { it.round() }
 }

@@ -1,58 +1,23 @@
 // Draws stations whose servers name networks, and judges the planner by a slow model of the rules
 // for those. The model reads what the volunteers hold, and not the planner's records.
-import random
-import ./testing/field { bitrate, Field, Volunteer }
-import ./testing/model { has_room, is_safe_link, path, path_up_from, Trouble }
 import ./replies
-import ./report { Name, Networks }
-
-const companies: List<Name> = ["free", "gandi", "ovh", "roubaix", "scaleway"]
-
-pub data Trial { rng: random.Rng, field: Field = Field {}, names: List<Name> = [] }
-
-// Each seed gives one or two sources and up to 20 relays. None is old enough to begin a swap.
-pub fn Trial.new(seed: u64) -> Trial {
-  var it = Trial { rng: random.new(seed) }
-  sources = 1 + it.rng.below(2)
-  it.names = List.filled_by(sources + 4 + it.rng.below(17), n => Name("r{n}"))
-  for n, name in copy it.names {
-    slots = if n < sources { 2 + it.rng.below(2) } else { [0, 1, 2, 3, 4, 6][it.rng.below(6)] }
-    it.field.volunteers[name] = Volunteer {
-      is_source: n < sources,
-      spare: slots * bitrate,
-      listeners: it.rng.below(100),
-      networks: some_networks(edit it.rng),
-    }
-
-    for _ in 0..it.rng.below(6) {
-      (host, ms) = (it.some_name(), it.rng.below(300))
-      it.field.volunteers[name].delays[host] = :ms(ms)
-    }
-
-    it.field.check_in(name)
-  }
-
-  it
-}
-
-fn Trial.some_name(edit self) -> Name { @names[@rng.below(@names.size)] }
-
-pub fn some_networks(edit rng: random.Rng) -> Networks {
-  var drawn = copy companies
-  rng.shuffle(edit drawn)
-  drawn.first_items([0, 1, 1, 1, 2, 4][rng.below(6)]).sorted()
+import ./report { Name }
+import ./testing/drawn { companies, Drawn, networked, one_of, some_networks }
+import ./testing/field { bitrate, Field, Volunteer }
+import ./testing/model {
+  delay_ms, has_room, is_ruled_out_by_a_notice, is_safe_link, path, path_up_from, Trouble,
 }
 
 // Everyone checks in, in a drawn order, and some name other networks than before.
-pub fn Trial.round(edit self) {
-  @field.now += 5s
-  @rng.shuffle(edit @names)
-  for name in copy @names {
-    networks = some_networks(edit @rng)
-    if @rng.below(8) == 0 { @field.volunteers[name].networks = networks }
-    before = copy @field
-    @field.check_in(name)
-    @check_standby(name, before)
+pub fn round(edit it: Drawn) {
+  it.field.now += 5s
+  it.rng.shuffle(edit it.names)
+  for name in copy it.names {
+    networks = some_networks(edit it.rng)
+    if it.rng.below(8) == 0 { it.field.volunteers[name].networks = networks }
+    before = copy it.field
+    it.field.check_in(name)
+    it.check_standby(name, before)
   }
 }
 
@@ -63,7 +28,7 @@ fn networks_above(station: Field, name: Name) -> Set<Name> {
 // ## Standbys
 
 // Rule 10 follows from this. A standby is also kept in a tie, and a new one is the nearest.
-fn Trial.check_standby(self, name: Name, before: Field) {
+fn Drawn.check_standby(self, name: Name, before: Field) {
   it = @field.volunteers[name]
   parent = it.parent else return
   if not @field.has_audio(name) { return }
@@ -85,7 +50,7 @@ fn Trial.check_standby(self, name: Name, before: Field) {
 }
 
 // The numbers of servers and of networks that the host's path shares with that of the parent.
-fn Trial.in_common(self, name: Name, host: Name) -> (Int, Int) {
+fn Drawn.in_common(self, name: Name, host: Name) -> (Int, Int) {
   it = @field.volunteers[name]
   parent = it.parent else panic("{name} has no parent")
   servers = path(@field, host).count(server => path(@field, parent).has(server))
@@ -93,16 +58,12 @@ fn Trial.in_common(self, name: Name, host: Name) -> (Int, Int) {
   (servers, networks.count(network => not it.networks.has(network)))
 }
 
-fn Trial.rank(self, name: Name, host: Name) -> ((Int, Int), Int, Int) {
-  (@in_common(name, host), path(@field, host).size, @delay_ms(name, host))
-}
-
-pub fn Trial.delay_ms(self, name: Name, host: Name) -> Int {
-  if @field.volunteers[name].delays.get(host) is some(:ms(ms)) { ms } else { 100 }
+fn Drawn.rank(self, name: Name, host: Name) -> ((Int, Int), Int, Int) {
+  (@in_common(name, host), path(@field, host).size, delay_ms(@field, name, host))
 }
 
 // Whether the host has the broadcast and a free slot, and would break neither rule 1 nor rule 3.
-fn Trial.could_stand_by(self, host: Name, name: Name, parent: Name) -> Bool {
+fn Drawn.could_stand_by(self, host: Name, name: Name, parent: Name) -> Bool {
   used = @field.volunteers.count((other, it) => {
     (it.parent == host or it.standby == host) and not @field.cut_off.has((host, other))
   })
@@ -110,23 +71,16 @@ fn Trial.could_stand_by(self, host: Name, name: Name, parent: Name) -> Bool {
   @field.has_audio(host)
     and used < @field.volunteers[host].spare / bitrate
     and not path_up_from(@field.volunteers, host).has(parent)
-    and not @is_ruled_out_by_a_notice(host, parent)
+    and not is_ruled_out_by_a_notice(@field, host, parent)
     and is_safe_link(@field, Trouble {}, host, name)
-}
-
-pub fn Trial.is_ruled_out_by_a_notice(self, standby: Name, parent: Name) -> Bool {
-  path(@field, standby).any(server => {
-    @field.volunteers[server].is_leaving
-      and (server == standby or not path(@field, parent).has(server))
-  })
 }
 
 // ## A failing network
 
 // Some relays on one network stop calling, and are reported as down by those that hold them. They
 // go on broadcasting, so that the planner and the model agree on who is on the air.
-pub fn Trial.check_a_failure(edit self) {
-  network = companies[@rng.below(companies.size)]
+fn Drawn.check_a_failure(edit self) {
+  network = one_of(edit @rng, companies)
   stopped = @names.filter(name => {
     it = @field.volunteers[name]
     it.networks.has(network) and not it.is_source and @rng.below(4) > 0
@@ -153,7 +107,7 @@ pub fn Trial.check_a_failure(edit self) {
 }
 
 // Judges what a relay holds after checking in, by the station as it was before.
-fn Trial.check_route(self, trouble: Trouble, name: Name, now: Volunteer) {
+fn Drawn.check_route(self, trouble: Trouble, name: Name, now: Volunteer) {
   failing = companies.filter(network => {
     trouble.doubted.count(host => @field.volunteers[host].networks.has(network)) >= 2
   })
@@ -180,7 +134,7 @@ fn Trial.check_route(self, trouble: Trouble, name: Name, now: Volunteer) {
 // ## What an outage would cost
 
 // Rule 11: stops each network's servers, and lets the others try their parents and standbys.
-pub fn Trial.check_outages(self) {
+fn Drawn.check_outages(self) {
   lines = replies.risk(@field.state).lines().map(line => Text(line))
   for network in companies {
     hit = @names.filter(
@@ -202,7 +156,7 @@ pub fn Trial.check_outages(self) {
   }
 }
 
-fn Trial.listeners(self, names: [Name]) -> Int {
+fn Drawn.listeners(self, names: [Name]) -> Int {
   names.sum(name => Int(@field.volunteers[name].listeners))
 }
 
@@ -279,4 +233,26 @@ fn has_a_chain(tree: Map<Name, Listed>, name: Name, network: Name) -> Bool {
       and (tree[host].is_on_air or (tree[host].is_broadcasting_source and host == it.parent))
       and has_a_chain(tree, host, network)
   })
+}
+
+test "in a drawn station that names networks, each relay has the best standby that it could have" {
+  set_time_limit(120s)
+  var it = Drawn(networked, seed: each(0..100))
+  for _ in 0..12 { round(edit it) }
+}
+
+test "in a drawn station, only a relay with nowhere else to go is sent to a failing network" {
+  set_time_limit(120s)
+  var it = Drawn(networked, seed: each(0..200))
+  for _ in 0..3 { round(edit it) }
+  it.check_a_failure()
+}
+
+test "in a drawn station, RISK gives the listeners who keep the broadcast when a network stops" {
+  set_time_limit(120s)
+  var it = Drawn(networked, seed: each(0..100))
+  for _ in 0..3 {
+    round(edit it)
+    it.check_outages()
+  }
 }

@@ -1,77 +1,29 @@
 // Takes servers out of a drawn station, and judges what their children are told by a model of where
 // there's room. The model reads what the volunteers hold, and asks the planner only who is doubted.
-import random
-import ./testing/field { bitrate, Field, Volunteer }
-import ./testing/model { ancestors, has_room, is_on_offer, path_up_from, Trouble }
 import ./replies
 import ./report { Name }
+import ./testing/drawn { cramped, Drawn, one_of }
+import ./testing/field { bitrate, Volunteer }
+import ./testing/model { ancestors, has_room, is_on_offer, path_up_from }
 
-pub data Outage {
-  rng: random.Rng,
-  field: Field = Field {},
-  names: List<Name> = [],
-  silent: List<Name> = [],  // Sources that go on broadcasting, but don't call.
-}
-
-// Each seed gives one or two sources and up to 24 relays, which have run for long enough that some
-// stations are in the middle of a swap.
-pub fn Outage.new(seed: u64) -> Outage {
-  var it = Outage { rng: random.new(seed) }
-  (sources, relays) = (1 + it.rng.below(2), 3 + it.rng.below(22))
-  it.names = List.filled_by(sources + relays, n => Name("r{n}"))
-  for n, name in it.names {
-    slots = if n < sources {
-      1 + it.rng.below(3)
-    } else {
-      [0, 0, 1, 1, 2, 2, 3, 6][it.rng.below(8)]
-    }
-
-    it.field.volunteers[name] = Volunteer {
-      is_source: n < sources,
-      spare: slots * bitrate,
-      listeners: it.rng.below(100),
-    }
-
-    for _ in 0..it.rng.below(4) {
-      it.field.volunteers[name].delays[it.names[it.rng.below(it.names.size)]] = if it.rng.below(4)
-          == 0 {
-        :down
-      } else {
-        :ms(it.rng.below(300))
-      }
-    }
-
-    it.field.check_in(name)
-  }
-
-  it.field.run([0s, 10s, 30s, 300s, 305s, 310s][it.rng.below(6)])
-  it
-}
-
-// Up to three servers leave or go silent. Each remembers its route, and may still be following it.
-pub fn Outage.strike(edit self) {
+// Up to three servers leave or go silent.
+fn Drawn.strike(edit self) {
   for _ in 0..1 + @rng.below(3) {
-    name = @names[@rng.below(@names.size)]
+    name = one_of(edit @rng, @names)
     @take_out(name, says_goodbye: @rng.below(2) == 0)
   }
 }
 
-pub fn Outage.take_out(edit self, name: Name, says_goodbye: Bool) {
-  held = copy @field.volunteers[name]
-  if says_goodbye { @field.leave(name) }
-  @field.volunteers[name] = Volunteer { ..held, is_up: false }
-}
-
 // Everyone who's up checks in, in a drawn order.
-pub fn Outage.round(edit self) {
-  @field.now += 5s
-  @rng.shuffle(edit @names)
-  for name in copy @names {
-    if @field.volunteers[name].is_up and not @silent.has(name) { @check_in(name) }
+pub fn round(edit it: Drawn) {
+  it.field.now += 5s
+  it.rng.shuffle(edit it.names)
+  for name in copy it.names {
+    if it.field.volunteers[name].is_up and not it.silent.has(name) { it.check_in(name) }
   }
 }
 
-fn Outage.check_in(edit self, name: Name) {
+fn Drawn.check_in(edit self, name: Name) {
   // The planner takes a relay's word for whether a silent source is broadcasting.
   if @field.volunteers[name].parent is some(parent) and @field.volunteers[parent].is_source {
     has_died = not @field.volunteers[parent].is_up and @field.standings.has(parent)
@@ -104,7 +56,7 @@ fn Outage.check_in(edit self, name: Name) {
 
 // A relay leaves, and one of its children is the last to call, after some newcomers too. If it
 // would have had the departed relay's slot by calling at once, there must still be room for it.
-pub fn Outage.check_a_late_orphan(edit self) {
+fn Drawn.check_a_late_orphan(edit self) {
   @rng.shuffle(edit @names)
   orphan: Name = @names.first_where(name => @grandparent(name) is not none) else return
   host = @grandparent(orphan) else panic("it was just found")
@@ -121,7 +73,7 @@ pub fn Outage.check_a_late_orphan(edit self) {
   expect has_room(@field, @trouble(), host, orphan) and @field.call(orphan).parent is not none
 }
 
-fn Outage.grandparent(self, name: Name) -> Name? {
+fn Drawn.grandparent(self, name: Name) -> Name? {
   @field.volunteers[try @field.volunteers[name].parent].parent
 }
 
@@ -129,8 +81,8 @@ fn Outage.grandparent(self, name: Name) -> Name? {
 
 // A server dies without a word, and everyone else checks in, in a drawn order. Once a relay has
 // told the planner that it's failing, nobody may be sent to it.
-pub fn Outage.check_a_death(edit self) {
-  dead = @names[@rng.below(@names.size)]
+fn Drawn.check_a_death(edit self) {
+  dead = one_of(edit @rng, @names)
   @field.crash(dead)
   var is_reported = false
   @rng.shuffle(edit @names)
@@ -150,7 +102,7 @@ pub fn Outage.check_a_death(edit self) {
 
 // A server dies, and one of its children says so. Newcomers then take all the room that they can.
 // The relays that are still beneath the dead server must keep their standbys' slots.
-pub fn Outage.check_late_switches(edit self) {
+fn Drawn.check_late_switches(edit self) {
   @rng.shuffle(edit @names)
   first: Name = @names.first_where(it => @field.volunteers[it].parent is not none) else return
   dead = Name(@field.parent(first))
@@ -168,16 +120,16 @@ pub fn Outage.check_late_switches(edit self) {
   expect saved.all(name => @has_a_standby_slot(name))
 }
 
-fn Outage.has_a_standby_slot(self, name: Name) -> Bool {
+fn Drawn.has_a_standby_slot(self, name: Name) -> Bool {
   @field.volunteers[name].standby is some(standby) and @field.has_slot_for(standby, name)
 }
 
-fn Outage.holds(self, name: Name, host: Name) -> Bool {
+fn Drawn.holds(self, name: Name, host: Name) -> Bool {
   @field.volunteers[name].parent == host or @field.volunteers[name].standby == host
 }
 
 // A relay that switches to its standby needn't say why. Any other reports the server as down.
-fn Outage.notice(edit self, name: Name, dead: Name) {
+fn Drawn.notice(edit self, name: Name, dead: Name) {
   @field.tune_in(name)
   edit it = @field.volunteers[name]
   has_switched = it.parent == dead and it.from is not none
@@ -186,7 +138,7 @@ fn Outage.notice(edit self, name: Name, dead: Name) {
 
 // A relay switches to its standby, and doesn't say why. Whatever becomes of that standby before it
 // calls, neither it nor a newcomer may be sent to its old parent.
-pub fn Outage.check_a_switch(edit self) {
+fn Drawn.check_a_switch(edit self) {
   @rng.shuffle(edit @names)
   name: Name = @names.first_where(it => @field.volunteers[it].standby is not none) else return
   (dead, standby) = (Name(@field.parent(name)), Name(@field.standby(name)))
@@ -213,7 +165,7 @@ pub fn Outage.check_a_switch(edit self) {
 
 // A new source draws relays toward it, but no new parent answers. Before each relay can say so, the
 // planner may be out for a while, and newcomers may call. The relay must keep the broadcast.
-pub fn Outage.check_failed_moves(edit self) {
+fn Drawn.check_failed_moves(edit self) {
   @field.add_source("new", 1 + @rng.below(3))
   @rng.shuffle(edit @names)
   for name in copy @names {
@@ -245,7 +197,7 @@ pub fn Outage.check_failed_moves(edit self) {
 
 // Most relays, and perhaps some sources, can't reach the planner for a while, and the rest have the
 // broadcast. Each server tries every five seconds, at a moment of its own. Nobody may be cut off.
-pub fn Outage.check_a_broken_tunnel(edit self) {
+fn Drawn.check_a_broken_tunnel(edit self) {
   @field.run(30s)
   @rng.shuffle(edit @names)
   relays = @names.filter(name => not @field.volunteers[name].is_source)
@@ -273,11 +225,11 @@ pub fn Outage.check_a_broken_tunnel(edit self) {
 
 // One source or both stop calling, and then relays leave and join. The trees must be mended as
 // ever, but nobody may be sent to a silent source, or from one to a tree whose source is silent.
-pub fn Outage.check_silent_sources(edit self) {
+fn Drawn.check_silent_sources(edit self) {
   sources = @names.filter(name => @field.volunteers[name].is_source)
   relays = @names.filter(name => not sources.has(name))
   @silent = sources.first_items(1 + @rng.below(2))
-  for _ in 0..5 { @round() }
+  for _ in 0..5 { round(edit self) }
 
   for n in 0..12 {
     if n < 3 {
@@ -286,7 +238,7 @@ pub fn Outage.check_silent_sources(edit self) {
       @names.push("new{n}")
     }
 
-    @round()
+    round(edit self)
   }
 
   @check_nobody_is_left_out()
@@ -302,7 +254,7 @@ pub fn Outage.check_silent_sources(edit self) {
 
 // A relay that has a standby leaves, and so does a server above that standby. Each orphan of the
 // second can reach just one server. Then the first comes back, and must be given a safe route.
-pub fn Outage.check_a_gone_standby(edit self) {
+fn Drawn.check_a_gone_standby(edit self) {
   @rng.shuffle(edit @names)
   gone: Name = @names.first_where(name => {
     @field.volunteers[name].standby is not none
@@ -330,7 +282,7 @@ pub fn Outage.check_a_gone_standby(edit self) {
   }
 }
 
-fn Outage.check_return(edit self, name: Name) {
+fn Drawn.check_return(edit self, name: Name) {
   for _ in 0..3 {
     @field.follow(name, @field.call(name))
     expect @field.volunteers.all((each, it) => {
@@ -342,7 +294,7 @@ fn Outage.check_return(edit self, name: Name) {
 }
 
 // Rule 3, for every relay that's present.
-fn Outage.check_standbys(self) {
+fn Drawn.check_standbys(self) {
   for name, it in @field.volunteers {
     (some(parent), some(standby)) = (it.parent, it.standby) else continue
     expect not @field.is_present(name) or not path_up_from(@field.volunteers, standby).has(parent)
@@ -351,18 +303,8 @@ fn Outage.check_standbys(self) {
 
 // ## Room
 
-// This takes the planner's word for who is doubted.
-pub fn Outage.trouble(self) -> Trouble {
-  names = @field.volunteers.keys()
-  Trouble {
-    gone: Set.of(names.filter(name => not @field.is_present(name))),
-    doubted: Set.of(names.filter(name => @field.is_doubted(name))),
-    silent: @silent,
-  }
-}
-
 // Expects that nobody is off the air while a server that it can reach has a slot with no child.
-pub fn Outage.check_nobody_is_left_out(self) {
+fn Drawn.check_nobody_is_left_out(self) {
   for name, it in @field.volunteers {
     if not it.is_up or @field.has_audio(name) { continue }
     for host, server in @field.volunteers {
@@ -372,4 +314,60 @@ pub fn Outage.check_nobody_is_left_out(self) {
       expect children == server.spare / bitrate
     }
   }
+}
+
+test "in a drawn station, an orphan gets a parent on its next call whenever there's room" {
+  set_time_limit(120s)
+  var it = Drawn(cramped, seed: each(0..300))
+  it.strike()
+  for _ in 0..12 { round(edit it) }
+  it.check_nobody_is_left_out()
+}
+
+test "in a drawn station, an orphan that calls last still has the room that its parent left" {
+  set_time_limit(120s)
+  var it = Drawn(cramped, seed: each(0..100))
+  it.check_a_late_orphan()
+}
+
+test "in a drawn station, nobody is sent to a dead server once a relay has found it failing" {
+  set_time_limit(120s)
+  var it = Drawn(cramped, seed: each(0..100))
+  it.check_a_death()
+}
+
+test "in a drawn station, the relays beneath a server that's reported dead keep their standbys" {
+  set_time_limit(120s)
+  var it = Drawn(cramped, seed: each(0..100))
+  it.check_late_switches()
+}
+
+test "in a drawn station, nobody is sent to a parent that a relay has switched away from" {
+  set_time_limit(120s)
+  var it = Drawn(cramped, seed: each(0..100))
+  it.check_a_switch()
+}
+
+test "in a drawn station, a relay that's told to move keeps the broadcast if the move fails" {
+  set_time_limit(120s)
+  var it = Drawn(cramped, seed: each(0..100))
+  it.check_failed_moves()
+}
+
+test "in a drawn station, a fault that keeps most relays from the planner cuts nobody off" {
+  set_time_limit(120s)
+  var it = Drawn(cramped, seed: each(0..100))
+  it.check_a_broken_tunnel()
+}
+
+test "in a drawn station, the trees of silent sources are mended like any others" {
+  set_time_limit(120s)
+  var it = Drawn(cramped, seed: each(0..100))
+  it.check_silent_sources()
+}
+
+test "in a drawn station, a gone relay's own standby keeps no orphan from room, and others' stay safe" {
+  set_time_limit(120s)
+  var it = Drawn(cramped, seed: each(0..100))
+  it.check_a_gone_standby()
 }

@@ -1,16 +1,12 @@
 import random
 import sim
 import tasks
+import ./replies
 import ./testing/field { Field, towns }
 import ./testing/stations {
   chain, fork, late_arrival, metz_with_a_standby, nice_is_told_to_move, nice_stands_by_for_caen,
   station,
 }
-import ./handovers
-import ./losses { Losses }
-import ./networks { Trial }
-import ./orphans { Outage }
-import ./replies
 
 test "relays fill the slots nearest the source, and wait when there are none" {
   var it = station(2)
@@ -1898,103 +1894,4 @@ test "a standby's slot isn't idle while a server further up is doubted, and is o
   expect it.next_route("caen") == "- -"
   it.check_in("lyon")
   expect it.next_route("caen") == "nice -"
-}
-
-// ## Everything at once
-
-test "in a drawn station, an orphan gets a parent on its next call whenever there's room" {
-  set_time_limit(120s)
-  var it = Outage(u64(each(0..300)))
-  it.strike()
-  for _ in 0..12 { it.round() }
-  it.check_nobody_is_left_out()
-}
-
-test "in a drawn station, a relay that has lost its parent gets any room, even at a leaving server" {
-  set_time_limit(120s)
-  var it = Losses(u64(each(0..100)))
-  for _ in 0..10 { it.round() }
-}
-
-test "in a drawn station, an orphan that calls last still has the room that its parent left" {
-  set_time_limit(120s)
-  var it = Outage(u64(each(0..100)))
-  it.check_a_late_orphan()
-}
-
-test "in a drawn station, nobody is sent to a dead server once a relay has found it failing" {
-  set_time_limit(120s)
-  var it = Outage(u64(each(0..100)))
-  it.check_a_death()
-}
-
-test "in a drawn station, the relays beneath a server that's reported dead keep their standbys" {
-  set_time_limit(120s)
-  var it = Outage(u64(each(0..100)))
-  it.check_late_switches()
-}
-
-test "in a drawn station, nobody is sent to a parent that a relay has switched away from" {
-  set_time_limit(120s)
-  var it = Outage(u64(each(0..100)))
-  it.check_a_switch()
-}
-
-test "in a drawn station, a relay that's told to move keeps the broadcast if the move fails" {
-  set_time_limit(120s)
-  var it = Outage(u64(each(0..100)))
-  it.check_failed_moves()
-}
-
-test "in a drawn station, a fault that keeps most relays from the planner cuts nobody off" {
-  set_time_limit(120s)
-  var it = Outage(u64(each(0..100)))
-  it.check_a_broken_tunnel()
-}
-
-test "in a drawn station, the trees of silent sources are mended like any others" {
-  set_time_limit(120s)
-  var it = Outage(u64(each(0..100)))
-  it.check_silent_sources()
-}
-
-test "in a drawn station, a gone relay's own standby keeps no orphan from room, and others' stay safe" {
-  set_time_limit(120s)
-  var it = Outage(u64(each(0..100)))
-  it.check_a_gone_standby()
-}
-
-test "in a drawn station that names networks, each relay has the best standby that it could have" {
-  set_time_limit(120s)
-  var it = Trial(u64(each(0..100)))
-  for _ in 0..12 { it.round() }
-}
-
-test "in a drawn station, only a relay with nowhere else to go is sent to a failing network" {
-  set_time_limit(120s)
-  var it = Trial(u64(each(0..200)))
-  for _ in 0..3 { it.round() }
-  it.check_a_failure()
-}
-
-test "in a drawn station, RISK gives the listeners who keep the broadcast when a network stops" {
-  set_time_limit(120s)
-  var it = Trial(u64(each(0..100)))
-  for _ in 0..3 {
-    it.round()
-    it.check_outages()
-  }
-}
-
-test "in a drawn station, children are handed over as a slow model says, and keep the broadcast" {
-  set_time_limit(120s)
-  var it = Trial(u64(each(0..200)))
-  for _ in 0..8 { handovers.round(edit it) }
-}
-
-test "in a drawn station, no standby holds up a handover for good, and each is the best allowed" {
-  set_time_limit(120s)
-  var it = Trial(u64(each(0..100)))
-  handovers.wait_for_handovers(edit it)
-  handovers.check_none_is_held_up(it.field)
 }

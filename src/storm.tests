@@ -1,12 +1,13 @@
 // Puts a station through lost and late calls, half-finished and failed moves, crashes and changes
 // of bandwidth. The rules are judged by what the volunteers hold, not by the planner's records.
 import random
-import ./testing/field { bitrate, Field, Volunteer }
 import ./handovers
 import ./networks
 import ./planner { Orders }
 import ./replies
 import ./report { Name, Report }
+import ./testing/drawn { Drawn, one_of, Shape, stormy }
+import ./testing/field { bitrate, Field }
 
 data Storm {
   rng: random.Rng,
@@ -18,29 +19,9 @@ data Storm {
   late_calls: List<(Name, Report)> = [],
 }
 
-// Each seed gives a station with one or two sources, and up to a dozen relays.
-fn Storm.new(seed: u64) -> Storm {
-  var storm = Storm { rng: random.new(seed) }
-  for _ in 0..1 + storm.rng.below(2) { storm.enlist(is_source: true) }
-  for _ in 0..3 + storm.rng.below(10) { storm.enlist(is_source: false) }
-  storm
-}
-
-fn Storm.enlist(edit self, is_source: Bool) {
-  name: Name = "r{@names.size}"
-  slots = if is_source { 1 + @rng.below(3) } else { @some_slots() }
-  listeners = @rng.below(100)
-  @names.push(name)
-  @field.volunteers[name] = Volunteer { is_source, spare: slots * bitrate, listeners }
-}
-
-fn Storm.some_slots(edit self) -> Int { [0, 0, 1, 2, 2, 3, 4, 8][@rng.below(8)] }
-
-fn Storm.name_networks(edit self) {
-  for name in @names {
-    drawn = networks.some_networks(edit @rng)
-    @field.volunteers[name].networks = drawn
-  }
+fn Storm.new(shape: Shape, seed: Int) -> Storm {
+  station = Drawn(shape, seed)
+  Storm { rng: station.rng, field: station.field, names: station.names }
 }
 
 // Runs a storm between two calms, and checks the rules after each step. `take_step` is given the
@@ -59,14 +40,14 @@ fn Storm.run(edit self, take_step: fn(edit Storm, Int)) {
 
 test "the rules hold throughout a storm, and afterward the trees fill up and stop changing" {
   set_time_limit(120s)
-  var it = Storm(u64(each(0..200)))
+  var it = Storm(stormy, seed: each(0..200))
   it.run((storm, _) => storm.step())
   it.check_no_slot_is_wasted()
 }
 
 test "the rules hold throughout a storm where servers give notice, and the trees settle" {
   set_time_limit(120s)
-  var it = Storm(u64(each(0..60)))
+  var it = Storm(stormy, seed: each(0..60))
   it.run((storm, n) => {
     if n % 40 == 0 { storm.change_a_mind() }
     storm.step()
@@ -77,8 +58,7 @@ test "the rules hold throughout a storm where servers give notice, and the trees
 
 test "in a storm where servers name networks, RISK agrees with a slow model, and the trees settle" {
   set_time_limit(120s)
-  var it = Storm(u64(each(0..40)))
-  it.name_networks()
+  var it = Storm(Shape { ..stormy, names_networks: true }, seed: each(0..40))
   it.run((storm, _) => {
     storm.step()
     expect replies.risk(storm.field.state) == networks.slow_risk(storm.field)
@@ -88,8 +68,6 @@ test "in a storm where servers name networks, RISK agrees with a slow model, and
 }
 
 // ## What can happen
-
-fn Storm.some_name(edit self) -> Name { @names[@rng.below(@names.size)] }
 
 // Takes a relay one step on: it either finishes a move, or calls and begins the next.
 fn Storm.advance(edit self, name: Name) {
@@ -124,13 +102,13 @@ fn Storm.stop(edit self, name: Name, says_goodbye: Bool) {
 
 // Someone gives notice, or takes it back.
 fn Storm.change_a_mind(edit self) {
-  name = @some_name()
+  name = one_of(edit @rng, @names)
   @field.volunteers[name].is_leaving = not @field.volunteers[name].is_leaving
 }
 
 fn Storm.step(edit self) {
-  (name, other) = (@some_name(), @some_name())
-  (slots, delay_ms) = (@some_slots(), @rng.below(300))
+  (name, other) = (one_of(edit @rng, @names), one_of(edit @rng, @names))
+  (slots, delay_ms) = (one_of(edit @rng, stormy.relay_slots), @rng.below(300))
   match @rng.below(100) {
     0 => @stop(name, says_goodbye: true)
     1 => @stop(name, says_goodbye: false)

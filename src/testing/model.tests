@@ -71,3 +71,16 @@ pub fn is_safe_link(station: Field, trouble: Trouble, host: Name, name: Name) ->
       or not (above_host.has(parent) and path_up_from(station.volunteers, standby).has(name))
   })
 }
+
+// ## Choosing a server
+
+pub fn is_ruled_out_by_a_notice(station: Field, standby: Name, parent: Name) -> Bool {
+  path(station, standby).any(server => {
+    station.volunteers[server].is_leaving
+      and (server == standby or not path(station, parent).has(server))
+  })
+}
+
+pub fn delay_ms(station: Field, name: Name, host: Name) -> Int {
+  if station.volunteers[name].delays.get(host) is some(:ms(ms)) { ms } else { 100 }
+}
