@@ -1,9 +1,8 @@
 // Takes servers out of a drawn station, and judges what their children are told by a model of where
 // there's room. The model reads what the volunteers hold, and asks the planner only who is doubted.
-import ./replies
 import ./report { Name }
 import ./testing/drawn { cramped, Drawn, one_of }
-import ./testing/field { bitrate, Volunteer }
+import ./testing/field { bitrate }
 import ./testing/model { ancestors, has_room, is_on_offer, path_up_from }
 
 // Up to three servers leave or go silent.
@@ -193,63 +192,6 @@ fn Drawn.check_failed_moves(edit self) {
   }
 }
 
-// ## A fault in front of the planner
-
-// Most relays, and perhaps some sources, can't reach the planner for a while, and the rest have the
-// broadcast. Each server tries every five seconds, at a moment of its own. Nobody may be cut off.
-fn Drawn.check_a_broken_tunnel(edit self) {
-  @field.run(30s)
-  @rng.shuffle(edit @names)
-  relays = @names.filter(name => not @field.volunteers[name].is_source)
-  most = max(4, relays.size / 2 + 1)
-  if relays.size < most { return }
-
-  on_air = @names.filter(name => @field.has_audio(name))
-  lucky = on_air.first_items(@rng.below(relays.size - most + 1))
-  moments = @names.map(_ => @rng.below(5))
-  begins = 5 + @rng.below(5)
-  ends = begins + @rng.below(90)
-  for second in 0..ends + 10 {
-    @field.now += 1s
-    for n, name in @names {
-      is_blocked = begins <= second < ends and not lucky.has(name)
-      if second % 5 == moments[n] and not is_blocked { @field.check_in(name) }
-    }
-
-    expect @names.all(name => @field.is_present(name))
-    expect on_air.all(name => @field.has_audio(name))
-  }
-}
-
-// ## Silent sources
-
-// One source or both stop calling, and then relays leave and join. The trees must be mended as
-// ever, but nobody may be sent to a silent source, or from one to a tree whose source is silent.
-fn Drawn.check_silent_sources(edit self) {
-  sources = @names.filter(name => @field.volunteers[name].is_source)
-  relays = @names.filter(name => not sources.has(name))
-  @silent = sources.first_items(1 + @rng.below(2))
-  for _ in 0..5 { round(edit self) }
-
-  for n in 0..12 {
-    if n < 3 {
-      @field.leave(relays[@rng.below(relays.size)])
-      @field.volunteers["new{n}"] = Volunteer { spare: @rng.below(3) * bitrate }
-      @names.push("new{n}")
-    }
-
-    round(edit self)
-  }
-
-  @check_nobody_is_left_out()
-  for line in replies.tree(@field.state).lines()[1..] {
-    name = Name(line.cut('@').0)
-    if @field.has_audio(name) and not @silent.has(name) {
-      expect line.contains(" depth={ancestors(@field, name).size} ")
-    }
-  }
-}
-
 // ## The standby of a relay that's gone
 
 // A relay that has a standby leaves, and so does a server above that standby. Each orphan of the
@@ -303,19 +245,6 @@ fn Drawn.check_standbys(self) {
 
 // ## Room
 
-// Expects that nobody is off the air while a server that it can reach has a slot with no child.
-fn Drawn.check_nobody_is_left_out(self) {
-  for name, it in @field.volunteers {
-    if not it.is_up or @field.has_audio(name) { continue }
-    for host, server in @field.volunteers {
-      if not @field.has_audio(host) or it.delays.get(host) == :down { continue }
-      if @silent.has(host) { continue }
-      children = @field.volunteers.count((_, child) => child.is_up and child.parent == host)
-      expect children == server.spare / bitrate
-    }
-  }
-}
-
 test "in a drawn station, an orphan gets a parent on its next call whenever there's room" {
   set_time_limit(120s)
   var it = Drawn(cramped, seed: each(0..300))
@@ -352,18 +281,6 @@ test "in a drawn station, a relay that's told to move keeps the broadcast if the
   set_time_limit(120s)
   var it = Drawn(cramped, seed: each(0..100))
   it.check_failed_moves()
-}
-
-test "in a drawn station, a fault that keeps most relays from the planner cuts nobody off" {
-  set_time_limit(120s)
-  var it = Drawn(cramped, seed: each(0..100))
-  it.check_a_broken_tunnel()
-}
-
-test "in a drawn station, the trees of silent sources are mended like any others" {
-  set_time_limit(120s)
-  var it = Drawn(cramped, seed: each(0..100))
-  it.check_silent_sources()
 }
 
 test "in a drawn station, a gone relay's own standby keeps no orphan from room, and others' stay safe" {

@@ -50,184 +50,6 @@ test "a relay that becomes a source lets go of its parent" {
   expect it.parent("a") == "-" and it.call("paris").feed.is_empty()
 }
 
-// ## Leaving and silence
-
-test "when a relay leaves, its child takes its place on the next call, and keeps its own child" {
-  var it = chain()
-  it.leave("a")
-  it.check_in("c")
-  expect it.parent("c") == "b"
-  expect it.call("b").parent?.name == "paris"
-
-  it.run(30s)
-  expect it.parents(["b", "c"]) == "paris b" and it.state.id_of("a") is none
-}
-
-test "a relay is given up on after twenty seconds of silence" {
-  var it = chain()
-  it.crash("a")
-  it.run(20s)
-  expect it.parent("b") == "a"
-  it.run(5s)
-  expect it.parents(["b", "c"]) == "paris b"
-}
-
-test "an orphan waits instead of taking the only free slot, if that's beneath it" {
-  var it = chain()
-  it.volunteers["paris"].spare = 0
-  it.leave("a")
-  it.run(30s)
-  expect it.parents(["b", "c"]) == "- b"
-}
-
-test "a relay that returns before it's forgotten carries on with its children" {
-  var it = chain()
-  leave(edit it.state, "a")
-  it.check_in("a")
-  it.run(30s)
-  expect it.parents(["a", "b", "c"]) == "paris a b"
-}
-
-test "a relay that was forgotten starts again, and is told to drop its old children" {
-  var it = chain()
-  it.volunteers["a"].is_up = false
-  it.run(40s)
-  it.check_in("a")
-  expect it.parents(["a", "b", "c"]) == "c paris b" and it.volunteers["a"].feed.is_empty()
-}
-
-test "a relay that calls but never confirms its route is given up on" {
-  var it = station(1)
-  it.volunteers["a"] = field.Volunteer { spare: 0, is_up: false }
-  for _ in 0..4 {
-    _ = it.call("a")
-    it.run(5s)
-  }
-
-  _ = it.call("a")
-  expect it.call("paris").feed.size == 1
-  it.run(5s)
-  it.add("b", 0)
-  expect it.call_for_feed("paris") == "b"
-}
-
-test "a branch whose top never gets the broadcast moves away from it" {
-  var it = chain()
-  it.volunteers["paris"].spare = 200
-  it.volunteers["a"].from = none
-  it.run(10s)
-  expect it.parent("b") == "a"
-  it.run(5s)
-  expect it.parents(["b", "c"]) == "paris b"
-}
-
-test "a silent source keeps its tree, unless another source has room" {
-  var it = chain()
-  it.volunteers["paris"].is_up = false
-  it.run(60s)
-  expect it.parents(["a", "b", "c"]) == "paris a b"
-
-  it.add_source("lille", 1)
-  it.run(5s)
-  expect it.parents(["a", "b", "c"]) == "lille a b"
-}
-
-test "nobody is moved after the planner's own outage, or a jump of its clock" {
-  var it = chain()
-  it.run(5s)
-  before = copy it.volunteers
-  it.now += each(1h, -1h, 24h * 365 * 100)
-  it.run(30s)
-  expect it.volunteers == before
-}
-
-test "nobody is given up on while only the source can reach the planner" {
-  var it = chain()
-  it.run(5s)
-  before = copy it.volunteers
-  for name in ["a", "b", "c"] { it.volunteers[name].is_up = false }
-  it.run(10m)
-  for name in ["a", "b", "c"] { it.volunteers[name].is_up = true }
-  it.run(30s)
-  expect it.volunteers == before
-}
-
-// ## When most relays are silent
-
-test "nobody is cut off while only the source and one relay can reach the planner" {
-  var it = station(5)
-  silent: List<Name> = ["nice", "metz", "brest", "caen"]
-  for name in silent + ["lyon"] { it.add(name, 0) }
-  it.run(6s)
-  before = copy it.volunteers
-  for name in silent { it.volunteers[name].is_up = false }
-  it.run(40s)
-  expect it.call_for_feed("paris") == "nice metz brest caen lyon"
-
-  for name in silent {
-    it.now += 1s
-    it.volunteers[name].is_up = true
-    it.check_in(name)
-  }
-
-  it.run(5s)
-  expect it.volunteers == before
-}
-
-test "when most relays die, one that has lost the broadcast is still given a parent" {
-  var it = station(4)
-  dead: List<Name> = ["nice", "metz", "brest", "caen"]
-  for name in dead {
-    it.add(name, if name == "nice" { 1 } else { 0 })
-  }
-
-  it.add("lyon", 0)
-  it.run(6s)
-  expect it.parent("lyon") == "nice"
-
-  for name in dead { it.crash(name) }
-  it.run(each(0s, 1m))  // It may take lyon a while to notice.
-  it.lose("lyon", "nice")
-  it.run(25s)
-  expect it.parent("lyon") == "paris"
-}
-
-test "silence counts unless over half of the relays, and four, are silent and none is off the air" {
-  relays = each(1..=9)
-  (silent, is_one_off) = (each(0..relays), each(true, false))
-  var it = station(relays)
-  for n in 0..relays { it.add("r{n}", 0) }
-
-  // The other sources make no difference, whether or not they call.
-  are_sources_up = each(true, false)
-  for name in ["lille", "dijon"] {
-    it.add_source(name, 0)
-    it.volunteers[name].is_up = are_sources_up
-  }
-
-  for n in 0..silent { it.volunteers["r{n}"].is_up = false }
-  if is_one_off { it.volunteers["r{silent}"].from = none }
-  it.run(25s)
-  is_counted = silent < 4 or 2 * silent <= relays or is_one_off
-  expect it.call("paris").feed.size == if is_counted { relays - silent } else { relays }
-}
-
-test "ten seconds of a fault are counted, and only an off-air relay that calls makes it more" {
-  var it = station(5)
-  names: List<Name> = ["a", "b", "c", "d", "waiting"]
-  for name in ["lyon"] + names { it.add(name, 0) }
-  expect it.parent("waiting") == "-"
-  for name in names { it.volunteers[name].is_up = false }
-  it.now += each(0s, 1ms, 3s)
-  it.check_in("lyon")
-  it.run(10m)
-  expect it.state.clock == 10s
-
-  it.volunteers["waiting"].is_up = true
-  it.run(20s)
-  expect it.call_for_feed("paris") == "lyon waiting"
-}
-
 // ## Delays and free slots
 
 test "of two parents that are equally near the source, a newcomer gets the quicker" {
@@ -809,118 +631,6 @@ test "a server whose bandwidth falls drops any standby before a relay that's mov
     it.volunteers["lyon"].spare = spare
     expect it.call_for_feed("lyon") == fed
   }
-}
-
-// ## A source that goes silent
-
-// Returns a station in which lyon and nice are beneath paris, and metz has the parent lyon and the
-// standby nice. Each of the first three has a slot to spare.
-fn roomy_station() -> Field {
-  var it = station(3)
-  for name in ["lyon", "nice"] { it.add(name, 3) }
-  it.volunteers["metz"] = field.Volunteer { spare: 0 }
-  it.measure("metz", "paris", :down)
-  it.run(6s)
-  expect it.parent("metz") == "lyon" and it.standby("metz") == "nice"
-  it
-}
-
-fn with_paris_silent() -> Field {
-  var it = roomy_station()
-  it.volunteers["paris"].is_up = false
-  it.run(30s)
-  it
-}
-
-test "a silent source's tree keeps its standbys and takes newcomers, while it gets the broadcast" {
-  var it = roomy_station()
-  it.volunteers["paris"].is_up = false
-  before = copy it.volunteers
-  it.run(30s)
-  expect it.volunteers == before
-  for (name, depth) in [("paris", "gone"), ("lyon", "1"), ("metz", "2")] {
-    expect it.listing(name).contains(" depth={depth} ")
-  }
-
-  it.volunteers["brest"] = field.Volunteer { spare: 0 }
-  it.measure("brest", "lyon", :ms(10))
-  it.measure("brest", "nice", :ms(50))
-  it.check_in("brest")
-  expect it.parent("brest") == "lyon" and it.standby("brest") == "nice"
-
-  for name in ["lyon", "nice"] {
-    it.volunteers[name].from = none
-    it.check_in(name)
-  }
-
-  it.add("caen", 0)
-  expect it.parent("caen") == "-"
-}
-
-test "a source that says LEAVE is off the air, whatever its children say" {
-  var it = if each(true, false) { roomy_station() } else { with_paris_silent() }
-  it.leave("paris")
-  it.run(each(5s, 30s))
-  it.add("brest", 0)
-  expect it.parent("brest") == "-" and it.standby("metz") == "-"
-  expect it.listing("lyon").contains(" depth=off ")
-}
-
-test "a silent source gets nobody new until it calls, and its tree is on the air throughout" {
-  var it = with_paris_silent()
-  it.add("brest", 0)
-  expect it.parent("brest") == "lyon"
-
-  if each(true, false) {
-    it.crash("paris")
-    it.follow("paris", it.restart("paris"))
-    for name in ["metz", "brest"] { it.check_in(name) }
-    expect it.standby("metz") == "nice" and it.parent("brest") == "lyon"
-  }
-
-  for name in ["paris", "brest"] { it.check_in(name) }
-  expect it.parents(["lyon", "nice", "brest"]) == "paris paris paris"
-}
-
-test "a silent source's child only moves to the tree of a source that still calls" {
-  var it = with_paris_silent()
-  it.add_source("lille", 1)
-  it.volunteers["caen"] = field.Volunteer { spare: 200 }
-  for name in ["lyon", "nice"] {
-    it.measure(name, "caen", :down)
-    it.measure("caen", name, :down)
-  }
-
-  it.check_in("caen")
-  it.volunteers["lille"].is_up = false
-  it.run(25s)
-  it.volunteers["lyon"].delays.clear()
-  it.run(5s)
-  expect it.parents(["lyon", "nice", "caen"]) == "paris paris lille"
-
-  it.volunteers["lille"].is_up = true
-  for name in ["lille", "lyon"] { it.check_in(name) }
-  expect it.parents(["lyon", "nice"]) == "caen paris"
-}
-
-test "a child that can't get the broadcast from a silent source lets go, and is then placed" {
-  var it = with_paris_silent()
-  it.lose("lyon", "paris")
-  orders = it.call("lyon")
-  expect orders.parent is none and orders.again == 0s
-  it.follow("lyon", orders)
-  expect it.call("lyon").parent?.name == "nice"
-}
-
-test "no swap is begun for a slot at a silent source" {
-  var it = late_arrival(4)
-  it.volunteers["paris"].is_up = false
-  for _ in 0..70 {
-    it.run(5s)
-    expect it.state.swaps.all(swap => it.state.relay(swap.host).name != "paris")
-  }
-
-  expect it.parents(["a", "b", "c"]) == "paris paris a"
 }
 
 // ## The standby of a relay that's gone

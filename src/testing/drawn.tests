@@ -115,3 +115,16 @@ pub fn Drawn.trouble(self) -> Trouble {
     silent: @silent,
   }
 }
+
+// Expects that nobody is off the air while a server that it can reach has a slot with no child.
+pub fn Drawn.check_nobody_is_left_out(self) {
+  for name, it in @field.volunteers {
+    if not it.is_up or @field.has_audio(name) { continue }
+    for host, server in @field.volunteers {
+      if not @field.has_audio(host) or it.delays.get(host) == :down { continue }
+      if @silent.has(host) { continue }
+      children = @field.volunteers.count((_, child) => child.is_up and child.parent == host)
+      expect children == server.spare / bitrate
+    }
+  }
+}
