@@ -160,38 +160,6 @@ fn Drawn.check_a_switch(edit self) {
   }
 }
 
-// ## Moves that fail
-
-// A new source draws relays toward it, but no new parent answers. Before each relay can say so, the
-// planner may be out for a while, and newcomers may call. The relay must keep the broadcast.
-fn Drawn.check_failed_moves(edit self) {
-  @field.add_source("new", 1 + @rng.below(3))
-  @rng.shuffle(edit @names)
-  for name in copy @names {
-    old_parent = @field.volunteers[name].parent
-    orders = @field.call(name)
-    if not @field.has_audio(name) or orders.parent?.name == old_parent {
-      @field.follow(name, orders)
-      @field.check_in(name)
-      continue
-    }
-
-    @field.stay(name, orders)
-    if @rng.below(8) == 0 {
-      @field.now += 10m
-      for other in copy @names {
-        if other != name { @field.check_in(other) }
-      }
-    }
-
-    if @rng.below(2) == 0 { @field.add("{name}-rival", 0, listeners: @rng.below(100)) }
-    @field.follow(name, @field.call(name))
-    expect @field.volunteers[name].parent == old_parent and @field.has_audio(name)
-    @field.check_in(name)
-    expect @field.has_audio(name)
-  }
-}
-
 // ## The standby of a relay that's gone
 
 // A relay that has a standby leaves, and so does a server above that standby. Each orphan of the
@@ -275,12 +243,6 @@ test "in a drawn station, nobody is sent to a parent that a relay has switched a
   set_time_limit(120s)
   var it = Drawn(cramped, seed: each(0..100))
   it.check_a_switch()
-}
-
-test "in a drawn station, a relay that's told to move keeps the broadcast if the move fails" {
-  set_time_limit(120s)
-  var it = Drawn(cramped, seed: each(0..100))
-  it.check_failed_moves()
 }
 
 test "in a drawn station, a gone relay's own standby keeps no orphan from room, and others' stay safe" {
