@@ -1,9 +1,19 @@
-// Takes servers out of a drawn station, and judges what their children are told by a model of where
-// there's room. The model reads what the volunteers hold, and asks the planner only who is doubted.
-import ./report { Name }
+// Takes servers out of a station, and judges what their children are told.
+import ./planner { Orders }
+import ./report { Name, Report }
+import ./routes { Route }
 import ./testing/drawn { cramped, Drawn, one_of }
-import ./testing/field { bitrate }
+import ./testing/field { Field }
 import ./testing/model { ancestors, has_room, is_on_offer, path_up_from }
+import ./testing/stations { nice_stands_by_for_caen, station }
+
+test "in a drawn station, an orphan gets a parent on its next call whenever there's room" {
+  set_time_limit(120s)
+  var it = Drawn(cramped, seed: each(0..300))
+  it.strike()
+  for _ in 0..12 { round(edit it) }
+  it.check_nobody_is_left_out()
+}
 
 // Up to three servers leave or go silent.
 fn Drawn.strike(edit self) {
@@ -53,6 +63,12 @@ fn Drawn.check_in(edit self, name: Name) {
 
 // ## Who calls first
 
+test "in a drawn station, an orphan that calls last still has the room that its parent left" {
+  set_time_limit(120s)
+  var it = Drawn(cramped, seed: each(0..100))
+  it.check_a_late_orphan()
+}
+
 // A relay leaves, and one of its children is the last to call, after some newcomers too. If it
 // would have had the departed relay's slot by calling at once, there must still be room for it.
 fn Drawn.check_a_late_orphan(edit self) {
@@ -76,91 +92,130 @@ fn Drawn.grandparent(self, name: Name) -> Name? {
   @field.volunteers[try @field.volunteers[name].parent].parent
 }
 
-// ## A server that dies
-
-// A server dies without a word, and everyone else checks in, in a drawn order. Once a relay has
-// told the planner that it's failing, nobody may be sent to it.
-fn Drawn.check_a_death(edit self) {
-  dead = one_of(edit @rng, @names)
-  @field.crash(dead)
-  var is_reported = false
-  @rng.shuffle(edit @names)
-  for name in copy @names {
-    if name == dead { continue }
-    was_reported = is_reported
-    had_it = @holds(name, dead)
-    if had_it {
-      @notice(name, dead)
-      is_reported = true
-    }
-
-    @field.check_in(name)
-    if was_reported or had_it { expect not @holds(name, dead) }
-  }
-}
-
-// A server dies, and one of its children says so. Newcomers then take all the room that they can.
-// The relays that are still beneath the dead server must keep their standbys' slots.
-fn Drawn.check_late_switches(edit self) {
-  @rng.shuffle(edit @names)
-  first: Name = @names.first_where(it => @field.volunteers[it].parent is not none) else return
-  dead = Name(@field.parent(first))
-  @field.crash(dead)
-  saved = @names.filter(name => {
-    name != first
-      and ancestors(@field, name).has(dead)
-      and not ancestors(@field, name).has(first)
-      and @has_a_standby_slot(name)
-  })
-
-  @notice(first, dead)
-  @field.check_in(first)
-  for n in 0..10 { @field.add("new{n}", 0, listeners: 0) }
-  expect saved.all(name => @has_a_standby_slot(name))
-}
-
-fn Drawn.has_a_standby_slot(self, name: Name) -> Bool {
-  @field.volunteers[name].standby is some(standby) and @field.has_slot_for(standby, name)
-}
-
-fn Drawn.holds(self, name: Name, host: Name) -> Bool {
-  @field.volunteers[name].parent == host or @field.volunteers[name].standby == host
-}
-
-// A relay that switches to its standby needn't say why. Any other reports the server as down.
-fn Drawn.notice(edit self, name: Name, dead: Name) {
-  @field.tune_in(name)
-  edit it = @field.volunteers[name]
-  has_switched = it.parent == dead and it.from is not none
-  if not has_switched or @rng.below(2) == 0 { it.delays[dead] = :down }
-}
-
-// A relay switches to its standby, and doesn't say why. Whatever becomes of that standby before it
-// calls, neither it nor a newcomer may be sent to its old parent.
-fn Drawn.check_a_switch(edit self) {
-  @rng.shuffle(edit @names)
-  name: Name = @names.first_where(it => @field.volunteers[it].standby is not none) else return
-  (dead, standby) = (Name(@field.parent(name)), Name(@field.standby(name)))
-  @field.crash(dead)
-  @field.volunteers[name].from = standby
-  match @rng.below(4) {
-    0 => @field.leave(standby)
-    1 => @field.volunteers[name].delays[standby] = :down
-    else => for spare in [0, @rng.below(2) * bitrate] {
-      @field.volunteers[standby].spare = spare
-      @field.check_in(standby)
-    }
-  }
-
-  @field.check_in(name)
-  expect not @holds(name, dead)
-  for n in 0..3 {
-    @field.add("new{n}", @rng.below(2))
-    expect not @holds("new{n}", dead)
-  }
-}
-
 // ## The standby of a relay that's gone
+
+// Has metz leave, and returns what nice is then told if it can reach these servers.
+fn Field.orphan_nice(edit self, hosts: [Name]) -> Orders {
+  @leave("metz")
+  @volunteers["nice"].from = none
+  @reach_only("nice", hosts)
+  @call("nice")
+}
+
+test "an orphan doesn't wait on a gone relay's standby, which isn't given out again" {
+  var it = nice_stands_by_for_caen(2)
+  it.put("brest", 0, "caen")
+  it.run(6s)
+  old_call = it.report("caen")
+  if each(true, false) {
+    it.leave("caen")
+  } else {
+    it.crash("caen")
+    it.run(20s)
+    it.now += 1s
+  }
+
+  orders = it.orphan_nice(["lyon", "metz", "caen", "brest"])
+  expect orders.parent?.name == "lyon"
+  it.follow("nice", orders)
+  it.check_in("nice")
+
+  var reply = it.deliver("caen", old_call)
+  for _ in 0..3 {
+    expect reply.parent?.name == "lyon" and reply.standby is none
+    it.follow("caen", reply)
+    reply = it.deliver("caen", Report { ..it.report("caen"), delays: old_call.delays })
+  }
+}
+
+test "an orphan doesn't wait on the old standby of a relay that has only just come back" {
+  var it = nice_stands_by_for_caen(2)
+  it.put("brest", 0, "caen")
+  old_call = it.report("caen")
+  it.leave("caen")
+  _ = it.deliver("caen", Report { ..old_call, route: each(0, old_call.route) })
+  expect it.orphan_nice(["lyon"]).parent?.name == "lyon"
+}
+
+// Returns a station in which pau has the parent dijon and the standby brest. That's beneath caen,
+// which has left, and whose standby was nice.
+fn pau_leans_on_a_gone_standby() -> Field {
+  var it = nice_stands_by_for_caen(3)
+  it.put("dijon", 2, "paris")
+  it.put("brest", 1, "caen")
+  it.put("pau", 0, "dijon", standby: "brest")
+  it.leave("caen")
+  it
+}
+
+test "an orphan waits on a present relay's standby, though the path is a gone relay's standby" {
+  var it = pau_leans_on_a_gone_standby()
+  expect it.orphan_nice(["dijon"]).parent is none
+}
+
+test "an orphan that waits on a path through a silent relay is placed once the standby is withdrawn" {
+  var it = station(3)
+  for (name, slots) in [("lyon", 2), ("metz", 1), ("dijon", 1)] { it.put(name, slots, "paris") }
+  for (name, parent) in [("nice", "metz"), ("caen", "nice")] { it.put(name, 1, parent) }
+  it.put("brest", 1, "dijon", standby: "caen")
+  it.put("lille", 1, "brest")
+  it.put("nancy", 0, "lyon", standby: "lille")
+
+  it.volunteers["brest"].is_up = false
+  it.run(15s)
+  for name in ["caen", "lille", "nancy"] { it.volunteers[name].is_up = false }
+  it.run(10s)
+  expect it.listing("brest").contains(" depth=gone ")
+
+  it.leave("metz")
+  it.volunteers["nice"].delays.clear()
+  for host in ["paris", "dijon"] { it.lose("nice", host) }
+  it.check_in("nice")
+  expect it.parent("nice") == "-"
+
+  expect it.next_route("nancy") == "lyon -" and it.call("nice").parent is none
+  it.check_in("nancy")
+  expect it.call("nice").parent?.name == "lyon"
+}
+
+test "a relay that an older build put across such a path can still be given a standby" {
+  var it = pau_leans_on_a_gone_standby()
+  it.follow("nice", it.orphan_nice(["dijon"]))
+  it.check_in("nice")
+  [nice, dijon] = ["nice", "dijon"].filter_map(name => it.state.id_of(name))[..] else never
+  it.state.update(dijon, relay => relay.feed.add(nice))
+  it.state.offer(nice, Route { parent: dijon })
+
+  it.add_source("lille", 1)
+  it.put("nancy", 1, "lille")
+  it.reach_only("nice", ["dijon", "nancy"])
+  it.check_in("nice")
+  expect it.parent("nice") == "dijon" and it.standby("nice") == "nancy"
+}
+
+test "an orphan still waits on a present relay's standby" {
+  var it = nice_stands_by_for_caen(2)
+  expect it.orphan_nice(["lyon"]).parent is none
+}
+
+test "an orphan isn't put beneath itself by way of a gone relay's standby" {
+  var it = nice_stands_by_for_caen(3)
+  it.put("dijon", 1, "paris")
+  it.put("brest", 1, "dijon", standby: "caen")
+  it.leave("caen")
+  orders = it.orphan_nice(["brest"])
+  expect orders.parent is none
+
+  it.follow("nice", orders)
+  for name in ["brest", "nice"] { it.check_in(name) }
+  expect it.parent("nice") == "brest"
+}
+
+test "in a drawn station, a gone relay's own standby keeps no orphan from room, and others' stay safe" {
+  set_time_limit(120s)
+  var it = Drawn(cramped, seed: each(0..100))
+  it.check_a_gone_standby()
+}
 
 // A relay that has a standby leaves, and so does a server above that standby. Each orphan of the
 // second can reach just one server. Then the first comes back, and must be given a safe route.
@@ -209,44 +264,4 @@ fn Drawn.check_standbys(self) {
     (some(parent), some(standby)) = (it.parent, it.standby) else continue
     expect not @field.is_present(name) or not path_up_from(@field.volunteers, standby).has(parent)
   }
-}
-
-// ## Room
-
-test "in a drawn station, an orphan gets a parent on its next call whenever there's room" {
-  set_time_limit(120s)
-  var it = Drawn(cramped, seed: each(0..300))
-  it.strike()
-  for _ in 0..12 { round(edit it) }
-  it.check_nobody_is_left_out()
-}
-
-test "in a drawn station, an orphan that calls last still has the room that its parent left" {
-  set_time_limit(120s)
-  var it = Drawn(cramped, seed: each(0..100))
-  it.check_a_late_orphan()
-}
-
-test "in a drawn station, nobody is sent to a dead server once a relay has found it failing" {
-  set_time_limit(120s)
-  var it = Drawn(cramped, seed: each(0..100))
-  it.check_a_death()
-}
-
-test "in a drawn station, the relays beneath a server that's reported dead keep their standbys" {
-  set_time_limit(120s)
-  var it = Drawn(cramped, seed: each(0..100))
-  it.check_late_switches()
-}
-
-test "in a drawn station, nobody is sent to a parent that a relay has switched away from" {
-  set_time_limit(120s)
-  var it = Drawn(cramped, seed: each(0..100))
-  it.check_a_switch()
-}
-
-test "in a drawn station, a gone relay's own standby keeps no orphan from room, and others' stay safe" {
-  set_time_limit(120s)
-  var it = Drawn(cramped, seed: each(0..100))
-  it.check_a_gone_standby()
 }

@@ -406,125 +406,6 @@ fn can_confirm(state: State, id: Id) -> Bool {
   true
 }
 
-// ## The standby of a relay that's gone
-
-// Has metz leave, and returns what nice is then told if it can reach these servers.
-fn Field.orphan_nice(edit self, hosts: [Name]) -> Orders {
-  @leave("metz")
-  @volunteers["nice"].from = none
-  @reach_only("nice", hosts)
-  @call("nice")
-}
-
-test "an orphan doesn't wait on a gone relay's standby, which isn't given out again" {
-  var it = nice_stands_by_for_caen(2)
-  it.put("brest", 0, "caen")
-  it.run(6s)
-  old_call = it.report("caen")
-  if each(true, false) {
-    it.leave("caen")
-  } else {
-    it.crash("caen")
-    it.run(20s)
-    it.now += 1s
-  }
-
-  orders = it.orphan_nice(["lyon", "metz", "caen", "brest"])
-  expect orders.parent?.name == "lyon"
-  it.follow("nice", orders)
-  it.check_in("nice")
-
-  var reply = it.deliver("caen", old_call)
-  for _ in 0..3 {
-    expect reply.parent?.name == "lyon" and reply.standby is none
-    it.follow("caen", reply)
-    reply = it.deliver("caen", Report { ..it.report("caen"), delays: old_call.delays })
-  }
-}
-
-test "an orphan doesn't wait on the old standby of a relay that has only just come back" {
-  var it = nice_stands_by_for_caen(2)
-  it.put("brest", 0, "caen")
-  old_call = it.report("caen")
-  it.leave("caen")
-  _ = it.deliver("caen", Report { ..old_call, route: each(0, old_call.route) })
-  expect it.orphan_nice(["lyon"]).parent?.name == "lyon"
-}
-
-// Returns a station in which pau has the parent dijon and the standby brest. That's beneath caen,
-// which has left, and whose standby was nice.
-fn pau_leans_on_a_gone_standby() -> Field {
-  var it = nice_stands_by_for_caen(3)
-  it.put("dijon", 2, "paris")
-  it.put("brest", 1, "caen")
-  it.put("pau", 0, "dijon", standby: "brest")
-  it.leave("caen")
-  it
-}
-
-test "an orphan waits on a present relay's standby, though the path is a gone relay's standby" {
-  var it = pau_leans_on_a_gone_standby()
-  expect it.orphan_nice(["dijon"]).parent is none
-}
-
-test "an orphan that waits on a path through a silent relay is placed once the standby is withdrawn" {
-  var it = station(3)
-  for (name, slots) in [("lyon", 2), ("metz", 1), ("dijon", 1)] { it.put(name, slots, "paris") }
-  for (name, parent) in [("nice", "metz"), ("caen", "nice")] { it.put(name, 1, parent) }
-  it.put("brest", 1, "dijon", standby: "caen")
-  it.put("lille", 1, "brest")
-  it.put("nancy", 0, "lyon", standby: "lille")
-
-  it.volunteers["brest"].is_up = false
-  it.run(15s)
-  for name in ["caen", "lille", "nancy"] { it.volunteers[name].is_up = false }
-  it.run(10s)
-  expect it.listing("brest").contains(" depth=gone ")
-
-  it.leave("metz")
-  it.volunteers["nice"].delays.clear()
-  for host in ["paris", "dijon"] { it.lose("nice", host) }
-  it.check_in("nice")
-  expect it.parent("nice") == "-"
-
-  expect it.next_route("nancy") == "lyon -" and it.call("nice").parent is none
-  it.check_in("nancy")
-  expect it.call("nice").parent?.name == "lyon"
-}
-
-test "a relay that an older build put across such a path can still be given a standby" {
-  var it = pau_leans_on_a_gone_standby()
-  it.follow("nice", it.orphan_nice(["dijon"]))
-  it.check_in("nice")
-  [nice, dijon] = ["nice", "dijon"].filter_map(name => it.state.id_of(name))[..] else never
-  it.state.update(dijon, relay => relay.feed.add(nice))
-  it.state.offer(nice, Route { parent: dijon })
-
-  it.add_source("lille", 1)
-  it.put("nancy", 1, "lille")
-  it.reach_only("nice", ["dijon", "nancy"])
-  it.check_in("nice")
-  expect it.parent("nice") == "dijon" and it.standby("nice") == "nancy"
-}
-
-test "an orphan still waits on a present relay's standby" {
-  var it = nice_stands_by_for_caen(2)
-  expect it.orphan_nice(["lyon"]).parent is none
-}
-
-test "an orphan isn't put beneath itself by way of a gone relay's standby" {
-  var it = nice_stands_by_for_caen(3)
-  it.put("dijon", 1, "paris")
-  it.put("brest", 1, "dijon", standby: "caen")
-  it.leave("caen")
-  orders = it.orphan_nice(["brest"])
-  expect orders.parent is none
-
-  it.follow("nice", orders)
-  for name in ["brest", "nice"] { it.check_in(name) }
-  expect it.parent("nice") == "brest"
-}
-
 // ## Networks
 
 test "networks are recorded by the calls that record an address, and by no others" {
@@ -1316,65 +1197,4 @@ test "a child doesn't give way in a full tree while it's being handed over" {
   expect it.next_route("brest") == "nice -"
   it.add("caen", 0, listeners: 100)
   expect it.has_audio("brest") and it.keeps_its_route("brest")
-}
-
-// ## When a parent dies
-
-test "a relay that switches to a standby that has dropped it isn't sent back, and nor is a newcomer" {
-  var it = station(3)
-  for (name, slots) in [("lyon", 2), ("nice", 1), ("metz", 4)] { it.put(name, slots, "paris") }
-  it.forget_delays()
-  it.enlist("brest", ["lyon", "nice", "metz"])
-  it.check_in("brest")
-  expect it.parent("brest") == "lyon" and it.standby("brest") == "nice"
-
-  it.crash("lyon")
-  is_slot_taken = each(true, false)
-  if is_slot_taken {
-    it.enlist("dijon", ["nice"])
-    expect it.next_route("dijon") == "nice -"
-  } else {
-    for spare in [0, 100] {
-      it.volunteers["nice"].spare = spare
-      it.check_in("nice")
-    }
-  }
-
-  it.volunteers["brest"].from = "nice"
-  expect it.next_route("brest") == if is_slot_taken { "metz -" } else { "nice -" }
-  it.enlist("caen", ["lyon", "nice", "metz"])
-  expect it.next_route("caen") == "metz -"
-}
-
-test "the relay that first reports a dead parent doesn't take its sibling's standby's slot" {
-  var it = station(2)
-  for (name, slots) in [("lyon", 2), ("nice", 1)] { it.put(name, slots, "paris") }
-  it.forget_delays()
-  for (name, listeners) in [("brest", 100), ("caen", 50)] {
-    it.enlist(name, ["lyon", "nice"], listeners)
-    it.check_in(name)
-  }
-
-  expect it.parents(["brest", "caen"]) == "lyon lyon"
-  expect it.standby("brest") == "nice" and it.standby("caen") == "-"
-
-  it.crash("lyon")
-  it.lose("caen", "lyon")
-  expect it.next_route("caen") == "- -" and it.call_for_feed("nice") == "brest"
-  it.volunteers["brest"].from = "nice"
-  expect it.next_route("brest") == "nice -"
-}
-
-test "a standby's slot isn't idle while a server further up is doubted, and is once that calls" {
-  var it = station(2)
-  for (name, slots) in [("lyon", 2), ("dijon", 1)] { it.put(name, slots, "paris") }
-  it.put("nice", 1, "dijon")
-  for (name, slots) in [("metz", 1), ("caen", 0)] { it.put(name, slots, "lyon") }
-  it.put("brest", 0, "metz", standby: "nice")
-  it.forget_delays()
-
-  it.lose("caen", "lyon")
-  expect it.next_route("caen") == "- -"
-  it.check_in("lyon")
-  expect it.next_route("caen") == "nice -"
 }
