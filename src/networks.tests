@@ -1,11 +1,85 @@
-// Draws stations whose servers name networks, and judges the planner by a slow model of the rules
-// for those. The model reads what the volunteers hold, and not the planner's records.
-import ./replies
+// Servers that name networks. Drawn stations are judged by a slow model of the rules for those,
+// which reads what the volunteers hold, and not the planner's records.
 import ./report { Name }
 import ./testing/drawn { companies, Drawn, networked, one_of, some_networks }
 import ./testing/field { bitrate, Field, Volunteer }
 import ./testing/model {
-  delay_ms, has_room, is_ruled_out_by_a_notice, is_safe_link, path, path_up_from, Trouble,
+  delay_ms, has_room, is_ruled_out_by_a_notice, is_safe_link, networks_above, path, path_up_from,
+  Trouble,
+}
+import ./testing/stations { late_arrival, station }
+
+test "networks are recorded by the calls that record an address, and by no others" {
+  var it = station(1)
+  it.volunteers["lyon"] = Volunteer { spare: 0, networks: ["ovh"] }
+  orders = it.call("lyon")
+  it.volunteers["lyon"].networks = ["free"]
+  expect it.call("lyon") == orders and it.listing("lyon").ends_with(" listeners=10 networks=ovh")
+
+  it.follow("lyon", orders)
+  it.check_in("lyon")
+  expect it.listing("lyon").ends_with(" listeners=10 networks=free")
+}
+
+// ## Standbys
+
+fn the_four() -> Field {
+  var it = station(4)
+  for name in ["lyon", "nice"] { it.put(name, 2, "paris", on: ["ovh"]) }
+  it.put("metz", 2, "paris", on: ["free"])
+  it.put("caen", 2, "paris", on: ["scaleway"])
+  it
+}
+
+test "a standby is off the parent's networks, apart from those that the relay names itself" {
+  var it = the_four()
+  is_on_ovh = each(false, true)
+  it.enlist("brest", ["lyon", "nice", "metz", "caen"], on: if is_on_ovh { ["ovh"] } else { [] })
+  it.check_in("brest")
+  (standby, ending) = if is_on_ovh { ("nice", " networks=ovh") } else { ("metz", "") }
+  expect it.parent("brest") == "lyon" and it.standby("brest") == standby
+  expect it.listing("brest").ends_with(" listeners=10{ending}")
+}
+
+test "a standby is replaced by one with fewer networks in common, and is kept in a tie" {
+  var it = the_four()
+  it.enlist("brest", ["lyon", "nice", "metz", "caen"])
+  it.check_in("brest")
+  it.report_networks("metz", ["free", "ovh"])
+  expect it.call("brest").standby?.name == "caen"
+
+  it.check_in("brest")
+  before = it.call("brest")
+  it.report_networks("caen", ["ovh"])
+  expect it.call("brest") == before
+}
+
+test "a network that's named further up a standby's path is in common too" {
+  var it = station(3)
+  for name in ["lyon", "nice"] { it.put(name, 1, "paris", on: ["ovh"]) }
+  it.put("metz", 1, "paris", on: ["free"])
+  for (name, parent) in [("caen", "nice"), ("dijon", "metz")] { it.put(name, 1, parent) }
+  it.enlist("brest", ["lyon", "caen", "dijon"])
+  it.check_in("brest")
+  expect it.parent("brest") == "lyon" and it.standby("brest") == "dijon"
+}
+
+test "a server in common counts for more than any number of networks" {
+  var it = station(2)
+  it.put("lyon", 2, "paris", on: ["free"])
+  it.put("nice", 1, "paris", on: ["ovh"])
+  it.put("metz", 1, "lyon", on: ["ovh"])
+  it.put("caen", 1, "lyon")
+  it.put("dijon", 1, "nice", on: ["free"])
+  it.enlist("brest", ["metz", "caen", "dijon"])
+  it.check_in("brest")
+  expect it.parent("brest") == "metz" and it.standby("brest") == "dijon"
+}
+
+test "in a drawn station that names networks, each relay has the best standby that it could have" {
+  set_time_limit(120s)
+  var it = Drawn(networked, seed: each(0..100))
+  for _ in 0..12 { round(edit it) }
 }
 
 // Everyone checks in, in a drawn order, and some name other networks than before.
@@ -20,12 +94,6 @@ pub fn round(edit it: Drawn) {
     it.check_standby(name, before)
   }
 }
-
-fn networks_above(station: Field, name: Name) -> Set<Name> {
-  Set.of(path(station, name).flat_map(server => station.volunteers[server].networks))
-}
-
-// ## Standbys
 
 // Rule 10 follows from this. A standby is also kept in a tie, and a new one is the nearest.
 fn Drawn.check_standby(self, name: Name, before: Field) {
@@ -76,6 +144,116 @@ fn Drawn.could_stand_by(self, host: Name, name: Name, parent: Name) -> Bool {
 }
 
 // ## A failing network
+
+// Returns a station in which brest has the parent lyon and the standby nice. They're on ovh, as
+// metz is, and caen isn't. All four are beneath the source.
+fn three_on_ovh(metz_slots: Int = 1, caen_slots: Int = 1) -> Field {
+  var it = station(4)
+  for name in ["lyon", "nice"] { it.put(name, 1, "paris", on: ["ovh"]) }
+  it.put("metz", metz_slots, "paris", on: ["ovh"])
+  it.put("caen", caen_slots, "paris", on: ["free"])
+  it.put("brest", 0, "lyon", standby: "nice")
+  it
+}
+
+// Has brest report lyon and nice as down, and returns the route that it's told.
+fn Field.lose_lyon_and_nice(edit self) -> Text {
+  @volunteers["brest"].delays = Map.of_pairs([("metz", :ms(10)), ("caen", :ms(50))])
+  for host in ["lyon", "nice"] { @lose("brest", host) }
+  route = @next_route("brest")
+  @check_in("brest")
+  route
+}
+
+test "a relay is kept off a failing network from the call that shows it, until its servers call" {
+  var it = three_on_ovh()
+  expect it.lose_lyon_and_nice() == "caen -"
+  expect it.parent("brest") == "caen" and it.standby("brest") == "-"
+
+  for name in ["lyon", "metz"] { it.check_in(name) }
+  expect it.call("brest").parent?.name == "metz"
+}
+
+test "a relay is sent to a failing network if no other server has room" {
+  var it = three_on_ovh(caen_slots: 0)
+  expect it.lose_lyon_and_nice() == "metz -"
+}
+
+test "a relay takes an idle standby's slot before a free one on a failing network" {
+  var it = three_on_ovh(metz_slots: 2, caen_slots: 3)
+  for name in ["pau", "lille"] { it.put(name, 0, "caen") }
+  it.put("dijon", 0, "metz", standby: "caen")
+  expect it.lose_lyon_and_nice() == "caen -" and it.call_for_feed("caen") == "pau lille brest"
+}
+
+test "a network isn't failing for a server that's gone, or that doesn't name it" {
+  var it = three_on_ovh()
+  if each(true, false) { it.leave("nice") } else { it.report_networks("nice", ["gandi"]) }
+  expect it.lose_lyon_and_nice() == "metz -"
+}
+
+test "a relay keeps its parent or its standby on a failing network, and goes to that standby first" {
+  var it = three_on_ovh(metz_slots: 2, caen_slots: 4)
+  it.put("dijon", 0, "metz", standby: "caen")
+  it.put("pau", 0, "caen", standby: "metz")
+  _ = it.lose_lyon_and_nice()
+
+  // Once metz has dropped pau, it's no new standby.
+  for spare in [each(200, 100), 200] {
+    it.volunteers["metz"].spare = spare
+    it.check_in("metz")
+  }
+
+  for name in ["dijon", "pau"] { expect it.call(name).route == it.volunteers[name].route }
+  it.leave("caen")
+  it.add_source("lille", 1)
+  it.volunteers["pau"].delays.clear()
+  expect it.call("pau").parent?.name == "metz"
+}
+
+test "a silent source's networks are on the paths of its tree" {
+  var it = three_on_ovh()
+  it.add_source("lille", 1)
+  it.put("dijon", 1, "lille")
+  it.report_networks("paris", ["ovh"])
+  for name in ["lyon", "nice", "metz", "caen"] { it.measure(name, "dijon", :down) }
+  it.volunteers["paris"].is_up = false
+  it.run(25s)
+  expect it.listing("paris").contains(" depth=gone ") and it.lose_lyon_and_nice() == "dijon -"
+}
+
+test "no swap is begun for a slot on a failing network" {
+  var it = late_arrival(4)
+  it.report_networks("paris", ["ovh"])
+  it.run(295s)
+  it.now += 5s
+  it.fail_ovh()
+  it.check_in("c")
+  expect it.state.swaps.is_empty()
+
+  for name in ["lille", "c"] { it.check_in(name) }
+  expect it.state.swaps.size == 1
+}
+
+test "a relay that's making way in a swap doesn't move to a failing network" {
+  var it = late_arrival(4)
+  it.run(5m)
+  weaker = it.state.relay(it.state.swaps[0].weaker).name
+  it.report_networks("paris", ["ovh"])
+  it.fail_ovh()
+  for name in ["c", "d", "e", "f", weaker] { it.check_in(name) }
+  expect it.parent(weaker) == "paris"
+
+  for name in ["lille", weaker] { it.check_in(name) }
+  expect it.parent(weaker) != "paris"
+}
+
+test "in a drawn station, only a relay with nowhere else to go is sent to a failing network" {
+  set_time_limit(120s)
+  var it = Drawn(networked, seed: each(0..200))
+  for _ in 0..3 { round(edit it) }
+  it.check_a_failure()
+}
 
 // Some relays on one network stop calling, and are reported as down by those that hold them. They
 // go on broadcasting, so that the planner and the model agree on who is on the air.
@@ -128,131 +306,5 @@ fn Drawn.check_route(self, trouble: Trouble, name: Name, now: Volunteer) {
 
   if now.parent != had.parent and at_risk.has(parent) {
     expect needs_a_parent and (parent == had.standby or rooms.all(host => at_risk.has(host)))
-  }
-}
-
-// ## What an outage would cost
-
-// Rule 11: stops each network's servers, and lets the others try their parents and standbys.
-fn Drawn.check_outages(self) {
-  lines = replies.risk(@field.state).lines().map(line => Text(line))
-  for network in companies {
-    hit = @names.filter(
-      name => @field.has_audio(name) and networks_above(@field, name).has(network)
-    )
-    var after = copy @field
-    for name in @names {
-      if @field.volunteers[name].networks.has(network) { after.crash(name) }
-    }
-
-    for _ in @names {
-      for name in hit { after.tune_in(name) }
-    }
-
-    own = @listeners(hit.filter(name => not after.volunteers[name].is_up))
-    saved = @listeners(hit.filter(name => after.has_audio(name)))
-    line = "{network} own={own} saved={saved} cut={@listeners(hit) - own - saved}"
-    expect lines.has(line) == not hit.is_empty()
-  }
-}
-
-fn Drawn.listeners(self, names: [Name]) -> Int {
-  names.sum(name => Int(@field.volunteers[name].listeners))
-}
-
-// A server's line in TREE, and what that leaves out.
-data Listed {
-  is_on_air: Bool,
-  is_broadcasting_source: Bool,
-  parent: Name?,
-  standby: Name?,
-  feed: List<Name>,
-  listeners: Int,
-  networks: List<Text>,
-}
-
-fn read_tree(station: Field) -> Map<Name, Listed> {
-  var tree = Map<Name, Listed>()
-  for line in replies.tree(station.state).lines()[1..] {
-    name = Name(line.cut('@').0)
-    row = station.state.relay(station.state.id_of(name) else panic("it's listed"))
-    tree[name] = Listed {
-      is_on_air: value_in(line, "depth").to_int() is not none,
-      is_broadcasting_source: row.is_source and row.has_broadcast,
-      parent: Name.of(value_in(line, "parent")),
-      standby: Name.of(value_in(line, "standby")),
-      feed: row.feed.relays.map(id => Name(station.state.relay(id).name)),
-      listeners: value_in(line, "listeners").to_int() else panic("{line}"),
-      networks: value_in(line, "networks").split(',').map(network => Text(network)),
-    }
-  }
-
-  tree
-}
-
-fn value_in(line: Str, key: Str) -> Text {
-  line.words().filter_map(word => word.strip_prefix("{key}=")).first() else "-"
-}
-
-// Returns the reply to RISK. It's written from README.md's words, and reads the reply to TREE.
-pub fn slow_risk(station: Field) -> Text {
-  tree = read_tree(station)
-  var lines = List<(Int, Text)>()
-  for network in companies {
-    hit = tree.keys().filter(name => tree[name].is_on_air and path_names(tree, name, network))
-    var own = 0, saved = 0, cut = 0
-    for name in hit {
-      it = tree[name]
-      if it.networks.has(network) {
-        own += it.listeners
-      } else if has_a_chain(tree, name, network) {
-        saved += it.listeners
-      } else {
-        cut += it.listeners
-      }
-    }
-
-    if not hit.is_empty() {
-      lines.push((-cut, "\n{network} own={own} saved={saved} cut={cut}"))
-    }
-  }
-
-  "RISK {lines.size}{lines.sorted().map(((_, line)) => line).join("")}"
-}
-
-fn path_names(tree: Map<Name, Listed>, name: Name, network: Name) -> Bool {
-  it = tree[name]
-  it.networks.has(network) or (it.parent is some(parent) and path_names(tree, parent, network))
-}
-
-fn has_a_chain(tree: Map<Name, Listed>, name: Name, network: Name) -> Bool {
-  it = tree[name]
-  if it.networks.has(network) { return false }
-  it.is_broadcasting_source or [it.parent, it.standby].filter_map(held => held).any(host => {
-    tree[host].feed.has(name)
-      and (tree[host].is_on_air or (tree[host].is_broadcasting_source and host == it.parent))
-      and has_a_chain(tree, host, network)
-  })
-}
-
-test "in a drawn station that names networks, each relay has the best standby that it could have" {
-  set_time_limit(120s)
-  var it = Drawn(networked, seed: each(0..100))
-  for _ in 0..12 { round(edit it) }
-}
-
-test "in a drawn station, only a relay with nowhere else to go is sent to a failing network" {
-  set_time_limit(120s)
-  var it = Drawn(networked, seed: each(0..200))
-  for _ in 0..3 { round(edit it) }
-  it.check_a_failure()
-}
-
-test "in a drawn station, RISK gives the listeners who keep the broadcast when a network stops" {
-  set_time_limit(120s)
-  var it = Drawn(networked, seed: each(0..100))
-  for _ in 0..3 {
-    round(edit it)
-    it.check_outages()
   }
 }

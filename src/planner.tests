@@ -1,7 +1,6 @@
 import random
 import sim
 import tasks
-import ./replies
 import ./testing/field { Field, towns }
 import ./testing/stations {
   chain, fork, late_arrival, metz_with_a_standby, nice_is_told_to_move, nice_stands_by_for_caen,
@@ -404,271 +403,6 @@ test "no reply can confirm a route that has lost a slot, though the clock hasn't
 fn can_confirm(state: State, id: Id) -> Bool {
   _ = tasks.isolated(() => orders_for(state, id, is_confirmed: true)) catch _ { return false }
   true
-}
-
-// ## Networks
-
-test "networks are recorded by the calls that record an address, and by no others" {
-  var it = station(1)
-  it.volunteers["lyon"] = field.Volunteer { spare: 0, networks: ["ovh"] }
-  orders = it.call("lyon")
-  it.volunteers["lyon"].networks = ["free"]
-  expect it.call("lyon") == orders and it.listing("lyon").ends_with(" listeners=10 networks=ovh")
-
-  it.follow("lyon", orders)
-  it.check_in("lyon")
-  expect it.listing("lyon").ends_with(" listeners=10 networks=free")
-}
-
-fn the_four() -> Field {
-  var it = station(4)
-  for name in ["lyon", "nice"] { it.put(name, 2, "paris", on: ["ovh"]) }
-  it.put("metz", 2, "paris", on: ["free"])
-  it.put("caen", 2, "paris", on: ["scaleway"])
-  it
-}
-
-test "a standby is off the parent's networks, apart from those that the relay names itself" {
-  var it = the_four()
-  is_on_ovh = each(false, true)
-  it.enlist("brest", ["lyon", "nice", "metz", "caen"], on: if is_on_ovh { ["ovh"] } else { [] })
-  it.check_in("brest")
-  (standby, ending) = if is_on_ovh { ("nice", " networks=ovh") } else { ("metz", "") }
-  expect it.parent("brest") == "lyon" and it.standby("brest") == standby
-  expect it.listing("brest").ends_with(" listeners=10{ending}")
-}
-
-test "a standby is replaced by one with fewer networks in common, and is kept in a tie" {
-  var it = the_four()
-  it.enlist("brest", ["lyon", "nice", "metz", "caen"])
-  it.check_in("brest")
-  it.report_networks("metz", ["free", "ovh"])
-  expect it.call("brest").standby?.name == "caen"
-
-  it.check_in("brest")
-  before = it.call("brest")
-  it.report_networks("caen", ["ovh"])
-  expect it.call("brest") == before
-}
-
-test "a network that's named further up a standby's path is in common too" {
-  var it = station(3)
-  for name in ["lyon", "nice"] { it.put(name, 1, "paris", on: ["ovh"]) }
-  it.put("metz", 1, "paris", on: ["free"])
-  for (name, parent) in [("caen", "nice"), ("dijon", "metz")] { it.put(name, 1, parent) }
-  it.enlist("brest", ["lyon", "caen", "dijon"])
-  it.check_in("brest")
-  expect it.parent("brest") == "lyon" and it.standby("brest") == "dijon"
-}
-
-test "a server in common counts for more than any number of networks" {
-  var it = station(2)
-  it.put("lyon", 2, "paris", on: ["free"])
-  it.put("nice", 1, "paris", on: ["ovh"])
-  it.put("metz", 1, "lyon", on: ["ovh"])
-  it.put("caen", 1, "lyon")
-  it.put("dijon", 1, "nice", on: ["free"])
-  it.enlist("brest", ["metz", "caen", "dijon"])
-  it.check_in("brest")
-  expect it.parent("brest") == "metz" and it.standby("brest") == "dijon"
-}
-
-// ## A failing network
-
-// Returns a station in which brest has the parent lyon and the standby nice. They're on ovh, as
-// metz is, and caen isn't. All four are beneath the source.
-fn three_on_ovh(metz_slots: Int = 1, caen_slots: Int = 1) -> Field {
-  var it = station(4)
-  for name in ["lyon", "nice"] { it.put(name, 1, "paris", on: ["ovh"]) }
-  it.put("metz", metz_slots, "paris", on: ["ovh"])
-  it.put("caen", caen_slots, "paris", on: ["free"])
-  it.put("brest", 0, "lyon", standby: "nice")
-  it
-}
-
-// Has brest report lyon and nice as down, and returns the route that it's told.
-fn Field.lose_lyon_and_nice(edit self) -> Text {
-  @volunteers["brest"].delays = Map.of_pairs([("metz", :ms(10)), ("caen", :ms(50))])
-  for host in ["lyon", "nice"] { @lose("brest", host) }
-  route = @next_route("brest")
-  @check_in("brest")
-  route
-}
-
-test "a relay is kept off a failing network from the call that shows it, until its servers call" {
-  var it = three_on_ovh()
-  expect it.lose_lyon_and_nice() == "caen -"
-  expect it.parent("brest") == "caen" and it.standby("brest") == "-"
-
-  for name in ["lyon", "metz"] { it.check_in(name) }
-  expect it.call("brest").parent?.name == "metz"
-}
-
-test "a relay is sent to a failing network if no other server has room" {
-  var it = three_on_ovh(caen_slots: 0)
-  expect it.lose_lyon_and_nice() == "metz -"
-}
-
-test "a relay takes an idle standby's slot before a free one on a failing network" {
-  var it = three_on_ovh(metz_slots: 2, caen_slots: 3)
-  for name in ["pau", "lille"] { it.put(name, 0, "caen") }
-  it.put("dijon", 0, "metz", standby: "caen")
-  expect it.lose_lyon_and_nice() == "caen -" and it.call_for_feed("caen") == "pau lille brest"
-}
-
-test "a network isn't failing for a server that's gone, or that doesn't name it" {
-  var it = three_on_ovh()
-  if each(true, false) { it.leave("nice") } else { it.report_networks("nice", ["gandi"]) }
-  expect it.lose_lyon_and_nice() == "metz -"
-}
-
-test "a relay keeps its parent or its standby on a failing network, and goes to that standby first" {
-  var it = three_on_ovh(metz_slots: 2, caen_slots: 4)
-  it.put("dijon", 0, "metz", standby: "caen")
-  it.put("pau", 0, "caen", standby: "metz")
-  _ = it.lose_lyon_and_nice()
-
-  // Once metz has dropped pau, it's no new standby.
-  for spare in [each(200, 100), 200] {
-    it.volunteers["metz"].spare = spare
-    it.check_in("metz")
-  }
-
-  for name in ["dijon", "pau"] { expect it.call(name).route == it.volunteers[name].route }
-  it.leave("caen")
-  it.add_source("lille", 1)
-  it.volunteers["pau"].delays.clear()
-  expect it.call("pau").parent?.name == "metz"
-}
-
-test "a silent source's networks are on the paths of its tree" {
-  var it = three_on_ovh()
-  it.add_source("lille", 1)
-  it.put("dijon", 1, "lille")
-  it.report_networks("paris", ["ovh"])
-  for name in ["lyon", "nice", "metz", "caen"] { it.measure(name, "dijon", :down) }
-  it.volunteers["paris"].is_up = false
-  it.run(25s)
-  expect it.listing("paris").contains(" depth=gone ") and it.lose_lyon_and_nice() == "dijon -"
-}
-
-test "no swap is begun for a slot on a failing network" {
-  var it = late_arrival(4)
-  it.report_networks("paris", ["ovh"])
-  it.run(295s)
-  it.now += 5s
-  it.fail_ovh()
-  it.check_in("c")
-  expect it.state.swaps.is_empty()
-
-  for name in ["lille", "c"] { it.check_in(name) }
-  expect it.state.swaps.size == 1
-}
-
-test "a relay that's making way in a swap doesn't move to a failing network" {
-  var it = late_arrival(4)
-  it.run(5m)
-  weaker = it.state.relay(it.state.swaps[0].weaker).name
-  it.report_networks("paris", ["ovh"])
-  it.fail_ovh()
-  for name in ["c", "d", "e", "f", weaker] { it.check_in(name) }
-  expect it.parent(weaker) == "paris"
-
-  for name in ["lille", weaker] { it.check_in(name) }
-  expect it.parent(weaker) != "paris"
-}
-
-// ## What an outage would cost
-
-// Returns a station in which lyon feeds caen and brest, whose standbys are metz and nice.
-fn station_at_risk() -> Field {
-  var it = station(3)
-  it.report_networks("paris", ["studio"])
-  it.put("lyon", 2, "paris", on: ["ovh"])
-  it.put("nice", 1, "paris", on: ["ovh"])
-  it.put("metz", 1, "paris", on: ["free"])
-  it.put("caen", 1, "lyon", standby: "metz")
-  it.put("brest", 0, "lyon", standby: "nice")
-  it.put("dijon", 0, "caen")
-  it
-}
-
-fn Field.risk_of(self, network: Name) -> Text {
-  reply = replies.risk(@state)
-  reply.lines().first_where(line => line.starts_with("{network} ")) else "-"
-}
-
-test "RISK says whose listeners an outage would stop, and whose a standby would save" {
-  expect replies.risk(State()) == "RISK 0"
-  expect replies.risk(station_at_risk().state) == """
-    RISK 3
-    studio own=10 saved=0 cut=60
-    ovh own=20 saved=20 cut=10
-    free own=10 saved=0 cut=0
-    """
-}
-
-test "a standby saves nobody if it has dropped the relay, is off the air or has left" {
-  var it = station_at_risk()
-  how = each(0..3)
-  match how {
-    0 => it.volunteers["metz"].spare = 0
-    1 => it.volunteers["metz"].from = none
-    else => it.leave("metz")
-  }
-
-  if how < 2 { it.check_in("metz") }
-  expect it.listing("caen").contains(" standby=metz ")
-  expect it.risk_of("ovh") == "ovh own=20 saved=0 cut=30"
-  expect it.risk_of("free") == if how == 0 { "free own=10 saved=0 cut=0" } else { "-" }
-}
-
-test "a standby that's beneath the network saves a relay if its own standby saves it" {
-  var it = station(3)
-  for name in ["lyon", "nice"] { it.put(name, 1, "paris", on: ["ovh"]) }
-  it.put("metz", 1, "paris")
-  it.put("caen", 1, "nice", standby: "metz")
-  it.put("dijon", 1, "caen")
-  it.put("brest", 0, "lyon", standby: "dijon")
-  expect it.risk_of("ovh") == "ovh own=20 saved=30 cut=0"
-}
-
-test "a silent source counts as a parent, but not as a standby, and its listeners don't count" {
-  var it = station_at_risk()
-  it.add_source("lille", 1)
-  it.put("pau", 0, "lille")
-  it.report_networks("lille", ["gandi"])
-  it.volunteers["paris"].spare = 400
-  it.check_in("paris")
-  it.reach_only("pau", ["lille", "paris"])
-  it.check_in("pau")
-  expect it.risk_of("gandi") == "gandi own=10 saved=10 cut=0"
-
-  it.volunteers["paris"].is_up = false
-  it.run(20s)
-  it.now += 1s
-  it.check_in("lyon")
-  expect it.listing("pau").contains(" standby=paris ")
-  expect replies.risk(it.state) == """
-    RISK 4
-    studio own=0 saved=0 cut=60
-    gandi own=10 saved=0 cut=10
-    ovh own=20 saved=20 cut=10
-    free own=10 saved=0 cut=0
-    """
-}
-
-test "a silent source's networks aren't listed once none of its tree is on the air" {
-  var it = station(1)
-  it.report_networks("paris", ["studio"])
-  it.add("lyon", 0)
-  it.volunteers["paris"].is_up = false
-  it.run(25s)
-  expect it.risk_of("studio") == "studio own=0 saved=0 cut=10"
-
-  it.volunteers["lyon"].from = none
-  it.check_in("lyon")
-  expect replies.risk(it.state) == "RISK 0"
 }
 
 // ## Swaps

@@ -2,12 +2,12 @@
 // of bandwidth. The rules are judged by what the volunteers hold, not by the planner's records.
 import random
 import ./handovers
-import ./networks
 import ./planner { Orders }
 import ./replies
 import ./report { Name, Report }
 import ./testing/drawn { Drawn, one_of, Shape, stormy }
 import ./testing/field { bitrate, Field }
+import ./testing/risk_model { slow_risk }
 
 data Storm {
   rng: random.Rng,
@@ -61,7 +61,7 @@ test "in a storm where servers name networks, RISK agrees with a slow model, and
   var it = Storm(Shape { ..stormy, names_networks: true }, seed: each(0..40))
   it.run((storm, _) => {
     storm.step()
-    expect replies.risk(storm.field.state) == networks.slow_risk(storm.field)
+    expect replies.risk(storm.field.state) == slow_risk(storm.field)
   })
 
   it.check_no_slot_is_wasted()

@@ -84,3 +84,7 @@ pub fn is_ruled_out_by_a_notice(station: Field, standby: Name, parent: Name) -> 
 pub fn delay_ms(station: Field, name: Name, host: Name) -> Int {
   if station.volunteers[name].delays.get(host) is some(:ms(ms)) { ms } else { 100 }
 }
+
+pub fn networks_above(station: Field, name: Name) -> Set<Name> {
+  Set.of(path(station, name).flat_map(server => station.volunteers[server].networks))
+}
