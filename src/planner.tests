@@ -2,10 +2,7 @@ import random
 import sim
 import tasks
 import ./testing/field { Field, towns }
-import ./testing/stations {
-  chain, fork, late_arrival, metz_with_a_standby, nice_is_told_to_move, nice_stands_by_for_caen,
-  station,
-}
+import ./testing/stations { chain, fork, late_arrival, metz_with_a_standby, station }
 
 test "relays fill the slots nearest the source, and wait when there are none" {
   var it = station(2)
@@ -556,379 +553,4 @@ test "the slot that a swap frees isn't taken by a relay that's making way in ano
   }
 
   expect it.call("paris").feed.all(peer => peer.name.starts_with("strong"))
-}
-
-// ## Leaving servers
-
-test "notice is recorded by the calls that record an address, and by no others" {
-  var it = station(1)
-  it.volunteers["lyon"] = field.Volunteer { spare: 0, is_leaving: true }
-  orders = it.call("lyon")
-  it.volunteers["lyon"].is_leaving = false
-  expect it.call("lyon") == orders and it.listing("lyon").ends_with(" listeners=10 leaving=yes")
-
-  it.follow("lyon", orders)
-  it.check_in("lyon")
-  expect it.listing("lyon").ends_with(" listeners=10")
-
-  it.volunteers["lyon"].networks = ["ovh"]
-  it.give_notice("lyon")
-  expect it.listing("lyon").ends_with(" networks=ovh leaving=yes")
-}
-
-test "notice is recorded by a call that has a move called off" {
-  (start, move) = nice_is_told_to_move()
-  var it = start
-  it.stay("nice", move)
-  it.volunteers["nice"].is_leaving = true
-  expect it.call("nice").parent?.name == "lyon" and it.listing("nice").ends_with(" leaving=yes")
-}
-
-// Returns a station in which paris feeds lyon, nice and metz, which have two slots each.
-fn the_three() -> Field {
-  var it = station(3)
-  for name in ["lyon", "nice", "metz"] { it.put(name, 2, "paris") }
-  it
-}
-
-// In this one, brest has the parent lyon and the standby nice.
-fn the_three_and_brest() -> Field {
-  var it = the_three()
-  it.enlist("brest", ["lyon", "nice", "metz"])
-  it.check_in("brest")
-  expect it.parent("brest") == "lyon" and it.standby("brest") == "nice"
-  it
-}
-
-test "a leaving server is given to nobody new, until it says that it's staying" {
-  var it = the_three()
-  it.give_notice("lyon")
-  it.enlist("brest", ["lyon", "nice", "metz"])
-  it.check_in("brest")
-  expect it.parent("brest") == "nice" and it.standby("brest") == "metz"
-
-  it.volunteers["lyon"].is_leaving = false
-  it.check_in("lyon")
-  expect it.listing("lyon").ends_with(" listeners=10") and it.keeps_its_route("brest")
-
-  it.volunteers["caen"] = field.Volunteer { spare: 0, delays: it.volunteers["brest"].delays }
-  expect it.next_route("caen") == "lyon -"
-}
-
-test "a leaving standby is replaced, or else withdrawn" {
-  var it = the_three_and_brest()
-  it.give_notice("nice")
-  expect it.next_route("brest") == "lyon metz" and it.call_for_feed("nice") == "brest"
-  it.check_in("brest")
-  expect it.call_for_feed("nice") == ""
-
-  it.give_notice("metz")
-  expect it.next_route("brest") == "lyon -"
-}
-
-test "a leaving standby whose bandwidth dipped doesn't feed the relay again" {
-  var it = metz_with_a_standby()
-  for spare in [0, 100] {
-    it.volunteers["nice"].spare = spare
-    it.give_notice("nice")
-  }
-
-  expect it.next_route("metz") == "lyon -" and it.call_for_feed("nice") == ""
-}
-
-test "nobody moves up to a leaving server, but it moves up itself" {
-  var it = chain()
-  it.volunteers["paris"].spare = 200
-  it.check_in("paris")
-  (leaver, parent) = each(("paris", "b"), ("c", "paris"))
-  it.give_notice(leaver)
-  it.check_in("c")
-  expect it.parent("c") == parent
-}
-
-test "an orphan only goes to a leaving server if no other has room, and then to its standby" {
-  var it = the_three_and_brest()
-  it.measure("brest", "metz", :ms(15))
-  it.give_notice("nice")
-  is_metz_leaving = each(false, true)
-  if is_metz_leaving { it.give_notice("metz") }
-  it.leave("lyon")
-  it.measure("brest", "paris", :down)
-  expect it.next_route("brest") == if is_metz_leaving { "nice -" } else { "metz -" }
-}
-
-test "a leaving server's free slot is room for an orphan, but not for a newcomer" {
-  var it = station(2)
-  for name in ["lyon", "nice"] { it.put(name, 1, "paris") }
-  it.put("brest", 0, "lyon")
-  it.give_notice("nice")
-  it.add("caen", 0)
-  it.leave("lyon")
-  it.reach_only("brest", ["nice"])
-  expect it.next_route("brest") == "nice -" and it.parent("caen") == "-"
-}
-
-test "a leaving server's slots are room for the children of one that crashes, but not for a newcomer" {
-  var it = station(2)
-  for (name, slots) in [("lyon", 3), ("nice", 2)] { it.put(name, slots, "paris") }
-  for name in ["brest", "caen"] { it.put(name, 0, "nice") }
-  it.forget_delays()
-  it.give_notice("lyon")
-  it.crash("nice")
-  for name in ["brest", "caen"] {
-    it.lose(name, "nice")
-    expect it.next_route(name) == "lyon -"
-  }
-
-  it.enlist("dijon", [])
-  for _ in 0..2 { expect it.next_route("dijon") == "- -" }
-}
-
-test "a relay may use a leaving server however long it has waited, but not once it has come back" {
-  var it = station(2)
-  for name in ["lyon", "nice"] { it.put(name, 1, "paris") }
-  for (name, parent) in [("brest", "nice"), ("caen", "brest")] { it.put(name, 1, parent) }
-  it.give_notice("lyon")
-  it.volunteers["nice"].spare = 0
-  it.check_in("nice")
-  it.run(each(0s, 1h))
-
-  // It isn't forgotten, since it has a child. It comes back with its old route, or with none.
-  is_back = each(false, true)
-  if is_back { leave(edit it.state, "brest") }
-  if each(false, true) { it.volunteers["brest"].route = 0 }
-  it.reach_only("brest", ["lyon", "nice"])
-  for _ in 0..2 { it.check_in("brest") }
-  expect it.parent("brest") == if is_back { "-" } else { "lyon" }
-}
-
-test "a tree is full though a leaving server has a free slot, and nobody gives way at that server" {
-  var it = station(2)
-  it.put("lyon", 2, "paris")
-  it.add("nice", 0, listeners: 20)
-  it.put("brest", 0, "lyon")
-  it.give_notice("lyon")
-  it.add("caen", 1)
-  expect it.call_for_feed("paris") == "lyon caen" and it.call_for_feed("lyon") == "brest"
-}
-
-test "no swap is begun for a slot at a leaving server, or if all the room is at such servers" {
-  var it = late_arrival(4)
-  it.run(295s)
-  for name in each("paris", "c d e f").words() { it.give_notice(name) }
-  it.now += 5s
-  it.check_in("c")
-  expect it.state.swaps.is_empty()
-}
-
-test "a swap ends if its slot is at a server that begins leaving" {
-  var it = late_arrival(4)
-  it.run(5m)
-  expect it.state.swaps.size == 1
-  it.give_notice("paris")
-  it.check_in("c")
-  expect it.state.swaps.is_empty()
-}
-
-test "a relay that's making way in a swap doesn't move to a leaving server" {
-  var it = late_arrival(4)
-  it.run(5m)
-  weaker = it.state.relay(it.state.swaps[0].weaker).name
-  for name in ["c", "d", "e", "f"] { it.give_notice(name) }
-  expect it.keeps_its_route(weaker) and it.state.swaps.size == 1
-}
-
-// ## Handing over
-
-test "a leaving server's child goes to its standby, and is fed until it confirms" {
-  var it = the_three_and_brest()
-  it.volunteers["lyon"].is_leaving = true
-  expect it.keeps_its_route("lyon") and it.listing("lyon").ends_with(" listeners=10 leaving=yes")
-
-  it.measure("brest", "metz", :ms(each(30, 5)))
-  orders = it.call("brest")
-  expect orders.parent?.name == "nice" and orders.standby is none and orders.again == 0s
-  expect it.call_for_feed("lyon") == "brest"
-
-  it.follow("brest", orders)
-  expect it.next_route("brest") == "nice metz" and it.call_for_feed("lyon") == ""
-}
-
-test "children that have nowhere to go stay, and are handed over once there's room" {
-  var it = station(1)
-  it.put("lyon", 2, "paris")
-  for (name, slots) in [("nice", 1), ("brest", 0)] { it.put(name, slots, "lyon") }
-  before = it.highest_route
-  it.give_notice("lyon")
-  it.forget_delays()
-  it.run_without_a_gap(25s)
-  expect it.highest_route == before
-
-  it.volunteers["paris"].spare = 200
-  it.check_in("paris")
-  for (name, route) in [("nice", "paris -"), ("brest", "nice -")] {
-    expect it.next_route(name) == route
-    it.check_in(name)
-  }
-
-  expect it.call_for_feed("lyon") == ""
-}
-
-test "a child that's handed over takes an idle standby's slot, and its branch goes with it" {
-  var it = station(3)
-  for name in ["lyon", "nice", "metz"] { it.put(name, 1, "paris") }
-  it.put("caen", 1, "lyon")
-  it.put("dijon", 0, "caen")
-  it.put("brest", 0, "metz", standby: "nice")
-  it.give_notice("lyon")
-  it.forget_delays()
-  expect it.next_route("caen") == "nice -"
-  it.check_in("caen")
-  expect it.next_route("brest") == "metz -" and it.keeps_its_route("dijon")
-}
-
-test "a child isn't handed over to a standby that's leaving, doubted, down or off the air" {
-  var it = the_three_and_brest()
-  it.give_notice("lyon")
-  match each(0..4) {
-    0 => it.give_notice("nice")
-    1 => it.doubt("nice")
-    2 => it.measure("brest", "nice", :down)
-    else => {
-      it.volunteers["nice"].from = none
-      it.check_in("nice")
-    }
-  }
-
-  expect it.next_route("brest") == "metz -"
-}
-
-test "a child is handed over to a standby that had dropped it, if that has room again" {
-  var it = the_three_and_brest()
-  it.give_notice("lyon")
-  for spare in [0, 100] {
-    it.volunteers["nice"].spare = spare
-    it.check_in("nice")
-  }
-
-  it.measure("brest", "metz", :ms(5))
-  expect it.next_route("brest") == "nice -"
-}
-
-test "a child isn't handed over or moved up to a server that's beneath another leaving one" {
-  var it = station(2)
-  for name in ["lyon", "nice"] { it.put(name, 1, "paris") }
-  for (name, parent) in [("metz", "nice"), ("caen", "lyon"), ("dijon", "caen")] {
-    it.put(name, 1, parent)
-  }
-
-  it.put("brest", 0, "dijon")
-  for name in ["nice", "dijon"] { it.give_notice(name) }
-  it.volunteers["brest"].delays.clear()
-  it.measure("brest", "metz", :ms(10))
-  for _ in 0..3 { expect it.next_route("brest") == "dijon -" }
-
-  // It goes there once it has no parent to stay with.
-  if each(true, false) { it.leave("dijon") } else { it.measure("brest", "dijon", :down) }
-  expect it.next_route("brest") == "metz -"
-}
-
-test "a leaving source hands its children over to another source's tree" {
-  var it = chain()
-  it.give_notice("paris")
-  expect it.keeps_its_route("a")
-  it.add_source("lille", 1)
-  it.run_without_a_gap(5s)
-  expect it.parents(["a", "b", "c"]) == "lille a b" and it.call_for_feed("paris") == ""
-}
-
-test "a child stays while its handover would put another relay's standby beneath that one's parent" {
-  var it = nice_stands_by_for_caen(2)
-  it.give_notice("metz")
-  it.reach_only("nice", ["metz", "lyon"])
-  expect it.keeps_its_route("nice")
-  it.run_without_a_gap(30s)
-  expect it.parent("nice") == "lyon" and it.standby("caen") == "-"
-}
-
-test "a leaving standby isn't replaced by its own child, which could then not be handed over" {
-  var it = station(2)
-  for (name, slots) in [("lyon", 2), ("nice", 1)] { it.put(name, slots, "paris") }
-  it.put("caen", 1, "lyon")
-  it.put("brest", 5, "nice", standby: "lyon")
-  it.forget_delays()
-  it.give_notice("lyon")
-  for (name, route) in [("brest", "nice -"), ("caen", "brest -")] {
-    expect it.next_route(name) == route
-    it.check_in(name)
-  }
-
-  expect it.call_for_feed("lyon") == ""
-}
-
-// Returns a station in which lyon feeds caen, and brest has the parent nice and the standby caen.
-fn caen_stands_by_for_brest() -> Field {
-  var it = station(2)
-  for (name, slots) in [("lyon", 1), ("nice", 2)] { it.put(name, slots, "paris") }
-  it.put("caen", 1, "lyon")
-  it.put("brest", 0, "nice", standby: "caen")
-  it.forget_delays()
-  it
-}
-
-test "a standby beneath a leaving server is withdrawn, and the child keeps its parent till then" {
-  var it = caen_stands_by_for_brest()
-  it.give_notice("lyon")
-  expect it.keeps_its_route("caen")
-  expect it.next_route("brest") == "nice -" and it.keeps_its_route("caen")
-  it.check_in("brest")
-  expect it.next_route("caen") == "nice -"
-}
-
-test "a standby beneath a leaving server is kept if the parent is beneath that server too" {
-  var it = caen_stands_by_for_brest()
-  it.give_notice("paris")
-  for name in ["caen", "brest", "caen"] { expect it.keeps_its_route(name) }
-}
-
-test "a child is only handed over to a failing network if no other server has room" {
-  var it = station(3)
-  it.put("lyon", 1, "paris")
-  it.put("nice", 1, "paris", on: ["ovh"])
-  (slots, route) = each((1, "metz -"), (0, "nice -"))
-  it.put("metz", slots, "paris")
-  it.put("brest", 0, "lyon")
-  it.give_notice("lyon")
-  it.fail_ovh()
-  it.forget_delays()
-  expect it.next_route("brest") == route
-}
-
-test "a child whose new parent doesn't answer stays with the leaving server, and then tries another" {
-  var it = the_three_and_brest()
-  it.give_notice("lyon")
-  it.stay("brest", it.call("brest"))
-  for route in ["lyon -", "metz -"] {
-    expect it.next_route("brest") == route and it.call_for_feed("lyon") == "brest"
-  }
-}
-
-test "a relay that has switched to a leaving standby keeps it until it's handed over" {
-  var it = the_three_and_brest()
-  it.give_notice("nice")
-  it.crash("lyon")
-  it.tune_in("brest")
-  for route in ["nice -", "metz -"] {
-    expect it.next_route("brest") == route and it.call_for_feed("nice") == "brest"
-  }
-}
-
-test "a child doesn't give way in a full tree while it's being handed over" {
-  var it = station(2)
-  for name in ["lyon", "nice"] { it.put(name, 1, "paris") }
-  it.put("brest", 0, "lyon", standby: "nice")
-  it.give_notice("lyon")
-  expect it.next_route("brest") == "nice -"
-  it.add("caen", 0, listeners: 100)
-  expect it.has_audio("brest") and it.keeps_its_route("brest")
 }

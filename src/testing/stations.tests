@@ -66,3 +66,19 @@ pub fn nice_is_told_to_move() -> (Field, Orders) {
   expect it.parent("nice") == "lyon" and orders.parent?.name == "paris"
   (it, orders)
 }
+
+// Returns a station in which paris feeds lyon, nice and metz, which have two slots each.
+pub fn the_three() -> Field {
+  var it = station(3)
+  for name in ["lyon", "nice", "metz"] { it.put(name, 2, "paris") }
+  it
+}
+
+// In this one, brest has the parent lyon and the standby nice.
+pub fn the_three_and_brest() -> Field {
+  var it = the_three()
+  it.enlist("brest", ["lyon", "nice", "metz"])
+  it.check_in("brest")
+  expect it.parent("brest") == "lyon" and it.standby("brest") == "nice"
+  it
+}
