@@ -101,6 +101,19 @@ test "a child isn't handed over or moved up to a server that's beneath another l
   expect it.next_route("brest") == "metz -"
 }
 
+test "a child that has been handed over may move sideways, back beneath the leaving server" {
+  var it = station(2)
+  for (name, slots) in [("lyon", 2), ("nice", 1)] { it.put(name, slots, "paris") }
+  it.put("metz", 1, "nice")
+  for (name, slots) in [("brest", 0), ("caen", 1)] { it.put(name, slots, "lyon") }
+  it.forget_delays()
+  it.give_notice("lyon")
+  expect it.next_route("brest") == "metz -"
+
+  for (host, ms) in [("caen", 10), ("metz", 40)] { it.measure("brest", host, :ms(ms)) }
+  expect it.next_route("brest") == "caen -"
+}
+
 test "a leaving source hands its children over to another source's tree" {
   var it = chain()
   it.give_notice("paris")

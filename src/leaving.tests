@@ -132,6 +132,47 @@ test "a relay may use a leaving server however long it has waited, but not once 
   expect it.parent("brest") == if is_back { "-" } else { "lyon" }
 }
 
+test "the child of a source that has left only goes to a leaving one once it reports it down" {
+  var it = station(1)
+  it.add_source("lille", 1)
+  it.put("brest", 0, "paris")
+  it.forget_delays()
+  it.give_notice("lille")
+  it.leave("paris")
+  it.volunteers["brest"].from = none
+  expect it.next_route("brest") == "paris -"
+
+  it.lose("brest", "paris")
+  expect it.next_route("brest") == "lille -"
+}
+
+test "a relay that has lost its parent makes another give way before it uses its leaving standby" {
+  var it = station(3)
+  for (name, slots) in [("lyon", 1), ("nice", 1), ("caen", 0)] { it.put(name, slots, "paris") }
+  it.put("brest", 0, "nice", standby: "lyon")
+  it.forget_delays()
+  it.give_notice("lyon")
+
+  (listeners, route, fed) =
+    each((21, "paris -", "lyon nice brest"), (20, "lyon -", "lyon nice caen"))
+  it.volunteers["brest"].listeners = listeners
+  it.lose("brest", "nice")
+  expect it.next_route("brest") == route and it.call_for_feed("paris") == fed
+}
+
+test "a leaving relay's slots get it into a full tree, though a newcomer can't use them" {
+  var it = station(1)
+  it.add("brest", 0, listeners: 500)
+  it.volunteers["lyon"] = Volunteer { spare: 200, is_leaving: true }
+  for _ in 0..2 { expect it.next_route("lyon") == "paris -" }
+
+  it.volunteers["brest"].from = none
+  expect it.next_route("brest") == "lyon -"
+  it.check_in("brest")
+  it.add("caen", 0)
+  expect it.parent("caen") == "-"
+}
+
 test "a tree is full though a leaving server has a free slot, and nobody gives way at that server" {
   var it = station(2)
   it.put("lyon", 2, "paris")

@@ -225,6 +225,25 @@ test "a relay that comes back is placed afresh, though its reply is lost and the
   })
 }
 
+test "a relay's new address is only passed on once it confirms its route, and moves nobody" {
+  with_server(() => {
+    for name in ["paris", "lyon", "nice"] { sign_in(name) }
+    paris = settle("paris", 1, no_route)
+    _ = settle("lyon", 1, no_route)
+    nice = settle("nice", 0, no_route)
+
+    restarted = "CALL address=[2001:db8::1]:9000 spare=128 listeners=10"
+    for (held, lyon) in [
+      ("route=0 from=-", "lyon@lyon:80"),
+      ("route=3 from=paris", "lyon@[2001:db8::1]:9000"),
+    ] {
+      expect send("lyon", "{restarted} {held}").starts_with("ROUTE 3 parent=paris@")
+      expect call_after("paris", 1, paris) == "ROUTE 1 parent=- standby=- feed={lyon} again=5"
+      expect call_after("nice", 0, nice) == "ROUTE 5 parent={lyon} standby=- feed=- again=5"
+    }
+  })
+}
+
 test "a relay stays on its old parent, though the planner is killed just after it gives out a move" {
   with_server(() => {
     names = ["paris", "lyon", "nice"]

@@ -63,6 +63,19 @@ fn Drawn.check_in(edit self, name: Name) {
 
 // ## Who calls first
 
+test "a departed relay's slot is kept for its child from a relay that lost its parent another way" {
+  var it = station(2)
+  for name in ["lyon", "nice"] { it.put(name, 1, "paris") }
+  for (name, parent) in [("brest", "lyon"), ("caen", "nice")] { it.put(name, 0, parent) }
+  it.forget_delays()
+  it.leave("lyon")
+  it.lose("caen", "nice")
+  for _ in 0..2 { expect it.next_route("caen") == "- -" }
+
+  it.volunteers["brest"].from = none
+  expect it.next_route("brest") == "paris -"
+}
+
 test "in a drawn station, an orphan that calls last still has the room that its parent left" {
   set_time_limit(120s)
   var it = Drawn(cramped, seed: each(0..100))

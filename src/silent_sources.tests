@@ -106,6 +106,42 @@ test "a child that can't get the broadcast from a silent source lets go, and is 
   expect it.call("lyon").parent?.name == "nice"
 }
 
+test "a doubt about a silent source keeps a relay from a standby's slot until that source calls" {
+  var it = station(3)
+  for (name, slots) in [("lyon", 1), ("nice", 1), ("caen", 0)] { it.put(name, slots, "paris") }
+  it.put("brest", 0, "lyon", standby: "nice")
+  it.forget_delays()
+  for second in 0..=60 by 2 {
+    it.now += 2s
+    if second == 30 { it.lose("caen", "paris") }
+    for name in ["lyon", "nice", "caen", "brest"] { it.check_in(name) }
+    expect it.parent("caen") == if second < 30 { "paris" } else { "-" }
+  }
+
+  expect it.call_for_feed("nice") == "brest"
+  it.check_in("paris")
+  expect it.next_route("caen") == "nice -"
+}
+
+test "a silent source's child may take a departed relay's slot before that relay's own child" {
+  var it = station(1)
+  it.add_source("lille", 1)
+  it.put("nice", 0, "paris")
+  it.put("lyon", 1, "lille")
+  it.put("brest", 0, "lyon")
+  it.forget_delays()
+  for _ in 0..15 {
+    it.now += 2s
+    for name in ["lille", "nice", "lyon", "brest"] { it.check_in(name) }
+  }
+
+  it.leave("lyon")
+  expect it.next_route("nice") == "lille -"
+  it.check_in("nice")
+  it.volunteers["brest"].from = none
+  expect it.next_route("brest") == "- -"
+}
+
 test "no swap is begun for a slot at a silent source" {
   var it = late_arrival(4)
   it.volunteers["paris"].is_up = false
