@@ -59,9 +59,9 @@ spec fn Search.is_barred(self, host: Id) -> Bool {
 // Whether the plan is safe to begin with.
 pub spec fn Search.starts_safe(self) -> Bool { routes.is_safe(@survey.plan, @survey.covered()) }
 
-// This is the room that rule 4 speaks of.
+// The room that rule 4 speaks of is a free or idle slot, at a server that the relay may go to.
 spec fn Search.is_room(self, host: Id) -> Bool {
-  @survey.has_a_slot_to_give(host) and @is_open(host) and not @is_no_gain(host)
+  @survey.some_slot_is_free_or_idle(host) and @is_open(host) and not @is_no_gain(host)
 }
 
 // Rule 4: this takes no account of failing networks.
@@ -73,17 +73,13 @@ pub spec fn Search.has_somewhere_to_go(self) -> Bool {
 
 pub spec fn Search.can_be_handed_over(self) -> Bool {
   @survey.has_a_leaving_parent(@id) and any host in @survey.on_air {
-    @survey.has_a_slot_to_give(host) and @is_open(host) and not @is_closing(host)
+    @survey.some_slot_is_free_or_idle(host) and @is_open(host) and not @is_closing(host)
   }
 }
 
 // Whether this server has a slot for the relay, or can take one from another.
 pub spec fn Search.can_be_fed_by(self, host: Id) -> Bool {
-  @has_a_slot_at(host) or @has_outranked_child(host)
-}
-
-spec fn Search.has_a_slot_at(self, host: Id) -> Bool {
-  @survey.lists(host, @id) or @survey.has_a_slot_to_give(host)
+  @some_slot_is_free_idle_or_own(host) or @has_outranked_child(host)
 }
 
 // What every parent that's proposed has to be.
@@ -124,6 +120,37 @@ inline fn Search.delay_ms(self, host: Id) -> Int {
 inline fn Search.is_much_quicker(self, host: Id, than: Id) -> Bool {
   @measured(host) is some(:ms(new)) and @measured(than) is some(:ms(now)) and 2 * new + 20 <= now
 }
+
+// ## Slots
+// These only look at who holds a server's slots. It takes more for a slot to be *room* (`is_room`).
+
+spec fn Search.some_slot_is_free_idle_or_own(self, host: Id) -> Bool {
+  @survey.lists(host, @id) or @survey.some_slot_is_free_or_idle(host)
+}
+
+// Whether this server could feed the relay without dropping a child, or a standby that's needed.
+fn Search.can_get_a_slot_at(self, host: Id) -> Bool {
+  proved require @survey.has(host)
+  claim result == @some_slot_is_free_idle_or_own(host)
+
+  @survey.has_free_or_idle_slot(host) or @survey.feeds(host, @id)
+}
+
+// The same, but an idle standby's slot only counts while children have less than their share.
+fn Search.can_get_a_preferred_slot_at(self, host: Id) -> Bool {
+  proved require @survey.has(host)
+  claim if result { @some_slot_is_free_idle_or_own(host) }
+
+  feed = @survey.relay(host).feed
+  feed.has_free_slot()
+    or feed.relays.has(@id)
+    or (@survey.children(host).size < slots_for_children(feed.slots())
+      and @survey.has_free_or_idle_slot(host))
+}
+
+// A child can always push a standby out of this many of a server's slots. If it couldn't, standbys
+// would turn a tree of weak relays into a long ladder.
+fn slots_for_children(slots: Size) -> Size { min(slots, max(2, slots.ceil_div(2))) }
 
 // ## Parents
 
@@ -169,7 +196,7 @@ pub fn Search.find_handover(self) -> Id? {
       and not @is_closing(host)
       and @can_reach(host)
       and not @survey.relay(host).is_doubted
-      and @has_a_slot_at(host)
+      and @some_slot_is_free_idle_or_own(host)
   }
 
   if not @survey.has_a_leaving_parent(@id) { return none }
@@ -190,14 +217,16 @@ pub fn Search.find_handover(self) -> Id? {
 fn Search.best_with_room(self, hosts: [Id]) -> Id? {
   proved require every host in hosts { @is_on_air(host) }
   claim if result is some(host) {
-    hosts.has(host) and @is_open(host) and @has_a_slot_at(host)
+    hosts.has(host) and @is_open(host) and @some_slot_is_free_idle_or_own(host)
   } else {
-    every host in hosts { not @is_open(host) or not @survey.has_a_slot_to_give(host) }
+    every host in hosts {
+      not @is_open(host) or not @survey.some_slot_is_free_or_idle(host)
+    }
   }
 
   claim if result is some(host) and @is_at_risk(host) {
     every other in hosts {
-      @is_at_risk(other) or not @is_open(other) or not @survey.has_a_slot_to_give(other)
+      @is_at_risk(other) or not @is_open(other) or not @survey.some_slot_is_free_or_idle(other)
     }
   }
 
@@ -208,18 +237,22 @@ fn Search.best_with_room(self, hosts: [Id]) -> Id? {
 fn Search.nearest_with_room(self, hosts: [Id]) -> Id? {
   proved require every host in hosts { @is_on_air(host) }
   claim if result is some(host) {
-    hosts.has(host) and @is_open(host) and @has_a_slot_at(host)
+    hosts.has(host) and @is_open(host) and @some_slot_is_free_idle_or_own(host)
   } else {
-    every host in hosts { not @is_open(host) or not @survey.has_a_slot_to_give(host) }
+    every host in hosts {
+      not @is_open(host) or not @survey.some_slot_is_free_or_idle(host)
+    }
   }
 
-  roomy = hosts.filter(host => @has_room(host) and not @survey.is_kept_for_a_swap(host, @id))
-  if @nearest(roomy) is some(host) { return host }
+  preferred = hosts.filter(
+    host => @can_get_a_preferred_slot_at(host) and not @survey.is_kept_for_a_swap(host, @id)
+  )
+  if @nearest(preferred) is some(host) { return host }
 
-  last_resorts = hosts.filter(host => @survey.can_take_a_child(host))
-  prove every host in last_resorts { hosts.has(host) and @has_a_slot_at(host) }
+  last_resorts = hosts.filter(host => @survey.has_free_or_idle_slot(host))
+  prove every host in last_resorts { hosts.has(host) and @some_slot_is_free_idle_or_own(host) }
   prove every host in hosts {
-    not @survey.has_a_slot_to_give(host) or last_resorts.has(host)
+    not @survey.some_slot_is_free_or_idle(host) or last_resorts.has(host)
   }
 
   @nearest(last_resorts)
@@ -231,15 +264,15 @@ pub fn Search.find_way_aside(self, swap: Swap) -> Id? {
   claim if result is some(host) { @is_fit_parent(host) and @survey.is_on_air(host) }
   claim if result is some(host) { not @is_at_risk(host) and not @is_closing(host) }
 
-  roomy = @survey.on_air.filter(host => {
+  hosts = @survey.on_air.filter(host => {
     not @survey.is_kept_for_a_swap(host, @id)
       and not @is_at_risk(host)
       and not @is_closing(host)
-      and (@has_room(host) or @survey.can_take_a_child(host))
+      and @can_get_a_slot_at(host)
   })
 
-  prove every host in roomy { @can_be_fed_by(host) }
-  @safe_hosts(roomy).min_by(host => (host != swap.climber, @survey.depth(host), @delay_ms(host)))
+  prove every host in hosts { @can_be_fed_by(host) }
+  @safe_hosts(hosts).min_by(host => (host != swap.climber, @survey.depth(host), @delay_ms(host)))
 }
 
 // Finds a parent that's nearer the source than the present one, or as near and much quicker.
@@ -252,7 +285,7 @@ pub fn Search.find_better_parent(self, parent: Id) -> Id? {
   depth = @survey.depth(parent)
   better = @survey.on_air.filter(host => {
     @survey.depth(host) <= depth
-      and @has_room(host)
+      and @can_get_a_preferred_slot_at(host)
       and not @is_reserved(host)
       and not @is_at_risk(host)
       and not @is_closing(host)
@@ -263,21 +296,6 @@ pub fn Search.find_better_parent(self, parent: Id) -> Id? {
   prove every host in better { not @is_at_risk(host) and not @is_closing(host) }
   @nearest(better)
 }
-
-fn Search.has_room(self, host: Id) -> Bool {
-  proved require @survey.has(host)
-  claim if result { @survey.lists(host, @id) or @survey.has_a_slot_to_give(host) }
-
-  feed = @survey.relay(host).feed
-  feed.has_free_slot()
-    or feed.relays.has(@id)
-    or (@survey.children(host).size < slots_for_children(feed.slots())
-      and @survey.can_take_a_child(host))
-}
-
-// A child can always push a standby out of this many of a server's slots. If it couldn't, standbys
-// would turn a tree of weak relays into a long ladder.
-fn slots_for_children(slots: Size) -> Size { min(slots, max(2, slots.ceil_div(2))) }
 
 fn Search.is_reserved(self, host: Id) -> Bool {
   @survey.is_kept_for_orphans(host) or @survey.is_kept_for_a_swap(host, @id)
@@ -468,18 +486,16 @@ inline fn bars_a_swap(movers: [Id?], route: Route, standby: Id) -> Bool {
 // ## When there aren't enough slots
 
 // Finds a parent that can feed this relay in place of a child that deserves the slot less. It's the
-// last resort, so it isn't used while there's room that this relay just can't take yet.
+// last resort, so it isn't used while there's a slot that this relay just can't take yet.
 pub fn Search.find_parent_by_force(self) -> Id? {
   claim if result is some(host) { @is_fit_parent(host) and @survey.is_on_air(host) }
   claim if result is some(host) { not @survey.is_leaving(host) }
 
-  has_room_elsewhere = @survey.on_air.any(host => {
-    (@has_room(host) or @survey.can_take_a_child(host))
-      and @can_reach(host)
-      and not @survey.is_leaving(host)
+  has_a_slot_elsewhere = @survey.on_air.any(host => {
+    @can_get_a_slot_at(host) and @can_reach(host) and not @survey.is_leaving(host)
   })
 
-  if has_room_elsewhere { return none }
+  if has_a_slot_elsewhere { return none }
 
   full = @possible_parents(:staying).filter(host => @outranked_child(host) is not none)
   prove every host in full { @is_on_air(host) and not @survey.is_leaving(host) }
@@ -529,7 +545,7 @@ fn Search.least_listened_to(self, relays: [Id]) -> Id? {
 }
 
 // Returns the relay that has to give up its slot, if this one is to be fed by `host`.
-pub fn Search.who_makes_room(self, host: Id) -> Id? {
+pub fn Search.who_gives_up_a_slot(self, host: Id) -> Id? {
   proved require @survey.has(host) and @can_be_fed_by(host)
   claim if result is some(id) {
     @survey.feeds(host, id)

@@ -499,7 +499,7 @@ fn move(edit state: State, search: Search, parent: Id) {
   claim damaged_plan never called
   claim has_placed(search, old state, state)
 
-  evicted = search.who_makes_room(parent)
+  evicted = search.who_gives_up_a_slot(parent)
   state.update(parent, host => {
     if evicted is some(id) { host.feed.remove(id) }
     host.feed.add(search.id)

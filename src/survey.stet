@@ -305,14 +305,15 @@ pub fn Survey.movers_above(self) -> List<Id?> {
 }
 
 // Whether there's a slot that's free, or that only holds an idle standby.
-pub fn Survey.can_take_a_child(self, host: Id) -> Bool {
+pub fn Survey.has_free_or_idle_slot(self, host: Id) -> Bool {
   proved require @has(host)
-  claim result == @has_a_slot_to_give(host)
+  claim result == @some_slot_is_free_or_idle(host)
 
   @relay(host).feed.has_free_slot() or not @idle_standbys(host).is_empty()
 }
 
-pub spec fn Survey.has_a_slot_to_give(self, host: Id) -> Bool {
+// The same, as claims say it.
+pub spec fn Survey.some_slot_is_free_or_idle(self, host: Id) -> Bool {
   @row(host) is some(it)
     and (it.feed.has_free_slot() or any id in it.feed.relays { @is_idle_standby(host, id) })
 }

@@ -74,7 +74,7 @@ fn turn_of(other: Relay, climber: Relay) -> Int {
 
 fn is_busy(state: State, id: Id) -> Bool { state.swaps.any(swap => swap.involves(id)) }
 
-// Keeps the relays for which there's room outside their own branch, at a server other than their
+// Keeps the relays that could be hosted outside their own branch, by a server other than their
 // parent.
 fn with_somewhere_to_go(survey: Survey, relays: [Id]) -> List<Id> {
   proved require every id in relays { survey.has(id) }
@@ -87,7 +87,7 @@ fn with_somewhere_to_go(survey: Survey, relays: [Id]) -> List<Id> {
       and hosts_in_branch.size == survey.plan.size
       and every count in hosts_in_branch { count >= 0 }
 
-    if has_room(survey, id) {
+    if could_host_a_weaker_relay(survey, id) {
       hosts_in_branch[id] = plus(hosts_in_branch[id], 1)
       hosts = plus(hosts, 1)
     }
@@ -98,13 +98,14 @@ fn with_somewhere_to_go(survey: Survey, relays: [Id]) -> List<Id> {
   }
 
   relays.filter(id => {
-    parent_has_room = survey.parent(id) is some(parent) and has_room(survey, parent)
-    hosts - hosts_in_branch[id] > if parent_has_room { 1 } else { 0 }
+    is_parent_counted =
+      survey.parent(id) is some(parent) and could_host_a_weaker_relay(survey, parent)
+    hosts - hosts_in_branch[id] > if is_parent_counted { 1 } else { 0 }
   })
 }
 
-inline fn has_room(survey: Survey, host: Id) -> Bool {
-  survey.can_take_a_child(host) and not survey.is_leaving(host)
+inline fn could_host_a_weaker_relay(survey: Survey, host: Id) -> Bool {
+  survey.has_free_or_idle_slot(host) and not survey.is_leaving(host)
 }
 
 // Ends this climber's swap if other moves have left it nothing to gain.
