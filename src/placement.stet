@@ -8,31 +8,57 @@ import ./survey { Survey }
 const assumed_delay_ms = 100
 
 // The trees as one relay sees them.
-pub data Search {
-  survey: Survey,
-  id: Id,
+pub type Search {
+  pub readonly survey: Survey,
+  pub readonly id: Id,
   delays: Map<Name, Delay>,
-  at_risk: Set<Id> = Set(),  // The servers whose paths name a failing network.
+  at_risk: Set<Id>,  // The servers whose paths name a failing network.
 
-  // If the relay's parent is leaving, the servers that have a leaving one on their paths.
-  leaving_branches: Set<Id> = Set(),
+  // If the relay's parent is leaving, the servers that have a leaving one on their paths. It would
+  // gain nothing by moving there.
+  closed_as_parent: Set<Id>,
 
-  // The servers whose paths have a leaving one that isn't on the path of the relay's parent.
-  other_leaving_branches: Set<Id> = Set(),
+  // The servers whose paths have a leaving one that isn't on the path of the relay's parent. A
+  // standby there could hold up a handover, since by rule 3 a branch can't move beneath the parent
+  // of a relay whose standby is in that branch.
+  closed_as_standby: Set<Id>,
 } where survey.has(id)
+
+pub fn Search.new(
+  take survey: Survey,
+  id: Id,
+  take delays: Map<Name, Delay>,
+  failing_networks: Set<Name>,
+) -> Search {
+  proved require survey.has(id)
+  claim identical(result.survey, old survey) and result.id == id
+
+  at_risk = survey.dependents_of(failing_networks)
+  closed_as_parent = if survey.has_a_leaving_parent(id) {
+    survey.leaving_branches()
+  } else {
+    Set<Id>()
+  }
+
+  closed_as_standby = if survey.parent(id) is some(parent) {
+    survey.leaving_branches_apart_from(parent)
+  } else {
+    Set<Id>()
+  }
+
+  Search { survey, id, delays, at_risk, closed_as_parent, closed_as_standby }
+}
 
 pub inline fn Search.is_at_risk(self, host: Id) -> Bool { @at_risk.has(host) }
 
-// Whether a relay that still has a parent may not move to this server. A leaving server's child
-// would gain nothing by moving beneath another.
-pub inline fn Search.is_closing(self, host: Id) -> Bool {
-  @survey.is_leaving(host) or @leaving_branches.has(host)
+// Whether a notice of leaving keeps the relay from moving to this server, while it has a parent.
+pub inline fn Search.is_closed_as_parent(self, host: Id) -> Bool {
+  @survey.is_leaving(host) or @closed_as_parent.has(host)
 }
 
-// Whether this server can't be the relay's standby, since that could hold up a handover. By rule 3,
-// a branch can't move beneath the parent of a relay whose standby is in that branch.
-pub inline fn Search.bars_a_handover(self, standby: Id) -> Bool {
-  @survey.is_leaving(standby) or @other_leaving_branches.has(standby)
+// Whether a notice of leaving keeps this server from being the relay's standby.
+pub inline fn Search.is_closed_as_standby(self, host: Id) -> Bool {
+  @survey.is_leaving(host) or @closed_as_standby.has(host)
 }
 
 spec fn Search.is_on_air(self, host: Id) -> Bool { @survey.has(host) and @survey.is_on_air(host) }
@@ -73,7 +99,7 @@ pub spec fn Search.has_somewhere_to_go(self) -> Bool {
 
 pub spec fn Search.can_be_handed_over(self) -> Bool {
   @survey.has_a_leaving_parent(@id) and any host in @survey.on_air {
-    @survey.some_slot_is_free_or_idle(host) and @is_open(host) and not @is_closing(host)
+    @survey.some_slot_is_free_or_idle(host) and @is_open(host) and not @is_closed_as_parent(host)
   }
 }
 
@@ -193,7 +219,7 @@ pub fn Search.find_handover(self) -> Id? {
   // It's a working server, where no child has to give way.
   claim if result is some(host) {
     @survey.has_a_leaving_parent(@id)
-      and not @is_closing(host)
+      and not @is_closed_as_parent(host)
       and @can_reach(host)
       and not @survey.relay(host).is_doubted
       and @some_slot_is_free_idle_or_own(host)
@@ -203,14 +229,14 @@ pub fn Search.find_handover(self) -> Id? {
   standby = @survey.plan[@id].latest?.standby
   if standby is some(host)
       and @is_ready(host)
-      and not @is_closing(host)
+      and not @is_closed_as_parent(host)
       and not @survey.relay(host).is_doubted {
     proof own_hosts_are_safe(self, host)
     return host
   }
 
   // A standby that has dropped the relay still comes first, if it has room again.
-  hosts = @survey.on_air.filter(host => not @is_closing(host))
+  hosts = @survey.on_air.filter(host => not @is_closed_as_parent(host))
   @nearest_with_room(hosts.filter(host => host == standby)) else @best_with_room(hosts)
 }
 
@@ -262,12 +288,12 @@ fn Search.nearest_with_room(self, hosts: [Id]) -> Id? {
 // just one hop further from the source.
 pub fn Search.find_way_aside(self, swap: Swap) -> Id? {
   claim if result is some(host) { @is_fit_parent(host) and @survey.is_on_air(host) }
-  claim if result is some(host) { not @is_at_risk(host) and not @is_closing(host) }
+  claim if result is some(host) { not @is_at_risk(host) and not @is_closed_as_parent(host) }
 
   hosts = @survey.on_air.filter(host => {
     not @survey.is_kept_for_a_swap(host, @id)
       and not @is_at_risk(host)
-      and not @is_closing(host)
+      and not @is_closed_as_parent(host)
       and @can_get_a_slot_at(host)
   })
 
@@ -279,7 +305,7 @@ pub fn Search.find_way_aside(self, swap: Swap) -> Id? {
 pub fn Search.find_better_parent(self, parent: Id) -> Id? {
   proved require @survey.has(parent)
   claim if result is some(host) { @is_fit_parent(host) and @survey.is_on_air(host) }
-  claim if result is some(host) { not @is_at_risk(host) and not @is_closing(host) }
+  claim if result is some(host) { not @is_at_risk(host) and not @is_closed_as_parent(host) }
 
   if not @survey.is_on_air(parent) { return none }
   depth = @survey.depth(parent)
@@ -288,12 +314,12 @@ pub fn Search.find_better_parent(self, parent: Id) -> Id? {
       and @can_get_a_preferred_slot_at(host)
       and not @is_reserved(host)
       and not @is_at_risk(host)
-      and not @is_closing(host)
+      and not @is_closed_as_parent(host)
       and (@survey.depth(host) < depth or @is_much_quicker(host, parent))
   })
 
   prove every host in better { @can_be_fed_by(host) }
-  prove every host in better { not @is_at_risk(host) and not @is_closing(host) }
+  prove every host in better { not @is_at_risk(host) and not @is_closed_as_parent(host) }
   @nearest(better)
 }
 
@@ -388,7 +414,7 @@ pub fn Search.choose_standby(self, route: Route) -> Id? {
       and not @is_at_risk(host)
   }
 
-  claim if result is some(host) { not @bars_a_handover(host) }
+  claim if result is some(host) { not @is_closed_as_standby(host) }
 
   // Rule 10: no standby that the relay could have has less in common with its parent.
   claim every host in @survey.on_air {
@@ -403,7 +429,7 @@ pub fn Search.choose_standby(self, route: Route) -> Id? {
   var present = route.standby
   if present is some(standby)
       and (not @is_ready(standby)
-        or @bars_a_handover(standby)
+        or @is_closed_as_standby(standby)
         or bars_a_swap(movers, route, standby)) {
     present = none
   }
@@ -436,7 +462,7 @@ pub fn Search.choose_standby(self, route: Route) -> Id? {
 // A server that's on the route already isn't a new standby, so it may be at risk.
 inline fn Search.has_a_standby_slot(self, host: Id, route: Route, movers: [Id?]) -> Bool {
   @survey.relay(host).feed.has_free_slot()
-    and not @bars_a_handover(host)
+    and not @is_closed_as_standby(host)
     and not @is_reserved(host)
     and (not @is_at_risk(host) or host == route.standby)
     and not bars_a_swap(movers, route, host)

@@ -395,27 +395,9 @@ fn replan(edit state: State, id: Id, report: Report) {
     state.row(parent)?.is_doubted == true
   }
 
-  var search = Search { survey: Survey(state), id, delays }
-  prove every other: Id, hops: Int {
-    if (old state).is_sound()
-        and search.survey.is_clear_of_doubt(other)
-        and (old state).above(other, hops) is some(server) {
-      state.row(server)?.is_doubted == false
-    }
-  } by {
-    survey.doubts_reach_down(search.survey, old state, other, hops)
-  }
-
+  search = Search(Survey(state), id, delays, state.failing_networks())
+  proof idle_standbys_have_no_doubt_above(search.survey, old state)
   note_stranding(edit state, search.survey, id)
-  search.at_risk = search.survey.dependents_of(state.failing_networks())
-  if search.survey.has_a_leaving_parent(id) {
-    search.leaving_branches = search.survey.leaving_branches()
-  }
-
-  if search.survey.parent(id) is some(parent) {
-    search.other_leaving_branches = search.survey.leaving_branches_apart_from(parent)
-  }
-
   place(edit state, search, report)
   proof allowed_links_are_safe(search, old state, state)
 }
@@ -433,11 +415,14 @@ fn place(edit state: State, search: Search, report: Report) {
     told = state.links_of(search.id).latest
     avoids_leavers(search, told)
       and (not search.can_be_handed_over()
-        or (told is some(it) and search.survey.has(it.parent) and not search.is_closing(it.parent)))
+        or (told is some(it)
+          and search.survey.has(it.parent)
+          and not search.is_closed_as_parent(it.parent)))
   }
 
   route = search.survey.plan[search.id].latest else return rescue(edit state, search)
-  if route.standby is some(standby) and has_switched_to(search, standby, report) {
+  if standby_switched_to(state, route, report) is some(standby)
+      and is_worth_keeping(search, standby) {
     proof placement.own_hosts_are_safe(search, standby)
     move(edit state, search, standby)
   } else if search.find_handover() is some(parent) {
@@ -527,10 +512,11 @@ fn review_standby(edit state: State, search: Search, route: Route) {
   }
 }
 
-fn has_switched_to(search: Search, standby: Id, report: Report) -> Bool {
-  proved require search.survey.has(standby)
-
-  report.from == search.survey.relay(standby).name and is_worth_keeping(search, standby)
+// Returns the standby if the relay says that it's listening to it, whether or not it may stay
+// there.
+fn standby_switched_to(state: State, route: Route, report: Report) -> Id? {
+  standby = try route.standby
+  if report.from == state.relay(standby).name { standby } else { none }
 }
 
 // A relay only switches to its standby if its parent fails, so that's a report that it's down.
@@ -541,8 +527,7 @@ fn implied_delays(state: State, id: Id, report: Report) -> Map<Name, Delay> {
 
   var delays = copy report.delays
   if state.relay(id).links.latest is some(route)
-      and route.standby is some(standby)
-      and report.from == state.relay(standby).name {
+      and standby_switched_to(state, route, report) is not none {
     delays[state.relay(route.parent).name] = :down
   }
 

@@ -67,11 +67,12 @@ spec fn takes_no_needed_standby(survey: Survey, before: State, after: State) -> 
   }
 }
 
-// Whether the route has no standby that bars a handover, and gives no newcomer a leaving parent.
+// Whether the route has no standby that's closed to it, and gives no newcomer a leaving parent.
 spec fn avoids_leavers(search: Search, route: Route?) -> Bool {
   it = route else return true
   survey = search.survey
-  (it.standby is not some(standby) or (survey.has(standby) and not search.bars_a_handover(standby)))
+  (it.standby is not some(standby)
+      or (survey.has(standby) and not search.is_closed_as_standby(standby)))
     and (survey.row(it.parent)?.is_leaving == false
       or it.parent == survey.parent(search.id)
       or survey.may_use_a_leaver(search.id))

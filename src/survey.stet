@@ -336,13 +336,7 @@ inline fn Survey.is_idle_standby(self, host: Id, id: Id) -> Bool {
 
 // A standby is only idle if no server above its relay is doubted, however far up.
 pub proof fn doubts_reach_down(survey: Survey, state: State, id: Id, hops: Int) {
-  require state.has_sound_rows(),
-    every other: Int {
-      survey.row(other)?.links == state.row(other)?.links
-        and survey.row(other)?.is_source == state.row(other)?.is_source
-        and survey.row(other)?.has_broadcast == state.row(other)?.has_broadcast
-    }
-
+  require state.has_sound_rows(), survey.has_the_paths_of(state)
   claim if survey.is_clear_of_doubt(id) and state.above(id, hops) is some(server) {
     survey.row(server)?.is_doubted == false
   }
@@ -351,6 +345,14 @@ pub proof fn doubts_reach_down(survey: Survey, state: State, id: Id, hops: Int) 
 
   if hops > 0 and state.links_of(id).latest is some(route) {
     doubts_reach_down(survey, state, route.parent, hops - 1)
+  }
+}
+
+pub spec fn Survey.has_the_paths_of(self, state: State) -> Bool {
+  every id: Int {
+    @row(id)?.links == state.row(id)?.links
+      and @row(id)?.is_source == state.row(id)?.is_source
+      and @row(id)?.has_broadcast == state.row(id)?.has_broadcast
   }
 }
 

@@ -52,7 +52,7 @@ pub fn consider(edit state: State, search: Search) {
       and survey.is_on_air(host)
       and search.can_reach(host)
       and not search.is_at_risk(host)
-      and not search.is_closing(host)
+      and not search.is_closed_as_parent(host)
       and not is_busy(state, other)
       and not is_busy(state, host)
   })

@@ -1,4 +1,4 @@
-// Why a route that is safe in the survey is safe in the stored plan.
+// Why what the planner sees in a survey is true of the stored plan.
 part of planner
 
 proof fn allowed_links_are_safe(search: Search, before: State, after: State) {
@@ -31,5 +31,16 @@ proof fn allowed_links_are_safe(search: Search, before: State, after: State) {
     prove routes.only_moves(covered, after.covered_links(), search.id)
   } else {
     routes.dropping_is_safe(plan, covered, after.all_links(), after.covered_links())
+  }
+}
+
+proof fn idle_standbys_have_no_doubt_above(trees: Survey, state: State) {
+  require trees.has_the_paths_of(state)
+  claim every id: Id, hops: Int {
+    if state.is_sound() and trees.is_clear_of_doubt(id) and state.above(id, hops) is some(server) {
+      trees.row(server)?.is_doubted == false
+    }
+  } by {
+    survey.doubts_reach_down(trees, state, id, hops)
   }
 }
