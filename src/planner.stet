@@ -165,7 +165,7 @@ fn act_on(edit state: State, id: Id, caller: Caller, report: Report, is_newcomer
     replan(edit state, id, report)
   } else if may_stay(state, id, report) {
     stay(edit state, id, caller, report)
-  } else if state.relay(id).is_gone and not state.relay(id).is_starting_over {
+  } else if state.relay(id).stage() is :gone {
     // This happens once, or a relay that never confirms could hold on to its children forever.
     presence.take_back(edit state, id)
     proof adding_no_link_is_safe(old state, state)
@@ -324,12 +324,12 @@ fn stay(edit state: State, id: Id, caller: Caller, report: Report) {
 // that never finished its move could hold two routes' slots forever.
 fn record(edit state: State, id: Id, caller: Caller, report: Report) {
   claim if (old state).is_sound() { state.is_sound() }
+  claim state.is_placeable(id)
 
   now = state.clock
   state.update(id, relay => {
     if relay.is_gone { relay.up_since = now }
-    relay.is_back = relay.is_gone
-    relay.is_gone = false
+    relay.mark_heard()
     relay.is_doubted = false
     relay.heard_at = now
     relay.address = report.address

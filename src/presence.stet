@@ -73,8 +73,7 @@ pub fn give_up_on(edit state: State, id: Id, has_left: Bool) {
   }
 
   state.update(id, relay => {
-    relay.is_gone = true
-    relay.has_lost_a_parent = false
+    relay.mark_gone()
     if has_left or not relay.is_source { relay.has_broadcast = false }
   })
 
@@ -90,7 +89,6 @@ pub fn take_back(edit state: State, id: Id) {
   state.start_over(id)
   now = state.clock
   state.update(id, relay => {
-    relay.is_gone = false
     relay.up_since = now
     relay.heard_at = now
   })

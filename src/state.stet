@@ -1,5 +1,5 @@
 // The stored plan, and the rules that every change to it has to follow.
-part validity
+part stage, validity
 
 import server/saved_state
 import server/store
@@ -16,23 +16,22 @@ pub data Relay {
   feed: Feed,
   links: Links = Links {},
   route_number: Int,            // The number that the relay quotes to confirm `route()`.
-  has_broadcast: Bool = false,  // By its own account, when it last confirmed a route.
+  has_broadcast: Bool = false,  // By its own account, when it was last heard.
   is_leaving: Bool = false,     // It has given notice, so that its children can move first.
-  is_gone: Bool = false,        // It has left or gone silent.
-  is_doubted: Bool = false,     // Since it last called, a relay that it feeds has found it failing.
+  is_gone: Bool = false,        // It has left or been given up on.
 
-  // It has come back, and been told to let go of its `links`, which have no slots any more.
+  // Since it was last heard, a relay that had it as parent or standby has found it failing.
+  is_doubted: Bool = false,
+
+  // These and `is_gone` are how its stage is saved. stage.stet explains them, and sets them.
   is_starting_over: Bool = false,
-
-  // It has come back by confirming its old route, and has yet to confirm the one that replaces it.
   is_back: Bool = false,
-
-  // Since it joined or came back, it has confirmed a route that took its parent away.
   has_lost_a_parent: Bool = false,
 
-  // These times are on the planner's clock.
+  // These times are on the planner's clock. A relay is heard when it confirms its route, or has a
+  // move called off.
   up_since: Duration,             // When it last joined, restarted or came back.
-  heard_at: Duration,             // When it last joined, came back or confirmed a route.
+  heard_at: Duration,             // When it last joined, came back or was heard.
   stranded_at: Duration? = none,  // When its parent was first seen to be off the air.
   next_swap_at: Duration = 0s,
 
@@ -43,17 +42,6 @@ pub data Relay {
 // The route that the relay is told to follow.
 pub fn Relay.route(self) -> Route? {
   if @is_starting_over { none } else { @links.latest }
-}
-
-// Whether it has lost its slots, and hasn't been placed again.
-pub fn Relay.has_departed(self) -> Bool { @is_gone or @is_starting_over }
-
-// Whether any standby in its `links` is from before it was gone, and so has no slot for it.
-pub fn Relay.has_lapsed(self) -> Bool { @has_departed() or @is_back }
-
-// This counts from when it joined or came back.
-pub fn Relay.has_had_a_parent(self) -> Bool {
-  @has_lost_a_parent or (@links.latest is not none and not @has_lapsed())
 }
 
 // The routes that rule 3 protects.
@@ -357,7 +345,7 @@ pub fn State.turn_back(edit self, id: Id, old_route: Route, new_route: Route) {
 pub fn State.start_over(edit self, id: Id) {
   number = @new_route_number()
   @update(id, relay => {
-    relay.is_starting_over = true
+    relay.mark_starting_over()
     relay.route_number = number
   })
 }
@@ -366,14 +354,11 @@ pub fn State.start_over(edit self, id: Id) {
 pub fn State.confirm(edit self, id: Id) {
   claim @links_of(id) == Links { latest: (old self).row(id)?.route() }
   claim if (old self).is_sound() { @is_sound() }
-  claim @row(id)?.is_starting_over == false and @leaves_others(old self, id)
+  claim @leaves_others(old self, id)
   claim @keeps_name_and_bandwidth(old self, id) and @is_present(id) == (old self).is_present(id)
 
   if @relay(id).is_starting_over {
-    return @update(id, relay => {
-      relay.links = Links {}
-      relay.is_starting_over = false
-    })
+    return @update(id, relay => { relay.links = Links {} })
   }
 
   links = @relay(id).links
@@ -391,6 +376,6 @@ pub fn State.confirm(edit self, id: Id) {
 
   @update(id, relay => {
     relay.links.previous = none
-    if links.latest is none and not relay.has_lapsed() { relay.has_lost_a_parent = true }
+    if links.latest is none { relay.mark_parent_lost() }
   })
 }
