@@ -1,4 +1,5 @@
 // Chooses where a relay should go. These are only proposals, since State.rules has the last word.
+import ./branches { Branches }
 import ./report { Delay, Name }
 import ./routes { Id, Links, Route }
 import ./state { Swap }
@@ -12,16 +13,16 @@ pub type Search {
   pub readonly survey: Survey,
   pub readonly id: Id,
   delays: Map<Name, Delay>,
-  at_risk: Set<Id>,  // The servers whose paths name a failing network.
+  at_risk: Branches,  // The servers whose paths name a failing network.
 
   // If the relay's parent is leaving, the servers that have a leaving one on their paths. It would
   // gain nothing by moving there.
-  closed_as_parent: Set<Id>,
+  closed_as_parent: Branches,
 
   // The servers whose paths have a leaving one that isn't on the path of the relay's parent. A
   // standby there could hold up a handover, since by rule 3 a branch can't move beneath the parent
   // of a relay whose standby is in that branch.
-  closed_as_standby: Set<Id>,
+  closed_as_standby: Branches,
 } where survey.has(id)
 
 pub fn Search.new(
@@ -37,13 +38,13 @@ pub fn Search.new(
   closed_as_parent = if survey.has_a_leaving_parent(id) {
     survey.leaving_branches()
   } else {
-    Set<Id>()
+    Branches.empty()
   }
 
   closed_as_standby = if survey.parent(id) is some(parent) {
     survey.leaving_branches_apart_from(parent)
   } else {
-    Set<Id>()
+    Branches.empty()
   }
 
   Search { survey, id, delays, at_risk, closed_as_parent, closed_as_standby }
@@ -499,8 +500,9 @@ fn Search.in_common_with(self, parent: Id) -> List<(Int, Int)> {
   proved require @survey.has(parent)
   claim result.size == @survey.plan.size
 
-  servers = @survey.shared_servers(parent)
-  networks = @survey.shared_networks(parent, ignored: @survey.relay(@id).networks)
+  path = @survey.path(parent)
+  servers = @survey.shared_servers(path)
+  networks = @survey.shared_networks(path, ignored: @survey.relay(@id).networks)
   List.filled_by(servers.size, host => (servers[host], networks[host]))
 }
 

@@ -1,4 +1,5 @@
 // The trees as they stand, worked out from the stored relays for one decision.
+import ./branches { Branches }
 import ./report { Name }
 import ./routes { Id, Links, max_relays, Route }
 import ./state { damaged_plan, Relay, State, Swap }
@@ -12,15 +13,19 @@ pub type Survey {
   // The relays that have the broadcast by an unbroken path from a source, nearest first. A source
   // that has gone silent isn't listed, so it gets nobody new, but its tree is.
   pub readonly on_air: List<Id> = [],
-  in_silent_trees: Set<Id> = Set(),
   depths: List<Size?>,
-  is_beneath_a_doubt: List<Bool>,    // Whether a server on the path of its parent is doubted.
+
+  // Every search needs these, so they're marked as the broadcast is traced, which saves two passes.
+  beneath_silent_sources: Branches,
+  beneath_doubts: Branches,
+
   departed_from: Map<Id, List<Id>>,  // For each server, the children that it has lately lost.
   leavers: Set<Id>,
   swaps: List<Swap>,
 }
   claim @plan.size == @relays.size and @depths.size == @relays.size and @relays.size <= max_relays
-  claim @is_beneath_a_doubt.size == @relays.size
+  claim @beneath_doubts.marks.size == @relays.size
+  claim @beneath_silent_sources.marks.size == @relays.size
   claim every id in 0..@relays.size { @plan[id] == (@relays[id]?.links else Links {}) }
   claim has_all_it_names(@relays, @swaps)
   // A server is only on the air if it says so, and is a source that calls, or has a parent that's
@@ -39,11 +44,11 @@ pub type Survey {
     }
   }
   claim every id in 0..@depths.size {
-    @is_beneath_a_doubt[id]
+    @beneath_doubts.has(id)
       == (@depths[id] is not none
         and @relays[id]?.is_source == false
         and @plan[id].latest is some(route)
-        and (@relays[route.parent]?.is_doubted == true or @is_beneath_a_doubt[route.parent]))
+        and (@relays[route.parent]?.is_doubted == true or @beneath_doubts.has(route.parent)))
   }
 
 pub fn Survey.new(state: State) -> Survey {
@@ -85,7 +90,8 @@ pub fn Survey.new(state: State) -> Survey {
     relays,
     plan,
     depths: List.filled(size, none),
-    is_beneath_a_doubt: List.filled(size, false),
+    beneath_silent_sources: Branches(size),
+    beneath_doubts: Branches(size),
     departed_from,
     leavers,
     swaps: state.swaps,
@@ -136,11 +142,8 @@ fn Survey.add_children(edit self, host: Id, depth: Size) {
   claim @relays == old @relays and @swaps == old @swaps
   claim every id in 0..@depths.size { (old self).depths[id] is none or @depths[id] is not none }
 
-  is_silent_tree = @relay(host).is_silent_source() or @is_in_a_silent_tree(host)
   for id in @children(host) {
-    if not @relay(id).has_broadcast or @relay(id).is_source { continue }
-    @add_on_air(id, depth)
-    if is_silent_tree { @in_silent_trees.add(id) }
+    if @relay(id).has_broadcast and not @relay(id).is_source { @add_on_air(id, depth) }
   }
 }
 
@@ -153,9 +156,12 @@ inline fn Survey.add_on_air(edit self, id: Id, depth: Size) {
       or (@parent(id) is some(parent)
         and (@is_on_air(parent) or @relay(parent).is_silent_source())))
 
-  @is_beneath_a_doubt[id] = not @relay(id).is_source
-    and @parent(id) is some(parent)
-    and (@relay(parent).is_doubted or @is_beneath_a_doubt[parent])
+  if not @relay(id).is_source and @parent(id) is some(parent) {
+    (is_silent, is_doubted) = (@relay(parent).is_silent_source(), @relay(parent).is_doubted)
+    @beneath_silent_sources.visit(id, parent, _ => is_silent)
+    @beneath_doubts.visit(id, parent, _ => is_doubted)
+  }
+
   @on_air.push(id)
   @depths[id] = depth
 }
@@ -239,7 +245,7 @@ pub fn Survey.sources(self) -> List<Id> {
 pub inline fn Survey.is_on_air(self, id: Id) -> Bool { @depths[id] is not none }
 
 // Whether it's on the air from a source that has gone silent.
-pub fn Survey.is_in_a_silent_tree(self, id: Id) -> Bool { @in_silent_trees.has(id) }
+pub fn Survey.is_in_a_silent_tree(self, id: Id) -> Bool { @beneath_silent_sources.has(id) }
 
 // The number of hops from its source.
 pub inline fn Survey.depth(self, id: Id) -> Size { @depths[id] else never }
@@ -331,7 +337,7 @@ inline fn Survey.is_idle_standby(self, host: Id, id: Id) -> Bool {
   @parent(id) != host
     and @plan[id].previous?.parent != host
     and @is_on_air(id)
-    and not @is_beneath_a_doubt[id]
+    and not @beneath_doubts.has(id)
 }
 
 // A standby is only idle if no server above its relay is doubted, however far up.
@@ -357,21 +363,32 @@ pub spec fn Survey.has_the_paths_of(self, state: State) -> Bool {
 }
 
 pub spec fn Survey.is_clear_of_doubt(self, id: Id) -> Bool {
-  @has(id) and @is_on_air(id) and not @is_beneath_a_doubt[id]
+  @has(id) and @is_on_air(id) and not @beneath_doubts.has(id)
 }
 
-// For each relay that's on the air, counts the servers that its path shares with the path of `id`.
-// A path includes both its source and the relay itself.
-pub fn Survey.shared_servers(self, id: Id) -> List<Int> {
+// Returns this server, and then each one above it by parents.
+pub fn Survey.path(self, id: Id) -> List<Id> {
   proved require @has(id)
-  claim result.size == @plan.size
+  claim every server in result { @has(server) }
 
-  var counts = List.filled(@plan.size, 0), next: Id? = id
+  var servers = List<Id>(), next: Id? = id
   while next is some(server) {
-    counts[server] = 1
+    invariant next is not some(it) or @has(it)
+
+    servers.push(server)
     next = @parent(server)
   }
 
+  servers
+}
+
+// For each relay that's on the air, counts the servers that its path shares with this one.
+pub fn Survey.shared_servers(self, path: [Id]) -> List<Int> {
+  proved require every server in path { @has(server) }
+  claim result.size == @plan.size
+
+  var counts = List.filled(@plan.size, 0)
+  for server in path { counts[server] = 1 }
   for server in @on_air {
     if @parent(server) is some(parent) { counts[server] = plus(counts[server], counts[parent]) }
   }
@@ -380,18 +397,12 @@ pub fn Survey.shared_servers(self, id: Id) -> List<Int> {
 }
 
 // Likewise counts the networks that both paths name, apart from those that are `ignored`.
-pub fn Survey.shared_networks(self, id: Id, ignored: [Name]) -> List<Int> {
-  proved require @has(id)
+pub fn Survey.shared_networks(self, path: [Id], ignored: [Name]) -> List<Int> {
+  proved require every server in path { @has(server) }
   claim result.size == @plan.size
 
-  var networks = Set<Name>(), next: Id? = id
-  while next is some(server) {
-    invariant next is not some(it) or @has(it)
-
-    networks.extend(@relay(server).networks)
-    next = @parent(server)
-  }
-
+  var networks = Set<Name>()
+  for server in path { networks.extend(@relay(server).networks) }
   for network in ignored { networks.swap_remove(network) }
   var counts = List.filled(@plan.size, 0)
   if networks.is_empty() { return counts }
@@ -419,35 +430,28 @@ fn Survey.count_networks(self, top: Id, above: Int, edit unmet: Set<Name>, edit 
 }
 
 // Finds the servers that are on the air, or are silent sources, whose paths name one of these.
-pub fn Survey.dependents_of(self, networks: Set<Name>) -> Set<Id> {
-  if networks.is_empty() { return Set() }
+pub fn Survey.dependents_of(self, networks: Set<Name>) -> Branches {
+  if networks.is_empty() { return Branches.empty() }
   @branches_of(id => @relay(id).networks.any(network => networks.has(network)))
 }
 
 // Likewise finds those that have a leaving server on their paths.
-pub fn Survey.leaving_branches(self) -> Set<Id> { @branches_of(id => @is_leaving(id)) }
+pub fn Survey.leaving_branches(self) -> Branches { @branches_of(id => @is_leaving(id)) }
 
 // The same, but a leaving server doesn't count if it's on the path of `id` too.
-pub fn Survey.leaving_branches_apart_from(self, id: Id) -> Set<Id> {
+pub fn Survey.leaving_branches_apart_from(self, id: Id) -> Branches {
   proved require @has(id)
 
-  var leavers = copy @leavers, next: Id? = id
-  while next is some(server) and not leavers.is_empty() {
-    leavers.swap_remove(server)
-    next = @parent(server)
-  }
-
-  if leavers.is_empty() { return Set() }
+  if @leavers.is_empty() { return Branches.empty() }
+  var leavers = copy @leavers
+  for server in @path(id) { leavers.swap_remove(server) }
+  if leavers.is_empty() { return Branches.empty() }
   @branches_of(server => leavers.has(server))
 }
 
-fn Survey.branches_of(self, is_top: fn(Id) -> Bool) -> Set<Id> {
-  var found = Set<Id>()
-  for id in @sources() + @on_air {
-    is_beneath_one = @parent(id) is some(parent) and found.has(parent)
-    if is_beneath_one or is_top(id) { found.add(id) }
-  }
-
+fn Survey.branches_of(self, is_top: fn(Id) -> Bool) -> Branches {
+  var found = Branches(@plan.size)
+  for id in @sources() + @on_air { found.visit(id, @parent(id), is_top) }
   found
 }
 
