@@ -299,6 +299,7 @@ pub fn Search.find_way_aside(self, swap: Swap) -> Id? {
   })
 
   prove every host in hosts { @can_be_fed_by(host) }
+  prove every host in hosts { not @is_at_risk(host) and not @is_closed_as_parent(host) }
   @safe_hosts(hosts).min_by(host => (host != swap.climber, @survey.depth(host), @delay_ms(host)))
 }
 

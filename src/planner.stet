@@ -113,6 +113,12 @@ pub fn call(
   act_on(edit state, id, caller, report, is_newcomer: known is none)
   prove state.leaves_others(tidied, id)
   proof telling_one_is_allowed(old state, tidied, state, id)
+
+  // This shows that the reply is the caller's, which is otherwise slow to prove.
+  prove state.row(id) is some(it)
+    and it.name == caller.name
+    and it.feed.spare == report.spare
+    and it.feed.bitrate == station.bitrate
   orders_for(state, id, follows_latest_route(state, id, report))
 }
 
@@ -512,8 +518,7 @@ fn review_standby(edit state: State, search: Search, route: Route) {
   }
 }
 
-// Returns the standby if the relay says that it's listening to it, whether or not it may stay
-// there.
+// Returns the standby if the relay says that it's listening to it, even if it can't stay there.
 fn standby_switched_to(state: State, route: Route, report: Report) -> Id? {
   standby = try route.standby
   if report.from == state.relay(standby).name { standby } else { none }
@@ -539,6 +544,7 @@ fn implied_delays(state: State, id: Id, report: Report) -> Map<Name, Delay> {
 fn note_doubts(edit state: State, route: Route, delays: Map<Name, Delay>) {
   claim state.is_sound() == (old state).is_sound()
   claim every id: Id { state.only_takes_notes(old state, id) }
+  claim every id: Id { state.is_placeable(id) == (old state).is_placeable(id) }
   claim if every host in route.hosts() { (old state).knows(host) } { damaged_plan never called }
   claim every host in route.hosts() {
     if state.row(host) is some(it) and delays.get(it.name) == :down { it.is_doubted }
@@ -559,6 +565,7 @@ fn doubt(edit state: State, host: Id) {
 fn note_stranding(edit state: State, survey: Survey, id: Id) {
   proved require survey.has(id)
   claim if (old state).is_sound() { state.is_sound() }
+  claim state.is_placeable(id) == (old state).is_placeable(id)
   claim state.only_takes_notes(old state, id) and state.has_the_same_doubts(old state)
 
   is_stranded = survey.parent(id) is some(parent) and not survey.is_on_air(parent)

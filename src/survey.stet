@@ -124,7 +124,12 @@ fn Survey.trace_broadcast(edit self, sources: [Id]) {
   proved require every id in sources { @row(id) is some(it) and it.is_source and it.has_broadcast }
   claim @relays == old @relays and @swaps == old @swaps
 
-  for id in sources {
+  for at, id in sources {
+    // Without this, the proof needs a long search.
+    invariant every done in 0..at {
+      @is_on_air(sources[done]) or @relay(sources[done]).is_silent_source()
+    }
+
     if not @relay(id).is_silent_source() { @add_on_air(id, 0) }
   }
 
@@ -185,7 +190,8 @@ pub spec fn Survey.has_only_present_on_air(self, state: State) -> Bool {
 // Whether the stored routes and slots are still as they were surveyed.
 pub spec fn Survey.matches(self, state: State) -> Bool {
   @swaps == state.swaps and every id: Int {
-    @row(id)?.feed == state.row(id)?.feed
+    @row(id)?.name == state.row(id)?.name
+      and @row(id)?.feed == state.row(id)?.feed
       and @row(id)?.links == state.row(id)?.links
       and @row(id)?.is_gone == state.row(id)?.is_gone
       and @row(id)?.has_lapsed() == state.row(id)?.has_lapsed()
