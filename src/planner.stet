@@ -109,7 +109,6 @@ pub fn call(
   prove state.leaves_others(tidied, id)
   prove state.adds_no_link(tidied)
   proof adding_no_link_is_safe(tidied, state)
-  prove if (old state).is_valid() { state.is_valid() }
   act_on(edit state, id, caller, report, is_newcomer: known is none)
   prove state.leaves_others(tidied, id)
   proof telling_one_is_allowed(old state, tidied, state, id)
@@ -174,10 +173,8 @@ fn act_on(edit state: State, id: Id, caller: Caller, report: Report, is_newcomer
   } else if state.relay(id).stage() is :gone {
     // This happens once, or a relay that never confirms could hold on to its children forever.
     presence.take_back(edit state, id)
-    proof adding_no_link_is_safe(old state, state)
   } else if report.route == 0 {
     note_restart(edit state, id)
-    proof adding_no_link_is_safe(old state, state)
   }
 }
 

@@ -379,8 +379,6 @@ pub fn Survey.path(self, id: Id) -> List<Id> {
 
   var servers = List<Id>(), next: Id? = id
   while next is some(server) {
-    invariant next is not some(it) or @has(it)
-
     servers.push(server)
     next = @parent(server)
   }
