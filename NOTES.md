@@ -55,7 +55,7 @@ Strong and steady relays
 Standbys
 - A standby holds a slot, just as a parent does, since a relay switches to it without asking.
 - A source's own children have a standby only if there's a second source.
-- A standby is the safe server with a free slot whose path has the fewest servers in common with the parent's, then the fewest networks, then the fewest hops, and then the least delay. It's replaced when one that's better by the first two counts has a free slot.
+- Among safe servers with a free slot that share as little with the parent's path, the standby is the one with the fewest hops, and then the least delay. It's only replaced by one that shares less, and any is better than none. A network that the relay names itself doesn't count as shared.
 - In rule 10, a relay could have any safe server that's on the air, has a free slot and isn't doubted, and that it can reach. That leaves out leaving servers, those beneath one that isn't on the parent's path too, slots that are kept for orphans or a swap, branches that a swap is moving, and new standbys on a failing network.
 - A server is passed over as a standby if its own standby leads through the relay's parent. So some relays have no standby, though another tree has free slots.
 - A relay has no standby between being given a new parent and confirming it.
@@ -63,25 +63,27 @@ Standbys
 - A child can take a standby's slot until children have half of a server's slots, or two if that's more. A relay with nowhere else to go can take any that's idle.
 - A standby's slot isn't idle while its relay is off the air, or while a server on the path of that relay's parent is doubted. Nor is the slot at the old parent of a relay that's partway through a move.
 
-Failing networks
+Networks
 - A standby that's still on a relay's route isn't new, even if it had dropped the relay from its feed. So a failing network doesn't keep it from feeding the relay again.
 - A silent source's child needs a parent, as any orphan does. So it may be sent to a server whose path names a failing network, if no other has room.
-- No swap is begun for a slot at such a server.
+- No swap is begun for a slot at a server whose path names a failing network.
 - In a full tree, failing networks make no difference to which relay gives way.
+- In RISK, a link only counts if it has its slot, and leads to a server that's on the air, or to a silent source as parent.
 
 Leaving servers
-- Among the leaving servers that a relay may be sent to, its standby comes first. A relay that's keeping a parent that's off the air, or a source that's gone, isn't sent to one until it reports that parent `down`.
+- A leaving server's own route is planned as usual.
+- Nobody has a leaving server as standby, or a server beneath one that isn't on the parent's path too. A relay that had one gets the best other on its next confirming call, or none.
+- Room at a leaving server is for any relay that has had a parent since it joined or came back, however long it has waited, and across a restart of the planner. Its standby comes first among such servers. A relay that's keeping a parent that's off the air, or a source that's gone, isn't sent to one until it reports that parent `down`.
 - The old route of a relay that comes back doesn't count as having had a parent since. But if it confirms that route, and that parent is gone, it's an orphan for that call.
 - A relay that was already waiting for a parent in an older build's data counts as a newcomer until it gets one.
-- A relay that has already switched to a leaving standby has that as its parent, so that it keeps its slot. It's then handed over like any other child.
+- A relay that's already listening to a leaving server, after a switch or a move that failed, has that as its parent. It's then handed over like any other child.
 - An orphan still goes to its standby first if that's only beneath a leaving server.
-- A *working* server, to which a child may be handed over, is one that's on the air and isn't doubted. The child takes no other child's slot, and none that's kept for orphans. It may take one that's kept for a swap, or is on a failing network, as an orphan would.
+- A child is handed over to its standby first, and then in the usual order. It takes no other child's slot, and none that's kept for orphans. It may take one that's kept for a swap, or is on a failing network, as an orphan would.
 - A child that has nowhere to go doesn't move up, sideways or aside to a server with a leaving one on its path, or begin a swap for a slot there. Other relays may, and so may that child if its parent fails or drops it.
 - A server that's gone hands nobody over, unless it's a silent source. Its children are orphans like any others. TREE shows what it last recorded.
-- A swap ends if the server whose slot it's for begins leaving.
+- No swap is begun for a slot at a leaving server, and one ends if that server begins leaving.
 - A leaving server's slots don't count as room for a swap's weaker relay, or keep a tree from counting as full.
 - In a full tree, a child doesn't give way while it's partway through a handover.
-- A leaving standby that has dropped a relay from its feed doesn't feed it again.
 
 Too few slots
 - When a server's bandwidth falls, it drops standbys first, then relays that are moving away from it, and then the children with the fewest listeners in their branches.
