@@ -1,5 +1,7 @@
 # Notes
 
+README.md explains the terms.
+
 ## Rules that must always hold
 The first three hold of every route from the moment it's given out, even to a relay that has come back.
 
@@ -19,29 +21,28 @@ The first three hold of every route from the moment it's given out, even to a re
 
 ## Other rules
 Silence
-- A relay is given up on after 20 seconds without a call that confirms its latest route, or that has a move called off. It loses its slots, and the standby that it may remember is exempt from rule 3, even if it comes back. All of its links still count as paths, for rules 1 and 3. It can come back at any time.
-- Silence is only counted while some relay is calling. A gap with no calls, or with only sources' calls, counts as 5 seconds.
-- So does a stall of the planner's disk, however many relays retry during it. Nothing is counted in the planner's first 5 seconds, so a run of crashes counts for nothing.
+- Only a call that confirms a relay's latest route, or that has a move called off, breaks its silence.
+- A relay that's gone loses its slots, and the standby that it may remember is exempt from rule 3, even if it comes back. All of its links still count as paths, for rules 1 and 3.
+- Silence is only counted while some relay is calling. A stall of the planner's disk counts as 5 seconds, as a gap does, however many relays retry during it. Nothing is counted in the planner's first 5 seconds, so a run of crashes counts for nothing.
 - In README.md's rule for when most relays are silent, what a relay last said is what it said when it was last heard. One that has joined or come back, and has yet to confirm a route, counts as having said `from=-`.
 - If a source is gone, its children stay with it unless there's room in the tree of a source that still calls. One that can't get the broadcast from it, and has no such tree to go to, is first told `parent=-`, and is then placed like any other relay. One that has switched to its standby keeps that, wherever it is.
-- A relay that says it gets the broadcast from a source that has gone silent is on the air, and so is its branch, at their usual depths. The source is listed as `gone`, isn't kept as a standby, and gets nobody new until a call of its own confirms its route. A source that says LEAVE is off the air.
+- A silent source isn't kept as a standby, and gets nobody new until a call of its own confirms its route. A source that says LEAVE is off the air, whatever its children say.
 - When the broadcast is cut further up, a relay waits 10 seconds for that to be mended before it's moved.
-- A server is doubted when a child switches away from it, or when a relay that has it as parent or standby reports it as `down`. From that very call it gets nobody new, and counts toward a failing network while it's present, until it next confirms its route or has a move called off.
+- A doubt counts from the very call that raises it. It also ends if the doubted server has a move called off.
 
 Coming back
-- A relay that comes back, after leaving or being given up on, is placed by the usual rules, in the trees as they are now. It keeps the children that haven't moved.
+- A relay that's gone can come back at any time. It's placed like a newcomer, and keeps the children that haven't moved.
 - Unless its call confirms its latest route, its first reply is a new route with no parent and `again=0`. It's placed when it confirms that.
 - It has 20 seconds to confirm, and meanwhile its children treat it as a parent that's off the air, unless it's a source that had gone silent. After that it's given up on again, and only a call that confirms keeps any children that it still has.
 - A relay that restarts without LEAVE, before it's given up on, keeps its place and its route's number.
 
 Parents
-- In rule 4, room is a slot that's free or only holds an idle standby, at a server that's on the air and isn't doubted, that the orphan can reach, and that it can join without breaking rule 1 or 3. If a present relay's standby is what's in the way, the orphan waits until that's withdrawn, even if the path to it leads through a gone relay's standby.
-- A slot that's kept for orphans is only room for a relay whose route names a departed parent. A silent source's child has no room in a silent source's tree.
+- A slot isn't room if taking it would break rule 1 or 3. If the standby of a relay that isn't gone is what's in the way, an orphan waits until that's withdrawn, even if the path to it leads through a gone relay's standby.
 - Only an orphan, or a relay that's off the air, may make a move that puts a gone relay's own standby beneath that relay's parent. Others wait until that relay is forgotten or has confirmed a new route.
-- An orphan goes to its standby, unless that's leaving. Otherwise a relay goes to the server with room that's fewest hops from a source, and then to the one with the least delay. A delay that wasn't measured counts as 100 ms.
+- A relay that needs a parent goes to its standby, unless that's itself leaving. Otherwise it goes to the server with room that's fewest hops from a source, and then to the one with the least delay. A delay that wasn't measured counts as 100 ms.
 - A confirming call whose `from` is the relay's standby counts as reporting its parent `down`. The relay keeps that standby as its parent only if it still has its slot there. Otherwise the standby is one server among the others, even if it has room again.
 - A relay is only given children once it reports that it has the broadcast.
-- A departed relay's slot is kept for orphans until no relay holds the departed one as parent or standby. Meanwhile nobody moves up to that server or gets it as a standby.
+- A gone relay's slot stays kept for orphans until no relay holds that one as parent or standby, even while it's coming back. Meanwhile nobody moves up to that server or gets it as a standby.
 - A relay moves up when there's room nearer a source. It moves sideways if twice the new delay, plus 20 ms, is no more than its present one.
 - When a move is called off, the relay gives up its old standby at once, and holds its slot at the parent that didn't answer until it confirms. That server is doubted.
 - A relay that has no parent calls every 2 seconds, and others every 5.
@@ -53,19 +54,15 @@ Strong and steady relays
 - A swap never interrupts the broadcast, so it needs room for the weaker relay outside that relay's own branch. Four swaps run at a time, for up to a minute each, and meanwhile their branches don't serve as standbys for others.
 
 Standbys
-- A standby holds a slot, just as a parent does, since a relay switches to it without asking.
 - A source's own children have a standby only if there's a second source.
 - Among safe servers with a free slot that share as little with the parent's path, the standby is the one with the fewest hops, and then the least delay. It's only replaced by one that shares less, and any is better than none. A network that the relay names itself doesn't count as shared.
-- In rule 10, a relay could have any safe server that's on the air, has a free slot and isn't doubted, and that it can reach. That leaves out leaving servers, those beneath one that isn't on the parent's path too, slots that are kept for orphans or a swap, branches that a swap is moving, and new standbys on a failing network.
+- In rule 10, a relay could have any server where it has room in a free slot. That leaves out those that a notice of leaving rules out, slots that are kept for orphans or a swap, branches that a swap is moving, and new standbys on a failing network.
 - A server is passed over as a standby if its own standby leads through the relay's parent. So some relays have no standby, though another tree has free slots.
 - A relay has no standby between being given a new parent and confirming it.
-- If a standby drops a relay from its feed, the relay's next confirming call gets it the best standby that has room, or none. If that's the same server, it feeds the relay again, and the route keeps its number.
+- If a standby drops a relay from its feed, the relay's next confirming call gets it the best standby that has a free slot, or none. If that's the same server, it feeds the relay again, even on a failing network, and the route keeps its number.
 - A child can take a standby's slot until children have half of a server's slots, or two if that's more. A relay with nowhere else to go can take any that's idle.
-- A standby's slot isn't idle while its relay is off the air, or while a server on the path of that relay's parent is doubted. Nor is the slot at the old parent of a relay that's partway through a move.
 
 Networks
-- A standby that's still on a relay's route isn't new, even if it had dropped the relay from its feed. So a failing network doesn't keep it from feeding the relay again.
-- A silent source's child needs a parent, as any orphan does. So it may be sent to a server whose path names a failing network, if no other has room.
 - No swap is begun for a slot at a server whose path names a failing network.
 - In a full tree, failing networks make no difference to which relay gives way.
 - In RISK, a link only counts if it has its slot, and leads to a server that's on the air, or to a silent source as parent.
@@ -77,7 +74,6 @@ Leaving servers
 - The old route of a relay that comes back doesn't count as having had a parent since. But if it confirms that route, and that parent is gone, it's an orphan for that call.
 - A relay that was already waiting for a parent in an older build's data counts as a newcomer until it gets one.
 - A relay that's already listening to a leaving server, after a switch or a move that failed, has that as its parent. It's then handed over like any other child.
-- An orphan still goes to its standby first if that's only beneath a leaving server.
 - A child is handed over to its standby first, and then in the usual order. It takes no other child's slot, and none that's kept for orphans. It may take one that's kept for a swap, or is on a failing network, as an orphan would.
 - A child that has nowhere to go doesn't move up, sideways or aside to a server with a leaving one on its path, or begin a swap for a slot there. Other relays may, and so may that child if its parent fails or drops it.
 - A server that's gone hands nobody over, unless it's a silent source. Its children are orphans like any others. TREE shows what it last recorded.
@@ -88,11 +84,9 @@ Leaving servers
 Too few slots
 - When a server's bandwidth falls, it drops standbys first, then relays that are moving away from it, and then the children with the fewest listeners in their branches.
 - If the planner is restarted with another `--bitrate`, every server's slots change at once, as if its bandwidth had.
-- In a full tree, a relay that has no slots gives way to a waiting relay that has some, or that has over twice its listeners.
 
 Callers
-- `spare` is all the upload that a relay offers to other relays. It includes those that it feeds now, but not its own listeners.
-- Of the plan's 2,000 places, one is kept for each source on the roster. A source that's added to the roster while the plan is full gets the next place that comes free.
+- A source that's added to the roster while the plan is full gets the next place that comes free.
 - A name has up to 64 letters, digits, dots, hyphens and underscores, and doesn't begin with a hyphen.
 - The planner believes what a relay reports. Anyone on the roster can see every server's address and networks.
 - Each name may hold 64 connections. A HELLO on one more gets `ERR busy`, and that connection is closed.
