@@ -55,7 +55,7 @@ Strong and steady relays
 
 Standbys
 - A source's own children have a standby only if there's a second source.
-- Among safe servers with a free slot that share as little with the parent's path, the standby is the one with the fewest hops, and then the least delay. It's only replaced by one that shares less, and any is better than none. A network that the relay names itself doesn't count as shared.
+- A standby has to be safe and have a free slot. Of those that share least with the parent's path, it's the one with the fewest hops, and then the least delay. It's only replaced by one that shares less, and any is better than none. A network that the relay names itself doesn't count as shared.
 - In rule 10, a relay could have any server where it has room in a free slot. That leaves out those that a notice of leaving rules out, slots that are kept for orphans or a swap, branches that a swap is moving, and new standbys on a failing network.
 - A server is passed over as a standby if its own standby leads through the relay's parent. So some relays have no standby, though another tree has free slots.
 - A relay has no standby between being given a new parent and confirming it.
